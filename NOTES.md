@@ -1,0 +1,39 @@
+# Notes
+
+## Open questions for the owner
+
+1. **Which day is "the next day"?** We take it to be the day after the *work* that completed the hours, and not the day after it was signed. So a slow signature costs nobody anything, and the order of the signatures makes no difference. It also means that a late signature can qualify someone from a day in the past.
+2. **May someone sign for a day on which they weren't qualified?** We let them, and warn both people that the hours don't count. Their own hours may just be waiting for a signature, and once those are signed, the hours that they supervised count too.
+3. **What if a rig's required hours change?** A new number would rewrite everyone's past, so it's fixed while any signed entry stands on that rig. For a new syllabus, the lab head retires the rig and adds it again.
+4. **Where in Canada is the tunnel?** The lab's day follows Eastern time until the lab head picks another zone.
+
+## Rules that must always hold
+
+Counting
+- Hours count only if they're signed, aren't struck, and their signer was qualified on that rig on the day worked.
+- A person is qualified on a rig on a given day if they were a founding operator by then, or if their counted hours from earlier days reach what the rig requires. There's no other way.
+- Striking an entry carries through every later generation of trainees.
+- Striking an entry never qualifies anyone sooner, and changes nobody's standing on or before the day worked.
+- People can't qualify each other out of nothing: every qualification goes back to a founding operator.
+- The lab head's correction does just what its preview showed. If the consequences have changed since, it's refused.
+
+Entries
+- Nobody supervises themselves.
+- People hand in only their own hours, and every entry starts unsigned.
+- Only the named supervisor can sign or return an entry. The lab head can't do it for them.
+- What an entry says never changes, and no entry is ever deleted. A correction is a new entry.
+- Only its trainee can withdraw or correct an entry, and only until it's signed.
+- Only the lab head can strike an entry, or reinstate one. Nobody can act on an entry while it's struck.
+- Nobody hands in hours for a day that hasn't come, or has more than 24 hours standing on one day.
+- Every step in an entry's life is recorded, and the record is never changed.
+
+The lab
+- Only the lab head adds or changes rigs, names founding operators, and sets the time zone.
+- A rig's required hours don't change while a signed entry stands on it.
+- Nobody who is named in the log is ever removed from it.
+
+Who sees what
+- A visitor sees nothing. People join only by the lab head's invitation.
+- Every member sees the rigs, who is qualified, who trained whom, the lab head's corrections, and the people, day and hours of every entry that has been signed.
+- An entry that was never signed is seen only by its trainee, its supervisor and the lab head. So is all that's written on any entry: the trainee's note, and the reason for a return, a strike or a reinstatement.
+- Only the lab head sees email addresses.
