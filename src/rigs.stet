@@ -1,0 +1,46 @@
+// The test rigs that people train on.
+import calls
+import unicode
+import server/backend { Staff, Tx, User }
+import ./access
+import ./records { RequiredHours, Rig, RigDescription, RigName }
+import ./state { State }
+
+// What the lab head says about a rig.
+pub data RigDetails {
+  name: RigName,
+  description: RigDescription,
+  required_hours: RequiredHours,
+  is_retired: Bool = false,
+}
+
+pub data ListedRig { key id: Text, details: RigDetails }
+
+export query list(user: User, db: State) -> List<ListedRig> {
+  access.rigs(db, user).map(((id, rig)) => ListedRig { id, details: details_of(rig) })
+}
+
+export mutation add(_: Staff, edit db: State, edit tx: Tx, details: RigDetails) -> Text {
+  id = tx.new_id()
+  check_name_is_free(db, id, details.name)
+  db.rigs.insert(id, rig_with(details))
+  id
+}
+
+fn check_name_is_free(db: State, rig_id: Str, name: Str) {
+  for (id, rig) in db.rigs.all().to_list() {
+    if id != rig_id and unicode.name_key(rig.name) == unicode.name_key(name) {
+      fail calls.invalid("There's already a rig with that name.", field: "name")
+    }
+  }
+}
+
+pub fn details_of(rig: Rig) -> RigDetails {
+  Rig { name, description, required_hours, is_retired } = rig
+  RigDetails { name, description, required_hours, is_retired }
+}
+
+fn rig_with(details: RigDetails) -> Rig {
+  RigDetails { name, description, required_hours, is_retired } = details
+  Rig { name, description, required_hours, is_retired }
+}
