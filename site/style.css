@@ -7,6 +7,8 @@
 .me { display: flex; align-items: center; gap: .5rem; color: inherit; text-decoration: none }
 .cards { display: grid; gap: 1rem; grid-template-columns: repeat(auto-fill, minmax(min(18rem, 100%), 1fr)); padding: 0; list-style: none }
 
+.narrow-card { max-width: 28rem }
+
 /* Signing in */
 .sign-in { width: 100%; max-width: 24rem; margin-inline: auto }
 .signed-out { visibility: hidden }

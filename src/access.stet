@@ -2,7 +2,10 @@
 // test the user themselves.
 import server/backend { User }
 import ./records { Rig }
+import ./roles { Role }
 import ./state { State }
+
+pub fn is_lab_head(user: User) -> Bool { user.role >= Role.lab_head.rank() }
 
 // Every member sees every rig. Those in use come first, each group by name.
 pub fn rigs(db: State, _user: User) -> List<(Text, Rig)> {

@@ -10,14 +10,14 @@ fn is_allowed(user_id: Str, role: Int = 0, make_edit: fn(edit State)) -> Bool {
   tx.broken_rule is none  // It's an Error, whose text() is the rule's message, or else its name.
 }
 
-test "only staff can set someone else's name" {
+test "only the lab head can set someone else's name" {
   expect is_allowed("ann", current => current.names.put("ann", "Ann"))
   expect not is_allowed("bo", current => current.names.put("ann", "Ann"))
-  expect is_allowed("bo", Role.staff.rank(), current => current.names.put("ann", "Ann"))
+  expect is_allowed("bo", Role.lab_head.rank(), current => current.names.put("ann", "Ann"))
 }
 
-test "only staff can add a rig" {
+test "only the lab head can add a rig" {
   rig = Rig { name: "Balance", description: "", required_hours: 10 }
-  expect is_allowed("ann", Role.staff.rank(), current => current.rigs.put("1", rig))
+  expect is_allowed("ann", Role.lab_head.rank(), current => current.rigs.put("1", rig))
   expect not is_allowed("ann", current => current.rigs.put("1", rig))
 }

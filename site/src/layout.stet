@@ -28,7 +28,7 @@ pub view Sheet(children: view()) in Layout {
 
 // Goes around the screens that need an account.
 pub view Shell(children: view()) in Layout {
-  live name = await Server.account.my_name()
+  live me = await Server.account.me()
   live section = router.segments().first() else ""
 
   // Shows what colleagues have done meanwhile.
@@ -41,11 +41,16 @@ pub view Shell(children: view()) in Layout {
         <a href="/" aria-current={if @section == "" { "page" }}>
           <Icon name={icons.fan}/>"Rigs"
         </a>
+        if @me.is_lab_head {
+          <a href="/people" aria-current={if @section == "people" { "page" }}>
+            <Icon name={icons.users}/>"People"
+          </a>
+        }
       </nav>
       <div class="row">
         <a class="me" href="/account" aria-label="Your account">
-          <Avatar name={@name}/>
-          <span class="wide-only">{@name}</span>
+          <Avatar name={@me.name}/>
+          <span class="wide-only">{@me.name}</span>
         </a>
         <button class="ghost small" on.click={Server.sign_out("/")}>"Sign out"</button>
       </div>

@@ -7,13 +7,13 @@ import ./rig_forms { NewRigDialog }
 
 view RigsScreen() at "/" in Shell {
   live all_rigs = await Server.rigs.list()
-  live is_staff = await Server.account.is_staff()
+  live me = await Server.account.me()
   var is_adding = false
 
   <title>"Rigs"</title>
   <header>
     <h1>"Rigs"</h1>
-    if @is_staff {
+    if @me.is_lab_head {
       <button class="primary" on.click={@is_adding = true}>
         <Icon name={icons.plus}/>"Add a rig"
       </button>
