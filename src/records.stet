@@ -20,3 +20,9 @@ pub data Rig {
   required_hours: RequiredHours,
   is_retired: Bool = false,
 }
+
+// ## Entries
+
+pub const minutes_in_a_day = 24 * 60
+
+pub type Minutes = Int where 1 <= it <= minutes_in_a_day, "Enter a time from 1 minute to 24 hours."
