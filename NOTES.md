@@ -30,7 +30,7 @@ Entries
 The lab
 - Only the lab head adds or changes rigs, names founding operators, and sets the time zone.
 - A rig's required hours don't change while a signed entry stands on it.
-- Nobody who is named in the log is ever removed from it.
+- Only the lab head sets the name that someone goes by, and nobody who is named in the log is ever removed from it.
 
 Who sees what
 - A visitor sees nothing. People join only by the lab head's invitation.

@@ -66,31 +66,38 @@ Invitation is backend.Change {
   fn save(self, head: Staff, edit db: State, edit tx: Tx) {
     member = password_reset.invite(edit tx, @email, members.as_staff(head), database)
     members.set_role(edit tx, member.id, @role.rank(), members.as_staff(head), database)
-    check_name_is_free(db, member.id, @name)
+    check_name_is_free(db, tx, member.id, @name)
     db.names.put(member.id, @name)
   }
 }
 
 // A signature is read by its name, so people don't choose their own.
-export mutation rename(_: Staff, edit db: State, id: Text, name: Edit<UserName>) -> UserName {
+export mutation rename(
+  _: Staff,
+  edit db: State,
+  edit tx: Tx,
+  id: Text,
+  name: Edit<UserName>,
+) -> UserName {
   new_name = name.over(db.names.get(id) else fail calls.not_found("That person has been removed."))
-  check_name_is_free(db, id, new_name)
+  check_name_is_free(db, tx, id, new_name)
   db.names.put(id, new_name)
   new_name
 }
 
-fn check_name_is_free(db: State, person_id: Str, name: Str) {
+fn check_name_is_free(db: State, tx: Tx, person_id: Str, name: Str) {
   for (id, other) in db.names.all().to_list() {
-    if id != person_id and unicode.name_key(other) == unicode.name_key(name) {
+    if id == person_id or tx.members.get(id) is none { continue }
+    if unicode.name_key(other) == unicode.name_key(name) {
       fail calls.invalid("Someone else has that name. Add an initial.", field: "name")
     }
   }
 }
 
-// Removes someone who hasn't accepted, which ends their link and frees their address.
-export mutation withdraw(head: Staff, edit db: State, edit tx: Tx, id: Text) {
+// Removes someone who hasn't accepted, which ends their link and frees their address. Their name
+// stays, since the log may already mention them.
+export mutation withdraw(head: Staff, edit _db: State, edit tx: Tx, id: Text) {
   members.withdraw_invitation(edit tx, id, members.as_staff(head), database)
-  db.names.remove(id)
 }
 
 export mutation set_role(head: Staff, edit _db: State, edit tx: Tx, id: Text, role: Role) {

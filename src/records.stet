@@ -1,4 +1,5 @@
 // The rows that the server saves. A form shows the message that follows each `where`.
+import time
 
 pub type UserName = Text
   where not it.is_blank() and it.char_count() <= 100, "Enter a name of up to 100 characters."
@@ -26,3 +27,35 @@ pub data Rig {
 pub const minutes_in_a_day = 24 * 60
 
 pub type Minutes = Int where 1 <= it <= minutes_in_a_day, "Enter a time from 1 minute to 24 hours."
+
+// What an entry says. It never changes, so a signature is always for what its signer read.
+pub data Work {
+  rig_id: Text,
+  trainee_id: Text,
+  supervisor_id: Text,
+  day: time.Date,
+  minutes: Minutes,
+} where trainee_id != supervisor_id, "Nobody supervises themselves."
+
+// An entry is `corrected` once its trainee has handed in another in its place.
+pub type Status = waiting | signed | returned | withdrawn | corrected
+
+// A strike is kept apart from the status, so that an entry that's reinstated is just as it was.
+pub data Entry {
+  work: Work,
+  corrects_id: Text? = none,
+  status: Status = :waiting,
+  is_struck: Bool = false,
+}
+
+// Whether the entry is put forward as hours worked, signed or not.
+pub fn Entry.is_standing(self) -> Bool { @status is :waiting | :signed and not @is_struck }
+
+pub fn Entry.stands_signed(self) -> Bool { @status is :signed and not @is_struck }
+
+pub type Remark = Text where it.char_count() <= 1_000, "Keep it to 1,000 characters."
+
+pub type Step = handed_in | signed | returned | withdrawn | corrected | struck | reinstated
+
+// One step in an entry's life, with whatever its author wrote about it.
+pub data Event { step: Step, author_id: Text, at: Moment, remark: Remark }

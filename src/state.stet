@@ -1,15 +1,43 @@
 // The server's tables, and the rules that every change to them has to follow. Rows are held in
 // memory, and each change is synced to a log on disk before the reply is sent.
+import time
 import server/members
+import server/private_rows { Private }
 import server/saved_state
 import server/store
-import ./records { Rig, UserName }
+import ./lab_time { LabZone }
+import ./records { Entry, Event, Rig, UserName }
 import ./roles { Role }
+import ./rules
 
 pub type State {
+  pub zone: LabZone = :eastern,
+
   // By user id. Show these to others, and not email addresses.
   pub names: store.Table<Text, UserName> = store.Table(),
   pub rigs: store.Table<Text, Rig> = store.Table(),  // by id
+
+  // The day from which each founding operator is qualified, by the rig's id and theirs.
+  pub founders: store.Table<(Text, Text), time.Date> = store.Table(),
+  pub entries: store.Table<Text, Entry, store.InMemory, EntryIndexes> = store.Table(),  // by id
+
+  // By the entry's id and the event's. Each belongs to the entry's trainee, since it may say what
+  // they did wrong.
+  pub history: store.Table<(Text, Text), Private<Event>> = store.Table(),
+}
+
+pub data EntryIndexes {
+  rig: store.Index<Text>,
+  trainee: store.Index<Text>,
+  supervisor: store.Index<Text>,
+}
+
+pub EntryIndexes is store.Indexes<Text, Entry> {
+  fn add_keys(edit self, _id: Text, entry: Entry) {
+    @rig.add(entry.work.rig_id)
+    @trainee.add(entry.work.trainee_id)
+    @supervisor.add(entry.work.supervisor_id)
+  }
 }
 
 pub State is store.Tables
@@ -31,15 +59,76 @@ pub State is saved_state.Stored {
   staff_role = Role.lab_head.rank()  // An export that takes `Staff` is the lab head's.
 
   // This runs after every change, whichever mutation made it. If a rule is broken, nothing is
-  // saved.
+  // saved. Each rule that has a `proved require` is also proved of every mutation.
   fn rules(before: State, after: State, edit tx: saved_state.Tx) {
-    State { names, rigs } = after
-    is_head = tx.role >= Role.lab_head.rank()
+    // A new table won't compile until it's listed here, as a reminder to give it rules.
+    State { zone: _, names: _, rigs: _, founders: _, entries: _, history: _ } = after
 
-    only_own_name = names.all_changes(before.names, (member_id, _, _) => member_id == tx.user_id)
-    tx.guard_rule("only the lab head can set someone else's name", only_own_name or is_head)
+    kept_names = tx.keeps_rule("only the lab head sets a name", rules.only_head_names(before, after, tx))
+    proved require kept_names
 
-    rigs_are_untouched = rigs.all_changes(before.rigs, (_, _, _) => false)
-    tx.guard_rule("only the lab head can add or change a rig", rigs_are_untouched or is_head)
+    kept_lab = tx.keeps_rule("only the lab head changes the rigs, their founders or the time zone", rules.only_head_sets_up(before, after, tx))
+    proved require kept_lab
+
+    kept_all = tx.keeps_rule("no person or rig is removed", rules.people_and_rigs_stay(before, after))
+    proved require kept_all
+
+    kept_start = tx.keeps_rule("people hand in only their own hours, unsigned", rules.entries_start_unsigned(before, after, tx))
+    proved require kept_start
+
+    kept_words = tx.keeps_rule("an entry is never reworded or deleted", rules.entries_say_the_same(before, after))
+    proved require kept_words
+
+    kept_moves = tx.keeps_rule("only its supervisor signs or returns an entry, and only its trainee takes it back", rules.only_its_people_move_it(before, after, tx))
+    proved require kept_moves
+
+    kept_strikes = tx.keeps_rule("only the lab head strikes or reinstates an entry", rules.only_head_strikes(before, after, tx))
+    proved require kept_strikes
+
+    kept_history = tx.keeps_rule("the history is never changed", rules.history_is_fixed(before, after))
+    proved require kept_history
+
+    kept_record = tx.keeps_rule("every step in an entry's life is recorded", rules.steps_are_recorded(before, after))
+    proved require kept_record
+
+    tx.guard_rule("nobody hands in hours for a day that hasn't come", rules.days_have_come(before, after, tx))
+    tx.guard_rule("nobody has more than 24 hours on one day", rules.hours_fit_in_the_day(before, after))
+    tx.guard_rule("a rig's required hours are fixed while a signed entry stands", rules.required_hours_stay(before, after))
   }
+
+  // These are also tested on the rows that a release starts with.
+  fn invariants(before: State, after: State, edit checks: saved_state.Checks) {
+    State { names, rigs, founders, entries, .. } = after
+
+    entries_are_whole = entries.all_new_values(
+      before.entries,
+      entry => entry.work,
+      work => {
+        rigs.has(work.rig_id) and names.has(work.trainee_id) and names.has(work.supervisor_id)
+      },
+    )
+    checks.guard_rule("an entry's rig and people exist", entries_are_whole)
+
+    founders_are_whole = founders.all_changes(before.founders, (key, _, since) => {
+      since is none or (rigs.has(key.0) and names.has(key.1))
+    })
+
+    checks.guard_rule("a founder and their rig exist", founders_are_whole)
+  }
+}
+
+pub fn State.today(self, now: Moment) -> time.Date { @zone.day_at(now) }
+
+pub fn State.has_signed_entries(self, rig_id: Str) -> Bool {
+  @entries.all_with_key(it => it.rig, rig_id).values().any(entry => entry.stands_signed())
+}
+
+// How much a trainee has standing on one day, on all the rigs together.
+pub fn State.minutes_on(self, trainee_id: Str, day: time.Date) -> Int {
+  theirs = @entries.all_with_key(it => it.trainee, trainee_id).values()
+  theirs.sum(entry => if entry.work.day == day and entry.is_standing() {
+    entry.work.minutes
+  } else {
+    0
+  })
 }

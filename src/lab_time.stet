@@ -1,0 +1,24 @@
+// The lab's own calendar. An evening run in Ottawa is already tomorrow in UTC.
+import time
+import tzdata
+
+pub table LabZone | iana_name: Str {
+  pacific         | "America/Vancouver"
+  yukon           | "America/Whitehorse"
+  mountain        | "America/Edmonton"
+  saskatchewan    | "America/Regina"
+  central         | "America/Winnipeg"
+  eastern         | "America/Toronto"
+  atlantic        | "America/Halifax"
+  newfoundland    | "America/St_Johns"
+}
+
+pub fn LabZone.day_at(self, moment: Moment) -> time.Date {
+  zone = tzdata.load(@iana_name) else panic("every zone in the table is in the database")
+  zone.to_local(moment).date
+}
+
+test "the day turns at the lab's midnight" {
+  moment = time.parse("2027-03-02T04:30:00Z") else panic("that's a moment")
+  expect LabZone.all.filter(zone => zone.day_at(moment).day == 2) == [:atlantic, :newfoundland]
+}

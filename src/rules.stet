@@ -1,0 +1,104 @@
+// What each rule in `State.rules` means. Each function says whether a change from `before` to
+// `after` keeps its rule.
+import server/saved_state { Tx }
+import ./records { Entry, minutes_in_a_day, Status }
+import ./roles { Role }
+import ./state { State }
+
+fn is_lab_head(tx: Tx) -> Bool { tx.role >= Role.lab_head.rank() }
+
+// ## The lab
+
+pub fn only_head_names(before: State, after: State, tx: Tx) -> Bool {
+  // A new account may come with its name, as the first lab head's does.
+  is_lab_head(tx) or after.names.all_changes(before.names, (id, old_name, _) => {
+    id == tx.user_id and old_name is none
+  })
+}
+
+pub fn only_head_sets_up(before: State, after: State, tx: Tx) -> Bool {
+  is_unchanged = after.zone == before.zone
+    and after.rigs.all_changes(before.rigs, (_, _, _) => false)
+    and after.founders.all_changes(before.founders, (_, _, _) => false)
+  is_unchanged or is_lab_head(tx)
+}
+
+pub fn people_and_rigs_stay(before: State, after: State) -> Bool {
+  after.names.all_changes(before.names, (_, _, name) => name is not none)
+    and after.rigs.all_changes(before.rigs, (_, _, rig) => rig is not none)
+}
+
+pub fn required_hours_stay(before: State, after: State) -> Bool {
+  after.rigs.all_changes(before.rigs, (id, old_rig, new_rig) => {
+    old_rig?.required_hours == new_rig?.required_hours or not before.has_signed_entries(id)
+  })
+}
+
+// ## Entries
+
+pub fn entries_start_unsigned(before: State, after: State, tx: Tx) -> Bool {
+  after.entries.all_changes(before.entries, (_, old_entry, new_entry) => {
+    (none, some(entry)) = (old_entry, new_entry) else return true
+    entry.work.trainee_id == tx.user_id and entry.status is :waiting and not entry.is_struck
+  })
+}
+
+pub fn entries_say_the_same(before: State, after: State) -> Bool {
+  after.entries.all_changes(before.entries, (_, old_entry, new_entry) => {
+    was = old_entry else return true
+    new_entry is some(entry) and entry.work == was.work and entry.corrects_id == was.corrects_id
+  })
+}
+
+pub fn only_its_people_move_it(before: State, after: State, tx: Tx) -> Bool {
+  after.entries.all_changes(before.entries, (_, old_entry, new_entry) => {
+    (some(was), some(entry)) = (old_entry, new_entry) else return true
+    entry.status == was.status or may_move(tx.user_id, was, entry.status)
+  })
+}
+
+// No move leaves `signed`, so a signature is never taken back.
+fn may_move(user_id: Str, was: Entry, status: Status) -> Bool {
+  if was.is_struck { return false }
+  match (was.status, status) {
+    (:waiting, :signed | :returned) => user_id == was.work.supervisor_id
+    (:waiting | :returned, :withdrawn | :corrected) => user_id == was.work.trainee_id
+    else => false
+  }
+}
+
+pub fn only_head_strikes(before: State, after: State, tx: Tx) -> Bool {
+  is_lab_head(tx) or after.entries.all_changes(before.entries, (_, old_entry, new_entry) => {
+    (old_entry?.is_struck else false) == (new_entry?.is_struck else false)
+  })
+}
+
+pub fn days_have_come(before: State, after: State, tx: Tx) -> Bool {
+  after.entries.all_new_values(
+    before.entries,
+    entry => entry.work.day,
+    day => day <= after.today(tx.now),
+  )
+}
+
+pub fn hours_fit_in_the_day(before: State, after: State) -> Bool {
+  after.entries.all_new_values(
+    before.entries,
+    entry => (entry.work, entry.is_standing()),
+    ((work, is_standing)) => {
+      not is_standing or after.minutes_on(work.trainee_id, work.day) <= minutes_in_a_day
+    },
+  )
+}
+
+// ## The record
+
+pub fn history_is_fixed(before: State, after: State) -> Bool {
+  after.history.all_old_rows(before.history, _ => false)
+}
+
+pub fn steps_are_recorded(before: State, after: State) -> Bool {
+  after.entries.all_changes(before.entries, (id, _, _) => {
+    after.history.count_under(id) > before.history.count_under(id)
+  })
+}

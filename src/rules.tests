@@ -1,0 +1,114 @@
+// These tests break each rule on purpose. The mutations never do, so nothing else would notice if a
+// rule were weakened or removed.
+import time
+import server/private_rows { Private }
+import server/saved_state
+import ./records { Event, Rig, Work }
+
+const monday = time.Date { year: 2027, month: 3, day: 1 }
+const tuesday = time.Date { year: 2027, month: 3, day: 2 }
+const balance = Rig { name: "Balance", description: "", required_hours: 10 }
+
+// Bo worked for 20 hours under Ann.
+fn bos_entry(status: Status = :waiting, is_struck: Bool = false) -> Entry {
+  work = Work { rig_id: "rig", trainee_id: "bo", supervisor_id: "ann", day: monday, minutes: 1_200 }
+  Entry { work, status, is_struck }
+}
+
+fn event_of(author_id: Str) -> Private<Event> {
+  Private("bo", Event { step: :handed_in, author_id, at: Moment.epoch(), remark: "" })
+}
+
+// Returns whether the rules let `user_id` make this edit at noon on Monday, to a lab that has the
+// one entry `saved`.
+fn is_allowed(user_id: Str, saved: Entry = bos_entry(), make_edit: fn(edit State)) -> Bool {
+  var before = State {}
+  for name in ["head", "ann", "bo", "cy"] { before.names.insert(name, name) }
+  before.rigs.insert("rig", balance)
+  before.entries.insert("1", saved)
+  before.history.insert(("1", "first"), event_of("bo"))
+
+  role = if user_id == "head" { Role.lab_head } else { Role.member }
+  var after = copy before
+  var tx = saved_state.fake_tx(user_id, monday.start_of_day() + 17h, role.rank())
+  make_edit(edit after)
+  saved_state.run_rules(before, after, edit tx)
+  tx.broken_rule is none
+}
+
+// Who may save `entry` under `id`, with a line in its history.
+fn who_may_save(id: Str, entry: Entry, saved: Entry = bos_entry()) -> List<Text> {
+  everyone: List<Text> = ["head", "ann", "bo", "cy"]
+  everyone.filter(user_id => is_allowed(user_id, saved: saved, db => {
+    db.entries.put(id, entry)
+    db.history.insert((id, "second"), event_of(user_id))
+  }))
+}
+
+test "only the lab head changes names, rigs, founders and the zone" {
+  user_id = each("head", "ann")
+  is_head = user_id == "head"
+  expect is_allowed(user_id, db => db.names.put("ann", "Ann")) == is_head
+  expect is_allowed(user_id, db => db.rigs.put("other", balance)) == is_head
+  expect is_allowed(user_id, db => db.founders.put(("rig", "ann"), monday)) == is_head
+  expect is_allowed(user_id, db => { db.zone = :pacific }) == is_head
+}
+
+test "not even the lab head removes a person, a rig, an entry or its history" {
+  expect not is_allowed("head", db => db.names.remove("cy"))
+  expect not is_allowed("head", db => db.rigs.remove("rig"))
+  expect not is_allowed("head", db => db.history.put(("1", "first"), event_of("cy")))
+  expect not is_allowed("head", db => {
+    db.entries.remove("1")
+    db.history.insert(("1", "second"), event_of("head"))
+  })
+}
+
+test "people hand in only their own hours, unsigned" {
+  withdrawn = bos_entry(status: :withdrawn)
+  expect who_may_save("2", bos_entry(), saved: withdrawn) == ["bo"]
+  expect who_may_save("2", bos_entry(status: :signed), saved: withdrawn).is_empty()
+}
+
+test "only the named supervisor signs or returns, and only the trainee takes back" {
+  expect who_may_save("1", bos_entry(status: each(:signed, :returned))) == ["ann"]
+  expect who_may_save("1", bos_entry(status: each(:withdrawn, :corrected))) == ["bo"]
+  expect who_may_save("1", bos_entry(status: :signed), saved: bos_entry(status: :returned))
+    .is_empty()
+}
+
+test "a signature is never taken back, and a struck entry isn't signed" {
+  unsigned = bos_entry(status: each(:waiting, :returned, :withdrawn, :corrected))
+  expect who_may_save("1", unsigned, saved: bos_entry(status: :signed)).is_empty()
+  signed = bos_entry(status: :signed, is_struck: true)
+  expect who_may_save("1", signed, saved: bos_entry(is_struck: true)).is_empty()
+}
+
+test "nobody rewords an entry" {
+  var entry = bos_entry()
+  entry.work.minutes = 60
+  expect who_may_save("1", entry).is_empty()
+}
+
+test "only the lab head strikes or reinstates an entry, and that's recorded" {
+  struck = bos_entry(is_struck: true)
+  expect who_may_save("1", struck) == ["head"]
+  expect who_may_save("1", bos_entry(), saved: struck) == ["head"]
+  expect not is_allowed("head", db => db.entries.put("1", struck))
+}
+
+test "a day that hasn't come has no hours, and no day has more than 24" {
+  var entry = bos_entry()
+  entry.work.minutes = 240
+  expect who_may_save("2", entry) == ["bo"]
+  entry.work.minutes = 241
+  expect who_may_save("2", entry).is_empty()
+  entry.work.day = tuesday
+  expect who_may_save("2", entry).is_empty()
+}
+
+test "a rig's required hours are fixed while a signed entry stands on it" {
+  harder = Rig { ..balance, required_hours: 11 }
+  expect is_allowed("head", db => db.rigs.put("rig", harder))
+  expect not is_allowed("head", saved: bos_entry(status: :signed), db => db.rigs.put("rig", harder))
+}
