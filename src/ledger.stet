@@ -1,0 +1,136 @@
+// One rig's entries and founders, and what they come to.
+import time
+import ./qualifying { Facts, FirstDays, has_begun, Session }
+import ./records { Entry, Rig }
+
+pub data Line { id: Text, entry: Entry }
+
+// `founders` has the day from which each is qualified, by their id.
+pub data RigLog { rig_id: Text, rig: Rig, founders: Map<Text, time.Date>, lines: List<Line> }
+
+// What an entry amounts to. One that's `void` is signed, by someone who wasn't qualified that day.
+pub type Verdict = counts | void | waiting | returned | withdrawn | corrected | struck
+
+// A log, with who is qualified by it. The two can't get out of step.
+pub type Ledger { pub readonly log: RigLog, first_days: FirstDays }
+  claim qualifying.follows_rule(@first_days, facts_of(@log))
+
+pub fn Ledger.new(take log: RigLog) -> Ledger {
+  first_days = qualifying.first_days_of(facts_of(log))
+  Ledger { log, first_days }
+}
+
+fn facts_of(log: RigLog) -> Facts {
+  Facts {
+    required_minutes: log.rig.required_hours * 60,
+    founders: founding_days(log.founders),
+    sessions: sessions_of(log.lines),
+  }
+}
+
+fn founding_days(founders: Map<Text, time.Date>) -> FirstDays {
+  var days = FirstDays()
+  for id, since in founders { days[id] = since.day_number() }
+  days
+}
+
+fn sessions_of(lines: [Line]) -> List<Session> {
+  claim result
+    == lines
+      .filter(line => line.entry.status is :signed and not line.entry.is_struck)
+      .map(line => session_of(line.entry))
+
+  lines.filter(line => line.entry.stands_signed()).map(line => session_of(line.entry))
+}
+
+fn session_of(entry: Entry) -> Session {
+  work = entry.work
+  Session {
+    trainee: work.trainee_id,
+    signer: work.supervisor_id,
+    day: work.day.day_number(),
+    minutes: work.minutes,
+  }
+}
+
+// This is tomorrow for someone who has finished their hours today.
+pub fn Ledger.qualified_from(self, person_id: Str) -> time.Date? {
+  @first_days.get(person_id).map(day => time.Date.from_day_number(day))
+}
+
+pub fn Ledger.was_qualified(self, person_id: Str, day: time.Date) -> Bool {
+  qualifying.is_qualified(@first_days, person_id, day.day_number())
+}
+
+pub fn Ledger.verdict(self, entry: Entry) -> Verdict {
+  claim (result is :counts)
+    == (entry.status is :signed
+      and not entry.is_struck
+      and has_begun(@first_days, entry.work.supervisor_id, entry.work.day.day_number()))
+
+  if entry.is_struck { return :struck }
+  match entry.status {
+    :signed if @was_qualified(entry.work.supervisor_id, entry.work.day) => :counts
+    :signed => :void
+    :waiting => :waiting
+    :returned => :returned
+    :withdrawn => :withdrawn
+    :corrected => :corrected
+  }
+}
+
+// The ids of the founders, and of everyone who has an entry standing.
+pub fn Ledger.people(self) -> Set<Text> {
+  var ids = Set.of(@log.founders.keys())
+  for line in @log.lines {
+    if line.entry.is_standing() { ids.add(line.entry.work.trainee_id) }
+  }
+
+  ids
+}
+
+pub fn Ledger.minutes_of(self, trainee_id: Str, verdict: Verdict) -> Int {
+  @log.lines.sum(line => {
+    work = line.entry.work
+    if work.trainee_id == trainee_id and @verdict(line.entry) == verdict { work.minutes } else { 0 }
+  })
+}
+
+// Who trained this person, and for how many minutes each, by id. Hours that they worked once they
+// were qualified are practice, and are left out.
+pub fn Ledger.teachers_of(self, trainee_id: Str) -> Map<Text, Int> {
+  var minutes = Map<Text, Int>()
+  for line in @log.lines {
+    work = line.entry.work
+    if work.trainee_id != trainee_id or @verdict(line.entry) is not :counts { continue }
+    if not @was_qualified(trainee_id, work.day) {
+      minutes.get_or_insert(work.supervisor_id, 0) += work.minutes
+    }
+  }
+
+  minutes
+}
+
+// ## What if
+
+// The ledger as it would be with this entry struck, or reinstated.
+pub fn Ledger.with_strike(self, entry_id: Str, is_struck: Bool) -> Ledger {
+  var log = copy @log
+  for edit line in log.lines {
+    if line.id == entry_id { line.entry.is_struck = is_struck }
+  }
+
+  Ledger(log)
+}
+
+// The ledger as it would be with this person a founder from `since`, or else not one at all.
+pub fn Ledger.with_founder(self, person_id: Str, since: time.Date?) -> Ledger {
+  var log = copy @log
+  if since is some(day) {
+    log.founders[person_id] = day
+  } else {
+    _ = log.founders.swap_remove(person_id)
+  }
+
+  Ledger(log)
+}

@@ -1,0 +1,64 @@
+import ./records { Minutes, Status, Work }
+
+pub fn march(day: Int) -> time.Date { time.Date.of(2027, 3, day) else panic("not a day in March") }
+
+pub fn line(
+  id: Str,
+  trainee_id: Str,
+  supervisor_id: Str,
+  day: Int,
+  minutes: Minutes,
+  status: Status = :signed,
+) -> Line {
+  work = Work { rig_id: "rig", trainee_id, supervisor_id, day: march(day), minutes }
+  Line { id, entry: Entry { work, status } }
+}
+
+// Ann founds the rig on March 1, and it takes ten hours to qualify.
+pub fn ledger_with(take lines: List<Line>) -> Ledger {
+  rig = Rig { name: "Balance", description: "", required_hours: 10 }
+  Ledger(RigLog { rig_id: "rig", rig, founders: Map.of(["ann"], id => (id, march(1))), lines })
+}
+
+test "only a signed entry that isn't struck brings anyone closer" {
+  unsigned =
+    line("1", "bo", "ann", 2, 600, status: each(:waiting, :returned, :withdrawn, :corrected))
+  expect ledger_with([unsigned]).qualified_from("bo") is none
+
+  signed = ledger_with([line("1", "bo", "ann", 2, 600)])
+  expect signed.qualified_from("bo") == march(3)
+  expect signed.with_strike("1", true).qualified_from("bo") is none
+  expect signed.with_strike("1", true).with_strike("1", false).qualified_from("bo") == march(3)
+}
+
+test "hours are added up by what they amount to" {
+  ledger = ledger_with([
+    line("1", "bo", "ann", 2, 100),
+    line("2", "bo", "ann", 3, 20),
+    line("3", "bo", "cy", 3, 45),
+    line("4", "bo", "ann", 4, 7, status: :waiting),
+    line("5", "cy", "ann", 4, 300),
+  ])
+  expect ledger.minutes_of("bo", :counts) == 120
+  expect ledger.minutes_of("bo", :void) == 45
+  expect ledger.minutes_of("bo", :waiting) == 7
+}
+
+test "someone's teachers are those whose hours counted, up to the day that they finished" {
+  ledger = ledger_with([
+    line("1", "bo", "ann", 2, 600),
+    line("2", "cy", "bo", 2, 60),  // Bo isn't qualified yet.
+    line("3", "cy", "bo", 3, 500),
+    line("4", "cy", "ann", 4, 130),
+    line("5", "cy", "ann", 5, 60),  // Cy is qualified by now.
+  ])
+  teachers = ledger.teachers_of("cy")
+  expect teachers.size == 2 and teachers.get("bo") == 500 and teachers.get("ann") == 130
+}
+
+test "a founder's day decides which of their signatures count" {
+  ledger = ledger_with([line("1", "bo", "ann", 2, 600)])
+  expect ledger.with_founder("ann", march(2)).qualified_from("bo") == march(3)
+  expect ledger.with_founder("ann", march(3)).qualified_from("bo") is none
+  expect ledger.with_founder("ann", none).qualified_from("bo") is none
+}
