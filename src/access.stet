@@ -1,13 +1,115 @@
 // Who may see and do what. Queries and mutations get their rows from these functions, and don't
 // test the user themselves.
+import calls
 import server/backend { User }
-import ./records { Rig }
+import server/private_rows { Private }
+import ./ledger { Ledger, Line, RigLog }
+import ./records { Entry, Event, Rig, Status }
 import ./roles { Role }
 import ./state { State }
 
 pub fn is_lab_head(user: User) -> Bool { user.role >= Role.lab_head.rank() }
 
+// ## Rigs
+
 // Every member sees every rig. Those in use come first, each group by name.
 pub fn rigs(db: State, _user: User) -> List<(Text, Rig)> {
   db.rigs.all().to_list().sorted_by(((_, rig)) => (rig.is_retired, rig.name.lower_ascii()))
+}
+
+// The rig's log, without the entries that this user may not see. None of those is signed, so
+// everyone gets the same qualifications.
+pub fn ledger(db: State, user: User, rig_id: Str) -> Ledger {
+  rig = db.rigs.get(rig_id) else fail calls.not_found("There's no such rig.")
+  founders = Map.of(db.founders.all().under(rig_id).to_list(), ((key, since)) => (key.1, since))
+  rows = db.entries.all_with_key(it => it.rig, rig_id).to_list()
+  lines = rows.filter(row => may_see(user, row.1)).map(((id, saved)) => Line { id, entry: saved })
+  Ledger(RigLog { rig_id, rig, founders, lines })
+}
+
+// ## Seeing an entry
+
+fn is_concerned(user: User, saved: Entry) -> Bool {
+  user.id == saved.work.trainee_id or user.id == saved.work.supervisor_id or is_lab_head(user)
+}
+
+pub fn may_see(user: User, saved: Entry) -> Bool {
+  // A signed entry is never hidden, or people would disagree about who is qualified.
+  claim if saved.status is :signed { result }
+
+  saved.status is :signed or is_concerned(user, saved)
+}
+
+pub fn entry(db: State, user: User, id: Str) -> Entry {
+  if db.entries.get(id) is some(saved) and may_see(user, saved) { return saved }
+  fail calls.not_found("There's no such entry.")
+}
+
+// Oldest first. It's empty for a member whom the entry doesn't concern.
+pub fn history(db: State, user: User, id: Str) -> List<Event> {
+  saved = entry(db, user, id)
+  db.history.all().under(id).values().filter_map(stored => open_event(user, saved, stored))
+}
+
+// This is the only function that may look inside the history (see main.stet).
+pub fn open_event(user: User, saved: Entry, stored: Private<Event>) -> Event? {
+  claim if result is not none {
+    stored.owner == saved.work.trainee_id
+      and (user.id == stored.owner
+        or user.id == saved.work.supervisor_id
+        or user.role >= Role.lab_head.rank())
+  }
+
+  if not is_concerned(user, saved) { return none }
+  copy stored.read(private_rows.read_as(saved.work.trainee_id))
+}
+
+// ## Acting on an entry
+
+pub type EntryAction = sign | give_back | withdraw | correct | strike | reinstate
+
+// Returns the entry if `user` may do `action` to it. Otherwise the page shows why they may not.
+pub fn entry_to(action: EntryAction, db: State, user: User, id: Str) -> Entry {
+  saved = entry(db, user, id)
+  if refusal(user, saved, action) is some(reason) { fail calls.forbidden(reason) }
+  saved
+}
+
+// The page offers just these.
+pub fn allowed(user: User, saved: Entry) -> List<EntryAction> {
+  EntryAction.all.filter(action => refusal(user, saved, action) is none)
+}
+
+fn refusal(user: User, saved: Entry, action: EntryAction) -> Str? {
+  // The rules would hold if every signature were refused, so this says just when one is allowed.
+  claim if action is :sign | :give_back {
+    (result is none)
+      == (user.id == saved.work.supervisor_id and saved.status is :waiting and not saved.is_struck)
+  }
+
+  // Not even the lab head signs their own hours.
+  claim if action is :sign and user.id == saved.work.trainee_id { result is not none }
+
+  match action {
+    :sign | :give_back if user.id != saved.work.supervisor_id =>
+      "Only the supervisor who is named on an entry can sign or return it."
+    :withdraw | :correct if user.id != saved.work.trainee_id =>
+      "Only the trainee who handed in an entry can take it back."
+    :strike | :reinstate if not is_lab_head(user) =>
+      "Only the lab head can strike or reinstate an entry."
+    else => too_late(action, saved.status, saved.is_struck)
+  }
+}
+
+// The first row that matches wins.
+table too_late(action: EntryAction, status: Status, is_struck: Bool) -> Str? {
+  :reinstate          | _          | true  => none
+  :reinstate          | _          | false => "That entry isn't struck."
+  _                   | _          | true  => "The lab head has struck that entry."
+  _                   | :withdrawn | _     => "That entry has been withdrawn."
+  _                   | :corrected | _     => "That entry has been replaced by a corrected one."
+  :strike             | _          | _     => none
+  _                   | :signed    | _     => "That entry has already been signed."
+  :sign or :give_back | :returned  | _     => "That entry has already been returned."
+  _                   | _          | _     => none
 }

@@ -2,8 +2,11 @@ import server/access_test { Customer }
 import server/scenarios { anonymous }
 import server/two_worlds
 import ./account { joined, signed_in }
+import ./entries { Hours }
+import ./lab { february, new_lab }
 import ./main { play }
 import ./people { invited }
+import ./rigs { RigDetails }
 
 // This fails if a user can see or change what's another's, or use what's the lab head's. It finds
 // each export by itself. What the whole lab is meant to share is listed here.
@@ -13,36 +16,59 @@ test "each route keeps users apart" with scenarios {
     :shared("/_calls/account/join"),
     :shared("/_calls/reset/*"),
     :shared("/_calls/rigs/list"),
+    :shared_input("/_calls/entries/*", "rig_id"),
+    :shared_input("/_calls/entries/*", "supervisor_id"),
   ])
 }
 
 // The test above lets a `:shared` route send anything. This one plays a scene twice, changing only
-// a secret, and fails if any route then sends an outsider something different. Copy it for each
-// thing that your app hides, such as a private title or a bid.
+// a secret, and fails if any route then sends an outsider something different.
 test "only the lab head can tell what a member's email address is" with scenarios {
   set_time_limit(5m)
   two_worlds.run(play, worlds => {
-    (admin, (bo, _)) = (signed_in("admin"), invited("bo"))
+    lab = new_lab()
     _ = worlds.secretly_either(
-      owner: admin,
-      outsiders: [bo, anonymous()],
-      () => admin.post_call(Server.people.invite("Ann", "ann@example.com", :member)),
-      () => admin.post_call(Server.people.invite("Ann", "amy@example.com", :member)),
+      owner: lab.head,
+      outsiders: [lab.bo.client, anonymous()],
+      () => lab.head.post_call(Server.people.invite("Di", "di@example.com", :member)),
+      () => lab.head.post_call(Server.people.invite("Di", "dee@example.com", :member)),
     )
+    _ = lab.hand_in(lab.bo, lab.ann, 1, 60)
   })
 }
 
-// This is called for each of two users, on one server. If the test can't make an export work, it
-// prints a line to add here, and a release waits for that.
+// This is called for each of two groups of users, on one server. If the test can't make an export
+// work, it prints a line to add here.
 fn set_up_users(name: Str) -> Customer {
-  (user, signed_out, admin) = (joined(name), joined("old-{name}"), signed_in("admin"))
+  (signed_out, head) = (joined("old-{name}"), signed_in("admin"))
   expect signed_out.post("/_calls/sign_out", "").status() == 204
+  head.send(Server.people.invite("new-{name}", "new-{name}@example.com", :member))
   (leaver, leaver_id) = invited("left-{name}", :lab_head)
+  ((trainee, _), (mentor, mentor_id)) = (invited(name), invited("mentor-{name}"))
+
+  // The whole lab sees the rigs, the people's names and the signed entries, so only what's written
+  // on an entry has the group's name in it.
+  details = RigDetails { name: "Rig {name.size}", description: "", required_hours: 10 }
+  rig_id = head.send(Server.rigs.add(details))
+  hours = Hours {
+    rig_id,
+    day: february(1),
+    minutes: 60,
+    supervisor_id: mentor_id,
+    note: "{name} ran it",
+  }
+
+  ids = List.filled_by(5, _ => trainee.send(Server.entries.hand_in(hours)))
+  _ = trainee.send(Server.entries.correct(ids[0], hours))
+  trainee.send(Server.entries.withdraw(ids[1]))
+  mentor.send(Server.entries.sign(ids[2]))
+  mentor.send(Server.entries.give_back(ids[3], "{name} left early"))
+
   Customer {
-    people: [user],
-    staff: [copy admin],  // They may see every user's data.
+    people: [trainee, mentor],
+    staff: [copy head],  // They may see every user's data.
     staff_only: ["/_calls/people/* /_calls/rigs/add"],
     refused: [(signed_out, "/_calls/account/me")],
-    leavers: [(leaver, admin.new_call(Server.people.set_disabled(leaver_id, true)))],
+    leavers: [(leaver, head.new_call(Server.people.set_disabled(leaver_id, true)))],
   }
 }

@@ -55,6 +55,8 @@ pub fn Entry.stands_signed(self) -> Bool { @status is :signed and not @is_struck
 
 pub type Remark = Text where it.char_count() <= 1_000, "Keep it to 1,000 characters."
 
+pub type Reason = Remark where not it.is_blank(), "Give a reason."
+
 pub type Step = handed_in | signed | returned | withdrawn | corrected | struck | reinstated
 
 // One step in an entry's life, with whatever its author wrote about it.

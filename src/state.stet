@@ -64,36 +64,66 @@ pub State is saved_state.Stored {
     // A new table won't compile until it's listed here, as a reminder to give it rules.
     State { zone: _, names: _, rigs: _, founders: _, entries: _, history: _ } = after
 
-    kept_names = tx.keeps_rule("only the lab head sets a name", rules.only_head_names(before, after, tx))
+    kept_names =
+      tx.keeps_rule("only the lab head sets a name", rules.only_head_names(before, after, tx))
     proved require kept_names
 
-    kept_lab = tx.keeps_rule("only the lab head changes the rigs, their founders or the time zone", rules.only_head_sets_up(before, after, tx))
+    kept_lab = tx.keeps_rule(
+      "only the lab head changes the rigs, their founders or the time zone",
+      rules.only_head_sets_up(before, after, tx),
+    )
     proved require kept_lab
 
-    kept_all = tx.keeps_rule("no person or rig is removed", rules.people_and_rigs_stay(before, after))
+    kept_all =
+      tx.keeps_rule("no person or rig is removed", rules.people_and_rigs_stay(before, after))
     proved require kept_all
 
-    kept_start = tx.keeps_rule("people hand in only their own hours, unsigned", rules.entries_start_unsigned(before, after, tx))
+    kept_start = tx.keeps_rule(
+      "people hand in only their own hours, unsigned",
+      rules.entries_start_unsigned(before, after, tx),
+    )
     proved require kept_start
 
-    kept_words = tx.keeps_rule("an entry is never reworded or deleted", rules.entries_say_the_same(before, after))
+    kept_words = tx.keeps_rule(
+      "an entry is never reworded or deleted",
+      rules.entries_say_the_same(before, after),
+    )
     proved require kept_words
 
-    kept_moves = tx.keeps_rule("only its supervisor signs or returns an entry, and only its trainee takes it back", rules.only_its_people_move_it(before, after, tx))
+    kept_moves = tx.keeps_rule(
+      "only its supervisor signs or returns an entry, and only its trainee takes it back",
+      rules.only_its_people_move_it(before, after, tx),
+    )
     proved require kept_moves
 
-    kept_strikes = tx.keeps_rule("only the lab head strikes or reinstates an entry", rules.only_head_strikes(before, after, tx))
+    kept_strikes = tx.keeps_rule(
+      "only the lab head strikes or reinstates an entry",
+      rules.only_head_strikes(before, after, tx),
+    )
     proved require kept_strikes
 
-    kept_history = tx.keeps_rule("the history is never changed", rules.history_is_fixed(before, after))
+    kept_history =
+      tx.keeps_rule("the history is never changed", rules.history_is_fixed(before, after))
     proved require kept_history
 
-    kept_record = tx.keeps_rule("every step in an entry's life is recorded", rules.steps_are_recorded(before, after))
+    kept_record = tx.keeps_rule(
+      "every step in an entry's life is recorded",
+      rules.steps_are_recorded(before, after),
+    )
     proved require kept_record
 
-    tx.guard_rule("nobody hands in hours for a day that hasn't come", rules.days_have_come(before, after, tx))
-    tx.guard_rule("nobody has more than 24 hours on one day", rules.hours_fit_in_the_day(before, after))
-    tx.guard_rule("a rig's required hours are fixed while a signed entry stands", rules.required_hours_stay(before, after))
+    tx.guard_rule(
+      "nobody hands in hours for a day that hasn't come",
+      rules.days_have_come(before, after, tx),
+    )
+    tx.guard_rule(
+      "nobody has more than 24 hours on one day",
+      rules.hours_fit_in_the_day(before, after),
+    )
+    tx.guard_rule(
+      "a rig's required hours are fixed while a signed entry stands",
+      rules.required_hours_stay(before, after),
+    )
   }
 
   // These are also tested on the rows that a release starts with.

@@ -1,0 +1,85 @@
+// An entry's life, from being handed in to being signed. What an entry says never changes, so its
+// id is all that a decision needs: a screen that's behind can't sign hours that it didn't show.
+import calls
+import time
+import server/backend { Tx, User }
+import server/private_rows { Private }
+import ./access
+import ./records { Entry, Event, Minutes, minutes_in_a_day, Reason, Remark, Step, Work }
+import ./state { State }
+
+// What a trainee fills in.
+pub data Hours { rig_id: Text, day: time.Date, minutes: Minutes, supervisor_id: Text, note: Remark }
+
+export mutation hand_in(user: User, edit db: State, edit tx: Tx, hours: Hours) -> Text {
+  check_rig_takes_hours(db, hours.rig_id)
+  add(user, edit db, edit tx, hours, none)
+}
+
+// Hands in `hours` in place of an entry that hasn't been signed.
+export mutation correct(user: User, edit db: State, edit tx: Tx, id: Text, hours: Hours) -> Text {
+  earlier = access.entry_to(:correct, db, user, id)
+  if hours.rig_id != earlier.work.rig_id { check_rig_takes_hours(db, hours.rig_id) }
+  save(edit db, edit tx, id, Entry { ..earlier, status: :corrected }, :corrected, "")
+  add(user, edit db, edit tx, hours, id)
+}
+
+export mutation withdraw(user: User, edit db: State, edit tx: Tx, id: Text) {
+  entry = access.entry_to(:withdraw, db, user, id)
+  save(edit db, edit tx, id, Entry { ..entry, status: :withdrawn }, :withdrawn, "")
+}
+
+export mutation sign(user: User, edit db: State, edit tx: Tx, id: Text) {
+  entry = access.entry_to(:sign, db, user, id)
+  save(edit db, edit tx, id, Entry { ..entry, status: :signed }, :signed, "")
+}
+
+export mutation give_back(user: User, edit db: State, edit tx: Tx, id: Text, reason: Reason) {
+  entry = access.entry_to(:give_back, db, user, id)
+  save(edit db, edit tx, id, Entry { ..entry, status: :returned }, :returned, reason)
+}
+
+fn add(user: User, edit db: State, edit tx: Tx, hours: Hours, corrects_id: Text?) -> Text {
+  Hours { rig_id, day, minutes, supervisor_id, note } = hours
+  if supervisor_id == user.id {
+    fail calls.invalid("You can't supervise yourself.", field: "supervisor_id")
+  }
+
+  if tx.members.get(supervisor_id)?.disabled != false {
+    fail calls.invalid(
+      "That person isn't in the lab any more, so they couldn't sign.",
+      field: "supervisor_id",
+    )
+  }
+
+  if day > db.today(tx.now) {
+    fail calls.invalid("That day hasn't come yet.", field: "day")
+  }
+
+  if db.minutes_on(user.id, day) + minutes > minutes_in_a_day {
+    fail calls.invalid(
+      "With your other entries, that would be over 24 hours in one day.",
+      field: "minutes",
+    )
+  }
+
+  id = tx.new_id()
+  if db.entries.has(id) { panic("a new id is never in use") }
+  work = Work { rig_id, trainee_id: user.id, supervisor_id, day, minutes }
+  save(edit db, edit tx, id, Entry { work, corrects_id }, :handed_in, note)
+  id
+}
+
+fn check_rig_takes_hours(db: State, rig_id: Str) {
+  rig = db.rigs.get(rig_id) else fail calls.invalid("Choose a rig.", field: "rig_id")
+  if rig.is_retired {
+    fail calls.invalid("That rig has been retired, and takes no new hours.", field: "rig_id")
+  }
+}
+
+// Saves an entry, along with the step that made it so.
+pub fn save(edit db: State, edit tx: Tx, id: Str, entry: Entry, step: Step, remark: Remark) {
+  event = Event { step, author_id: tx.user_id, at: tx.now, remark }
+  db.history.insert((id, tx.new_id()), Private(entry.work.trainee_id, event))
+  db.entries.put(id, entry)
+}

@@ -1,0 +1,58 @@
+// A small lab for the scenes to work in. A scene starts on Monday, March 1, 2027, so its entries
+// are for days in February.
+import time
+import server/scenarios { TestClient }
+import ./account { signed_in }
+import ./entries { Hours }
+import ./people { invited }
+import ./records { Minutes }
+import ./rigs { RigDetails }
+
+pub data Colleague { id: Text, client: TestClient }
+
+// It has one rig, the force balance, which takes ten hours.
+pub data Lab { rig_id: Text, head: TestClient, ann: Colleague, bo: Colleague, cy: Colleague }
+
+pub fn february(day: Int) -> time.Date {
+  time.Date.of(2027, 2, day) else panic("not a day in February")
+}
+
+pub fn colleague(name: Str) -> Colleague {
+  (client, id) = invited(name.lower_ascii(), shown_as: name)
+  Colleague { id, client }
+}
+
+pub fn new_lab() -> Lab {
+  head = signed_in("admin")
+  details = RigDetails { name: "Force balance", description: "", required_hours: 10 }
+  rig_id = head.send(Server.rigs.add(details))
+  Lab { rig_id, head, ann: colleague("Ann"), bo: colleague("Bo"), cy: colleague("Cy") }
+}
+
+pub fn Lab.hours(self, supervisor: Colleague, day: Int, minutes: Minutes) -> Hours {
+  Hours { rig_id: @rig_id, day: february(day), minutes, supervisor_id: supervisor.id, note: "" }
+}
+
+// Returns the entry's id.
+pub fn Lab.hand_in(
+  self,
+  trainee: Colleague,
+  supervisor: Colleague,
+  day: Int,
+  minutes: Minutes,
+) -> Text {
+  trainee.client.send(Server.entries.hand_in(@hours(supervisor, day, minutes)))
+}
+
+// Hands in an entry, has it signed, and returns its id.
+pub fn Lab.train(
+  self,
+  trainee: Colleague,
+  supervisor: Colleague,
+  day: Int,
+  minutes: Minutes,
+) -> Text {
+  id = @hand_in(trainee, supervisor, day, minutes)
+  supervisor.client.send(Server.entries.sign(id))
+  id
+}
