@@ -7,6 +7,7 @@ import ./lab { february, new_lab }
 import ./main { play }
 import ./people { invited }
 import ./rigs { RigDetails }
+import ./founders
 
 // This fails if a user can see or change what's another's, or use what's the lab head's. It finds
 // each export by itself. What the whole lab is meant to share is listed here.
@@ -50,6 +51,11 @@ fn set_up_users(name: Str) -> Customer {
   // on an entry has the group's name in it.
   details = RigDetails { name: "Rig {name.size}", description: "", required_hours: 10 }
   rig_id = head.send(Server.rigs.add(details))
+  head.send(
+    Server.founders.set(
+      calls.Seen.of(head.send(Server.founders.preview(rig_id, mentor_id, february(1))))
+    )
+  )
   hours = Hours {
     rig_id,
     day: february(1),
@@ -67,7 +73,7 @@ fn set_up_users(name: Str) -> Customer {
   Customer {
     people: [trainee, mentor],
     staff: [copy head],  // They may see every user's data.
-    staff_only: ["/_calls/people/* /_calls/rigs/add"],
+    staff_only: ["/_calls/people/* /_calls/founders/* /_calls/rigs/add"],
     refused: [(signed_out, "/_calls/account/me")],
     leavers: [(leaver, head.new_call(Server.people.set_disabled(leaver_id, true)))],
   }

@@ -1,5 +1,6 @@
 // A small lab for the scenes to work in. A scene starts on Monday, March 1, 2027, so its entries
 // are for days in February.
+import calls { Seen }
 import time
 import server/scenarios { TestClient }
 import ./account { signed_in }
@@ -7,10 +8,11 @@ import ./entries { Hours }
 import ./people { invited }
 import ./records { Minutes }
 import ./rigs { RigDetails }
+import ./founders
 
 pub data Colleague { id: Text, client: TestClient }
 
-// It has one rig, the force balance, which takes ten hours.
+// It has one rig, the force balance, which takes ten hours. Ann founded it on February 1.
 pub data Lab { rig_id: Text, head: TestClient, ann: Colleague, bo: Colleague, cy: Colleague }
 
 pub fn february(day: Int) -> time.Date {
@@ -26,7 +28,14 @@ pub fn new_lab() -> Lab {
   head = signed_in("admin")
   details = RigDetails { name: "Force balance", description: "", required_hours: 10 }
   rig_id = head.send(Server.rigs.add(details))
-  Lab { rig_id, head, ann: colleague("Ann"), bo: colleague("Bo"), cy: colleague("Cy") }
+  lab = Lab { rig_id, head, ann: colleague("Ann"), bo: colleague("Bo"), cy: colleague("Cy") }
+  lab.set_founder(lab.ann, february(1))
+  lab
+}
+
+pub fn Lab.set_founder(self, founder: Colleague, since: time.Date?) {
+  plan = @head.send(Server.founders.preview(@rig_id, founder.id, since))
+  @head.send(Server.founders.set(Seen.of(plan)))
 }
 
 pub fn Lab.hours(self, supervisor: Colleague, day: Int, minutes: Minutes) -> Hours {

@@ -1,7 +1,7 @@
 // One rig's entries and founders, and what they come to.
 import time
 import ./qualifying { Facts, FirstDays, has_begun, Session }
-import ./records { Entry, Rig }
+import ./records { Entry, Rig, Shift }
 
 pub data Line { id: Text, entry: Entry }
 
@@ -133,4 +133,24 @@ pub fn Ledger.with_founder(self, person_id: Str, since: time.Date?) -> Ledger {
   }
 
   Ledger(log)
+}
+
+// Everyone whose first day is different in `after`, and nobody else.
+pub fn Ledger.shifts_to(self, after: Ledger) -> List<Shift> {
+  claim every id: Text {
+    if @qualified_from(id) != after.qualified_from(id) {
+      any shift in result { shift.person_id == id }
+    }
+  }
+
+  claim every shift in result {
+    shift.was == @qualified_from(shift.person_id)
+      and shift.becomes == after.qualified_from(shift.person_id)
+      and shift.was != shift.becomes
+  }
+
+  ids = @first_days.keys() + after.first_days.keys().filter(id => not @first_days.has(id))
+  ids
+    .map(id => Shift { person_id: id, was: @qualified_from(id), becomes: after.qualified_from(id) })
+    .filter(shift => shift.was != shift.becomes)
 }

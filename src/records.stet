@@ -61,3 +61,14 @@ pub type Step = handed_in | signed | returned | withdrawn | corrected | struck |
 
 // One step in an entry's life, with whatever its author wrote about it.
 pub data Event { step: Step, author_id: Text, at: Moment, remark: Remark }
+
+// ## Corrections
+
+// A move of the day from which someone is qualified. None means not at all.
+pub data Shift { person_id: Text, was: time.Date?, becomes: time.Date? }
+
+// What the lab head did: to the entry with this id, or to someone's founding day.
+pub type Change = struck(Text) | reinstated(Text) | founding(Shift)
+
+// It keeps what the change did at the time, so that those whom it reached can find out why.
+pub data Correction { change: Change, author_id: Text, at: Moment, shifts: List<Shift> }

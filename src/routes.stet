@@ -5,6 +5,7 @@ import ./account
 import ./account_mail
 import ./rigs
 import ./entries
+import ./founders
 import ./people
 import ./reset
 import ./state { database }
@@ -21,6 +22,7 @@ pub fn add(edit router: backend.Router) {
   account.add_routes(edit router)
   rigs.add_routes(edit router)
   entries.add_routes(edit router)
+  founders.add_routes(edit router)
   people.add_routes(edit router)
   reset.add_routes(edit router)
   backend.add_sign_out(edit router, database)

@@ -20,6 +20,7 @@ pub fn only_head_sets_up(before: State, after: State, tx: Tx) -> Bool {
   is_unchanged = after.zone == before.zone
     and after.rigs.all_changes(before.rigs, (_, _, _) => false)
     and after.founders.all_changes(before.founders, (_, _, _) => false)
+    and after.corrections.all_changes(before.corrections, (_, _, _) => false)
   is_unchanged or is_lab_head(tx)
 }
 
@@ -95,6 +96,7 @@ pub fn hours_fit_in_the_day(before: State, after: State) -> Bool {
 
 pub fn history_is_fixed(before: State, after: State) -> Bool {
   after.history.all_old_rows(before.history, _ => false)
+    and after.corrections.all_old_rows(before.corrections, _ => false)
 }
 
 pub fn steps_are_recorded(before: State, after: State) -> Bool {

@@ -3,7 +3,7 @@
 import time
 import server/private_rows { Private }
 import server/saved_state
-import ./records { Event, Rig, Work }
+import ./records { Correction, Event, Rig, Work }
 
 const monday = time.Date { year: 2027, month: 3, day: 1 }
 const tuesday = time.Date { year: 2027, month: 3, day: 2 }
@@ -19,6 +19,10 @@ fn event_of(author_id: Str) -> Private<Event> {
   Private("bo", Event { step: :handed_in, author_id, at: Moment.epoch(), remark: "" })
 }
 
+fn correction() -> Correction {
+  Correction { change: :struck("1"), author_id: "head", at: Moment.epoch(), shifts: [] }
+}
+
 // Returns whether the rules let `user_id` make this edit at noon on Monday, to a lab that has the
 // one entry `saved`.
 fn is_allowed(user_id: Str, saved: Entry = bos_entry(), make_edit: fn(edit State)) -> Bool {
@@ -27,6 +31,7 @@ fn is_allowed(user_id: Str, saved: Entry = bos_entry(), make_edit: fn(edit State
   before.rigs.insert("rig", balance)
   before.entries.insert("1", saved)
   before.history.insert(("1", "first"), event_of("bo"))
+  before.corrections.insert(("rig", "first"), correction())
 
   role = if user_id == "head" { Role.lab_head } else { Role.member }
   var after = copy before
@@ -45,18 +50,20 @@ fn who_may_save(id: Str, entry: Entry, saved: Entry = bos_entry()) -> List<Text>
   }))
 }
 
-test "only the lab head changes names, rigs, founders and the zone" {
+test "only the lab head changes names, rigs, founders, corrections and the zone" {
   user_id = each("head", "ann")
   is_head = user_id == "head"
   expect is_allowed(user_id, db => db.names.put("ann", "Ann")) == is_head
   expect is_allowed(user_id, db => db.rigs.put("other", balance)) == is_head
   expect is_allowed(user_id, db => db.founders.put(("rig", "ann"), monday)) == is_head
+  expect is_allowed(user_id, db => db.corrections.put(("rig", "next"), correction())) == is_head
   expect is_allowed(user_id, db => { db.zone = :pacific }) == is_head
 }
 
 test "not even the lab head removes a person, a rig, an entry or its history" {
   expect not is_allowed("head", db => db.names.remove("cy"))
   expect not is_allowed("head", db => db.rigs.remove("rig"))
+  expect not is_allowed("head", db => db.corrections.remove(("rig", "first")))
   expect not is_allowed("head", db => db.history.put(("1", "first"), event_of("cy")))
   expect not is_allowed("head", db => {
     db.entries.remove("1")

@@ -6,7 +6,7 @@ import server/private_rows { Private }
 import server/saved_state
 import server/store
 import ./lab_time { LabZone }
-import ./records { Entry, Event, Rig, UserName }
+import ./records { Correction, Entry, Event, Rig, UserName }
 import ./roles { Role }
 import ./rules
 
@@ -24,6 +24,8 @@ pub type State {
   // By the entry's id and the event's. Each belongs to the entry's trainee, since it may say what
   // they did wrong.
   pub history: store.Table<(Text, Text), Private<Event>> = store.Table(),
+  // by rig, and then in order
+  pub corrections: store.Table<(Text, Text), Correction> = store.Table(),
 }
 
 pub data EntryIndexes {
@@ -62,14 +64,15 @@ pub State is saved_state.Stored {
   // saved. Each rule that has a `proved require` is also proved of every mutation.
   fn rules(before: State, after: State, edit tx: saved_state.Tx) {
     // A new table won't compile until it's listed here, as a reminder to give it rules.
-    State { zone: _, names: _, rigs: _, founders: _, entries: _, history: _ } = after
+    State { zone: _, names: _, rigs: _, founders: _, entries: _, history: _, corrections: _ } =
+      after
 
     kept_names =
       tx.keeps_rule("only the lab head sets a name", rules.only_head_names(before, after, tx))
     proved require kept_names
 
     kept_lab = tx.keeps_rule(
-      "only the lab head changes the rigs, their founders or the time zone",
+      "only the lab head changes the rigs, the founders, the corrections or the zone",
       rules.only_head_sets_up(before, after, tx),
     )
     proved require kept_lab

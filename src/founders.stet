@@ -1,0 +1,63 @@
+// Naming a rig's founding operators, moving their day, and taking a mistaken one off. Each of those
+// can reach every later generation, so each has a preview.
+import calls { Seen }
+import time
+import server/backend { Staff, Tx, User }
+import ./access
+import ./impact { Impact, ShownShift }
+import ./ledger { Ledger }
+import ./records { Shift }
+import ./state { State }
+
+// `founding` is the move of the person's founding day, where none means that they aren't a founder.
+pub data FounderPreview { rig_id: Text, founding: ShownShift, impact: Impact }
+
+export query preview(
+  head: Staff,
+  db: State,
+  rig_id: Text,
+  person_id: Text,
+  since: time.Date?,
+) -> FounderPreview {
+  before = access.ledger(db, User.of_staff(head), rig_id)
+  describe(db, before, before.with_founder(person_id, since), person_id)
+}
+
+export mutation set(head: Staff, edit db: State, edit tx: Tx, seen: Seen<FounderPreview>) {
+  (rig_id, person_id, since) =
+    (seen.value.rig_id, seen.value.founding.person.id, seen.value.founding.becomes)
+  if not db.names.has(person_id) { fail calls.invalid("Choose someone from the lab.") }
+  if since is some(day) and day > db.today(tx.now) {
+    fail calls.invalid("That day hasn't come yet.", field: "since")
+  }
+
+  before = access.ledger(db, User.of_staff(head), rig_id)
+  after = before.with_founder(person_id, since)
+  seen.check_unchanged(describe(db, before, after, person_id), message: impact.changed_meanwhile)
+  founding = founding_shift(before, after, person_id)
+  if founding.was == founding.becomes { return }
+
+  if since is some(day) {
+    db.founders.put((rig_id, person_id), day)
+  } else {
+    db.founders.remove((rig_id, person_id))
+  }
+
+  impact.record(edit db, edit tx, :founding(founding), before, after)
+}
+
+fn describe(db: State, before: Ledger, after: Ledger, person_id: Str) -> FounderPreview {
+  FounderPreview {
+    rig_id: before.log.rig_id,
+    founding: impact.show_shift(db, founding_shift(before, after, person_id)),
+    impact: impact.between(db, before, after),
+  }
+}
+
+fn founding_shift(before: Ledger, after: Ledger, person_id: Str) -> Shift {
+  Shift {
+    person_id,
+    was: before.log.founders.get(person_id),
+    becomes: after.log.founders.get(person_id),
+  }
+}

@@ -1,0 +1,47 @@
+import server/scenarios
+import ./impact { lines_of }
+import ./lab { february, new_lab }
+import ./main { play }
+
+test "moving or removing a founder reaches their trainees' trainees" with scenarios {
+  play(() => {
+    lab = new_lab()
+    _ = (lab.train(lab.bo, lab.ann, 2, 600), lab.train(lab.bo, lab.ann, 6, 600))
+    _ = lab.train(lab.cy, lab.bo, 4, 600)
+
+    later = lab.head.send(Server.founders.preview(lab.rig_id, lab.ann.id, february(3))).impact
+    expect lines_of(later) == ["Ann: 1 to 3", "Bo: 3 to 7", "Cy: 5 to never"]
+    expect later.flipped.map(row => (row.day.day, row.verdict)) == [(2, :void), (4, :void)]
+
+    lab.set_founder(lab.ann, none)
+    back = lab.head.send(Server.founders.preview(lab.rig_id, lab.ann.id, february(1))).impact
+    expect lines_of(back) == ["Ann: never to 1", "Bo: never to 3", "Cy: never to 5"]
+  })
+}
+
+test "a founder isn't removed if someone has come to rely on them since the preview"
+    with scenarios {
+  play(() => {
+    lab = new_lab()
+    plan = lab.head.send(Server.founders.preview(lab.rig_id, lab.ann.id, none))
+    _ = lab.train(lab.bo, lab.ann, 2, 600)
+    expect lab.head.send(Server.founders.set(Seen.of(plan))) fails e
+      and e.message.starts_with("The log has changed")
+  })
+}
+
+test "only the lab head names a founder, who is a real person with a day that has come"
+    with scenarios {
+  play(() => {
+    lab = new_lab()
+    plan = lab.head.send(Server.founders.preview(lab.rig_id, lab.bo.id, february(1)))
+    expect lab.bo.client.send(Server.founders.set(Seen.of(plan))) fails e and e.kind is :forbidden
+    expect lab.set_founder(lab.bo, time.Date.of(2027, 3, 2)) fails e
+      and e.message == "That day hasn't come yet."
+
+    var nobody = copy lab.bo
+    nobody.id = "nobody"
+    expect lab.set_founder(nobody, february(1)) fails e
+      and e.message == "Choose someone from the lab."
+  })
+}
