@@ -1,3 +1,4 @@
+import calls { Seen }
 import server/access_test { Customer }
 import server/scenarios { anonymous }
 import server/two_worlds
@@ -8,6 +9,7 @@ import ./main { play }
 import ./people { invited }
 import ./rigs { RigDetails }
 import ./founders
+import ./striking
 
 // This fails if a user can see or change what's another's, or use what's the lab head's. It finds
 // each export by itself. What the whole lab is meant to share is listed here.
@@ -17,6 +19,7 @@ test "each route keeps users apart" with scenarios {
     :shared("/_calls/account/join"),
     :shared("/_calls/reset/*"),
     :shared("/_calls/rigs/list"),
+    :shared("/_calls/striking/preview"),
     :shared_input("/_calls/entries/*", "rig_id"),
     :shared_input("/_calls/entries/*", "supervisor_id"),
   ])
@@ -52,9 +55,7 @@ fn set_up_users(name: Str) -> Customer {
   details = RigDetails { name: "Rig {name.size}", description: "", required_hours: 10 }
   rig_id = head.send(Server.rigs.add(details))
   head.send(
-    Server.founders.set(
-      calls.Seen.of(head.send(Server.founders.preview(rig_id, mentor_id, february(1))))
-    )
+    Server.founders.set(Seen.of(head.send(Server.founders.preview(rig_id, mentor_id, february(1)))))
   )
   hours = Hours {
     rig_id,
@@ -69,11 +70,19 @@ fn set_up_users(name: Str) -> Customer {
   trainee.send(Server.entries.withdraw(ids[1]))
   mentor.send(Server.entries.sign(ids[2]))
   mentor.send(Server.entries.give_back(ids[3], "{name} left early"))
+  head.send(
+    Server.striking.strike(Seen.of(head.send(Server.striking.preview(ids[3]))), "{name} erred")
+  )
+  head.send(
+    Server.striking.reinstate(Seen.of(head.send(Server.striking.preview(ids[3]))), "{name} didn't")
+  )
 
   Customer {
     people: [trainee, mentor],
     staff: [copy head],  // They may see every user's data.
-    staff_only: ["/_calls/people/* /_calls/founders/* /_calls/rigs/add"],
+    staff_only: [
+      "/_calls/people/* /_calls/founders/* /_calls/rigs/add /_calls/striking/strike /_calls/striking/reinstate",
+    ],
     refused: [(signed_out, "/_calls/account/me")],
     leavers: [(leaver, head.new_call(Server.people.set_disabled(leaver_id, true)))],
   }

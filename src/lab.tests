@@ -9,6 +9,7 @@ import ./people { invited }
 import ./records { Minutes }
 import ./rigs { RigDetails }
 import ./founders
+import ./striking
 
 pub data Colleague { id: Text, client: TestClient }
 
@@ -64,4 +65,9 @@ pub fn Lab.train(
   id = @hand_in(trainee, supervisor, day, minutes)
   supervisor.client.send(Server.entries.sign(id))
   id
+}
+
+pub fn Lab.strike(self, entry_id: Str) {
+  plan = @head.send(Server.striking.preview(entry_id))
+  @head.send(Server.striking.strike(Seen.of(plan), "It was the wrong rig."))
 }

@@ -8,6 +8,7 @@ import ./entries
 import ./founders
 import ./people
 import ./reset
+import ./striking
 import ./state { database }
 
 // To keep one user from filling the server, add `calls_per_tenant` (`stet doc OVERLOAD`).
@@ -24,6 +25,7 @@ pub fn add(edit router: backend.Router) {
   entries.add_routes(edit router)
   founders.add_routes(edit router)
   people.add_routes(edit router)
+  striking.add_routes(edit router)
   reset.add_routes(edit router)
   backend.add_sign_out(edit router, database)
   router.background(() => account_mail.send_codes(database))

@@ -1,0 +1,90 @@
+import server/scenarios { kill, start }
+import ./impact { lines_of }
+import ./lab { colleague, new_lab }
+import ./main { play }
+
+test "a strike delays or undoes every later generation, and reinstating restores them"
+    with scenarios {
+  play(() => {
+    (lab, di) = (new_lab(), colleague("Di"))
+    mistaken = lab.train(lab.bo, lab.ann, 2, 600)
+    _ = (lab.train(lab.bo, lab.ann, 8, 600), lab.train(lab.cy, lab.bo, 4, 600))
+    _ = (lab.train(lab.cy, lab.bo, 12, 600), lab.train(di, lab.cy, 12, 600))
+
+    plan = lab.head.send(Server.striking.preview(mistaken))
+    expect lines_of(plan.impact) == ["Bo: 3 to 9", "Cy: 5 to 13", "Di: 13 to never"]
+    expect plan.impact.flipped.map(row => (row.day.day, row.verdict)) == [(4, :void), (12, :void)]
+    expect di.client.send(Server.striking.preview(mistaken)) == plan
+
+    lab.strike(mistaken)
+    kill()
+    start([])
+    undoing = lab.head.send(Server.striking.preview(mistaken))
+    expect lines_of(undoing.impact) == ["Bo: 9 to 3", "Cy: 13 to 5", "Di: never to 13"]
+    lab.head.send(Server.striking.reinstate(Seen.of(undoing), "It was right."))
+    expect lab.head.send(Server.striking.preview(mistaken)) == plan
+  })
+}
+
+test "striking hours that were to spare moves nobody" with scenarios {
+  play(() => {
+    lab = new_lab()
+    (_, spare) = (lab.train(lab.bo, lab.ann, 2, 600), lab.train(lab.bo, lab.ann, 2, 30))
+    expect lab.head.send(Server.striking.preview(spare)).impact
+      == Impact { shifts: [], flipped: [] }
+  })
+}
+
+test "a strike is refused if it would now do more than its preview showed" with scenarios {
+  play(() => {
+    lab = new_lab()
+    plan = lab.head.send(Server.striking.preview(lab.train(lab.bo, lab.ann, 2, 600)))
+    _ = lab.train(lab.cy, lab.bo, 4, 600)
+    expect lab.head.send(Server.striking.strike(Seen.of(plan), "Wrong rig.")) fails e
+      and e.message.starts_with("The log has changed")
+  })
+}
+
+test "only the lab head strikes or reinstates, and a second strike doesn't undo the first"
+    with scenarios {
+  play(() => {
+    lab = new_lab()
+    id = lab.train(lab.bo, lab.ann, 2, 600)
+    striking = Server.striking.strike(Seen.of(lab.head.send(Server.striking.preview(id))), "No.")
+    expect lab.ann.client.send(striking) fails e and e.kind is :forbidden
+    lab.head.send(striking)
+    expect lab.head.send(striking) fails e and e.message == "The lab head has struck that entry."
+
+    undoing = Seen.of(lab.bo.client.send(Server.striking.preview(id)))
+    expect lab.bo.client.send(Server.striking.reinstate(undoing, "Yes.")) fails e
+      and e.kind is :forbidden
+  })
+}
+
+test "a struck entry can't be signed, or reinstated into a day that has filled up" with scenarios {
+  play(() => {
+    lab = new_lab()
+    id = lab.hand_in(lab.bo, lab.ann, 2, 900)
+    lab.strike(id)
+    expect lab.ann.client.send(Server.entries.sign(id)) fails e
+      and e.message == "The lab head has struck that entry."
+
+    _ = lab.hand_in(lab.bo, lab.ann, 2, 900)
+    undoing = Seen.of(lab.head.send(Server.striking.preview(id)))
+    expect lab.head.send(Server.striking.reinstate(undoing, "Oops.")) fails e
+      and e.message.contains("over 24 hours")
+  })
+}
+
+test "a strike is saved once and whole, even if the server crashes or its disk fails"
+    with scenarios {
+  play(() => {
+    lab = new_lab()
+    id = lab.train(lab.bo, lab.ann, 2, 600)
+    striking = Server.striking.strike(Seen.of(lab.head.send(Server.striking.preview(id))), "No.")
+    same_call = lab.head.with_header("idempotency-key", "strike")
+    _ = simulate(() => same_call.post_call(striking))
+    same_call.send(striking)
+    expect lab.head.send(Server.striking.preview(id)).verdict is :struck
+  })
+}
