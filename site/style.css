@@ -9,6 +9,23 @@
 
 .narrow-card { max-width: 28rem }
 
+.count { min-width: 1.25rem; padding-inline: .3rem; border-radius: 1rem; background: var(--primary); color: var(--primary-foreground); font-size: .75rem; font-weight: 600; line-height: 1.25rem; text-align: center }
+
+/* Entries */
+.struck { text-decoration: line-through; text-decoration-color: var(--destructive) }
+.facts { display: grid; gap: 1rem; grid-template-columns: repeat(auto-fit, minmax(9rem, 1fr)) }
+.facts dt { color: var(--muted-foreground); font-size: .85rem }
+.facts dd { margin: 0; font-size: 1.1rem; font-weight: 550 }
+.queue { display: grid; gap: .75rem; padding: 0; list-style: none }
+.queue h2 { font-size: 1.05rem }
+.queue h2 a { color: inherit; text-decoration: none }
+blockquote { white-space: pre-line; overflow-wrap: anywhere }
+.timeline { display: grid; padding: 0; list-style: none }
+.timeline > li { position: relative; margin: 0 0 0 .3rem; padding: 0 0 1rem 1.25rem; border-inline-start: 2px solid var(--border) }
+.timeline > li:last-child { padding-bottom: 0; border-color: transparent }
+.timeline > li::before { content: ""; position: absolute; inset: .4rem auto auto -6px; width: 10px; height: 10px; border-radius: 50%; background: var(--primary) }
+.timeline blockquote { margin-top: .35rem }
+
 /* Signing in */
 .sign-in { width: 100%; max-width: 24rem; margin-inline: auto }
 .signed-out { visibility: hidden }

@@ -45,6 +45,23 @@ pub fn entry(db: State, user: User, id: Str) -> Entry {
   fail calls.not_found("There's no such entry.")
 }
 
+// The ids of the entries that wait for this user's signature, in the order they were handed in.
+pub fn ids_to_sign(db: State, user: User) -> List<Text> {
+  rows = db.entries.all_with_key(it => it.supervisor, user.id).to_list()
+  rows.filter(row => refusal(user, row.1, :sign) is none).map(row => row.0)
+}
+
+// A correction may name another supervisor, so not everyone who sees one entry sees the other.
+pub fn predecessor_id(db: State, user: User, saved: Entry) -> Text? {
+  id = try saved.corrects_id
+  if may_see(user, try db.entries.get(id)) { id } else { none }
+}
+
+pub fn successor_id(db: State, user: User, id: Str) -> Text? {
+  theirs = db.entries.all_with_key(it => it.trainee, entry(db, user, id).work.trainee_id).to_list()
+  theirs.first_where(row => row.1.corrects_id == id and may_see(user, row.1))?.0
+}
+
 // Oldest first. It's empty for a member whom the entry doesn't concern.
 pub fn history(db: State, user: User, id: Str) -> List<Event> {
   saved = entry(db, user, id)

@@ -19,7 +19,8 @@ test "each route keeps users apart" with scenarios {
     :shared("/_calls/account/join"),
     :shared("/_calls/reset/*"),
     :shared("/_calls/rigs/list"),
-    :shared("/_calls/striking/preview"),
+    :shared_input("/_calls/reading/entry", "id"),
+    :shared_input("/_calls/striking/preview", "id"),
     :shared_input("/_calls/entries/*", "rig_id"),
     :shared_input("/_calls/entries/*", "supervisor_id"),
   ])

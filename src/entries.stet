@@ -4,8 +4,9 @@ import calls
 import time
 import server/backend { Tx, User }
 import server/private_rows { Private }
+import ../share/limits { minutes_in_a_day }
 import ./access
-import ./records { Entry, Event, Minutes, minutes_in_a_day, Reason, Remark, Step, Work }
+import ./records { Entry, Event, Minutes, Reason, Remark, Step, Work }
 import ./state { State }
 
 // What a trainee fills in.

@@ -1,5 +1,6 @@
 // The rows that the server saves. A form shows the message that follows each `where`.
 import time
+import ../share/limits { minutes_in_a_day }
 
 pub type UserName = Text
   where not it.is_blank() and it.char_count() <= 100, "Enter a name of up to 100 characters."
@@ -23,8 +24,6 @@ pub data Rig {
 }
 
 // ## Entries
-
-pub const minutes_in_a_day = 24 * 60
 
 pub type Minutes = Int where 1 <= it <= minutes_in_a_day, "Enter a time from 1 minute to 24 hours."
 

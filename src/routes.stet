@@ -7,6 +7,7 @@ import ./rigs
 import ./entries
 import ./founders
 import ./people
+import ./reading
 import ./reset
 import ./striking
 import ./state { database }
@@ -26,6 +27,7 @@ pub fn add(edit router: backend.Router) {
   founders.add_routes(edit router)
   people.add_routes(edit router)
   striking.add_routes(edit router)
+  reading.add_routes(edit router)
   reset.add_routes(edit router)
   backend.add_sign_out(edit router, database)
   router.background(() => account_mail.send_codes(database))

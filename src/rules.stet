@@ -1,7 +1,8 @@
 // What each rule in `State.rules` means. Each function says whether a change from `before` to
 // `after` keeps its rule.
 import server/saved_state { Tx }
-import ./records { Entry, minutes_in_a_day, Status }
+import ../share/limits { minutes_in_a_day }
+import ./records { Entry, Status }
 import ./roles { Role }
 import ./state { State }
 

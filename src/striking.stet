@@ -1,11 +1,12 @@
 // Striking out a mistaken entry, and reinstating one that was struck by mistake.
 import calls { Seen }
 import server/backend { Staff, Tx, User }
+import ../share/limits { minutes_in_a_day }
 import ./access
 import ./entries
 import ./impact { Impact }
 import ./ledger { Ledger, Verdict }
-import ./records { Entry, minutes_in_a_day, Reason, Step }
+import ./records { Entry, Reason, Step }
 import ./state { State }
 
 // What striking the entry would do, or for one whose verdict is `struck`, reinstating it.

@@ -5,8 +5,10 @@ import site
 import ./layout { Layout }
 import ./account_screen
 import ./rigs_screen
+import ./entry_screen
 import ./people_screen
 import ./reset_screens
+import ./to_sign_screen
 import ./sign_in { SignInForm }
 
 // The page's settings, which an ordinary app leaves as they are.

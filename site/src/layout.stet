@@ -5,6 +5,7 @@ import router
 import widgets/dialog
 import widgets/toasts
 import ../../src/account
+import ../../src/reading
 import ./sign_in { SignInAgain }
 
 // Goes around every screen, including those that a visitor sees.
@@ -29,7 +30,7 @@ pub view Sheet(children: view()) in Layout {
 // Goes around the screens that need an account.
 pub view Shell(children: view()) in Layout {
   live me = await Server.account.me()
-  live section = router.segments().first() else ""
+  live waiting_count = await Server.reading.count_to_sign()
 
   // Shows what colleagues have done meanwhile.
   task live { await Server.follow_changes() }
@@ -38,13 +39,13 @@ pub view Shell(children: view()) in Layout {
     <header>
       <a class="brand" href="/"><Icon name={icons.wind}/>"Who Signed Your Hours"</a>
       <nav aria-label="Sections">
-        <a href="/" aria-current={if @section == "" { "page" }}>
-          <Icon name={icons.fan}/>"Rigs"
-        </a>
+        <NavLink section="" icon={icons.fan}>"Rigs"</NavLink>
+        <NavLink section="to-sign" icon={icons.signature}>
+          "To sign"
+          if @waiting_count > 0 { <span class="count">"{@waiting_count}"</span> }
+        </NavLink>
         if @me.is_lab_head {
-          <a href="/people" aria-current={if @section == "people" { "page" }}>
-            <Icon name={icons.users}/>"People"
-          </a>
+          <NavLink section="people" icon={icons.users}>"People"</NavLink>
         }
       </nav>
       <div class="row">
@@ -57,6 +58,14 @@ pub view Shell(children: view()) in Layout {
     </header>
     <main class="flow">children()</main>
   </div>
+}
+
+view NavLink(section: Str, icon: icons.Drawing, children: view()) {
+  live is_current = (router.segments().first() else "") == section
+
+  <a href="/{section}" aria-current={if @is_current { "page" }}>
+    <Icon name={icon}/>children()
+  </a>
 }
 
 // An input and its label. If what's typed is refused, Stet puts the reason after the label, inside

@@ -1,0 +1,109 @@
+// One entry: what it says, what it amounts to, and what has happened to it.
+import locale
+import widgets/dialog
+import ../../src/entries
+import ../../src/reading { FullEntry, ShownEvent }
+import ../../src/records { Step }
+import ./deciding { Cautions, SignOrReturn }
+import ./durations
+import ./layout { Shell }
+import ./parts { PersonLink, VerdictBadge }
+
+view EntryScreen(id: Text) at "/entries/{id}" in Shell {
+  live entry = await Server.reading.entry(id)
+  live row = @entry.row
+  live heading = "{@row.trainee.name}, {locale.date(@row.day)}"
+
+  <title>{@heading}</title>
+  <header>
+    <hgroup>
+      <h1 class.struck={@row.verdict is :struck}>{@heading}</h1>
+      <p class="explanation"><VerdictBadge verdict={@row.verdict}/>" {explain(@entry)}"</p>
+    </hgroup>
+    <div class="row">
+      if @entry.actions.has(:withdraw) { <WithdrawButton id={id}/> }
+      if @entry.actions.has(:sign) { <SignOrReturn row={@row}/> }
+    </div>
+  </header>
+  if @row.verdict is :waiting { <Cautions entry={@entry}/> }
+  <dl class="facts card">
+    <div><dt>"Rig"</dt><dd><a href="/rigs/{@row.rig.id}">{@row.rig.name}</a></dd></div>
+    <div><dt>"Time"</dt><dd>{durations.text(@row.minutes)}</dd></div>
+    <div><dt>"Trainee"</dt><dd><PersonLink person={@row.trainee}/></dd></div>
+    <div><dt>"Supervisor"</dt><dd><PersonLink person={@row.supervisor}/></dd></div>
+  </dl>
+  <History entry={@entry}/>
+}
+
+fn explain(entry: FullEntry) -> Text {
+  (row, supervisor) = (entry.row, entry.row.supervisor.name)
+  match row.verdict {
+    :counts => "{supervisor} signed it, and was qualified on the day worked."
+    :void => {
+      why = parts.why_void(supervisor, entry.supervisor_qualified_from, row.day) else ""
+      "It's signed, but {why}"
+    }
+    :waiting => "Only {supervisor} can sign it."
+    :returned => "{supervisor} sent it back unsigned."
+    :withdrawn => "{row.trainee.name} took it back."
+    :corrected => "{row.trainee.name} handed in a corrected entry in its place."
+    :struck => "The lab head struck it out, so it counts for nothing."
+  }
+}
+
+view WithdrawButton(id: Text) {
+  <button
+    class="ghost"
+    on.click={
+      detail = "It stays in your logbook, but can't be signed."
+      if await dialog.confirm(
+        "Withdraw this entry?",
+        detail: detail,
+        accept: "Withdraw entry",
+        is_destructive: true,
+      ) {
+        await Server.entries.withdraw(id)
+      }
+    }
+  >
+    "Withdraw"
+  </button>
+}
+
+view History(entry: FullEntry) {
+  <section>
+    <h2>"History"</h2>
+    if entry.history.is_empty() {
+      <p class="muted">
+        "What was written on this entry is between its trainee, its supervisor and the lab head."
+      </p>
+    }
+    <ol class="timeline">
+      for i, event in entry.history key i { <EventItem event={event}/> }
+    </ol>
+    if entry.corrects_id is some(earlier) {
+      <p><a href="/entries/{earlier}">"See the entry that this one corrects"</a></p>
+    }
+    if entry.corrected_by_id is some(later) {
+      <p><a href="/entries/{later}">"See the corrected entry"</a></p>
+    }
+  </section>
+}
+
+view EventItem(event: ShownEvent) {
+  <li>
+    <p class="deed">"{event.author.name} {step_text(event.step)}"</p>
+    <small class="muted">{locale.date_time(event.at)}</small>
+    if not event.remark.is_blank() { <blockquote>{event.remark}</blockquote> }
+  </li>
+}
+
+table step_text(step: Step) -> Str {
+  :handed_in  => "handed it in"
+  :signed     => "signed it"
+  :returned   => "returned it"
+  :withdrawn  => "withdrew it"
+  :corrected  => "replaced it"
+  :struck     => "struck it out"
+  :reinstated => "reinstated it"
+}

@@ -1,0 +1,36 @@
+// Small pieces that several screens draw.
+import locale
+import time
+import ../../src/ledger { Verdict }
+import ../../src/shown { Named }
+
+pub table verdict_label(verdict: Verdict) -> Str {
+  :counts    => "Counts"
+  :void      => "Doesn't count"
+  :waiting   => "Waiting"
+  :returned  => "Returned"
+  :withdrawn => "Withdrawn"
+  :corrected => "Replaced"
+  :struck    => "Struck"
+}
+
+table verdict_tone(verdict: Verdict) -> Literal {
+  :counts                  => "success"
+  :void or :struck         => "danger"
+  :waiting                 => "primary"
+  :returned                => "warning"
+  :withdrawn or :corrected => ""
+}
+
+pub view VerdictBadge(verdict: Verdict) {
+  <span class="badge verdict {verdict_tone(verdict)}">{verdict_label(verdict)}</span>
+}
+
+pub view PersonLink(person: Named) { <a href="/people/{person.id}">{person.name}</a> }
+
+// Says why hours under `name` on some day don't count, or returns none if they do.
+pub fn why_void(name: Str, qualified_from: time.Date?, day: time.Date) -> Text? {
+  first = qualified_from else return "{name} isn't qualified on this rig."
+  if first <= day { return none }
+  "{name} is only qualified on this rig from {locale.date(first)}."
+}
