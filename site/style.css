@@ -7,7 +7,8 @@
 .me { display: flex; align-items: center; gap: .5rem; color: inherit; text-decoration: none }
 .cards { display: grid; gap: 1rem; grid-template-columns: repeat(auto-fill, minmax(min(18rem, 100%), 1fr)); padding: 0; list-style: none }
 
-.narrow-card { max-width: 28rem }
+.narrow-card { max-width: 36rem }
+.pair { display: grid; gap: 1rem; grid-template-columns: repeat(auto-fit, minmax(12rem, 1fr)) }
 
 .count { min-width: 1.25rem; padding-inline: .3rem; border-radius: 1rem; background: var(--primary); color: var(--primary-foreground); font-size: .75rem; font-weight: 600; line-height: 1.25rem; text-align: center }
 

@@ -4,7 +4,7 @@ import calls
 import server/backend { User }
 import server/private_rows { Private }
 import ./ledger { Ledger, Line, RigLog }
-import ./records { Entry, Event, Rig, Status }
+import ./records { Entry, Event, Status }
 import ./roles { Role }
 import ./state { State }
 
@@ -13,8 +13,10 @@ pub fn is_lab_head(user: User) -> Bool { user.role >= Role.lab_head.rank() }
 // ## Rigs
 
 // Every member sees every rig. Those in use come first, each group by name.
-pub fn rigs(db: State, _user: User) -> List<(Text, Rig)> {
-  db.rigs.all().to_list().sorted_by(((_, rig)) => (rig.is_retired, rig.name.lower_ascii()))
+pub fn ledgers(db: State, user: User) -> List<Ledger> {
+  in_order =
+    db.rigs.all().to_list().sorted_by(((_, rig)) => (rig.is_retired, rig.name.lower_ascii()))
+  in_order.map(((id, _)) => ledger(db, user, id))
 }
 
 // The rig's log, without the entries that this user may not see. None of those is signed, so

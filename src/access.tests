@@ -19,6 +19,7 @@ test "each route keeps users apart" with scenarios {
     :shared("/_calls/account/join"),
     :shared("/_calls/reset/*"),
     :shared("/_calls/rigs/list"),
+    :shared_reply("/_calls/people/colleagues"),
     :shared_input("/_calls/reading/entry", "id"),
     :shared_input("/_calls/striking/preview", "id"),
     :shared_input("/_calls/entries/*", "rig_id"),
@@ -48,6 +49,7 @@ fn set_up_users(name: Str) -> Customer {
   (signed_out, head) = (joined("old-{name}"), signed_in("admin"))
   expect signed_out.post("/_calls/sign_out", "").status() == 204
   head.send(Server.people.invite("new-{name}", "new-{name}@example.com", :member))
+  head.send(Server.people.set_role(invited("deputy-{name}").1, :lab_head))
   (leaver, leaver_id) = invited("left-{name}", :lab_head)
   ((trainee, _), (mentor, mentor_id)) = (invited(name), invited("mentor-{name}"))
 
@@ -82,7 +84,10 @@ fn set_up_users(name: Str) -> Customer {
     people: [trainee, mentor],
     staff: [copy head],  // They may see every user's data.
     staff_only: [
-      "/_calls/people/* /_calls/founders/* /_calls/rigs/add /_calls/striking/strike /_calls/striking/reinstate",
+      "/_calls/people/* except /_calls/people/colleagues",
+      "/_calls/founders/*",
+      "/_calls/rigs/add",
+      "/_calls/striking/* except /_calls/striking/preview",
     ],
     refused: [(signed_out, "/_calls/account/me")],
     leavers: [(leaver, head.new_call(Server.people.set_disabled(leaver_id, true)))],

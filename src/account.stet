@@ -1,6 +1,7 @@
 // Joining, signing in, and a user's own account.
 import calls
-import server/backend { Password, Session, User }
+import time
+import server/backend { Now, Password, Session, User }
 import ../share/joining { anyone_may_join }
 import ./access
 import ./account_mail
@@ -11,10 +12,16 @@ pub type UserName = records.UserName
 
 pub fn name_of(db: State, user_id: Str) -> Text { db.names.get(user_id) else "" }
 
-pub data Me { id: Text, name: Text, is_lab_head: Bool }
+// `today` is the lab's, wherever the person is.
+pub data Me { id: Text, name: Text, is_lab_head: Bool, today: time.Date }
 
-export query me(user: User, db: State) -> Me {
-  Me { id: user.id, name: name_of(db, user.id), is_lab_head: access.is_lab_head(user) }
+export query me(user: User, db: State, now: Now) -> Me {
+  Me {
+    id: user.id,
+    name: name_of(db, user.id),
+    is_lab_head: access.is_lab_head(user),
+    today: db.today(now),
+  }
 }
 
 // The page calls this twice: the first call mails a code, and the second brings it. Without that, a

@@ -1,9 +1,10 @@
 import tasks
-import test_tabs { wait }
+import test_tabs { css, wait }
 import server/scenarios { anonymous }
-import ./lab { new_lab }
+import ./lab { colleague, new_lab }
 import ./main { play }
 import ./people
+import ./reading
 
 test "only the named supervisor signs or returns an entry" with scenarios {
   play(() => {
@@ -94,5 +95,72 @@ test "when a signature races a withdrawal, just one of them goes through" with s
       replies = tasks.map_index(2, i => racers[i].0.post_call(racers[i].1))
       expect replies.map(reply => reply.status()).sorted() == [200, 403]
     })
+  })
+}
+
+// ## Through the page
+
+test "the form sorts supervisors by who was qualified on the day, and warns of the rest"
+    with scenarios, test_tabs {
+  play(() => {
+    (lab, di) = (new_lab(), colleague("Di"))
+    _ = lab.train(lab.bo, lab.ann, 4, 600)
+    lab.head.send(Server.people.set_disabled(di.id, true))
+    tab = lab.cy.client.open_tab("/hand-in?rig={lab.rig_id}")
+    qualified = css(`optgroup[label="Qualified on that day"] option`)
+    expect tab.value("Day worked") == "2027-03-01"
+    expect tab.texts(css("optgroup option")) == ["Ann", "Bo", "Lab head"]
+    expect tab.texts(qualified) == ["Ann", "Bo"]
+
+    tab.type("Supervisor", lab.bo.id)
+    expect tab.count(css(".alert")) == 0
+    tab.type("Day worked", "2027-02-04")
+    expect tab.texts(qualified) == ["Ann"] and tab.value("Supervisor") == lab.bo.id
+    expect tab.has_text(css(".alert"), "Bo is only qualified on this rig from Feb 5, 2027.")
+  })
+}
+
+test "a trainee's mistakes are explained, and their hours are handed in once"
+    with scenarios, test_tabs {
+  play(() => {
+    lab = new_lab()
+    tab = lab.bo.client.open_tab("/hand-in")
+    tab.type("Rig", lab.rig_id)
+    tab.type("Supervisor", lab.ann.id)
+    tab.type("Time on the rig", "90")
+    tab.click("Hand in")
+    expect tab.is_visible("Enter a time of up to 24 hours, such as 2.5 or 2:30.")
+    tab.type("Time on the rig", "1.5")
+    tab.type("Day worked", "2027-03-02")
+    tab.click("Hand in")
+    expect tab.is_visible("That day hasn't come yet.")
+
+    tab.type("Day worked", "2027-02-26")
+    tab.set_network(each(:ok, :lost_reply(1)))
+    tab.click("Hand in")
+    wait(45s)
+    expect tab.texts(css("h1")) == ["Bo, Feb 26, 2027"]
+    expect lab.ann.client.send(Server.reading.to_sign()).map(it => it.row.minutes) == [90]
+  })
+}
+
+test "a returned entry is corrected, and its new supervisor can't read the old one"
+    with scenarios, test_tabs {
+  play(() => {
+    lab = new_lab()
+    id = lab.hand_in(lab.bo, lab.ann, 2, 150)
+    lab.ann.client.send(Server.entries.give_back(id, "That was Cy."))
+    tab = lab.bo.client.open_tab("/entries/{id}")
+    tab.click("Correct")
+    expect tab.is_visible("Ann: That was Cy.") and tab.value("Time on the rig") == "2 h 30 min"
+    tab.type("Supervisor", lab.cy.id)
+    tab.click("Hand in")
+    expect tab.texts(css(".facts dd")) == ["Force balance", "2 h 30 min", "Bo", "Cy"]
+    tab.click("See the entry that this one corrects")
+    expect tab.texts(css(".deed")) == ["Bo handed it in", "Ann returned it", "Bo replaced it"]
+    expect tab.is_visible("See the corrected entry")
+
+    expect lab.cy.client.send(Server.reading.to_sign())[0].corrects_id is none
+    expect lab.ann.client.send(Server.reading.entry(id)).corrected_by_id is none
   })
 }

@@ -1,12 +1,12 @@
-// What a lab head does to people's accounts. Lab heads can demote or disable each other, but not
-// themselves, so one is always left.
+// The lab's people, and what a lab head does to their accounts. Lab heads can demote or disable
+// each other, but not themselves, so one is always left.
 //
 // Nothing here sets a password or an address, since whoever can do that can sign in as anyone, and
 // sign hours in their name. People choose their own passwords, by a link that's mailed to them.
 import calls { Edit }
 import fields
 import unicode
-import server/backend { After, Staff, Tx }
+import server/backend { After, Staff, Tx, User }
 import server/members
 import server/password_reset
 import ./account
@@ -14,6 +14,7 @@ import ./account { UserName }
 import ./account_mail
 import ./roles
 import ./roles { Role }
+import ./shown { Named }
 import ./state { database, State }
 
 // If the role went to whoever joined first, a stranger could take over a new server. If no lab head
@@ -50,6 +51,12 @@ export query list(head: Staff) -> List<Person> {
     status: if member.disabled { :disabled } else if member.invited { :invited } else { :active },
     is_me: member.id == head.id,
   })
+}
+
+// Everyone else who could sign an entry, by name.
+export query colleagues(user: User) -> List<Named> {
+  others = database.members().list().items.filter(it => it.id != user.id and not it.disabled)
+  others.map(it => shown.person(database.state(), it.id)).sorted_by(it => unicode.name_key(it.name))
 }
 
 // Adds a member, and mails them a link. Until they've used it, inviting them again sends a new one.

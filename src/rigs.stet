@@ -3,7 +3,9 @@ import calls
 import unicode
 import server/backend { Staff, Tx, User }
 import ./access
+import ./ledger { Ledger }
 import ./records { RequiredHours, Rig, RigDescription, RigName }
+import ./standings { Standing }
 import ./state { State }
 
 // What the lab head says about a rig.
@@ -14,10 +16,18 @@ pub data RigDetails {
   is_retired: Bool = false,
 }
 
-pub data ListedRig { key id: Text, details: RigDetails }
+pub data ListedRig { key id: Text, details: RigDetails, standings: List<Standing> }
 
 export query list(user: User, db: State) -> List<ListedRig> {
-  access.rigs(db, user).map(((id, rig)) => ListedRig { id, details: details_of(rig) })
+  access.ledgers(db, user).map(ledger => listed(db, ledger))
+}
+
+fn listed(db: State, ledger: Ledger) -> ListedRig {
+  ListedRig {
+    id: ledger.log.rig_id,
+    details: details_of(ledger.log.rig),
+    standings: standings.on_rig(db, ledger),
+  }
 }
 
 export mutation add(_: Staff, edit db: State, edit tx: Tx, details: RigDetails) -> Text {

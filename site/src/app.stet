@@ -6,6 +6,7 @@ import ./layout { Layout }
 import ./account_screen
 import ./rigs_screen
 import ./entry_screen
+import ./hand_in_screen
 import ./people_screen
 import ./reset_screens
 import ./to_sign_screen

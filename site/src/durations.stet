@@ -9,3 +9,42 @@ pub fn text(minutes: Int) -> Text {
 }
 
 expect [0, 45, 120, 150].map(text) == ["0 h", "45 min", "2 h", "2 h 30 min"]
+
+// Reads 2.5, 2,5, 2:30, 2h30, 45 min, or whatever `text` writes. A bare number is of hours.
+pub fn read(typed: Str) -> Int? {
+  tight = typed.lower_ascii().replace(" ", "").replace(",", ".").replace(":", "h")
+  (before, after) = tight.cut('h')
+  rest = after else {
+    return if tight.strip_suffix("min") is some(minutes) {
+      number(minutes)
+    } else {
+      decimal_hours(tight)
+    }
+  }
+
+  if rest.is_empty() { return decimal_hours(before) }
+  minutes = try number(rest.strip_suffix("min") else rest)
+  if minutes < 60 { (try number(before)) * 60 + minutes } else { none }
+}
+
+// To the nearest minute, so that 1.33 is an hour and 20 minutes.
+fn decimal_hours(typed: Str) -> Int? {
+  (whole, fraction) = typed.cut('.')
+  digits = fraction else return (try number(whole)) * 60
+  hours = if whole.is_empty() { 0 } else { try number(whole) }
+  share = try number(digits)
+  scale = 10.pow(digits.size)
+  hours * 60 + (share * 60 + scale / 2) / scale
+}
+
+fn number(digits: Str) -> Int? {
+  if digits.size > 6 { none } else { digits.parse_digits(10) }
+}
+
+expect read(each("2.5", "2,50", "2:30", "2h30", " 2 H 30 min", "2.5 h", "150 min")) == 150
+expect read("1.33") == 80 and read(".25") == 15 and read("8") == 480
+expect read(each("", "two", "-1", "2:60", "1.5:30", "1:2:3", "99999999999999999999")) is none
+
+test "whatever is written can be read back" {
+  for minutes in 0..=1_440 { expect read(text(minutes)) == minutes }
+}

@@ -22,6 +22,11 @@ view EntryScreen(id: Text) at "/entries/{id}" in Shell {
     </hgroup>
     <div class="row">
       if @entry.actions.has(:withdraw) { <WithdrawButton id={id}/> }
+      if @entry.actions.has(:correct) {
+        <a class="button" class.primary={@row.verdict is :returned} href="/entries/{id}/correct">
+          "Correct"
+        </a>
+      }
       if @entry.actions.has(:sign) { <SignOrReturn row={@row}/> }
     </div>
   </header>
