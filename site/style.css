@@ -27,6 +27,11 @@ blockquote { white-space: pre-line; overflow-wrap: anywhere }
 .timeline > li::before { content: ""; position: absolute; inset: .4rem auto auto -6px; width: 10px; height: 10px; border-radius: 50%; background: var(--primary) }
 .timeline blockquote { margin-top: .35rem }
 
+/* Corrections */
+.shifts { display: grid; gap: .35rem; margin: .35rem 0 0; padding: 0; list-style: none }
+.shifts:empty { display: none }
+.shifts > li { margin: 0 }
+
 /* Signing in */
 .sign-in { width: 100%; max-width: 24rem; margin-inline: auto }
 .signed-out { visibility: hidden }

@@ -4,7 +4,7 @@ import calls
 import server/backend { User }
 import server/private_rows { Private }
 import ./ledger { Ledger, Line, RigLog }
-import ./records { Entry, Event, Status }
+import ./records { Correction, Entry, Event, Status }
 import ./roles { Role }
 import ./state { State }
 
@@ -27,6 +27,11 @@ pub fn ledger(db: State, user: User, rig_id: Str) -> Ledger {
   rows = db.entries.all_with_key(it => it.rig, rig_id).to_list()
   lines = rows.filter(row => may_see(user, row.1)).map(((id, saved)) => Line { id, entry: saved })
   Ledger(RigLog { rig_id, rig, founders, lines })
+}
+
+// With their ids, newest first. They only mention signed entries, so every member sees them all.
+pub fn corrections(db: State, _user: User, rig_id: Str) -> List<(Text, Correction)> {
+  db.corrections.all().under(rig_id).reversed().to_list().map(((key, saved)) => (key.1, saved))
 }
 
 // ## Seeing an entry

@@ -18,7 +18,7 @@ test "each route keeps users apart" with scenarios {
   access_test.run(play, set_up_users, [
     :shared("/_calls/account/join"),
     :shared("/_calls/reset/*"),
-    :shared("/_calls/rigs/list"),
+    :shared("/_calls/rigs/list /_calls/rigs/one"),
     :shared_reply("/_calls/people/colleagues"),
     :shared_input("/_calls/reading/entry", "id"),
     :shared_input("/_calls/striking/preview", "id"),

@@ -1,6 +1,7 @@
 // A small lab for the scenes to work in. A scene starts on Monday, March 1, 2027, so its entries
 // are for days in February.
 import calls { Seen }
+import test_tabs { BrowserTab, css }
 import time
 import server/scenarios { TestClient }
 import ./account { signed_in }
@@ -70,4 +71,25 @@ pub fn Lab.train(
 pub fn Lab.strike(self, entry_id: Str) {
   plan = @head.send(Server.striking.preview(entry_id))
   @head.send(Server.striking.strike(Seen.of(plan), "It was the wrong rig."))
+}
+
+// The ids of two entries in `three_generations`.
+pub data Landmarks { bos_first: Text, dis_waiting: Text }
+
+// Ann trains Bo, who qualifies from February 4. They both train Cy, who qualifies from the 11th and
+// begins to train Di. Each entry that mustn't count has a length of its own, to show up if it does.
+pub fn Lab.three_generations(self, di: Colleague) -> Landmarks {
+  bos_first = @train(@bo, @ann, 2, 360)
+  _ = (@train(@bo, @ann, 3, 240), @train(@bo, @ann, 12, 360))
+  _ = (@train(@cy, @bo, 3, 45), @train(@cy, @bo, 8, 420), @train(@cy, @ann, 10, 180))
+  _ = @train(di, @cy, 15, 150)
+  @strike(@train(di, @ann, 16, 25))
+  Landmarks { bos_first, dis_waiting: @hand_in(di, @cy, 17, 70) }
+}
+
+// Each row of a table on the page, with its cells joined by bars.
+pub fn rows_of(tab: BrowserTab, table: Str) -> List<Text> {
+  width = tab.count(css("{table} thead th"))
+  cells = tab.texts(css("{table} tbody tr > *"))
+  cells.chunks(width).map(row => row.join(" | "))
 }

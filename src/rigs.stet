@@ -3,8 +3,10 @@ import calls
 import unicode
 import server/backend { Staff, Tx, User }
 import ./access
+import ./corrections { ShownCorrection }
 import ./ledger { Ledger }
 import ./records { RequiredHours, Rig, RigDescription, RigName }
+import ./shown { EntryRow }
 import ./standings { Standing }
 import ./state { State }
 
@@ -20,6 +22,17 @@ pub data ListedRig { key id: Text, details: RigDetails, standings: List<Standing
 
 export query list(user: User, db: State) -> List<ListedRig> {
   access.ledgers(db, user).map(ledger => listed(db, ledger))
+}
+
+pub data RigPage { rig: ListedRig, entries: List<EntryRow>, corrections: List<ShownCorrection> }
+
+export query one(user: User, db: State, id: Text) -> RigPage {
+  ledger = access.ledger(db, user, id)
+  RigPage {
+    rig: listed(db, ledger),
+    entries: ledger.log.lines.map(line => shown.entry_row(db, ledger, line.id, line.entry)),
+    corrections: corrections.on_rig(db, user, ledger),
+  }
 }
 
 fn listed(db: State, ledger: Ledger) -> ListedRig {

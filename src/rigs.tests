@@ -1,6 +1,8 @@
 import test_tabs { css, wait }
 import server/scenarios
 import ./account { joined, signed_in }
+import ./entries { Hours }
+import ./lab { colleague, new_lab, rows_of }
 import ./main { play }
 
 test "the lab head adds a rig, and a member's open page shows it" with scenarios, test_tabs {
@@ -28,5 +30,80 @@ test "a member can't add a rig, and no two rigs have one name" with scenarios {
     _ = head.send(Server.rigs.add(details))
     expect head.send(Server.rigs.add(RigDetails { ..details, name: "force BALANCE" })) fails e
       and e.message == "There's already a rig with that name."
+  })
+}
+
+test "a rig's page adds up its operators' hours" with scenarios, test_tabs {
+  play(() => {
+    (lab, di) = (new_lab(), colleague("Di"))
+    _ = lab.three_generations(di)
+    tab = lab.bo.client.open_tab("/rigs/{lab.rig_id}")
+    expect tab.texts(css(".stats dd"))
+      == ["10 h", "3", "1", "28 h 30 min", "45 min signed, but not counted"]
+    expect rows_of(tab, ".operators") == [
+      "Ann | Founder | Feb 1, 2027 | 0 h | ",
+      "Bo | Qualified | Feb 4, 2027 | 16 h | Ann (10 h)",
+      "Cy | Qualified | Feb 11, 2027 | 10 h | Bo (7 h), Ann (3 h)",
+      "Di | In training |  | 2 h 30 min | Cy (2 h 30 min)",
+    ]
+  })
+}
+
+test "a rig's log has every signed entry, and a waiting one only for those it concerns"
+    with scenarios, test_tabs {
+  play(() => {
+    (lab, di) = (new_lab(), colleague("Di"))
+    _ = lab.three_generations(di)
+    signed: List<Text> = [
+      "Feb 16, 2027 | Di | Ann | 25 min | Struck",
+      "Feb 15, 2027 | Di | Cy | 2 h 30 min | Counts",
+      "Feb 12, 2027 | Bo | Ann | 6 h | Counts",
+      "Feb 10, 2027 | Cy | Ann | 3 h | Counts",
+      "Feb 8, 2027 | Cy | Bo | 7 h | Counts",
+      "Feb 3, 2027 | Bo | Ann | 4 h | Counts",
+      "Feb 3, 2027 | Cy | Bo | 45 min | Doesn't count",
+      "Feb 2, 2027 | Bo | Ann | 6 h | Counts",
+    ]
+    log = "/rigs/{lab.rig_id}?show=log"
+    expect rows_of(lab.bo.client.open_tab(log), ".entries") == signed
+    concerned = each(copy lab.head, copy lab.cy.client, copy di.client)
+    rows = rows_of(concerned.open_tab(log), ".entries")
+    expect rows[0] == "Feb 17, 2027 | Di | Cy | 1 h 10 min | Waiting" and rows[1..] == signed
+  })
+}
+
+test "a rig's corrections say what each did, and leave out an unsigned entry"
+    with scenarios, test_tabs {
+  play(() => {
+    lab = new_lab()
+    landmarks = lab.three_generations(colleague("Di"))
+    lab.strike(landmarks.dis_waiting)
+    lab.strike(landmarks.bos_first)
+    tab = lab.bo.client.open_tab("/rigs/{lab.rig_id}")
+    tab.click("Corrections")
+    expect tab.texts(css(".deed")) == [
+      "Lab head struck Bo's 6 h on Feb 2, 2027",
+      "Lab head struck Di's 25 min on Feb 16, 2027",
+      "Lab head named Ann a founding operator from Feb 1, 2027",
+    ]
+    expect tab.texts(css(".shifts li")) == [
+      "Bo Delayed by 9 days, from Feb 4, 2027 to Feb 13, 2027",
+      "Cy Undone was qualified from Feb 11, 2027",
+      "Ann Qualified from Feb 1, 2027",
+    ]
+  })
+}
+
+test "someone who finishes today may supervise from the lab's midnight" with scenarios, test_tabs {
+  play(() => {
+    lab = new_lab()
+    hours = Hours { ..lab.hours(lab.ann, 1, 600), day: lab.head.send(Server.account.me()).today }
+    lab.ann.client.send(Server.entries.sign(lab.bo.client.send(Server.entries.hand_in(hours))))
+    tab = lab.bo.client.open_tab("/rigs/{lab.rig_id}")
+    expect tab.texts(css(".operators .badge")) == ["Founder", "From tomorrow"]
+    expect tab.texts(css(".stats dd"))[1] == "1"
+    tab.close()
+    wait(20h)
+    expect lab.bo.client.open_tab("/rigs/{lab.rig_id}").texts(css(".stats dd"))[1] == "2"
   })
 }

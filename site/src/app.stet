@@ -4,6 +4,7 @@ import calls { CallError }
 import site
 import ./layout { Layout }
 import ./account_screen
+import ./rig_screen
 import ./rigs_screen
 import ./entry_screen
 import ./hand_in_screen

@@ -181,7 +181,7 @@ view PeopleOptions(label: Str, people: List<Named>) {
 }
 
 fn why_void(person: Named, rig: ListedRig?, day: time.Date) -> Text? {
-  if rig is none { return none }
-  standing = rig?.standings.first_where(it => it.person.id == person.id)
-  parts.why_void(person.name, standing?.qualified_from, day)
+  chosen = try rig
+  first_day = chosen.standings.first_where(it => it.person.id == person.id)?.qualified_from
+  parts.why_void(person.name, first_day, day)
 }

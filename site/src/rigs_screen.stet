@@ -25,7 +25,7 @@ view RigsScreen() at "/" in Shell {
   <ul class="cards">
     for rig in @all_rigs {
       <li class="card stack">
-        <h2>{rig.details.name}</h2>
+        <h2><a href="/rigs/{rig.id}">{rig.details.name}</a></h2>
         <p class="muted">{rig.details.description}</p>
         <p>"{rig.details.required_hours} h to qualify"</p>
       </li>

@@ -1,0 +1,81 @@
+// One rig: who operates it, and its log.
+import icons { Icon }
+import time
+import widgets/tabs
+import ../../src/account
+import ../../src/rigs { ListedRig }
+import ./consequences { CorrectionList }
+import ./durations
+import ./entry_table { EntryTable }
+import ./layout { Shell }
+import ./operator_table { OperatorTable }
+import ./standing
+
+table Part    | label: Str {
+  operators   | "Operators"
+  log         | "Log"
+  corrections | "Corrections"
+}
+
+view RigScreen(id: Text, edit show: Part = :operators) at "/rigs/{id}" in Shell {
+  live me = await Server.account.me()
+  live page = await Server.rigs.one(id)
+  live rig = @page.rig
+
+  <title>{@rig.details.name}</title>
+  <header>
+    <hgroup>
+      <h1>{@rig.details.name}</h1>
+      <p>{@rig.details.description}</p>
+    </hgroup>
+    <div class="row">
+      if @rig.details.is_retired {
+        <span class="badge">"Retired"</span>
+      } else {
+        <a class="button primary" href="/hand-in?rig={id}">
+          <Icon name={icons.plus}/>"Hand in hours"
+        </a>
+      }
+    </div>
+  </header>
+  <RigFigures rig={@rig} today={@me.today}/>
+  <tabs.Tabs
+    id="parts"
+    aria-label="About this rig"
+    items={Part.all}
+    selected={@show}
+    on.select={@show = value}
+  >
+    view label(part) { {part.label} }
+  </tabs.Tabs>
+  <tabs.Panel id="parts" class="stack">
+    match @show {
+      :operators => <OperatorTable standings={@rig.standings} today={@me.today}/>
+      :log => <EntryTable entries={@page.entries} scope={:one_rig}/>
+      :corrections if @page.corrections.is_empty() => <p class="empty">
+        "Strikes, and changes to the founding operators, will be listed here."
+      </p>
+      :corrections => <CorrectionList corrections={@page.corrections}/>
+    }
+  </tabs.Panel>
+}
+
+view RigFigures(rig: ListedRig, today: time.Date) {
+  live supervisors = rig.standings.count(it => standing.may_supervise(today, it))
+  live void_minutes = rig.standings.sum(it => it.void_minutes)
+
+  <dl class="stats">
+    <div><dt>"To qualify"</dt><dd>"{rig.details.required_hours} h"</dd></div>
+    <div><dt>"May supervise today"</dt><dd>"{@supervisors}"</dd></div>
+    <div>
+      <dt>"In training"</dt><dd>"{rig.standings.count(it => it.qualified_from is none)}"</dd>
+    </div>
+    <div>
+      <dt>"Hours that count"</dt>
+      <dd>{durations.text(rig.standings.sum(it => it.counted_minutes))}</dd>
+      if @void_minutes > 0 {
+        <dd class="danger">"{durations.text(@void_minutes)} signed, but not counted"</dd>
+      }
+    </div>
+  </dl>
+}
