@@ -29,6 +29,8 @@ blockquote { white-space: pre-line; overflow-wrap: anywhere }
 
 /* Corrections */
 .shifts { display: grid; gap: .35rem; margin: .35rem 0 0; padding: 0; list-style: none }
+.flipped { margin-block: .5rem 0 }
+.buttons { justify-content: end }
 .shifts:empty { display: none }
 .shifts > li { margin: 0 }
 

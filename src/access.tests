@@ -86,7 +86,7 @@ fn set_up_users(name: Str) -> Customer {
     staff_only: [
       "/_calls/people/* except /_calls/people/colleagues",
       "/_calls/founders/*",
-      "/_calls/rigs/add",
+      "/_calls/rigs/* except /_calls/rigs/list /_calls/rigs/one",
       "/_calls/striking/* except /_calls/striking/preview",
     ],
     refused: [(signed_out, "/_calls/account/me")],

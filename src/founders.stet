@@ -28,7 +28,7 @@ export mutation set(head: Staff, edit db: State, edit tx: Tx, seen: Seen<Founder
     (seen.value.rig_id, seen.value.founding.person.id, seen.value.founding.becomes)
   if not db.names.has(person_id) { fail calls.invalid("Choose someone from the lab.") }
   if since is some(day) and day > db.today(tx.now) {
-    fail calls.invalid("That day hasn't come yet.", field: "since")
+    fail calls.invalid("That day hasn't come yet.")
   }
 
   before = access.ledger(db, User.of_staff(head), rig_id)

@@ -1,3 +1,4 @@
+import test_tabs { css }
 import server/scenarios
 import ./impact { lines_of }
 import ./lab { february, new_lab }
@@ -43,5 +44,35 @@ test "only the lab head names a founder, who is a real person with a day that ha
     nobody.id = "nobody"
     expect lab.set_founder(nobody, february(1)) fails e
       and e.message == "Choose someone from the lab."
+  })
+}
+
+test "the lab head sees what naming, moving or removing a founder would do, and does it"
+    with scenarios, test_tabs {
+  play(() => {
+    lab = new_lab()
+    _ = lab.train(lab.cy, lab.bo, 10, 600)
+    expect not lab.ann.client.open_tab("/rigs/{lab.rig_id}").is_visible("Founders")
+    tab = lab.head.open_tab("/rigs/{lab.rig_id}")
+    tab.click("Founders")
+    tab.type("Person", lab.bo.id)
+    expect tab.texts(css(".headline")) == ["This would grant 1 qualification."]
+    tab.type("Qualified from", "2027-02-05")
+    expect tab.texts(css(".impact .shifts li"))
+      == ["Bo Qualified from Feb 5, 2027", "Cy Qualified from Feb 11, 2027"]
+    expect tab.is_visible("10 h in 1 signed entry would start counting")
+    tab.click("Name founder")
+    expect tab.texts(css(".operators .badge")) == ["Founder", "Founder", "Qualified"]
+
+    tab.click("Founders")
+    tab.type("Person", lab.bo.id)
+    expect tab.value("Qualified from") == "2027-02-05"
+    tab.type("Qualified from", "2027-02-11")
+    expect tab.texts(css(".headline"))
+      == ["This would undo 1 qualification and delay 1 qualification."]
+    tab.click("They were named by mistake")
+    expect tab.texts(css(".headline")) == ["This would undo 2 qualifications."]
+    tab.click("Remove founder")
+    expect tab.texts(css(".operators .badge")) == ["Founder", "In training"]
   })
 }

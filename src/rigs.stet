@@ -1,5 +1,5 @@
 // The test rigs that people train on.
-import calls
+import calls { Edit }
 import unicode
 import server/backend { Staff, Tx, User }
 import ./access
@@ -50,6 +50,22 @@ export mutation add(_: Staff, edit db: State, edit tx: Tx, details: RigDetails) 
   id
 }
 
+export mutation update(_: Staff, edit db: State, id: Text, change: Edit<RigDetails>) -> RigDetails {
+  saved = db.rigs.get(id) else fail calls.not_found("There's no such rig.")
+  details = change.over(details_of(saved))
+  check_name_is_free(db, id, details.name)
+  if details.required_hours != saved.required_hours and db.has_signed_entries(id) {
+    why = "Hours have been signed on this rig, so a new number would rewrite who was qualified."
+    fail calls.invalid(
+      "{why} For a new syllabus, retire it and add another.",
+      field: "required_hours",
+    )
+  }
+
+  db.rigs.put(id, rig_with(details))
+  details
+}
+
 fn check_name_is_free(db: State, rig_id: Str, name: Str) {
   for (id, rig) in db.rigs.all().to_list() {
     if id != rig_id and unicode.name_key(rig.name) == unicode.name_key(name) {
@@ -58,7 +74,7 @@ fn check_name_is_free(db: State, rig_id: Str, name: Str) {
   }
 }
 
-pub fn details_of(rig: Rig) -> RigDetails {
+fn details_of(rig: Rig) -> RigDetails {
   Rig { name, description, required_hours, is_retired } = rig
   RigDetails { name, description, required_hours, is_retired }
 }

@@ -107,3 +107,38 @@ test "someone who finishes today may supervise from the lab's midnight" with sce
     expect lab.bo.client.open_tab("/rigs/{lab.rig_id}").texts(css(".stats dd"))[1] == "2"
   })
 }
+
+test "a rig's required hours can be edited only until an entry is signed"
+    with scenarios, test_tabs {
+  play(() => {
+    lab = new_lab()
+    id = lab.hand_in(lab.bo, lab.ann, 2, 60)
+    tab = lab.head.open_tab("/rigs/{lab.rig_id}")
+    tab.click("Edit")
+    tab.type("Hours to qualify", "12")
+    tab.click("Save")
+    expect tab.texts(css(".stats dd"))[0] == "12 h"
+
+    lab.ann.client.send(Server.entries.sign(id))
+    tab.click("Edit")
+    tab.type("Hours to qualify", "1")
+    tab.click("Save")
+    expect tab.has_text(css(".field-error"), "a new number would rewrite who was qualified")
+  })
+}
+
+test "a retired rig takes no new hours, but those handed in can be seen through" with scenarios {
+  play(() => {
+    lab = new_lab()
+    id = lab.hand_in(lab.bo, lab.ann, 2, 60)
+    details = copy lab.head.send(Server.rigs.one(lab.rig_id)).rig.details
+    retiring =
+      Server.rigs.update(lab.rig_id, Edit.of(details, RigDetails { ..details, is_retired: true }))
+    expect lab.ann.client.send(retiring) fails e and e.kind is :forbidden
+    _ = lab.head.send(retiring)
+
+    expect lab.hand_in(lab.bo, lab.ann, 3, 60) fails e and e.message.contains("has been retired")
+    corrected = lab.bo.client.send(Server.entries.correct(id, lab.hours(lab.ann, 2, 90)))
+    lab.ann.client.send(Server.entries.sign(corrected))
+  })
+}

@@ -1,7 +1,8 @@
 // The lab head's forms for a rig.
 import editing { Draft }
+import router
 import widgets/dialog
-import ../../src/rigs { RigDetails }
+import ../../src/rigs { ListedRig, RigDetails }
 import ./layout { Field }
 
 pub view NewRigDialog(on.close) {
@@ -12,9 +13,9 @@ pub view NewRigDialog(on.close) {
       edits={edit @draft}
       key={1}
       on.submit={
-        _ = await Server.rigs.add(form)
+        id = await Server.rigs.add(form)
         form.reset()
-        on.close()
+        router.push("/rigs/{id}")
       }
     >
       <h2>"Add a rig"</h2>
@@ -22,6 +23,32 @@ pub view NewRigDialog(on.close) {
       <footer>
         <button type="button" on.click={on.close()}>"Cancel"</button>
         <button class="primary">"Add rig"</button>
+      </footer>
+    </form>
+  </dialog.Dialog>
+}
+
+pub view EditRigDialog(rig: ListedRig, on.close) {
+  var draft = Draft.of(rig.details)
+
+  <dialog.Dialog aria-label="Edit this rig" on.close={on.close()}>
+    <form
+      edits={edit @draft}
+      key={rig.id}
+      on.submit={
+        await Server.rigs.update(rig.id, form)
+        on.close()
+      }
+    >
+      <h2>"Edit this rig"</h2>
+      <RigFields rig={edit @draft}/>
+      <label>
+        <input type="checkbox" checked={edit @draft.is_retired}/>
+        "Retired: keep its log, but take no new hours"
+      </label>
+      <footer>
+        <button type="button" on.click={on.close()}>"Cancel"</button>
+        <button class="primary">"Save"</button>
       </footer>
     </form>
   </dialog.Dialog>

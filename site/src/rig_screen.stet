@@ -4,11 +4,14 @@ import time
 import widgets/tabs
 import ../../src/account
 import ../../src/rigs { ListedRig }
+import ../../src/shown { Named }
 import ./consequences { CorrectionList }
 import ./durations
 import ./entry_table { EntryTable }
+import ./founder_dialog { FounderDialog }
 import ./layout { Shell }
 import ./operator_table { OperatorTable }
+import ./rig_forms { EditRigDialog }
 import ./standing
 
 table Part    | label: Str {
@@ -21,6 +24,8 @@ view RigScreen(id: Text, edit show: Part = :operators) at "/rigs/{id}" in Shell 
   live me = await Server.account.me()
   live page = await Server.rigs.one(id)
   live rig = @page.rig
+  var is_editing = false
+  var is_founding = false
 
   <title>{@rig.details.name}</title>
   <header>
@@ -29,6 +34,12 @@ view RigScreen(id: Text, edit show: Part = :operators) at "/rigs/{id}" in Shell 
       <p>{@rig.details.description}</p>
     </hgroup>
     <div class="row">
+      if @me.is_lab_head {
+        <button class="ghost" on.click={@is_editing = true}>
+          <Icon name={icons.pencil}/>"Edit"
+        </button>
+        <button on.click={@is_founding = true}><Icon name={icons.flag}/>"Founders"</button>
+      }
       if @rig.details.is_retired {
         <span class="badge">"Retired"</span>
       } else {
@@ -38,6 +49,11 @@ view RigScreen(id: Text, edit show: Part = :operators) at "/rigs/{id}" in Shell 
       }
     </div>
   </header>
+  if @rig.standings.all(it => it.founder_since is none) {
+    <p class="alert warning">
+      "No hours on this rig can count until the lab head names a founding operator."
+    </p>
+  }
   <RigFigures rig={@rig} today={@me.today}/>
   <tabs.Tabs
     id="parts"
@@ -58,6 +74,17 @@ view RigScreen(id: Text, edit show: Part = :operators) at "/rigs/{id}" in Shell 
       :corrections => <CorrectionList corrections={@page.corrections}/>
     }
   </tabs.Panel>
+  if @is_editing {
+    <EditRigDialog rig={@rig} on.close={@is_editing = false}/>
+  }
+  if @is_founding {
+    <FounderDialog
+      rig={@rig}
+      me={Named { id: @me.id, name: @me.name }}
+      today={@me.today}
+      on.close={@is_founding = false}
+    />
+  }
 }
 
 view RigFigures(rig: ListedRig, today: time.Date) {
