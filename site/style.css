@@ -20,7 +20,9 @@
 .queue { display: grid; gap: .75rem; padding: 0; list-style: none }
 .queue h2 { font-size: 1.05rem }
 .queue h2 a { color: inherit; text-decoration: none }
-blockquote { white-space: pre-line; overflow-wrap: anywhere }
+blockquote { width: fit-content; max-width: 42rem; margin: 0; padding: .5rem .75rem; border-radius: var(--radius); background: var(--secondary); color: var(--foreground); white-space: pre-line; overflow-wrap: anywhere }
+.timeline .deed { margin: 0 }
+.alert { max-width: none }
 .timeline { display: grid; padding: 0; list-style: none }
 .timeline > li { position: relative; margin: 0 0 0 .3rem; padding: 0 0 1rem 1.25rem; border-inline-start: 2px solid var(--border) }
 .timeline > li:last-child { padding-bottom: 0; border-color: transparent }
@@ -33,6 +35,23 @@ blockquote { white-space: pre-line; overflow-wrap: anywhere }
 .buttons { justify-content: end }
 .shifts:empty { display: none }
 .shifts > li { margin: 0 }
+
+/* Who trained whom, drawn as smoke streams over a drafting grid */
+.lineage { border: 1px solid var(--border); border-radius: var(--radius); background: radial-gradient(var(--border) 1px, transparent 1px) 0 0 / 18px 18px var(--card) }
+.lineage svg[viewBox]:has(.person) { display: block; width: 100%; height: auto; margin: 1rem auto 2.5rem }
+.stream, .person { transition: opacity .15s }
+.lineage .faded { opacity: .18 }
+.stream path { fill: none; stroke: color-mix(in oklab, var(--primary) 38%, transparent) }
+.stream text { fill: var(--foreground); font-size: 13px; text-anchor: end }
+.person { --tone: var(--success); cursor: pointer }
+.person .box { fill: color-mix(in oklab, var(--tone) 9%, var(--card)); stroke: var(--tone); stroke-width: 1.25 }
+.person .name { fill: var(--foreground); font-size: 16px; font-weight: 600 }
+.person .caption { fill: var(--muted-foreground); font-size: 12.5px }
+.person .track { fill: var(--border) }
+.person .progress { fill: var(--primary) }
+.person.founder .box { fill: var(--primary); stroke: var(--primary) }
+.person.founder text { fill: var(--primary-foreground) }
+.person.training .box { fill: var(--card); stroke: var(--muted-foreground); stroke-dasharray: 4 3 }
 
 /* Signing in */
 .sign-in { width: 100%; max-width: 24rem; margin-inline: auto }

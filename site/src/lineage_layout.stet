@@ -3,14 +3,14 @@
 // it never passes behind someone who had no part in it.
 
 pub const card_width = 188
-pub const label_width = 76  // Each line runs level for this far before its card, under its label.
-pub const column_pitch = card_width + label_width + 72
+pub const label_width = 68  // Each line runs level for this far before its card, under its label.
+pub const column_pitch = card_width + label_width + 52
 
 const margin = 16
-const least_card_height = 56
+const least_card_height = 64
 const lane_height = 12
-const port_pitch = 22
-const gap = 14
+const port_pitch = 28
+const gap = 18
 
 // People are known by their positions in a list, in which teachers come before their trainees.
 pub data Lesson { teacher: Size, trainee: Size, minutes: Int } where teacher < trainee

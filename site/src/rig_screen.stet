@@ -10,6 +10,7 @@ import ./durations
 import ./entry_table { EntryTable }
 import ./founder_dialog { FounderDialog }
 import ./layout { Shell }
+import ./lineage { Lineage }
 import ./operator_table { OperatorTable }
 import ./rig_forms { EditRigDialog }
 import ./standing
@@ -55,6 +56,17 @@ view RigScreen(id: Text, edit show: Part = :operators) at "/rigs/{id}" in Shell 
     </p>
   }
   <RigFigures rig={@rig} today={@me.today}/>
+  if @rig.standings.any(it => it.qualified_from is not none) {
+    <section>
+      <hgroup>
+        <h2>"Who trained whom"</h2>
+        <p>
+          "A line shows the hours that counted toward a qualification. Point at someone to follow theirs."
+        </p>
+      </hgroup>
+      <Lineage rig={@rig} today={@me.today}/>
+    </section>
+  }
   <tabs.Tabs
     id="parts"
     aria-label="About this rig"

@@ -1,0 +1,136 @@
+// The drawing of who trained whom. Each line is as thick as the teacher's share of the hours.
+import router
+import time
+import extra/zoomable { Zoomable }
+import ../../src/rigs { ListedRig }
+import ../../src/standings { Standing }
+import ./durations
+import ./lineage_layout { Card, card_width, label_width, Layout, Lesson, Line }
+import ./standing
+
+// Someone whose hours have never counted has no place in the drawing.
+fn is_drawn(it: Standing) -> Bool { it.qualified_from is not none or not it.teachers.is_empty() }
+
+// Standings come by seniority, which puts every teacher before their trainees.
+fn lessons_among(people: [Standing]) -> List<Lesson> {
+  var lessons = List<Lesson>()
+  for trainee, it in people {
+    for taught in it.teachers {
+      teacher = people.find_where(other => other.person.id == taught.person.id)
+        else panic("a teacher is qualified, and so is drawn")
+      lessons.push(Lesson { teacher, trainee, minutes: taught.minutes })
+    }
+  }
+
+  lessons
+}
+
+pub view Lineage(rig: ListedRig, today: time.Date) {
+  live people = rig.standings.filter(is_drawn)
+  live layout = lineage_layout.arrange(@people.size, lessons_among(@people))
+  var pointed_id = ""
+  live family =
+    @people.find_where(it => it.person.id == @pointed_id).map(at => @layout.family_of(at))
+
+  <Zoomable label="Who trained whom on {rig.details.name}" class="lineage">
+    <svg viewBox="0 0 {@layout.width} {@layout.height}" style.max-width="{@layout.width}px">
+      for line in @layout.lines key (line.lesson.teacher, line.lesson.trainee) {
+        Lesson { teacher, trainee, minutes } = line.lesson
+        <Stream
+          line={line}
+          layout={@layout}
+          required_hours={rig.details.required_hours}
+          description="{@people[teacher].person.name} trained {@people[trainee].person.name} for {durations.text(minutes)}"
+          class.faded={
+            @family is some(family) and not (family.has(teacher) and family.has(trainee))
+          }
+        />
+      }
+      for at, it in @people key it.person.id {
+        <g
+          role="link"
+          tabindex="0"
+          on.click={router.push("/people/{it.person.id}")}
+          on.keydown.enter={router.push("/people/{it.person.id}")}
+          class="person {standing.stage_on(today, it).name}"
+          class.faded={@family is some(family) and not family.has(at)}
+          on.pointerenter={@pointed_id = it.person.id}
+          on.pointerleave={@pointed_id = ""}
+          on.focus={@pointed_id = it.person.id}
+          on.blur={@pointed_id = ""}
+        >
+          <PersonCard
+            card={@layout.cards[at]}
+            it={it}
+            caption={standing.summary(today, it, rig.details.required_hours)}
+            required_hours={rig.details.required_hours}
+          />
+        </g>
+      }
+    </svg>
+  </Zoomable>
+}
+
+view Stream(line: Line, layout: Layout, required_hours: Int, description: Text, ...g) {
+  live end = (layout.cards[line.lesson.trainee].left(), line.levels.last() else 0)
+  live thickness = 2 + min(8, 8 * line.lesson.minutes / (required_hours * 60))
+
+  <g class="stream" role="img" aria-label={description} ...>
+    <path d={path_of(line, layout)} stroke-width="{@thickness}"/>
+    <text x="{@end.0 - 6}" y="{@end.1 - @thickness / 2 - 3}">
+      {durations.text(line.lesson.minutes)}
+    </text>
+  </g>
+}
+
+// It curves in the gap between two columns, and runs level under its label and through a lane.
+fn path_of(line: Line, layout: Layout) -> Text {
+  first_column = layout.cards[line.lesson.teacher].column
+  var path = "M{lineage_layout.left_of(first_column) + card_width} {line.levels[0]}"
+  for step in 1..line.levels.size {
+    left = lineage_layout.left_of(first_column + step)
+    (from_x, to_x) =
+      (lineage_layout.left_of(first_column + step - 1) + card_width, left - label_width)
+    (from_y, to_y, bend) = (line.levels[step - 1], line.levels[step], (from_x + to_x) / 2)
+    is_last = step == line.levels.size - 1
+    path.add(
+      "C{bend} {from_y} {bend} {to_y} {to_x} {to_y}H{if is_last { left } else { left + card_width }}"
+    )
+  }
+
+  path
+}
+
+view PersonCard(card: Card, it: Standing, caption: Text, required_hours: Int) {
+  live inner_width = card_width - 24
+
+  <g transform="translate({card.left()} {card.top})">
+    <rect class="box" width="{card_width}" height="{card.height}" rx="8"/>
+    <text class="name" x="12" y="{card.height / 2 - 6}">{shortened(it.person.name)}</text>
+    <text class="caption" x="12" y="{card.height / 2 + 13}">{caption}</text>
+    if it.qualified_from is none {
+      y = card.height - 9
+      <rect class="track" x="12" y="{y}" width="{@inner_width}" height="3"/>
+      <rect
+        class="progress"
+        x="12"
+        y="{y}"
+        width="{@inner_width * it.counted_minutes / (required_hours * 60)}"
+        height="3"
+      />
+    }
+  </g>
+}
+
+// Text in a drawing doesn't wrap.
+fn shortened(name: Str) -> Text {
+  if name.char_count() <= 20 { return name }
+  var kept = ""
+  for letter in name.chars {
+    if kept.char_count() < 19 { kept.push_char(letter) }
+  }
+
+  "{kept}…"
+}
+
+expect shortened("Marie-Ève Thériault-Beauchamp") == "Marie-Ève Thériault…"
