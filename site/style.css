@@ -52,6 +52,12 @@ blockquote { width: fit-content; max-width: 42rem; margin: 0; padding: .5rem .75
 .person.founder .box { fill: var(--primary); stroke: var(--primary) }
 .person.founder text { fill: var(--primary-foreground) }
 .person.training .box { fill: var(--card); stroke: var(--muted-foreground); stroke-dasharray: 4 3 }
+.person.delayed { --tone: var(--warning) }
+.person.undone { --tone: var(--destructive) }
+.person:is(.delayed, .undone) .box { fill: color-mix(in oklab, var(--tone) 12%, var(--card)); stroke: var(--tone); stroke-width: 2 }
+.person:is(.delayed, .undone) .name { fill: var(--foreground) }
+.person:is(.delayed, .undone) .caption { fill: var(--tone); font-weight: 600 }
+.stream.lost path { stroke: color-mix(in oklab, var(--destructive) 60%, transparent); stroke-dasharray: 7 4 }
 
 /* Signing in */
 .sign-in { width: 100%; max-width: 24rem; margin-inline: auto }

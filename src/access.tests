@@ -18,7 +18,7 @@ test "each route keeps users apart" with scenarios {
   access_test.run(play, set_up_users, [
     :shared("/_calls/account/join"),
     :shared("/_calls/reset/*"),
-    :shared("/_calls/rigs/list /_calls/rigs/one"),
+    :shared("/_calls/rigs/list /_calls/rigs/one /_calls/rigs/of_entry"),
     :shared_reply("/_calls/people/colleagues"),
     :shared_input("/_calls/reading/entry", "id"),
     :shared_input("/_calls/striking/preview", "id"),
@@ -86,7 +86,7 @@ fn set_up_users(name: Str) -> Customer {
     staff_only: [
       "/_calls/people/* except /_calls/people/colleagues",
       "/_calls/founders/*",
-      "/_calls/rigs/* except /_calls/rigs/list /_calls/rigs/one",
+      "/_calls/rigs/* except /_calls/rigs/list /_calls/rigs/one /_calls/rigs/of_entry",
       "/_calls/striking/* except /_calls/striking/preview",
     ],
     refused: [(signed_out, "/_calls/account/me")],

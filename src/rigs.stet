@@ -35,6 +35,10 @@ export query one(user: User, db: State, id: Text) -> RigPage {
   }
 }
 
+export query of_entry(user: User, db: State, entry_id: Text) -> ListedRig {
+  listed(db, access.ledger(db, user, access.entry(db, user, entry_id).work.rig_id))
+}
+
 fn listed(db: State, ledger: Ledger) -> ListedRig {
   ListedRig {
     id: ledger.log.rig_id,

@@ -1,3 +1,4 @@
+import test_tabs { css, wait }
 import server/scenarios { kill, start }
 import ./impact { lines_of }
 import ./lab { colleague, new_lab }
@@ -86,5 +87,68 @@ test "a strike is saved once and whole, even if the server crashes or its disk f
     _ = simulate(() => same_call.post_call(striking))
     same_call.send(striking)
     expect lab.head.send(Server.striking.preview(id)).verdict is :struck
+  })
+}
+
+// ## Through the page
+
+test "the lab head sees who a strike would reach, strikes, and then reinstates"
+    with scenarios, test_tabs {
+  play(() => {
+    lab = new_lab()
+    tab = lab.head.open_tab("/entries/{lab.three_generations(colleague("Di")).bos_first}")
+    expect tab.texts(css(".headline"))
+      == ["This would undo 1 qualification and delay 1 qualification."]
+    expect tab.texts(css(".shifts li")) == [
+      "Bo Delayed by 9 days, from Feb 4, 2027 to Feb 13, 2027",
+      "Cy Undone was qualified from Feb 11, 2027",
+    ]
+    tab.click("9 h 30 min in 2 signed entries would stop counting")
+    expect tab.texts(css(".flipped li"))
+      == ["Cy's 7 h on Feb 8, 2027, signed by Bo", "Di's 2 h 30 min on Feb 15, 2027, signed by Cy"]
+    expect tab.texts(css(".person.delayed text")) == ["Bo", "Delayed to Feb 13, 2027"]
+    expect tab.texts(css(".person.undone text")) == ["Cy", "No longer qualified"]
+    expect tab.texts(css(".stream.lost text")) == ["10 h", "7 h", "2 h 30 min"]
+
+    tab.type("Reason", " ")
+    tab.click("Strike entry")
+    expect tab.is_visible("Give a reason.")
+    tab.type("Reason", "The tunnel was down.")
+    tab.click("Strike entry")
+    expect tab.texts(css(".verdict")) == ["Struck"]
+    expect tab.texts(css(".headline"))
+      == ["This would bring forward 1 qualification and grant 1 qualification."]
+
+    tab.type("Reason", "That was the week after.")
+    tab.click("Reinstate entry")
+    expect tab.texts(css(".verdict")) == ["Counts"]
+    expect tab.texts(css(".deed"))[2..] == ["Lab head struck it out", "Lab head reinstated it"]
+    expect tab.texts(css("blockquote")) == ["The tunnel was down.", "That was the week after."]
+  })
+}
+
+test "a member sees what rests on an entry, but has no way to strike it" with scenarios, test_tabs {
+  play(() => {
+    lab = new_lab()
+    tab = lab.ann.client.open_tab("/entries/{lab.train(lab.bo, lab.ann, 2, 600)}")
+    expect tab.texts(css(".headline")) == ["This would undo 1 qualification."]
+    expect not tab.is_visible("Strike entry")
+  })
+}
+
+test "Strike is stopped once if the preview grew while the lab head was typing"
+    with scenarios, test_tabs {
+  play(() => {
+    lab = new_lab()
+    tab = lab.head.open_tab("/entries/{lab.train(lab.bo, lab.ann, 2, 600)}")
+    tab.type("Reason", "Wrong rig.")
+    _ = lab.train(lab.cy, lab.bo, 4, 600)
+    wait(5s)
+    expect tab.texts(css(".headline")) == ["This would undo 2 qualifications."]
+    tab.click("Strike entry")
+    expect tab.has_text(css("body"), "has changed since")
+      and tab.texts(css(".verdict")) == ["Counts"]
+    tab.click("Strike entry")
+    expect tab.texts(css(".verdict")) == ["Struck"]
   })
 }

@@ -1,16 +1,23 @@
 // One entry: what it says, what it amounts to, and what has happened to it.
 import locale
 import widgets/dialog
+import ../../src/account
 import ../../src/entries
 import ../../src/reading { FullEntry, ShownEvent }
 import ../../src/records { Step }
+import ../../src/rigs
+import ../../src/striking
 import ./deciding { Cautions, SignOrReturn }
 import ./durations
 import ./layout { Shell }
 import ./parts { PersonLink, VerdictBadge }
+import ./strike_section { StrikeSection }
 
 view EntryScreen(id: Text) at "/entries/{id}" in Shell {
   live entry = await Server.reading.entry(id)
+  live preview = await Server.striking.preview(id)
+  live rig = await Server.rigs.of_entry(id)
+  live me = await Server.account.me()
   live row = @entry.row
   live heading = "{@row.trainee.name}, {locale.date(@row.day)}"
 
@@ -38,6 +45,7 @@ view EntryScreen(id: Text) at "/entries/{id}" in Shell {
     <div><dt>"Supervisor"</dt><dd><PersonLink person={@row.supervisor}/></dd></div>
   </dl>
   <History entry={@entry}/>
+  <StrikeSection entry={@entry} preview={@preview} rig={@rig} today={@me.today}/>
 }
 
 fn explain(entry: FullEntry) -> Text {

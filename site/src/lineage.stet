@@ -1,8 +1,11 @@
 // The drawing of who trained whom. Each line is as thick as the teacher's share of the hours.
+import locale
 import router
 import time
 import extra/zoomable { Zoomable }
+import ../../src/impact { ShownShift }
 import ../../src/rigs { ListedRig }
+import ../../src/shown { EntryRow }
 import ../../src/standings { Standing }
 import ./durations
 import ./lineage_layout { Card, card_width, label_width, Layout, Lesson, Line }
@@ -25,7 +28,14 @@ fn lessons_among(people: [Standing]) -> List<Lesson> {
   lessons
 }
 
-pub view Lineage(rig: ListedRig, today: time.Date) {
+// In the preview of a strike, `shifts` marks the people whom it would reach, and `lost` the lines
+// whose hours would no longer all count.
+pub view Lineage(
+  rig: ListedRig,
+  today: time.Date,
+  shifts: List<ShownShift> = [],
+  lost: List<EntryRow> = [],
+) {
   live people = rig.standings.filter(is_drawn)
   live layout = lineage_layout.arrange(@people.size, lessons_among(@people))
   var pointed_id = ""
@@ -40,6 +50,7 @@ pub view Lineage(rig: ListedRig, today: time.Date) {
           line={line}
           layout={@layout}
           required_hours={rig.details.required_hours}
+          class.lost={lost.any(row => is_part_of(row, @people[teacher], @people[trainee]))}
           description="{@people[teacher].person.name} trained {@people[trainee].person.name} for {durations.text(minutes)}"
           class.faded={
             @family is some(family) and not (family.has(teacher) and family.has(trainee))
@@ -47,12 +58,15 @@ pub view Lineage(rig: ListedRig, today: time.Date) {
         />
       }
       for at, it in @people key it.person.id {
+        shift = shifts.first_where(moved => moved.person.id == it.person.id)
         <g
           role="link"
           tabindex="0"
           on.click={router.push("/people/{it.person.id}")}
           on.keydown.enter={router.push("/people/{it.person.id}")}
           class="person {standing.stage_on(today, it).name}"
+          class.undone={shift is some(moved) and moved.becomes is none}
+          class.delayed={shift?.becomes is not none}
           class.faded={@family is some(family) and not family.has(at)}
           on.pointerenter={@pointed_id = it.person.id}
           on.pointerleave={@pointed_id = ""}
@@ -62,13 +76,25 @@ pub view Lineage(rig: ListedRig, today: time.Date) {
           <PersonCard
             card={@layout.cards[at]}
             it={it}
-            caption={standing.summary(today, it, rig.details.required_hours)}
+            caption={
+              shift.map(moved => fate(moved))
+                else standing.summary(today, it, rig.details.required_hours)
+            }
             required_hours={rig.details.required_hours}
           />
         </g>
       }
     </svg>
   </Zoomable>
+}
+
+fn is_part_of(entry: EntryRow, teacher: Standing, trainee: Standing) -> Bool {
+  is_training = not standing.may_supervise(entry.day, trainee)
+  is_training and entry.supervisor.id == teacher.person.id and entry.trainee.id == trainee.person.id
+}
+
+fn fate(shift: ShownShift) -> Text {
+  if shift.becomes is some(day) { "Delayed to {locale.date(day)}" } else { "No longer qualified" }
 }
 
 view Stream(line: Line, layout: Layout, required_hours: Int, description: Text, ...g) {
