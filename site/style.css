@@ -12,6 +12,20 @@
 
 .count { min-width: 1.25rem; padding-inline: .3rem; border-radius: 1rem; background: var(--primary); color: var(--primary-foreground); font-size: .75rem; font-weight: 600; line-height: 1.25rem; text-align: center }
 
+/* Logbooks */
+.cards > li { margin: 0; align-content: start; --gap: .6rem }
+.cards h2 { font-size: 1rem }
+.cards h2 a { color: inherit; text-decoration: none }
+.cards h2 a:hover { text-decoration: underline }
+.cards:empty { display: none }
+.figure { font-size: 1.25rem; font-weight: 600; letter-spacing: -.01em }
+.gauge { display: flex; height: .5rem; overflow: hidden; border-radius: 1rem; background: var(--accent) }
+.gauge .done { background: var(--primary) }
+.gauge .pending { background: repeating-linear-gradient(-45deg, var(--primary) 0 2px, transparent 2px 5px) }
+.progress-card:is(.qualified, .qualified_soon) .done { background: var(--success-mark) }
+.details { display: grid; gap: .15rem; margin: 0; padding: 0; list-style: none; color: var(--muted-foreground); font-size: .9rem }
+.details > li { margin: 0 }
+
 /* Entries */
 .struck { text-decoration: line-through; text-decoration-color: var(--destructive) }
 .facts { display: grid; gap: 1rem; grid-template-columns: repeat(auto-fit, minmax(9rem, 1fr)) }

@@ -36,8 +36,12 @@ pub fn corrections(db: State, _user: User, rig_id: Str) -> List<(Text, Correctio
 
 // ## Seeing an entry
 
+pub fn sees_all_entries_of(user: User, trainee_id: Str) -> Bool {
+  user.id == trainee_id or is_lab_head(user)
+}
+
 fn is_concerned(user: User, saved: Entry) -> Bool {
-  user.id == saved.work.trainee_id or user.id == saved.work.supervisor_id or is_lab_head(user)
+  sees_all_entries_of(user, saved.work.trainee_id) or user.id == saved.work.supervisor_id
 }
 
 pub fn may_see(user: User, saved: Entry) -> Bool {

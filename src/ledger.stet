@@ -96,19 +96,29 @@ pub fn Ledger.minutes_of(self, trainee_id: Str, verdict: Verdict) -> Int {
   })
 }
 
-// Who trained this person, and for how many minutes each, by id. Hours that they worked once they
-// were qualified are practice, and are left out.
+// The hours that counted toward a qualification. Those that someone worked once they were qualified
+// are practice, and are left out.
+fn Ledger.is_training(self, entry: Entry) -> Bool {
+  @verdict(entry) is :counts and not @was_qualified(entry.work.trainee_id, entry.work.day)
+}
+
+// Who trained this person, and for how many minutes each, by id.
 pub fn Ledger.teachers_of(self, trainee_id: Str) -> Map<Text, Int> {
   var minutes = Map<Text, Int>()
   for line in @log.lines {
     work = line.entry.work
-    if work.trainee_id != trainee_id or @verdict(line.entry) is not :counts { continue }
-    if not @was_qualified(trainee_id, work.day) {
+    if work.trainee_id == trainee_id and @is_training(line.entry) {
       minutes.get_or_insert(work.supervisor_id, 0) += work.minutes
     }
   }
 
   minutes
+}
+
+pub fn Ledger.trainees_of(self, teacher_id: Str) -> Set<Text> {
+  taught =
+    @log.lines.filter(it => it.entry.work.supervisor_id == teacher_id and @is_training(it.entry))
+  Set.of(taught.map(it => it.entry.work.trainee_id))
 }
 
 // ## What if

@@ -7,7 +7,7 @@ import ./main { play }
 
 test "the lab head adds a rig, and a member's open page shows it" with scenarios, test_tabs {
   play(() => {
-    (office, bench) = (signed_in("admin").open_tab("/"), joined("ann").open_tab("/"))
+    (office, bench) = (signed_in("admin").open_tab("/rigs"), joined("ann").open_tab("/rigs"))
     expect bench.is_visible("The lab head hasn't added any rigs yet.")
     expect not bench.is_visible("Add a rig")
     office.click("Add a rig")

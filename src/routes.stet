@@ -6,6 +6,7 @@ import ./account_mail
 import ./rigs
 import ./entries
 import ./founders
+import ./logbook
 import ./people
 import ./reading
 import ./reset
@@ -25,6 +26,7 @@ pub fn add(edit router: backend.Router) {
   rigs.add_routes(edit router)
   entries.add_routes(edit router)
   founders.add_routes(edit router)
+  logbook.add_routes(edit router)
   people.add_routes(edit router)
   striking.add_routes(edit router)
   reading.add_routes(edit router)

@@ -8,6 +8,7 @@ import ./rig_screen
 import ./rigs_screen
 import ./entry_screen
 import ./hand_in_screen
+import ./logbook_screens
 import ./people_screen
 import ./reset_screens
 import ./to_sign_screen

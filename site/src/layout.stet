@@ -39,11 +39,12 @@ pub view Shell(children: view()) in Layout {
     <header>
       <a class="brand" href="/"><Icon name={icons.wind}/>"Who Signed Your Hours"</a>
       <nav aria-label="Sections">
-        <NavLink section="" icon={icons.fan}>"Rigs"</NavLink>
+        <NavLink section="" icon={icons.notebook_pen}>"My logbook"</NavLink>
         <NavLink section="to-sign" icon={icons.signature}>
           "To sign"
           if @waiting_count > 0 { <span class="count">"{@waiting_count}"</span> }
         </NavLink>
+        <NavLink section="rigs" icon={icons.fan}>"Rigs"</NavLink>
         if @me.is_lab_head {
           <NavLink section="people" icon={icons.users}>"People"</NavLink>
         }

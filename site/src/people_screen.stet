@@ -41,6 +41,7 @@ view PeopleScreen() at "/people" in Shell {
   <DataTable table={@table} label="People">
     view cell(person, field) {
       match field {
+        "name" => <a href="/people/{person.id}">{person.name}</a>
         "role" => "{role_label(person.role)}"
         "status" => <AccountBadge status={person.status}/>
         "actions" => <PersonMenu person={person} on.rename={@renaming_id = person.id}/>

@@ -5,7 +5,7 @@ import ../../src/rigs
 import ./layout { Shell }
 import ./rig_forms { NewRigDialog }
 
-view RigsScreen() at "/" in Shell {
+view RigsScreen() at "/rigs" in Shell {
   live all_rigs = await Server.rigs.list()
   live me = await Server.account.me()
   var is_adding = false
