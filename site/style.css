@@ -26,6 +26,13 @@
 .details { display: grid; gap: .15rem; margin: 0; padding: 0; list-style: none; color: var(--muted-foreground); font-size: .9rem }
 .details > li { margin: 0 }
 
+/* Rigs */
+.rig-card { position: relative; display: flex; flex-direction: column }
+.rig-card:hover { border-color: var(--primary) }
+.rig-card h2 a::after { content: ""; position: absolute; inset: 0 }
+.tally { margin-top: auto; font-size: .9rem }
+.beside { display: flex; align-items: center; gap: .5rem }
+
 /* Entries */
 .struck { text-decoration: line-through; text-decoration-color: var(--destructive) }
 .facts { display: grid; gap: 1rem; grid-template-columns: repeat(auto-fit, minmax(9rem, 1fr)) }

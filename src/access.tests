@@ -19,7 +19,7 @@ test "each route keeps users apart" with scenarios {
     :shared("/_calls/account/join"),
     :shared("/_calls/reset/*"),
     :shared("/_calls/rigs/list /_calls/rigs/one /_calls/rigs/of_entry"),
-    :shared("/_calls/logbook/of"),
+    :shared("/_calls/calendar/zone /_calls/logbook/of"),
     :shared_reply("/_calls/people/colleagues /_calls/logbook/mine"),
     :shared_input("/_calls/reading/entry", "id"),
     :shared_input("/_calls/striking/preview", "id"),
@@ -86,7 +86,7 @@ fn set_up_users(name: Str) -> Customer {
     staff: [copy head],  // They may see every user's data.
     staff_only: [
       "/_calls/people/* except /_calls/people/colleagues",
-      "/_calls/founders/*",
+      "/_calls/calendar/set_zone /_calls/founders/*",
       "/_calls/rigs/* except /_calls/rigs/list /_calls/rigs/one /_calls/rigs/of_entry",
       "/_calls/striking/* except /_calls/striking/preview",
     ],

@@ -186,3 +186,29 @@ test "pointing at someone in the drawing fades those who aren't in their line"
     expect tab.texts(css(".faded text")) == ["1 h", "Cy", "1 h of 10 h"]
   })
 }
+
+test "the table of who is qualified can go back to any day" with scenarios, test_tabs {
+  play(() => {
+    lab = new_lab()
+    _ = lab.three_generations(colleague("Di"))
+    _ = lab.head.send(Server.rigs.add(RigDetails {
+      name: "Laser",
+      description: "",
+      required_hours: 5,
+    }))
+
+    tab = lab.bo.client.open_tab("/rigs")
+    expect tab.texts(css(".tally")) == [
+      "10 h to qualify · 3 qualified · 1 in training",
+      "5 h to qualify · 0 qualified · 0 in training",
+    ]
+    expect tab.texts(css(".rig-card .badge")) == ["Needs a founder"]
+    expect rows_of(tab, ".matrix")
+      == ["Ann | Founder | ", "Bo | Qualified | ", "Cy | Qualified | ", "Di | Not yet | "]
+
+    tab.type("On", "2027-02-11")
+    expect rows_of(tab, ".matrix")[2] == "Cy | Qualified | "
+    tab.type("On", "2027-02-10")
+    expect rows_of(tab, ".matrix")[1..3] == ["Bo | Qualified | ", "Cy | From Feb 11, 2027 | "]
+  })
+}

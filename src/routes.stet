@@ -4,6 +4,7 @@ import server/http
 import ./account
 import ./account_mail
 import ./rigs
+import ./calendar
 import ./entries
 import ./founders
 import ./logbook
@@ -24,6 +25,7 @@ pub fn config() -> http.Config {
 pub fn add(edit router: backend.Router) {
   account.add_routes(edit router)
   rigs.add_routes(edit router)
+  calendar.add_routes(edit router)
   entries.add_routes(edit router)
   founders.add_routes(edit router)
   logbook.add_routes(edit router)

@@ -1,8 +1,14 @@
-// A user's own account.
+// A user's own account, and for a lab head, the lab's time zone.
+import editing { Draft }
+import widgets/toasts
 import ../../src/account
+import ../../src/calendar
+import ../../src/lab_time { LabZone }
 import ./layout { Field, Shell }
 
 view AccountScreen() at "/account" in Shell {
+  live me = await Server.account.me()
+  live zone = await Server.calendar.zone()
   var is_changed = false
 
   <title>"Your account"</title>
@@ -34,5 +40,35 @@ view AccountScreen() at "/account" in Shell {
     <p role="status">
       if @is_changed { "Your password has been changed." }
     </p>
+  </form>
+  if @me.is_lab_head { <ZoneForm zone={@zone}/> }
+}
+
+view ZoneForm(zone: LabZone) {
+  var draft = Draft.of(zone)
+
+  <form
+    class="card narrow-card"
+    edits={edit @draft}
+    key={1}
+    on.submit={
+      await Server.calendar.set_zone(form)
+      toasts.show("The time zone is saved.", kind: :success)
+    }
+  >
+    <div>
+      <label>
+        "The lab's time zone"
+        <select value={edit @draft}>
+          for choice in LabZone.all {
+            <option value={choice.name}>
+              "{choice.name[..1].upper_ascii()}{choice.name[1..]}"
+            </option>
+          }
+        </select>
+      </label>
+      <small class="muted">"It says when a day begins, for everyone in the lab."</small>
+    </div>
+    <button>"Save time zone"</button>
   </form>
 }

@@ -31,7 +31,7 @@ pub view OperatorTable(standings: List<Standing>, today: time.Date) {
   live columns = [
     data_table.column("name", "Name"),
     data_table.column("stage", "Standing", cell_class: "card-top"),
-    data_table.column("qualified_from", "May supervise from"),
+    data_table.column("qualified_from", "Qualified from"),
     data_table.column("minutes", "Counted"),
     data_table.column("teachers", "Trained by", sortable: false, cell_class: "wrap"),
   ]

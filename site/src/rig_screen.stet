@@ -105,7 +105,7 @@ view RigFigures(rig: ListedRig, today: time.Date) {
 
   <dl class="stats">
     <div><dt>"To qualify"</dt><dd>"{rig.details.required_hours} h"</dd></div>
-    <div><dt>"May supervise today"</dt><dd>"{@supervisors}"</dd></div>
+    <div><dt>"Qualified today"</dt><dd>"{@supervisors}"</dd></div>
     <div>
       <dt>"In training"</dt><dd>"{rig.standings.count(it => it.qualified_from is none)}"</dd>
     </div>
