@@ -19,7 +19,7 @@ test "each route keeps users apart" with scenarios {
     :shared("/_calls/account/join"),
     :shared("/_calls/reset/*"),
     :shared("/_calls/rigs/list /_calls/rigs/one /_calls/rigs/of_entry"),
-    :shared("/_calls/calendar/zone /_calls/logbook/of"),
+    :shared("/_calls/calendar/zone /_calls/logbook/of /logs/*"),
     :shared_reply("/_calls/people/colleagues /_calls/logbook/mine"),
     :shared_input("/_calls/reading/entry", "id"),
     :shared_input("/_calls/striking/preview", "id"),

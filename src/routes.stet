@@ -7,6 +7,7 @@ import ./rigs
 import ./calendar
 import ./entries
 import ./founders
+import ./log_sheet
 import ./logbook
 import ./people
 import ./reading
@@ -33,6 +34,7 @@ pub fn add(edit router: backend.Router) {
   striking.add_routes(edit router)
   reading.add_routes(edit router)
   reset.add_routes(edit router)
+  log_sheet.add_route(edit router)
   backend.add_sign_out(edit router, database)
   router.background(() => account_mail.send_codes(database))
   router.background(() => account_mail.send_links(database))

@@ -79,7 +79,10 @@ view RigScreen(id: Text, edit show: Part = :operators) at "/rigs/{id}" in Shell 
   <tabs.Panel id="parts" class="stack">
     match @show {
       :operators => <OperatorTable standings={@rig.standings} today={@me.today}/>
-      :log => <EntryTable entries={@page.entries} scope={:one_rig}/>
+      :log => {
+        <EntryTable entries={@page.entries} scope={:one_rig}/>
+        <p><a href="/logs/{id}" rel="external" download>"Download as a spreadsheet"</a></p>
+      }
       :corrections if @page.corrections.is_empty() => <p class="empty">
         "Strikes, and changes to the founding operators, will be listed here."
       </p>
