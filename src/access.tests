@@ -1,12 +1,13 @@
 import calls { Seen }
 import server/access_test { Customer }
-import server/scenarios { anonymous }
+import server/scenarios { anonymous, Reply }
 import server/two_worlds
 import ./account { joined, signed_in }
 import ./entries { Hours }
-import ./lab { february, new_lab }
+import ./lab { february, Lab, new_lab }
 import ./main { play }
 import ./people { invited }
+import ./records { Reason }
 import ./rigs { RigDetails }
 import ./founders
 import ./striking
@@ -42,6 +43,47 @@ test "only the lab head can tell what a member's email address is" with scenario
     )
     _ = lab.hand_in(lab.bo, lab.ann, 1, 60)
   })
+}
+
+test "a bystander can't tell that an entry was handed in, returned and struck" with scenarios {
+  set_time_limit(5m)
+  two_worlds.run(play, worlds => {
+    lab = new_lab()
+    _ = lab.train(lab.bo, lab.ann, 2, 60)
+    _ = worlds.secretly(owner: lab.bo.client, outsiders: [lab.cy.client], () => {
+      id = lab.hand_in(lab.bo, lab.ann, 2, 600)
+      lab.ann.client.send(Server.entries.give_back(id, "You left at noon."))
+      lab.strike(id)
+      lab.bo.client.post_call(Server.entries.hand_in(lab.hours(lab.ann, 2, 540)))
+    })
+
+    _ = lab.hand_in(lab.cy, lab.ann, 2, 60)
+  })
+}
+
+test "a bystander can't tell what's written on a signed entry" with scenarios {
+  set_time_limit(5m)
+  two_worlds.run(play, worlds => {
+    lab = new_lab()
+    _ = worlds.secretly_either(
+      owner: lab.bo.client,
+      outsiders: [lab.cy.client],
+      () => sign_and_strike(lab, "It went well."),
+      () => sign_and_strike(lab, "The model came off its sting."),
+    )
+    _ = lab.hand_in(lab.cy, lab.ann, 2, 60)
+  })
+}
+
+fn sign_and_strike(lab: Lab, remark: Reason) -> Reply {
+  id = lab.bo.client.send(Server.entries.hand_in(Hours {
+    ..lab.hours(lab.ann, 2, 600),
+    note: remark,
+  }))
+
+  lab.ann.client.send(Server.entries.sign(id))
+  plan = lab.head.send(Server.striking.preview(id))
+  lab.head.post_call(Server.striking.strike(Seen.of(plan), remark))
 }
 
 // This is called for each of two groups of users, on one server. If the test can't make an export
