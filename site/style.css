@@ -5,15 +5,16 @@
 
 /* The frame */
 .me { display: flex; align-items: center; gap: .5rem; color: inherit; text-decoration: none }
-.cards { display: grid; gap: 1rem; grid-template-columns: repeat(auto-fill, minmax(min(18rem, 100%), 1fr)); padding: 0; list-style: none }
+.cards { display: grid; gap: 1rem; grid-template-columns: repeat(auto-fill, minmax(min(19rem, 100%), 1fr)); padding: 0; list-style: none }
 
 .narrow-card { max-width: 36rem }
 .pair { display: grid; gap: 1rem; grid-template-columns: repeat(auto-fit, minmax(12rem, 1fr)) }
 
-.count { min-width: 1.25rem; padding-inline: .3rem; border-radius: 1rem; background: var(--primary); color: var(--primary-foreground); font-size: .75rem; font-weight: 600; line-height: 1.25rem; text-align: center }
+.count { display: inline-block; min-width: 1.5em; margin-inline-start: .35rem; padding-inline: .3rem; border-radius: 1rem; background: var(--primary); color: var(--primary-foreground); font-size: .85em; font-weight: 600; line-height: 1.5; text-align: center }
 
 /* Logbooks */
 .cards > li { margin: 0; align-content: start; --gap: .6rem }
+.cards .row { min-height: 1.5rem }
 .cards h2 { font-size: 1rem }
 .cards h2 a { color: inherit; text-decoration: none }
 .cards h2 a:hover { text-decoration: underline }
@@ -39,6 +40,7 @@
 .facts dt { color: var(--muted-foreground); font-size: .85rem }
 .facts dd { margin: 0; font-size: 1.1rem; font-weight: 550 }
 .queue { display: grid; gap: .75rem; padding: 0; list-style: none }
+.queue hgroup { flex: 1 1 12rem }
 .queue h2 { font-size: 1.05rem }
 .queue h2 a { color: inherit; text-decoration: none }
 blockquote { width: fit-content; max-width: 42rem; margin: 0; padding: .5rem .75rem; border-radius: var(--radius); background: var(--secondary); color: var(--foreground); white-space: pre-line; overflow-wrap: anywhere }
@@ -52,6 +54,8 @@ blockquote { width: fit-content; max-width: 42rem; margin: 0; padding: .5rem .75
 
 /* Corrections */
 .shifts { display: grid; gap: .35rem; margin: .35rem 0 0; padding: 0; list-style: none }
+.impact { --gap: .6rem }
+.headline { font-weight: 600 }
 .flipped { margin-block: .5rem 0 }
 .buttons { justify-content: end }
 .shifts:empty { display: none }
@@ -59,13 +63,13 @@ blockquote { width: fit-content; max-width: 42rem; margin: 0; padding: .5rem .75
 
 /* Who trained whom, drawn as smoke streams over a drafting grid */
 .lineage { border: 1px solid var(--border); border-radius: var(--radius); background: radial-gradient(var(--border) 1px, transparent 1px) 0 0 / 18px 18px var(--card) }
-.lineage svg[viewBox]:has(.person) { display: block; width: 100%; height: auto; margin: 1rem auto 2.5rem }
+.lineage svg[viewBox]:has(.person) { display: block; width: 100%; height: auto; min-height: min(13rem, 60vw); margin: 1rem auto 2.5rem }
 .stream, .person { transition: opacity .15s }
 .lineage .faded { opacity: .18 }
-.stream path { fill: none; stroke: color-mix(in oklab, var(--primary) 38%, transparent) }
+.stream path { fill: none; stroke: color-mix(in oklab, var(--primary-text) 42%, transparent) }
 .stream text { fill: var(--foreground); font-size: 13px; text-anchor: end }
-.person { --tone: var(--success); cursor: pointer }
-.person .box { fill: color-mix(in oklab, var(--tone) 9%, var(--card)); stroke: var(--tone); stroke-width: 1.25 }
+.person { --tone: var(--success); --fill: var(--success-soft); cursor: pointer }
+.person .box { fill: var(--fill); stroke: var(--tone); stroke-width: 1.25 }
 .person .name { fill: var(--foreground); font-size: 16px; font-weight: 600 }
 .person .caption { fill: var(--muted-foreground); font-size: 12.5px }
 .person .track { fill: var(--border) }
@@ -73,14 +77,19 @@ blockquote { width: fit-content; max-width: 42rem; margin: 0; padding: .5rem .75
 .person.founder .box { fill: var(--primary); stroke: var(--primary) }
 .person.founder text { fill: var(--primary-foreground) }
 .person.training .box { fill: var(--card); stroke: var(--muted-foreground); stroke-dasharray: 4 3 }
-.person.delayed { --tone: var(--warning) }
-.person.undone { --tone: var(--destructive) }
-.person:is(.delayed, .undone) .box { fill: color-mix(in oklab, var(--tone) 12%, var(--card)); stroke: var(--tone); stroke-width: 2 }
+.person.delayed { --tone: var(--warning); --fill: var(--warning-soft) }
+.person.undone { --tone: var(--destructive); --fill: var(--destructive-soft) }
+.person:is(.delayed, .undone) .box { stroke-width: 2 }
 .person:is(.delayed, .undone) .name { fill: var(--foreground) }
 .person:is(.delayed, .undone) .caption { fill: var(--tone); font-weight: 600 }
 .stream.lost path { stroke: color-mix(in oklab, var(--destructive) 60%, transparent); stroke-dasharray: 7 4 }
 
 /* Signing in */
+.welcome { display: grid; grid-template-columns: repeat(auto-fit, minmax(min(20rem, 100%), 1fr)); gap: 2rem 4rem; place-content: center; align-items: center; max-width: 60rem; min-height: 100dvh; margin-inline: auto; padding: 1.5rem }
+.pitch p { color: var(--muted-foreground); font-size: 1.1rem }
+.pitch svg { width: 100%; height: auto; mask-image: linear-gradient(to right, transparent, #000 15% 85%, transparent) }
+.smoke { fill: none; stroke: var(--primary); stroke-width: 2; opacity: .45 }
+.wing { fill: var(--primary) }
 .sign-in { width: 100%; max-width: 24rem; margin-inline: auto }
 .signed-out { visibility: hidden }
 .sign-in-again { width: 26rem; border: 0; background: none; box-shadow: none }

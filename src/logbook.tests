@@ -19,7 +19,7 @@ test "a trainee's logbook has what counts, what's waiting and what's left"
     expect tab.attribute(css(".gauge .done"), "style")?.contains("25%") == true
     expect tab.attribute(css(".gauge .pending"), "style")?.contains("11%") == true
     expect tab.texts(css(".returned"))
-      == ["Ann returned Di's 35 min on Feb 18, 2027. Correct it, or withdraw it."]
+      == ["Ann returned your 35 min on Feb 18, 2027. See why, and correct it"]
     expect rows_of(tab, ".entries") == [
       "Feb 18, 2027 | Force balance | Ann | 35 min | Returned",
       "Feb 17, 2027 | Force balance | Cy | 1 h 10 min | Waiting",

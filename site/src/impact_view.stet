@@ -4,20 +4,13 @@ import ./consequences { Effect, EntryLink, ShiftList }
 import ./durations
 
 pub view ImpactView(impact: Impact) {
-  live stopping = impact.flipped.filter(entry => entry.verdict is :void)
-
   <div class="impact stack">
-    <p
-      class="alert headline"
-      class.danger={count_of(impact, :undone) + count_of(impact, :delayed) > 0}
-    >
-      {headline(impact)}
-    </p>
+    <p class="headline">{headline(impact)}</p>
     <ShiftList shifts={impact.shifts}/>
     // A correction only ever pushes one way, so the entries either all stop or all start counting.
     if not impact.flipped.is_empty() {
       total = durations.text(impact.flipped.sum(entry => entry.minutes))
-      verb = if @stopping.is_empty() { "start" } else { "stop" }
+      verb = if impact.flipped[0].verdict is :counts { "start" } else { "stop" }
       <details>
         <summary>
           "{total} in {impact.flipped.size.with_noun("signed entry", "signed entries")} would {verb} counting"

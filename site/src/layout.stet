@@ -65,7 +65,7 @@ view NavLink(section: Str, icon: icons.Drawing, children: view()) {
   live is_current = (router.segments().first() else "") == section
 
   <a href="/{section}" aria-current={if @is_current { "page" }}>
-    <Icon name={icon}/>children()
+    <Icon name={icon}/><span>children()</span>
   </a>
 }
 

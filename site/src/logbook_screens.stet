@@ -1,9 +1,11 @@
 // A person's own logbook, which is the first screen, and anyone else's.
 import icons { Icon }
+import locale
 import time
 import ../../src/account
 import ../../src/logbook { Logbook, Progress }
-import ./consequences { CorrectionList, EntryLink }
+import ../../src/shown { EntryRow }
+import ./consequences { CorrectionList }
 import ./durations
 import ./entry_table { EntryTable }
 import ./layout { Shell }
@@ -23,13 +25,7 @@ view MyLogbookScreen() at "/" in Shell {
     </hgroup>
     <a class="button primary" href="/hand-in"><Icon name={icons.plus}/>"Hand in hours"</a>
   </header>
-  for entry in @book.entries if entry.verdict is :returned {
-    <p class="alert warning returned">
-      <span>
-        "{entry.supervisor.name} returned "<EntryLink entry={entry}/>". Correct it, or withdraw it."
-      </span>
-    </p>
-  }
+  for entry in @book.entries if entry.verdict is :returned { <ReturnedNotice entry={entry}/> }
   if @book.rigs.is_empty() {
     <p class="empty">
       if @me.is_lab_head {
@@ -45,6 +41,15 @@ view MyLogbookScreen() at "/" in Shell {
     </p>
   }
   <Contents book={@book} today={@me.today}/>
+}
+
+view ReturnedNotice(entry: EntryRow) {
+  live hours = "{durations.text(entry.minutes)} on {locale.date(entry.day)}"
+
+  <p class="alert warning returned">
+    "{entry.supervisor.name} returned your {@hours}. "
+    <a href="/entries/{entry.id}">"See why, and correct it"</a>
+  </p>
 }
 
 view PersonScreen(id: Text) at "/people/{id}" in Shell {
@@ -63,7 +68,7 @@ view PersonScreen(id: Text) at "/people/{id}" in Shell {
 
 view Contents(book: Logbook, today: time.Date) {
   <ul class="cards">
-    for progress in book.rigs key progress.rig.id {
+    for progress in book.rigs.sorted_by(urgency) key progress.rig.id {
       <ProgressCard progress={progress} today={today}/>
     }
   </ul>
@@ -79,17 +84,26 @@ view Contents(book: Logbook, today: time.Date) {
   }
 }
 
+fn has_begun(progress: Progress) -> Bool {
+  it = progress.standing
+  it.qualified_from is not none
+    or it.counted_minutes + it.void_minutes + progress.waiting_minutes > 0
+}
+
+// Training that's under way comes first, and rigs that haven't been begun come last.
+fn urgency(progress: Progress) -> (Bool, Bool) {
+  (not has_begun(progress), progress.standing.qualified_from is not none)
+}
+
 view ProgressCard(progress: Progress, today: time.Date) {
   live it = progress.standing
   live stage = standing.stage_on(today, @it)
-  live has_begun =
-    @stage is not :training or @it.counted_minutes + @it.void_minutes + progress.waiting_minutes > 0
 
   <li class="card stack progress-card {@stage.name}">
     <div class="row">
       <h2><a href="/rigs/{progress.rig.id}">{progress.rig.name}</a></h2>
       if progress.is_retired { <span class="badge">"Retired"</span> }
-      if @has_begun { <span class="end"><StageBadge stage={@stage}/></span> }
+      if has_begun(progress) { <span class="end"><StageBadge stage={@stage}/></span> }
     </div>
     <p class="figure">{standing.summary(today, @it, progress.required_hours)}</p>
     <Gauge progress={progress}/>

@@ -53,5 +53,7 @@ pub view OperatorTable(standings: List<Standing>, today: time.Date) {
       }
     }
   </data_table.Table>
-  <data_table.Footer table={@table} label="Pages of operators"/>
+  if @table.page_count > 1 {
+    <data_table.Footer table={@table} label="Pages of operators"/>
+  }
 }

@@ -19,7 +19,6 @@ pub view QualificationTable(rigs: List<ListedRig>, day: time.Date) {
     label="Who is qualified"
     empty="Nobody has begun on a rig yet."
     class="matrix pin-first"
-    cards={false}
   >
     view cell(person, field) {
       if field == "name" {
@@ -29,7 +28,9 @@ pub view QualificationTable(rigs: List<ListedRig>, day: time.Date) {
       }
     }
   </data_table.Table>
-  <data_table.Footer table={@table} label="Pages of people"/>
+  if @table.page_count > 1 {
+    <data_table.Footer table={@table} label="Pages of people"/>
+  }
 }
 
 fn standing_of(person: Named, rigs: [ListedRig], rig_id: Str) -> read Standing? {

@@ -61,7 +61,7 @@ view RigScreen(id: Text, edit show: Part = :operators) at "/rigs/{id}" in Shell 
       <hgroup>
         <h2>"Who trained whom"</h2>
         <p>
-          "A line shows the hours that counted toward a qualification. Point at someone to follow theirs."
+          "A line shows the hours that counted toward a qualification. Point at someone to trace their line, or zoom in."
         </p>
       </hgroup>
       <Lineage rig={@rig} today={@me.today}/>

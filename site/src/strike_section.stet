@@ -13,7 +13,7 @@ pub view StrikeSection(entry: FullEntry, preview: StrikePreview, rig: ListedRig,
   live may_decide = entry.actions.has(:strike) or entry.actions.has(:reinstate)
 
   if @may_decide or preview.verdict is :counts {
-    <section class="stack">
+    <section>
       <h2>
         if @is_struck { "If this entry were reinstated" } else { "If this entry were struck" }
       </h2>
