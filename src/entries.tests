@@ -98,6 +98,18 @@ test "when a signature races a withdrawal, just one of them goes through" with s
   })
 }
 
+test "of five long entries that are sent at once, only as many as fit in the day are kept"
+    with scenarios {
+  play(() => {
+    simulate(only: [], () => {
+      lab = new_lab()
+      call = Server.entries.hand_in(lab.hours(lab.ann, 1, 600))
+      replies = tasks.map_index(5, _ => lab.bo.client.post_call(call))
+      expect replies.map(reply => reply.status()).sorted() == [200, 200, 400, 400, 400]
+    })
+  })
+}
+
 // ## Through the page
 
 test "the form sorts supervisors by who was qualified on the day, and warns of the rest"

@@ -80,3 +80,19 @@ test "a lab head can disable another, even the first, but not themselves" with s
     expect ann.send(Server.people.set_disabled(ann_id, true)) fails e and e.kind is :forbidden
   })
 }
+
+test "an invitation can be sent again, or withdrawn to free its name" with scenarios, test_tabs {
+  play(() => {
+    head = signed_in("admin")
+    head.send(Server.people.invite("Ann", "amn@example.com", :member))
+    tab = head.open_tab("/people")
+    tab.click("Actions for Ann")
+    tab.click("Invite again")
+    expect tab.is_visible("A new link is on its way to amn@example.com.")
+    tab.click("Actions for Ann")
+    tab.click("Withdraw invitation")
+    head.send(Server.people.invite("Ann", "ann@example.com", :member))
+    expect head.send(Server.people.list()).map(it => it.email)
+      == ["admin@example.com", "ann@example.com"]
+  })
+}

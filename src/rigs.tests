@@ -4,6 +4,7 @@ import ./account { joined, signed_in }
 import ./entries { Hours }
 import ./lab { colleague, new_lab, rows_of }
 import ./main { play }
+import ./people
 
 test "the lab head adds a rig, and a member's open page shows it" with scenarios, test_tabs {
   play(() => {
@@ -46,6 +47,16 @@ test "a rig's page adds up its operators' hours" with scenarios, test_tabs {
       "Cy | Qualified | Feb 11, 2027 | 10 h | Bo (7 h), Ann (3 h)",
       "Di | In training |  | 2 h 30 min | Cy (2 h 30 min)",
     ]
+  })
+}
+
+test "someone who has left stays in the log, and what they signed still counts" with scenarios {
+  play(() => {
+    lab = new_lab()
+    _ = lab.train(lab.bo, lab.ann, 2, 600)
+    before = lab.head.send(Server.rigs.one(lab.rig_id))
+    lab.head.send(Server.people.set_disabled(lab.ann.id, true))
+    expect lab.head.send(Server.rigs.one(lab.rig_id)) == before
   })
 }
 

@@ -1,8 +1,10 @@
+import tasks
 import test_tabs { css, wait }
 import server/scenarios { kill, start }
 import ./impact { lines_of }
 import ./lab { colleague, new_lab }
 import ./main { play }
+import ./rigs
 
 test "a strike delays or undoes every later generation, and reinstating restores them"
     with scenarios {
@@ -87,6 +89,27 @@ test "a strike is saved once and whole, even if the server crashes or its disk f
     _ = simulate(() => same_call.post_call(striking))
     same_call.send(striking)
     expect lab.head.send(Server.striking.preview(id)).verdict is :struck
+  })
+}
+
+test "a strike that races a signature further down comes first or is refused" with scenarios {
+  play(() => {
+    simulate(only: [], () => {
+      lab = new_lab()
+      plan = lab.head.send(Server.striking.preview(lab.train(lab.bo, lab.ann, 2, 600)))
+      id = lab.hand_in(lab.cy, lab.bo, 4, 600)
+      racers = [
+        (copy lab.head, Server.striking.strike(Seen.of(plan), "Wrong rig.")),
+        (copy lab.bo.client, Server.entries.sign(id)),
+      ]
+      is_struck = tasks.map_index(2, i => racers[i].0.post_call(racers[i].1))[0].status() == 200
+
+      page = lab.head.send(Server.rigs.one(lab.rig_id))
+      expect page.entries.map(row => row.verdict)
+        == if is_struck { [:struck, :void] } else { [:counts, :counts] }
+      expect page.corrections[0].shifts.map(it => it.person.name)
+        == if is_struck { ["Bo"] } else { ["Ann"] }
+    })
   })
 }
 
