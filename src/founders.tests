@@ -76,3 +76,13 @@ test "the lab head sees what naming, moving or removing a founder would do, and 
     expect tab.texts(css(".operators .badge")) == ["Founder", "In training"]
   })
 }
+
+test "a founder who had already earned the hours keeps their earlier day"
+    with scenarios, test_tabs {
+  play(() => {
+    lab = new_lab()
+    _ = lab.train(lab.bo, lab.ann, 2, 600)
+    lab.set_founder(lab.bo, february(20))
+    expect lab.bo.client.open_tab("/").texts(css(".figure")) == ["Qualified since Feb 3, 2027"]
+  })
+}

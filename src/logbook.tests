@@ -1,7 +1,7 @@
 import test_tabs { css }
 import server/scenarios
 import ./account { signed_in }
-import ./lab { colleague, new_lab, rows_of }
+import ./lab { colleague, february, new_lab, rows_of }
 import ./main { play }
 import ./rigs { RigDetails }
 import ./entries
@@ -27,6 +27,10 @@ test "a trainee's logbook has what counts, what's waiting and what's left"
       "Feb 15, 2027 | Force balance | Cy | 2 h 30 min | Counts",
     ]
 
+    // A supervisor sees only their own share of what's waiting, which isn't a total.
+    expect not lab.cy.client.open_tab("/people/{di.id}").has_text(css(".details"), "waiting")
+    expect lab.head.open_tab("/people/{di.id}").is_visible("1 h 10 min waiting for a signature")
+
     bystander = lab.bo.client.open_tab("/rigs/{lab.rig_id}")
     bystander.click(css(".person.training"))
     expect bystander.texts(css(".details li")) == ["7 h 30 min to go", "Trained by Cy (2 h 30 min)"]
@@ -50,6 +54,10 @@ test "someone whose qualification was undone from upstream can see why" with sce
       "Trained by Ann (3 h)",
     ]
     expect tab.texts(css(".deed")) == ["Lab head struck Bo's 6 h on Feb 2, 2027"]
+
+    lab.set_founder(lab.cy, february(20))
+    tab.reload()
+    expect tab.texts(css(".deed"))[0] == "Lab head named Cy a founding operator from Feb 20, 2027"
   })
 }
 

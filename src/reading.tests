@@ -37,6 +37,7 @@ test "a supervisor is warned of hours that won't count, and of a double" with sc
   play(() => {
     lab = new_lab()
     _ = (lab.train(lab.bo, lab.ann, 4, 600), lab.train(lab.cy, lab.ann, 4, 60))
+    lab.strike(lab.train(lab.cy, lab.ann, 4, 15))
     (same_day, _) = (lab.hand_in(lab.cy, lab.bo, 4, 70), lab.hand_in(lab.cy, lab.bo, 5, 80))
     tab = lab.bo.client.open_tab("/to-sign")
     expect tab.texts(css(".alert")) == [

@@ -112,7 +112,7 @@ test "someone who finishes today may supervise from the lab's midnight" with sce
     lab.ann.client.send(Server.entries.sign(lab.bo.client.send(Server.entries.hand_in(hours))))
     tab = lab.bo.client.open_tab("/rigs/{lab.rig_id}")
     expect tab.texts(css(".operators .badge")) == ["Founder", "From tomorrow"]
-    expect tab.texts(css(".stats dd"))[1] == "1"
+    expect tab.texts(css(".stats dd"))[1..3] == ["1", "0"]
     tab.close()
     wait(20h)
     expect lab.bo.client.open_tab("/rigs/{lab.rig_id}").texts(css(".stats dd"))[1] == "2"

@@ -89,8 +89,7 @@ pub view Lineage(
 }
 
 fn is_part_of(entry: EntryRow, teacher: Standing, trainee: Standing) -> Bool {
-  is_training = not standing.may_supervise(entry.day, trainee)
-  is_training and entry.supervisor.id == teacher.person.id and entry.trainee.id == trainee.person.id
+  entry.supervisor.id == teacher.person.id and entry.trainee.id == trainee.person.id
 }
 
 fn fate(shift: ShownShift) -> Text {
