@@ -4,12 +4,12 @@ import server/scenarios { anonymous, Reply }
 import server/two_worlds
 import ./account { joined, signed_in }
 import ./entries { Hours }
+import ./founders
 import ./lab { february, Lab, new_lab }
 import ./main { play }
 import ./people { invited }
 import ./records { Reason }
 import ./rigs { RigDetails }
-import ./founders
 import ./striking
 
 // This fails if a user can see or change what's another's, or use what's the lab head's. It finds

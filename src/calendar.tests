@@ -1,8 +1,8 @@
 import test_tabs { wait }
 import server/scenarios
+import ./account
 import ./lab { new_lab }
 import ./main { play }
-import ./account
 
 test "the lab's day follows the zone that its head chooses" with scenarios, test_tabs {
   play(() => {

@@ -153,6 +153,8 @@ test "a trainee's mistakes are explained, and their hours are handed in once"
     wait(45s)
     expect tab.texts(css("h1")) == ["Bo, Feb 26, 2027"]
     expect lab.ann.client.send(Server.reading.to_sign()).map(it => it.row.minutes) == [90]
+    tab.click("Hand in more")
+    expect tab.value("Rig") == lab.rig_id and tab.value("Time on the rig") == ""
   })
 }
 

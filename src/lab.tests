@@ -6,10 +6,10 @@ import time
 import server/scenarios { TestClient }
 import ./account { signed_in }
 import ./entries { Hours }
+import ./founders
 import ./people { invited }
 import ./records { Minutes }
 import ./rigs { RigDetails }
-import ./founders
 import ./striking
 
 pub data Colleague { id: Text, client: TestClient }

@@ -1,10 +1,10 @@
 import test_tabs { css }
 import server/scenarios
 import ./account { signed_in }
+import ./entries
 import ./lab { colleague, february, new_lab, rows_of }
 import ./main { play }
 import ./rigs { RigDetails }
-import ./entries
 
 test "a trainee's logbook has what counts, what's waiting and what's left"
     with scenarios, test_tabs {

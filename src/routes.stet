@@ -3,7 +3,6 @@ import server/backend
 import server/http
 import ./account
 import ./account_mail
-import ./rigs
 import ./calendar
 import ./entries
 import ./founders
@@ -12,8 +11,9 @@ import ./logbook
 import ./people
 import ./reading
 import ./reset
-import ./striking
+import ./rigs
 import ./state { database }
+import ./striking
 
 // To keep one user from filling the server, add `calls_per_tenant` (`stet doc OVERLOAD`).
 pub fn config() -> http.Config {

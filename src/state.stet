@@ -24,7 +24,8 @@ pub type State {
   // By the entry's id and the event's. Each belongs to the entry's trainee, since it may say what
   // they did wrong.
   pub history: store.Table<(Text, Text), Private<Event>> = store.Table(),
-  // by rig, and then in order
+
+  // By the rig's id and the correction's, which puts each rig's in the order they were made.
   pub corrections: store.Table<(Text, Text), Correction> = store.Table(),
 }
 
@@ -159,9 +160,6 @@ pub fn State.has_signed_entries(self, rig_id: Str) -> Bool {
 // How much a trainee has standing on one day, on all the rigs together.
 pub fn State.minutes_on(self, trainee_id: Str, day: time.Date) -> Int {
   theirs = @entries.all_with_key(it => it.trainee, trainee_id).values()
-  theirs.sum(entry => if entry.work.day == day and entry.is_standing() {
-    entry.work.minutes
-  } else {
-    0
-  })
+  that_day = theirs.filter(entry => entry.work.day == day and entry.is_standing())
+  that_day.sum(entry => entry.work.minutes)
 }

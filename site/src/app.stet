@@ -2,15 +2,15 @@
 // import that file here.
 import calls { CallError }
 import site
-import ./layout { Layout }
 import ./account_screen
-import ./rig_screen
-import ./rigs_screen
 import ./entry_screen
 import ./hand_in_screen
+import ./layout { Layout }
 import ./logbook_screens
 import ./people_screen
 import ./reset_screens
+import ./rig_screen
+import ./rigs_screen
 import ./to_sign_screen
 import ./welcome { Welcome }
 

@@ -34,6 +34,9 @@ view EntryScreen(id: Text) at "/entries/{id}" in Shell {
           "Correct"
         </a>
       }
+      if @entry.actions.has(:correct) and @row.verdict is :waiting {
+        <a class="button primary" href="/hand-in?rig={@row.rig.id}">"Hand in more"</a>
+      }
       if @entry.actions.has(:sign) { <SignOrReturn row={@row}/> }
     </div>
   </header>

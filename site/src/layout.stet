@@ -23,7 +23,7 @@ pub view Layout(children: view()) {
 }
 
 // Goes around the screens that stand alone, such as the one for a forgotten password.
-pub view Sheet(children: view()) in Layout {
+pub view Standalone(children: view()) in Layout {
   <main class="flow narrow">children()</main>
 }
 
