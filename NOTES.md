@@ -37,3 +37,18 @@ Who sees what
 - Every member sees the rigs, who is qualified, who trained whom, the lab head's corrections, and the people, day and hours of every entry that has been signed.
 - An entry that was never signed is seen only by its trainee, its supervisor and the lab head. So is all that's written on any entry: the trainee's note, and the reason for a return, a strike or a reinstatement.
 - Only the lab head sees email addresses.
+
+## Other rules that people will notice
+
+- An entry is for one day, from 1 minute to 24 hours. A rig requires a whole number of hours.
+- Hours that someone works once they're qualified still count in their total, but aren't part of who trained them.
+- Someone appears in the drawing once they're a founder, or once some of their hours count.
+- A founder's day can be in the past, but not in the future. A founder who had already earned the hours keeps the earlier day.
+- A lab head may name themselves a founder, and may strike an entry that they worked or signed. The record says who did.
+- A return, a strike and a reinstatement each need a reason.
+- The lab head can strike an entry that's waiting, returned or signed. Reinstating puts it back as it was, unless that would make over 24 hours in its day. Only strikes of signed entries are listed in a rig's corrections.
+- Any member may see what striking a signed entry would do.
+- A retired rig takes no new hours. Entries that are already on it can still be signed, returned, corrected or struck.
+- Someone whose account is disabled keeps their qualifications, and what they signed stands. They can't be named as a supervisor, and an entry that was waiting for them stays unsigned until its trainee corrects or withdraws it.
+- Two rigs can't share a name, and the lab head can't give someone a name that another account has.
+- Days follow the lab's time zone. The times in a history are shown in the reader's.
