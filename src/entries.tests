@@ -85,13 +85,13 @@ test "only its trainee takes an entry back, and only until it's signed" with sce
 
 test "when a signature races a withdrawal, just one of them goes through" with scenarios {
   play(() => {
+    lab = new_lab()
+    id = lab.hand_in(lab.bo, lab.ann, 1, 60)
+    racers = [
+      (copy lab.ann.client, Server.entries.sign(id)),
+      (copy lab.bo.client, Server.entries.withdraw(id)),
+    ]
     simulate(only: [], () => {
-      lab = new_lab()
-      id = lab.hand_in(lab.bo, lab.ann, 1, 60)
-      racers = [
-        (copy lab.ann.client, Server.entries.sign(id)),
-        (copy lab.bo.client, Server.entries.withdraw(id)),
-      ]
       replies = tasks.map_index(2, i => racers[i].0.post_call(racers[i].1))
       expect replies.map(reply => reply.status()).sorted() == [200, 403]
     })
@@ -101,9 +101,9 @@ test "when a signature races a withdrawal, just one of them goes through" with s
 test "of five long entries that are sent at once, only as many as fit in the day are kept"
     with scenarios {
   play(() => {
+    lab = new_lab()
+    call = Server.entries.hand_in(lab.hours(lab.ann, 1, 600))
     simulate(only: [], () => {
-      lab = new_lab()
-      call = Server.entries.hand_in(lab.hours(lab.ann, 1, 600))
       replies = tasks.map_index(5, _ => lab.bo.client.post_call(call))
       expect replies.map(reply => reply.status()).sorted() == [200, 200, 400, 400, 400]
     })

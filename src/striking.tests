@@ -94,14 +94,14 @@ test "a strike is saved once and whole, even if the server crashes or its disk f
 
 test "a strike that races a signature further down comes first or is refused" with scenarios {
   play(() => {
+    lab = new_lab()
+    plan = lab.head.send(Server.striking.preview(lab.train(lab.bo, lab.ann, 2, 600)))
+    id = lab.hand_in(lab.cy, lab.bo, 4, 600)
+    racers = [
+      (copy lab.head, Server.striking.strike(Seen.of(plan), "Wrong rig.")),
+      (copy lab.bo.client, Server.entries.sign(id)),
+    ]
     simulate(only: [], () => {
-      lab = new_lab()
-      plan = lab.head.send(Server.striking.preview(lab.train(lab.bo, lab.ann, 2, 600)))
-      id = lab.hand_in(lab.cy, lab.bo, 4, 600)
-      racers = [
-        (copy lab.head, Server.striking.strike(Seen.of(plan), "Wrong rig.")),
-        (copy lab.bo.client, Server.entries.sign(id)),
-      ]
       is_struck = tasks.map_index(2, i => racers[i].0.post_call(racers[i].1))[0].status() == 200
 
       page = lab.head.send(Server.rigs.one(lab.rig_id))
