@@ -32,7 +32,8 @@ pub fn people_and_rigs_stay(before: State, after: State) -> Bool {
 
 pub fn required_hours_stay(before: State, after: State) -> Bool {
   after.rigs.all_changes(before.rigs, (id, old_rig, new_rig) => {
-    old_rig?.required_hours == new_rig?.required_hours or not before.has_signed_entries(id)
+    was = old_rig else return true
+    new_rig?.required_hours == was.required_hours or not before.has_signed_entries(id)
   })
 }
 
@@ -76,11 +77,45 @@ pub fn only_head_strikes(before: State, after: State, tx: Tx) -> Bool {
 }
 
 pub fn days_have_come(before: State, after: State, tx: Tx) -> Bool {
-  after.entries.all_new_values(
-    before.entries,
-    entry => entry.work.day,
-    day => day <= after.today(tx.now),
-  )
+  today = after.today(tx.now)
+  after.entries.all_new_values(before.entries, entry => entry.work.day, day => day <= today)
+    and after.founders.all_new_values(before.founders, since => since, since => since <= today)
+}
+
+// An entry that's already on a retired rig can still be corrected.
+pub fn retired_rigs_rest(before: State, after: State) -> Bool {
+  after.entries.all_changes(before.entries, (_, old_entry, new_entry) => {
+    (none, some(entry)) = (old_entry, new_entry) else return true
+    if after.rigs.get(entry.work.rig_id)?.is_retired != true { return true }
+    entry.corrects_id is some(id) and before.entries.get(id)?.work.rig_id == entry.work.rig_id
+  })
+}
+
+// Otherwise "a correction" would be a way to add any number of entries to a retired rig.
+pub fn replacements_are_one_for_one(before: State, after: State) -> Bool {
+  after.entries.all_changes(before.entries, (id, old_entry, new_entry) => {
+    entry = new_entry else return true
+    if old_entry is not none {
+      return not becomes_corrected(before, after, id) or not replaces_none(before, after, id, none)
+    }
+
+    earlier_id = entry.corrects_id else return true
+    becomes_corrected(before, after, earlier_id)
+      and before.entries.get(earlier_id)?.work.trainee_id == entry.work.trainee_id
+      and replaces_none(before, after, earlier_id, id)
+  })
+}
+
+fn becomes_corrected(before: State, after: State, id: Str) -> Bool {
+  before.entries.get(id)?.status != :corrected and after.entries.get(id)?.status == :corrected
+}
+
+// Whether no entry that the change adds, apart from `except_id`, replaces the one with
+// `earlier_id`.
+fn replaces_none(before: State, after: State, earlier_id: Str, except_id: Str?) -> Bool {
+  after.entries.all_changes(before.entries, (id, old_entry, new_entry) => {
+    old_entry is not none or id == except_id or new_entry?.corrects_id != earlier_id
+  })
 }
 
 pub fn hours_fit_in_the_day(before: State, after: State) -> Bool {

@@ -25,10 +25,16 @@ fn correction() -> Correction {
 
 // Returns whether the rules let `user_id` make this edit at noon on Monday, to a lab that has the
 // one entry `saved`.
-fn is_allowed(user_id: Str, saved: Entry = bos_entry(), make_edit: fn(edit State)) -> Bool {
+fn is_allowed(
+  user_id: Str,
+  saved: Entry = bos_entry(),
+  is_retired: Bool = false,
+  make_edit: fn(edit State),
+) -> Bool {
   var before = State {}
   for name in ["head", "ann", "bo", "cy"] { before.names.insert(name, name) }
-  before.rigs.insert("rig", balance)
+  before.rigs.insert("rig", Rig { ..balance, is_retired })
+  before.rigs.insert("spare", balance)
   before.entries.insert("1", saved)
   before.history.insert(("1", "first"), event_of("bo"))
   before.corrections.insert(("rig", "first"), correction())
@@ -41,12 +47,20 @@ fn is_allowed(user_id: Str, saved: Entry = bos_entry(), make_edit: fn(edit State
   tx.broken_rule is none
 }
 
-// Who may save `entry` under `id`, with a line in its history.
+// Saves an entry with a line in its history.
+fn save(edit db: State, user_id: Str, id: Str, entry: Entry) {
+  db.entries.put(id, entry)
+  db.history.insert((id, "second"), event_of(user_id))
+}
+
+// Who may save `entry` under `id`. If it's corrected, it comes with a replacement.
 fn who_may_save(id: Str, entry: Entry, saved: Entry = bos_entry()) -> List<Text> {
   everyone: List<Text> = ["head", "ann", "bo", "cy"]
   everyone.filter(user_id => is_allowed(user_id, saved: saved, db => {
-    db.entries.put(id, entry)
-    db.history.insert((id, "second"), event_of(user_id))
+    save(edit db, user_id, id, entry)
+    if entry.status is :corrected {
+      save(edit db, user_id, "next", Entry { work: entry.work, corrects_id: id })
+    }
   }))
 }
 
@@ -112,6 +126,39 @@ test "a day that hasn't come has no hours, and no day has more than 24" {
   expect who_may_save("2", entry).is_empty()
   entry.work.day = tuesday
   expect who_may_save("2", entry).is_empty()
+}
+
+test "nobody is a founder from a day that hasn't come" {
+  expect not is_allowed("head", db => db.founders.put(("rig", "ann"), tuesday))
+}
+
+// Whether Bo may mark his entry as `status`, and hand in these others, once his rig is retired.
+fn may_replace(status: Status, others: [Entry], saved: Entry = bos_entry()) -> Bool {
+  is_allowed("bo", saved: saved, is_retired: true, db => {
+    if status != saved.status { save(edit db, "bo", "1", Entry { ..saved, status }) }
+    for i, other in others { save(edit db, "bo", "other {i}", other) }
+  })
+}
+
+test "a retired rig takes a correction of one of its entries, and no other hours" {
+  var hour = bos_entry()
+  hour.work.minutes = 60
+  replacement = Entry { ..hour, corrects_id: "1" }
+  expect may_replace(:corrected, [replacement])
+  expect not may_replace(:waiting, [hour])
+
+  var elsewhere = bos_entry()
+  elsewhere.work.rig_id = "spare"
+  expect not may_replace(:corrected, [replacement], saved: elsewhere)
+}
+
+test "a corrected entry has one replacement, and a replacement has one corrected entry" {
+  var replacement = Entry { ..bos_entry(), corrects_id: "1" }
+  replacement.work.minutes = 60
+  expect not may_replace(:corrected, [])
+  expect not may_replace(:corrected, [replacement, replacement])
+  expect not may_replace(each(:waiting, :withdrawn), [replacement])
+  expect not may_replace(:corrected, [replacement], saved: bos_entry(status: :corrected))
 }
 
 test "a rig's required hours are fixed while a signed entry stands on it" {

@@ -116,17 +116,31 @@ pub State is saved_state.Stored {
     )
     proved require kept_record
 
-    tx.guard_rule(
-      "nobody hands in hours for a day that hasn't come",
+    kept_days = tx.keeps_rule(
+      "no entry or founder is given a day that hasn't come",
       rules.days_have_come(before, after, tx),
     )
+    proved require kept_days
+
+    kept_hours = tx.keeps_rule(
+      "a rig's required hours are fixed while a signed entry stands",
+      rules.required_hours_stay(before, after),
+    )
+    proved require kept_hours
+
+    kept_retired =
+      tx.keeps_rule("a retired rig takes no new hours", rules.retired_rigs_rest(before, after))
+    proved require kept_retired
+
+    kept_replacements = tx.keeps_rule(
+      "a corrected entry is replaced by just one other, of the same trainee's",
+      rules.replacements_are_one_for_one(before, after),
+    )
+    proved require kept_replacements
+
     tx.guard_rule(
       "nobody has more than 24 hours on one day",
       rules.hours_fit_in_the_day(before, after),
-    )
-    tx.guard_rule(
-      "a rig's required hours are fixed while a signed entry stands",
-      rules.required_hours_stay(before, after),
     )
   }
 
@@ -154,6 +168,14 @@ pub State is saved_state.Stored {
 pub fn State.today(self, now: Moment) -> time.Date { @zone.day_at(now) }
 
 pub fn State.has_signed_entries(self, rig_id: Str) -> Bool {
+  // A rule and the mutation that it checks both call this, so neither would notice a slip in it.
+  claim result == any id: Text {
+    @entries.row(id) is some(entry)
+      and entry.work.rig_id == rig_id
+      and entry.status is :signed
+      and not entry.is_struck
+  }
+
   @entries.all_with_key(it => it.rig, rig_id).values().any(entry => entry.stands_signed())
 }
 
