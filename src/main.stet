@@ -17,8 +17,8 @@ import ./people
 import ./routes
 import ./state { database }
 
-// Only access.open_event can look inside an entry's history.
-claim never uses private_rows.read_as except [access.open_event]
+// Only access.open_event can look inside an entry's history, apart from the rules that check it.
+claim never uses private_rows.read_as except [access.open_event, state.State.rules]
 
 fn main() {
   system.private_file_modes()  // so that this machine's other users can't read what it saves

@@ -2,7 +2,7 @@
 // `after` keeps its rule.
 import server/saved_state { Tx }
 import ../share/limits { minutes_in_a_day }
-import ./records { Entry, Status }
+import ./records { Entry, Status, Step }
 import ./roles { Role }
 import ./state { State }
 
@@ -137,6 +137,32 @@ pub fn history_is_fixed(before: State, after: State) -> Bool {
 
 pub fn steps_are_recorded(before: State, after: State) -> Bool {
   after.entries.all_changes(before.entries, (id, _, _) => {
-    after.history.count_under(id) > before.history.count_under(id)
+    after.history.count_under(id) == before.history.count_under(id) + 1
   })
+}
+
+// A line's owner decides who may read it.
+pub fn lines_are_the_trainees(before: State, after: State) -> Bool {
+  after.history.all_changes(before.history, ((entry_id, _), _, added) => {
+    added is none or added?.owner == after.entries.get(entry_id)?.work.trainee_id
+  })
+}
+
+// It's none unless the change takes the entry through exactly one step.
+pub fn step_taken(before: State, after: State, entry_id: Str) -> Step? {
+  entry = try after.entries.get(entry_id)
+  was = before.entries.get(entry_id) else return :handed_in
+  if was.is_struck != entry.is_struck {
+    if was.status != entry.status { return none }
+    return if entry.is_struck { :struck } else { :reinstated }
+  }
+
+  if was.status == entry.status { return none }
+  match entry.status {
+    :waiting => none
+    :signed => :signed
+    :returned => :returned
+    :withdrawn => :withdrawn
+    :corrected => :corrected
+  }
 }

@@ -15,42 +15,55 @@ fn bos_entry(status: Status = :waiting, is_struck: Bool = false) -> Entry {
   Entry { work, status, is_struck }
 }
 
-fn event_of(author_id: Str) -> Private<Event> {
-  Private("bo", Event { step: :handed_in, author_id, at: Moment.epoch(), remark: "" })
+const noon = monday.start_of_day() + 17h
+
+fn line_by(author_id: Str, step: Step, at: Moment = noon, owner: Str = "bo") -> Private<Event> {
+  Private(owner, Event { step, author_id, at, remark: "" })
 }
 
 fn correction() -> Correction {
   Correction { change: :struck("1"), author_id: "head", at: Moment.epoch(), shifts: [] }
 }
 
-// Returns whether the rules let `user_id` make this edit at noon on Monday, to a lab that has the
-// one entry `saved`.
-fn is_allowed(
+// Returns the first rule that `user_id` would break by making this edit at noon on Monday, to a lab
+// that has the one entry `saved`.
+fn broken_by(
   user_id: Str,
   saved: Entry = bos_entry(),
   is_retired: Bool = false,
   make_edit: fn(edit State),
-) -> Bool {
+) -> Text? {
   var before = State {}
   for name in ["head", "ann", "bo", "cy"] { before.names.insert(name, name) }
   before.rigs.insert("rig", Rig { ..balance, is_retired })
   before.rigs.insert("spare", balance)
   before.entries.insert("1", saved)
-  before.history.insert(("1", "first"), event_of("bo"))
+  before.history.insert(("1", "first"), line_by("bo", :handed_in))
   before.corrections.insert(("rig", "first"), correction())
 
   role = if user_id == "head" { Role.lab_head } else { Role.member }
   var after = copy before
-  var tx = saved_state.fake_tx(user_id, monday.start_of_day() + 17h, role.rank())
+  var tx = saved_state.fake_tx(user_id, noon, role.rank())
   make_edit(edit after)
   saved_state.run_rules(before, after, edit tx)
-  tx.broken_rule is none
+  tx.broken_rule.map(rule => Text(rule.text()))
 }
 
-// Saves an entry with a line in its history.
+fn is_allowed(user_id: Str, saved: Entry = bos_entry(), make_edit: fn(edit State)) -> Bool {
+  broken_by(user_id, saved: saved, make_edit) is none
+}
+
+// Saves an entry with the right line in its history.
 fn save(edit db: State, user_id: Str, id: Str, entry: Entry) {
+  step = match db.entries.get(id)?.is_struck {
+    none => Step.handed_in
+    some(false) if entry.is_struck => :struck
+    some(true) if not entry.is_struck => :reinstated
+    else => Step.from_name(entry.status.name) else :handed_in
+  }
+
   db.entries.put(id, entry)
-  db.history.insert((id, "second"), event_of(user_id))
+  db.history.insert((id, "second"), line_by(user_id, step))
 }
 
 // Who may save `entry` under `id`. If it's corrected, it comes with a replacement.
@@ -78,10 +91,10 @@ test "not even the lab head removes a person, a rig, an entry or its history" {
   expect not is_allowed("head", db => db.names.remove("cy"))
   expect not is_allowed("head", db => db.rigs.remove("rig"))
   expect not is_allowed("head", db => db.corrections.remove(("rig", "first")))
-  expect not is_allowed("head", db => db.history.put(("1", "first"), event_of("cy")))
+  expect not is_allowed("head", db => db.history.put(("1", "first"), line_by("cy", :handed_in)))
   expect not is_allowed("head", db => {
     db.entries.remove("1")
-    db.history.insert(("1", "second"), event_of("head"))
+    db.history.insert(("1", "second"), line_by("head", :struck))
   })
 }
 
@@ -106,7 +119,7 @@ test "a signature is never taken back, and a struck entry isn't signed" {
 }
 
 test "nobody rewords an entry" {
-  var entry = bos_entry()
+  var entry = bos_entry(status: each(:waiting, :signed))
   entry.work.minutes = 60
   expect who_may_save("1", entry).is_empty()
 }
@@ -116,6 +129,39 @@ test "only the lab head strikes or reinstates an entry, and that's recorded" {
   expect who_may_save("1", struck) == ["head"]
   expect who_may_save("1", bos_entry(), saved: struck) == ["head"]
   expect not is_allowed("head", db => db.entries.put("1", struck))
+}
+
+// Which rule Ann would break by signing Bo's entry, and adding these lines to its history.
+fn broken_by_signing(lines: [Private<Event>]) -> Text? {
+  broken_by("ann", db => {
+    db.entries.put("1", bos_entry(status: :signed))
+    for i, line in lines { db.history.insert(("1", "later {i}"), line) }
+  })
+}
+
+test "a step adds one line to the history, which says what was done, by whom and when" {
+  right = line_by("ann", :signed)
+  expect broken_by_signing([right]) is none
+  once = "every step in an entry's life is recorded, once"
+  expect broken_by_signing([]) == once and broken_by_signing([right, right]) == once
+
+  for step in Step.all.filter(it => it is not :signed) {
+    expect broken_by_signing([line_by("ann", step)])
+      == "a line of history names the step that was taken"
+  }
+
+  for wrong in [line_by("cy", :signed), line_by("ann", :signed, at: noon - 1s)] {
+    expect broken_by_signing([wrong]) == "a line of history says who acted, and when"
+  }
+
+  expect broken_by_signing([line_by("ann", :signed, owner: "cy")])
+    == "a line of history belongs to its entry's trainee"
+}
+
+test "no line of history tells of a step that wasn't taken" {
+  (entry_id, line) = (each("1", "nothing"), line_by("ann", each(Step.all)))
+  expect broken_by("ann", db => db.history.insert((entry_id, "second"), line))
+    == "a line of history names the step that was taken"
 }
 
 test "a day that hasn't come has no hours, and no day has more than 24" {
@@ -134,10 +180,12 @@ test "nobody is a founder from a day that hasn't come" {
 
 // Whether Bo may mark his entry as `status`, and hand in these others, once his rig is retired.
 fn may_replace(status: Status, others: [Entry], saved: Entry = bos_entry()) -> Bool {
-  is_allowed("bo", saved: saved, is_retired: true, db => {
+  broken = broken_by("bo", saved: saved, is_retired: true, db => {
     if status != saved.status { save(edit db, "bo", "1", Entry { ..saved, status }) }
     for i, other in others { save(edit db, "bo", "other {i}", other) }
   })
+
+  broken is none
 }
 
 test "a retired rig takes a correction of one of its entries, and no other hours" {

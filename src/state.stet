@@ -65,8 +65,7 @@ pub State is saved_state.Stored {
   // saved. Each rule that has a `proved require` is also proved of every mutation.
   fn rules(before: State, after: State, edit tx: saved_state.Tx) {
     // A new table won't compile until it's listed here, as a reminder to give it rules.
-    State { zone: _, names: _, rigs: _, founders: _, entries: _, history: _, corrections: _ } =
-      after
+    State { zone: _, names: _, rigs: _, founders: _, entries: _, history, corrections: _ } = after
 
     kept_names =
       tx.keeps_rule("only the lab head sets a name", rules.only_head_names(before, after, tx))
@@ -111,10 +110,36 @@ pub State is saved_state.Stored {
     proved require kept_history
 
     kept_record = tx.keeps_rule(
-      "every step in an entry's life is recorded",
+      "every step in an entry's life is recorded, once",
       rules.steps_are_recorded(before, after),
     )
     proved require kept_record
+
+    // These two open the new lines here, since only this function may (see main.stet).
+    names_the_step = history.all_changes(before.history, ((entry_id, _), _, added) => {
+      line = added else return true
+      line.read(private_rows.read_as(line.owner)) is some(event)
+        and event.step == rules.step_taken(before, after, entry_id)
+    })
+
+    kept_steps = tx.keeps_rule("a line of history names the step that was taken", names_the_step)
+    proved require kept_steps
+
+    names_the_author = history.all_changes(before.history, (_, _, added) => {
+      line = added else return true
+      line.read(private_rows.read_as(line.owner)) is some(event)
+        and event.author_id == tx.user_id
+        and event.at == tx.now
+    })
+
+    kept_authors = tx.keeps_rule("a line of history says who acted, and when", names_the_author)
+    proved require kept_authors
+
+    kept_owners = tx.keeps_rule(
+      "a line of history belongs to its entry's trainee",
+      rules.lines_are_the_trainees(before, after),
+    )
+    proved require kept_owners
 
     kept_days = tx.keeps_rule(
       "no entry or founder is given a day that hasn't come",
