@@ -1,4 +1,7 @@
 // One rig's entries and founders, and what they come to.
+part proofs/lineage
+part proofs/log_facts
+
 import time
 import ./qualifying { Facts, FirstDays, has_begun, Session }
 import ./records { Entry, Rig, Shift }
@@ -13,10 +16,44 @@ pub type Verdict = counts | void | waiting | returned | withdrawn | corrected | 
 
 // A log, with who is qualified by it. The two can't get out of step.
 pub type Ledger { pub readonly log: RigLog, first_days: FirstDays }
-  claim qualifying.follows_rule(@first_days, facts_of(@log))
+  claim follows_log(@first_days, @log)
+
+// ## The rule, in the log's own terms
+// These call none of the code below, so that a slip there can't change the rule along with it.
+
+spec fn is_founder(log: RigLog, person: Str, day: Int) -> Bool {
+  log.founders.get(person) is some(since) and since.day_number() <= day
+}
+
+spec fn counts(entry: Entry, first_days: FirstDays) -> Bool {
+  entry.status is :signed
+    and not entry.is_struck
+    and has_begun(first_days, entry.work.supervisor_id, entry.work.day.day_number())
+}
+
+// What an entry gives `person` by the morning of `day`.
+spec fn earned(entry: Entry, first_days: FirstDays, person: Str, day: Int) -> Int {
+  work = entry.work
+  is_theirs = work.trainee_id == person and work.day.day_number() < day
+  if is_theirs and counts(entry, first_days) { work.minutes } else { 0 }
+}
+
+spec fn follows_log(first_days: FirstDays, log: RigLog) -> Bool {
+  every person: Text, day: Int {
+    minutes = log.lines.sum(line => earned(line.entry, first_days, person, day))
+    has_begun(first_days, person, day)
+      == (is_founder(log, person, day) or minutes >= log.rig.required_hours * 60)
+  }
+}
+
+// ## Working it out
 
 pub fn Ledger.new(take log: RigLog) -> Ledger {
-  first_days = qualifying.first_days_of(facts_of(log))
+  claim identical(result.log, log)
+
+  facts = facts_of(log)
+  first_days = qualifying.first_days_of(facts)
+  proof facts_say_the_same(log, facts, first_days)
   Ledger { log, first_days }
 }
 
@@ -29,6 +66,8 @@ fn facts_of(log: RigLog) -> Facts {
 }
 
 fn founding_days(founders: Map<Text, time.Date>) -> FirstDays {
+  claim every id: Text { result.get(id) == founders.get(id)?.day_number() }
+
   var days = FirstDays()
   for id, since in founders { days[id] = since.day_number() }
   days
@@ -53,20 +92,28 @@ fn session_of(entry: Entry) -> Session {
   }
 }
 
-// This is tomorrow for someone who has finished their hours today.
+// This is tomorrow for someone who has finished their hours today. Hours on the calendar's last day
+// leave no day to be qualified on.
 pub fn Ledger.qualified_from(self, person_id: Str) -> time.Date? {
-  @first_days.get(person_id).map(day => time.Date.from_day_number(day))
+  claim never panics
+  claim every day: time.Date {
+    has_begun(@first_days, person_id, day.day_number()) == (result is some(first) and first <= day)
+  }
+
+  prove not has_begun(@first_days, person_id, before_every_day)
+  day = try time.DayNumber.of(try @first_days.get(person_id))
+  time.Date.from_day_number(day)
 }
 
 pub fn Ledger.was_qualified(self, person_id: Str, day: time.Date) -> Bool {
+  claim result == has_begun(@first_days, person_id, day.day_number())
+
   qualifying.is_qualified(@first_days, person_id, day.day_number())
 }
 
 pub fn Ledger.verdict(self, entry: Entry) -> Verdict {
-  claim (result is :counts)
-    == (entry.status is :signed
-      and not entry.is_struck
-      and has_begun(@first_days, entry.work.supervisor_id, entry.work.day.day_number()))
+  claim (result is :counts) == counts(entry, @first_days)
+  claim (result is :counts | :void) == (entry.status is :signed and not entry.is_struck)
 
   if entry.is_struck { return :struck }
   match entry.status {

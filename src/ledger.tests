@@ -62,3 +62,9 @@ test "a founder's day decides which of their signatures count" {
   expect ledger.with_founder("ann", march(3)).qualified_from("bo") is none
   expect ledger.with_founder("ann", none).qualified_from("bo") is none
 }
+
+test "hours on the calendar's last day leave no day to be qualified on" {
+  var last = line("1", "bo", "ann", 2, 600)
+  last.entry.work.day = time.Date { year: 9_999, month: 12, day: 31 }
+  expect ledger_with([last]).qualified_from("bo") is none
+}

@@ -3,31 +3,6 @@ part of qualifying
 
 const before_every_day = -719_529
 
-// Nobody is qualified out of nothing. Whoever isn't a founder was signed for by someone who was
-// qualified on an earlier day, so going back from signer to signer has to end at a founder.
-pub proof fn every_line_leads_back(first_days: FirstDays, facts: Facts, person: Str, day: Int) {
-  require follows_rule(first_days, facts)
-  require has_begun(first_days, person, day) and not has_begun(facts.founders, person, day)
-  claim any session in facts.sessions {
-    session.trainee == person
-      and session.day < day
-      and has_begun(first_days, session.signer, session.day)
-  }
-}
-
-// However people sign for each other, nobody is qualified until there's a founder.
-pub proof fn nobody_precedes_the_founders(first_days: FirstDays, facts: Facts, day: Int) {
-  require follows_rule(first_days, facts)
-  require every person: Text { not has_begun(facts.founders, person, day) }
-  claim every person: Text { not has_begun(first_days, person, day) }
-  decreases day - before_every_day
-
-  if day > before_every_day { nobody_precedes_the_founders(first_days, facts, day - 1) }
-  prove every person: Text { not has_begun(first_days, person, day) } by {
-    if has_begun(first_days, person, day) { every_line_leads_back(first_days, facts, person, day) }
-  }
-}
-
 // `after` is `before` with the session at `at` struck out.
 spec fn is_strike(before: Facts, after: Facts, at: Int) -> Bool {
   0 <= at < before.sessions.size
