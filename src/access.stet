@@ -1,6 +1,7 @@
 // Who may see and do what. Queries and mutations get their rows from these functions, and don't
 // test the user themselves.
 import calls
+import time
 import server/backend { User }
 import server/private_rows { Private }
 import ./ledger { Ledger, Line, RigLog }
@@ -19,14 +20,89 @@ pub fn ledgers(db: State, user: User) -> List<Ledger> {
   in_order.map(((id, _)) => ledger(db, user, id))
 }
 
+// Who may see an entry, apart from the code that decides it.
+pub spec fn is_open_to(user: User, saved: Entry) -> Bool {
+  saved.status is :signed
+    or user.id == saved.work.trainee_id
+    or user.id == saved.work.supervisor_id
+    or user.role >= Role.lab_head.rank()
+}
+
+// `log` is this rig as it's saved: all of its founders, and each of its entries that `user` may
+// see, which includes every signed one. It has nothing else.
+pub spec fn is_saved_log(log: RigLog, db: State, user: User, rig_id: Str) -> Bool {
+  log.rig_id == rig_id
+    and db.rigs.row(rig_id) == log.rig
+    and are_saved_founders(log.founders, db, rig_id)
+    and are_saved_lines(log.lines, db, user, rig_id)
+}
+
+pub spec fn are_saved_founders(founders: Map<Text, time.Date>, db: State, rig_id: Str) -> Bool {
+  every person: Text { founders.get(person) == db.founders.row((rig_id, person)) }
+}
+
+pub spec fn are_saved_lines(lines: [Line], db: State, user: User, rig_id: Str) -> Bool {
+  has_no_others = every line in lines {
+    db.entries.row(line.id) == line.entry
+      and line.entry.work.rig_id == rig_id
+      and is_open_to(user, line.entry)
+  }
+
+  misses_none = every id: Text {
+    if db.entries.row(id) is some(saved)
+        and saved.work.rig_id == rig_id
+        and is_open_to(user, saved) {
+      any line in lines { line.id == id }
+    }
+  }
+
+  has_no_others and misses_none
+}
+
 // The rig's log, without the entries that this user may not see. None of those is signed, so
 // everyone gets the same qualifications.
 pub fn ledger(db: State, user: User, rig_id: Str) -> Ledger {
+  claim succeeds == (db.rigs.row(rig_id) is not none)
+  claim if succeeds { is_saved_log(result.log, db, user, rig_id) }
+
   rig = db.rigs.get(rig_id) else fail calls.not_found("There's no such rig.")
-  founders = Map.of(db.founders.all().under(rig_id).to_list(), ((key, since)) => (key.1, since))
+  Ledger(RigLog {
+    rig_id,
+    rig,
+    founders: founders_of(db, rig_id),
+    lines: lines_of(db, user, rig_id),
+  })
+}
+
+fn founders_of(db: State, rig_id: Str) -> Map<Text, time.Date> {
+  claim are_saved_founders(result, db, rig_id)
+
+  rows = db.founders.all().under(rig_id).to_list()
+  prove every row in rows { row.0.0 == rig_id and db.founders.row(row.0) == row.1 }
+  prove every person: Text {
+    if db.founders.row((rig_id, person)) is not none {
+      any row in rows { row.0.1 == person }
+    }
+  }
+
+  Map.of(rows, ((key, since)) => (key.1, since))
+}
+
+fn lines_of(db: State, user: User, rig_id: Str) -> List<Line> {
+  claim are_saved_lines(result, db, user, rig_id) and result.all_distinct(line => line.id)
+
   rows = db.entries.all_with_key(it => it.rig, rig_id).to_list()
-  lines = rows.filter(row => may_see(user, row.1)).map(((id, saved)) => Line { id, entry: saved })
-  Ledger(RigLog { rig_id, rig, founders, lines })
+  prove every row in rows {
+    db.entries.row(row.0) == row.1 and row.1.work.rig_id == rig_id
+  }
+
+  prove every id: Text {
+    if db.entries.row(id) is some(saved) and saved.work.rig_id == rig_id {
+      any row in rows { row.0 == id }
+    }
+  }
+
+  rows.filter(row => may_see(user, row.1)).map(((id, saved)) => Line { id, entry: saved })
 }
 
 // With their ids, newest first. They only mention signed entries, so every member sees them all.
@@ -45,13 +121,15 @@ fn is_concerned(user: User, saved: Entry) -> Bool {
 }
 
 pub fn may_see(user: User, saved: Entry) -> Bool {
-  // A signed entry is never hidden, or people would disagree about who is qualified.
-  claim if saved.status is :signed { result }
+  claim result == is_open_to(user, saved)
 
   saved.status is :signed or is_concerned(user, saved)
 }
 
 pub fn entry(db: State, user: User, id: Str) -> Entry {
+  claim succeeds == (db.entries.row(id) is some(found) and is_open_to(user, found))
+  claim if succeeds { db.entries.row(id) == result }
+
   if db.entries.get(id) is some(saved) and may_see(user, saved) { return saved }
   fail calls.not_found("There's no such entry.")
 }

@@ -17,6 +17,8 @@ pub type Verdict = counts | void | waiting | returned | withdrawn | corrected | 
 // A log, with who is qualified by it. The two can't get out of step.
 pub type Ledger { pub readonly log: RigLog, first_days: FirstDays }
   claim follows_log(@first_days, @log)
+  // No entry is counted twice.
+  claim @log.lines.all_distinct(line => line.id)
 
 // ## The rule, in the log's own terms
 // These call none of the code below, so that a slip there can't change the rule along with it.
@@ -49,6 +51,7 @@ spec fn follows_log(first_days: FirstDays, log: RigLog) -> Bool {
 // ## Working it out
 
 pub fn Ledger.new(take log: RigLog) -> Ledger {
+  proved require log.lines.all_distinct(line => line.id)
   claim identical(result.log, log)
 
   facts = facts_of(log)
@@ -172,6 +175,17 @@ pub fn Ledger.trainees_of(self, teacher_id: Str) -> Set<Text> {
 
 // The ledger as it would be with this entry struck, or reinstated.
 pub fn Ledger.with_strike(self, entry_id: Str, is_struck: Bool) -> Ledger {
+  claim identical(result.log, RigLog { ..@log, lines: result.log.lines })
+  claim result.log.lines.size == @log.lines.size
+  claim every i, line in @log.lines {
+    result.log.lines[i]
+      == if line.id == entry_id {
+        Line { ..line, entry: Entry { ..line.entry, is_struck } }
+      } else {
+        line
+      }
+  }
+
   var log = copy @log
   for edit line in log.lines {
     if line.id == entry_id { line.entry.is_struck = is_struck }
@@ -182,6 +196,11 @@ pub fn Ledger.with_strike(self, entry_id: Str, is_struck: Bool) -> Ledger {
 
 // The ledger as it would be with this person a founder from `since`, or else not one at all.
 pub fn Ledger.with_founder(self, person_id: Str, since: time.Date?) -> Ledger {
+  claim identical(result.log, RigLog { ..@log, founders: result.log.founders })
+  claim every id: Text {
+    result.log.founders.get(id) == if id == person_id { since } else { @log.founders.get(id) }
+  }
+
   var log = copy @log
   if since is some(day) {
     log.founders[person_id] = day
