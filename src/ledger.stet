@@ -1,6 +1,8 @@
 // One rig's entries and founders, and what they come to.
+part proofs/comparing
 part proofs/lineage
 part proofs/log_facts
+part proofs/what_if
 
 import time
 import ./qualifying { Facts, FirstDays, has_begun, Session }
@@ -22,6 +24,10 @@ pub type Ledger { pub readonly log: RigLog, first_days: FirstDays }
 
 // ## The rule, in the log's own terms
 // These call none of the code below, so that a slip there can't change the rule along with it.
+
+pub spec fn Ledger.qualifies(self, person: Str, day: Int) -> Bool {
+  has_begun(@first_days, person, day)
+}
 
 spec fn is_founder(log: RigLog, person: Str, day: Int) -> Bool {
   log.founders.get(person) is some(since) and since.day_number() <= day

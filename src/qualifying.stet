@@ -1,6 +1,5 @@
 // The rule that the whole app is about: who is qualified on a rig, and from which day. Nothing here
 // is saved. It's worked out afresh from the signed entries, so a strike can't leave anything stale.
-part proofs/consequences
 part proofs/one_pass
 
 import time

@@ -1,0 +1,69 @@
+// How the qualifications of two logs compare. None of this runs.
+part of ledger
+
+spec fn is_signed_before(line: Line, day: Int) -> Bool {
+  line.entry.status is :signed
+    and not line.entry.is_struck
+    and line.entry.work.day.day_number() < day
+}
+
+// Up to `day`, `more` has every founder and every signed entry that `less` has.
+pub spec fn is_within(less: RigLog, more: RigLog, day: Int) -> Bool {
+  has_founders = every person: Text, earlier: Int {
+    if earlier <= day and is_founder(less, person, earlier) { is_founder(more, person, earlier) }
+  }
+
+  has_entries = every line in less.lines {
+    if is_signed_before(line, day) { more.lines.has(line) }
+  }
+
+  less.rig.required_hours == more.rig.required_hours and has_founders and has_entries
+}
+
+// More founders and more signed hours never cost anyone their qualification.
+pub proof fn more_is_never_worse(less: Ledger, more: Ledger, day: Int) {
+  require is_within(less.log, more.log, day)
+  claim every person: Text, earlier: Int {
+    if earlier <= day and less.qualifies(person, earlier) { more.qualifies(person, earlier) }
+  }
+
+  decreases day - before_every_day
+
+  if day > before_every_day { more_is_never_worse(less, more, day - 1) }
+  prove every person: Text, earlier: Int {
+    if earlier <= day and less.qualifies(person, earlier) { more.qualifies(person, earlier) }
+  } by {
+    sum_within(
+      less.log.lines,
+      more.log.lines,
+      line => earned(line.entry, less.first_days, person, earlier),
+      line => earned(line.entry, more.first_days, person, earlier),
+    )
+  }
+}
+
+// If each line that adds to the first sum adds at least as much to the second, that's no smaller.
+proof fn sum_within(few: [Line], many: [Line], small: fn(Line) -> Int, large: fn(Line) -> Int) {
+  require few.all_distinct(line => line.id)
+  require every line in few {
+    small(line) <= 0 or (many.has(line) and small(line) <= large(line))
+  }
+
+  require every line in many { large(line) >= 0 }
+  claim few.sum(small) <= many.sum(large)
+  decreases few.size
+
+  if few.size == 0 { return }
+  rest = few[..few.size - 1]
+  last = few[few.size - 1]
+  if small(last) > 0 and many.find(last) is some(at) {
+    prove every line in rest {
+      if many.has(line) { many.without(at).has(line) }
+    }
+
+    sum_within(rest, many.without(at), small, large)
+    sum_without(many, at, large)
+  } else {
+    sum_within(rest, many, small, large)
+  }
+}
