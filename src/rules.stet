@@ -2,7 +2,7 @@
 // `after` keeps its rule.
 import server/saved_state { Tx }
 import ../share/limits { minutes_in_a_day }
-import ./records { Entry, Status, Step }
+import ./records { Change, Entry, Shift, Status, Step }
 import ./roles { Role }
 import ./state { State }
 
@@ -165,4 +165,54 @@ pub fn step_taken(before: State, after: State, entry_id: Str) -> Step? {
     :withdrawn => :withdrawn
     :corrected => :corrected
   }
+}
+
+// ## Corrections
+
+pub fn strikes_are_listed(before: State, after: State) -> Bool {
+  after.entries.all_changes(before.entries, (id, old_entry, new_entry) => {
+    (some(was), some(entry)) = (old_entry, new_entry) else return true
+    if entry.status is not :signed or entry.is_struck == was.is_struck { return true }
+    change = if entry.is_struck { Change.struck(id) } else { Change.reinstated(id) }
+    is_listed(before, after, entry.work.rig_id, change)
+  })
+}
+
+pub fn foundings_are_listed(before: State, after: State) -> Bool {
+  after.founders.all_changes(before.founders, ((rig_id, person_id), was, becomes) => {
+    is_listed(before, after, rig_id, :founding(Shift { person_id, was, becomes }))
+  })
+}
+
+fn is_listed(before: State, after: State, rig_id: Str, change: Change) -> Bool {
+  not after.corrections.all_changes(before.corrections, (key, _, added) => {
+    key.0 != rig_id or added?.change != change
+  })
+}
+
+pub fn corrections_are_true(before: State, after: State, tx: Tx) -> Bool {
+  after.corrections.all_changes(before.corrections, ((rig_id, _), _, added) => {
+    correction = added else return true
+    correction.author_id == tx.user_id
+      and correction.at == tx.now
+      and was_made(before, after, rig_id, correction.change)
+  })
+}
+
+// The whole lab reads the corrections, so one mustn't mention an entry that was never signed.
+fn was_made(before: State, after: State, rig_id: Str, change: Change) -> Bool {
+  match change {
+    :struck(id) => is_signed_on(after, rig_id, id) and step_taken(before, after, id) == :struck
+    :reinstated(id) =>
+      is_signed_on(after, rig_id, id) and step_taken(before, after, id) == :reinstated
+    :founding(Shift { person_id, was, becomes }) => was != becomes
+      and was == before.founders.get((rig_id, person_id))
+      and becomes == after.founders.get((rig_id, person_id))
+  }
+}
+
+fn is_signed_on(db: State, rig_id: Str, entry_id: Str) -> Bool {
+  db.entries.get(entry_id) is some(entry)
+    and entry.work.rig_id == rig_id
+    and entry.status is :signed
 }

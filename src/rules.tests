@@ -21,8 +21,12 @@ fn line_by(author_id: Str, step: Step, at: Moment = noon, owner: Str = "bo") -> 
   Private(owner, Event { step, author_id, at, remark: "" })
 }
 
-fn correction() -> Correction {
-  Correction { change: :struck("1"), author_id: "head", at: Moment.epoch(), shifts: [] }
+fn correction(change: Change, author_id: Str = "head", at: Moment = noon) -> Correction {
+  Correction { change, author_id, at, shifts: [] }
+}
+
+fn founding(person_id: Str, was: time.Date?, becomes: time.Date?) -> Change {
+  :founding(Shift { person_id, was, becomes })
 }
 
 // Returns the first rule that `user_id` would break by making this edit at noon on Monday, to a lab
@@ -39,7 +43,8 @@ fn broken_by(
   before.rigs.insert("spare", balance)
   before.entries.insert("1", saved)
   before.history.insert(("1", "first"), line_by("bo", :handed_in))
-  before.corrections.insert(("rig", "first"), correction())
+  before.corrections.insert(("rig", "first"), correction(founding("cy", none, monday)))
+  before.founders.insert(("rig", "cy"), monday)
 
   role = if user_id == "head" { Role.lab_head } else { Role.member }
   var after = copy before
@@ -77,18 +82,22 @@ fn who_may_save(id: Str, entry: Entry, saved: Entry = bos_entry()) -> List<Text>
   }))
 }
 
+fn name_ann_a_founder(edit db: State, user_id: Str, since: time.Date) {
+  db.founders.put(("rig", "ann"), since)
+  db.corrections.put(("rig", "next"), correction(founding("ann", none, since), author_id: user_id))
+}
+
 test "only the lab head changes names, rigs, founders, corrections and the zone" {
   user_id = each("head", "ann")
   is_head = user_id == "head"
   expect is_allowed(user_id, db => db.names.put("ann", "Ann")) == is_head
   expect is_allowed(user_id, db => db.rigs.put("other", balance)) == is_head
-  expect is_allowed(user_id, db => db.founders.put(("rig", "ann"), monday)) == is_head
-  expect is_allowed(user_id, db => db.corrections.put(("rig", "next"), correction())) == is_head
+  expect is_allowed(user_id, db => name_ann_a_founder(edit db, user_id, monday)) == is_head
   expect is_allowed(user_id, db => { db.zone = :pacific }) == is_head
 }
 
 test "not even the lab head removes a person, a rig, an entry or its history" {
-  expect not is_allowed("head", db => db.names.remove("cy"))
+  expect not is_allowed("head", db => db.names.remove("head"))
   expect not is_allowed("head", db => db.rigs.remove("rig"))
   expect not is_allowed("head", db => db.corrections.remove(("rig", "first")))
   expect not is_allowed("head", db => db.history.put(("1", "first"), line_by("cy", :handed_in)))
@@ -164,6 +173,66 @@ test "no line of history tells of a step that wasn't taken" {
     == "a line of history names the step that was taken"
 }
 
+// Which rule the lab head would break by striking or reinstating `saved`, and listing these.
+fn broken_by_flipping(saved: Entry, listed: [Correction], rig_id: Str = "rig") -> Text? {
+  broken_by("head", saved: saved, db => {
+    save(edit db, "head", "1", Entry { ..saved, is_struck: not saved.is_struck })
+    for i, it in listed { db.corrections.insert((rig_id, "later {i}"), it) }
+  })
+}
+
+const untrue_correction = "a correction says what was done, by whom and when"
+
+test "striking or reinstating a signed entry is listed on its rig, as what it was" {
+  saved = bos_entry(status: :signed, is_struck: each(false, true))
+  right = if saved.is_struck { Change.reinstated("1") } else { Change.struck("1") }
+  opposite = if saved.is_struck { Change.struck("1") } else { Change.reinstated("1") }
+  expect broken_by_flipping(saved, [correction(right)]) is none
+
+  unlisted = "a correction is listed for each signed entry that's struck or reinstated"
+  expect broken_by_flipping(saved, []) == unlisted
+  expect broken_by_flipping(saved, [correction(opposite)]) == unlisted
+  expect broken_by_flipping(saved, [correction(right)], rig_id: "spare") == unlisted
+
+  expect broken_by_flipping(saved, [correction(right), correction(opposite)]) == untrue_correction
+  expect broken_by_flipping(saved, [correction(right, author_id: "ann")]) == untrue_correction
+  expect broken_by_flipping(saved, [correction(right, at: noon - 1s)]) == untrue_correction
+}
+
+test "a correction never tells the lab of an entry that wasn't signed" {
+  saved = bos_entry(status: each(:waiting, :returned))
+  expect broken_by_flipping(saved, []) is none
+  expect broken_by_flipping(saved, [correction(:struck("1"))]) == untrue_correction
+}
+
+// Which rule the lab head would break by moving Cy's founding day from Monday, and listing these.
+fn broken_by_moving(since: time.Date?, listed: [Change]) -> Text? {
+  broken_by("head", db => {
+    db.founders.remove(("rig", "cy"))
+    if since is some(day) { db.founders.put(("rig", "cy"), day) }
+    for i, it in listed { db.corrections.insert(("rig", "later {i}"), correction(it)) }
+  })
+}
+
+test "moving a founder or taking one off is listed, with both days" {
+  since = each(none, monday.plus_days(-1))
+  right = founding("cy", monday, since)
+  expect broken_by_moving(since, [right]) is none
+
+  unlisted = "a correction is listed for each founder who is named, moved or taken off"
+  expect broken_by_moving(since, []) == unlisted
+  for wrong in [
+    founding("ann", monday, since),
+    founding("cy", tuesday, since),
+    founding("cy", monday, tuesday),
+  ] {
+    expect broken_by_moving(since, [wrong]) == unlisted
+    expect broken_by_moving(since, [right, wrong]) == untrue_correction
+  }
+
+  expect broken_by_moving(monday, [founding("cy", monday, monday)]) == untrue_correction
+}
+
 test "a day that hasn't come has no hours, and no day has more than 24" {
   var entry = bos_entry()
   entry.work.minutes = 240
@@ -175,7 +244,8 @@ test "a day that hasn't come has no hours, and no day has more than 24" {
 }
 
 test "nobody is a founder from a day that hasn't come" {
-  expect not is_allowed("head", db => db.founders.put(("rig", "ann"), tuesday))
+  expect broken_by("head", db => name_ann_a_founder(edit db, "head", tuesday))
+    == "no entry or founder is given a day that hasn't come"
 }
 
 // Whether Bo may mark his entry as `status`, and hand in these others, once his rig is retired.

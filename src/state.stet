@@ -141,6 +141,24 @@ pub State is saved_state.Stored {
     )
     proved require kept_owners
 
+    kept_listing = tx.keeps_rule(
+      "a correction is listed for each signed entry that's struck or reinstated",
+      rules.strikes_are_listed(before, after),
+    )
+    proved require kept_listing
+
+    kept_foundings = tx.keeps_rule(
+      "a correction is listed for each founder who is named, moved or taken off",
+      rules.foundings_are_listed(before, after),
+    )
+    proved require kept_foundings
+
+    kept_corrections = tx.keeps_rule(
+      "a correction says what was done, by whom and when",
+      rules.corrections_are_true(before, after, tx),
+    )
+    proved require kept_corrections
+
     kept_days = tx.keeps_rule(
       "no entry or founder is given a day that hasn't come",
       rules.days_have_come(before, after, tx),
