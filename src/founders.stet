@@ -47,6 +47,8 @@ export mutation set(head: Staff, edit db: State, edit tx: Tx, seen: Seen<Founder
 }
 
 fn describe(db: State, before: Ledger, after: Ledger, person_id: Str) -> FounderPreview {
+  proved require before.lines_up_with(after)
+
   FounderPreview {
     rig_id: before.log.rig_id,
     founding: impact.show_shift(db, founding_shift(before, after, person_id)),

@@ -1,7 +1,7 @@
 // What a change of the lab head's would do to a rig, for them to see before they make it.
 import time
 import server/backend { Tx }
-import ./ledger { Ledger }
+import ./ledger { Ledger, Line }
 import ./records { Change, Correction, Shift }
 import ./shown { EntryRow, Named }
 import ./state { State }
@@ -12,19 +12,86 @@ pub data ShownShift { person: Named, was: time.Date?, becomes: time.Date? }
 // Both lists are in the order of their days, so that causes come before their effects.
 pub data Impact { shifts: List<ShownShift>, flipped: List<EntryRow> }
 
+// ## What a preview has to say
+
+// Everyone whose first day differs is listed with both days, and nobody else.
+pub spec fn lists_shifts(shifts: [ShownShift], before: Ledger, after: Ledger) -> Bool {
+  misses_nobody = every id: Text {
+    if before.qualified_from(id) != after.qualified_from(id) {
+      any shift in shifts { shift.person.id == id }
+    }
+  }
+
+  misses_nobody and every shift in shifts {
+    shift.was == before.qualified_from(shift.person.id)
+      and shift.becomes == after.qualified_from(shift.person.id)
+      and shift.was != shift.becomes
+  }
+}
+
+// The entry is the same in both logs, and yet its hours count in only one.
+pub spec fn is_flipped(line: Line, before: Ledger, after: Ledger) -> Bool {
+  before.log.lines.has(line)
+    and after.log.lines.has(line)
+    and before.is_counted(line.entry) != after.is_counted(line.entry)
+}
+
+// Each such entry is listed once, as it would be, and no other is.
+pub spec fn lists_flips(rows: [EntryRow], before: Ledger, after: Ledger) -> Bool {
+  misses_none = every line in after.log.lines {
+    if is_flipped(line, before, after) {
+      any row in rows { row.id == line.id }
+    }
+  }
+
+  misses_none and rows.all_distinct(row => row.id) and every row in rows {
+    any line in after.log.lines {
+      is_flipped(line, before, after) and shown.is_row_of(row, line.id, line.entry, after)
+    }
+  }
+}
+
+// ## Working it out
+
 pub fn between(db: State, before: Ledger, after: Ledger) -> Impact {
+  proved require before.lines_up_with(after)
+  claim lists_shifts(result.shifts, before, after)
+  claim lists_flips(result.flipped, before, after)
+
+  Impact {
+    shifts: show_shifts(db, before.shifts_to(after)),
+    flipped: flips_between(db, before, after).sorted_by(row => row.day),
+  }
+}
+
+fn flips_between(db: State, before: Ledger, after: Ledger) -> List<EntryRow> {
+  proved require before.lines_up_with(after)
+  claim lists_flips(result, before, after)
+
   var flipped = List<EntryRow>()
   for i, line in after.log.lines {
+    invariant every done in after.log.lines[..i] {
+      if is_flipped(done, before, after) {
+        any row in flipped { row.id == done.id }
+      }
+    }
+
+    invariant every row in flipped {
+      any done in after.log.lines[..i] {
+        is_flipped(done, before, after) and shown.is_row_of(row, done.id, done.entry, after)
+      }
+    }
+
+    invariant flipped.all_distinct(row => row.id)
+
     is_untouched = line.entry == before.log.lines[i].entry
+    prove is_untouched == before.log.lines.has(line)
     if is_untouched and after.verdict(line.entry) != before.verdict(line.entry) {
       flipped.push(shown.entry_row(db, after, line.id, line.entry))
     }
   }
 
-  Impact {
-    shifts: show_shifts(db, before.shifts_to(after)),
-    flipped: flipped.sorted_by(row => row.day),
-  }
+  flipped
 }
 
 pub fn show_shift(db: State, shift: Shift) -> ShownShift {
@@ -32,6 +99,11 @@ pub fn show_shift(db: State, shift: Shift) -> ShownShift {
 }
 
 pub fn show_shifts(db: State, shifts: [Shift]) -> List<ShownShift> {
+  claim is_permutation(
+    result.map(it => Shift { person_id: it.person.id, was: it.was, becomes: it.becomes }),
+    shifts,
+  )
+
   shifts
     .map(shift => show_shift(db, shift))
     .sorted_by(shift => (first_day_in(shift), shift.person.name[..]))

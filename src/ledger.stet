@@ -29,6 +29,8 @@ pub spec fn Ledger.qualifies(self, person: Str, day: Int) -> Bool {
   has_begun(@first_days, person, day)
 }
 
+pub spec fn Ledger.is_counted(self, entry: Entry) -> Bool { counts(entry, @first_days) }
+
 spec fn is_founder(log: RigLog, person: Str, day: Int) -> Bool {
   log.founders.get(person) is some(since) and since.day_number() <= day
 }
@@ -178,6 +180,12 @@ pub fn Ledger.trainees_of(self, teacher_id: Str) -> Set<Text> {
 }
 
 // ## What if
+
+// The two have the same entries in the same order, as a ledger and its what-if do.
+pub spec fn Ledger.lines_up_with(self, other: Ledger) -> Bool {
+  @log.lines.size == other.log.lines.size
+    and every i, line in other.log.lines { line.id == @log.lines[i].id }
+}
 
 // The ledger as it would be with this entry struck, or reinstated.
 pub fn Ledger.with_strike(self, entry_id: Str, is_struck: Bool) -> Ledger {

@@ -27,7 +27,17 @@ pub data EntryRow {
 
 pub EntryRow is fields.Fields
 
+// The row has the entry's own people, day and hours, and says rightly whether those count.
+pub spec fn is_row_of(row: EntryRow, id: Str, entry: Entry, ledger: Ledger) -> Bool {
+  row.id == id
+    and (row.trainee.id, row.supervisor.id) == (entry.work.trainee_id, entry.work.supervisor_id)
+    and (row.day, row.minutes) == (entry.work.day, entry.work.minutes)
+    and (row.verdict is :counts) == ledger.is_counted(entry)
+}
+
 pub fn entry_row(db: State, ledger: Ledger, id: Str, entry: Entry) -> EntryRow {
+  claim is_row_of(result, id, entry, ledger)
+
   EntryRow {
     id,
     rig: rig(ledger),

@@ -79,6 +79,8 @@ fn flip(
 }
 
 fn describe(db: State, id: Str, entry: Entry, before: Ledger, after: Ledger) -> StrikePreview {
+  proved require before.lines_up_with(after)
+
   StrikePreview {
     entry_id: id,
     verdict: before.verdict(entry),
