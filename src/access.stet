@@ -7,6 +7,7 @@ import server/private_rows { Private }
 import ./ledger { Ledger, Line, RigLog }
 import ./records { Correction, Entry, Event, Status }
 import ./roles { Role }
+import ./saved_log
 import ./state { State }
 
 pub fn is_lab_head(user: User) -> Bool { user.role >= Role.lab_head.rank() }
@@ -28,26 +29,8 @@ pub spec fn is_open_to(user: User, saved: Entry) -> Bool {
     or user.role >= Role.lab_head.rank()
 }
 
-// `log` is this rig as it's saved: all of its founders, and each of its entries that `user` may
-// see, which includes every signed one. It has nothing else.
-pub spec fn is_saved_log(log: RigLog, db: State, user: User, rig_id: Str) -> Bool {
-  log.rig_id == rig_id
-    and db.rigs.row(rig_id) == log.rig
-    and are_saved_founders(log.founders, db, rig_id)
-    and are_saved_lines(log.lines, db, user, rig_id)
-}
-
-pub spec fn are_saved_founders(founders: Map<Text, time.Date>, db: State, rig_id: Str) -> Bool {
-  every person: Text { founders.get(person) == db.founders.row((rig_id, person)) }
-}
-
-pub spec fn are_saved_lines(lines: [Line], db: State, user: User, rig_id: Str) -> Bool {
-  has_no_others = every line in lines {
-    db.entries.row(line.id) == line.entry
-      and line.entry.work.rig_id == rig_id
-      and is_open_to(user, line.entry)
-  }
-
+// These are all the entries of the rig that `user` may see, and they may see each one.
+pub spec fn are_open_lines(lines: [Line], db: State, user: User, rig_id: Str) -> Bool {
   misses_none = every id: Text {
     if db.entries.row(id) is some(saved)
         and saved.work.rig_id == rig_id
@@ -56,14 +39,15 @@ pub spec fn are_saved_lines(lines: [Line], db: State, user: User, rig_id: Str) -
     }
   }
 
-  has_no_others and misses_none
+  misses_none and every line in lines { is_open_to(user, line.entry) }
 }
 
 // The rig's log, without the entries that this user may not see. None of those is signed, so
 // everyone gets the same qualifications.
 pub fn ledger(db: State, user: User, rig_id: Str) -> Ledger {
   claim succeeds == (db.rigs.row(rig_id) is not none)
-  claim if succeeds { is_saved_log(result.log, db, user, rig_id) }
+  claim if succeeds { saved_log.is_saved(result, db, rig_id) }
+  claim if succeeds { are_open_lines(result.log.lines, db, user, rig_id) }
 
   rig = db.rigs.get(rig_id) else fail calls.not_found("There's no such rig.")
   Ledger(RigLog {
@@ -75,7 +59,7 @@ pub fn ledger(db: State, user: User, rig_id: Str) -> Ledger {
 }
 
 fn founders_of(db: State, rig_id: Str) -> Map<Text, time.Date> {
-  claim are_saved_founders(result, db, rig_id)
+  claim saved_log.are_its_founders(result, db, rig_id)
 
   rows = db.founders.all().under(rig_id).to_list()
   prove every row in rows { row.0.0 == rig_id and db.founders.row(row.0) == row.1 }
@@ -89,7 +73,9 @@ fn founders_of(db: State, rig_id: Str) -> Map<Text, time.Date> {
 }
 
 fn lines_of(db: State, user: User, rig_id: Str) -> List<Line> {
-  claim are_saved_lines(result, db, user, rig_id) and result.all_distinct(line => line.id)
+  claim saved_log.are_its_lines(result, db, rig_id)
+  claim are_open_lines(result, db, user, rig_id)
+  claim result.all_distinct(line => line.id)
 
   rows = db.entries.all_with_key(it => it.rig, rig_id).to_list()
   prove every row in rows {

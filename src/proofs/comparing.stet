@@ -67,3 +67,35 @@ proof fn sum_within(few: [Line], many: [Line], small: fn(Line) -> Int, large: fn
     sum_within(rest, many, small, large)
   }
 }
+
+pub spec fn has_signed_lines_of(mine: RigLog, yours: RigLog) -> Bool {
+  every line in yours.lines {
+    if line.entry.status is :signed { mine.lines.has(line) }
+  }
+}
+
+// The two have the same signed entries, and give the same answers.
+pub spec fn Ledger.agrees_with(self, other: Ledger) -> Bool {
+  has_signed_lines_of(@log, other.log)
+    and has_signed_lines_of(other.log, @log)
+    and every person: Text, day: Int { @qualifies(person, day) == other.qualifies(person, day) }
+    and every person: Text { @qualified_from(person) == other.qualified_from(person) }
+}
+
+// Neither the unsigned entries nor the order of the entries makes any difference.
+pub proof fn same_log_same_answers(mine: Ledger, yours: Ledger) {
+  require mine.log.rig.required_hours == yours.log.rig.required_hours
+  require every person: Text {
+    mine.log.founders.get(person) == yours.log.founders.get(person)
+  }
+
+  require has_signed_lines_of(mine.log, yours.log) and has_signed_lines_of(yours.log, mine.log)
+  claim mine.agrees_with(yours)
+
+  prove every person: Text, day: Int {
+    mine.qualifies(person, day) == yours.qualifies(person, day)
+  } by {
+    more_is_never_worse(mine, yours, day)
+    more_is_never_worse(yours, mine, day)
+  }
+}
