@@ -7,6 +7,7 @@ import ./access
 import ./impact { Impact, ShownShift }
 import ./ledger { Ledger }
 import ./records { Shift }
+import ./saved_log
 import ./state { State }
 
 // `founding` is the move of the person's founding day, where none means that they aren't a founder.
@@ -23,7 +24,22 @@ export query preview(
   describe(db, before, before.with_founder(person_id, since), person_id)
 }
 
+// The founder's day moves as was previewed, nothing else in any log changes, and the consequences
+// are just those that were shown.
+spec fn does_as_shown(shown: FounderPreview, was: State, now: State) -> Bool {
+  key = (shown.rig_id, shown.founding.person.id)
+  was.founders.row(key) == shown.founding.was
+    and now.founders.row(key) == shown.founding.becomes
+    and every other: (Text, Text) {
+      other == key or now.founders.row(other) == was.founders.row(other)
+    }
+    and identical((now.rigs, now.entries), (was.rigs, was.entries))
+    and saved_log.came_true(shown.impact, was, now, shown.rig_id)
+}
+
 export mutation set(head: Staff, edit db: State, edit tx: Tx, seen: Seen<FounderPreview>) {
+  claim if succeeds { does_as_shown(seen.value, old db, db) }
+
   (rig_id, person_id, since) =
     (seen.value.rig_id, seen.value.founding.person.id, seen.value.founding.becomes)
   if not db.names.has(person_id) { fail calls.invalid("Choose someone from the lab.") }
@@ -35,19 +51,23 @@ export mutation set(head: Staff, edit db: State, edit tx: Tx, seen: Seen<Founder
   after = before.with_founder(person_id, since)
   seen.check_unchanged(describe(db, before, after, person_id), message: impact.changed_meanwhile)
   founding = founding_shift(before, after, person_id)
-  if founding.was == founding.becomes { return }
+  if founding.was != founding.becomes {
+    if since is some(day) {
+      db.founders.put((rig_id, person_id), day)
+    } else {
+      db.founders.remove((rig_id, person_id))
+    }
 
-  if since is some(day) {
-    db.founders.put((rig_id, person_id), day)
-  } else {
-    db.founders.remove((rig_id, person_id))
+    impact.record(edit db, edit tx, :founding(founding), before, after)
   }
 
-  impact.record(edit db, edit tx, :founding(founding), before, after)
+  proof saved_log.one_reader_is_enough(seen.value.impact, old db, db, rig_id, before, after)
 }
 
 fn describe(db: State, before: Ledger, after: Ledger, person_id: Str) -> FounderPreview {
   proved require before.lines_up_with(after)
+  claim impact.lists_shifts(result.impact.shifts, before, after)
+  claim impact.lists_flips(result.impact.flipped, before, after)
 
   FounderPreview {
     rig_id: before.log.rig_id,

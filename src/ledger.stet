@@ -187,18 +187,18 @@ pub spec fn Ledger.lines_up_with(self, other: Ledger) -> Bool {
     and every i, line in other.log.lines { line.id == @log.lines[i].id }
 }
 
+pub spec fn RigLog.is_with_strike(self, was: RigLog, entry_id: Str, is_struck: Bool) -> Bool {
+  identical(self, RigLog { ..was, lines: @lines })
+    and @lines.size == was.lines.size
+    and every i, line in was.lines {
+      changed = Line { ..line, entry: Entry { ..line.entry, is_struck } }
+      @lines[i] == if line.id == entry_id { changed } else { line }
+    }
+}
+
 // The ledger as it would be with this entry struck, or reinstated.
 pub fn Ledger.with_strike(self, entry_id: Str, is_struck: Bool) -> Ledger {
-  claim identical(result.log, RigLog { ..@log, lines: result.log.lines })
-  claim result.log.lines.size == @log.lines.size
-  claim every i, line in @log.lines {
-    result.log.lines[i]
-      == if line.id == entry_id {
-        Line { ..line, entry: Entry { ..line.entry, is_struck } }
-      } else {
-        line
-      }
-  }
+  claim result.log.is_with_strike(@log, entry_id, is_struck)
 
   var log = copy @log
   for edit line in log.lines {

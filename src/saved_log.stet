@@ -3,6 +3,7 @@
 import time
 import ./impact { Impact }
 import ./ledger { Ledger, Line }
+import ./records { Entry }
 import ./state { State }
 
 // It has all of this rig's founders and signed entries, and nothing that isn't saved on this rig.
@@ -49,6 +50,23 @@ proof fn has_signed_lines_of(mine: Ledger, yours: Ledger, db: State, rig_id: Str
   claim every line in yours.log.lines {
     if line.entry.status is :signed { mine.log.lines.has(line) }
   }
+}
+
+// The log that a strike saves is the one that its preview was worked out from.
+pub proof fn a_strike_is_saved(
+  before: Ledger,
+  after: Ledger,
+  was: State,
+  now: State,
+  rig_id: Str,
+  id: Str,
+  is_struck: Bool,
+) {
+  require is_saved(before, was, rig_id) and after.log.is_with_strike(before.log, id, is_struck)
+  require was.entries.row(id) is some(entry) and now.entries.row(id) == Entry { ..entry, is_struck }
+  require now.entries.differs_only_at(was.entries, id)
+  require identical((now.rigs, now.founders), (was.rigs, was.founders))
+  claim is_saved(after, now, rig_id)
 }
 
 // Anyone who compares the rig as it `was` with how it is `now` finds just what `shown` said.

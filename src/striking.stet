@@ -7,6 +7,7 @@ import ./entries
 import ./impact { Impact }
 import ./ledger { Ledger, Verdict }
 import ./records { Entry, Reason, Step }
+import ./saved_log
 import ./state { State }
 
 // What striking the entry would do, or for one whose verdict is `struck`, reinstating it.
@@ -19,6 +20,17 @@ export query preview(user: User, db: State, id: Text) -> StrikePreview {
   describe(db, id, entry, before, before.with_strike(id, not entry.is_struck))
 }
 
+// The entry that was previewed is struck or reinstated, nothing else in any log changes, and the
+// consequences are just those that were shown.
+spec fn does_as_shown(shown: StrikePreview, was: State, now: State, is_struck: Bool) -> Bool {
+  entry = was.entries.row(shown.entry_id) else return false
+  entry.is_struck != is_struck
+    and now.entries.row(shown.entry_id) == Entry { ..entry, is_struck }
+    and now.entries.differs_only_at(was.entries, shown.entry_id)
+    and identical((now.rigs, now.founders), (was.rigs, was.founders))
+    and saved_log.came_true(shown.impact, was, now, entry.work.rig_id)
+}
+
 export mutation strike(
   head: Staff,
   edit db: State,
@@ -26,6 +38,8 @@ export mutation strike(
   seen: Seen<StrikePreview>,
   reason: Reason,
 ) {
+  claim if succeeds { does_as_shown(seen.value, old db, db, is_struck: true) }
+
   user = User.of_staff(head)
   entry = access.entry_to(:strike, db, user, seen.value.entry_id)
   flip(user, edit db, edit tx, entry, seen, reason)
@@ -38,6 +52,8 @@ export mutation reinstate(
   seen: Seen<StrikePreview>,
   reason: Reason,
 ) {
+  claim if succeeds { does_as_shown(seen.value, old db, db, is_struck: false) }
+
   user = User.of_staff(head)
   entry = access.entry_to(:reinstate, db, user, seen.value.entry_id)
   work = entry.work
@@ -58,6 +74,11 @@ fn flip(
   seen: Seen<StrikePreview>,
   reason: Reason,
 ) {
+  proved require db.entries.row(seen.value.entry_id) == entry
+  claim if succeeds {
+    does_as_shown(seen.value, old db, db, is_struck: not entry.is_struck)
+  }
+
   (id, is_struck) = (seen.value.entry_id, not entry.is_struck)
   before = access.ledger(db, user, entry.work.rig_id)
   after = before.with_strike(id, is_struck)
@@ -76,10 +97,22 @@ fn flip(
       after,
     )
   }
+
+  proof saved_log.a_strike_is_saved(before, after, old db, db, entry.work.rig_id, id, is_struck)
+  proof saved_log.one_reader_is_enough(
+    seen.value.impact,
+    old db,
+    db,
+    entry.work.rig_id,
+    before,
+    after,
+  )
 }
 
 fn describe(db: State, id: Str, entry: Entry, before: Ledger, after: Ledger) -> StrikePreview {
   proved require before.lines_up_with(after)
+  claim impact.lists_shifts(result.impact.shifts, before, after)
+  claim impact.lists_flips(result.impact.flipped, before, after)
 
   StrikePreview {
     entry_id: id,
