@@ -139,6 +139,23 @@ pub fn Ledger.verdict(self, entry: Entry) -> Verdict {
 
 // The ids of the founders, and of everyone who has an entry standing.
 pub fn Ledger.people(self) -> Set<Text> {
+  claim every id: Text {
+    result.has(id)
+      == (@log.founders.has(id) or any line in @log.lines {
+        line.entry.work.trainee_id == id
+          and line.entry.status is :waiting | :signed
+          and not line.entry.is_struck
+      })
+  }
+
+  claim every id: Text {
+    if @qualified_from(id) is not none or @signed_minutes(id) > 0 { result.has(id) }
+  } by {
+    if @qualified_from(id) is some(first) and not @log.founders.has(id) {
+      every_line_leads_back(self, id, first.day_number())
+    }
+  }
+
   var ids = Set.of(@log.founders.keys())
   for line in @log.lines {
     if line.entry.is_standing() { ids.add(line.entry.work.trainee_id) }
@@ -147,7 +164,42 @@ pub fn Ledger.people(self) -> Set<Text> {
   ids
 }
 
+pub spec fn Ledger.signed_minutes(self, trainee_id: Str) -> Int {
+  @log.lines.sum(line => {
+    Entry { work, status, is_struck, .. } = line.entry
+    if work.trainee_id == trainee_id and status is :signed and not is_struck {
+      work.minutes
+    } else {
+      0
+    }
+  })
+}
+
+pub spec fn Ledger.counted_minutes(self, trainee_id: Str) -> Int {
+  @log.lines.sum(line => {
+    work = line.entry.work
+    if work.trainee_id == trainee_id and @is_counted(line.entry) { work.minutes } else { 0 }
+  })
+}
+
+// The counted hours that a trainee worked under this teacher, on days when they weren't qualified.
+pub spec fn Ledger.minutes_taught(self, teacher_id: Str, trainee_id: Str) -> Int {
+  @log.lines.sum(line => taught(line.entry, @first_days, teacher_id, trainee_id))
+}
+
+spec fn taught(entry: Entry, first_days: FirstDays, teacher_id: Str, trainee_id: Str) -> Int {
+  work = entry.work
+  is_theirs = work.supervisor_id == teacher_id and work.trainee_id == trainee_id
+  is_learning = not has_begun(first_days, trainee_id, work.day.day_number())
+  if is_theirs and is_learning and counts(entry, first_days) { work.minutes } else { 0 }
+}
+
 pub fn Ledger.minutes_of(self, trainee_id: Str, verdict: Verdict) -> Int {
+  claim if verdict is :counts { result == @counted_minutes(trainee_id) }
+  claim if verdict is :void {
+    result == @signed_minutes(trainee_id) - @counted_minutes(trainee_id)
+  }
+
   @log.lines.sum(line => {
     work = line.entry.work
     if work.trainee_id == trainee_id and @verdict(line.entry) == verdict { work.minutes } else { 0 }
@@ -162,8 +214,18 @@ fn Ledger.is_training(self, entry: Entry) -> Bool {
 
 // Who trained this person, and for how many minutes each, by id.
 pub fn Ledger.teachers_of(self, trainee_id: Str) -> Map<Text, Int> {
+  claim every id: Text { (result.get(id) else 0) == @minutes_taught(id, trainee_id) }
+  claim every _, total in result { total > 0 }
+
   var minutes = Map<Text, Int>()
-  for line in @log.lines {
+  for done, line in @log.lines {
+    invariant every id: Text {
+      (minutes.get(id) else 0)
+        == @log.lines[..done].sum(it => taught(it.entry, @first_days, id, trainee_id))
+    }
+
+    invariant every _, total in minutes { total > 0 }
+
     work = line.entry.work
     if work.trainee_id == trainee_id and @is_training(line.entry) {
       minutes.get_or_insert(work.supervisor_id, 0) += work.minutes
@@ -174,9 +236,11 @@ pub fn Ledger.teachers_of(self, trainee_id: Str) -> Map<Text, Int> {
 }
 
 pub fn Ledger.trainees_of(self, teacher_id: Str) -> Set<Text> {
-  taught =
+  claim every id: Text { result.has(id) == (@minutes_taught(teacher_id, id) > 0) }
+
+  lessons =
     @log.lines.filter(it => it.entry.work.supervisor_id == teacher_id and @is_training(it.entry))
-  Set.of(taught.map(it => it.entry.work.trainee_id))
+  Set.of(lessons.map(it => it.entry.work.trainee_id))
 }
 
 // ## What if

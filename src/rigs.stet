@@ -27,6 +27,14 @@ export query list(user: User, db: State) -> List<ListedRig> {
 pub data RigPage { rig: ListedRig, entries: List<EntryRow>, corrections: List<ShownCorrection> }
 
 export query one(user: User, db: State, id: Text) -> RigPage {
+  claim if succeeds and access.ledger(db, user, id) returns saved {
+    standings.are_true(result.rig.standings, saved)
+      and result.entries.size == saved.log.lines.size
+      and every i, line in saved.log.lines {
+        shown.is_row_of(result.entries[i], line.id, line.entry, saved)
+      }
+  }
+
   ledger = access.ledger(db, user, id)
   RigPage {
     rig: listed(db, ledger),
@@ -40,6 +48,8 @@ export query of_entry(user: User, db: State, entry_id: Text) -> ListedRig {
 }
 
 fn listed(db: State, ledger: Ledger) -> ListedRig {
+  claim standings.are_true(result.standings, ledger)
+
   ListedRig {
     id: ledger.log.rig_id,
     details: details_of(ledger.log.rig),

@@ -23,3 +23,14 @@ pub proof fn nobody_precedes_the_founders(ledger: Ledger, day: Int) {
     if has_begun(ledger.first_days, person, day) { every_line_leads_back(ledger, person, day) }
   }
 }
+
+// A teacher was always qualified before their trainee, so the drawing never goes round in a circle.
+pub proof fn teachers_come_first(ledger: Ledger, teacher_id: Str, trainee_id: Str) {
+  require ledger.minutes_taught(teacher_id, trainee_id) > 0
+  claim ledger.qualified_from(teacher_id) is some(first)
+    and not ledger.qualifies(trainee_id, first.day_number())
+
+  prove any line in ledger.log.lines {
+    taught(line.entry, ledger.first_days, teacher_id, trainee_id) > 0
+  }
+}
