@@ -173,10 +173,28 @@ pub fn allowed(user: User, saved: Entry) -> List<EntryAction> {
 }
 
 fn refusal(user: User, saved: Entry, action: EntryAction) -> Str? {
-  // The rules would hold if every signature were refused, so this says just when one is allowed.
+  // The rules would hold if every action were refused, so these say just when each is allowed.
   claim if action is :sign | :give_back {
     (result is none)
       == (user.id == saved.work.supervisor_id and saved.status is :waiting and not saved.is_struck)
+  }
+
+  claim if action is :withdraw | :correct {
+    (result is none)
+      == (user.id == saved.work.trainee_id
+        and saved.status is :waiting | :returned
+        and not saved.is_struck)
+  }
+
+  claim if action is :strike {
+    (result is none)
+      == (user.role >= Role.lab_head.rank()
+        and saved.status is :waiting | :returned | :signed
+        and not saved.is_struck)
+  }
+
+  claim if action is :reinstate {
+    (result is none) == (user.role >= Role.lab_head.rank() and saved.is_struck)
   }
 
   // Not even the lab head signs their own hours.

@@ -12,13 +12,22 @@ import ./state { State }
 // What a trainee fills in.
 pub data Hours { rig_id: Text, day: time.Date, minutes: Minutes, supervisor_id: Text, note: Remark }
 
+// The rules would hold if every call were refused, or saved other hours than it was sent. So each
+// mutation claims when it's accepted, and what it then saves.
 export mutation hand_in(user: User, edit db: State, edit tx: Tx, hours: Hours) -> Text {
+  claim succeeds
+    == (old db.rigs.row(hours.rig_id)?.is_retired == false
+      and are_possible(hours, user, old db, old tx))
+  claim if succeeds { is_saved_as(db.entries.row(result), hours, user, none) }
+
   check_rig_takes_hours(db, hours.rig_id)
   add(user, edit db, edit tx, hours, none)
 }
 
 // Hands in `hours` in place of an entry that hasn't been signed.
 export mutation correct(user: User, edit db: State, edit tx: Tx, id: Text, hours: Hours) -> Text {
+  claim if succeeds { is_saved_as(db.entries.row(result), hours, user, id) }
+
   earlier = access.entry_to(:correct, db, user, id)
   if hours.rig_id != earlier.work.rig_id { check_rig_takes_hours(db, hours.rig_id) }
   save(edit db, edit tx, id, Entry { ..earlier, status: :corrected }, :corrected, "")
@@ -26,18 +35,52 @@ export mutation correct(user: User, edit db: State, edit tx: Tx, id: Text, hours
 }
 
 export mutation withdraw(user: User, edit db: State, edit tx: Tx, id: Text) {
+  claim succeeds
+    == (old db.entries.row(id) is some(was)
+      and was.work.trainee_id == user.id
+      and was.status is :waiting | :returned
+      and not was.is_struck)
+  claim if succeeds { db.entries.row(id)?.status == :withdrawn }
+
   entry = access.entry_to(:withdraw, db, user, id)
   save(edit db, edit tx, id, Entry { ..entry, status: :withdrawn }, :withdrawn, "")
 }
 
 export mutation sign(user: User, edit db: State, edit tx: Tx, id: Text) {
+  claim succeeds == waits_for(user, old db.entries.row(id))
+  claim if succeeds { db.entries.row(id)?.status == :signed }
+
   entry = access.entry_to(:sign, db, user, id)
   save(edit db, edit tx, id, Entry { ..entry, status: :signed }, :signed, "")
 }
 
 export mutation give_back(user: User, edit db: State, edit tx: Tx, id: Text, reason: Reason) {
+  claim succeeds == waits_for(user, old db.entries.row(id))
+  claim if succeeds { db.entries.row(id)?.status == :returned }
+
   entry = access.entry_to(:give_back, db, user, id)
   save(edit db, edit tx, id, Entry { ..entry, status: :returned }, :returned, reason)
+}
+
+spec fn are_possible(hours: Hours, user: User, db: State, tx: Tx) -> Bool {
+  hours.supervisor_id != user.id
+    and tx.members.get(hours.supervisor_id)?.disabled == false
+    and hours.day <= db.today(tx.now)
+    and db.minutes_on(user.id, hours.day) + hours.minutes <= 24 * 60
+}
+
+spec fn is_saved_as(row: Entry?, hours: Hours, user: User, corrects_id: Text?) -> Bool {
+  row is some(Entry { work, .. })
+    and row?.corrects_id == corrects_id
+    and (work.trainee_id, work.supervisor_id) == (user.id, hours.supervisor_id)
+    and (work.rig_id, work.day, work.minutes) == (hours.rig_id, hours.day, hours.minutes)
+}
+
+spec fn waits_for(user: User, row: Entry?) -> Bool {
+  row is some(entry)
+    and entry.work.supervisor_id == user.id
+    and entry.status is :waiting
+    and not entry.is_struck
 }
 
 fn add(user: User, edit db: State, edit tx: Tx, hours: Hours, corrects_id: Text?) -> Text {
@@ -80,6 +123,14 @@ fn check_rig_takes_hours(db: State, rig_id: Str) {
 
 // Saves an entry, along with the step that made it so.
 pub fn save(edit db: State, edit tx: Tx, id: Str, entry: Entry, step: Step, remark: Remark) {
+  claim tx.user_id == old tx.user_id and tx.now == old tx.now
+  claim db.entries.row(id) == entry and db.entries.differs_only_at(old db.entries, id)
+  claim every key: (Text, Text) {
+    line = Private(entry.work.trainee_id, Event { step, author_id: tx.user_id, at: tx.now, remark })
+    identical(db.history.row(key), (old db).history.row(key))
+      or (key.0 == id and identical(db.history.row(key), some(line)))
+  }
+
   event = Event { step, author_id: tx.user_id, at: tx.now, remark }
   db.history.insert((id, tx.new_id()), Private(entry.work.trainee_id, event))
   db.entries.put(id, entry)

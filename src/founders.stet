@@ -27,6 +27,8 @@ export query preview(
 // The founder's day moves as was previewed, nothing else in any log changes, and the consequences
 // are just those that were shown.
 spec fn does_as_shown(shown: FounderPreview, was: State, now: State) -> Bool {
+  opaque
+
   key = (shown.rig_id, shown.founding.person.id)
   was.founders.row(key) == shown.founding.was
     and now.founders.row(key) == shown.founding.becomes

@@ -16,6 +16,8 @@ pub data Impact { shifts: List<ShownShift>, flipped: List<EntryRow> }
 
 // Everyone whose first day differs is listed with both days, and nobody else.
 pub spec fn lists_shifts(shifts: [ShownShift], before: Ledger, after: Ledger) -> Bool {
+  opaque
+
   misses_nobody = every id: Text {
     if before.qualified_from(id) != after.qualified_from(id) {
       any shift in shifts { shift.person.id == id }
@@ -38,6 +40,8 @@ pub spec fn is_flipped(line: Line, before: Ledger, after: Ledger) -> Bool {
 
 // Each such entry is listed once, as it would be, and no other is.
 pub spec fn lists_flips(rows: [EntryRow], before: Ledger, after: Ledger) -> Bool {
+  opaque
+
   misses_none = every line in after.log.lines {
     if is_flipped(line, before, after) {
       any row in rows { row.id == line.id }
@@ -115,6 +119,9 @@ fn first_day_in(shift: ShownShift) -> time.Date {
 
 // Adds the change to the rig's corrections, which the whole lab can read.
 pub fn record(edit db: State, edit tx: Tx, change: Change, before: Ledger, after: Ledger) {
+  claim tx.user_id == old tx.user_id and tx.now == old tx.now
+  claim identical(db, State { ..old db, corrections: db.corrections })
+
   correction = Correction {
     change,
     author_id: tx.user_id,

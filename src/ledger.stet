@@ -5,6 +5,7 @@ part proofs/log_facts
 part proofs/what_if
 
 import time
+import ./proofs/sums
 import ./qualifying { Facts, FirstDays, has_begun, Session }
 import ./records { Entry, Rig, Shift }
 

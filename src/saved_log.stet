@@ -71,6 +71,8 @@ pub proof fn a_strike_is_saved(
 
 // Anyone who compares the rig as it `was` with how it is `now` finds just what `shown` said.
 pub spec fn came_true(shown: Impact, was: State, now: State, rig_id: Str) -> Bool {
+  opaque
+
   every before: Ledger, after: Ledger {
     if is_saved(before, was, rig_id) and is_saved(after, now, rig_id) {
       impact.lists_shifts(shown.shifts, before, after)

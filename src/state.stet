@@ -1,11 +1,14 @@
 // The server's tables, and the rules that every change to them has to follow. Rows are held in
 // memory, and each change is synced to a log on disk before the reply is sent.
+part proofs/day_totals
+
 import time
 import server/members
 import server/private_rows { Private }
 import server/saved_state
 import server/store
 import ./lab_time { LabZone }
+import ./proofs/sums
 import ./records { Correction, Entry, Event, Rig, UserName }
 import ./roles { Role }
 import ./rules
@@ -181,10 +184,11 @@ pub State is saved_state.Stored {
     )
     proved require kept_replacements
 
-    tx.guard_rule(
+    kept_totals = tx.keeps_rule(
       "nobody has more than 24 hours on one day",
       rules.hours_fit_in_the_day(before, after),
     )
+    proved require kept_totals
   }
 
   // These are also tested on the rows that a release starts with.
@@ -222,9 +226,19 @@ pub fn State.has_signed_entries(self, rig_id: Str) -> Bool {
   @entries.all_with_key(it => it.rig, rig_id).values().any(entry => entry.stands_signed())
 }
 
+spec fn standing_minutes(entry: Entry, trainee_id: Str, day: time.Date) -> Int {
+  is_theirs = entry.work.trainee_id == trainee_id and entry.work.day == day
+  stands = entry.status is :waiting | :signed and not entry.is_struck
+  if is_theirs and stands { entry.work.minutes } else { 0 }
+}
+
 // How much a trainee has standing on one day, on all the rigs together.
 pub fn State.minutes_on(self, trainee_id: Str, day: time.Date) -> Int {
-  theirs = @entries.all_with_key(it => it.trainee, trainee_id).values()
-  that_day = theirs.filter(entry => entry.work.day == day and entry.is_standing())
-  that_day.sum(entry => entry.work.minutes)
+  claim result == @entries.sum(entry => standing_minutes(entry, trainee_id, day))
+
+  theirs = @entries.all_with_key(it => it.trainee, trainee_id).to_list()
+  proof their_rows_are_enough(self, theirs, trainee_id, day)
+  theirs.sum(((_, entry)) => {
+    if entry.work.day == day and entry.is_standing() { entry.work.minutes } else { 0 }
+  })
 }

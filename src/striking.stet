@@ -23,6 +23,8 @@ export query preview(user: User, db: State, id: Text) -> StrikePreview {
 // The entry that was previewed is struck or reinstated, nothing else in any log changes, and the
 // consequences are just those that were shown.
 spec fn does_as_shown(shown: StrikePreview, was: State, now: State, is_struck: Bool) -> Bool {
+  opaque
+
   entry = was.entries.row(shown.entry_id) else return false
   entry.is_struck != is_struck
     and now.entries.row(shown.entry_id) == Entry { ..entry, is_struck }

@@ -33,38 +33,12 @@ pub proof fn more_is_never_worse(less: Ledger, more: Ledger, day: Int) {
   prove every person: Text, earlier: Int {
     if earlier <= day and less.qualifies(person, earlier) { more.qualifies(person, earlier) }
   } by {
-    sum_within(
+    sums.sum_within(
       less.log.lines,
       more.log.lines,
       line => earned(line.entry, less.first_days, person, earlier),
       line => earned(line.entry, more.first_days, person, earlier),
     )
-  }
-}
-
-// If each line that adds to the first sum adds at least as much to the second, that's no smaller.
-proof fn sum_within(few: [Line], many: [Line], small: fn(Line) -> Int, large: fn(Line) -> Int) {
-  require few.all_distinct(line => line.id)
-  require every line in few {
-    small(line) <= 0 or (many.has(line) and small(line) <= large(line))
-  }
-
-  require every line in many { large(line) >= 0 }
-  claim few.sum(small) <= many.sum(large)
-  decreases few.size
-
-  if few.size == 0 { return }
-  rest = few[..few.size - 1]
-  last = few[few.size - 1]
-  if small(last) > 0 and many.find(last) is some(at) {
-    prove every line in rest {
-      if many.has(line) { many.without(at).has(line) }
-    }
-
-    sum_within(rest, many.without(at), small, large)
-    sum_without(many, at, large)
-  } else {
-    sum_within(rest, many, small, large)
   }
 }
 
