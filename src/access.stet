@@ -137,23 +137,38 @@ pub fn successor_id(db: State, user: User, id: Str) -> Text? {
   theirs.first_where(row => row.1.corrects_id == id and may_see(user, row.1))?.0
 }
 
-// Oldest first. It's empty for a member whom the entry doesn't concern.
+// Oldest first. It's empty for a member whom the entry doesn't concern. No other function may look
+// inside the history for a caller (see main.stet).
 pub fn history(db: State, user: User, id: Str) -> List<Event> {
-  saved = entry(db, user, id)
-  db.history.all().under(id).values().filter_map(stored => open_event(user, saved, stored))
-}
-
-// This is the only function that may look inside the history (see main.stet).
-pub fn open_event(user: User, saved: Entry, stored: Private<Event>) -> Event? {
-  claim if result is not none {
-    stored.owner == saved.work.trainee_id
-      and (user.id == stored.owner
-        or user.id == saved.work.supervisor_id
+  claim if succeeds and result.size > 0 {
+    db.entries.row(id) is some(found)
+      and (user.id == found.work.trainee_id
+        or user.id == found.work.supervisor_id
         or user.role >= Role.lab_head.rank())
   }
 
-  if not is_concerned(user, saved) { return none }
-  copy stored.read(private_rows.read_as(saved.work.trainee_id))
+  // Someone who supervised one of a trainee's entries isn't shown the lines of another.
+  claim if succeeds {
+    every event in result {
+      any key: (Text, Text) {
+        key.0 == id and db.history.row(key) is some(line) and line == Private(line.owner, event)
+      }
+    }
+  }
+
+  saved = entry(db, user, id)
+  if not is_concerned(user, saved) { return [] }
+  reader = private_rows.read_as(saved.work.trainee_id)
+  rows = db.history.all().under(id).to_list()
+  prove every row in rows {
+    row.0.0 == id and identical(db.history.row(row.0), some(row.1))
+  }
+
+  prove every row in rows {
+    if row.1.read(reader) is some(event) { row.1 == Private<Event>.new(row.1.owner, copy event) }
+  }
+
+  rows.filter_map(((_, stored)) => copy stored.read(reader))
 }
 
 // ## Acting on an entry

@@ -14,11 +14,12 @@ import server/private_rows
 import server/saved_state
 import ./access
 import ./people
+import ./proofs/privacy
 import ./routes
 import ./state { database }
 
-// Only access.open_event can look inside an entry's history, apart from the rules that check it.
-claim never uses private_rows.read_as except [access.open_event, state.State.rules]
+// Only access.history can look inside an entry's history, apart from the rules that check it.
+claim never uses private_rows.read_as except [access.history, state.State.rules]
 
 fn main() {
   system.private_file_modes()  // so that this machine's other users can't read what it saves
