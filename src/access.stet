@@ -120,8 +120,18 @@ pub fn entry(db: State, user: User, id: Str) -> Entry {
   fail calls.not_found("There's no such entry.")
 }
 
+pub spec fn waits_for(user: User, row: Entry?) -> Bool {
+  row is some(entry)
+    and entry.work.supervisor_id == user.id
+    and entry.status is :waiting
+    and not entry.is_struck
+}
+
 // The ids of the entries that wait for this user's signature, in the order they were handed in.
 pub fn ids_to_sign(db: State, user: User) -> List<Text> {
+  // The access test can't judge this, since anyone in the lab may add to anyone's queue.
+  claim every id: Text { result.has(id) == waits_for(user, db.entries.row(id)) }
+
   rows = db.entries.all_with_key(it => it.supervisor, user.id).to_list()
   rows.filter(row => refusal(user, row.1, :sign) is none).map(row => row.0)
 }

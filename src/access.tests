@@ -1,8 +1,10 @@
-import calls { Seen }
+import calls { Edit, Seen }
 import server/access_test { Customer }
-import server/scenarios { anonymous, Reply }
+import server/request_search
+import server/scenarios { anonymous, Reply, TestClient }
 import server/two_worlds
 import ./account { joined, signed_in }
+import ./calendar
 import ./entries { Hours }
 import ./founders
 import ./lab { february, Lab, new_lab }
@@ -29,7 +31,14 @@ test "each route keeps users apart" with scenarios {
   ])
 }
 
-// The test above lets a `:shared` route send anything. This one plays a scene twice, changing only
+// This sends generated requests from everyone, and fails on a panic or a 500. Joining never saves
+// anything, since people have to be invited.
+test "no request breaks a rule" (seed: request_search.Seed) with scenarios {
+  set_time_limit(5m)
+  request_search.run(play, seed, set_up_users, except: ["POST /_calls/account/join"])
+}
+
+// The first test lets a `:shared` route send anything. This one plays a scene twice, changing only
 // a secret, and fails if any route then sends an outsider something different.
 test "only the lab head can tell what a member's email address is" with scenarios {
   set_time_limit(5m)
@@ -42,6 +51,7 @@ test "only the lab head can tell what a member's email address is" with scenario
       () => lab.head.post_call(Server.people.invite("Di", "dee@example.com", :member)),
     )
     _ = lab.hand_in(lab.bo, lab.ann, 1, 60)
+    try_the_heads_routes(lab, [lab.bo.client, anonymous()])
   })
 }
 
@@ -50,6 +60,7 @@ test "a bystander can't tell that an entry was handed in, returned and struck" w
   two_worlds.run(play, worlds => {
     lab = new_lab()
     _ = lab.train(lab.bo, lab.ann, 2, 60)
+    _ = lab.hand_in(lab.bo, lab.cy, 2, 30)  // Cy may read this one, which is for the same day.
     _ = worlds.secretly(owner: lab.bo.client, outsiders: [lab.cy.client], () => {
       id = lab.hand_in(lab.bo, lab.ann, 2, 600)
       lab.ann.client.send(Server.entries.give_back(id, "You left at noon."))
@@ -58,6 +69,7 @@ test "a bystander can't tell that an entry was handed in, returned and struck" w
     })
 
     _ = lab.hand_in(lab.cy, lab.ann, 2, 60)
+    try_the_heads_routes(lab, [lab.cy.client])
   })
 }
 
@@ -72,7 +84,21 @@ test "a bystander can't tell what's written on a signed entry" with scenarios {
       () => sign_and_strike(lab, "The model came off its sting."),
     )
     _ = lab.hand_in(lab.cy, lab.ann, 2, 60)
+    try_the_heads_routes(lab, [lab.cy.client])
   })
+}
+
+// two_worlds can't make up good arguments for these two, so each outsider calls them in the scene,
+// with those that the lab head would use. Their replies are compared between the worlds.
+fn try_the_heads_routes(lab: Lab, outsiders: [TestClient]) {
+  for outsider in outsiders {
+    _ = outsider.post_call(Server.calendar.set_zone(Edit.of(:eastern, :pacific)))
+    for person in lab.head.send(Server.people.list()) {
+      for since in [none, some(february(1)), some(february(3))] {
+        _ = outsider.post_call(Server.founders.preview(lab.rig_id, person.id, since))
+      }
+    }
+  }
 }
 
 fn sign_and_strike(lab: Lab, remark: Reason) -> Reply {

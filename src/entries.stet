@@ -47,7 +47,7 @@ export mutation withdraw(user: User, edit db: State, edit tx: Tx, id: Text) {
 }
 
 export mutation sign(user: User, edit db: State, edit tx: Tx, id: Text) {
-  claim succeeds == waits_for(user, old db.entries.row(id))
+  claim succeeds == access.waits_for(user, old db.entries.row(id))
   claim if succeeds { db.entries.row(id)?.status == :signed }
 
   entry = access.entry_to(:sign, db, user, id)
@@ -55,7 +55,7 @@ export mutation sign(user: User, edit db: State, edit tx: Tx, id: Text) {
 }
 
 export mutation give_back(user: User, edit db: State, edit tx: Tx, id: Text, reason: Reason) {
-  claim succeeds == waits_for(user, old db.entries.row(id))
+  claim succeeds == access.waits_for(user, old db.entries.row(id))
   claim if succeeds { db.entries.row(id)?.status == :returned }
 
   entry = access.entry_to(:give_back, db, user, id)
@@ -74,13 +74,6 @@ spec fn is_saved_as(row: Entry?, hours: Hours, user: User, corrects_id: Text?) -
     and row?.corrects_id == corrects_id
     and (work.trainee_id, work.supervisor_id) == (user.id, hours.supervisor_id)
     and (work.rig_id, work.day, work.minutes) == (hours.rig_id, hours.day, hours.minutes)
-}
-
-spec fn waits_for(user: User, row: Entry?) -> Bool {
-  row is some(entry)
-    and entry.work.supervisor_id == user.id
-    and entry.status is :waiting
-    and not entry.is_struck
 }
 
 fn add(user: User, edit db: State, edit tx: Tx, hours: Hours, corrects_id: Text?) -> Text {
