@@ -20,6 +20,14 @@ export query preview(
   person_id: Text,
   since: time.Date?,
 ) -> FounderPreview {
+  claim if succeeds and access.ledger(db, User.of_staff(head), rig_id) returns now {
+    moved = now.with_founder(person_id, since)
+    (result.rig_id, result.founding.person.id, result.founding.becomes)
+        == (rig_id, person_id, since)
+      and impact.lists_shifts(result.impact.shifts, now, moved)
+      and impact.lists_flips(result.impact.flipped, now, moved)
+  }
+
   before = access.ledger(db, User.of_staff(head), rig_id)
   describe(db, before, before.with_founder(person_id, since), person_id)
 }
@@ -36,6 +44,7 @@ spec fn does_as_shown(shown: FounderPreview, was: State, now: State) -> Bool {
       other == key or now.founders.row(other) == was.founders.row(other)
     }
     and identical((now.rigs, now.entries), (was.rigs, was.entries))
+    and impact.is_recorded_as(shown.impact.shifts, was, now)
     and saved_log.came_true(shown.impact, was, now, shown.rig_id)
 }
 
@@ -70,6 +79,7 @@ fn describe(db: State, before: Ledger, after: Ledger, person_id: Str) -> Founder
   proved require before.lines_up_with(after)
   claim impact.lists_shifts(result.impact.shifts, before, after)
   claim impact.lists_flips(result.impact.flipped, before, after)
+  claim impact.are_shown_as(before.shifts_to(after), result.impact.shifts)
 
   FounderPreview {
     rig_id: before.log.rig_id,

@@ -31,6 +31,25 @@ pub spec fn lists_shifts(shifts: [ShownShift], before: Ledger, after: Ledger) ->
   }
 }
 
+spec fn shift_in(row: ShownShift) -> Shift {
+  Shift { person_id: row.person.id, was: row.was, becomes: row.becomes }
+}
+
+pub spec fn are_shown_as(shifts: [Shift], rows: [ShownShift]) -> Bool {
+  is_permutation(rows.map(shift_in), shifts)
+}
+
+// Whatever is added to the corrections keeps these consequences.
+pub spec fn is_recorded_as(rows: [ShownShift], was: State, now: State) -> Bool {
+  opaque
+
+  every key: (Text, Text) {
+    if was.corrections.row(key) is none and now.corrections.row(key) is some(added) {
+      are_shown_as(added.shifts, rows)
+    }
+  }
+}
+
 // The entry is the same in both logs, and yet its hours count in only one.
 pub spec fn is_flipped(line: Line, before: Ledger, after: Ledger) -> Bool {
   before.log.lines.has(line)
@@ -61,6 +80,7 @@ pub fn between(db: State, before: Ledger, after: Ledger) -> Impact {
   proved require before.lines_up_with(after)
   claim lists_shifts(result.shifts, before, after)
   claim lists_flips(result.flipped, before, after)
+  claim are_shown_as(before.shifts_to(after), result.shifts)
 
   Impact {
     shifts: show_shifts(db, before.shifts_to(after)),
@@ -103,14 +123,14 @@ pub fn show_shift(db: State, shift: Shift) -> ShownShift {
 }
 
 pub fn show_shifts(db: State, shifts: [Shift]) -> List<ShownShift> {
-  claim is_permutation(
-    result.map(it => Shift { person_id: it.person.id, was: it.was, becomes: it.becomes }),
-    shifts,
-  )
+  claim are_shown_as(shifts, result)
 
-  shifts
-    .map(shift => show_shift(db, shift))
-    .sorted_by(shift => (first_day_in(shift), shift.person.name[..]))
+  rows = shifts.map(shift => show_shift(db, shift))
+  prove identical(rows.map(shift_in), shifts)
+  spec unsorted = rows
+  in_order = rows.sorted_by(shift => (first_day_in(shift), shift.person.name[..]))
+  proof permutation_map(in_order, unsorted, shift_in)
+  in_order
 }
 
 fn first_day_in(shift: ShownShift) -> time.Date {
@@ -121,6 +141,11 @@ fn first_day_in(shift: ShownShift) -> time.Date {
 pub fn record(edit db: State, edit tx: Tx, change: Change, before: Ledger, after: Ledger) {
   claim tx.user_id == old tx.user_id and tx.now == old tx.now
   claim identical(db, State { ..old db, corrections: db.corrections })
+  claim every key: (Text, Text) {
+    if (old db).corrections.row(key) is none and db.corrections.row(key) is some(added) {
+      identical(added.shifts, before.shifts_to(after))
+    }
+  }
 
   correction = Correction {
     change,

@@ -15,6 +15,14 @@ pub data StrikePreview { entry_id: Text, verdict: Verdict, impact: Impact }
 
 // Anyone who can see an entry may ask what rests on it, since that follows from the signed log.
 export query preview(user: User, db: State, id: Text) -> StrikePreview {
+  claim if succeeds
+      and db.entries.row(id) is some(saved)
+      and access.ledger(db, user, saved.work.rig_id) returns now {
+    flipped = now.with_strike(id, not saved.is_struck)
+    impact.lists_shifts(result.impact.shifts, now, flipped)
+      and impact.lists_flips(result.impact.flipped, now, flipped)
+  }
+
   entry = access.entry(db, user, id)
   before = access.ledger(db, user, entry.work.rig_id)
   describe(db, id, entry, before, before.with_strike(id, not entry.is_struck))
@@ -30,6 +38,7 @@ spec fn does_as_shown(shown: StrikePreview, was: State, now: State, is_struck: B
     and now.entries.row(shown.entry_id) == Entry { ..entry, is_struck }
     and now.entries.differs_only_at(was.entries, shown.entry_id)
     and identical((now.rigs, now.founders), (was.rigs, was.founders))
+    and impact.is_recorded_as(shown.impact.shifts, was, now)
     and saved_log.came_true(shown.impact, was, now, entry.work.rig_id)
 }
 
@@ -115,6 +124,7 @@ fn describe(db: State, id: Str, entry: Entry, before: Ledger, after: Ledger) -> 
   proved require before.lines_up_with(after)
   claim impact.lists_shifts(result.impact.shifts, before, after)
   claim impact.lists_flips(result.impact.flipped, before, after)
+  claim impact.are_shown_as(before.shifts_to(after), result.impact.shifts)
 
   StrikePreview {
     entry_id: id,
