@@ -1,0 +1,336 @@
+// The real server against a paper logbook that's written from NOTES.md, and calls none of the
+// server's code. It covers what the proofs stop short of: who each call is made as, the replies
+// that have no claim, and what's still there after a restart.
+import calls { Edit, Seen }
+import server/scenarios { kill, start }
+import ./account
+import ./entries { Hours }
+import ./founders
+import ./impact { Impact }
+import ./lab { Colleague, february, new_lab }
+import ./logbook
+import ./main { play }
+import ./reading
+import ./records { Minutes, Status }
+import ./rigs { RigDetails }
+import ./striking
+
+// There's little of each thing, so that generated actions often depend on each other.
+type Someone = ann | bo | cy | head
+type Day = Int where 1 <= it <= 6
+
+table Bench | hours: Int {
+  balance   | 10
+  probe     | 5
+}
+
+table Length | minutes: Minutes {
+  short      | 299
+  half       | 300
+  whole      | 600
+  long       | 840
+}
+
+data Run { bench: Bench, trainee: Someone, supervisor: Someone, day: Day, length: Length }
+type Deed = sign | give_back | withdraw | correct(Bench, Length) | strike | reinstate
+
+// A deed is done by whoever it's meant for, unless someone else is named.
+type Action =
+  | hand_in(Run)
+  | train(Run)
+  | act(deed: Deed, entry: u8, instead: Someone?)
+  | found(Bench, Someone, Day?)
+  | retire_or_restore(Bench)
+  | restart
+
+type Actions = List<Action> where it.size <= 24
+
+// ## The paper logbook
+
+data Slip {
+  id: Text,
+  run: Run,
+  steps: List<(Text, Someone)>,
+  status: Status = :waiting,
+  is_struck: Bool = false,
+}
+
+data Paper {
+  slips: List<Slip> = [],
+  founders: Map<(Bench, Someone), Int> = Map(),
+  retired: Set<Bench> = Set(),
+}
+
+// A clerk goes through the calendar a day at a time.
+fn Paper.first_day(self, bench: Bench, person: Someone) -> Int? {
+  var first_days = Map<Someone, Int>(), earned = Map<Someone, Int>()
+  for day in 1..=7 {
+    for it in Someone.all {
+      is_ready = @founders.get((bench, it)) == day or (earned.get(it) else 0) >= bench.hours * 60
+      if is_ready and not first_days.has(it) { first_days[it] = day }
+    }
+
+    for slip in @slips {
+      run = slip.run
+      if run.bench != bench or run.day != day or slip.status != :signed or slip.is_struck {
+        continue
+      }
+
+      if first_days.has(run.supervisor) {
+        earned.get_or_insert(run.trainee, 0) += run.length.minutes
+      }
+    }
+  }
+
+  first_days.get(person)
+}
+
+fn Paper.verdict(self, slip: Slip) -> Text {
+  if slip.is_struck { return "struck" }
+  if slip.status != :signed { return slip.status.name }
+  since = @first_day(slip.run.bench, slip.run.supervisor) else return "void"
+  if since <= slip.run.day { "counts" } else { "void" }
+}
+
+fn Paper.minutes(self, bench: Bench, trainee: Someone, verdict: Str) -> Int {
+  theirs = @slips.filter(it => it.run.bench == bench and it.run.trainee == trainee)
+  theirs.filter(it => @verdict(it) == verdict).sum(it => it.run.length.minutes)
+}
+
+fn Paper.is_in_order(self) -> Bool {
+  standing =
+    @slips.filter(it => it.status is :waiting | :signed and not it.is_struck).map(it => it.run)
+  standing.all(run => {
+    that_day = standing.filter(it => it.trainee == run.trainee and it.day == run.day)
+    run.trainee != run.supervisor and that_day.sum(it => it.length.minutes) <= 24 * 60
+  })
+}
+
+fn Slip.concerns(self, person: Someone) -> Bool {
+  person == @run.trainee or person == @run.supervisor or person == :head
+}
+
+fn Slip.is_for(self, deed: Deed) -> Someone {
+  match deed {
+    :sign | :give_back => @run.supervisor
+    :withdraw | :correct(_, _) => @run.trainee
+    :strike | :reinstate => :head
+  }
+}
+
+fn Slip.is_open_to(self, deed: Deed) -> Bool {
+  match deed {
+    :sign | :give_back => @status == :waiting and not @is_struck
+    :withdraw | :correct(_, _) => @status is :waiting | :returned and not @is_struck
+    :strike => @status is :waiting | :returned | :signed and not @is_struck
+    :reinstate => @is_struck
+  }
+}
+
+fn Slip.note(edit self, deed: Deed, person: Someone) {
+  match deed {
+    :sign => @status = :signed
+    :give_back => @status = :returned
+    :withdraw => @status = :withdrawn
+    :correct(_, _) => @status = :corrected
+    :strike | :reinstate => @is_struck = deed is :strike
+  }
+
+  step = if @is_struck {
+    "struck"
+  } else if deed is :reinstate {
+    "reinstated"
+  } else {
+    @status.name
+  }
+
+  @steps.push((step, person))
+}
+
+// ## Doing each action to both
+
+data Trial { people: List<Colleague>, rig_ids: List<Text>, paper: Paper }
+
+fn new_trial() -> Trial {
+  lab = new_lab()
+  head = Colleague { id: lab.head.send(Server.account.me()).id, client: lab.head }
+  probe_id =
+    lab.head.send(Server.rigs.add(RigDetails { name: "Probe", description: "", required_hours: 5 }))
+  var paper = Paper {}
+  paper.founders[(:balance, :ann)] = 1
+  Trial { people: [lab.ann, lab.bo, lab.cy, head], rig_ids: [lab.rig_id, probe_id], paper }
+}
+
+fn Trial.of(self, person: Someone) -> read Colleague { @people[Int(person)] }
+
+fn Trial.hours(self, run: Run) -> Hours {
+  Hours {
+    rig_id: @rig_ids[Int(run.bench)],
+    day: february(run.day),
+    minutes: run.length.minutes,
+    supervisor_id: @of(run.supervisor).id,
+    note: "",
+  }
+}
+
+// Any other failure, such as a 500 from a broken rule, fails the test.
+fn attempt<T>(call: fn() -> T fails calls.CallError) -> T? {
+  call() catch refusal {
+    expect refusal.kind is :invalid | :forbidden | :not_found
+    return none
+  }
+}
+
+fn Trial.hand_in(edit self, run: Run) -> Bool {
+  id = attempt(() => @of(run.trainee).client.send(Server.entries.hand_in(@hours(run))))
+  var next = copy @paper
+  next.slips.push(Slip { id: id else "", run, steps: [("handed_in", run.trainee)] })
+  expect (id is not none) == (next.is_in_order() and not next.retired.has(run.bench))
+  if id is not none { @paper = next }
+  id is not none
+}
+
+fn Trial.act(edit self, deed: Deed, at: Int, instead: Someone?) {
+  slip = copy @paper.slips[at]
+  person = instead else slip.is_for(deed)
+  client = copy @of(person).client
+  var next = copy @paper, is_allowed = person == slip.is_for(deed) and slip.is_open_to(deed)
+  next.slips[at].note(deed, person)
+
+  outcome = attempt(() => match deed {
+    :sign => client.send(Server.entries.sign(slip.id))
+    :give_back => client.send(Server.entries.give_back(slip.id, "No."))
+    :withdraw => client.send(Server.entries.withdraw(slip.id))
+    :correct(bench, length) => {
+      run = Run { ..slip.run, bench, length }
+      if bench != slip.run.bench and next.retired.has(bench) { is_allowed = false }
+      next.slips.push(Slip { id: "", run, steps: [("handed_in", person)] })
+      next.slips[@paper.slips.size].id = client.send(Server.entries.correct(slip.id, @hours(run)))
+    }
+    :strike | :reinstate => {
+      plan = @of(:head).client.send(Server.striking.preview(slip.id))
+      if is_allowed { @expect_impact(plan.impact, slip.run.bench, next) }
+      client.send(
+        if deed is :strike {
+          Server.striking.strike(Seen.of(plan), "No.")
+        } else {
+          Server.striking.reinstate(Seen.of(plan), "Yes.")
+        }
+      )
+    }
+  })
+
+  expect (outcome is not none) == (is_allowed and next.is_in_order())
+  if outcome is not none { @paper = next }
+}
+
+fn Trial.found(edit self, bench: Bench, person: Someone, since: Day?) {
+  var next = copy @paper
+  _ = next.founders.swap_remove((bench, person))
+  if since is some(day) { next.founders[(bench, person)] = day }
+
+  head = copy @of(:head).client
+  plan = head.send(
+    Server.founders.preview(@rig_ids[Int(bench)], @of(person).id, since.map(day => february(day)))
+  )
+  @expect_impact(plan.impact, bench, next)
+  head.send(Server.founders.set(Seen.of(plan)))
+  @paper = next
+}
+
+fn Trial.retire_or_restore(edit self, bench: Bench) {
+  (head, id) = (copy @of(:head).client, copy @rig_ids[Int(bench)])
+  was = head.send(Server.rigs.one(id)).rig.details
+  _ = head.send(Server.rigs.update(id, Edit.of(was, RigDetails {
+    ..was,
+    is_retired: not was.is_retired,
+  })))
+
+  if @paper.retired.has(bench) {
+    _ = @paper.retired.swap_remove(bench)
+  } else {
+    @paper.retired.add(bench)
+  }
+}
+
+// ## Comparing the two
+
+fn Trial.expect_impact(self, impact: Impact, bench: Bench, next: Paper) {
+  days =
+    Someone.all.map(it => (copy @of(it).id, @paper.first_day(bench, it), next.first_day(bench, it)))
+  shifts = impact.shifts.map(
+    it => (copy it.person.id, it.was.map(day => Int(day.day)), it.becomes.map(day => Int(day.day)))
+  )
+  expect shifts.sorted_by(it => it.0[..])
+    == days.filter(it => it.1 != it.2).sorted_by(it => it.0[..])
+
+  flipped = @paper.slips.filter(it => next.slips.has(it) and next.verdict(it) != @paper.verdict(it))
+  expect impact.flipped.map(it => copy it.id).sorted() == flipped.map(it => copy it.id).sorted()
+}
+
+fn Trial.expect_same_to(self, reader: Someone) {
+  (client, paper) = (copy @of(reader).client, copy @paper)
+  visible = paper.slips.filter(it => it.status == :signed or it.concerns(reader))
+  for person in Someone.all {
+    book = client.send(Server.logbook.of(@of(person).id))
+    expect book.entries.map(row => (copy row.id, Text(row.verdict.name))).sorted()
+      == visible
+        .filter(it => it.run.trainee == person)
+        .map(it => (copy it.id, paper.verdict(it)))
+        .sorted()
+
+    for bench in Bench.all {
+      shown = book.rigs.first_where(it => it.rig.id == @rig_ids[Int(bench)])
+      expect shown?.standing.qualified_from
+        == paper.first_day(bench, person).map(day => february(day))
+      expect (shown?.standing.counted_minutes else 0) == paper.minutes(bench, person, "counts")
+      expect (shown?.standing.void_minutes else 0) == paper.minutes(bench, person, "void")
+      sees_waiting = reader == person or reader == :head
+      expect (shown?.waiting_minutes else 0)
+        == if sees_waiting { paper.minutes(bench, person, "waiting") } else { 0 }
+    }
+  }
+
+  for slip in paper.slips {
+    history = attempt(() => client.send(Server.reading.entry(slip.id)))?.history
+    expect (history is not none) == visible.has(slip)
+    steps = slip.steps.filter(_ => slip.concerns(reader)).map(it => (copy it.0, copy @of(it.1).id))
+    expect (history else []).map(it => (Text(it.step.name), copy it.author.id)) == steps
+  }
+
+  queue = paper.slips.filter(it => it.run.supervisor == reader and it.is_open_to(:sign))
+  expect client.send(Server.reading.to_sign()).map(it => copy it.row.id)
+    == queue.map(it => copy it.id)
+  expect client.send(Server.reading.count_to_sign()) == queue.size
+}
+
+// Three generations to begin with, so that a correction has somewhere to reach.
+const opening: List<Action> = [
+  :train(Run { bench: :balance, trainee: :bo, supervisor: :ann, day: 1, length: :whole }),
+  :train(Run { bench: :balance, trainee: :cy, supervisor: :bo, day: 3, length: :whole }),
+  :train(Run { bench: :balance, trainee: :head, supervisor: :cy, day: 4, length: :half }),
+  :hand_in(Run { bench: :balance, trainee: :bo, supervisor: :ann, day: 2, length: :long }),
+]
+
+test "the server agrees with a paper logbook" (actions: Actions) with scenarios {
+  set_time_limit(5m)
+  play(() => {
+    var trial = new_trial()
+    for action in opening + actions {
+      count = trial.paper.slips.size
+      match action {
+        :hand_in(run) => _ = trial.hand_in(run)
+        :train(run) => if trial.hand_in(run) { trial.act(:sign, count, none) }
+        :act(deed, entry, instead) => trial.act(deed, Int(entry) % count, instead)
+        :found(bench, person, since) => trial.found(bench, person, since)
+        :retire_or_restore(bench) => trial.retire_or_restore(bench)
+        :restart => {
+          kill()
+          start([])
+        }
+      }
+    }
+
+    for reader in Someone.all { trial.expect_same_to(reader) }
+  })
+}
