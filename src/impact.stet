@@ -109,7 +109,6 @@ fn flips_between(db: State, before: Ledger, after: Ledger) -> List<EntryRow> {
     invariant flipped.all_distinct(row => row.id)
 
     is_untouched = line.entry == before.log.lines[i].entry
-    prove is_untouched == before.log.lines.has(line)
     if is_untouched and after.verdict(line.entry) != before.verdict(line.entry) {
       flipped.push(shown.entry_row(db, after, line.id, line.entry))
     }
@@ -126,7 +125,6 @@ pub fn show_shifts(db: State, shifts: [Shift]) -> List<ShownShift> {
   claim are_shown_as(shifts, result)
 
   rows = shifts.map(shift => show_shift(db, shift))
-  prove identical(rows.map(shift_in), shifts)
   spec unsorted = rows
   in_order = rows.sorted_by(shift => (first_day_in(shift), shift.person.name[..]))
   proof permutation_map(in_order, unsorted, shift_in)

@@ -91,7 +91,6 @@ pub fn first_days_of(facts: Facts) -> FirstDays {
       totals,
       facts,
     )
-    prove sessions[..done + 1] == sessions[..done] + [session]
   }
 
   proof order_is_ignored(sessions, first_days, totals, facts)

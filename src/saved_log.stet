@@ -40,16 +40,7 @@ pub proof fn every_reader_agrees(mine: Ledger, yours: Ledger, db: State, rig_id:
   require is_saved(mine, db, rig_id) and is_saved(yours, db, rig_id)
   claim mine.agrees_with(yours)
 
-  has_signed_lines_of(mine, yours, db, rig_id)
-  has_signed_lines_of(yours, mine, db, rig_id)
   ledger.same_log_same_answers(mine, yours)
-}
-
-proof fn has_signed_lines_of(mine: Ledger, yours: Ledger, db: State, rig_id: Str) {
-  require is_saved(mine, db, rig_id) and is_saved(yours, db, rig_id)
-  claim every line in yours.log.lines {
-    if line.entry.status is :signed { mine.log.lines.has(line) }
-  }
 }
 
 // The log that a strike saves is the one that its preview was worked out from.
@@ -100,8 +91,8 @@ pub proof fn one_reader_is_enough(
         and impact.lists_flips(shown.flipped, first, second)
     }
   } by {
-    every_reader_agrees(before, first, was, rig_id)
-    every_reader_agrees(after, second, now, rig_id)
+    every_reader_agrees(before, first, was, rig_id)  // before the change
+    every_reader_agrees(after, second, now, rig_id)  // after it
     same_impact(shown, before, after, first, second)
   }
 }

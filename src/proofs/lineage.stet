@@ -19,9 +19,6 @@ pub proof fn nobody_precedes_the_founders(ledger: Ledger, day: Int) {
   decreases day - before_every_day
 
   if day > before_every_day { nobody_precedes_the_founders(ledger, day - 1) }
-  prove every person: Text { not has_begun(ledger.first_days, person, day) } by {
-    if has_begun(ledger.first_days, person, day) { every_line_leads_back(ledger, person, day) }
-  }
 }
 
 // A teacher was always qualified before their trainee, so the drawing never goes round in a circle.
@@ -29,8 +26,4 @@ pub proof fn teachers_come_first(ledger: Ledger, teacher_id: Str, trainee_id: St
   require ledger.minutes_taught(teacher_id, trainee_id) > 0
   claim ledger.qualified_from(teacher_id) is some(first)
     and not ledger.qualifies(trainee_id, first.day_number())
-
-  prove any line in ledger.log.lines {
-    taught(line.entry, ledger.first_days, teacher_id, trainee_id) > 0
-  }
 }

@@ -56,10 +56,7 @@ proof fn tally_goes_on(
   prove every person: Text, day: Int {
     is_right_for(person, day, done + [next], new_days, new_totals, facts)
   } by {
-    prove is_right_for(person, day, done, days, totals, facts)
     sum_same(done, it => credit(it, new_days, person, day), it => credit(it, days, person, day))
-    prove minutes_before(done + [next], new_days, person, day)
-      == minutes_before(done, days, person, day) + credit(next, days, person, day)
   }
 }
 
@@ -72,6 +69,7 @@ proof fn order_is_ignored(
   require is_permutation(sorted, facts.sessions) and is_tally(sorted, first_days, totals, facts)
   claim follows_rule(first_days, facts)
 
+  // Sorting the sessions doesn't change anyone's total.
   prove every person: Text, day: Int {
     minutes_before(facts.sessions, first_days, person, day)
         == minutes_before(sorted, first_days, person, day)

@@ -15,12 +15,9 @@ pub proof fn sum_within<T: Exact>(few: [T], many: [T], small: fn(T) -> Int, larg
   rest = few[..few.size - 1]
   last = few[few.size - 1]
   if small(last) > 0 and many.find(last) is some(at) {
-    prove every item in rest {
-      if many.has(item) { many.without(at).has(item) }
-    }
-
-    sum_within(rest, many.without(at), small, large)
+    // The last item is set against its twin, and both are taken out.
     sum_without(many, at, large)
+    sum_within(rest, many.without(at), small, large)
   } else {
     sum_within(rest, many, small, large)
   }
