@@ -157,6 +157,18 @@ pub fn history(db: State, user: User, id: Str) -> List<Event> {
         or user.role >= Role.lab_head.rank())
   }
 
+  // Those whom it concerns are shown every line. The rules give each line to the entry's trainee.
+  claim if db.entries.row(id) is some(found)
+      and (user.id == found.work.trainee_id
+        or user.id == found.work.supervisor_id
+        or user.role >= Role.lab_head.rank()) {
+    succeeds and every key: (Text, Text) {
+      if key.0 == id and db.history.row(key) is some(line) and line.owner == found.work.trainee_id {
+        any event in result { line == Private(line.owner, event) }
+      }
+    }
+  }
+
   // Someone who supervised one of a trainee's entries isn't shown the lines of another.
   claim if succeeds {
     every event in result {

@@ -12,8 +12,8 @@ import ./state { State }
 // What a trainee fills in.
 pub data Hours { rig_id: Text, day: time.Date, minutes: Minutes, supervisor_id: Text, note: Remark }
 
-// The rules would hold if every call were refused, or saved other hours than it was sent. So each
-// mutation claims when it's accepted, and what it then saves.
+// The rules would hold if every call were refused, or saved other hours than it was sent. So these
+// mutations claim what they save, and all but `correct` claim just when they're accepted.
 export mutation hand_in(user: User, edit db: State, edit tx: Tx, hours: Hours) -> Text {
   claim succeeds
     == (old db.rigs.row(hours.rig_id)?.is_retired == false
@@ -116,6 +116,7 @@ fn check_rig_takes_hours(db: State, rig_id: Str) {
 
 // Saves an entry, along with the step that made it so.
 pub fn save(edit db: State, edit tx: Tx, id: Str, entry: Entry, step: Step, remark: Remark) {
+  // The proofs of the rules about the history need these, where a mutation does more than one save.
   claim tx.user_id == old tx.user_id and tx.now == old tx.now
   claim db.entries.row(id) == entry and db.entries.differs_only_at(old db.entries, id)
   claim every key: (Text, Text) {

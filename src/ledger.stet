@@ -95,6 +95,9 @@ fn sessions_of(lines: [Line]) -> List<Session> {
 }
 
 fn session_of(entry: Entry) -> Session {
+  claim (result.trainee, result.signer) == (entry.work.trainee_id, entry.work.supervisor_id)
+  claim result.day == entry.work.day.day_number() and result.minutes == entry.work.minutes
+
   work = entry.work
   Session {
     trainee: work.trainee_id,
