@@ -25,10 +25,14 @@ Entries
 - Only its trainee can withdraw or correct an entry, and only until it's signed.
 - Only the lab head can strike an entry, or reinstate one. Nobody can act on an entry while it's struck.
 - Nobody hands in hours for a day that hasn't come, or has more than 24 hours standing on one day.
-- Every step in an entry's life is recorded, and the record is never changed.
+- A corrected entry is replaced by exactly one other, of the same trainee's.
+- A retired rig takes no new hours, apart from a correction of an entry that's already on it.
+- Every step in an entry's life is recorded once, with who took it and when, and the record is never changed.
 
 The lab
 - Only the lab head adds or changes rigs, names founding operators, and sets the time zone.
+- A founder's day is never one that hasn't come.
+- Each strike or reinstatement of a signed entry, and each change of a founder, is listed in its rig's corrections. Nothing else is.
 - A rig's required hours don't change while a signed entry stands on it.
 - Only the lab head sets the name that someone goes by, and nobody who is named in the log is ever removed from it.
 
@@ -43,12 +47,12 @@ Who sees what
 - An entry is for one day, from 1 minute to 24 hours. A rig requires a whole number of hours.
 - Hours that someone works once they're qualified still count in their total, but aren't part of who trained them.
 - Someone appears in the drawing once they're a founder, or once some of their hours count.
-- A founder's day can be in the past, but not in the future. A founder who had already earned the hours keeps the earlier day.
+- A founder's day can be in the past. A founder who had already earned the hours keeps the earlier day.
 - A lab head may name themselves a founder, and may strike an entry that they worked or signed. The record says who did.
 - A return, a strike and a reinstatement each need a reason.
-- The lab head can strike an entry that's waiting, returned or signed. Reinstating puts it back as it was, unless that would make over 24 hours in its day. Only strikes of signed entries are listed in a rig's corrections.
+- The lab head can strike an entry that's waiting, returned or signed. Reinstating puts it back as it was, unless that would make over 24 hours in its day.
 - Any member may see what striking a signed entry would do.
-- A retired rig takes no new hours. Entries that are already on it can still be signed, returned, corrected or struck.
+- Entries that are already on a retired rig can still be signed, returned, corrected or struck. A correction there may change the day and the hours.
 - Someone whose account is disabled keeps their qualifications, and what they signed stands. They can't be named as a supervisor, and an entry that was waiting for them stays unsigned until its trainee corrects or withdraws it.
 - Two rigs can't share a name, and the lab head can't give someone a name that another account has.
 - Days follow the lab's time zone. The times in a history are shown in the reader's.

@@ -15,39 +15,61 @@ Open http://127.0.0.1:8081 and sign in as that lab head. Under People, rename yo
 
 ## What's proved
 
-About the counting, for any founders and signed hours in any order (src/qualifying.stet and src/proofs/):
-- On every day, the people who are qualified are exactly the founders by then, and those with enough hours from earlier days whose signer was qualified on the day worked.
+**The counting,** for any founders and entries in any order (src/ledger.stet and src/proofs/):
+- On every day, the people who are qualified are exactly the founders by then, and those with enough hours from earlier days that are signed, aren't struck, and whose signer was qualified on the day worked. No entry counts twice.
 - Anyone who is qualified and isn't a founder was signed for by someone who was qualified on an earlier day. Nobody is qualified before the first founder.
-- Taking out one signed entry never qualifies anyone sooner, and changes nobody's standing on or before its day.
+- A strike never qualifies anyone sooner, and a reinstatement never later. Neither changes anyone's standing on or before the day worked, or at all if the entry isn't signed. Naming a founder or moving their day earlier harms nobody, and the reverse helps nobody.
 
-About a rig's log (src/ledger.stet):
-- The entries that go into that count are exactly its signed ones that aren't struck. An entry's verdict is that it counts exactly when it's one of those and its signer was qualified that day.
-- Comparing two logs, as a preview does, lists everyone whose first day differs, with both days, and nobody else.
+**Reading a rig's log** (src/access.stet and src/saved_log.stet):
+- It has all of that rig's founders and signed entries, and nothing from another rig. So everyone gets the same qualifications, whoever is asking.
+- What the server sends for a rig's page lists everyone who is qualified or has signed hours standing. It has their first day, their hours that count and don't, and each teacher with the hours that they taught. Each entry has its own people, day and hours, and is marked as counting just when it does.
 
-Reading a rig's log from the store, turning its dates and hours into numbers, and making the "what if" log for a preview are only tested.
+**Previews and corrections** (src/impact.stet, src/striking.stet and src/founders.stet):
+- A preview lists everyone whose first day would move, with both days, and each other entry that would stop or start counting. It lists nobody and nothing else.
+- If a strike, a reinstatement or a change of founder is accepted, it changes just that entry or founder. Anyone who compares the saved log before and after finds exactly what the lab head was shown, and the correction that's listed keeps the same moves. So a preview whose consequences have changed is never accepted. That an up-to-date one is accepted is only tested.
 
-About every mutation, including any that's added later (src/state.stet and src/rules.stet):
+**Handing in and signing** (src/entries.stet):
+- Handing in, signing, returning and withdrawing are accepted exactly when NOTES.md allows them. An entry is saved with the rig, day, hours and supervisor that were sent. When a trainee's correction is accepted is only tested.
+
+**Every mutation,** including any that's added later (src/state.stet and src/rules.stet):
 - People hand in only their own hours, unsigned. Only the named supervisor signs or returns an entry, and only its trainee withdraws or corrects it. None of that happens to an entry that's signed or struck.
 - Only a lab head strikes or reinstates an entry, changes a rig, a founder or the time zone, or renames someone.
-- No entry is reworded or deleted, no rig or name is removed, and no line of history or past correction is changed. Every change to an entry adds a line to its history. That the line says the right thing is only tested.
+- No entry or founder is given a day that hasn't come, and no change leaves someone with over 24 hours standing on one day.
+- A retired rig takes no new entry, unless it corrects one that's already there. A corrected entry is replaced by exactly one other.
+- A rig's required hours don't change while a signed entry stands on it.
+- No entry is reworded or deleted, no rig or name is removed, and no line of history or past correction is changed.
+- Each step in an entry's life adds exactly one line to its history, with that step, its author and its time. No other line is added.
+- Each strike or reinstatement of a signed entry, and each change of a founder, is listed on its rig with its author and time. Nothing else is listed there. The moves that a listing keeps are proved only for today's mutations.
 
-One function alone can look inside that history, and it's proved to answer only the trainee, the supervisor or a lab head of the entry that it's given (src/access.stet). These proofs take Stet's store and sign-in on trust.
+**Privacy** (src/access.stet and src/proofs/privacy.stet):
+- The functions that fetch an entry or a rig's log give an entry that was never signed only to its trainee, its supervisor and a lab head. A supervisor's queue is exactly the entries that wait for them.
+- Apart from the rules, one function alone can look inside an entry's history. It gives that entry's lines to those same people, and nothing to anyone else. Adding or rewording a line makes no difference to what anyone else is sent for that entry, even as a refusal.
 
-## What's checked on every change
+### Where the proofs stop
 
-Nobody supervises themselves, hands in a day that hasn't come, or has over 24 hours on one day. A rig's required hours are fixed while a signed entry stands on it. A change that would break one of these isn't saved.
+- They take Stet's store, dates and sign-in on trust. Which day it is in the lab, and which rank is the lab head's, are only tested.
+- The rules on saved data are about changes that this program makes. They don't go back over rows that an earlier release saved.
+- They say nothing of a call that panics, which saves nothing.
+- They end at the server's replies, and don't cover the page.
+
+## What's checked as it runs
+
+Nobody supervises themselves, since no such entry can be made or read back. An entry's or a founder's rig and people exist, which is checked on every change, and on the saved rows when a new release needs it. The rules that are proved of every mutation are checked on every change too.
 
 ## What's only tested
 
-- That a correction does what its preview showed, and is refused if the preview is out of date.
-- That no route tells a bystander of an unsigned entry, a remark or an email address.
+- That no route tells a bystander of an unsigned entry or an email address, and that no other route gives away anything about a remark. Each of those tests plays a scene twice with a different secret, and compares all that an outsider is sent. A new query could read the table of entries without asking src/access.stet, and only those tests would notice.
+- Logbooks, the list of rigs, the spreadsheet, the details in a supervisor's queue, people's names, and the order of each list. src/model.tests compares the server with a paper logbook on generated actions.
+- That a return, a strike and a reinstatement need a reason, and that a note or a reason is saved as it was written.
+- Accounts, invitations and roles.
+- That no generated request makes the server panic.
 - Everything on the page: its totals, tables and drawing are read back and compared with answers worked out by hand.
 - Races, lost replies, crashes and restarts.
 - test/large_lab.py fills the built server with 40 people and 5,000 entries, and compares it with an independent count.
 
 ## Finding your way
 
-Start at src/qualifying.stet, which is the rule. No qualification is ever saved: each is worked out from the log when it's asked for, which is why a strike carries through. src/records.stet and src/state.stet have what's saved, src/access.stet says who may see and do what, and src/routes.stet lists the files that the page calls. The page starts at site/src/app.stet.
+Start at src/ledger.stet, which states the rule, and src/qualifying.stet, which works it out. No qualification is ever saved: each is worked out from the log when it's asked for, which is why a strike carries through. src/records.stet and src/state.stet have what's saved, src/access.stet says who may see and do what, and src/routes.stet lists the files that the page calls. The page starts at site/src/app.stet.
 
 The page uses Stet's look, data tables, zoomable frame, dialogs, menus, tabs and toasts. It leaves two parts that might have fitted. `tree_view` gives each item one parent, and a trainee can have several teachers, so the drawing is our own. A `combobox` would replace the lists of people, but a lab's are short, and a plain select can group them by who was qualified that day.
 
