@@ -26,7 +26,7 @@ Open http://127.0.0.1:8081 and sign in as that lab head. Under People, rename yo
 
 **Previews and corrections** (src/impact.stet, src/striking.stet and src/founders.stet):
 - A preview lists everyone whose first day would move, with both days, and each other entry that would stop or start counting. It lists nobody and nothing else.
-- If a strike, a reinstatement or a change of founder is accepted, it changes just that entry or founder. Anyone who compares the saved log before and after finds exactly what the lab head was shown, and the correction that's listed keeps the same moves. So a preview whose consequences have changed is never accepted. That an up-to-date one is accepted is only tested.
+- If a strike, a reinstatement or a change of founder is accepted, no other entry or founder changes, and no rig. Anyone who compares the saved log before and after finds exactly what the lab head was shown, and the correction that's listed keeps the same moves. So a preview whose consequences have changed is never accepted. That an up-to-date one is accepted is only tested.
 
 **Handing in and signing** (src/entries.stet):
 - Handing in, signing, returning and withdrawing are accepted exactly when NOTES.md allows them. An entry is saved with the rig, day, hours and supervisor that were sent. When a trainee's correction is accepted is only tested.
@@ -34,7 +34,7 @@ Open http://127.0.0.1:8081 and sign in as that lab head. Under People, rename yo
 **Every mutation,** including any that's added later (src/state.stet and src/rules.stet):
 - People hand in only their own hours, unsigned. Only the named supervisor signs or returns an entry, and only its trainee withdraws or corrects it. None of that happens to an entry that's signed or struck.
 - Only a lab head strikes or reinstates an entry, changes a rig, a founder or the time zone, or renames someone.
-- No entry or founder is given a day that hasn't come, and no change leaves someone with over 24 hours standing on one day.
+- No entry or founder is given a day that hasn't come, and no change takes someone over 24 hours on one day.
 - A retired rig takes no new entry, unless it corrects one that's already there. A corrected entry is replaced by exactly one other.
 - A rig's required hours don't change while a signed entry stands on it.
 - No entry is reworded or deleted, no rig or name is removed, and no line of history or past correction is changed.
