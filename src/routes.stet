@@ -22,19 +22,26 @@ pub fn config() -> http.Config {
   }
 }
 
+// A correction sends back its preview, which has a row for each entry that it reaches. This is
+// enough for some 100,000 of them, or 25,000 if every name is as long as it can be.
+const max_preview_bytes = 32 << 20
+
 // A file's add_routes serves its queries and mutations.
 pub fn add(edit router: backend.Router) {
   account.add_routes(edit router)
   rigs.add_routes(edit router)
   calendar.add_routes(edit router)
   entries.add_routes(edit router)
-  founders.add_routes(edit router)
   logbook.add_routes(edit router)
   people.add_routes(edit router)
-  striking.add_routes(edit router)
   reading.add_routes(edit router)
   reset.add_routes(edit router)
   log_sheet.add_route(edit router)
+  router.with(http.Options { max_body: max_preview_bytes }, group => {
+    founders.add_routes(edit group)
+    striking.add_routes(edit group)
+  })
+
   backend.add_sign_out(edit router, database)
   router.background(() => account_mail.send_codes(database))
   router.background(() => account_mail.send_links(database))
