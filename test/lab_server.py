@@ -55,9 +55,12 @@ class Lab:
         return rig_id
 
 
+def hours(rig_id, supervisor, day, minutes):
+    return {"rig_id": rig_id, "day": day_text(day), "minutes": minutes, "supervisor_id": supervisor.id, "note": ""}
+
+
 def hand_in(rig_id, trainee, supervisor, day, minutes):
-    hours = {"rig_id": rig_id, "day": day_text(day), "minutes": minutes, "supervisor_id": supervisor.id, "note": ""}
-    return trainee.call("entries/hand_in", hours=hours)
+    return trainee.call("entries/hand_in", hours=hours(rig_id, supervisor, day, minutes))
 
 
 def train(rig_id, trainee, supervisor, day, minutes):
