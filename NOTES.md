@@ -49,6 +49,7 @@ Who sees what
 - Someone appears in the drawing once they're a founder, or once some of their hours count.
 - A founder's day can be in the past. A founder who had already earned the hours keeps the earlier day.
 - A lab head may name themselves a founder, and may strike an entry that they worked or signed. The record says who did.
+- A waiting entry shows up to five of its trainee's other entries on that rig and day, in case one is a double, and counts the rest.
 - A return, a strike and a reinstatement each need a reason.
 - The lab head can strike an entry that's waiting, returned or signed. Reinstating puts it back as it was, unless that would make over 24 hours in its day.
 - Any member may see what striking a signed entry would do.

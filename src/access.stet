@@ -143,7 +143,9 @@ pub fn predecessor_id(db: State, user: User, saved: Entry) -> Text? {
 }
 
 pub fn successor_id(db: State, user: User, id: Str) -> Text? {
-  theirs = db.entries.all_with_key(it => it.trainee, entry(db, user, id).work.trainee_id).to_list()
+  saved = entry(db, user, id)
+  if saved.status is not :corrected { return none }  // This spares a queue a search for each entry.
+  theirs = db.entries.all_with_key(it => it.trainee, saved.work.trainee_id).to_list()
   theirs.first_where(row => row.1.corrects_id == id and may_see(user, row.1))?.0
 }
 

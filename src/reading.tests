@@ -3,6 +3,7 @@ import server/scenarios
 import ./entries { Hours }
 import ./lab { new_lab }
 import ./main { play }
+import ./records { Minutes }
 
 test "a supervisor's queue has their own entries, which they sign or return"
     with scenarios, test_tabs {
@@ -49,6 +50,23 @@ test "a supervisor is warned of hours that won't count, and of a double" with sc
     tab.visit("/entries/{same_day}")
     expect tab.texts(css(".explanation"))
       == ["Doesn't count It's signed, but Bo is only qualified on this rig from Feb 5, 2027."]
+  })
+}
+
+test "a crowded day lists five of its other entries, and counts the rest"
+    with scenarios, test_tabs {
+  play(() => {
+    lab = new_lab()
+    ids = [1, 2, 3, 4, 5, 6, 7].map(minutes => lab.hand_in(lab.bo, lab.ann, 4, Minutes(minutes)))
+    _ = (lab.hand_in(lab.bo, lab.ann, 5, 10), lab.hand_in(lab.cy, lab.ann, 4, 10))
+    listed = [1, 3, 4, 5, 6].map(minutes => "{minutes} min under Ann").join(" and ")
+    tab = lab.ann.client.open_tab("/to-sign")
+    expect tab.texts(css(".alert"))[1]
+      == "Bo also has {listed} and 1 more entry on this rig that day."
+
+    lab.bo.client.send(Server.entries.withdraw(ids[6]))
+    tab.visit("/entries/{ids[1]}")
+    expect tab.texts(css(".alert")) == ["Bo also has {listed} on this rig that day."]
   })
 }
 

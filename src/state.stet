@@ -36,6 +36,7 @@ pub data EntryIndexes {
   rig: store.Index<Text>,
   trainee: store.Index<Text>,
   supervisor: store.Index<Text>,
+  day: store.Index<(Text, time.Date)>,  // with the trainee first
 }
 
 pub EntryIndexes is store.Indexes<Text, Entry> {
@@ -43,6 +44,7 @@ pub EntryIndexes is store.Indexes<Text, Entry> {
     @rig.add(entry.work.rig_id)
     @trainee.add(entry.work.trainee_id)
     @supervisor.add(entry.work.supervisor_id)
+    @day.add((entry.work.trainee_id, entry.work.day))
   }
 }
 
@@ -236,9 +238,7 @@ spec fn standing_minutes(entry: Entry, trainee_id: Str, day: time.Date) -> Int {
 pub fn State.minutes_on(self, trainee_id: Str, day: time.Date) -> Int {
   claim result == @entries.sum(entry => standing_minutes(entry, trainee_id, day))
 
-  theirs = @entries.all_with_key(it => it.trainee, trainee_id).to_list()
+  theirs = @entries.all_with_key(it => it.day, (trainee_id, day)).to_list()
   proof their_rows_are_enough(self, theirs, trainee_id, day)
-  theirs.sum(((_, entry)) => {
-    if entry.work.day == day and entry.is_standing() { entry.work.minutes } else { 0 }
-  })
+  theirs.sum(((_, entry)) => if entry.is_standing() { entry.work.minutes } else { 0 })
 }

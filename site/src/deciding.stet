@@ -18,9 +18,17 @@ pub view Cautions(entry: FullEntry) {
     </p>
   }
   if not entry.same_day.is_empty() {
-    others = entry.same_day.map(it => "{durations.text(it.minutes)} under {it.supervisor.name}")
-    <p class="alert">"{row.trainee.name} also has {others.join(" and ")} on this rig that day."</p>
+    <p class="alert">"{row.trainee.name} also has {same_day_text(entry)} on this rig that day."</p>
   }
+}
+
+fn same_day_text(entry: FullEntry) -> Text {
+  var others = entry.same_day.map(it => "{durations.text(it.minutes)} under {it.supervisor.name}")
+  if entry.unlisted_same_day > 0 {
+    others.push(entry.unlisted_same_day.with_noun("more entry", "more entries"))
+  }
+
+  others.join(" and ")
 }
 
 pub view SignOrReturn(row: EntryRow) {

@@ -1,4 +1,4 @@
-// Why adding up one trainee's entries gives the same total as going through the whole table.
+// Why adding up one trainee's day gives the same total as going through the whole table.
 part of state
 
 proof fn their_rows_are_enough(
@@ -10,7 +10,7 @@ proof fn their_rows_are_enough(
   require theirs.all_distinct(row => row.0)
   require every row in theirs { db.entries.row(row.0) == row.1 }
   require every id: Text {
-    if db.entries.row(id)?.work.trainee_id == trainee_id {
+    if db.entries.row(id) is some(entry) and standing_minutes(entry, trainee_id, day) > 0 {
       any row in theirs { row.0 == id }
     }
   }
@@ -30,7 +30,7 @@ proof fn their_rows_are_enough(
 
   prove every row in theirs { all.has(row) }
   prove every row in all {
-    if row.1.work.trainee_id == trainee_id { theirs.has(row) }
+    if standing_minutes(row.1, trainee_id, day) > 0 { theirs.has(row) }
   }
 
   sums.sum_within(
