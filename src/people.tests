@@ -1,6 +1,7 @@
 import test_tabs { css }
-import server/scenarios { TestClient, anonymous, checkpoint }
+import server/scenarios { TestClient, anonymous, checkpoint, kill, start }
 import ./account { mailed_code, signed_in }
+import ./lab { Colleague, colleague, february, new_lab, rows_of }
 import ./main { play }
 import ./people
 import ./reset
@@ -69,6 +70,46 @@ test "two people can't have one name" with scenarios {
       and e.message == taken
     expect head.send(Server.people.rename(bo_id, Edit.of("bo", "ANN"))) fails e
       and e.message == taken
+  })
+}
+
+test "a name isn't made new by spaces or letters that don't show" with scenarios {
+  play(() => {
+    (head, _) = (signed_in("admin"), invited("marie", shown_as: "Marie Roy"))
+    twin: UserName = each("Marie  Roy", "Marie\u{a0}Roy", "Marie\nRoy", "Ma\u{200b}rie Roy")
+    expect head.send(Server.people.invite(twin, "twin@example.com", :member)) fails e
+      and e.message == "Someone else has that name. Add an initial."
+  })
+}
+
+test "a founder whose invitation was withdrawn isn't taken for whoever gets their name"
+    with scenarios, test_tabs {
+  play(() => {
+    lab = new_lab()
+    lab.head.send(Server.people.invite("Di", "mistyped@example.com", :member))
+    absent = Colleague { ..lab.ann, id: id_of(lab.head, "mistyped") }
+    lab.set_founder(absent, february(2))
+    waiting = lab.hand_in(lab.bo, absent, 3, 60)
+    lab.head.send(Server.people.withdraw(absent.id))
+
+    _ = lab.train(lab.bo, colleague("Di"), 4, 60)
+    tab = lab.bo.client.open_tab("/rigs/{lab.rig_id}")
+    expect rows_of(tab, ".operators")[1] == "Di (never joined) | Founder | Feb 2, 2027 | 0 h | "
+    tab.visit("/entries/{waiting}")
+    expect tab.texts(css(".explanation")) == ["Waiting Only Di (never joined) can sign it."]
+  })
+}
+
+test "a lab head who is added by a new setting has a name of their own" with scenarios {
+  play(() => {
+    head = signed_in("admin")
+    for address in ["second@example.com", "third@example.com"] {
+      kill()
+      start(["ADMIN_EMAIL={address}"])
+    }
+
+    expect head.send(Server.people.list()).map(it => Text(it.name))
+      == ["Lab head", "Lab head 2", "Lab head 3"]
   })
 }
 

@@ -29,7 +29,8 @@ test "a member can't add a rig, and no two rigs have one name" with scenarios {
     details = RigDetails { name: "Force balance", description: "", required_hours: 10 }
     expect joined("ann").send(Server.rigs.add(details)) fails e and e.kind is :forbidden
     _ = head.send(Server.rigs.add(details))
-    expect head.send(Server.rigs.add(RigDetails { ..details, name: "force BALANCE" })) fails e
+    name: RigName = each("force BALANCE", "Force  balance")
+    expect head.send(Server.rigs.add(RigDetails { ..details, name })) fails e
       and e.message == "There's already a rig with that name."
   })
 }
