@@ -2,6 +2,7 @@
 // `after` keeps its rule.
 import server/saved_state { Tx }
 import ../share/limits { minutes_in_a_day }
+import ./naming
 import ./records { Change, Entry, Shift, Status, Step }
 import ./roles { Role }
 import ./state { State }
@@ -15,6 +16,26 @@ pub fn only_head_names(before: State, after: State, tx: Tx) -> Bool {
   is_lab_head(tx) or after.names.all_changes(before.names, (id, old_name, _) => {
     id == tx.user_id and old_name is none
   })
+}
+
+// This takes in everyone whom the log can mention, whether or not they still have an account.
+pub fn new_names_are_distinct(before: State, after: State) -> Bool {
+  people_differ = after.names.all_new_values(
+    before.names,
+    name => name,
+    name => {
+      after.names.all().values().count(other => naming.key(other) == naming.key(name)) == 1
+    },
+  )
+
+  people_differ
+    and after.rigs.all_new_values(
+      before.rigs,
+      rig => rig.name,
+      name => {
+        after.rigs.all().values().count(other => naming.key(other.name) == naming.key(name)) == 1
+      },
+    )
 }
 
 pub fn only_head_sets_up(before: State, after: State, tx: Tx) -> Bool {

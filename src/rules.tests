@@ -40,7 +40,7 @@ fn broken_by(
   var before = State {}
   for name in ["head", "ann", "bo", "cy"] { before.names.insert(name, name) }
   before.rigs.insert("rig", Rig { ..balance, is_retired })
-  before.rigs.insert("spare", balance)
+  before.rigs.insert("spare", Rig { ..balance, name: "Spare" })
   before.entries.insert("1", saved)
   before.history.insert(("1", "first"), line_by("bo", :handed_in))
   before.corrections.insert(("rig", "first"), correction(founding("cy", none, monday)))
@@ -91,9 +91,16 @@ test "only the lab head changes names, rigs, founders, corrections and the zone"
   user_id = each("head", "ann")
   is_head = user_id == "head"
   expect is_allowed(user_id, db => db.names.put("ann", "Ann")) == is_head
-  expect is_allowed(user_id, db => db.rigs.put("other", balance)) == is_head
+  expect is_allowed(user_id, db => db.rigs.put("other", Rig { ..balance, name: "Laser" }))
+    == is_head
   expect is_allowed(user_id, db => name_ann_a_founder(edit db, user_id, monday)) == is_head
   expect is_allowed(user_id, db => { db.zone = :pacific }) == is_head
+}
+
+test "no person or rig is given a name that reads like another's" {
+  alike = "no person or rig is given a name that reads like another's"
+  expect broken_by("head", db => db.names.put(each("bo", "newcomer"), "ANN ")) == alike
+  expect broken_by("head", db => db.rigs.put(each("spare", "new"), balance)) == alike
 }
 
 test "not even the lab head removes a person, a rig, an entry or its history" {

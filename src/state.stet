@@ -191,6 +191,11 @@ pub State is saved_state.Stored {
       rules.hours_fit_in_the_day(before, after),
     )
     proved require kept_totals
+
+    tx.guard_rule(
+      "no person or rig is given a name that reads like another's",
+      rules.new_names_are_distinct(before, after),
+    )
   }
 
   // These are also tested on the rows that a release starts with.
