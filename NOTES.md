@@ -34,6 +34,7 @@ The lab
 - A founder's day is never one that hasn't come.
 - Each strike or reinstatement of a signed entry, and each change of a founder, is listed in its rig's corrections. Nothing else is.
 - A rig's required hours don't change while a signed entry stands on it.
+- No person or rig is given a name that another has, whatever its capitals, spacing or invisible characters.
 - Only the lab head sets the name that someone goes by, and nobody who is named in the log is ever removed from it.
 
 Who sees what
@@ -55,5 +56,6 @@ Who sees what
 - Any member may see what striking a signed entry would do.
 - Entries that are already on a retired rig can still be signed, returned, corrected or struck. A correction there may change the day and the hours.
 - Someone whose account is disabled keeps their qualifications, and what they signed stands. They can't be named as a supervisor, and an entry that was waiting for them stays unsigned until its trainee corrects or withdraws it.
-- Two rigs can't share a name, and the lab head can't give someone a name that another account has.
+- A withdrawn invitation frees its name. Once someone else is given that, the log shows the first as "Di (never joined)". Inviting someone anew doesn't carry over a founding day, or the entries that waited for them.
+- The lab head that a setting adds is called "Lab head", with a number if that's taken.
 - Days follow the lab's time zone. The times in a history are shown in the reader's.

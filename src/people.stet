@@ -12,6 +12,7 @@ import server/password_reset
 import ./account
 import ./account { UserName }
 import ./account_mail
+import ./naming
 import ./roles
 import ./roles { Role }
 import ./shown { Named }
@@ -25,7 +26,9 @@ pub fn add_first_lab_head() {
     "ADMIN_PASSWORD",
     database,
     Role.lab_head.rank(),
-    (draft, head) => { draft.state.names.insert(head.id, "Lab head") },
+    (draft, head) => {
+      draft.state.names.insert(head.id, unused_name(draft.state, "Lab head"))
+    },
   )
 }
 
@@ -73,8 +76,7 @@ Invitation is backend.Change {
   fn save(self, head: Staff, edit db: State, edit tx: Tx) {
     member = password_reset.invite(edit tx, @email, members.as_staff(head), database)
     members.set_role(edit tx, member.id, @role.rank(), members.as_staff(head), database)
-    check_name_is_free(db, tx, member.id, @name)
-    db.names.put(member.id, @name)
+    give_name(edit db, tx, member.id, @name)
   }
 }
 
@@ -87,18 +89,39 @@ export mutation rename(
   name: Edit<UserName>,
 ) -> UserName {
   new_name = name.over(db.names.get(id) else fail calls.not_found("That person has been removed."))
-  check_name_is_free(db, tx, id, new_name)
-  db.names.put(id, new_name)
+  give_name(edit db, tx, id, new_name)
   new_name
 }
 
-fn check_name_is_free(db: State, tx: Tx, person_id: Str, name: Str) {
-  for (id, other) in db.names.all().to_list() {
-    if id == person_id or tx.members.get(id) is none { continue }
-    if unicode.name_key(other) == unicode.name_key(name) {
+// Someone whose invitation was withdrawn gives up their name. The log may still have them as a
+// founder or a supervisor, so they're marked, or they'd be taken for its new owner.
+fn give_name(edit db: State, tx: Tx, person_id: Str, name: UserName) {
+  for id in ids_named(db, name) {
+    if id == person_id { continue }
+    if tx.members.get(id) is not none {
       fail calls.invalid("Someone else has that name. Add an initial.", field: "name")
     }
+
+    db.names.put(id, unused_name(db, "{name.first_bytes(75)} (never joined)"))
   }
+
+  db.names.put(person_id, name)
+}
+
+fn ids_named(db: State, name: Str) -> List<Text> {
+  alike = db.names.all().to_list().filter(((_, other)) => naming.key(other) == naming.key(name))
+  alike.map(((id, _)) => id)
+}
+
+// Adds a number to `wanted` if that's taken.
+fn unused_name(db: State, wanted: Str) -> UserName {
+  var name = Text(wanted), number = 1
+  while not ids_named(db, name).is_empty() {
+    number += 1
+    name = "{wanted} {number}"
+  }
+
+  UserName.of(name) else panic("the callers leave room for a number")
 }
 
 // Removes someone who hasn't accepted, which ends their link and frees their address. Their name

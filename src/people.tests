@@ -100,6 +100,17 @@ test "a founder whose invitation was withdrawn isn't taken for whoever gets thei
   })
 }
 
+test "even the longest name can be freed again and again" with scenarios {
+  play(() => {
+    (head, name) = (signed_in("admin"), UserName(each("x", "é").repeat(100)))
+    for _ in 0..3 {
+      head.send(Server.people.invite(name, "di@example.com", :member))
+      expect head.send(Server.people.list())[1].name == name
+      head.send(Server.people.withdraw(id_of(head, "di")))
+    }
+  })
+}
+
 test "a lab head who is added by a new setting has a name of their own" with scenarios {
   play(() => {
     head = signed_in("admin")

@@ -1,10 +1,10 @@
 // The test rigs that people train on.
 import calls { Edit }
-import unicode
 import server/backend { Staff, Tx, User }
 import ./access
 import ./corrections { ShownCorrection }
 import ./ledger { Ledger }
+import ./naming
 import ./records { RequiredHours, Rig, RigDescription, RigName }
 import ./shown { EntryRow }
 import ./standings { Standing }
@@ -82,7 +82,7 @@ export mutation update(_: Staff, edit db: State, id: Text, change: Edit<RigDetai
 
 fn check_name_is_free(db: State, rig_id: Str, name: Str) {
   for (id, rig) in db.rigs.all().to_list() {
-    if id != rig_id and unicode.name_key(rig.name) == unicode.name_key(name) {
+    if id != rig_id and naming.key(rig.name) == naming.key(name) {
       fail calls.invalid("There's already a rig with that name.", field: "name")
     }
   }
