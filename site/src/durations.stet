@@ -49,3 +49,13 @@ expect read("0 20") is none
 test "whatever is written can be read back" {
   for minutes in 0..=1_440 { expect read(text(minutes)) == minutes }
 }
+
+test "two numbers are read as hours and minutes, or refused" {
+  (between, unit) = (each(" ", "  ", "\t", ":", " : ", "h", " h "), each("", "h", " min"))
+  for hours in 0..=24 {
+    for minutes in 0..100 {
+      found = read("{hours}{between}{minutes}{unit}")
+      expect found is none or found == hours * 60 + minutes
+    }
+  }
+}
