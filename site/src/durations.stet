@@ -12,6 +12,7 @@ expect [0, 45, 120, 150].map(text) == ["0 h", "45 min", "2 h", "2 h 30 min"]
 
 // Reads 2.5, 2,5, 2:30, 2h30, 45 min, or whatever `text` writes. A bare number is of hours.
 pub fn read(typed: Str) -> Int? {
+  if has_gap_between_digits(typed) { return none }
   tight = typed.lower_ascii().replace(" ", "").replace(",", ".").replace(":", "h")
   (before, after) = tight.cut('h')
   rest = after else {
@@ -25,6 +26,16 @@ pub fn read(typed: Str) -> Int? {
   if rest.is_empty() { return decimal_hours(before) }
   minutes = try number(rest.strip_suffix("min") else rest)
   if minutes < 60 { (try number(before)) * 60 + minutes } else { none }
+}
+
+// Without its space, "0 20" would be 20 hours.
+fn has_gap_between_digits(typed: Str) -> Bool {
+  words = typed.words().list()
+  for i in 1..words.size {
+    if words[i - 1].bytes.last()?.is_digit() == true and words[i][0].is_digit() { return true }
+  }
+
+  false
 }
 
 // To the nearest minute, so that 1.33 is an hour and 20 minutes.
