@@ -13,12 +13,14 @@ import ./state { State }
 pub data Hours { rig_id: Text, day: time.Date, minutes: Minutes, supervisor_id: Text, note: Remark }
 
 // The rules would hold if every call were refused, or saved other hours than it was sent. So these
-// mutations claim what they save, and all but `correct` claim just when they're accepted.
+// mutations claim what they save, and all but `correct` claim just when they're accepted, and that
+// they touch no other entry.
 export mutation hand_in(user: User, edit db: State, edit tx: Tx, hours: Hours) -> Text {
   claim succeeds
     == (old db.rigs.row(hours.rig_id)?.is_retired == false
       and are_possible(hours, user, old db, old tx))
   claim if succeeds { is_saved_as(db.entries.row(result), hours, user, none) }
+  claim if succeeds { db.entries.differs_only_at(old db.entries, result) }
 
   check_rig_takes_hours(db, hours.rig_id)
   add(user, edit db, edit tx, hours, none)
@@ -41,6 +43,7 @@ export mutation withdraw(user: User, edit db: State, edit tx: Tx, id: Text) {
       and was.status is :waiting | :returned
       and not was.is_struck)
   claim if succeeds { db.entries.row(id)?.status == :withdrawn }
+  claim db.entries.differs_only_at(old db.entries, id)
 
   entry = access.entry_to(:withdraw, db, user, id)
   save(edit db, edit tx, id, Entry { ..entry, status: :withdrawn }, :withdrawn, "")
@@ -49,6 +52,7 @@ export mutation withdraw(user: User, edit db: State, edit tx: Tx, id: Text) {
 export mutation sign(user: User, edit db: State, edit tx: Tx, id: Text) {
   claim succeeds == access.waits_for(user, old db.entries.row(id))
   claim if succeeds { db.entries.row(id)?.status == :signed }
+  claim db.entries.differs_only_at(old db.entries, id)
 
   entry = access.entry_to(:sign, db, user, id)
   save(edit db, edit tx, id, Entry { ..entry, status: :signed }, :signed, "")
@@ -57,6 +61,7 @@ export mutation sign(user: User, edit db: State, edit tx: Tx, id: Text) {
 export mutation give_back(user: User, edit db: State, edit tx: Tx, id: Text, reason: Reason) {
   claim succeeds == access.waits_for(user, old db.entries.row(id))
   claim if succeeds { db.entries.row(id)?.status == :returned }
+  claim db.entries.differs_only_at(old db.entries, id)
 
   entry = access.entry_to(:give_back, db, user, id)
   save(edit db, edit tx, id, Entry { ..entry, status: :returned }, :returned, reason)

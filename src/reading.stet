@@ -32,8 +32,17 @@ export query entry(user: User, db: State, id: Text) -> FullEntry {
 
 // The longest wait comes first.
 export query to_sign(user: User, db: State) -> List<FullEntry> {
+  claim if succeeds {
+    every id: Text {
+      (any it in result { it.row.id == id }) == access.waits_for(user, db.entries.row(id))
+    }
+  }
+
   var books = Map<Text, DayBook>(), found = List<FullEntry>()
-  for id in access.ids_to_sign(db, user) {
+  ids = access.ids_to_sign(db, user)
+  for done, id in ids {
+    invariant found.size == done and every i, it in found { it.row.id == ids[i] }
+
     rig_id = access.entry(db, user, id).work.rig_id
     if not books.has(rig_id) { books[rig_id] = day_book(access.ledger(db, user, rig_id)) }
     found.push(in_full(db, user, books[rig_id], id))
@@ -72,6 +81,8 @@ fn DayBook.same_day(self, id: Str, work: Work) -> (List<Line>, Int) {
 }
 
 fn in_full(db: State, user: User, book: DayBook, id: Str) -> FullEntry {
+  claim if succeeds { result.row.id == id }
+
   saved = access.entry(db, user, id)
   ledger = book.ledger
   (same_day, unlisted_same_day) = book.same_day(id, saved.work)

@@ -15,6 +15,11 @@ pub data StrikePreview { entry_id: Text, verdict: Verdict, impact: Impact }
 
 // Anyone who can see an entry may ask what rests on it, since that follows from the signed log.
 export query preview(user: User, db: State, id: Text) -> StrikePreview {
+  // A decision acts on the entry that its preview names, and the verdict picks the page's button.
+  claim if succeeds {
+    result.entry_id == id and (result.verdict is :struck) == db.entries.row(id)?.is_struck
+  }
+
   claim if succeeds
       and db.entries.row(id) is some(saved)
       and access.ledger(db, user, saved.work.rig_id) returns now {
@@ -122,6 +127,7 @@ fn flip(
 
 fn describe(db: State, id: Str, entry: Entry, before: Ledger, after: Ledger) -> StrikePreview {
   proved require before.lines_up_with(after)
+  claim result.entry_id == id and (result.verdict is :struck) == entry.is_struck
   claim impact.lists_shifts(result.impact.shifts, before, after)
   claim impact.lists_flips(result.impact.flipped, before, after)
   claim impact.are_shown_as(before.shifts_to(after), result.impact.shifts)
