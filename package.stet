@@ -8,6 +8,8 @@ limits src/main.stet
   // `including` lets an operator link a subfolder to another disk, which they name in MORE_DATA.
   may edit ($DATA or data) including $MORE_DATA
   nobody may use saved_state.Tx.skip_proof  // so that the rules are proved of every change
+  // Each of these would let a lab head sign in as someone else, and sign hours in their name.
+  nobody may use members.set_password, members.set_name, password_reset.invite_by_hand, password_reset.send_codes
 
 // The sites that the page may load from or send to. It checks each address against this as it runs (stet doc NEEDS, Pages).
 limits site

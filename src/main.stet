@@ -20,6 +20,7 @@ import ./state { database }
 
 // Only access.history can look inside an entry's history, apart from the rules that check it.
 claim never uses private_rows.read_as except [access.history, state.State.rules]
+claim never uses private_rows.Private.read_for_index  // Any query can search an index.
 
 fn main() {
   system.private_file_modes()  // so that this machine's other users can't read what it saves
