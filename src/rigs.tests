@@ -2,9 +2,11 @@ import test_tabs { css, wait }
 import server/scenarios
 import ./account { joined, signed_in }
 import ./entries { Hours }
+import ./impact { lines_of }
 import ./lab { colleague, new_lab, rows_of }
 import ./main { play }
 import ./people
+import ./striking
 
 test "the lab head adds a rig, and a member's open page shows it" with scenarios, test_tabs {
   play(() => {
@@ -136,6 +138,19 @@ test "a rig's required hours can be edited only until an entry is signed"
     tab.type("Hours to qualify", "1")
     tab.click("Save")
     expect tab.has_text(css(".field-error"), "a new number would rewrite who was qualified")
+  })
+}
+
+test "a reinstated entry is judged by the rig's hours as they are now, as its preview says"
+    with scenarios {
+  play(() => {
+    lab = new_lab()
+    id = lab.train(lab.bo, lab.ann, 2, 60)
+    lab.strike(id)
+    details = copy lab.head.send(Server.rigs.one(lab.rig_id)).rig.details
+    easier = RigDetails { ..details, required_hours: 1 }
+    _ = lab.head.send(Server.rigs.update(lab.rig_id, Edit.of(details, easier)))
+    expect lines_of(lab.head.send(Server.striking.preview(id)).impact) == ["Bo: never to 3"]
   })
 }
 
