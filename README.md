@@ -25,11 +25,11 @@ Open http://127.0.0.1:8081 and sign in as that lab head. Under People, rename yo
 - What the server sends for a rig's page lists everyone who is qualified or has signed hours standing. It has their first day, their hours that count and don't, and each teacher with the hours that they taught. Each entry has its own people, day and hours, and is marked as counting just when it does.
 
 **Previews and corrections** (src/impact.stet, src/striking.stet and src/founders.stet):
-- A preview lists everyone whose first day would move, with both days, and each other entry that would stop or start counting. It lists nobody and nothing else.
+- A strike's preview is for the entry that was asked about. A preview lists everyone whose first day would move, with both days, and each other entry that would stop or start counting. It lists nobody and nothing else.
 - If a strike, a reinstatement or a change of founder is accepted, no other entry or founder changes, and no rig. Anyone who compares the saved log before and after finds exactly what the lab head was shown, and the correction that's listed keeps the same moves. So a preview whose consequences have changed is never accepted. That an up-to-date one is accepted is only tested.
 
 **Handing in and signing** (src/entries.stet):
-- Handing in, signing, returning and withdrawing are accepted exactly when NOTES.md allows them. An entry is saved with the rig, day, hours and supervisor that were sent. When a trainee's correction is accepted is only tested.
+- Handing in, signing, returning and withdrawing are accepted exactly when NOTES.md allows them. None of them changes any other entry. An entry is saved with the rig, day, hours and supervisor that were sent. When a trainee's correction is accepted is only tested.
 
 **Every mutation,** including any that's added later (src/state.stet and src/rules.stet):
 - People hand in only their own hours, unsigned. Only the named supervisor signs or returns an entry, and only its trainee withdraws or corrects it. None of that happens to an entry that's signed or struck.
@@ -42,19 +42,22 @@ Open http://127.0.0.1:8081 and sign in as that lab head. Under People, rename yo
 - Each strike or reinstatement of a signed entry, and each change of a founder, is listed on its rig with its author and time. Nothing else is listed there. The moves that a listing keeps are proved only for today's mutations.
 
 **Privacy** (src/access.stet and src/proofs/privacy.stet):
-- The functions that fetch an entry or a rig's log give an entry that was never signed only to its trainee, its supervisor and a lab head. A supervisor's queue is exactly the entries that wait for them.
-- Apart from the rules, one function alone can look inside an entry's history. It gives that entry's lines to those same people, and nothing to anyone else. Adding or rewording a line makes no difference to what anyone else is sent for that entry, even as a refusal.
+- The functions that fetch an entry or a rig's log give an entry that was never signed only to its trainee, its supervisor and a lab head. The queue that a supervisor is sent has every entry that waits for them, and no other.
+- Apart from the rules, one function alone can look inside an entry's history, and no index can. It gives that entry's lines to those same people, and nothing to anyone else. Adding or rewording a line makes no difference to what anyone else is sent for that entry, even as a refusal.
 
 ### Where the proofs stop
 
 - They take Stet's store, dates and sign-in on trust. Which day it is in the lab, and which rank is the lab head's, are only tested.
 - The rules on saved data are about changes that this program makes. They don't go back over rows that an earlier release saved.
-- They say nothing of a call that panics, which saves nothing.
+- They say nothing of a call that panics, or that's over one of the server's limits on size or time. Neither saves anything.
+- They don't stop a later mutation from listing one correction twice.
 - They end at the server's replies, and don't cover the page.
 
 ## What's checked as it runs
 
-Nobody supervises themselves, since no such entry can be made or read back. An entry's or a founder's rig and people exist, which is checked on every change, and on the saved rows when a new release needs it. The rules that are proved of every mutation are checked on every change too.
+Nobody supervises themselves, since no such entry can be made or read back. An entry's or a founder's rig and people exist, which is checked on every change, and on the saved rows when a new release needs it. A new name, of a person or a rig, is checked against all the others, though letters from two alphabets that only look alike pass as different. The rules that are proved of every mutation are checked on every change too.
+
+The compiler also refuses code that sets someone's password or address for them, or that is handed their invitation's code (package.stet).
 
 ## What's only tested
 
@@ -65,7 +68,7 @@ Nobody supervises themselves, since no such entry can be made or read back. An e
 - That no generated request makes the server panic.
 - Everything on the page: its totals, tables and drawing are read back and compared with answers worked out by hand.
 - Races, lost replies, crashes and restarts.
-- test/large_lab.py fills the built server with 40 people and 5,000 entries, and compares it with an independent count.
+- test/large_lab.py fills the built server with 40 people and 5,000 entries, and compares it with an independent count. test/far_reach.py makes each kind of correction with 10,000 entries resting on it, and test/flood.py checks that one member's heap of entries makes no screen grow faster than the log.
 
 ## Finding your way
 
