@@ -75,6 +75,7 @@ proof fn order_is_ignored(
         == minutes_before(sorted, first_days, person, day)
       and is_right_for(person, day, sorted, first_days, totals, facts)
   } by {
+    // Sorting the sessions leaves each sum as it was.
     permutation_sum(sorted, facts.sessions, it => credit(it, first_days, person, day))
   }
 }
