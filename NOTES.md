@@ -2,14 +2,9 @@
 
 ## Open questions for the owner
 
-1. **Which day is "the next day"?** We take it to be the day after the *work* that completed the hours, and not the day after it was signed. So a slow signature costs nobody anything, and the order of the signatures makes no difference. It also means that a late signature can qualify someone from a day in the past.
-2. **May someone sign for a day on which they weren't qualified?** We let them, and warn both people that the hours don't count. Their own hours may just be waiting for a signature, and once those are signed, the hours that they supervised count too.
 3. **What if a rig's required hours change?** A new number would rewrite everyone's past, so it's fixed while any signed entry stands on that rig. For a new syllabus, the lab head retires the rig and adds it again under another name. But they can also strike every signed entry, change the number and reinstate them, and old hours are then judged by the new number. Each reinstatement's preview shows that, though the new number isn't listed in the corrections. The alternative is to fix it for good at the first signature.
-4. **Where in Canada is the tunnel?** The lab's day follows Eastern time until the lab head picks another zone.
 5. **May a correction on a retired rig move to any day?** It may, and to any length, so a minute that was left waiting can become 24 hours on a day after the rig was retired. Its supervisor still has to sign it. The alternative is to record the day of retirement, and refuse later ones.
 6. **Should renaming someone be recorded?** It isn't, so a lab head who swaps two names changes who seems to have signed, with no trace in the log. The alternative is to list renamings as corrections are listed.
-7. **Should there be a limit on unsigned entries?** There's none, and entries are never deleted. So a member with a script can add thousands to a colleague's queue and to the lab head's pages, and they can only be returned or struck one at a time. The alternative is a limit for each trainee, which could stop someone who is typing in an old logbook.
-8. **May someone hand in more hours than have passed today?** They may, up to 24, and it's for their supervisor to notice. The alternative is to refuse more than the time since the lab's midnight.
 
 ## Rules that must always hold
 
@@ -50,6 +45,10 @@ Who sees what
 ## Other rules that people will notice
 
 - An entry is for one day, from 1 minute to 24 hours. A rig requires a whole number of hours.
+- "The next day" is the day after the *work* that completed the hours, and not the day after it was signed. So the order of the signatures makes no difference, and a late signature can qualify someone from a day in the past.
+- Someone may sign for a day on which they weren't qualified, and both people are warned that the hours don't count. If the signer's own hours are signed later and qualify them for that day, the hours that they supervised count too.
+- Up to 24 hours can be handed in for today, however early it is. It's for the supervisor to notice.
+- There's no limit on unsigned entries, and they're returned or struck one at a time.
 - Hours that someone works once they're qualified still count in their total, but aren't part of who trained them.
 - Someone appears in the drawing once they're a founder, or once some of their hours count.
 - A founder's day can be in the past. A founder who had already earned the hours keeps the earlier day.
@@ -64,4 +63,4 @@ Who sees what
 - Inviting an address that's already invited sends a new link, and gives that same person the name and role that were entered.
 - A withdrawn invitation frees its name. Once someone else is given that, the log shows the first as "Di (never joined)". Inviting someone anew doesn't carry over a founding day, or the entries that waited for them.
 - The lab head that a setting adds is called "Lab head", with a number if that's taken.
-- Days follow the lab's time zone. The times in a history are shown in the reader's.
+- Days follow the lab's time zone, which is Eastern until the lab head picks another. The times in a history are shown in the reader's.
