@@ -5,6 +5,9 @@ import ../share/limits { minutes_in_a_day }
 pub type UserName = Text
   where not it.is_blank() and it.char_count() <= 100, "Enter a name of up to 100 characters."
 
+// A signature is read by its signer's name, so each change to a name is kept.
+pub data Renaming { was: UserName, becomes: UserName, author_id: Text, at: Moment }
+
 // ## Rigs
 
 pub type RigName = Text

@@ -18,6 +18,25 @@ pub fn only_head_names(before: State, after: State, tx: Tx) -> Bool {
   })
 }
 
+// A first name isn't a change.
+pub fn renamings_are_recorded(before: State, after: State) -> Bool {
+  after.names.all_changes(before.names, (id, old_name, new_name) => {
+    if old_name is none or new_name is none { return true }
+    after.renamings.count_under(id) == before.renamings.count_under(id) + 1
+  })
+}
+
+pub fn renamings_are_true(before: State, after: State, tx: Tx) -> Bool {
+  after.renamings.all_changes(before.renamings, ((person_id, _), _, added) => {
+    renaming = added else return true
+    renaming.was != renaming.becomes
+      and renaming.was == before.names.get(person_id)
+      and renaming.becomes == after.names.get(person_id)
+      and renaming.author_id == tx.user_id
+      and renaming.at == tx.now
+  })
+}
+
 // This takes in everyone whom the log can mention, whether or not they still have an account.
 pub fn new_names_are_distinct(before: State, after: State) -> Bool {
   people_differ = after.names.all_new_values(
@@ -154,6 +173,7 @@ pub fn hours_fit_in_the_day(before: State, after: State) -> Bool {
 pub fn history_is_fixed(before: State, after: State) -> Bool {
   after.history.all_old_rows(before.history, _ => false)
     and after.corrections.all_old_rows(before.corrections, _ => false)
+    and after.renamings.all_old_rows(before.renamings, _ => false)
 }
 
 pub fn steps_are_recorded(before: State, after: State) -> Bool {

@@ -3,7 +3,7 @@
 import time
 import server/private_rows { Private }
 import server/saved_state
-import ./records { Correction, Event, Rig, Work }
+import ./records { Correction, Event, Renaming, Rig, UserName, Work }
 
 const monday = time.Date { year: 2027, month: 3, day: 1 }
 const tuesday = time.Date { year: 2027, month: 3, day: 2 }
@@ -25,6 +25,10 @@ fn correction(change: Change, author_id: Str = "head", at: Moment = noon) -> Cor
   Correction { change, author_id, at, shifts: [] }
 }
 
+fn renaming(was: UserName, becomes: UserName, author_id: Str = "head") -> Renaming {
+  Renaming { was, becomes, author_id, at: noon }
+}
+
 fn founding(person_id: Str, was: time.Date?, becomes: time.Date?) -> Change {
   :founding(Shift { person_id, was, becomes })
 }
@@ -39,6 +43,7 @@ fn broken_by(
 ) -> Text? {
   var before = State {}
   for name in ["head", "ann", "bo", "cy"] { before.names.insert(name, name) }
+  before.renamings.insert(("ann", "first"), renaming("anne", "ann"))
   before.rigs.insert("rig", Rig { ..balance, is_retired })
   before.rigs.insert("spare", Rig { ..balance, name: "Spare" })
   before.entries.insert("1", saved)
@@ -87,10 +92,19 @@ fn name_ann_a_founder(edit db: State, user_id: Str, since: time.Date) {
   db.corrections.put(("rig", "next"), correction(founding("ann", none, since), author_id: user_id))
 }
 
+// Gives someone a name, and records that if they had one.
+fn give_name(edit db: State, user_id: Str, person_id: Str, name: UserName) {
+  if db.names.get(person_id) is some(was) {
+    db.renamings.insert((person_id, "next"), renaming(was, name, author_id: user_id))
+  }
+
+  db.names.put(person_id, name)
+}
+
 test "only the lab head changes names, rigs, founders, corrections and the zone" {
   user_id = each("head", "ann")
   is_head = user_id == "head"
-  expect is_allowed(user_id, db => db.names.put("ann", "Ann")) == is_head
+  expect is_allowed(user_id, db => give_name(edit db, user_id, "ann", "Ann")) == is_head
   expect is_allowed(user_id, db => db.rigs.put("other", Rig { ..balance, name: "Laser" }))
     == is_head
   expect is_allowed(user_id, db => name_ann_a_founder(edit db, user_id, monday)) == is_head
@@ -99,12 +113,59 @@ test "only the lab head changes names, rigs, founders, corrections and the zone"
 
 test "no person or rig is given a name that reads like another's" {
   alike = "no person or rig is given a name that reads like another's"
-  expect broken_by("head", db => db.names.put(each("bo", "newcomer"), "ANN ")) == alike
+  expect broken_by("head", db => give_name(edit db, "head", each("bo", "newcomer"), "ANN "))
+    == alike
   expect broken_by("head", db => db.rigs.put(each("spare", "new"), balance)) == alike
 }
 
+// Which rule the lab head would break by giving `person_id` this name, and recording these.
+fn broken_by_naming(person_id: Str, name: UserName, recorded: [Renaming]) -> Text? {
+  broken_by("head", db => {
+    db.names.put(person_id, name)
+    for i, it in recorded { db.renamings.insert((person_id, "later {i}"), it) }
+  })
+}
+
+const untrue_renaming = "a renaming has both names, and says who changed it and when"
+
+test "a change to a name is recorded once, with both names, its author and its time" {
+  right = renaming("ann", "Ann")
+  expect broken_by_naming("ann", "Ann", [right]) is none
+  once = "every change to a name is recorded, once"
+  expect broken_by_naming("ann", "Ann", []) == once
+  expect broken_by_naming("ann", "Ann", [right, right]) == once
+
+  for wrong in [
+    renaming("anne", "Ann"),
+    renaming("ann", "Annie"),
+    renaming("ann", "Ann", author_id: "ann"),
+    Renaming { ..right, at: noon - 1s },
+  ] {
+    expect broken_by_naming("ann", "Ann", [wrong]) == untrue_renaming
+  }
+}
+
+test "a first name, or the same name again, isn't recorded" {
+  (person_id, name): (Text, UserName) = each(("ann", "ann"), ("newcomer", "Di"))
+  expect broken_by_naming(person_id, name, []) is none
+  expect broken_by_naming(person_id, name, [renaming(each(name, "Dee"), name)]) == untrue_renaming
+}
+
+test "not even the lab head rewords or removes a renaming" {
+  expect not is_allowed("head", db => db.renamings.remove(("ann", "first")))
+  expect not is_allowed("head", db => db.renamings.put(("ann", "first"), renaming("cy", "ann")))
+
+  // The count goes up by one here, and what's added is true.
+  rewritten = broken_by("head", db => {
+    db.renamings.put(("ann", "first"), renaming("ann", "Ann"))
+    give_name(edit db, "head", "ann", "Ann")
+  })
+
+  expect rewritten == "the history is never changed"
+}
+
 test "not even the lab head removes a person, a rig, an entry or its history" {
-  expect not is_allowed("head", db => db.names.remove("head"))
+  expect broken_by("head", db => db.names.remove("head")) == "no person or rig is removed"
   expect not is_allowed("head", db => db.rigs.remove("rig"))
   expect not is_allowed("head", db => db.corrections.remove(("rig", "first")))
   expect not is_allowed("head", db => db.history.put(("1", "first"), line_by("cy", :handed_in)))

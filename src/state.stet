@@ -9,7 +9,7 @@ import server/saved_state
 import server/store
 import ./lab_time { LabZone }
 import ./proofs/sums
-import ./records { Correction, Entry, Event, Rig, UserName }
+import ./records { Correction, Entry, Event, Renaming, Rig, UserName }
 import ./roles { Role }
 import ./rules
 
@@ -18,6 +18,9 @@ pub type State {
 
   // By user id. Show these to others, and not email addresses.
   pub names: store.Table<Text, UserName> = store.Table(),
+
+  // By the person's id and the renaming's.
+  pub renamings: store.Table<(Text, Text), Renaming> = store.Table(),
   pub rigs: store.Table<Text, Rig> = store.Table(),  // by id
 
   // The day from which each founding operator is qualified, by the rig's id and theirs.
@@ -70,11 +73,23 @@ pub State is saved_state.Stored {
   // saved. Each rule that has a `proved require` is also proved of every mutation.
   fn rules(before: State, after: State, edit tx: saved_state.Tx) {
     // A new table won't compile until it's listed here, as a reminder to give it rules.
-    State { zone: _, names: _, rigs: _, founders: _, entries: _, history, corrections: _ } = after
+    State { zone: _, names: _, renamings: _, rigs: _, founders: _, entries: _, history, corrections: _ } = after
 
     kept_names =
       tx.keeps_rule("only the lab head sets a name", rules.only_head_names(before, after, tx))
     proved require kept_names
+
+    kept_renamings = tx.keeps_rule(
+      "every change to a name is recorded, once",
+      rules.renamings_are_recorded(before, after),
+    )
+    proved require kept_renamings
+
+    kept_true_renamings = tx.keeps_rule(
+      "a renaming has both names, and says who changed it and when",
+      rules.renamings_are_true(before, after, tx),
+    )
+    proved require kept_true_renamings
 
     kept_lab = tx.keeps_rule(
       "only the lab head changes the rigs, the founders, the corrections or the zone",
