@@ -4,7 +4,6 @@
 
 3. **What if a rig's required hours change?** A new number would rewrite everyone's past, so it's fixed while any signed entry stands on that rig. For a new syllabus, the lab head retires the rig and adds it again under another name. But they can also strike every signed entry, change the number and reinstate them, and old hours are then judged by the new number. Each reinstatement's preview shows that, though the new number isn't listed in the corrections. The alternative is to fix it for good at the first signature.
 5. **May a correction on a retired rig move to any day?** It may, and to any length, so a minute that was left waiting can become 24 hours on a day after the rig was retired. Its supervisor still has to sign it. The alternative is to record the day of retirement, and refuse later ones.
-6. **Should renaming someone be recorded?** It isn't, so a lab head who swaps two names changes who seems to have signed, with no trace in the log. The alternative is to list renamings as corrections are listed.
 
 ## Rules that must always hold
 
@@ -35,6 +34,7 @@ The lab
 - A rig's required hours don't change while a signed entry stands on it.
 - No person or rig is given a name that another has, whatever its capitals, spacing or invisible characters.
 - Only the lab head sets the name that someone goes by, and nobody who is named in the log is ever removed from it.
+- Nobody's name changes without exactly one record of it, which is never changed or removed. It has the old name, the new one, who changed it and when.
 
 Who sees what
 - A visitor sees nothing. People join only by the lab head's invitation.
@@ -62,5 +62,6 @@ Who sees what
 - Someone whose account is disabled keeps their qualifications, and what they signed stands. They can't be named as a supervisor, and an entry that was waiting for them stays unsigned until its trainee corrects or withdraws it.
 - Inviting an address that's already invited sends a new link, and gives that same person the name and role that were entered.
 - A withdrawn invitation frees its name. Once someone else is given that, the log shows the first as "Di (never joined)". Inviting someone anew doesn't carry over a founding day, or the entries that waited for them.
+- A name that changes by a second invitation, or by that mark, is recorded as any other renaming is, in the name of the lab head who caused it. A first name, a refused change, or saving the very same name records nothing.
 - The lab head that a setting adds is called "Lab head", with a number if that's taken.
 - Days follow the lab's time zone, which is Eastern until the lab head picks another. The times in a history are shown in the reader's.

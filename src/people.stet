@@ -13,6 +13,7 @@ import ./account
 import ./account { UserName }
 import ./account_mail
 import ./naming
+import ./records { Renaming }
 import ./roles
 import ./roles { Role }
 import ./shown { Named }
@@ -76,7 +77,7 @@ Invitation is backend.Change {
   fn save(self, head: Staff, edit db: State, edit tx: Tx) {
     member = password_reset.invite(edit tx, @email, members.as_staff(head), database)
     members.set_role(edit tx, member.id, @role.rank(), members.as_staff(head), database)
-    give_name(edit db, tx, member.id, @name)
+    give_name(edit db, edit tx, member.id, @name)
   }
 }
 
@@ -89,26 +90,66 @@ export mutation rename(
   name: Edit<UserName>,
 ) -> UserName {
   new_name = name.over(db.names.get(id) else fail calls.not_found("That person has been removed."))
-  give_name(edit db, tx, id, new_name)
+  give_name(edit db, edit tx, id, new_name)
   new_name
 }
 
 // Someone whose invitation was withdrawn gives up their name. The log may still have them as a
 // founder or a supervisor, so they're marked, or they'd be taken for its new owner.
-fn give_name(edit db: State, tx: Tx, person_id: Str, name: UserName) {
-  for id in ids_named(db, name) {
+fn give_name(edit db: State, edit tx: Tx, person_id: Str, name: UserName) {
+  holders = ids_named(db, name)
+  for done, id in holders {
+    // Nobody is renamed twice, so each record runs from the saved name to the final one.
+    invariant db.names.row(person_id) == (old db).names.row(person_id)
+    invariant every i in done..holders.size {
+      db.names.row(holders[i]) == (old db).names.row(holders[i])
+    }
+
+    invariant are_on_record(old db, db, tx.user_id, tx.now)
+
     if id == person_id { continue }
     if tx.members.get(id) is not none {
       fail calls.invalid("Someone else has that name. Add an initial.", field: "name")
     }
 
-    db.names.put(id, unused_name(db, "{name.first_bytes(75)} (never joined)"))
+    save_name(edit db, edit tx, id, unused_name(db, "{name.first_bytes(75)} (never joined)"))
+  }
+
+  save_name(edit db, edit tx, person_id, name)
+}
+
+// What the rules about renamings need to know, partway through a change.
+spec fn are_on_record(was: State, now: State, author_id: Str, at: Moment) -> Bool {
+  one_each = every id: Text {
+    is_renamed = was.names.row(id) is not none and now.names.row(id) != was.names.row(id)
+    now.renamings.count_in(:under(id))
+      == was.renamings.count_in(:under(id)) + if is_renamed { 1 } else { 0 }
+  }
+
+  one_each and every key: (Text, Text) {
+    now.renamings.row(key) == was.renamings.row(key)
+      or (now.renamings.row(key) is some(added)
+        and added.was != added.becomes
+        and added.was == was.names.row(key.0)
+        and added.becomes == now.names.row(key.0)
+        and added.author_id == author_id
+        and added.at == at)
+  }
+}
+
+// Saves a name, along with a record of the one that it replaces.
+fn save_name(edit db: State, edit tx: Tx, person_id: Str, name: UserName) {
+  if db.names.get(person_id) is some(was) and was != name {
+    renaming = Renaming { was, becomes: name, author_id: tx.user_id, at: tx.now }
+    db.renamings.insert((person_id, tx.new_id()), renaming)
   }
 
   db.names.put(person_id, name)
 }
 
 fn ids_named(db: State, name: Str) -> List<Text> {
+  claim result.all_distinct(id => id)
+
   alike = db.names.all().to_list().filter(((_, other)) => naming.key(other) == naming.key(name))
   alike.map(((id, _)) => id)
 }

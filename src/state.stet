@@ -73,7 +73,16 @@ pub State is saved_state.Stored {
   // saved. Each rule that has a `proved require` is also proved of every mutation.
   fn rules(before: State, after: State, edit tx: saved_state.Tx) {
     // A new table won't compile until it's listed here, as a reminder to give it rules.
-    State { zone: _, names: _, renamings: _, rigs: _, founders: _, entries: _, history, corrections: _ } = after
+    State {
+      zone: _,
+      names: _,
+      renamings: _,
+      rigs: _,
+      founders: _,
+      entries: _,
+      history,
+      corrections: _,
+    } = after
 
     kept_names =
       tx.keeps_rule("only the lab head sets a name", rules.only_head_names(before, after, tx))
