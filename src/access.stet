@@ -5,7 +5,7 @@ import time
 import server/backend { User }
 import server/private_rows { Private }
 import ./ledger { Ledger, Line, RigLog }
-import ./records { Correction, Entry, Event, Status }
+import ./records { Correction, Entry, Event, Renaming, Status }
 import ./roles { Role }
 import ./saved_log
 import ./state { State }
@@ -193,6 +193,27 @@ pub fn history(db: State, user: User, id: Str) -> List<Event> {
   }
 
   rows.filter_map(((_, stored)) => copy stored.read(reader))
+}
+
+// ## Renamings
+
+// Those of an entry's two people since it was handed in, with their keys. Ids tell which came
+// first, since a later one sorts after an earlier one even if the clock has gone back.
+pub fn renamings_since(db: State, user: User, entry_id: Str) -> List<((Text, Text), Renaming)> {
+  work = entry(db, user, entry_id).work
+  theirs = renamings_of(db, work.trainee_id) + renamings_of(db, work.supervisor_id)
+  theirs.filter(row => row.0.1 > entry_id)
+}
+
+fn renamings_of(db: State, person_id: Str) -> List<((Text, Text), Renaming)> {
+  claim every row in result { row.0.0 == person_id and db.renamings.row(row.0) == row.1 }
+  claim every key: (Text, Text) {
+    if key.0 == person_id and db.renamings.row(key) is not none {
+      any row in result { row.0 == key }
+    }
+  }
+
+  db.renamings.all().under(person_id).to_list()
 }
 
 // ## Acting on an entry

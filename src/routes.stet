@@ -10,6 +10,7 @@ import ./log_sheet
 import ./logbook
 import ./people
 import ./reading
+import ./renamings
 import ./reset
 import ./rigs
 import ./state { database }
@@ -35,6 +36,7 @@ pub fn add(edit router: backend.Router) {
   logbook.add_routes(edit router)
   people.add_routes(edit router)
   reading.add_routes(edit router)
+  renamings.add_routes(edit router)
   reset.add_routes(edit router)
   log_sheet.add_route(edit router)
   router.with(http.Options { max_body: max_preview_bytes }, group => {

@@ -5,18 +5,21 @@ import ../../src/account
 import ../../src/entries
 import ../../src/reading { FullEntry, ShownEvent }
 import ../../src/records { Step }
+import ../../src/renamings
 import ../../src/rigs
 import ../../src/striking
 import ./deciding { Cautions, SignOrReturn }
 import ./durations
 import ./layout { Shell }
 import ./parts { PersonLink, VerdictBadge }
+import ./renaming_list { RenamingList }
 import ./strike_section { StrikeSection }
 
 view EntryScreen(id: Text) at "/entries/{id}" in Shell {
   live entry = await Server.reading.entry(id)
   live preview = await Server.striking.preview(id)
   live rig = await Server.rigs.of_entry(id)
+  live renamed = await Server.renamings.of_entry(id)
   live me = await Server.account.me()
   live row = @entry.row
   live heading = "{@row.trainee.name}, {locale.date(@row.day)}"
@@ -47,6 +50,15 @@ view EntryScreen(id: Text) at "/entries/{id}" in Shell {
     <div><dt>"Trainee"</dt><dd><PersonLink person={@row.trainee}/></dd></div>
     <div><dt>"Supervisor"</dt><dd><PersonLink person={@row.supervisor}/></dd></div>
   </dl>
+  if not @renamed.is_empty() {
+    <section>
+      <hgroup>
+        <h2>"Renamed since it was handed in"</h2>
+        <p>"The rest of this page shows the names that people go by today."</p>
+      </hgroup>
+      <RenamingList renamings={@renamed}/>
+    </section>
+  }
   <History entry={@entry}/>
   <StrikeSection entry={@entry} preview={@preview} rig={@rig} today={@me.today}/>
 }
