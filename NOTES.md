@@ -40,7 +40,7 @@ Who sees what
 - A visitor sees nothing. People join only by the lab head's invitation.
 - Every member sees the rigs, who is qualified, who trained whom, the lab head's corrections, and the people, day and hours of every entry that has been signed.
 - An entry that was never signed is seen only by its trainee, its supervisor and the lab head. So is all that's written on any entry: the trainee's note, and the reason for a return, a strike or a reinstatement.
-- Everyone who may see an entry also sees each renaming of its trainee or supervisor since it was handed in.
+- Every member can read the list of renamings, which is apart from the corrections. Everyone who may see an entry also sees each renaming of its trainee or supervisor since it was handed in.
 - Only the lab head sees email addresses.
 
 ## Other rules that people will notice

@@ -2,7 +2,7 @@
 
 A wind tunnel's training log, in which supervised hours count only if the supervisor was qualified on that day.
 
-Trainees hand in their hours on each rig, and the colleague who supervised them signs or returns the entry. Enough counted hours qualify them to supervise from the next day. Each rig's page draws who trained whom, and each entry's page shows which qualifications would be delayed or undone if it were struck. The lab head invites people, adds rigs, names their founding operators, and strikes or reinstates entries. NOTES.md has the rules in full, and the questions that are still open.
+Trainees hand in their hours on each rig, and the colleague who supervised them signs or returns the entry. Enough counted hours qualify them to supervise from the next day. Each rig's page draws who trained whom, and each entry's page shows which qualifications would be delayed or undone if it were struck. The lab head invites people, adds rigs, names their founding operators, and strikes or reinstates entries. Every member can read who was renamed, by whom and when. NOTES.md has the rules in full, and the questions that are still open.
 
 ## Starting it
 
@@ -12,6 +12,10 @@ Open http://127.0.0.1:8081 and sign in as that lab head. Under People, rename yo
 
     stet prove --thorough             # proves the claims
     stet test --thorough --scripts    # needs Node 22.15 or later, and Python 3
+
+## Data from an earlier release
+
+- **Earlier renamings can't be recovered.** The list begins with the first release that recorded them, so an older entry may show a name that its signer didn't have then.
 
 ## What's proved
 

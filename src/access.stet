@@ -197,8 +197,13 @@ pub fn history(db: State, user: User, id: Str) -> List<Event> {
 
 // ## Renamings
 
-// Those of an entry's two people since it was handed in, with their keys. Ids tell which came
-// first, since a later one sorts after an earlier one even if the clock has gone back.
+// With their keys. They hold only names, so every member sees them all.
+pub fn renamings(db: State, _user: User) -> List<((Text, Text), Renaming)> {
+  db.renamings.all().to_list()
+}
+
+// Those of an entry's two people since it was handed in. Ids tell which came first, since a later
+// one sorts after an earlier one even if the clock has gone back.
 pub fn renamings_since(db: State, user: User, entry_id: Str) -> List<((Text, Text), Renaming)> {
   work = entry(db, user, entry_id).work
   theirs = renamings_of(db, work.trainee_id) + renamings_of(db, work.supervisor_id)

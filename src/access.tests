@@ -23,6 +23,7 @@ test "each route keeps users apart" with scenarios {
     :shared("/_calls/reset/*"),
     :shared("/_calls/rigs/list /_calls/rigs/one /_calls/rigs/of_entry"),
     :shared("/_calls/calendar/zone /_calls/logbook/of /logs/*"),
+    :shared("/_calls/renamings/list"),
     :shared_reply("/_calls/people/colleagues /_calls/logbook/mine"),
     :shared_input("/_calls/reading/entry", "id"),
     :shared_input("/_calls/striking/preview", "id"),
@@ -47,8 +48,8 @@ test "only the lab head can tell what a member's email address is" with scenario
     _ = worlds.secretly_either(
       owner: lab.head,
       outsiders: [lab.bo.client, anonymous()],
-      () => lab.head.post_call(Server.people.invite("Di", "di@example.com", :member)),
-      () => lab.head.post_call(Server.people.invite("Di", "dee@example.com", :member)),
+      () => invite_and_rename(lab, "di@example.com"),
+      () => invite_and_rename(lab, "dee@example.com"),
     )
     _ = lab.hand_in(lab.bo, lab.ann, 1, 60)
     try_the_heads_routes(lab, [lab.bo.client, anonymous()])
@@ -101,6 +102,11 @@ fn try_the_heads_routes(lab: Lab, outsiders: [TestClient]) {
   }
 }
 
+fn invite_and_rename(lab: Lab, email: Str) -> Reply {
+  lab.head.send(Server.people.invite("Di", email, :member))
+  lab.head.post_call(Server.people.invite("Diane", email, :member))
+}
+
 fn sign_and_strike(lab: Lab, remark: Reason) -> Reply {
   id = lab.bo.client.send(Server.entries.hand_in(Hours {
     ..lab.hours(lab.ann, 2, 600),
@@ -138,6 +144,7 @@ fn set_up_users(name: Str) -> Customer {
   }
 
   ids = List.filled_by(5, _ => trainee.send(Server.entries.hand_in(hours)))
+  _ = head.send(Server.people.rename(mentor_id, Edit.of("mentor-{name}", "tutor-{name}")))
   _ = trainee.send(Server.entries.correct(ids[0], hours))
   trainee.send(Server.entries.withdraw(ids[1]))
   mentor.send(Server.entries.sign(ids[2]))

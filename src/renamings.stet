@@ -15,6 +15,13 @@ pub data ShownRenaming {
   at: Moment,
 }
 
+// Newest first.
+export query list(user: User, db: State) -> List<ShownRenaming> {
+  claim succeeds and lists(result, db, _ => true)
+
+  in_order(db, access.renamings(db, user)).reversed()
+}
+
 // Those of its trainee and its supervisor since it was handed in. Oldest first, as its history is.
 export query of_entry(user: User, db: State, entry_id: Text) -> List<ShownRenaming> {
   claim succeeds == (db.entries.row(entry_id) is some(entry) and access.is_open_to(user, entry))

@@ -1,10 +1,14 @@
 import calls { Edit }
+import tasks
 import test_tabs { css }
 import server/scenarios { anonymous, move_clock }
+import ./account
 import ./entries { Hours }
 import ./lab { Lab, colleague, new_lab }
 import ./main { play }
-import ./people
+import ./people { id_of, invited }
+import ./records { UserName }
+import ./rigs
 
 fn swap_ann_and_cy(lab: Lab) {
   _ = lab.head.send(Server.people.rename(lab.ann.id, Edit.of("Ann", "X")))
@@ -54,5 +58,81 @@ test "an unsigned entry shows both its people's renamings in order, only to thos
     }
 
     expect lab.cy.client.send(Server.renamings.of_entry(id)) fails e and e.kind is :not_found
+  })
+}
+
+test "any member reads every renaming, newest first, and a visitor reads none"
+    with scenarios, test_tabs {
+  play(() => {
+    (lab, di) = (new_lab(), colleague("Di"))
+    tab = di.client.open_tab("/")
+    tab.click("Renamings")
+    expect tab.is_visible("No renaming has been recorded.")
+    swap_ann_and_cy(lab)
+    move_clock(2h)
+    (eve, _) = invited("eve", :lab_head)
+    _ = eve.send(Server.people.rename(lab.bo.id, Edit.of("Bo", "BO")))
+
+    tab.reload()
+    expect tab.texts(css(".deed")) == [
+      "eve renamed Bo to BO",
+      "Lab head renamed X to Cy",
+      "Lab head renamed Cy to Ann",
+      "Lab head renamed Ann to X",
+    ]
+    expect tab.texts(css(".renamings small")) == [
+      "Mar 1, 2027, 11:00 AM · Now called BO",
+      "Mar 1, 2027, 9:00 AM · Now called Cy",
+      "Mar 1, 2027, 9:00 AM · Now called Ann",
+      "Mar 1, 2027, 9:00 AM · Now called Cy",
+    ]
+    expect di.client.send(Server.rigs.one(lab.rig_id)).corrections.size == 1  // Ann's founding
+    expect anonymous().send(Server.renamings.list()) fails e and e.kind is :signed_out
+  })
+}
+
+test "a second invitation and a freed name are recorded, and what changes no name isn't"
+    with scenarios {
+  play(() => {
+    lab = new_lab()
+    lab.head.send(Server.people.invite("Ed", "ed@example.com", :member))
+    lab.head.send(Server.people.invite("Ed", "ed@example.com", :member))
+    _ = lab.head.send(Server.people.rename(lab.bo.id, Edit.of("Bo", "Bo")))
+    expect lab.head.send(Server.people.rename(lab.bo.id, Edit.of("Bo", "ann"))) fails e
+      and e.kind is :invalid
+    expect lab.bo.client.send(Server.renamings.list()).is_empty()
+
+    lab.head.send(Server.people.invite("Edith", "ed@example.com", :member))
+    expect lines_of(lab.bo.client.send(Server.renamings.list())) == ["Ed to Edith"]
+    lab.head.send(Server.people.withdraw(id_of(lab.head, "ed")))
+    lab.head.send(Server.people.invite("Edith", "edith@example.com", :member))
+    expect lines_of(lab.bo.client.send(Server.renamings.list()))
+      == ["Edith to Edith (never joined)", "Ed to Edith"]
+  })
+}
+
+test "taking a freed name by a renaming records both people's changes" with scenarios {
+  play(() => {
+    lab = new_lab()
+    lab.head.send(Server.people.invite("Ed", "ed@example.com", :member))
+    lab.head.send(Server.people.withdraw(id_of(lab.head, "ed")))
+    _ = lab.head.send(Server.people.rename(lab.bo.id, Edit.of("Bo", "Ed")))
+    expect lines_of(lab.cy.client.send(Server.renamings.list()))
+      == ["Bo to Ed", "Ed to Ed (never joined)"]
+  })
+}
+
+test "of three renamings that are sent at once, just the one that's saved is recorded"
+    with scenarios {
+  play(() => {
+    lab = new_lab()
+    calls = [1, 2, 3].map(n => Server.people.rename(lab.bo.id, Edit.of("Bo", UserName("Bo {n}"))))
+    simulate(only: [], () => {
+      replies = tasks.map_index(3, i => lab.head.post_call(calls[i]))
+      expect replies.map(reply => reply.status()).sorted() == [200, 400, 400]
+      expect replies.count(reply => reply.contains("changed_elsewhere")) == 2
+      name = lab.bo.client.send(Server.account.me()).name
+      expect lines_of(lab.bo.client.send(Server.renamings.list())) == ["Bo to {name}"]
+    })
   })
 }

@@ -8,6 +8,7 @@ import ./hand_in_screen
 import ./layout { Layout }
 import ./logbook_screens
 import ./people_screen
+import ./renamings_screen
 import ./reset_screens
 import ./rig_screen
 import ./rigs_screen

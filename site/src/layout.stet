@@ -45,6 +45,7 @@ pub view Shell(children: view()) in Layout {
           if @waiting_count > 0 { <span class="count">"{@waiting_count}"</span> }
         </NavLink>
         <NavLink section="rigs" icon={icons.fan}>"Rigs"</NavLink>
+        <NavLink section="renamings" icon={icons.history}>"Renamings"</NavLink>
         if @me.is_lab_head {
           <NavLink section="people" icon={icons.users}>"People"</NavLink>
         }
