@@ -1,6 +1,6 @@
 // A small lab for the scenes to work in. A scene starts on Monday, March 1, 2027, so its entries
 // are for days in February.
-import calls { Seen }
+import calls { Edit, Seen }
 import test_tabs { BrowserTab, css }
 import time
 import server/scenarios { TestClient }
@@ -38,6 +38,13 @@ pub fn new_lab() -> Lab {
 pub fn Lab.set_founder(self, founder: Colleague, since: time.Date?) {
   plan = @head.send(Server.founders.preview(@rig_id, founder.id, since))
   @head.send(Server.founders.set(Seen.of(plan)))
+}
+
+pub fn Lab.edit_rig(self, make_edit: fn(edit RigDetails)) {
+  was = @head.send(Server.rigs.one(@rig_id)).rig.details
+  var details = copy was
+  make_edit(edit details)
+  _ = @head.send(Server.rigs.update(@rig_id, Edit.of(was, details)))
 }
 
 pub fn Lab.hours(self, supervisor: Colleague, day: Int, minutes: Minutes) -> Hours {

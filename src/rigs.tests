@@ -1,9 +1,9 @@
+import calls { Seen }
 import test_tabs { css, wait }
 import server/scenarios
 import ./account { joined, signed_in }
 import ./entries { Hours }
-import ./impact { lines_of }
-import ./lab { colleague, new_lab, rows_of }
+import ./lab { Lab, colleague, new_lab, rows_of }
 import ./main { play }
 import ./people
 import ./striking
@@ -141,16 +141,34 @@ test "a rig's required hours can be edited only until an entry is signed"
   })
 }
 
-test "a reinstated entry is judged by the rig's hours as they are now, as its preview says"
-    with scenarios {
+test "striking a rig's signed entries doesn't free its required hours" with scenarios {
   play(() => {
     lab = new_lab()
-    id = lab.train(lab.bo, lab.ann, 2, 60)
+    id = lab.train(lab.bo, lab.ann, 2, 300)
     lab.strike(id)
-    details = copy lab.head.send(Server.rigs.one(lab.rig_id)).rig.details
-    easier = RigDetails { ..details, required_hours: 1 }
-    _ = lab.head.send(Server.rigs.update(lab.rig_id, Edit.of(details, easier)))
-    expect lines_of(lab.head.send(Server.striking.preview(id)).impact) == ["Bo: never to 3"]
+    expect lab.edit_rig(it => { it.required_hours = 5 }) fails e and e.field == "required_hours"
+    lab.edit_rig(it => { it.description = "Six components" })
+
+    plan = lab.head.send(Server.striking.preview(id))
+    lab.head.send(Server.striking.reinstate(Seen.of(plan), "It was the right rig."))
+    rig = lab.bo.client.send(Server.rigs.one(lab.rig_id)).rig
+    expect (rig.details.required_hours, rig.details.description) == (10, "Six components")
+    bo = rig.standings.first_where(it => it.person.id == lab.bo.id)
+    expect bo?.counted_minutes == 300 and bo?.qualified_from is none
+  })
+}
+
+test "entries that were never signed don't fix a rig's required hours" with scenarios {
+  play(() => {
+    lab = new_lab()
+    _ = lab.train(lab.bo, lab.ann, 2, 300)
+    probe = RigDetails { name: "Probe", description: "", required_hours: 10 }
+    second = Lab { ..lab, rig_id: lab.head.send(Server.rigs.add(probe)) }
+    ids = [3, 4, 5].map(day => second.hand_in(lab.bo, lab.ann, day, 60))
+    lab.ann.client.send(Server.entries.give_back(ids[1], "That was the 3rd."))
+    second.strike(ids[2])
+    second.edit_rig(it => { it.required_hours = 5 })
+    expect lab.head.send(Server.rigs.one(second.rig_id)).rig.details.required_hours == 5
   })
 }
 
