@@ -73,7 +73,7 @@ pub fn people_and_rigs_stay(before: State, after: State) -> Bool {
 pub fn required_hours_stay(before: State, after: State) -> Bool {
   after.rigs.all_changes(before.rigs, (id, old_rig, new_rig) => {
     was = old_rig else return true
-    new_rig?.required_hours == was.required_hours or not before.has_signed_entries(id)
+    new_rig?.required_hours == was.required_hours or not after.has_signed_entries(id)
   })
 }
 

@@ -347,8 +347,25 @@ test "a corrected entry has one replacement, and a replacement has one corrected
   expect not may_replace(:corrected, [replacement], saved: bos_entry(status: :corrected))
 }
 
-test "a rig's required hours are fixed while a signed entry stands on it" {
-  harder = Rig { ..balance, required_hours: 11 }
-  expect is_allowed("head", db => db.rigs.put("rig", harder))
-  expect not is_allowed("head", saved: bos_entry(status: :signed), db => db.rigs.put("rig", harder))
+const harder = Rig { ..balance, required_hours: 11 }
+
+test "a rig's required hours are fixed once an entry on it has been signed, struck or not" {
+  saved = bos_entry(status: each(Status.all), is_struck: each(false, true))
+  expect is_allowed("head", saved: saved, db => db.rigs.put("rig", harder))
+    == (saved.status is not :signed)
+  expect is_allowed("head", saved: saved, db => db.rigs.put("spare", Rig {
+    ..harder,
+    name: "Spare",
+  }))
+}
+
+test "a lab head can't sign a rig's first entry and change its required hours at once" {
+  var entry = bos_entry()
+  entry.work.supervisor_id = "head"
+  broken = broken_by("head", saved: entry, db => {
+    save(edit db, "head", "1", Entry { ..entry, status: :signed })
+    db.rigs.put("rig", harder)
+  })
+
+  expect broken == "a rig's required hours are fixed once an entry on it has been signed"
 }

@@ -195,7 +195,7 @@ pub State is saved_state.Stored {
     proved require kept_days
 
     kept_hours = tx.keeps_rule(
-      "a rig's required hours are fixed while a signed entry stands",
+      "a rig's required hours are fixed once an entry on it has been signed",
       rules.required_hours_stay(before, after),
     )
     proved require kept_hours
@@ -245,13 +245,11 @@ pub State is saved_state.Stored {
 
 pub fn State.today(self, now: Moment) -> time.Date { @zone.day_at(now) }
 
+// One that's struck is included, since it may be reinstated.
 pub fn State.has_signed_entries(self, rig_id: Str) -> Bool {
   // A rule and the mutation that it checks both call this, so neither would notice a slip in it.
   claim result == any id: Text {
-    @entries.row(id) is some(entry)
-      and entry.work.rig_id == rig_id
-      and entry.status is :signed
-      and not entry.is_struck
+    @entries.row(id) is some(entry) and entry.work.rig_id == rig_id and entry.status is :signed
   }
 
   @entries.all_with_key(it => it.rig, rig_id).values().any(entry => entry.stands_signed())
