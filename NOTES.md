@@ -2,7 +2,6 @@
 
 ## Open questions for the owner
 
-3. **What if a rig's required hours change?** A new number would rewrite everyone's past, so it's fixed while any signed entry stands on that rig. For a new syllabus, the lab head retires the rig and adds it again under another name. But they can also strike every signed entry, change the number and reinstate them, and old hours are then judged by the new number. Each reinstatement's preview shows that, though the new number isn't listed in the corrections. The alternative is to fix it for good at the first signature.
 5. **May a correction on a retired rig move to any day?** It may, and to any length, so a minute that was left waiting can become 24 hours on a day after the rig was retired. Its supervisor still has to sign it. The alternative is to record the day of retirement, and refuse later ones.
 
 ## Rules that must always hold
@@ -31,7 +30,7 @@ The lab
 - Only the lab head adds or changes rigs, names founding operators, and sets the time zone.
 - A founder's day is never one that hasn't come.
 - Each strike or reinstatement of a signed entry, and each change of a founder, is listed in its rig's corrections. Nothing else is.
-- A rig's required hours don't change while a signed entry stands on it.
+- A rig's required hours never change once an entry on it has been signed, even if every signed entry is now struck.
 - No person or rig is given a name that another has, whatever its capitals, spacing or invisible characters.
 - Only the lab head sets the name that someone goes by, and nobody who is named in the log is ever removed from it.
 - Nobody's name changes without exactly one record of it, which is never changed or removed. It has the old name, the new one, who changed it and when.
@@ -51,6 +50,7 @@ Who sees what
 - Up to 24 hours can be handed in for today, however early it is. It's for the supervisor to notice.
 - There's no limit on unsigned entries, and they're returned or struck one at a time.
 - Hours that someone works once they're qualified still count in their total, but aren't part of who trained them.
+- For a new syllabus, the lab head retires the rig and adds it again under another name. Entries that were never signed don't fix a rig's required hours, and its other details can always change.
 - Someone appears in the drawing once they're a founder, or once some of their hours count.
 - A founder's day can be in the past. A founder who had already earned the hours keeps the earlier day.
 - A lab head may name themselves a founder, and may strike an entry that they worked or signed. The record says who did.

@@ -40,7 +40,7 @@ Open http://127.0.0.1:8081 and sign in as that lab head. Under People, rename yo
 - Only a lab head strikes or reinstates an entry, changes a rig, a founder or the time zone, or renames someone.
 - No entry or founder is given a day that hasn't come, and no change takes someone over 24 hours on one day.
 - A retired rig takes no new entry, unless it corrects one that's already there. A corrected entry is replaced by exactly one other.
-- A rig's required hours don't change while a signed entry stands on it.
+- A rig's required hours never change once an entry on it has been signed, struck or not.
 - No entry is reworded or deleted, no rig or name is removed, and no line of history or past correction is changed.
 - Each step in an entry's life adds exactly one line to its history, with that step, its author and its time. No other line is added.
 - Each strike or reinstatement of a signed entry, and each change of a founder, is listed on its rig with its author and time. Nothing else is listed there. The moves that a listing keeps are proved only for today's mutations.

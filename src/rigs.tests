@@ -135,6 +135,7 @@ test "a rig's required hours can be edited only until an entry is signed"
 
     lab.ann.client.send(Server.entries.sign(id))
     tab.click("Edit")
+    expect tab.has_text(css("dialog"), "has been signed, even if that's later struck.")
     tab.type("Hours to qualify", "1")
     tab.click("Save")
     expect tab.has_text(css(".field-error"), "a new number would rewrite who was qualified")

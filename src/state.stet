@@ -252,7 +252,7 @@ pub fn State.has_signed_entries(self, rig_id: Str) -> Bool {
     @entries.row(id) is some(entry) and entry.work.rig_id == rig_id and entry.status is :signed
   }
 
-  @entries.all_with_key(it => it.rig, rig_id).values().any(entry => entry.stands_signed())
+  @entries.all_with_key(it => it.rig, rig_id).values().any(entry => entry.status is :signed)
 }
 
 spec fn standing_minutes(entry: Entry, trainee_id: Str, day: time.Date) -> Int {

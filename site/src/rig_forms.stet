@@ -59,7 +59,7 @@ view RigFields(edit rig: Draft<RigDetails>) {
   <div><label>"Description" <textarea value={edit @rig.description}></textarea></label></div>
   <Field
     label="Hours to qualify"
-    hint="This is fixed while a signed entry stands on the rig."
+    hint="This is fixed once any entry on the rig has been signed, even if that's later struck."
     inputmode="numeric"
     value={edit @rig.required_hours}
     required
