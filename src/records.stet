@@ -24,6 +24,7 @@ pub data Rig {
   description: RigDescription,
   required_hours: RequiredHours,
   is_retired: Bool = false,
+  retired_on: time.Date? = none,  // An earlier release retired rigs without recording the day.
 }
 
 // ## Entries

@@ -89,7 +89,7 @@ fn check_name_is_free(db: State, rig_id: Str, name: Str) {
 }
 
 fn details_of(rig: Rig) -> RigDetails {
-  Rig { name, description, required_hours, is_retired } = rig
+  Rig { name, description, required_hours, is_retired, retired_on: _ } = rig
   RigDetails { name, description, required_hours, is_retired }
 }
 

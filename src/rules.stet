@@ -77,6 +77,15 @@ pub fn required_hours_stay(before: State, after: State) -> Bool {
   })
 }
 
+pub fn retirements_are_dated(before: State, after: State, tx: Tx) -> Bool {
+  after.rigs.all_changes(before.rigs, (_, old_rig, new_rig) => {
+    rig = new_rig else return true
+    if not rig.is_retired { return rig.retired_on is none }
+    if old_rig is some(was) and was.is_retired { return rig.retired_on == was.retired_on }
+    rig.retired_on == after.today(tx.now)
+  })
+}
+
 // ## Entries
 
 pub fn entries_start_unsigned(before: State, after: State, tx: Tx) -> Bool {
@@ -128,6 +137,18 @@ pub fn retired_rigs_rest(before: State, after: State) -> Bool {
     (none, some(entry)) = (old_entry, new_entry) else return true
     if after.rigs.get(entry.work.rig_id)?.is_retired != true { return true }
     entry.corrects_id is some(id) and before.entries.get(id)?.work.rig_id == entry.work.rig_id
+  })
+}
+
+// If the day of retirement isn't known, any later day might be after it.
+pub fn work_stays_before_retirement(before: State, after: State) -> Bool {
+  after.entries.all_changes(before.entries, (_, old_entry, new_entry) => {
+    (none, some(entry)) = (old_entry, new_entry) else return true
+    rig = after.rigs.get(entry.work.rig_id) else return true
+    earlier = before.entries.get(entry.corrects_id else return true) else return true
+    moves_forward = entry.work.day > earlier.work.day
+    not (rig.is_retired and moves_forward)
+      or (rig.retired_on is some(last) and entry.work.day <= last)
   })
 }
 

@@ -3,11 +3,14 @@
 import time
 import server/private_rows { Private }
 import server/saved_state
+import ./lab { february }
 import ./records { Correction, Event, Renaming, Rig, UserName, Work }
 
 const monday = time.Date { year: 2027, month: 3, day: 1 }
 const tuesday = time.Date { year: 2027, month: 3, day: 2 }
 const balance = Rig { name: "Balance", description: "", required_hours: 10 }
+
+fn retired(retired_on: time.Date?) -> Rig { Rig { ..balance, is_retired: true, retired_on } }
 
 // Bo worked for 20 hours under Ann.
 fn bos_entry(status: Status = :waiting, is_struck: Bool = false) -> Entry {
@@ -38,13 +41,13 @@ fn founding(person_id: Str, was: time.Date?, becomes: time.Date?) -> Change {
 fn broken_by(
   user_id: Str,
   saved: Entry = bos_entry(),
-  is_retired: Bool = false,
+  rig: Rig = balance,
   make_edit: fn(edit State),
 ) -> Text? {
   var before = State {}
   for name in ["head", "ann", "bo", "cy"] { before.names.insert(name, name) }
   before.renamings.insert(("ann", "first"), renaming("anne", "ann"))
-  before.rigs.insert("rig", Rig { ..balance, is_retired })
+  before.rigs.insert("rig", rig)
   before.rigs.insert("spare", Rig { ..balance, name: "Spare" })
   before.entries.insert("1", saved)
   before.history.insert(("1", "first"), line_by("bo", :handed_in))
@@ -318,7 +321,7 @@ test "nobody is a founder from a day that hasn't come" {
 
 // Whether Bo may mark his entry as `status`, and hand in these others, once his rig is retired.
 fn may_replace(status: Status, others: [Entry], saved: Entry = bos_entry()) -> Bool {
-  broken = broken_by("bo", saved: saved, is_retired: true, db => {
+  broken = broken_by("bo", saved: saved, rig: retired(monday), db => {
     if status != saved.status { save(edit db, "bo", "1", Entry { ..saved, status }) }
     for i, other in others { save(edit db, "bo", "other {i}", other) }
   })
@@ -336,6 +339,40 @@ test "a retired rig takes a correction of one of its entries, and no other hours
   var elsewhere = bos_entry()
   elsewhere.work.rig_id = "spare"
   expect not may_replace(:corrected, [replacement], saved: elsewhere)
+}
+
+test "a rig is retired as of today, and keeps that day until it's brought back" {
+  earlier = some(february(10))
+  (was, right) = each(
+    (balance, retired(monday)),
+    (retired(earlier), retired(earlier)),
+    (retired(none), retired(none)),
+    (retired(earlier), balance),
+  )
+  saved = Rig { ..right, description: "Edited", retired_on: each(none, earlier, some(monday)) }
+  expect (broken_by("head", rig: was, db => db.rigs.put("rig", saved)) is none)
+    == (saved.retired_on == right.retired_on)
+}
+
+// The days from February 9 to 13 to which Bo may move his entry for the 10th.
+fn days_open_on(rig: Rig) -> List<Int> {
+  var saved = bos_entry()
+  saved.work.day = february(10)
+  [9, 10, 11, 12, 13].filter(day => {
+    replacement = Entry { work: Work { ..saved.work, day: february(day) }, corrects_id: "1" }
+    broken = broken_by("bo", saved: saved, rig: rig, db => {
+      save(edit db, "bo", "1", Entry { ..saved, status: :corrected })
+      save(edit db, "bo", "2", replacement)
+    })
+
+    broken is none
+  })
+}
+
+test "work on a retired rig moves forward only as far as a known day of retirement" {
+  expect days_open_on(balance) == [9, 10, 11, 12, 13]
+  expect days_open_on(retired(february(12))) == [9, 10, 11, 12]
+  expect days_open_on(retired(each(none, some(february(8)), some(february(10))))) == [9, 10]
 }
 
 test "a corrected entry has one replacement, and a replacement has one corrected entry" {

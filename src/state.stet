@@ -204,6 +204,18 @@ pub State is saved_state.Stored {
       tx.keeps_rule("a retired rig takes no new hours", rules.retired_rigs_rest(before, after))
     proved require kept_retired
 
+    kept_retirement_days = tx.keeps_rule(
+      "a retired rig keeps the day that it was retired, and no other rig has one",
+      rules.retirements_are_dated(before, after, tx),
+    )
+    proved require kept_retirement_days
+
+    kept_last_days = tx.keeps_rule(
+      "no correction on a retired rig moves work forward to a day after its retirement",
+      rules.work_stays_before_retirement(before, after),
+    )
+    proved require kept_last_days
+
     kept_replacements = tx.keeps_rule(
       "a corrected entry is replaced by just one other, of the same trainee's",
       rules.replacements_are_one_for_one(before, after),
