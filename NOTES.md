@@ -2,7 +2,7 @@
 
 ## Open questions for the owner
 
-5. **May a correction on a retired rig move to any day?** It may, and to any length, so a minute that was left waiting can become 24 hours on a day after the rig was retired. Its supervisor still has to sign it. The alternative is to record the day of retirement, and refuse later ones.
+There are none.
 
 ## Rules that must always hold
 
@@ -24,6 +24,7 @@ Entries
 - Nobody hands in hours for a day that hasn't come, or has more than 24 hours standing on one day.
 - A corrected entry is replaced by exactly one other, of the same trainee's.
 - A retired rig takes no new hours, apart from a correction of an entry that's already on it.
+- No correction on a retired rig moves work forward to a day after its retirement.
 - Every step in an entry's life is recorded once, with who took it and when, and the record is never changed.
 
 The lab
@@ -59,7 +60,8 @@ Who sees what
 - The lab head can strike an entry that's waiting, returned or signed. Reinstating puts it back as it was, unless that would make over 24 hours in its day.
 - A strike, a reinstatement or a change of founder can reach about 100,000 entries, or 25,000 if every name is as long as it can be. A larger one is refused as too large.
 - Any member may see what striking a signed entry would do.
-- Entries that are already on a retired rig can still be signed, returned, corrected or struck. A correction there may change the day and the hours.
+- Entries that are already on a retired rig can still be signed, returned, corrected or struck. A correction there may change the hours, and keep the day or move it earlier. It may move later only up to and including the day of retirement, and a refusal gives the last day allowed. One that moves the entry to a rig that's in use may have any day that has come, as a new entry there could.
+- A rig's page shows the lab's day on which it was retired. Bringing it back clears that day, retiring it again records the new one, and other edits leave it alone. If an earlier release retired it, it has no day, and a correction there can't move later at all.
 - Someone whose account is disabled keeps their qualifications, and what they signed stands. They can't be named as a supervisor, and an entry that was waiting for them stays unsigned until its trainee corrects or withdraws it.
 - Inviting an address that's already invited sends a new link, and gives that same person the name and role that were entered.
 - A withdrawn invitation frees its name. Once someone else is given that, the log shows the first as "Di (never joined)". Inviting someone anew doesn't carry over a founding day, or the entries that waited for them.

@@ -16,6 +16,7 @@ Open http://127.0.0.1:8081 and sign in as that lab head. Under People, rename yo
 ## Data from an earlier release
 
 - **Earlier renamings can't be recovered.** The list begins with the first release that recorded them, so an older entry may show a name that its signer didn't have then.
+- **A rig that was already retired has no known day of retirement.** A correction there can keep its entry's day or move earlier, but can't move later at all, even back to a day that it had before.
 
 ## What's proved
 

@@ -2,6 +2,7 @@
 // id is all that a decision needs: a screen that's behind can't sign hours that it didn't show.
 import calls
 import time
+import zone
 import server/backend { Tx, User }
 import server/private_rows { Private }
 import ../share/limits { minutes_in_a_day }
@@ -31,7 +32,7 @@ export mutation correct(user: User, edit db: State, edit tx: Tx, id: Text, hours
   claim if succeeds { is_saved_as(db.entries.row(result), hours, user, id) }
 
   earlier = access.entry_to(:correct, db, user, id)
-  if hours.rig_id != earlier.work.rig_id { check_rig_takes_hours(db, hours.rig_id) }
+  check_may_move(db, earlier.work, hours)
   save(edit db, edit tx, id, Entry { ..earlier, status: :corrected }, :corrected, "")
   add(user, edit db, edit tx, hours, id)
 }
@@ -119,15 +120,38 @@ fn check_rig_takes_hours(db: State, rig_id: Str) {
   }
 }
 
+// On its own retired rig, work moves later only as far as the day of retirement, if that's known.
+fn check_may_move(db: State, work: Work, hours: Hours) {
+  claim succeeds
+    == (db.rigs.row(hours.rig_id) is some(target)
+      and (not target.is_retired
+        or (hours.rig_id == work.rig_id
+          and (hours.day <= work.day or (target.retired_on is some(last) and hours.day <= last)))))
+
+  if hours.rig_id != work.rig_id { return check_rig_takes_hours(db, hours.rig_id) }
+  rig = db.rigs.get(work.rig_id) else panic("an entry's rig exists")
+  last_day = max(work.day, rig.retired_on else work.day)
+  if rig.is_retired and hours.day > last_day {
+    in_words = zone.format("%B %-d, %Y", last_day.start_of_day())
+    fail calls.invalid(
+      "That rig has been retired, so the last day allowed for this entry is {in_words}.",
+      field: "day",
+    )
+  }
+}
+
 // Saves an entry, along with the step that made it so.
 pub fn save(edit db: State, edit tx: Tx, id: Str, entry: Entry, step: Step, remark: Remark) {
   // The proofs of the rules about the history need these, where a mutation does more than one save.
   claim tx.user_id == old tx.user_id and tx.now == old tx.now
   claim db.entries.row(id) == entry and db.entries.differs_only_at(old db.entries, id)
   claim every key: (Text, Text) {
-    line = Private(entry.work.trainee_id, Event { step, author_id: tx.user_id, at: tx.now, remark })
     identical(db.history.row(key), (old db).history.row(key))
-      or (key.0 == id and identical(db.history.row(key), some(line)))
+      or (key.0 == id
+        and db.history.row(key) is some(line)
+        and line.owner == entry.work.trainee_id
+        and line.read(private_rows.read_as(line.owner)) is some(told)
+        and (told.step, told.author_id, told.at, told.remark) == (step, tx.user_id, tx.now, remark))
   }
 
   event = Event { step, author_id: tx.user_id, at: tx.now, remark }

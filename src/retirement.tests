@@ -1,12 +1,16 @@
 // What a retired rig still takes.
+import calls { Edit }
+import test_tabs { css }
 import time
 import server/scenarios { move_clock }
 import ./account
+import ./calendar
 import ./entries { Hours }
-import ./lab { Lab, new_lab }
+import ./lab { Lab, february, new_lab }
 import ./main { play }
 import ./reading
 import ./records { Minutes }
+import ./rigs { RigDetails }
 
 fn march(day: Int) -> time.Date { time.Date.of(2027, 3, day) else panic("not a day in March") }
 
@@ -38,5 +42,67 @@ test "a correction moves work no later than the day that its rig was retired" wi
     expect correct(lab, id, march(11), 1) fails e and e.message.contains("March 10, 2027")
     expect lab.cy.client.send(Server.reading.entry(id)).row.verdict is :waiting
     _ = correct(lab, id, march(10), 120)
+  })
+}
+
+test "bringing a rig back clears its day, and retiring it again records the new one"
+    with scenarios, test_tabs {
+  play(() => {
+    lab = new_lab()
+    id = retire_with_a_minute_waiting(lab)
+    tab = lab.cy.client.open_tab("/rigs/{lab.rig_id}")
+    expect tab.texts(css(".retired")) == ["Retired on Mar 10, 2027"]
+    skip_to(lab, march(21))
+    lab.edit_rig(it => { it.is_retired = false })
+    expect lab.head.send(Server.rigs.one(lab.rig_id)).rig.retired_on is none
+    skip_to(lab, march(25))
+    lab.edit_rig(it => { it.is_retired = true })
+    tab.reload()
+    expect tab.texts(css(".retired")) == ["Retired on Mar 25, 2027"]
+
+    skip_to(lab, march(30))
+    tab.visit("/entries/{id}/correct")
+    tab.type("Day worked", each("2027-03-26", "2027-04-26"))
+    tab.click("Hand in")
+    expect tab.texts(css(".field-error"))
+      == ["That rig has been retired, so the last day allowed for this entry is March 25, 2027."]
+    tab.type("Day worked", "2027-03-25")
+    tab.click("Hand in")
+    expect tab.texts(css("h1")) == ["Cy, Mar 25, 2027"]
+  })
+}
+
+test "a rig is retired on the lab's day, even if it's added that way" with scenarios {
+  play(() => {
+    lab = new_lab()
+    move_clock(19h)  // It's Tuesday in UTC, and 11 on Monday night in Ottawa.
+    lab.edit_rig(it => { it.is_retired = true })
+    probe = RigDetails { name: "Probe", description: "", required_hours: 5, is_retired: true }
+    _ = lab.head.send(Server.rigs.add(probe))
+    expect lab.head.send(Server.rigs.list()).map(it => it.retired_on) == [march(1), march(1)]
+  })
+}
+
+test "an entry that a change of zone leaves after the retirement may keep its day" with scenarios {
+  play(() => {
+    lab = new_lab()
+    move_clock(21h)  // It's 1 on Tuesday morning in Ottawa, and still Monday in Vancouver.
+    id = correct(lab, lab.hand_in(lab.cy, lab.ann, 3, 1), march(2), 1)
+    _ = lab.head.send(Server.calendar.set_zone(Edit.of(:eastern, :pacific)))
+    lab.edit_rig(it => { it.is_retired = true })
+    skip_to(lab, march(5))
+    expect correct(lab, id, march(3), 1) fails e and e.message.contains("March 2, 2027")
+    _ = correct(lab, correct(lab, id, march(2), 60), february(1), 60)
+  })
+}
+
+test "an entry can leave a retired rig for any day on another, but can't come back" with scenarios {
+  play(() => {
+    lab = new_lab()
+    id = retire_with_a_minute_waiting(lab)
+    probe = RigDetails { name: "Probe", description: "", required_hours: 5 }
+    elsewhere = Lab { ..lab, rig_id: lab.head.send(Server.rigs.add(probe)) }
+    moved = correct(elsewhere, id, march(12), 60)
+    expect correct(lab, moved, march(12), 60) fails e and e.message.contains("takes no new hours")
   })
 }

@@ -1,5 +1,6 @@
 // The test rigs that people train on.
 import calls { Edit }
+import time
 import server/backend { Staff, Tx, User }
 import ./access
 import ./corrections { ShownCorrection }
@@ -18,7 +19,12 @@ pub data RigDetails {
   is_retired: Bool = false,
 }
 
-pub data ListedRig { key id: Text, details: RigDetails, standings: List<Standing> }
+pub data ListedRig {
+  key id: Text,
+  details: RigDetails,
+  retired_on: time.Date?,
+  standings: List<Standing>,
+}
 
 export query list(user: User, db: State) -> List<ListedRig> {
   access.ledgers(db, user).map(ledger => listed(db, ledger))
@@ -53,6 +59,7 @@ fn listed(db: State, ledger: Ledger) -> ListedRig {
   ListedRig {
     id: ledger.log.rig_id,
     details: details_of(ledger.log.rig),
+    retired_on: ledger.log.rig.retired_on,
     standings: standings.on_rig(db, ledger),
   }
 }
@@ -60,11 +67,17 @@ fn listed(db: State, ledger: Ledger) -> ListedRig {
 export mutation add(_: Staff, edit db: State, edit tx: Tx, details: RigDetails) -> Text {
   id = tx.new_id()
   check_name_is_free(db, id, details.name)
-  db.rigs.insert(id, rig_with(details))
+  db.rigs.insert(id, rig_with(details, db.today(tx.now)))
   id
 }
 
-export mutation update(_: Staff, edit db: State, id: Text, change: Edit<RigDetails>) -> RigDetails {
+export mutation update(
+  _: Staff,
+  edit db: State,
+  edit tx: Tx,
+  id: Text,
+  change: Edit<RigDetails>,
+) -> RigDetails {
   saved = db.rigs.get(id) else fail calls.not_found("There's no such rig.")
   details = change.over(details_of(saved))
   check_name_is_free(db, id, details.name)
@@ -76,7 +89,8 @@ export mutation update(_: Staff, edit db: State, id: Text, change: Edit<RigDetai
     )
   }
 
-  db.rigs.put(id, rig_with(details))
+  retired_on = if saved.is_retired { saved.retired_on } else { some(db.today(tx.now)) }
+  db.rigs.put(id, rig_with(details, retired_on))
   details
 }
 
@@ -93,7 +107,14 @@ fn details_of(rig: Rig) -> RigDetails {
   RigDetails { name, description, required_hours, is_retired }
 }
 
-fn rig_with(details: RigDetails) -> Rig {
+// `retired_on` is only kept if the details say that it's retired.
+fn rig_with(details: RigDetails, retired_on: time.Date?) -> Rig {
   RigDetails { name, description, required_hours, is_retired } = details
-  Rig { name, description, required_hours, is_retired }
+  Rig {
+    name,
+    description,
+    required_hours,
+    is_retired,
+    retired_on: if is_retired { retired_on } else { none },
+  }
 }

@@ -1,5 +1,6 @@
 // One rig: who operates it, and its log.
 import icons { Icon }
+import locale
 import time
 import widgets/tabs
 import ../../src/account
@@ -42,7 +43,9 @@ view RigScreen(id: Text, edit show: Part = :operators) at "/rigs/{id}" in Shell 
         <button on.click={@is_founding = true}><Icon name={icons.flag}/>"Founders"</button>
       }
       if @rig.details.is_retired {
-        <span class="badge">"Retired"</span>
+        <span class="badge retired">
+          if @rig.retired_on is some(day) { "Retired on {locale.date(day)}" } else { "Retired" }
+        </span>
       } else {
         <a class="button primary" href="/hand-in?rig={id}">
           <Icon name={icons.plus}/>"Hand in hours"
