@@ -1,8 +1,10 @@
 import test_tabs { css }
-import server/scenarios
+import server/scenarios { anonymous }
+import ./account
 import ./impact { lines_of }
 import ./lab { february, new_lab }
 import ./main { play }
+import ./people
 
 test "moving or removing a founder reaches their trainees' trainees" with scenarios {
   play(() => {
@@ -84,5 +86,33 @@ test "a founder who had already earned the hours keeps their earlier day"
     _ = lab.train(lab.bo, lab.ann, 2, 600)
     lab.set_founder(lab.bo, february(20))
     expect lab.bo.client.open_tab("/").texts(css(".figure")) == ["Qualified since Feb 3, 2027"]
+  })
+}
+
+test "the lab head names a founder who has left, and their account stays disabled"
+    with scenarios, test_tabs {
+  play(() => {
+    lab = new_lab()
+    _ = lab.train(lab.bo, lab.cy, 2, 600)
+    lab.head.send(Server.people.set_disabled(lab.cy.id, true))
+    tab = lab.head.open_tab("/rigs/{lab.rig_id}")
+    tab.click("Founders")
+    expect tab.texts(css("dialog option"))
+      == ["Choose someone", "Ann", "Bo", "Cy (disabled)", "Lab head"]
+    tab.type("Person", lab.cy.id)
+    tab.type("Qualified from", "2027-01-05")
+    expect tab.texts(css(".impact .shifts li"))
+      == ["Cy Qualified from Jan 5, 2027", "Bo Qualified from Feb 3, 2027"]
+    tab.click("Name founder")
+
+    tab.click("Corrections")
+    expect tab.texts(css(".deed")) == [
+      "Lab head named Cy a founding operator from Jan 5, 2027",
+      "Lab head named Ann a founding operator from Feb 1, 2027",
+    ]
+    expect lab.head.send(Server.people.list()).first_where(it => it.id == lab.cy.id)?.status
+      == :disabled
+    expect anonymous().send(Server.account.sign_in("cy@example.com", "a-password")) fails e
+      and e.message == "That account has been disabled."
   })
 }
