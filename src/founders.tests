@@ -2,9 +2,10 @@ import test_tabs { css }
 import server/scenarios { anonymous }
 import ./account
 import ./impact { lines_of }
-import ./lab { february, new_lab }
+import ./lab { Colleague, february, new_lab, rows_of }
 import ./main { play }
-import ./people
+import ./people { id_of, invited }
+import ./roles { Role }
 
 test "moving or removing a founder reaches their trainees' trainees" with scenarios {
   play(() => {
@@ -114,5 +115,33 @@ test "the lab head names a founder who has left, and their account stays disable
       == :disabled
     expect anonymous().send(Server.account.sign_in("cy@example.com", "a-password")) fails e
       and e.message == "That account has been disabled."
+  })
+}
+
+test "the dialog offers every account once, and choosing one leaves it as it was"
+    with scenarios, test_tabs {
+  play(() => {
+    (lab, role, has_joined) = (new_lab(), each(Role.all), each(true, false))
+    if has_joined {
+      _ = invited("di", role, shown_as: "Di")
+    } else {
+      lab.head.send(Server.people.invite("Di", "di@example.com", role))
+    }
+
+    (di, is_disabled) = (Colleague { ..lab.ann, id: id_of(lab.head, "di") }, each(false, true))
+    if each(false, true) { lab.set_founder(di, february(9)) }
+    if is_disabled { lab.head.send(Server.people.set_disabled(di.id, true)) }
+    accounts = lab.head.send(Server.people.list())
+
+    tab = lab.head.open_tab("/rigs/{lab.rig_id}")
+    tab.click("Founders")
+    expect tab.count(css("dialog option")) == 1 + accounts.size
+    expect tab.texts(css("option[value='{di.id}']"))
+      == [if is_disabled { "Di (disabled)" } else { "Di" }]
+    tab.type("Person", di.id)
+    tab.type("Qualified from", "2027-02-05")
+    tab.click(css("dialog .primary"))
+    expect rows_of(tab, ".operators")[1] == "Di | Founder | Feb 5, 2027 | 0 h | "
+    expect lab.head.send(Server.people.list()) == accounts
   })
 }
