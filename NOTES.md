@@ -62,7 +62,7 @@ Who sees what
 - Any member may see what striking a signed entry would do.
 - Entries that are already on a retired rig can still be signed, returned, corrected or struck. A correction there may change the hours, and keep the day or move it earlier. It may move later only up to and including the day of retirement, and a refusal gives the last day allowed. One that moves the entry to a rig that's in use may have any day that has come, as a new entry there could.
 - A rig's page shows the lab's day on which it was retired. Bringing it back clears that day, retiring it again records the new one, and other edits leave it alone. If an earlier release retired it, it has no day, and a correction there can't move later at all.
-- Someone whose account is disabled keeps their qualifications, and what they signed stands. They can't be named as a supervisor, and an entry that was waiting for them stays unsigned until its trainee corrects or withdraws it.
+- Someone whose account is disabled keeps their qualifications, and what they signed stands. They can't be named as a supervisor, and an entry that was waiting for them stays unsigned until its trainee corrects or withdraws it. The founders dialog offers them, marked as disabled, and naming them leaves their account disabled.
 - Inviting an address that's already invited sends a new link, and gives that same person the name and role that were entered.
 - A withdrawn invitation frees its name. Once someone else is given that, the log shows the first as "Di (never joined)". Inviting someone anew doesn't carry over a founding day, or the entries that waited for them.
 - A name that changes by a second invitation, or by that mark, is recorded as any other renaming is, in the name of the lab head who caused it. A first name, a refused change, or saving the very same name records nothing.

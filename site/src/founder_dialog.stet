@@ -3,18 +3,17 @@ import calls
 import time
 import widgets/dialog
 import ../../src/founders { FounderPreview }
-import ../../src/people
+import ../../src/people { AccountStatus }
 import ../../src/rigs { ListedRig }
-import ../../src/shown { Named }
 import ./impact_view { ImpactView }
 import ./layout { Field }
 
-pub view FounderDialog(rig: ListedRig, me: Named, today: time.Date, on.close) {
-  live colleagues = Server.people.colleagues()
+pub view FounderDialog(rig: ListedRig, today: time.Date, on.close) {
+  live accounts = Server.people.list()
   live founding = rig.standings.filter(it => it.founder_since is not none)
-  live others = ((@colleagues else []) + [me]).filter(
-    person => not @founding.any(it => it.person.id == person.id)
-  )
+  live others = (@accounts else [])
+    .filter(person => not @founding.any(it => it.person.id == person.id))
+    .sorted_by(person => (person.is_me, person.name.lower_ascii()))
   var person_id = ""
   var since: time.Date? = today
   var is_removing = false
@@ -37,11 +36,12 @@ pub view FounderDialog(rig: ListedRig, me: Named, today: time.Date, on.close) {
           if not @founding.is_empty() {
             <optgroup label="Already founders">
               for it in @founding key it.person.id {
-                <option value={it.person.id}>{it.person.name}</option>
+                account = (@accounts else []).first_where(person => person.id == it.person.id)
+                <option value={it.person.id}>{label(it.person.name, account?.status)}</option>
               }
             </optgroup>
           }
-          for person in @others { <option value={person.id}>{person.name}</option> }
+          for person in @others { <option value={person.id}>{label(person.name, person.status)}</option> }
         </select>
       </label>
       <Field label="Qualified from" type="date" value={edit @since} disabled={@is_removing}/>
@@ -58,6 +58,11 @@ pub view FounderDialog(rig: ListedRig, me: Named, today: time.Date, on.close) {
       }
     </div>
   </dialog.Dialog>
+}
+
+// A founder whose invitation was withdrawn has no account.
+fn label(name: Str, status: AccountStatus?) -> Text {
+  if status == :disabled { "{name} (disabled)" } else { name }
 }
 
 view Proposal(rig_id: Text, person_id: Text, since: time.Date?, on.close) {

@@ -5,7 +5,6 @@ import time
 import widgets/tabs
 import ../../src/account
 import ../../src/rigs { ListedRig }
-import ../../src/shown { Named }
 import ./consequences { CorrectionList }
 import ./durations
 import ./entry_table { EntryTable }
@@ -96,12 +95,7 @@ view RigScreen(id: Text, edit show: Part = :operators) at "/rigs/{id}" in Shell 
     <EditRigDialog rig={@rig} on.close={@is_editing = false}/>
   }
   if @is_founding {
-    <FounderDialog
-      rig={@rig}
-      me={Named { id: @me.id, name: @me.name }}
-      today={@me.today}
-      on.close={@is_founding = false}
-    />
+    <FounderDialog rig={@rig} today={@me.today} on.close={@is_founding = false}/>
   }
 }
 
