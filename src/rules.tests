@@ -304,6 +304,36 @@ test "moving a founder or taking one off is listed, with both days" {
   expect broken_by_moving(monday, [founding("cy", monday, monday)]) == untrue_correction
 }
 
+const listed_twice = "no correction is listed twice"
+
+test "a strike or a reinstatement isn't listed twice, even with other consequences" {
+  saved = bos_entry(status: :signed, is_struck: each(false, true))
+  first = correction(if saved.is_struck { :reinstated("1") } else { :struck("1") })
+  reworded = Correction { ..first, shifts: [Shift { person_id: "bo", was: monday, becomes: none }] }
+  expect broken_by_flipping(saved, [first, each(first, reworded)]) == listed_twice
+}
+
+test "naming, moving or taking off a founder isn't listed twice" {
+  since = each(none, monday.plus_days(-1))
+  moved = founding("cy", monday, since)
+  expect broken_by_moving(since, [moved, moved]) == listed_twice
+
+  named_twice = broken_by("head", db => {
+    name_ann_a_founder(edit db, "head", monday)
+    db.corrections.insert(("rig", "again"), correction(founding("ann", none, monday)))
+  })
+
+  expect named_twice == listed_twice
+}
+
+test "one change may name someone a founder of two rigs, and list that on each" {
+  expect is_allowed("head", db => {
+    name_ann_a_founder(edit db, "head", monday)
+    db.founders.put(("spare", "ann"), monday)
+    db.corrections.insert(("spare", "next"), correction(founding("ann", none, monday)))
+  })
+}
+
 test "a day that hasn't come has no hours, and no day has more than 24" {
   var entry = bos_entry()
   entry.work.minutes = 240

@@ -175,3 +175,21 @@ test "Strike is stopped once if the preview grew while the lab head was typing"
     expect tab.texts(css(".verdict")) == ["Struck"]
   })
 }
+
+test "a strike, a reinstatement and a second strike are three corrections"
+    with scenarios, test_tabs {
+  play(() => {
+    lab = new_lab()
+    id = lab.train(lab.bo, lab.ann, 2, 300)
+    lab.strike(id)
+    plan = lab.head.send(Server.striking.preview(id))
+    lab.head.send(Server.striking.reinstate(Seen.of(plan), "It was the right rig."))
+    lab.strike(id)
+    expect lab.cy.client.open_tab("/rigs/{lab.rig_id}?show=corrections").texts(css(".deed")) == [
+      "Lab head struck Bo's 5 h on Feb 2, 2027",
+      "Lab head reinstated Bo's 5 h on Feb 2, 2027",
+      "Lab head struck Bo's 5 h on Feb 2, 2027",
+      "Lab head named Ann a founding operator from Feb 1, 2027",
+    ]
+  })
+}
