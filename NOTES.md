@@ -30,7 +30,7 @@ Entries
 The lab
 - Only the lab head adds or changes rigs, names founding operators, and sets the time zone.
 - A founder's day is never one that hasn't come.
-- Each strike or reinstatement of a signed entry, and each change of a founder, is listed in its rig's corrections. Nothing else is.
+- Each strike or reinstatement of a signed entry, and each change of a founder, is listed exactly once in its rig's corrections. Nothing else is.
 - A rig's required hours never change once an entry on it has been signed, even if every signed entry is now struck.
 - No person or rig is given a name that another has, whatever its capitals, spacing or invisible characters.
 - Only the lab head sets the name that someone goes by, and nobody who is named in the log is ever removed from it.

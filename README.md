@@ -44,7 +44,7 @@ Open http://127.0.0.1:8081 and sign in as that lab head. Under People, rename yo
 - A rig's required hours never change once an entry on it has been signed, struck or not.
 - No entry is reworded or deleted, no rig or name is removed, and no line of history or past correction is changed.
 - Each step in an entry's life adds exactly one line to its history, with that step, its author and its time. No other line is added.
-- Each strike or reinstatement of a signed entry, and each change of a founder, is listed on its rig with its author and time. Nothing else is listed there. The moves that a listing keeps are proved only for today's mutations.
+- Each strike or reinstatement of a signed entry, and each change of a founder, is listed exactly once on its rig, with its author and time. Nothing else is listed there. The moves that a listing keeps are proved only for today's mutations.
 
 **Privacy** (src/access.stet and src/proofs/privacy.stet):
 - The functions that fetch an entry or a rig's log give an entry that was never signed only to its trainee, its supervisor and a lab head. The queue that a supervisor is sent has every entry that waits for them, and no other.
@@ -55,7 +55,6 @@ Open http://127.0.0.1:8081 and sign in as that lab head. Under People, rename yo
 - They take Stet's store, dates and sign-in on trust. Which day it is in the lab, and which rank is the lab head's, are only tested.
 - The rules on saved data are about changes that this program makes. They don't go back over rows that an earlier release saved.
 - They say nothing of a call that panics, or that's over one of the server's limits on size or time. Neither saves anything.
-- They don't stop a later mutation from listing one correction twice.
 - They end at the server's replies, and don't cover the page.
 
 ## What's checked as it runs

@@ -252,6 +252,16 @@ fn is_listed(before: State, after: State, rig_id: Str, change: Change) -> Bool {
   })
 }
 
+// A copy on another rig, or in a later change, is untrue, which the next rule catches.
+pub fn corrections_are_listed_once(before: State, after: State) -> Bool {
+  after.corrections.all_changes(before.corrections, (key, _, added) => {
+    correction = added else return true
+    after.corrections.all_changes(before.corrections, (other_key, _, other) => {
+      other_key == key or other_key.0 != key.0 or other?.change != correction.change
+    })
+  })
+}
+
 pub fn corrections_are_true(before: State, after: State, tx: Tx) -> Bool {
   after.corrections.all_changes(before.corrections, ((rig_id, _), _, added) => {
     correction = added else return true

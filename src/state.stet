@@ -182,6 +182,9 @@ pub State is saved_state.Stored {
     )
     proved require kept_foundings
 
+    kept_once = tx.keeps_rule("no correction is listed twice", rules.corrections_are_listed_once(before, after))
+    proved require kept_once
+
     kept_corrections = tx.keeps_rule(
       "a correction says what was done, by whom and when",
       rules.corrections_are_true(before, after, tx),
