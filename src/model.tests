@@ -2,7 +2,7 @@
 // server's code. It covers what the proofs stop short of: who each call is made as, the replies
 // that have no claim, and what's still there after a restart.
 import calls { Edit, Seen }
-import server/scenarios { kill, start }
+import server/scenarios { kill, move_clock, start }
 import ./account
 import ./entries { Hours }
 import ./founders
@@ -10,8 +10,10 @@ import ./impact { Impact }
 import ./lab { Colleague, february, new_lab }
 import ./logbook
 import ./main { play }
+import ./people
 import ./reading
-import ./records { Minutes, Status }
+import ./records { Minutes, Status, UserName }
+import ./renamings { ShownRenaming }
 import ./rigs { RigDetails }
 import ./striking
 
@@ -19,9 +21,14 @@ import ./striking
 type Someone = ann | bo | cy | head
 type Day = Int where 1 <= it <= 6
 
-table Bench | hours: Int {
-  balance   | 10
-  probe     | 5
+type Bench = balance | probe
+type Requirement = Int where it == 5 or it == 10
+
+table Name | text: Str {
+  ann      | "Ann"
+  loud_ann | "ANN"
+  cy       | "Cy"
+  spare    | "X"
 }
 
 table Length | minutes: Minutes {
@@ -32,7 +39,7 @@ table Length | minutes: Minutes {
 }
 
 data Run { bench: Bench, trainee: Someone, supervisor: Someone, day: Day, length: Length }
-type Deed = sign | give_back | withdraw | correct(Bench, Length) | strike | reinstate
+type Deed = sign | give_back | withdraw | correct(Bench, Length, Day) | strike | reinstate
 
 // A deed is done by whoever it's meant for, unless someone else is named.
 type Action =
@@ -40,7 +47,9 @@ type Action =
   | train(Run)
   | act(deed: Deed, entry: u8, instead: Someone?)
   | found(Bench, Someone, Day?)
-  | retire_or_restore(Bench)
+  | retire_or_restore(Bench, Day)
+  | set_requirement(Bench, Requirement)
+  | rename(Someone, Name)
   | restart
 
 type Actions = List<Action> where it.size <= 24
@@ -53,12 +62,17 @@ data Slip {
   steps: List<(Text, Someone)>,
   status: Status = :waiting,
   is_struck: Bool = false,
+  renamings_before: Int,
 }
 
 data Paper {
   slips: List<Slip> = [],
   founders: Map<(Bench, Someone), Int> = Map(),
-  retired: Set<Bench> = Set(),
+  retired: Map<Bench, Int> = Map(),  // with the day
+  required_hours: List<Int> = [10, 5],
+  correction_counts: List<Int> = [1, 0],
+  names: List<Text> = ["Ann", "Bo", "Cy", "Lab head"],
+  renamings: List<(Someone, Text, Text)> = [],
 }
 
 // A clerk goes through the calendar a day at a time.
@@ -66,7 +80,8 @@ fn Paper.first_day(self, bench: Bench, person: Someone) -> Int? {
   var first_days = Map<Someone, Int>(), earned = Map<Someone, Int>()
   for day in 1..=7 {
     for it in Someone.all {
-      is_ready = @founders.get((bench, it)) == day or (earned.get(it) else 0) >= bench.hours * 60
+      is_ready = @founders.get((bench, it)) == day
+        or (earned.get(it) else 0) >= @required_hours[Int(bench)] * 60
       if is_ready and not first_days.has(it) { first_days[it] = day }
     }
 
@@ -83,6 +98,15 @@ fn Paper.first_day(self, bench: Bench, person: Someone) -> Int? {
   }
 
   first_days.get(person)
+}
+
+fn Paper.add_slip(edit self, id: Str, run: Run) {
+  @slips.push(Slip {
+    id,
+    run,
+    steps: [("handed_in", run.trainee)],
+    renamings_before: @renamings.size,
+  })
 }
 
 fn Paper.verdict(self, slip: Slip) -> Text {
@@ -113,7 +137,7 @@ fn Slip.concerns(self, person: Someone) -> Bool {
 fn Slip.is_for(self, deed: Deed) -> Someone {
   match deed {
     :sign | :give_back => @run.supervisor
-    :withdraw | :correct(_, _) => @run.trainee
+    :withdraw | :correct(_, _, _) => @run.trainee
     :strike | :reinstate => :head
   }
 }
@@ -121,7 +145,7 @@ fn Slip.is_for(self, deed: Deed) -> Someone {
 fn Slip.is_open_to(self, deed: Deed) -> Bool {
   match deed {
     :sign | :give_back => @status == :waiting and not @is_struck
-    :withdraw | :correct(_, _) => @status is :waiting | :returned and not @is_struck
+    :withdraw | :correct(_, _, _) => @status is :waiting | :returned and not @is_struck
     :strike => @status is :waiting | :returned | :signed and not @is_struck
     :reinstate => @is_struck
   }
@@ -132,7 +156,7 @@ fn Slip.note(edit self, deed: Deed, person: Someone) {
     :sign => @status = :signed
     :give_back => @status = :returned
     :withdraw => @status = :withdrawn
-    :correct(_, _) => @status = :corrected
+    :correct(_, _, _) => @status = :corrected
     :strike | :reinstate => @is_struck = deed is :strike
   }
 
@@ -184,7 +208,7 @@ fn attempt<T>(call: fn() -> T fails calls.CallError) -> T? {
 fn Trial.hand_in(edit self, run: Run) -> Bool {
   id = attempt(() => @of(run.trainee).client.send(Server.entries.hand_in(@hours(run))))
   var next = copy @paper
-  next.slips.push(Slip { id: id else "", run, steps: [("handed_in", run.trainee)] })
+  next.add_slip(id else "", run)
   expect (id is not none) == (next.is_in_order() and not next.retired.has(run.bench))
   if id is not none { @paper = next }
   id is not none
@@ -201,13 +225,19 @@ fn Trial.act(edit self, deed: Deed, at: Int, instead: Someone?) {
     :sign => client.send(Server.entries.sign(slip.id))
     :give_back => client.send(Server.entries.give_back(slip.id, "No."))
     :withdraw => client.send(Server.entries.withdraw(slip.id))
-    :correct(bench, length) => {
-      run = Run { ..slip.run, bench, length }
-      if bench != slip.run.bench and next.retired.has(bench) { is_allowed = false }
-      next.slips.push(Slip { id: "", run, steps: [("handed_in", person)] })
+    :correct(bench, length, day) => {
+      run = Run { ..slip.run, bench, length, day }
+      if next.retired.get(bench) is some(retired_on) {
+        if bench != slip.run.bench or (day > slip.run.day and day > retired_on) {
+          is_allowed = false
+        }
+      }
+
+      next.add_slip("", run)
       next.slips[@paper.slips.size].id = client.send(Server.entries.correct(slip.id, @hours(run)))
     }
     :strike | :reinstate => {
+      if slip.status == :signed { next.correction_counts[Int(slip.run.bench)] += 1 }
       plan = @of(:head).client.send(Server.striking.preview(slip.id))
       if is_allowed { @expect_impact(plan.impact, slip.run.bench, next) }
       client.send(
@@ -228,6 +258,7 @@ fn Trial.found(edit self, bench: Bench, person: Someone, since: Day?) {
   var next = copy @paper
   _ = next.founders.swap_remove((bench, person))
   if since is some(day) { next.founders[(bench, person)] = day }
+  if since != @paper.founders.get((bench, person)) { next.correction_counts[Int(bench)] += 1 }
 
   head = copy @of(:head).client
   plan = head.send(
@@ -238,18 +269,40 @@ fn Trial.found(edit self, bench: Bench, person: Someone, since: Day?) {
   @paper = next
 }
 
-fn Trial.retire_or_restore(edit self, bench: Bench) {
+fn Trial.edit_rig(self, bench: Bench, make_edit: fn(edit RigDetails)) -> Bool {
   (head, id) = (copy @of(:head).client, copy @rig_ids[Int(bench)])
   was = head.send(Server.rigs.one(id)).rig.details
-  _ = head.send(Server.rigs.update(id, Edit.of(was, RigDetails {
-    ..was,
-    is_retired: not was.is_retired,
-  })))
+  var details = copy was
+  make_edit(edit details)
+  attempt(() => head.send(Server.rigs.update(id, Edit.of(was, details)))) is not none
+}
 
-  if @paper.retired.has(bench) {
-    _ = @paper.retired.swap_remove(bench)
-  } else {
-    @paper.retired.add(bench)
+// The server's clock is put back to `day` for this, so that entries fall on both sides of it.
+fn Trial.retire_or_restore(edit self, bench: Bench, day: Day) {
+  days_ago = 24h * (29 - day)
+  move_clock(0s - days_ago)
+  expect @edit_rig(bench, it => { it.is_retired = not it.is_retired })
+  move_clock(days_ago)
+  if @paper.retired.swap_remove(bench) is none { @paper.retired[bench] = day }
+}
+
+fn Trial.set_requirement(edit self, bench: Bench, hours: Requirement) {
+  is_fixed = @paper.slips.any(it => it.run.bench == bench and it.status == :signed)
+  is_accepted = @edit_rig(bench, it => { it.required_hours = hours })
+  expect is_accepted == (not is_fixed or hours == @paper.required_hours[Int(bench)])
+  if is_accepted { @paper.required_hours[Int(bench)] = hours }
+}
+
+fn Trial.rename(edit self, person: Someone, name: Str) {
+  was = copy @paper.names[Int(person)]
+  call = Server.people.rename(@of(person).id, Edit.of(UserName(was), UserName(name)))
+  is_accepted = attempt(() => @of(:head).client.send(call)) is not none
+  expect is_accepted == Someone.all.all(
+    it => it == person or @paper.names[Int(it)].lower_ascii() != name.lower_ascii()
+  )
+  if is_accepted and name != was {
+    @paper.names[Int(person)] = name
+    @paper.renamings.push((person, was, name))
   }
 }
 
@@ -266,6 +319,11 @@ fn Trial.expect_impact(self, impact: Impact, bench: Bench, next: Paper) {
 
   flipped = @paper.slips.filter(it => next.slips.has(it) and next.verdict(it) != @paper.verdict(it))
   expect impact.flipped.map(it => copy it.id).sorted() == flipped.map(it => copy it.id).sorted()
+}
+
+fn Trial.expect_renamings(self, shown: [ShownRenaming], written: [(Someone, Text, Text)]) {
+  expect shown.map(it => (copy it.person.id, copy it.was, copy it.becomes))
+    == written.map(it => (copy @of(it.0).id, copy it.1, copy it.2))
 }
 
 fn Trial.expect_same_to(self, reader: Someone) {
@@ -296,6 +354,23 @@ fn Trial.expect_same_to(self, reader: Someone) {
     expect (history is not none) == visible.has(slip)
     steps = slip.steps.filter(_ => slip.concerns(reader)).map(it => (copy it.0, copy @of(it.1).id))
     expect (history else []).map(it => (Text(it.step.name), copy it.author.id)) == steps
+
+    renamed = attempt(() => client.send(Server.renamings.of_entry(slip.id)))
+    expect (renamed is not none) == visible.has(slip)
+    if renamed is some(shown) {
+      since = paper.renamings[slip.renamings_before..]
+      @expect_renamings(
+        shown,
+        since.filter(it => it.0 == slip.run.trainee or it.0 == slip.run.supervisor),
+      )
+    }
+  }
+
+  @expect_renamings(client.send(Server.renamings.list()), paper.renamings.reversed())
+  for bench in Bench.all {
+    page = client.send(Server.rigs.one(@rig_ids[Int(bench)]))
+    expect page.rig.retired_on == paper.retired.get(bench).map(day => february(day))
+    expect page.corrections.size == paper.correction_counts[Int(bench)]
   }
 
   queue = paper.slips.filter(it => it.run.supervisor == reader and it.is_open_to(:sign))
@@ -323,7 +398,9 @@ test "the server agrees with a paper logbook" (actions: Actions) with scenarios 
         :train(run) => if trial.hand_in(run) { trial.act(:sign, count, none) }
         :act(deed, entry, instead) => trial.act(deed, Int(entry) % count, instead)
         :found(bench, person, since) => trial.found(bench, person, since)
-        :retire_or_restore(bench) => trial.retire_or_restore(bench)
+        :retire_or_restore(bench, day) => trial.retire_or_restore(bench, day)
+        :set_requirement(bench, hours) => trial.set_requirement(bench, hours)
+        :rename(person, name) => trial.rename(person, name.text)
         :restart => {
           kill()
           start([])
