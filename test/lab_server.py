@@ -1,5 +1,5 @@
 """What the scripts share: the built server, and people who call its real routes."""
-import contextlib, datetime, http.client, json, os, re, socket, subprocess, sys, tempfile, time, uuid
+import contextlib, datetime, http.client, json, os, re, shutil, socket, subprocess, sys, tempfile, time, uuid
 
 FIRST_DAY = datetime.date(2020, 1, 1)
 PASSWORD = "a-long-test-password"
@@ -83,9 +83,11 @@ def is_listening(port):
 
 
 @contextlib.contextmanager
-def new_lab():
+def new_lab(saved_zip=None):
     port = int(os.environ["PORT"])
     with tempfile.TemporaryDirectory() as folder, open(f"{folder}/log", "w") as log:
+        if saved_zip:
+            shutil.unpack_archive(saved_zip, f"{folder}/data")
         settings = {"SMTP": "log", "DATA": f"{folder}/data", "ADMIN_EMAIL": "head@example.com", "ADMIN_PASSWORD": PASSWORD}
         server = subprocess.Popen([os.environ["PROGRAM"]], env=os.environ | settings, stdout=log, stderr=log)
         try:
