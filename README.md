@@ -2,7 +2,7 @@
 
 A wind tunnel's training log, in which supervised hours count only if the supervisor was qualified on that day.
 
-Trainees hand in their hours on each rig, and the colleague who supervised them signs or returns the entry. Enough counted hours qualify them to supervise from the next day. Each rig's page draws who trained whom, and each entry's page shows which qualifications would be delayed or undone if it were struck. The lab head invites people, adds rigs, names their founding operators, and strikes or reinstates entries. Every member can read who was renamed, by whom and when. NOTES.md has the rules in full, and the questions that are still open.
+Trainees hand in their hours on each rig, and the colleague who supervised them signs or returns the entry. Enough counted hours qualify them to supervise from the next day. Each rig's page draws who trained whom, and each entry's page shows which qualifications would be delayed or undone if it were struck. The lab head invites people, adds rigs, names their founding operators, and strikes or reinstates entries. Every member can read who was renamed, by whom and when. NOTES.md has the rules in full.
 
 ## Starting it
 
@@ -17,6 +17,7 @@ Open http://127.0.0.1:8081 and sign in as that lab head. Under People, rename yo
 
 - **Earlier renamings can't be recovered.** The list begins with the first release that recorded them, so an older entry may show a name that its signer didn't have then.
 - **A rig that was already retired has no known day of retirement.** A correction there can keep its entry's day or move earlier, but can't move later at all, even back to a day that it had before.
+- Going back to a release from before those two were recorded takes a backup, since it refuses data that has either.
 
 ## What's proved
 
@@ -34,15 +35,21 @@ Open http://127.0.0.1:8081 and sign in as that lab head. Under People, rename yo
 - If a strike, a reinstatement or a change of founder is accepted, no other entry or founder changes, and no rig. Anyone who compares the saved log before and after finds exactly what the lab head was shown, and the correction that's listed keeps the same moves. So a preview whose consequences have changed is never accepted. That an up-to-date one is accepted is only tested.
 
 **Handing in and signing** (src/entries.stet):
-- Handing in, signing, returning and withdrawing are accepted exactly when NOTES.md allows them. None of them changes any other entry. An entry is saved with the rig, day, hours and supervisor that were sent. When a trainee's correction is accepted is only tested.
+- Handing in, signing, returning and withdrawing are accepted exactly when NOTES.md allows them. None of them changes any other entry. An entry is saved with the rig, day, hours and supervisor that were sent. A correction is refused on account of a retired rig exactly when NOTES.md says. When it's accepted otherwise, and the day that a refusal gives, are only tested.
+
+**Renamings** (src/renamings.stet):
+- The lab's list has every recorded renaming, with its own person, names, author and time, and nothing else.
+- An entry's list is sent to just those who may see the entry. It has just those renamings of its trainee and supervisor whose ids come after the entry's. That those are the ones made since it was handed in is only tested.
 
 **Every mutation,** including any that's added later (src/state.stet and src/rules.stet):
 - People hand in only their own hours, unsigned. Only the named supervisor signs or returns an entry, and only its trainee withdraws or corrects it. None of that happens to an entry that's signed or struck.
 - Only a lab head strikes or reinstates an entry, changes a rig, a founder or the time zone, or renames someone.
+- Each change to a person's name adds exactly one record, with the old name, the new one, its author and its time. Nothing else is recorded there.
 - No entry or founder is given a day that hasn't come, and no change takes someone over 24 hours on one day.
 - A retired rig takes no new entry, unless it corrects one that's already there. A corrected entry is replaced by exactly one other.
+- Retiring a rig records the lab's day, which stays until the rig is brought back. No correction that stays on a retired rig moves work forward to a day after that, or forward at all if the day isn't known.
 - A rig's required hours never change once an entry on it has been signed, struck or not.
-- No entry is reworded or deleted, no rig or name is removed, and no line of history or past correction is changed.
+- No entry is reworded or deleted, no rig or name is removed, and no line of history, past correction or renaming is changed or removed.
 - Each step in an entry's life adds exactly one line to its history, with that step, its author and its time. No other line is added.
 - Each strike or reinstatement of a signed entry, and each change of a founder, is listed exactly once on its rig, with its author and time. Nothing else is listed there. The moves that a listing keeps are proved only for today's mutations.
 
@@ -66,13 +73,13 @@ The compiler also refuses code that sets someone's password or address for them,
 ## What's only tested
 
 - That no route tells a bystander of an unsigned entry or an email address, and that no other route gives away anything about a remark. Each of those tests plays a scene twice with a different secret, and compares all that an outsider is sent. A new query could read the table of entries without asking src/access.stet, and only those tests would notice.
-- Logbooks, the list of rigs, the spreadsheet, the details in a supervisor's queue, people's names, and the order of each list. src/model.tests compares the server with a paper logbook on generated actions.
+- Logbooks, the list of rigs, the spreadsheet, the details in a supervisor's queue, the name that's shown for each person, and the order of each list. src/model.tests compares the server with a paper logbook on generated actions.
 - That a return, a strike and a reinstatement need a reason, and that a note or a reason is saved as it was written.
 - Accounts, invitations and roles.
 - That no generated request makes the server panic.
 - Everything on the page: its totals, tables and drawing are read back and compared with answers worked out by hand.
 - Races, lost replies, crashes and restarts.
-- test/large_lab.py fills the built server with 40 people and 5,000 entries, and compares it with an independent count. test/far_reach.py makes each kind of correction with 10,000 entries resting on it, and test/flood.py checks that one member's heap of entries makes no screen grow faster than the log.
+- test/large_lab.py fills the built server with 40 people and 5,000 entries, and compares it with an independent count. test/far_reach.py makes each kind of correction with 10,000 entries resting on it, and test/flood.py checks that one member's heap of entries makes no screen grow faster than the log. test/earlier_data.py opens data that an earlier release saved.
 
 ## Finding your way
 
