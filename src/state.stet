@@ -19,7 +19,8 @@ pub type State {
   // By user id. Show these to others, and not email addresses.
   pub names: store.Table<Text, UserName> = store.Table(),
 
-  // By the person's id and the renaming's.
+  // By the person's id and the renaming's. That's from `tx.new_id`, so it sorts after those of the
+  // entries that were already handed in.
   pub renamings: store.Table<(Text, Text), Renaming> = store.Table(),
   pub rigs: store.Table<Text, Rig> = store.Table(),  // by id
 
@@ -182,7 +183,10 @@ pub State is saved_state.Stored {
     )
     proved require kept_foundings
 
-    kept_once = tx.keeps_rule("no correction is listed twice", rules.corrections_are_listed_once(before, after))
+    kept_once = tx.keeps_rule(
+      "no correction is listed twice",
+      rules.corrections_are_listed_once(before, after),
+    )
     proved require kept_once
 
     kept_corrections = tx.keeps_rule(

@@ -41,7 +41,9 @@ pub view FounderDialog(rig: ListedRig, today: time.Date, on.close) {
               }
             </optgroup>
           }
-          for person in @others { <option value={person.id}>{label(person.name, person.status)}</option> }
+          for person in @others {
+            <option value={person.id}>{label(person.name, person.status)}</option>
+          }
         </select>
       </label>
       <Field label="Qualified from" type="date" value={edit @since} disabled={@is_removing}/>
