@@ -5,6 +5,8 @@
 
 /* The frame */
 .me { display: flex; align-items: center; gap: .5rem; color: inherit; text-decoration: none }
+/* The lab head's five links only fit a small window's top bar with less beside them. */
+@media (48rem < width < 66rem) { .shell > header nav svg, .me .wide-only { display: none } }
 .cards { display: grid; gap: 1rem; grid-template-columns: repeat(auto-fill, minmax(min(19rem, 100%), 1fr)); padding: 0; list-style: none }
 
 .narrow-card { max-width: 36rem }
