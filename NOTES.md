@@ -2,16 +2,21 @@
 
 ## Open questions for the owner
 
-There are none.
+- Whom does a correction "reach"? As with strikes, it's taken to be those whose qualified days it changed. A trainee who only lost counted hours doesn't get it in their logbook, though the entry's page says why.
+- Should a listed correction also keep the entries that stopped or started counting? As before, it keeps everyone's days, and only the preview lists the entries.
 
 ## Rules that must always hold
 
 Counting
 - Hours count only if they're signed, aren't struck, and their signer was qualified on that rig on the day worked.
-- A person is qualified on a rig on a given day if they were a founding operator by then, or if their counted hours from earlier days reach what the rig requires. There's no other way.
+- A person is qualified on a rig on a given day if none of their suspensions there covers it, and they were a founding operator by then or their counted hours from earlier days reach what the rig requires. There's no other way.
+- No hours count if their signer was suspended on that rig on the day worked.
+- A suspension covers the days from its first: through its last day, through the day worked that completes its refresher, or until further notice. Refresher hours are the person's counted hours on that rig from after its first day. A cancelled one covers no day.
+- A new suspension never qualifies anyone on a day when they weren't, and changes nobody's standing before its first day.
 - Striking an entry carries through every later generation of trainees.
-- Striking an entry never qualifies anyone sooner, and changes nobody's standing on or before the day worked.
+- Striking an entry never qualifies anyone sooner, never ends a suspension sooner, and changes nobody's standing on or before the day worked.
 - People can't qualify each other out of nothing: every qualification goes back to a founding operator.
+- A preview lists everyone whose qualified days would change at all, and the listed correction keeps those changes.
 - The lab head's correction does just what its preview showed. If the consequences have changed since, it's refused.
 
 Entries
@@ -29,8 +34,9 @@ Entries
 
 The lab
 - Only the lab head adds or changes rigs, names founding operators, and sets the time zone.
-- A founder's day is never one that hasn't come.
-- Each strike or reinstatement of a signed entry, and each change of a founder, is listed exactly once in its rig's corrections. Nothing else is.
+- Only the lab head suspends someone, or changes or cancels a suspension. Each of those needs a reason, which is never changed or removed. A suspension never moves to another person or rig.
+- A founder's day, or a suspension's first day, is never one that hasn't come. A suspension's last day is never before its first.
+- Each strike or reinstatement of a signed entry, each change of a founder, and each making, change or cancelling of a suspension is listed exactly once in its rig's corrections. Nothing else is.
 - A rig's required hours never change once an entry on it has been signed, even if every signed entry is now struck.
 - No person or rig is given a name that another has, whatever its capitals, spacing or invisible characters.
 - Only the lab head sets the name that someone goes by, and nobody who is named in the log is ever removed from it.
@@ -40,6 +46,7 @@ Who sees what
 - A visitor sees nothing. People join only by the lab head's invitation.
 - Every member sees the rigs, who is qualified, who trained whom, the lab head's corrections, and the people, day and hours of every entry that has been signed.
 - An entry that was never signed is seen only by its trainee, its supervisor and the lab head. So is all that's written on any entry: the trainee's note, and the reason for a return, a strike or a reinstatement.
+- Every member sees a suspension and its terms. Nobody but the suspended person and lab heads can learn its reasons.
 - Every member can read the list of renamings, which is apart from the corrections. Everyone who may see an entry also sees each renaming of its trainee or supervisor since it was handed in.
 - Only the lab head sees email addresses.
 
@@ -50,15 +57,23 @@ Who sees what
 - Someone may sign for a day on which they weren't qualified, and both people are warned that the hours don't count. If the signer's own hours are signed later and qualify them for that day, the hours that they supervised count too.
 - Up to 24 hours can be handed in for today, however early it is. It's for the supervisor to notice.
 - There's no limit on unsigned entries, and they're returned or struck one at a time.
-- Hours that someone works once they're qualified still count in their total, but aren't part of who trained them.
+- "Qualified from" is the first day on which someone really is qualified, so a suspension can delay it. Hours from that day on still count in their total, but aren't part of who trained them, even as a refresher.
+- Anyone in the lab can be suspended, on any rig, even a retired one. That includes trainees, disabled people and lab heads, who may suspend themselves and change their own suspension. Disabling an account suspends nobody.
+- Someone who's suspended can still sign, and their own hours still count.
+- A refresher is from 1 to 5,000 whole hours. Suspensions may overlap, and the same hours go toward each.
+- Saving a suspension with the terms that it already has lists nothing, and its reason isn't kept. A new suspension is always listed, even if its terms are the same as another's.
+- A cancelled suspension leaves the rig's list of suspensions, and can't be brought back. Its terms and reasons stay in the corrections.
+- A correction is in the logbook of everyone whose qualified days it changed. One about a suspension is also in that person's.
+- Someone who's suspended today shows as "Suspended", and is counted neither as qualified nor as in training. If several suspensions cover today, the drawing gives the one with the most left, and the other screens give them all.
+- Someone with no hours on a rig, who isn't a founder, is among its operators only while they're suspended.
 - For a new syllabus, the lab head retires the rig and adds it again under another name. Entries that were never signed don't fix a rig's required hours, and its other details can always change.
-- Someone appears in the drawing once they're a founder, or once some of their hours count.
+- Someone appears in the drawing once they're a founder, or once some of their hours count, and also while they're suspended.
 - A founder's day can be in the past. A founder who had already earned the hours keeps the earlier day.
 - A lab head may name themselves a founder, and may strike an entry that they worked or signed. The record says who did.
 - A waiting entry shows up to five of its trainee's other entries on that rig and day, in case one is a double, and counts the rest.
 - A return, a strike and a reinstatement each need a reason.
 - The lab head can strike an entry that's waiting, returned or signed. Reinstating puts it back as it was, unless that would make over 24 hours in its day.
-- A strike, a reinstatement or a change of founder can reach about 100,000 entries, or 25,000 if every name is as long as it can be. A larger one is refused as too large.
+- A strike, a reinstatement, or a change of a founder or a suspension can reach about 100,000 entries, or 25,000 if every name is as long as it can be. A larger one is refused as too large.
 - Any member may see what striking a signed entry would do.
 - Entries that are already on a retired rig can still be signed, returned, corrected or struck. A correction there may change the hours, and keep the day or move it earlier. It may move later only up to and including the day of retirement, and a refusal gives the last day allowed. One that moves the entry to a rig that's in use may have any day that has come, as a new entry there could.
 - A rig's page shows the lab's day on which it was retired. Bringing it back clears that day, retiring it again records the new one, and other edits leave it alone. If an earlier release retired it, it has no day, and a correction there can't move later at all.
