@@ -1,4 +1,4 @@
-// One rig's entries and founders, and what they come to.
+// One rig's entries, founders and suspensions, and what they come to.
 part proofs/comparing
 part proofs/lineage
 part proofs/log_facts
@@ -6,20 +6,28 @@ part proofs/what_if
 
 import time
 import ./proofs/sums
-import ./qualifying { Facts, FirstDays, has_begun, Session }
-import ./records { Entry, Rig, Shift }
+import ./qualifying {
+  after_every_day, applies, Cover, Facts, FirstDays, has_begun, may_supervise, Roster, Session,
+}
+import ./records { Entry, Rig, Shift, Span, Suspension }
+import ./spans { has_day, have_day }
 
 pub data Line { id: Text, entry: Entry }
 
-// `founders` has the day from which each is qualified, by their id.
-pub data RigLog { rig_id: Text, rig: Rig, founders: Map<Text, time.Date>, lines: List<Line> }
+pub data RigLog {
+  rig_id: Text,
+  rig: Rig,
+  founders: Map<Text, time.Date>,              // the day from which each is qualified, by their id
+  suspensions: Map<Text, Suspension> = Map(),  // by id
+  lines: List<Line>,
+}
 
 // What an entry amounts to. One that's `void` is signed, by someone who wasn't qualified that day.
 pub type Verdict = counts | void | waiting | returned | withdrawn | corrected | struck
 
 // A log, with who is qualified by it. The two can't get out of step.
-pub type Ledger { pub readonly log: RigLog, first_days: FirstDays }
-  claim follows_log(@first_days, @log)
+pub type Ledger { pub readonly log: RigLog, roster: Roster }
+  claim follows_log(@roster, @log)
   // No entry is counted twice.
   claim @log.lines.all_distinct(line => line.id)
 
@@ -27,34 +35,69 @@ pub type Ledger { pub readonly log: RigLog, first_days: FirstDays }
 // These call none of the code below, so that a slip there can't change the rule along with it.
 
 pub spec fn Ledger.qualifies(self, person: Str, day: Int) -> Bool {
-  has_begun(@first_days, person, day)
+  may_supervise(@roster, person, day)
 }
 
-pub spec fn Ledger.is_counted(self, entry: Entry) -> Bool { counts(entry, @first_days) }
+pub spec fn Ledger.is_counted(self, entry: Entry) -> Bool { counts(entry, @roster) }
+
+// The hours that have gone toward this suspension's refresher by the morning of `day`.
+pub spec fn Ledger.refresher_minutes(self, it: Suspension, day: Int) -> Int {
+  @log.lines.sum(line => refreshed(line.entry, @roster, it, day))
+}
+
+pub spec fn Ledger.is_in_force(self, it: Suspension, day: Int) -> Bool {
+  applies(it.terms, day, @refresher_minutes(it, day))
+}
+
+pub spec fn Ledger.suspends(self, person: Str, day: Int) -> Bool {
+  any id: Text {
+    @log.suspensions.get(id) is some(it) and it.person_id == person and @is_in_force(it, day)
+  }
+}
 
 spec fn is_founder(log: RigLog, person: Str, day: Int) -> Bool {
   log.founders.get(person) is some(since) and since.day_number() <= day
 }
 
-spec fn counts(entry: Entry, first_days: FirstDays) -> Bool {
+spec fn counts(entry: Entry, roster: Roster) -> Bool {
   entry.status is :signed
     and not entry.is_struck
-    and has_begun(first_days, entry.work.supervisor_id, entry.work.day.day_number())
+    and may_supervise(roster, entry.work.supervisor_id, entry.work.day.day_number())
 }
 
 // What an entry gives `person` by the morning of `day`.
-spec fn earned(entry: Entry, first_days: FirstDays, person: Str, day: Int) -> Int {
+spec fn earned(entry: Entry, roster: Roster, person: Str, day: Int) -> Int {
   work = entry.work
   is_theirs = work.trainee_id == person and work.day.day_number() < day
-  if is_theirs and counts(entry, first_days) { work.minutes } else { 0 }
+  if is_theirs and counts(entry, roster) { work.minutes } else { 0 }
 }
 
-spec fn follows_log(first_days: FirstDays, log: RigLog) -> Bool {
-  every person: Text, day: Int {
-    minutes = log.lines.sum(line => earned(line.entry, first_days, person, day))
-    has_begun(first_days, person, day)
+spec fn refreshed(entry: Entry, roster: Roster, it: Suspension, day: Int) -> Int {
+  is_later = entry.work.day.day_number() > it.terms.first_day.day_number()
+  if is_later { earned(entry, roster, it.person_id, day) } else { 0 }
+}
+
+spec fn follows_log(roster: Roster, log: RigLog) -> Bool {
+  has_first_days = every person: Text, day: Int {
+    minutes = log.lines.sum(line => earned(line.entry, roster, person, day))
+    has_begun(roster.first_days, person, day)
       == (is_founder(log, person, day) or minutes >= log.rig.required_hours * 60)
   }
+
+  has_first_days
+    and qualifying.are_covers_of(roster.covers, log.suspensions)
+    and every cover in roster.covers { follows_lines(cover, roster, log.lines) }
+}
+
+spec fn follows_lines(cover: Cover, roster: Roster, lines: [Line]) -> Bool {
+  it = cover.suspension
+  has_its_days = every day: Int {
+    has_day(cover.days, day)
+      == applies(it.terms, day, lines.sum(line => refreshed(line.entry, roster, it, day)))
+  }
+
+  has_its_days
+    and cover.minutes == lines.sum(line => refreshed(line.entry, roster, it, after_every_day))
 }
 
 // ## Working it out
@@ -64,9 +107,9 @@ pub fn Ledger.new(take log: RigLog) -> Ledger {
   claim identical(result.log, log)
 
   facts = facts_of(log)
-  first_days = qualifying.first_days_of(facts)
-  proof facts_say_the_same(log, facts, first_days)
-  Ledger { log, first_days }
+  roster = qualifying.roster_of(facts)
+  proof facts_say_the_same(log, facts, roster)
+  Ledger { log, roster }
 }
 
 fn facts_of(log: RigLog) -> Facts {
@@ -74,6 +117,7 @@ fn facts_of(log: RigLog) -> Facts {
     required_minutes: log.rig.required_hours * 60,
     founders: founding_days(log.founders),
     sessions: sessions_of(log.lines),
+    suspensions: log.suspensions,
   }
 }
 
@@ -107,27 +151,46 @@ fn session_of(entry: Entry) -> Session {
   }
 }
 
-// This is tomorrow for someone who has finished their hours today. Hours on the calendar's last day
-// leave no day to be qualified on.
+// They begin tomorrow for someone who has finished their hours today. Hours on the calendar's last
+// day leave no day to be qualified on.
+pub fn Ledger.qualified_days(self, person_id: Str) -> List<Span> {
+  claim spans.are_tidy(result)
+  claim every day: time.DayNumber { have_day(result, day) == @qualifies(person_id, day) }
+
+  prove not has_begun(@roster.first_days, person_id, before_every_day)
+  start = time.DayNumber.of(@roster.first_days.get(person_id) else return []) else return []
+  spans.around(time.Date.from_day_number(start), @covers_of(person_id).map(cover => cover.days))
+}
+
 pub fn Ledger.qualified_from(self, person_id: Str) -> time.Date? {
   claim never panics
-  claim every day: time.Date {
-    has_begun(@first_days, person_id, day.day_number()) == (result is some(first) and first <= day)
+  claim if result is some(first) { @qualifies(person_id, first.day_number()) }
+  claim every day: time.DayNumber {
+    if @qualifies(person_id, day) { result is some(first) and first.day_number() <= day }
   }
 
-  prove not has_begun(@first_days, person_id, before_every_day)
-  day = try time.DayNumber.of(try @first_days.get(person_id))
-  time.Date.from_day_number(day)
+  @qualified_days(person_id).first()?.first
 }
 
 pub fn Ledger.was_qualified(self, person_id: Str, day: time.Date) -> Bool {
-  claim result == has_begun(@first_days, person_id, day.day_number())
+  claim result == @qualifies(person_id, day.day_number())
 
-  qualifying.is_qualified(@first_days, person_id, day.day_number())
+  @roster.is_qualified(person_id, day.day_number())
+}
+
+pub fn Ledger.was_suspended(self, person_id: Str, day: time.Date) -> Bool {
+  claim result == @suspends(person_id, day.day_number())
+
+  @roster.is_suspended(person_id, day.day_number())
+}
+
+// This person's suspensions, past and present.
+pub fn Ledger.covers_of(self, person_id: Str) -> List<Cover> {
+  @roster.covers.filter(cover => cover.suspension.person_id == person_id)
 }
 
 pub fn Ledger.verdict(self, entry: Entry) -> Verdict {
-  claim (result is :counts) == counts(entry, @first_days)
+  claim (result is :counts) == counts(entry, @roster)
   claim (result is :counts | :void) == (entry.status is :signed and not entry.is_struck)
 
   if entry.is_struck { return :struck }
@@ -186,16 +249,16 @@ pub spec fn Ledger.counted_minutes(self, trainee_id: Str) -> Int {
   })
 }
 
-// The counted hours that a trainee worked under this teacher, on days when they weren't qualified.
+// The counted hours that a trainee worked under this teacher, before they were first qualified.
 pub spec fn Ledger.minutes_taught(self, teacher_id: Str, trainee_id: Str) -> Int {
-  @log.lines.sum(line => taught(line.entry, @first_days, teacher_id, trainee_id))
+  @log.lines.sum(line => @taught(line.entry, teacher_id, trainee_id))
 }
 
-spec fn taught(entry: Entry, first_days: FirstDays, teacher_id: Str, trainee_id: Str) -> Int {
+spec fn Ledger.taught(self, entry: Entry, teacher_id: Str, trainee_id: Str) -> Int {
   work = entry.work
   is_theirs = work.supervisor_id == teacher_id and work.trainee_id == trainee_id
-  is_learning = not has_begun(first_days, trainee_id, work.day.day_number())
-  if is_theirs and is_learning and counts(entry, first_days) { work.minutes } else { 0 }
+  is_learning = not (@qualified_from(trainee_id) is some(first) and first <= work.day)
+  if is_theirs and is_learning and @is_counted(entry) { work.minutes } else { 0 }
 }
 
 pub fn Ledger.minutes_of(self, trainee_id: Str, verdict: Verdict) -> Int {
@@ -210,10 +273,10 @@ pub fn Ledger.minutes_of(self, trainee_id: Str, verdict: Verdict) -> Int {
   })
 }
 
-// The hours that counted toward a qualification. Those that someone worked once they were qualified
-// are practice, and are left out.
-fn Ledger.is_training(self, entry: Entry) -> Bool {
-  @verdict(entry) is :counts and not @was_qualified(entry.work.trainee_id, entry.work.day)
+// The hours that counted toward a qualification. Those that someone worked once they had been
+// qualified are practice or a refresher, and are left out.
+fn Ledger.is_training(self, entry: Entry, qualified_from: time.Date?) -> Bool {
+  @verdict(entry) is :counts and not (qualified_from is some(first) and first <= entry.work.day)
 }
 
 // Who trained this person, and for how many minutes each, by id.
@@ -221,17 +284,17 @@ pub fn Ledger.teachers_of(self, trainee_id: Str) -> Map<Text, Int> {
   claim every id: Text { (result.get(id) else 0) == @minutes_taught(id, trainee_id) }
   claim every _, total in result { total > 0 }
 
+  first = @qualified_from(trainee_id)
   var minutes = Map<Text, Int>()
   for done, line in @log.lines {
     invariant every id: Text {
-      (minutes.get(id) else 0)
-        == @log.lines[..done].sum(it => taught(it.entry, @first_days, id, trainee_id))
+      (minutes.get(id) else 0) == @log.lines[..done].sum(it => @taught(it.entry, id, trainee_id))
     }
 
     invariant every _, total in minutes { total > 0 }
 
     work = line.entry.work
-    if work.trainee_id == trainee_id and @is_training(line.entry) {
+    if work.trainee_id == trainee_id and @is_training(line.entry, first) {
       minutes.get_or_insert(work.supervisor_id, 0) += work.minutes
     }
   }
@@ -242,8 +305,11 @@ pub fn Ledger.teachers_of(self, trainee_id: Str) -> Map<Text, Int> {
 pub fn Ledger.trainees_of(self, teacher_id: Str) -> Set<Text> {
   claim every id: Text { result.has(id) == (@minutes_taught(teacher_id, id) > 0) }
 
-  lessons =
-    @log.lines.filter(it => it.entry.work.supervisor_id == teacher_id and @is_training(it.entry))
+  lessons = @log.lines.filter(it => {
+    it.entry.work.supervisor_id == teacher_id
+      and @is_training(it.entry, @qualified_from(it.entry.work.trainee_id))
+  })
+
   Set.of(lessons.map(it => it.entry.work.trainee_id))
 }
 
@@ -293,6 +359,24 @@ pub fn Ledger.with_founder(self, person_id: Str, since: time.Date?) -> Ledger {
   Ledger(log)
 }
 
+// The ledger as it would be with this suspension under `id`, or else with none there.
+pub fn Ledger.with_suspension(self, id: Str, suspension: Suspension?) -> Ledger {
+  claim identical(result.log, RigLog { ..@log, suspensions: result.log.suspensions })
+  claim every other: Text {
+    result.log.suspensions.get(other)
+      == if other == id { suspension } else { @log.suspensions.get(other) }
+  }
+
+  var log = copy @log
+  if suspension is some(it) {
+    log.suspensions[id] = it
+  } else {
+    _ = log.suspensions.swap_remove(id)
+  }
+
+  Ledger(log)
+}
+
 // Everyone whose first day is different in `after`, and nobody else.
 pub fn Ledger.shifts_to(self, after: Ledger) -> List<Shift> {
   claim every id: Text {
@@ -307,7 +391,8 @@ pub fn Ledger.shifts_to(self, after: Ledger) -> List<Shift> {
       and shift.was != shift.becomes
   }
 
-  ids = @first_days.keys() + after.first_days.keys().filter(id => not @first_days.has(id))
+  begun = @roster.first_days
+  ids = begun.keys() + after.roster.first_days.keys().filter(id => not begun.has(id))
   ids
     .map(id => Shift { person_id: id, was: @qualified_from(id), becomes: after.qualified_from(id) })
     .filter(shift => shift.was != shift.becomes)

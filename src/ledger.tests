@@ -1,4 +1,4 @@
-import ./records { Minutes, Status, Work }
+import ./records { Lasting, Minutes, Status, Terms, Work }
 
 pub fn march(day: Int) -> time.Date { time.Date.of(2027, 3, day) else panic("not a day in March") }
 
@@ -67,4 +67,38 @@ test "hours on the calendar's last day leave no day to be qualified on" {
   var last = line("1", "bo", "ann", 2, 600)
   last.entry.work.day = time.Date { year: 9_999, month: 12, day: 31 }
   expect ledger_with([last]).qualified_from("bo") is none
+}
+
+fn Ledger.suspending(self, person_id: Str, first: Int, lasting: Lasting) -> Ledger {
+  terms = Terms { first_day: march(first), lasting }
+  @with_suspension("{@log.suspensions.size}", Suspension { person_id, terms })
+}
+
+test "hours that a suspended person signed don't count, and those for other days do" {
+  lines = [9, 10, 14, 15].map(day => line("{day}", "bo", "ann", day, 300))
+  ledger = ledger_with(lines).suspending("ann", 10, :through(march(14)))
+  expect lines.map(it => ledger.verdict(it.entry)) == [:counts, :void, :void, :counts]
+  expect ledger.qualified_from("bo") == march(16)
+  expect ledger.with_suspension("0", none).qualified_from("bo") == march(11)
+}
+
+test "a refresher ends with the day that completes it, and adds no teacher" {
+  ledger = ledger_with([
+    line("1", "bo", "ann", 2, 600),
+    line("2", "cy", "ann", 2, 600),
+    line("3", "bo", "cy", 10, 300),  // This is for its first day.
+    line("4", "bo", "cy", 11, 119),
+    line("5", "bo", "di", 12, 300),  // Di isn't qualified.
+    line("6", "bo", "cy", 13, 1),
+    line("7", "bo", "cy", 14, 60),
+  ]).suspending("bo", 10, :refresher(2))
+  expect ledger.qualified_days("bo")
+    == [Span { first: march(3), last: march(9) }, Span { first: march(14), last: none }]
+  expect ledger.teachers_of("bo").keys() == ["ann"] and ledger.trainees_of("cy").is_empty()
+}
+
+test "hours from before a first day that a suspension put off are part of the training" {
+  ledger = ledger_with([line("1", "bo", "ann", 2, 600), line("2", "bo", "ann", 8, 60)])
+    .suspending("bo", 1, :through(march(8)))
+  expect ledger.qualified_from("bo") == march(9) and ledger.teachers_of("bo").get("ann") == 660
 }

@@ -1,6 +1,9 @@
+import ./records { Lasting }
+
 // Ann founds a rig on day 0, and it takes ten hours to qualify.
 fn with_sessions(take sessions: List<Session>) -> FirstDays {
-  first_days_of(Facts { required_minutes: 600, founders: Map.of(["ann"], id => (id, 0)), sessions })
+  founders = Map.of(["ann"], id => (Text(id), 0))
+  roster_of(Facts { required_minutes: 600, founders, sessions }).first_days
 }
 
 fn worked(trainee: Str, signer: Str, day: Day, minutes: Minutes) -> Session {
@@ -30,7 +33,7 @@ test "two trainees can't qualify each other" {
 test "a founder who had already earned the hours is qualified from the earlier day" {
   founders = Map.of([("ann", 0), ("bo", 50)], it => (Text(it.0), it.1))
   facts = Facts { required_minutes: 600, founders, sessions: [worked("bo", "ann", 5, 600)] }
-  expect first_days_of(facts).get("bo") == 6
+  expect roster_of(facts).first_days.get("bo") == 6
 }
 
 test "hours on the calendar's last day qualify someone for the day after it" {
@@ -40,30 +43,53 @@ test "hours on the calendar's last day qualify someone for the day after it" {
 // A small lab, so that generated sessions often depend on each other.
 type Someone = ann | bo | cy | di | ed
 type NearDay = Int where 0 <= it <= 7
-type FewMinutes = Int where 1 <= it <= 3
+type Few = Int where 1 <= it <= 3
+type Length = days(NearDay) | hours(Few) | open
+type Bans = List<(Someone, NearDay, Length)> where it.size <= 5
+
+fn suspension_of(person: Someone, first: NearDay, length: Length) -> Suspension {
+  lasting: Lasting = match length {
+    :days(more) => :through(time.Date.from_day_number(first + more))
+    :hours(hours) => :refresher(hours)
+    :open => :further_notice
+  }
+
+  terms = Terms { first_day: time.Date.from_day_number(first), lasting }
+  Suspension { person_id: person.name, terms }
+}
 
 test "it agrees with a clerk who goes through the calendar a day at a time" (
   founded: NearDay,
-  rows: List<(Someone, Someone, NearDay, FewMinutes)>,
+  rows: List<(Someone, Someone, NearDay, Few)>,
+  bans: Bans,
 ) {
-  sessions = rows.map(row => worked(row.0.name, row.1.name, row.2, row.3))
+  sessions = rows.map(row => worked(row.0.name, row.1.name, row.2, row.3 * 30))
   founders = Map.of([("ann", 0), ("bo", Int(founded))], it => (Text(it.0), it.1))
-  first_days = first_days_of(Facts { required_minutes: 4, founders, sessions })
+  var suspensions = Map<Text, Suspension>()
+  for i, ban in bans { suspensions["{i}"] = suspension_of(ban.0, ban.1, ban.2) }
+  roster = roster_of(Facts { required_minutes: 120, founders, sessions, suspensions })
 
-  var earned = Map<Text, Int>()
-  for day in 0..=9 {
-    qualified = Someone.all.map(it => Text(it.name)).filter(name => {
-      (founders.get(name) else 99) <= day or (earned.get(name) else 0) >= 4
+  var counted = List<Session>()
+  for day in 0..=15 {
+    qualified = Someone.all.filter(person => {
+      theirs = counted.filter(it => it.trainee == person.name)
+      is_banned = bans.any(((banned, first, length)) => {
+        banned == person and first <= day and match length {
+          :days(more) => day <= first + more
+          :hours(hours) => theirs.filter(it => it.day > first).sum(it => it.minutes) < hours * 60
+          :open => true
+        }
+      })
+
+      expect roster.is_suspended(person.name, day) == is_banned
+      not is_banned
+        and ((founders.get(person.name) else 99) <= day or theirs.sum(it => it.minutes) >= 120)
     })
 
     for it in Someone.all {
-      expect is_qualified(first_days, it.name, day) == qualified.has(it.name)
+      expect roster.is_qualified(it.name, day) == qualified.has(it)
     }
 
-    for session in sessions {
-      if session.day == day and qualified.has(session.signer) {
-        earned.get_or_insert(session.trainee, 0) += session.minutes
-      }
-    }
+    counted += sessions.filter(it => it.day == day and qualified.any(one => one.name == it.signer))
   }
 }

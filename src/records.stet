@@ -65,6 +65,21 @@ pub type Step = handed_in | signed | returned | withdrawn | corrected | struck |
 // One step in an entry's life, with whatever its author wrote about it.
 pub data Event { step: Step, author_id: Text, at: Moment, remark: Remark }
 
+// ## Suspensions
+
+pub type RefresherHours = Int where 1 <= it <= 5_000, "Enter a whole number from 1 to 5,000."
+
+pub type Lasting = through(time.Date) | refresher(RefresherHours) | further_notice
+
+pub data Terms { first_day: time.Date, lasting: Lasting }
+  where not (lasting is :through(last_day) and last_day < first_day),
+    "The last day can't be before the first."
+
+pub data Suspension { person_id: Text, terms: Terms }
+
+// The days from `first` through `last`, or with no end.
+pub data Span { first: time.Date, last: time.Date? } where not (last is some(day) and day < first)
+
 // ## Corrections
 
 // A move of the day from which someone is qualified. None means not at all.

@@ -36,8 +36,8 @@ pub proof fn more_is_never_worse(less: Ledger, more: Ledger, day: Int) {
     sums.sum_within(
       less.log.lines,
       more.log.lines,
-      line => earned(line.entry, less.first_days, person, earlier),
-      line => earned(line.entry, more.first_days, person, earlier),
+      line => earned(line.entry, less.roster, person, earlier),
+      line => earned(line.entry, more.roster, person, earlier),
     )
   }
 }
