@@ -1,12 +1,13 @@
 // The lab head's past corrections, as the lab reads them.
 import server/backend { User }
 import ./access
+import ./founders { ShownFounding }
 import ./impact { ShownShift }
 import ./ledger { Ledger }
 import ./shown { EntryRow, Named }
 import ./state { State }
 
-pub type ShownChange = struck(EntryRow) | reinstated(EntryRow) | founding(ShownShift)
+pub type ShownChange = struck(EntryRow) | reinstated(EntryRow) | founding(ShownFounding)
 
 pub data ShownCorrection {
   key id: Text,
@@ -27,7 +28,7 @@ pub fn on_rig(db: State, user: User, ledger: Ledger) -> List<ShownCorrection> {
     change: match correction.change {
       :struck(entry_id) => :struck(row_of(db, user, ledger, entry_id))
       :reinstated(entry_id) => :reinstated(row_of(db, user, ledger, entry_id))
-      :founding(shift) => :founding(impact.show_shift(db, shift))
+      :founding(founding) => :founding(founders.show(db, founding))
     },
     shifts: impact.show_shifts(db, correction.shifts),
   })

@@ -4,14 +4,17 @@ import calls { Seen }
 import time
 import server/backend { Staff, Tx, User }
 import ./access
-import ./impact { Impact, ShownShift }
+import ./impact { Impact }
 import ./ledger { Ledger }
-import ./records { Shift }
+import ./records { Founding }
 import ./saved_log
+import ./shown { Named }
 import ./state { State }
 
-// `founding` is the move of the person's founding day, where none means that they aren't a founder.
-pub data FounderPreview { rig_id: Text, founding: ShownShift, impact: Impact }
+// A move of someone's founding day, where none means that they aren't a founder.
+pub data ShownFounding { person: Named, was: time.Date?, becomes: time.Date? }
+
+pub data FounderPreview { rig_id: Text, founding: ShownFounding, impact: Impact }
 
 export query preview(
   head: Staff,
@@ -61,7 +64,7 @@ export mutation set(head: Staff, edit db: State, edit tx: Tx, seen: Seen<Founder
   before = access.ledger(db, User.of_staff(head), rig_id)
   after = before.with_founder(person_id, since)
   seen.check_unchanged(describe(db, before, after, person_id), message: impact.changed_meanwhile)
-  founding = founding_shift(before, after, person_id)
+  founding = founding_between(before, after, person_id)
   if founding.was != founding.becomes {
     if since is some(day) {
       db.founders.put((rig_id, person_id), day)
@@ -83,15 +86,20 @@ fn describe(db: State, before: Ledger, after: Ledger, person_id: Str) -> Founder
 
   FounderPreview {
     rig_id: before.log.rig_id,
-    founding: impact.show_shift(db, founding_shift(before, after, person_id)),
+    founding: show(db, founding_between(before, after, person_id)),
     impact: impact.between(db, before, after),
   }
 }
 
-fn founding_shift(before: Ledger, after: Ledger, person_id: Str) -> Shift {
-  Shift {
+fn founding_between(before: Ledger, after: Ledger, person_id: Str) -> Founding {
+  Founding {
     person_id,
     was: before.log.founders.get(person_id),
     becomes: after.log.founders.get(person_id),
   }
+}
+
+pub fn show(db: State, founding: Founding) -> ShownFounding {
+  Founding { person_id, was, becomes } = founding
+  ShownFounding { person: shown.person(db, person_id), was, becomes }
 }

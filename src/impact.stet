@@ -2,11 +2,11 @@
 import time
 import server/backend { Tx }
 import ./ledger { Ledger, Line }
-import ./records { Change, Correction, Shift }
+import ./records { Change, Correction, Shift, Span }
 import ./shown { EntryRow, Named }
 import ./state { State }
 
-pub data ShownShift { person: Named, was: time.Date?, becomes: time.Date? }
+pub data ShownShift { person: Named, was: List<Span>, becomes: List<Span> }
 
 // `flipped` has the other signed entries that would stop counting or start to, as they would be.
 // Both lists are in the order of their days, so that causes come before their effects.
@@ -14,19 +14,19 @@ pub data Impact { shifts: List<ShownShift>, flipped: List<EntryRow> }
 
 // ## What a preview has to say
 
-// Everyone whose first day differs is listed with both days, and nobody else.
+// Everyone whose qualified days differ is listed with both sets of days, and nobody else.
 pub spec fn lists_shifts(shifts: [ShownShift], before: Ledger, after: Ledger) -> Bool {
   opaque
 
   misses_nobody = every id: Text {
-    if before.qualified_from(id) != after.qualified_from(id) {
+    if before.qualified_days(id) != after.qualified_days(id) {
       any shift in shifts { shift.person.id == id }
     }
   }
 
   misses_nobody and every shift in shifts {
-    shift.was == before.qualified_from(shift.person.id)
-      and shift.becomes == after.qualified_from(shift.person.id)
+    shift.was == before.qualified_days(shift.person.id)
+      and shift.becomes == after.qualified_days(shift.person.id)
       and shift.was != shift.becomes
   }
 }
@@ -117,7 +117,7 @@ fn flips_between(db: State, before: Ledger, after: Ledger) -> List<EntryRow> {
   flipped
 }
 
-pub fn show_shift(db: State, shift: Shift) -> ShownShift {
+fn show_shift(db: State, shift: Shift) -> ShownShift {
   ShownShift { person: shown.person(db, shift.person_id), was: shift.was, becomes: shift.becomes }
 }
 
@@ -132,7 +132,9 @@ pub fn show_shifts(db: State, shifts: [Shift]) -> List<ShownShift> {
 }
 
 fn first_day_in(shift: ShownShift) -> time.Date {
-  shift.was else shift.becomes else panic("a shift has at least one day")
+  shift.was.first()?.first
+    else shift.becomes.first()?.first
+    else panic("a shift has at least one day")
 }
 
 // Adds the change to the rig's corrections, which the whole lab can read.

@@ -1,10 +1,13 @@
 // Each shift as a line, so that a test can compare them with an answer that's written by hand.
+// Days with no end are written as just their first, so "3-9 15" has a break from the 10th to the
+// 14th.
 pub fn lines_of(impact: Impact) -> List<Text> {
   impact.shifts.map(
-    shift => "{shift.person.name}: {day_text(shift.was)} to {day_text(shift.becomes)}"
+    shift => "{shift.person.name}: {days_text(shift.was)} to {days_text(shift.becomes)}"
   )
 }
 
-fn day_text(date: time.Date?) -> Text {
-  if date is some(known) { "{known.day}" } else { "never" }
+fn days_text(days: [Span]) -> Text {
+  if days.is_empty() { return "never" }
+  days.map(span => "{span.first.day}{span.last.map(last => "-{last.day}") else ""}").join(" ")
 }

@@ -377,23 +377,23 @@ pub fn Ledger.with_suspension(self, id: Str, suspension: Suspension?) -> Ledger 
   Ledger(log)
 }
 
-// Everyone whose first day is different in `after`, and nobody else.
+// Everyone whose qualified days are different in `after`, and nobody else.
 pub fn Ledger.shifts_to(self, after: Ledger) -> List<Shift> {
   claim every id: Text {
-    if @qualified_from(id) != after.qualified_from(id) {
+    if @qualified_days(id) != after.qualified_days(id) {
       any shift in result { shift.person_id == id }
     }
   }
 
   claim every shift in result {
-    shift.was == @qualified_from(shift.person_id)
-      and shift.becomes == after.qualified_from(shift.person_id)
+    shift.was == @qualified_days(shift.person_id)
+      and shift.becomes == after.qualified_days(shift.person_id)
       and shift.was != shift.becomes
   }
 
   begun = @roster.first_days
   ids = begun.keys() + after.roster.first_days.keys().filter(id => not begun.has(id))
   ids
-    .map(id => Shift { person_id: id, was: @qualified_from(id), becomes: after.qualified_from(id) })
+    .map(id => Shift { person_id: id, was: @qualified_days(id), becomes: after.qualified_days(id) })
     .filter(shift => shift.was != shift.becomes)
 }

@@ -12,7 +12,7 @@ import ./logbook
 import ./main { play }
 import ./people
 import ./reading
-import ./records { Minutes, Status, UserName }
+import ./records { Minutes, Span, Status, UserName }
 import ./renamings { ShownRenaming }
 import ./rigs { RigDetails }
 import ./striking
@@ -98,6 +98,10 @@ fn Paper.first_day(self, bench: Bench, person: Someone) -> Int? {
   }
 
   first_days.get(person)
+}
+
+fn Paper.spans(self, bench: Bench, person: Someone) -> List<Span> {
+  [Span { first: february(@first_day(bench, person) else return []), last: none }]
 }
 
 fn Paper.add_slip(edit self, id: Str, run: Run) {
@@ -309,11 +313,8 @@ fn Trial.rename(edit self, person: Someone, name: Str) {
 // ## Comparing the two
 
 fn Trial.expect_impact(self, impact: Impact, bench: Bench, next: Paper) {
-  days =
-    Someone.all.map(it => (copy @of(it).id, @paper.first_day(bench, it), next.first_day(bench, it)))
-  shifts = impact.shifts.map(
-    it => (copy it.person.id, it.was.map(day => Int(day.day)), it.becomes.map(day => Int(day.day)))
-  )
+  days = Someone.all.map(it => (copy @of(it).id, @paper.spans(bench, it), next.spans(bench, it)))
+  shifts = impact.shifts.map(it => (copy it.person.id, copy it.was, copy it.becomes))
   expect shifts.sorted_by(it => it.0[..])
     == days.filter(it => it.1 != it.2).sorted_by(it => it.0[..])
 

@@ -1,5 +1,6 @@
 // The rows that the server saves. A form shows the message that follows each `where`.
 import time
+import server/store
 import ../share/limits { minutes_in_a_day }
 
 pub type UserName = Text
@@ -82,11 +83,31 @@ pub data Span { first: time.Date, last: time.Date? } where not (last is some(day
 
 // ## Corrections
 
-// A move of the day from which someone is qualified. None means not at all.
-pub data Shift { person_id: Text, was: time.Date?, becomes: time.Date? }
+// A change to the days on which someone is qualified.
+pub data Shift { person_id: Text, was: List<Span>, becomes: List<Span> }
+
+pub Shift is store.Row {
+  version = 2
+
+  fn upgrade(take old: ShiftV1) -> Shift {
+    Shift { person_id: old.person_id, was: days_from(old.was), becomes: days_from(old.becomes) }
+  }
+}
+
+// Before there were suspensions, a first day said it all.
+data ShiftV1 { person_id: Text, was: time.Date?, becomes: time.Date? }
+
+pub ShiftV1 is store.Row
+
+fn days_from(first_day: time.Date?) -> List<Span> {
+  [Span { first: first_day else return [], last: none }]
+}
+
+// A move of someone's founding day. None means that they aren't a founder.
+pub data Founding { person_id: Text, was: time.Date?, becomes: time.Date? }
 
 // What the lab head did: to the entry with this id, or to someone's founding day.
-pub type Change = struck(Text) | reinstated(Text) | founding(Shift)
+pub type Change = struck(Text) | reinstated(Text) | founding(Founding)
 
 // It keeps what the change did at the time, so that those whom it reached can find out why.
 pub data Correction { change: Change, author_id: Text, at: Moment, shifts: List<Shift> }

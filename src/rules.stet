@@ -3,7 +3,7 @@
 import server/saved_state { Tx }
 import ../share/limits { minutes_in_a_day }
 import ./naming
-import ./records { Change, Entry, Shift, Status, Step }
+import ./records { Change, Entry, Founding, Status, Step }
 import ./roles { Role }
 import ./state { State }
 
@@ -242,7 +242,7 @@ pub fn strikes_are_listed(before: State, after: State) -> Bool {
 
 pub fn foundings_are_listed(before: State, after: State) -> Bool {
   after.founders.all_changes(before.founders, ((rig_id, person_id), was, becomes) => {
-    is_listed(before, after, rig_id, :founding(Shift { person_id, was, becomes }))
+    is_listed(before, after, rig_id, :founding(Founding { person_id, was, becomes }))
   })
 }
 
@@ -277,7 +277,7 @@ fn was_made(before: State, after: State, rig_id: Str, change: Change) -> Bool {
     :struck(id) => is_signed_on(after, rig_id, id) and step_taken(before, after, id) == :struck
     :reinstated(id) =>
       is_signed_on(after, rig_id, id) and step_taken(before, after, id) == :reinstated
-    :founding(Shift { person_id, was, becomes }) => was != becomes
+    :founding(Founding { person_id, was, becomes }) => was != becomes
       and was == before.founders.get((rig_id, person_id))
       and becomes == after.founders.get((rig_id, person_id))
   }

@@ -4,7 +4,7 @@ import time
 import server/private_rows { Private }
 import server/saved_state
 import ./lab { february }
-import ./records { Correction, Event, Renaming, Rig, UserName, Work }
+import ./records { Correction, Event, Renaming, Rig, Shift, Span, UserName, Work }
 
 const monday = time.Date { year: 2027, month: 3, day: 1 }
 const tuesday = time.Date { year: 2027, month: 3, day: 2 }
@@ -33,7 +33,7 @@ fn renaming(was: UserName, becomes: UserName, author_id: Str = "head") -> Renami
 }
 
 fn founding(person_id: Str, was: time.Date?, becomes: time.Date?) -> Change {
-  :founding(Shift { person_id, was, becomes })
+  :founding(Founding { person_id, was, becomes })
 }
 
 // Returns the first rule that `user_id` would break by making this edit at noon on Monday, to a lab
@@ -309,7 +309,8 @@ const listed_twice = "no correction is listed twice"
 test "a strike or a reinstatement isn't listed twice, even with other consequences" {
   saved = bos_entry(status: :signed, is_struck: each(false, true))
   first = correction(if saved.is_struck { :reinstated("1") } else { :struck("1") })
-  reworded = Correction { ..first, shifts: [Shift { person_id: "bo", was: monday, becomes: none }] }
+  undone = Shift { person_id: "bo", was: [Span { first: monday, last: none }], becomes: [] }
+  reworded = Correction { ..first, shifts: [undone] }
   expect broken_by_flipping(saved, [first, each(first, reworded)]) == listed_twice
 }
 

@@ -1,5 +1,5 @@
 #!/usr/bin/env python3
-"""Opens data from before renamings and days of retirement were recorded.
+"""Opens data from before renamings, days of retirement and suspensions were recorded.
 
 That release saved earlier_data.zip, with these in it:
 - Ann founded Balance and Probe on 2026-01-01, and has been renamed from Anne.
@@ -12,6 +12,12 @@ from lab_server import Client, new_lab
 
 def first_days(rig):
     return {it["person"]["name"]: it.get("qualified_from") for it in rig["standings"]}
+
+
+def corrections(client, rig):
+    """Each one's kind, and whose days it changed, from what and to what."""
+    listed = client.call("rigs/one", id=rig["id"])["corrections"]
+    return [(*it["change"], [(s["person"]["name"], s["was"], s["becomes"]) for s in it["shifts"]]) for it in listed]
 
 
 def refusal(call):
@@ -30,6 +36,13 @@ with new_lab(pathlib.Path(__file__).with_suffix(".zip")) as lab:
     assert first_days(balance) == {"Ann": "2026-01-01", "Bo": "2026-02-02", "Cy": None}
     assert first_days(probe) == {"Ann": "2026-01-01", "Bo": "2026-02-03"}
     assert cy.call("renamings/list") == []
+
+    # That release kept only first days, which are read as days with no end.
+    founding = ("founding", [("Ann", [], [{"first": "2026-01-01"}])])
+    assert corrections(cy, balance) == [founding]
+    assert corrections(cy, probe) == [("reinstated", [("Bo", [], [{"first": "2026-02-03"}])]), ("struck", []), founding]
+    [named] = [it["change"]["founding"] for it in cy.call("rigs/one", id=balance["id"])["corrections"]]
+    assert (named["person"]["id"], named.get("was"), named["becomes"]) == (ann.id, None, "2026-01-01")
 
     # An edit doesn't give the rig a day of retirement.
     details = balance["details"]

@@ -61,9 +61,9 @@ def check(lab):
     after = expected_days(people[0], work[1:])
     assert shown_days(people[9], rig_id) == after
 
-    moved = {id: after.get(id) for id in before if before[id] != after.get(id)}
+    moved = {id: [{"first": after[id]}] if id in after else [] for id in before if before[id] != after.get(id)}
     print(f"{len(before)} qualified, and the strike moved {len(moved)}")
-    assert len(moved) > 1 and moved == {it["person"]["id"]: it.get("becomes") for it in preview["impact"]["shifts"]}
+    assert len(moved) > 1 and moved == {it["person"]["id"]: it["becomes"] for it in preview["impact"]["shifts"]}
     timed(people[9], "logbook/mine")
     timed(people[9], "rigs/list")
 

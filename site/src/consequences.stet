@@ -2,20 +2,33 @@
 import locale
 import time
 import ../../src/corrections { ShownChange, ShownCorrection }
+import ../../src/founders { ShownFounding }
 import ../../src/impact { ShownShift }
+import ../../src/records { Span }
 import ../../src/shown { EntryRow }
 import ./durations
 import ./parts { PersonLink }
 
-pub type Effect = undone | delayed | sooner | gained
+// With the last three, the first day stays, and later days are lost, won or both.
+pub type Effect = undone | delayed | sooner | gained | interrupted | restored | changed
 
 pub fn effect_of(shift: ShownShift) -> Effect {
-  match (shift.was, shift.becomes) {
+  match (shift.was.first()?.first, shift.becomes.first()?.first) {
     (_, none) => :undone
     (none, _) => :gained
-    (some(was), some(becomes)) => if becomes > was { :delayed } else { :sooner }
+    (some(was), some(becomes)) if becomes > was => :delayed
+    (some(was), some(becomes)) if becomes < was => :sooner
+    _ if are_within(shift.becomes, shift.was) => :interrupted
+    _ if are_within(shift.was, shift.becomes) => :restored
+    else => :changed
   }
 }
+
+fn are_within(days: [Span], others: [Span]) -> Bool {
+  days.all(span => others.any(other => other.first <= span.first and end_of(span) <= end_of(other)))
+}
+
+fn end_of(span: Span) -> Int { span.last?.day_number() else Int.max_value() }
 
 pub view EffectBadge(effect: Effect) {
   match effect {
@@ -23,19 +36,32 @@ pub view EffectBadge(effect: Effect) {
     :delayed => <span class="badge warning">"Delayed"</span>
     :sooner => <span class="badge success">"Sooner"</span>
     :gained => <span class="badge success">"Qualified"</span>
+    :interrupted => <span class="badge warning">"Interrupted"</span>
+    :restored => <span class="badge success">"Restored"</span>
+    :changed => <span class="badge warning">"Changed"</span>
   }
 }
 
 fn shift_text(shift: ShownShift) -> Text {
-  match (shift.was, shift.becomes) {
-    (some(was), some(becomes)) => {
-      days = time.days_between(was, becomes).abs().with_noun("day", "days")
-      "by {days}, from {locale.date(was)} to {locale.date(becomes)}"
+  match (shift.was[..], shift.becomes[..]) {
+    ([], becomes) => days_text(becomes)
+    (was, []) => "was qualified {days_text(was)}"
+    ([was], [becomes]) if was.last is none and becomes.last is none => {
+      days = time.days_between(was.first, becomes.first).abs().with_noun("day", "days")
+      "by {days}, from {locale.date(was.first)} to {locale.date(becomes.first)}"
     }
-    (some(was), none) => "was qualified from {locale.date(was)}"
-    (none, some(becomes)) => "from {locale.date(becomes)}"
-    (none, none) => ""
+    (was, becomes) => "was qualified {days_text(was)}; now {days_text(becomes)}"
   }
+}
+
+fn days_text(days: [Span]) -> Text {
+  spans = days.map(span => {
+    ending = span.last.map(last => " through {locale.date(last)}") else ""
+    "from {locale.date(span.first)}{ending}"
+  })
+
+  only = if days.last()?.last is none { "" } else { "only " }
+  only + spans.join(" and again ")
 }
 
 pub view ShiftList(shifts: List<ShownShift>) {
@@ -65,14 +91,14 @@ view Deed(change: ShownChange) {
   match change {
     :struck(entry) => { "struck " <EntryLink entry={entry}/> }
     :reinstated(entry) => { "reinstated " <EntryLink entry={entry}/> }
-    :founding(shift) => "{founding_text(shift)}"
+    :founding(founding) => "{founding_text(founding)}"
   }
 }
 
-fn founding_text(shift: ShownShift) -> Text {
-  name = shift.person.name
-  since = shift.becomes else return "took {name} off the founding operators"
-  if shift.was is none {
+fn founding_text(founding: ShownFounding) -> Text {
+  name = founding.person.name
+  since = founding.becomes else return "took {name} off the founding operators"
+  if founding.was is none {
     "named {name} a founding operator from {locale.date(since)}"
   } else {
     "moved {name}'s founding day to {locale.date(since)}"

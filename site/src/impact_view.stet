@@ -1,5 +1,6 @@
 // The preview of a correction: whose qualification would move, and which hours would flip.
 import ../../src/impact { Impact }
+import ../../src/shown { EntryRow }
 import ./consequences { Effect, EntryLink, ShiftList }
 import ./durations
 
@@ -7,22 +8,26 @@ pub view ImpactView(impact: Impact) {
   <div class="impact stack">
     <p class="headline">{headline(impact)}</p>
     <ShiftList shifts={impact.shifts}/>
-    // A correction only ever pushes one way, so the entries either all stop or all start counting.
-    if not impact.flipped.is_empty() {
-      total = durations.text(impact.flipped.sum(entry => entry.minutes))
-      verb = if impact.flipped[0].verdict is :counts { "start" } else { "stop" }
-      <details>
-        <summary>
-          "{total} in {impact.flipped.size.with_noun("signed entry", "signed entries")} would {verb} counting"
-        </summary>
-        <ul class="flipped">
-          for entry in impact.flipped {
-            <li><EntryLink entry={entry}/>", signed by {entry.supervisor.name}"</li>
-          }
-        </ul>
-      </details>
-    }
+    // A change to a suspension can push both ways at once.
+    <Flips entries={impact.flipped.filter(entry => entry.verdict is not :counts)} verb="stop"/>
+    <Flips entries={impact.flipped.filter(entry => entry.verdict is :counts)} verb="start"/>
   </div>
+}
+
+view Flips(entries: List<EntryRow>, verb: Str) {
+  if not entries.is_empty() {
+    total = durations.text(entries.sum(entry => entry.minutes))
+    <details>
+      <summary>
+        "{total} in {entries.size.with_noun("signed entry", "signed entries")} would {verb} counting"
+      </summary>
+      <ul class="flipped">
+        for entry in entries {
+          <li><EntryLink entry={entry}/>", signed by {entry.supervisor.name}"</li>
+        }
+      </ul>
+    </details>
+  }
 }
 
 fn count_of(impact: Impact, effect: Effect) -> Int {
@@ -39,8 +44,11 @@ fn headline(impact: Impact) -> Text {
 }
 
 table verb_for(effect: Effect) -> Str {
-  :undone  => "undo"
-  :delayed => "delay"
-  :sooner  => "bring forward"
-  :gained  => "grant"
+  :undone      => "undo"
+  :delayed     => "delay"
+  :sooner      => "bring forward"
+  :gained      => "grant"
+  :interrupted => "interrupt"
+  :restored    => "restore days to"
+  :changed     => "change the days of"
 }

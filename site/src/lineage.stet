@@ -58,15 +58,15 @@ pub view Lineage(
         />
       }
       for at, it in @people key it.person.id {
-        shift = shifts.first_where(moved => moved.person.id == it.person.id)
+        shift: read ShownShift? = shifts.first_where(moved => moved.person.id == it.person.id)
         <g
           role="link"
           tabindex="0"
           on.click={router.push("/people/{it.person.id}")}
           on.keydown.enter={router.push("/people/{it.person.id}")}
           class="person {standing.stage_on(today, it).name}"
-          class.undone={shift is some(moved) and moved.becomes is none}
-          class.delayed={shift?.becomes is not none}
+          class.undone={shift is some(moved) and moved.becomes.is_empty()}
+          class.delayed={shift is some(moved) and not moved.becomes.is_empty()}
           class.faded={@family is some(family) and not family.has(at)}
           on.pointerenter={@pointed_id = it.person.id}
           on.pointerleave={@pointed_id = ""}
@@ -92,8 +92,14 @@ fn is_part_of(entry: EntryRow, teacher: Standing, trainee: Standing) -> Bool {
   entry.supervisor.id == teacher.person.id and entry.trainee.id == trainee.person.id
 }
 
+// A strike that takes days away, and leaves the first, has prolonged a suspension.
 fn fate(shift: ShownShift) -> Text {
-  if shift.becomes is some(day) { "Delayed to {locale.date(day)}" } else { "No longer qualified" }
+  day = shift.becomes.first()?.first else return "No longer qualified"
+  if day == shift.was.first()?.first {
+    "Suspended for longer"
+  } else {
+    "Delayed to {locale.date(day)}"
+  }
 }
 
 view Stream(line: Line, layout: Layout, required_hours: Int, description: Text, ...g) {

@@ -53,7 +53,7 @@ pub spec fn Ledger.agrees_with(self, other: Ledger) -> Bool {
   has_signed_lines_of(@log, other.log)
     and has_signed_lines_of(other.log, @log)
     and every person: Text, day: Int { @qualifies(person, day) == other.qualifies(person, day) }
-    and every person: Text { @qualified_from(person) == other.qualified_from(person) }
+    and every person: Text { @qualified_days(person) == other.qualified_days(person) }
 }
 
 // Neither the unsigned entries nor the order of the entries makes any difference.
