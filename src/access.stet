@@ -5,7 +5,7 @@ import time
 import server/backend { User }
 import server/private_rows { Private }
 import ./ledger { Ledger, Line, RigLog }
-import ./records { Correction, Entry, Event, Renaming, Status }
+import ./records { Correction, Entry, Event, Reason, Renaming, Status, Suspension }
 import ./roles { Role }
 import ./saved_log
 import ./state { State }
@@ -54,6 +54,7 @@ pub fn ledger(db: State, user: User, rig_id: Str) -> Ledger {
     rig_id,
     rig,
     founders: founders_of(db, rig_id),
+    suspensions: suspensions_of(db, rig_id),
     lines: lines_of(db, user, rig_id),
   })
 }
@@ -70,6 +71,20 @@ fn founders_of(db: State, rig_id: Str) -> Map<Text, time.Date> {
   }
 
   Map.of(rows, ((key, since)) => (key.1, since))
+}
+
+fn suspensions_of(db: State, rig_id: Str) -> Map<Text, Suspension> {
+  claim saved_log.are_its_suspensions(result, db, rig_id)
+
+  rows = db.suspensions.all().under(rig_id).to_list()
+  prove every row in rows { row.0.0 == rig_id and db.suspensions.row(row.0) == row.1 }
+  prove every id: Text {
+    if db.suspensions.row((rig_id, id)) is not none {
+      any row in rows { row.0.1 == id }
+    }
+  }
+
+  Map.of(rows, ((key, suspension)) => (key.1, suspension))
 }
 
 fn lines_of(db: State, user: User, rig_id: Str) -> List<Line> {
@@ -94,6 +109,21 @@ fn lines_of(db: State, user: User, rig_id: Str) -> List<Line> {
 // With their ids, newest first. They only mention signed entries, so every member sees them all.
 pub fn corrections(db: State, _user: User, rig_id: Str) -> List<(Text, Correction)> {
   db.corrections.all().under(rig_id).reversed().to_list().map(((key, saved)) => (key.1, saved))
+}
+
+// Why the ruling with this key was made. It's none for anyone but the person whom it suspended and
+// a lab head. No other function may look inside a reason (see main.stet).
+pub fn reason(db: State, user: User, key: (Text, Text)) -> Reason? {
+  claim (result is not none)
+    == (db.reasons.row(key) is some(saved)
+      and (user.id == saved.owner or user.role >= Role.lab_head.rank()))
+  claim if result is some(text) {
+    db.reasons.row(key) is some(saved) and saved == Private(saved.owner, text)
+  }
+
+  stored = try db.reasons.get(key)
+  if user.id != stored.owner and not is_lab_head(user) { return none }
+  copy stored.read(private_rows.read_as(stored.owner))
 }
 
 // ## Seeing an entry

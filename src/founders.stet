@@ -46,7 +46,10 @@ spec fn does_as_shown(shown: FounderPreview, was: State, now: State) -> Bool {
     and every other: (Text, Text) {
       other == key or now.founders.row(other) == was.founders.row(other)
     }
-    and identical((now.rigs, now.entries), (was.rigs, was.entries))
+    and identical(
+      (now.rigs, now.entries, now.suspensions),
+      (was.rigs, was.entries, was.suspensions),
+    )
     and impact.is_recorded_as(shown.impact.shifts, was, now)
     and saved_log.came_true(shown.impact, was, now, shown.rig_id)
 }

@@ -18,8 +18,9 @@ import ./proofs/privacy
 import ./routes
 import ./state { database }
 
-// Only access.history can look inside an entry's history, apart from the rules that check it.
-claim never uses private_rows.read_as except [access.history, state.State.rules]
+// Only access.history can look inside an entry's history, apart from the rules that check it, and
+// only access.reason inside a suspension's reasons.
+claim never uses private_rows.read_as except [access.history, access.reason, state.State.rules]
 claim never uses private_rows.Private.read_for_index  // Any query can search an index.
 
 fn main() {

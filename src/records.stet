@@ -106,8 +106,11 @@ fn days_from(first_day: time.Date?) -> List<Span> {
 // A move of someone's founding day. None means that they aren't a founder.
 pub data Founding { person_id: Text, was: time.Date?, becomes: time.Date? }
 
-// What the lab head did: to the entry with this id, or to someone's founding day.
-pub type Change = struck(Text) | reinstated(Text) | founding(Founding)
+// A change to a suspension's terms. It has none before it's made, or once it's cancelled.
+pub data Ruling { suspension_id: Text, person_id: Text, was: Terms?, becomes: Terms? }
+
+// What the lab head did: to the entry with this id, to someone's founding day, or to a suspension.
+pub type Change = struck(Text) | reinstated(Text) | founding(Founding) | ruling(Ruling)
 
 // It keeps what the change did at the time, so that those whom it reached can find out why.
 pub data Correction { change: Change, author_id: Text, at: Moment, shifts: List<Shift> }

@@ -3,7 +3,7 @@
 import server/saved_state { Tx }
 import ../share/limits { minutes_in_a_day }
 import ./naming
-import ./records { Change, Entry, Founding, Status, Step }
+import ./records { Change, Entry, Founding, Ruling, Status, Step, Suspension, Terms }
 import ./roles { Role }
 import ./state { State }
 
@@ -61,6 +61,7 @@ pub fn only_head_sets_up(before: State, after: State, tx: Tx) -> Bool {
   is_unchanged = after.zone == before.zone
     and after.rigs.all_changes(before.rigs, (_, _, _) => false)
     and after.founders.all_changes(before.founders, (_, _, _) => false)
+    and after.suspensions.all_changes(before.suspensions, (_, _, _) => false)
     and after.corrections.all_changes(before.corrections, (_, _, _) => false)
   is_unchanged or is_lab_head(tx)
 }
@@ -129,6 +130,11 @@ pub fn days_have_come(before: State, after: State, tx: Tx) -> Bool {
   today = after.today(tx.now)
   after.entries.all_new_values(before.entries, entry => entry.work.day, day => day <= today)
     and after.founders.all_new_values(before.founders, since => since, since => since <= today)
+    and after.suspensions.all_new_values(
+      before.suspensions,
+      it => it.terms.first_day,
+      day => day <= today,
+    )
 }
 
 // An entry that's already on a retired rig can still be corrected.
@@ -194,6 +200,7 @@ pub fn hours_fit_in_the_day(before: State, after: State) -> Bool {
 pub fn history_is_fixed(before: State, after: State) -> Bool {
   after.history.all_old_rows(before.history, _ => false)
     and after.corrections.all_old_rows(before.corrections, _ => false)
+    and after.reasons.all_old_rows(before.reasons, _ => false)
     and after.renamings.all_old_rows(before.renamings, _ => false)
 }
 
@@ -246,6 +253,26 @@ pub fn foundings_are_listed(before: State, after: State) -> Bool {
   })
 }
 
+pub fn rulings_are_listed(before: State, after: State) -> Bool {
+  after.suspensions.all_changes(before.suspensions, ((rig_id, suspension_id), was, becomes) => {
+    person_id = was?.person_id else becomes?.person_id else return true
+    ruling = Ruling { suspension_id, person_id, was: was?.terms, becomes: becomes?.terms }
+    is_listed(before, after, rig_id, :ruling(ruling))
+  })
+}
+
+// A reason's owner decides who may read it. One is only saved along with its ruling.
+pub fn rulings_have_reasons(before: State, after: State) -> Bool {
+  none_lacks_one = after.corrections.all_changes(before.corrections, (key, _, added) => {
+    some(:ruling(ruling)) = added?.change else return true
+    after.reasons.get(key)?.owner == ruling.person_id
+  })
+
+  none_lacks_one and after.reasons.all_changes(before.reasons, (key, _, _) => {
+    not before.corrections.has(key) and after.corrections.get(key)?.change is some(:ruling(_))
+  })
+}
+
 fn is_listed(before: State, after: State, rig_id: Str, change: Change) -> Bool {
   not after.corrections.all_changes(before.corrections, (key, _, added) => {
     key.0 != rig_id or added?.change != change
@@ -280,7 +307,15 @@ fn was_made(before: State, after: State, rig_id: Str, change: Change) -> Bool {
     :founding(Founding { person_id, was, becomes }) => was != becomes
       and was == before.founders.get((rig_id, person_id))
       and becomes == after.founders.get((rig_id, person_id))
+    :ruling(Ruling { suspension_id, person_id, was, becomes }) => was != becomes
+      and is_suspension_of(before.suspensions.get((rig_id, suspension_id)), person_id, was)
+      and is_suspension_of(after.suspensions.get((rig_id, suspension_id)), person_id, becomes)
   }
+}
+
+// A ruling names one person, so it can't move a suspension to another.
+fn is_suspension_of(row: Suspension?, person_id: Str, terms: Terms?) -> Bool {
+  row?.terms == terms and (row is none or row?.person_id == person_id)
 }
 
 fn is_signed_on(db: State, rig_id: Str, entry_id: Str) -> Bool {

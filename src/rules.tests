@@ -4,7 +4,7 @@ import time
 import server/private_rows { Private }
 import server/saved_state
 import ./lab { february }
-import ./records { Correction, Event, Renaming, Rig, Shift, Span, UserName, Work }
+import ./records { Correction, Event, Reason, Renaming, Rig, Shift, Span, UserName, Work }
 
 const monday = time.Date { year: 2027, month: 3, day: 1 }
 const tuesday = time.Date { year: 2027, month: 3, day: 2 }
@@ -36,6 +36,15 @@ fn founding(person_id: Str, was: time.Date?, becomes: time.Date?) -> Change {
   :founding(Founding { person_id, was, becomes })
 }
 
+const open_ended = Terms { first_day: monday, lasting: :further_notice }
+const one_day = Terms { first_day: monday, lasting: :through(monday) }
+
+fn ruling(suspension_id: Str, was: Terms?, becomes: Terms?, person_id: Str = "bo") -> Change {
+  :ruling(Ruling { suspension_id, person_id, was, becomes })
+}
+
+fn reason_of(owner: Str) -> Private<Reason> { Private(owner, Reason("The guard was off.")) }
+
 // Returns the first rule that `user_id` would break by making this edit at noon on Monday, to a lab
 // that has the one entry `saved`.
 fn broken_by(
@@ -53,6 +62,9 @@ fn broken_by(
   before.history.insert(("1", "first"), line_by("bo", :handed_in))
   before.corrections.insert(("rig", "first"), correction(founding("cy", none, monday)))
   before.founders.insert(("rig", "cy"), monday)
+  before.suspensions.insert(("rig", "bo's"), Suspension { person_id: "bo", terms: open_ended })
+  before.corrections.insert(("rig", "ruled"), correction(ruling("bo's", none, open_ended)))
+  before.reasons.insert(("rig", "ruled"), reason_of("bo"))
 
   role = if user_id == "head" { Role.lab_head } else { Role.member }
   var after = copy before
@@ -347,7 +359,7 @@ test "a day that hasn't come has no hours, and no day has more than 24" {
 
 test "nobody is a founder from a day that hasn't come" {
   expect broken_by("head", db => name_ann_a_founder(edit db, "head", tuesday))
-    == "no entry or founder is given a day that hasn't come"
+    == "no entry, founder or suspension is given a day that hasn't come"
 }
 
 // Whether Bo may mark his entry as `status`, and hand in these others, once his rig is retired.
@@ -436,4 +448,78 @@ test "a lab head can't sign a rig's first entry and change its required hours at
   })
 
   expect broken == "a rig's required hours are fixed once an entry on it has been signed"
+}
+
+// Which rule `user_id` would break by giving Bo's suspension `id` these terms, and listing these.
+fn broken_by_ruling(
+  id: Str,
+  terms: Terms?,
+  listed: [Change],
+  user_id: Str = "head",
+  person_id: Str = "bo",
+  owner: Str? = "bo",
+) -> Text? {
+  broken_by(user_id, db => {
+    db.suspensions.remove(("rig", id))
+    if terms is some(it) {
+      db.suspensions.put(("rig", id), Suspension { person_id, terms: it })
+    }
+
+    for i, it in listed {
+      db.corrections.insert(("rig", "later {i}"), correction(it, author_id: user_id))
+      if owner is some(reader) { db.reasons.insert(("rig", "later {i}"), reason_of(reader)) }
+    }
+  })
+}
+
+test "only the lab head makes, changes or cancels a suspension, and that's listed once and truly" {
+  (id, was, becomes): (Text, Terms?, Terms?) = each(
+    ("new", none, some(one_day)),
+    ("bo's", some(open_ended), some(one_day)),
+    ("bo's", some(open_ended), none),
+  )
+  right = ruling(id, was, becomes)
+  expect broken_by_ruling(id, becomes, [right]) is none
+  expect broken_by_ruling(id, becomes, [right], user_id: "bo")?.starts_with("only the lab head")
+    == true
+  expect broken_by_ruling(id, becomes, [right, right]) == listed_twice
+
+  unlisted = "a correction is listed for each suspension that's made, changed or cancelled"
+  expect broken_by_ruling(id, becomes, []) == unlisted
+  other = Terms { first_day: monday, lasting: :refresher(4) }
+  for wrong in [ruling("other", was, becomes), ruling(id, other, becomes), ruling(id, was, other)] {
+    expect broken_by_ruling(id, becomes, [wrong]) == unlisted
+    expect broken_by_ruling(id, becomes, [right, wrong]) == untrue_correction
+  }
+
+  expect broken_by_ruling(id, becomes, [ruling(id, was, becomes, person_id: "cy")]) == unlisted
+}
+
+test "a suspension isn't listed with the same terms, moved to someone else, or begun tomorrow" {
+  expect broken_by_ruling("bo's", open_ended, [ruling("bo's", open_ended, open_ended)])
+    == untrue_correction
+  expect broken_by_ruling("bo's", one_day, [ruling("bo's", open_ended, one_day)], person_id: "cy")
+    == untrue_correction
+
+  early = Terms { ..open_ended, first_day: tuesday }
+  expect broken_by_ruling("new", early, [ruling("new", none, early)])
+    == "no entry, founder or suspension is given a day that hasn't come"
+}
+
+test "a ruling's reason belongs to its person, and is never changed, removed or added later" {
+  reasoned = "each ruling on a suspension has a reason, which belongs to its person"
+  expect broken_by_ruling(
+    "new",
+    one_day,
+    [ruling("new", none, one_day)],
+    owner: each(none, some("cy")),
+  ) == reasoned
+  expect broken_by(
+    "head",
+    db => db.reasons.insert(("rig", each("first", "nothing")), reason_of("cy")),
+  ) == reasoned
+
+  fixed = "the history is never changed"
+  expect broken_by("head", db => db.reasons.remove(("rig", "ruled"))) == fixed
+  expect broken_by("head", db => db.reasons.put(("rig", "ruled"), reason_of("cy"))) == fixed
 }

@@ -3,20 +3,29 @@
 import time
 import ./impact { Impact }
 import ./ledger { Ledger, Line }
-import ./records { Entry }
+import ./records { Entry, Suspension }
 import ./state { State }
 
-// It has all of this rig's founders and signed entries, and nothing that isn't saved on this rig.
-// It may leave out unsigned entries, as it does for a member whom they don't concern.
+// It has all of this rig's founders, suspensions and signed entries, and nothing that isn't saved
+// on this rig. It may leave out unsigned entries, as it does for a member whom they don't concern.
 pub spec fn is_saved(it: Ledger, db: State, rig_id: Str) -> Bool {
   it.log.rig_id == rig_id
     and db.rigs.row(rig_id) == it.log.rig
     and are_its_founders(it.log.founders, db, rig_id)
+    and are_its_suspensions(it.log.suspensions, db, rig_id)
     and are_its_lines(it.log.lines, db, rig_id)
 }
 
 pub spec fn are_its_founders(founders: Map<Text, time.Date>, db: State, rig_id: Str) -> Bool {
   every person: Text { founders.get(person) == db.founders.row((rig_id, person)) }
+}
+
+pub spec fn are_its_suspensions(
+  suspensions: Map<Text, Suspension>,
+  db: State,
+  rig_id: Str,
+) -> Bool {
+  every id: Text { suspensions.get(id) == db.suspensions.row((rig_id, id)) }
 }
 
 pub spec fn are_its_lines(lines: [Line], db: State, rig_id: Str) -> Bool {
@@ -56,7 +65,10 @@ pub proof fn a_strike_is_saved(
   require is_saved(before, was, rig_id) and after.log.is_with_strike(before.log, id, is_struck)
   require was.entries.row(id) is some(entry) and now.entries.row(id) == Entry { ..entry, is_struck }
   require now.entries.differs_only_at(was.entries, id)
-  require identical((now.rigs, now.founders), (was.rigs, was.founders))
+  require identical(
+    (now.rigs, now.founders, now.suspensions),
+    (was.rigs, was.founders, was.suspensions),
+  )
   claim is_saved(after, now, rig_id)
 }
 

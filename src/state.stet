@@ -9,7 +9,7 @@ import server/saved_state
 import server/store
 import ./lab_time { LabZone }
 import ./proofs/sums
-import ./records { Correction, Entry, Event, Renaming, Rig, UserName }
+import ./records { Correction, Entry, Event, Reason, Renaming, Rig, Suspension, UserName }
 import ./roles { Role }
 import ./rules
 
@@ -34,6 +34,13 @@ pub type State {
 
   // By the rig's id and the correction's, which puts each rig's in the order they were made.
   pub corrections: store.Table<(Text, Text), Correction> = store.Table(),
+
+  // By the rig's id and the suspension's. One that's cancelled is left only in the corrections.
+  pub suspensions: store.Table<(Text, Text), Suspension> = store.Table(),
+
+  // Why each ruling on a suspension was made, by its correction's key. Each belongs to the person
+  // who was suspended.
+  pub reasons: store.Table<(Text, Text), Private<Reason>> = store.Table(),
 }
 
 pub data EntryIndexes {
@@ -83,6 +90,8 @@ pub State is saved_state.Stored {
       entries: _,
       history,
       corrections: _,
+      suspensions: _,
+      reasons: _,
     } = after
 
     kept_names =
@@ -102,7 +111,7 @@ pub State is saved_state.Stored {
     proved require kept_true_renamings
 
     kept_lab = tx.keeps_rule(
-      "only the lab head changes the rigs, the founders, the corrections or the zone",
+      "only the lab head changes the rigs, the founders, the suspensions, the corrections or the zone",
       rules.only_head_sets_up(before, after, tx),
     )
     proved require kept_lab
@@ -183,6 +192,18 @@ pub State is saved_state.Stored {
     )
     proved require kept_foundings
 
+    kept_rulings = tx.keeps_rule(
+      "a correction is listed for each suspension that's made, changed or cancelled",
+      rules.rulings_are_listed(before, after),
+    )
+    proved require kept_rulings
+
+    kept_reasons = tx.keeps_rule(
+      "each ruling on a suspension has a reason, which belongs to its person",
+      rules.rulings_have_reasons(before, after),
+    )
+    proved require kept_reasons
+
     kept_once = tx.keeps_rule(
       "no correction is listed twice",
       rules.corrections_are_listed_once(before, after),
@@ -196,7 +217,7 @@ pub State is saved_state.Stored {
     proved require kept_corrections
 
     kept_days = tx.keeps_rule(
-      "no entry or founder is given a day that hasn't come",
+      "no entry, founder or suspension is given a day that hasn't come",
       rules.days_have_come(before, after, tx),
     )
     proved require kept_days
@@ -243,7 +264,7 @@ pub State is saved_state.Stored {
 
   // These are also tested on the rows that a release starts with.
   fn invariants(before: State, after: State, edit checks: saved_state.Checks) {
-    State { names, rigs, founders, entries, .. } = after
+    State { names, rigs, founders, entries, suspensions, .. } = after
 
     entries_are_whole = entries.all_new_values(
       before.entries,
@@ -259,6 +280,13 @@ pub State is saved_state.Stored {
     })
 
     checks.guard_rule("a founder and their rig exist", founders_are_whole)
+
+    suspensions_are_whole = suspensions.all_changes(before.suspensions, (key, _, added) => {
+      suspension = added else return true
+      rigs.has(key.0) and names.has(suspension.person_id)
+    })
+
+    checks.guard_rule("a suspension's person and rig exist", suspensions_are_whole)
   }
 }
 

@@ -42,7 +42,10 @@ spec fn does_as_shown(shown: StrikePreview, was: State, now: State, is_struck: B
   entry.is_struck != is_struck
     and now.entries.row(shown.entry_id) == Entry { ..entry, is_struck }
     and now.entries.differs_only_at(was.entries, shown.entry_id)
-    and identical((now.rigs, now.founders), (was.rigs, was.founders))
+    and identical(
+      (now.rigs, now.founders, now.suspensions),
+      (was.rigs, was.founders, was.suspensions),
+    )
     and impact.is_recorded_as(shown.impact.shifts, was, now)
     and saved_log.came_true(shown.impact, was, now, entry.work.rig_id)
 }

@@ -1,13 +1,14 @@
 // What a correction of the lab head's did, or would do.
 import locale
 import time
-import ../../src/corrections { ShownChange, ShownCorrection }
+import ../../src/corrections { ShownChange, ShownCorrection, ShownRuling }
 import ../../src/founders { ShownFounding }
 import ../../src/impact { ShownShift }
 import ../../src/records { Span }
 import ../../src/shown { EntryRow }
 import ./durations
 import ./parts { PersonLink }
+import ./terms
 
 // With the last three, the first day stays, and later days are lost, won or both.
 pub type Effect = undone | delayed | sooner | gained | interrupted | restored | changed
@@ -81,6 +82,9 @@ pub view CorrectionList(corrections: List<ShownCorrection>) {
       <li>
         <p class="deed">"{correction.author.name} "<Deed change={correction.change}/></p>
         <small class="muted">"{correction.rig.name} · {locale.date_time(correction.at)}"</small>
+        if correction.change is :ruling(ruling) and ruling.reason is some(reason) {
+          <blockquote>{reason}</blockquote>
+        }
         <ShiftList shifts={correction.shifts}/>
       </li>
     }
@@ -92,6 +96,17 @@ view Deed(change: ShownChange) {
     :struck(entry) => { "struck " <EntryLink entry={entry}/> }
     :reinstated(entry) => { "reinstated " <EntryLink entry={entry}/> }
     :founding(founding) => "{founding_text(founding)}"
+    :ruling(ruling) => "{ruling_text(ruling)}"
+  }
+}
+
+fn ruling_text(ruling: ShownRuling) -> Text {
+  name = ruling.person.name
+  match (ruling.was.map(terms.text), ruling.becomes.map(terms.text)) {
+    (none, some(becomes)) => "suspended {name} {becomes}"
+    (some(was), some(becomes)) => "changed {name}'s suspension, which was {was}, to run {becomes}"
+    (some(was), none) => "cancelled {name}'s suspension {was}"
+    (none, none) => panic("a ruling that changes nothing isn't listed")
   }
 }
 
