@@ -75,7 +75,7 @@ export mutation set(head: Staff, edit db: State, edit tx: Tx, seen: Seen<Founder
       db.founders.remove((rig_id, person_id))
     }
 
-    impact.record(edit db, edit tx, :founding(founding), before, after)
+    _ = impact.record(edit db, edit tx, :founding(founding), before, after)
   }
 
   proof saved_log.one_reader_is_enough(seen.value.impact, old db, db, rig_id, before, after)

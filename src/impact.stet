@@ -137,8 +137,14 @@ fn first_day_in(shift: ShownShift) -> time.Date {
     else panic("a shift has at least one day")
 }
 
-// Adds the change to the rig's corrections, which the whole lab can read.
-pub fn record(edit db: State, edit tx: Tx, change: Change, before: Ledger, after: Ledger) {
+// Adds the change to the rig's corrections, which the whole lab can read, and returns its key.
+pub fn record(
+  edit db: State,
+  edit tx: Tx,
+  change: Change,
+  before: Ledger,
+  after: Ledger,
+) -> (Text, Text) {
   claim tx.user_id == old tx.user_id and tx.now == old tx.now
   claim identical(db, State { ..old db, corrections: db.corrections })
   claim every key: (Text, Text) {
@@ -154,7 +160,9 @@ pub fn record(edit db: State, edit tx: Tx, change: Change, before: Ledger, after
     shifts: before.shifts_to(after),
   }
 
-  db.corrections.insert((before.log.rig_id, tx.new_id()), correction)
+  key = (before.log.rig_id, tx.new_id())
+  db.corrections.insert(key, correction)
+  key
 }
 
 pub const changed_meanwhile =

@@ -18,7 +18,7 @@ pub data Progress {
   trainees: List<Named>,
 }
 
-// `corrections` has those that moved one of this person's qualifications, newest first.
+// `corrections` has those that changed this person's qualified days or suspensions, newest first.
 pub data Logbook {
   person: Named,
   is_mine: Bool,
@@ -40,7 +40,7 @@ fn gather(db: State, user: User, person_id: Str) -> Logbook {
     theirs = ledger.log.lines.filter(line => line.entry.work.trainee_id == person_id)
     book.entries += theirs.map(line => shown.entry_row(db, ledger, line.id, line.entry))
     book.corrections += corrections.on_rig(db, user, ledger)
-      .filter(correction => { correction.shifts.any(shift => shift.person.id == person_id) })
+      .filter(correction => concerns(correction, person_id))
 
     // People's own logbooks also show the rigs that they could start on.
     if ledger.people().has(person_id) or (book.is_mine and not ledger.log.rig.is_retired) {
@@ -51,6 +51,11 @@ fn gather(db: State, user: User, person_id: Str) -> Logbook {
   book.corrections.sort_by(correction => correction.id)
   book.corrections.reverse()
   book
+}
+
+fn concerns(correction: ShownCorrection, person_id: Str) -> Bool {
+  (correction.change is :ruling(ruling) and ruling.person.id == person_id)
+    or correction.shifts.any(shift => shift.person.id == person_id)
 }
 
 fn progress(db: State, user: User, ledger: Ledger, person_id: Str) -> Progress {

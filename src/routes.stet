@@ -15,6 +15,7 @@ import ./reset
 import ./rigs
 import ./state { database }
 import ./striking
+import ./suspensions
 
 // To keep one user from filling the server, add `calls_per_tenant` (`stet doc OVERLOAD`).
 pub fn config() -> http.Config {
@@ -42,6 +43,7 @@ pub fn add(edit router: backend.Router) {
   router.with(http.Options { max_body: max_preview_bytes }, group => {
     founders.add_routes(edit group)
     striking.add_routes(edit group)
+    suspensions.add_routes(edit group)
   })
 
   backend.add_sign_out(edit router, database)

@@ -108,7 +108,7 @@ fn flip(
 
   // The whole lab reads the corrections, and mustn't learn there of an entry that was never signed.
   if entry.status is :signed {
-    impact.record(
+    _ = impact.record(
       edit db,
       edit tx,
       if is_struck { :struck(id) } else { :reinstated(id) },

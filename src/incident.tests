@@ -1,0 +1,75 @@
+// The lab that the scenes about suspensions begin with. Ann trains Bo, who is qualified from
+// February 3. Bo trains Cy, who is from the 11th, and Cy trains Di, who is from the 13th. Ed has no
+// hours.
+import calls { Seen }
+import time
+import ./lab { Colleague, colleague, february, Lab, new_lab }
+import ./records { Lasting, Reason, Terms }
+import ./rigs
+import ./standings { Standing }
+import ./suspensions { SuspensionPreview }
+
+// The texts are the ids of entries, by their trainee and day.
+pub data Crew { lab: Lab, di: Colleague, ed: Colleague, cy_8: Text, cy_10: Text, di_12: Text }
+
+pub fn new_crew() -> Crew {
+  (lab, di, ed) = (new_lab(), colleague("Di"), colleague("Ed"))
+  _ = lab.train(lab.bo, lab.ann, 2, 600)
+  (cy_8, cy_10) = (lab.train(lab.cy, lab.bo, 8, 360), lab.train(lab.cy, lab.bo, 10, 240))
+  di_12 = lab.train(di, lab.cy, 12, 600)
+  _ = lab.train(lab.cy, lab.ann, 15, 240)
+  Crew { lab, di, ed, cy_8, cy_10, di_12 }
+}
+
+pub const fan_guard: Reason = "Left the fan guard off"
+
+pub fn since(first: Int, lasting: Lasting) -> Terms {
+  Terms { first_day: february(first), lasting }
+}
+
+pub fn between(first: Int, last: Int) -> Terms { since(first, :through(february(last))) }
+
+pub fn Crew.plan(self, person: Colleague, terms: Terms?, id: Text? = none) -> SuspensionPreview {
+  @lab.head.send(Server.suspensions.preview(@lab.rig_id, id, person.id, terms))
+}
+
+// Returns the suspension's id.
+pub fn Crew.save(self, plan: SuspensionPreview, reason: Reason = fan_guard) -> Text {
+  @lab.head.send(Server.suspensions.set(Seen.of(plan), reason))
+}
+
+pub fn Crew.suspend(self, person: Colleague, terms: Terms) -> Text { @save(@plan(person, terms)) }
+
+// Bo is suspended from February 16 until a refresher of 4 hours, and has done 3 that count. Returns
+// the entry that Cy signed.
+pub fn Crew.begin_refresher(self) -> Text {
+  lab = @lab
+  _ = @suspend(lab.bo, since(16, :refresher(4)))
+  _ = (lab.train(lab.bo, lab.ann, 16, 120), lab.train(lab.bo, @ed, 19, 60))
+  lab.train(lab.bo, lab.cy, 18, 180)
+}
+
+// Bo finishes on the 22nd, and signs for Ed that day and the next. Returns those three entries.
+pub fn Crew.finish_refresher(self) -> (Text, Text, Text) {
+  lab = @lab
+  (
+    lab.train(lab.bo, lab.ann, 22, 60),
+    lab.train(@ed, lab.bo, 22, 60),
+    lab.train(@ed, lab.bo, 23, 600),
+  )
+}
+
+pub fn Crew.standings(self) -> List<Standing> {
+  @lab.head.send(Server.rigs.one(@lab.rig_id)).rig.standings
+}
+
+// As in "Ann Feb 1, Bo Feb 3", for those who are qualified at all.
+pub fn Crew.first_days(self) -> Text {
+  @standings().filter_map(it => "{it.person.name} {day_text(try it.qualified_from)}").join(", ")
+}
+
+fn day_text(day: time.Date) -> Text { "{if day.month == 2 { "Feb" } else { "Mar" }} {day.day}" }
+
+pub fn Crew.count_corrections(self) -> Int {
+  @lab.head.send(Server.rigs.one(@lab.rig_id)).corrections.size
+}
