@@ -7,12 +7,14 @@ import ./account { joined, signed_in }
 import ./calendar
 import ./entries { Hours }
 import ./founders
+import ./incident { between, since }
 import ./lab { february, Lab, new_lab }
 import ./main { play }
 import ./people { invited }
 import ./records { Reason }
 import ./rigs { RigDetails }
 import ./striking
+import ./suspensions
 
 // This fails if a user can see or change what's another's, or use what's the lab head's. It finds
 // each export by itself. What the whole lab is meant to share is listed here.
@@ -89,14 +91,32 @@ test "a bystander can't tell what's written on a signed entry" with scenarios {
   })
 }
 
-// two_worlds can't make up good arguments for these two, so each outsider calls them in the scene,
+test "nobody but the suspended person and the lab head can tell what the reasons were"
+    with scenarios {
+  set_time_limit(5m)
+  two_worlds.run(play, worlds => {
+    lab = new_lab()
+    _ = (lab.train(lab.bo, lab.ann, 2, 600), lab.train(lab.cy, lab.bo, 10, 600))
+    _ = worlds.secretly_either(
+      owner: lab.head,
+      outsiders: [lab.ann.client, lab.cy.client, anonymous()],
+      () => suspend_and_relent(lab, "Left the fan guard off"),
+      () => suspend_and_relent(lab, "Ran it with the door open, twice"),
+    )
+    _ = lab.hand_in(lab.cy, lab.bo, 11, 60)
+    try_the_heads_routes(lab, [lab.cy.client])
+  })
+}
+
+// two_worlds can't make up good arguments for these, so each outsider calls them in the scene,
 // with those that the lab head would use. Their replies are compared between the worlds.
 fn try_the_heads_routes(lab: Lab, outsiders: [TestClient]) {
   for outsider in outsiders {
     _ = outsider.post_call(Server.calendar.set_zone(Edit.of(:eastern, :pacific)))
     for person in lab.head.send(Server.people.list()) {
-      for since in [none, some(february(1)), some(february(3))] {
-        _ = outsider.post_call(Server.founders.preview(lab.rig_id, person.id, since))
+      _ = outsider.post_call(Server.suspensions.preview(lab.rig_id, none, person.id, between(1, 3)))
+      for day in [none, some(february(1)), some(february(3))] {
+        _ = outsider.post_call(Server.founders.preview(lab.rig_id, person.id, day))
       }
     }
   }
@@ -118,6 +138,19 @@ fn sign_and_strike(lab: Lab, remark: Reason) -> Reply {
   lab.head.post_call(Server.striking.strike(Seen.of(plan), remark))
 }
 
+// Bo is suspended twice. One of those is changed, and the other is cancelled.
+fn suspend_and_relent(lab: Lab, reason: Reason) -> Reply {
+  ids = [between(10, 14), since(20, :refresher(4))].map(terms => {
+    plan = lab.head.send(Server.suspensions.preview(lab.rig_id, none, lab.bo.id, terms))
+    lab.head.send(Server.suspensions.set(Seen.of(plan), reason))
+  })
+
+  change = lab.head.send(Server.suspensions.preview(lab.rig_id, ids[0], lab.bo.id, between(9, 14)))
+  _ = lab.head.send(Server.suspensions.set(Seen.of(change), reason))
+  cancelling = lab.head.send(Server.suspensions.preview(lab.rig_id, ids[1], lab.bo.id, none))
+  lab.head.post_call(Server.suspensions.set(Seen.of(cancelling), reason))
+}
+
 // This is called for each of two groups of users, on one server. If the test can't make an export
 // work, it prints a line to add here.
 fn set_up_users(name: Str) -> Customer {
@@ -126,12 +159,16 @@ fn set_up_users(name: Str) -> Customer {
   head.send(Server.people.invite("new-{name}", "new-{name}@example.com", :member))
   head.send(Server.people.set_role(invited("deputy-{name}").1, :lab_head))
   (leaver, leaver_id) = invited("left-{name}", :lab_head)
-  ((trainee, _), (mentor, mentor_id)) = (invited(name), invited("mentor-{name}"))
+  ((trainee, trainee_id), (mentor, mentor_id)) = (invited(name), invited("mentor-{name}"))
 
   // The whole lab sees the rigs, the people's names and the signed entries, so only what's written
-  // on an entry has the group's name in it.
+  // on an entry or a suspension has the group's name in it.
   details = RigDetails { name: "Rig {name.size}", description: "", required_hours: 10 }
   rig_id = head.send(Server.rigs.add(details))
+  suspending =
+    head.send(Server.suspensions.preview(rig_id, none, trainee_id, since(9, :refresher(4))))
+  ruled_id = head.send(Server.suspensions.set(Seen.of(suspending), "{name} left it running"))
+  _ = head.send(Server.suspensions.preview(rig_id, ruled_id, trainee_id, between(9, 12)))
   head.send(
     Server.founders.set(Seen.of(head.send(Server.founders.preview(rig_id, mentor_id, february(1)))))
   )
@@ -161,7 +198,7 @@ fn set_up_users(name: Str) -> Customer {
     staff: [copy head],  // They may see every user's data.
     staff_only: [
       "/_calls/people/* except /_calls/people/colleagues",
-      "/_calls/calendar/set_zone /_calls/founders/*",
+      "/_calls/calendar/set_zone /_calls/founders/* /_calls/suspensions/*",
       "/_calls/rigs/* except /_calls/rigs/list /_calls/rigs/one /_calls/rigs/of_entry",
       "/_calls/striking/* except /_calls/striking/preview",
     ],
