@@ -26,6 +26,7 @@
 .gauge .done { background: var(--primary) }
 .gauge .pending { background: repeating-linear-gradient(-45deg, var(--primary) 0 2px, transparent 2px 5px) }
 .progress-card:is(.qualified, .qualified_soon) .done { background: var(--success-mark) }
+.progress-card.suspended .done { background: var(--muted-foreground) }
 .details { display: grid; gap: .15rem; margin: 0; padding: 0; list-style: none; color: var(--muted-foreground); font-size: .9rem }
 .details > li { margin: 0 }
 
@@ -34,6 +35,7 @@
 .rig-card:hover { border-color: var(--primary) }
 .rig-card h2 a::after { content: ""; position: absolute; inset: 0 }
 .tally { margin-top: auto; font-size: .9rem }
+.outlook { display: block; white-space: pre-line }
 .beside { display: flex; align-items: center; gap: .5rem }
 
 /* Entries */
@@ -79,11 +81,13 @@ blockquote { width: fit-content; max-width: 42rem; margin: 0; padding: .5rem .75
 .person.founder .box { fill: var(--primary); stroke: var(--primary) }
 .person.founder text { fill: var(--primary-foreground) }
 .person.training .box { fill: var(--card); stroke: var(--muted-foreground); stroke-dasharray: 4 3 }
+.person.suspended:not(.delayed, .undone) .box { fill: var(--secondary); stroke: var(--destructive) }
+.person.suspended .name + .caption { fill: var(--destructive); font-weight: 600 }
 .person.delayed { --tone: var(--warning); --fill: var(--warning-soft) }
 .person.undone { --tone: var(--destructive); --fill: var(--destructive-soft) }
 .person:is(.delayed, .undone) .box { stroke-width: 2 }
 .person:is(.delayed, .undone) .name { fill: var(--foreground) }
-.person:is(.delayed, .undone) .caption { fill: var(--tone); font-weight: 600 }
+.person:is(.delayed, .undone) .name + .caption { fill: var(--tone); font-weight: 600 }
 .stream.lost path { stroke: color-mix(in oklab, var(--destructive) 60%, transparent); stroke-dasharray: 7 4 }
 
 /* Signing in */

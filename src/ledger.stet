@@ -204,11 +204,17 @@ pub fn Ledger.verdict(self, entry: Entry) -> Verdict {
   }
 }
 
-// The ids of the founders, and of everyone who has an entry standing.
+// Whether they're a founder, or have an entry standing.
+pub fn Ledger.is_enrolled(self, person_id: Str) -> Bool {
+  @log.founders.has(person_id)
+    or @log.lines.any(line => line.entry.work.trainee_id == person_id and line.entry.is_standing())
+}
+
+// The ids of the founders, and of everyone who has an entry standing or a suspension.
 pub fn Ledger.people(self) -> Set<Text> {
   claim every id: Text {
     result.has(id)
-      == (@log.founders.has(id) or any line in @log.lines {
+      == (@log.founders.has(id) or not @covers_of(id).is_empty() or any line in @log.lines {
         line.entry.work.trainee_id == id
           and line.entry.status is :waiting | :signed
           and not line.entry.is_struck
@@ -228,6 +234,7 @@ pub fn Ledger.people(self) -> Set<Text> {
     if line.entry.is_standing() { ids.add(line.entry.work.trainee_id) }
   }
 
+  for cover in @roster.covers { ids.add(cover.suspension.person_id) }
   ids
 }
 

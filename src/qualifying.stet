@@ -16,7 +16,7 @@ pub type FirstDays = Map<Text, Int>
 
 // A suspension, with the `days` that it has turned out to cover. `minutes` has its person's counted
 // hours from after its first day, which are what go toward a refresher.
-pub data Cover { key id: Text, suspension: Suspension, days: Span, minutes: Int }
+pub data Cover { id: Text, suspension: Suspension, days: Span, minutes: Int }
 
 // Someone is qualified from their first day on, apart from the days that they're suspended.
 pub data Roster { first_days: FirstDays, covers: List<Cover> }

@@ -1,12 +1,18 @@
 // Where each person stands on a rig.
 import time
 import ./ledger { Ledger, teachers_come_first }
+import ./qualifying { Cover }
+import ./records { Span, Terms }
 import ./shown { Named }
 import ./state { State }
 
 pub data Teacher { person: Named, minutes: Int }
 
-// `qualified_from` is earlier than `founder_since` for a founder who had already earned the hours.
+// `days` has those that it covers, and `minutes` the counted hours from after its first day.
+pub data ShownSuspension { key id: Text, terms: Terms, days: Span, minutes: Int }
+
+// `qualified_from` is earlier than `founder_since` for a founder who had already earned the hours,
+// and later for one who was suspended. Someone who isn't enrolled is here only for a suspension.
 pub data Standing {
   person: Named,
   qualified_from: time.Date?,
@@ -14,9 +20,11 @@ pub data Standing {
   counted_minutes: Int,
   void_minutes: Int,
   teachers: List<Teacher>,
+  suspensions: List<ShownSuspension>,
+  is_enrolled: Bool,
 }
 
-// The standing has its person's own days and hours, and each of their teachers, once.
+// The standing has its person's own days, hours and suspensions, and each of their teachers, once.
 pub spec fn is_true(it: Standing, ledger: Ledger) -> Bool {
   id = it.person.id
   it.qualified_from == ledger.qualified_from(id)
@@ -24,6 +32,7 @@ pub spec fn is_true(it: Standing, ledger: Ledger) -> Bool {
     and it.counted_minutes == ledger.counted_minutes(id)
     and it.void_minutes == ledger.signed_minutes(id) - ledger.counted_minutes(id)
     and are_teachers_of(it.teachers, ledger, id)
+    and it.suspensions == ledger.covers_of(id).map(show)
 }
 
 pub spec fn are_teachers_of(teachers: [Teacher], ledger: Ledger, trainee_id: Str) -> Bool {
@@ -42,7 +51,9 @@ pub spec fn are_teachers_of(teachers: [Teacher], ledger: Ledger, trainee_id: Str
 
 pub spec fn are_true(standings: [Standing], ledger: Ledger) -> Bool {
   misses_nobody = every id: Text {
-    if ledger.qualified_from(id) is not none or ledger.signed_minutes(id) > 0 {
+    if ledger.qualified_from(id) is not none
+        or ledger.signed_minutes(id) > 0
+        or not ledger.covers_of(id).is_empty() {
       any it in standings { it.person.id == id }
     }
   }
@@ -64,6 +75,20 @@ pub fn of(db: State, ledger: Ledger, person_id: Str) -> Standing {
     counted_minutes: ledger.minutes_of(person_id, :counts),
     void_minutes: ledger.minutes_of(person_id, :void),
     teachers: teachers.sorted_by(teacher => -teacher.minutes),
+    suspensions: ledger.covers_of(person_id).map(show),
+    is_enrolled: ledger.is_enrolled(person_id),
+  }
+}
+
+fn show(cover: Cover) -> ShownSuspension {
+  claim (result.id, result.terms) == (cover.id, cover.suspension.terms)
+  claim (result.days, result.minutes) == (cover.days, cover.minutes)
+
+  ShownSuspension {
+    id: cover.id,
+    terms: cover.suspension.terms,
+    days: cover.days,
+    minutes: cover.minutes,
   }
 }
 

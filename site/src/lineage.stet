@@ -11,8 +11,11 @@ import ./durations
 import ./lineage_layout { Card, card_width, label_width, Layout, Lesson, Line }
 import ./standing
 
-// Someone whose hours have never counted has no place in the drawing.
-fn is_drawn(it: Standing) -> Bool { it.qualified_from is not none or not it.teachers.is_empty() }
+// Someone whose hours have never counted has no place in the drawing, unless they're a founder or
+// are suspended.
+pub fn is_drawn(today: time.Date, it: Standing) -> Bool {
+  it.founder_since is not none or it.counted_minutes > 0 or standing.is_suspended(today, it)
+}
 
 // Standings come by seniority, which puts every teacher before their trainees.
 fn lessons_among(people: [Standing]) -> List<Lesson> {
@@ -36,7 +39,7 @@ pub view Lineage(
   shifts: List<ShownShift> = [],
   lost: List<EntryRow> = [],
 ) {
-  live people = rig.standings.filter(is_drawn)
+  live people = rig.standings.filter(it => is_drawn(today, it))
   live layout = lineage_layout.arrange(@people.size, lessons_among(@people))
   var pointed_id = ""
   live family =
@@ -80,6 +83,7 @@ pub view Lineage(
               shift.map(moved => fate(moved))
                 else standing.summary(today, it, rig.details.required_hours)
             }
+            detail={if shift is none { standing.outlooks(today, it).first() } else { none }}
             required_hours={rig.details.required_hours}
           />
         </g>
@@ -88,8 +92,11 @@ pub view Lineage(
   </Zoomable>
 }
 
+// Practice and refreshers are no part of a line.
 fn is_part_of(entry: EntryRow, teacher: Standing, trainee: Standing) -> Bool {
-  entry.supervisor.id == teacher.person.id and entry.trainee.id == trainee.person.id
+  entry.supervisor.id == teacher.person.id
+    and entry.trainee.id == trainee.person.id
+    and not (trainee.qualified_from is some(first) and first <= entry.day)
 }
 
 // A strike that takes days away, and leaves the first, has prolonged a suspension.
@@ -132,14 +139,17 @@ fn path_of(line: Line, layout: Layout) -> Text {
   path
 }
 
-view PersonCard(card: Card, it: Standing, caption: Text, required_hours: Int) {
+view PersonCard(card: Card, it: Standing, caption: Text, detail: Text?, required_hours: Int) {
   live inner_width = card_width - 24
+  live middle = card.height / 2 - if detail is none { 0 } else { 7 }
 
   <g transform="translate({card.left()} {card.top})">
     <rect class="box" width="{card_width}" height="{card.height}" rx="8"/>
-    <text class="name" x="12" y="{card.height / 2 - 6}">{shortened(it.person.name)}</text>
-    <text class="caption" x="12" y="{card.height / 2 + 13}">{caption}</text>
-    if it.qualified_from is none {
+    <text class="name" x="12" y="{@middle - 6}">{shortened(it.person.name)}</text>
+    <text class="caption" x="12" y="{@middle + 13}">{caption}</text>
+    if detail is some(text) {
+      <text class="caption" x="12" y="{@middle + 29}">{text}</text>
+    } else if standing.minutes_to_go(it, required_hours) > 0 {
       y = card.height - 9
       <rect class="track" x="12" y="{y}" width="{@inner_width}" height="3"/>
       <rect

@@ -68,7 +68,7 @@ view PersonScreen(id: Text) at "/people/{id}" in Shell {
 
 view Contents(book: Logbook, today: time.Date) {
   <ul class="cards">
-    for progress in book.rigs.sorted_by(urgency) key progress.rig.id {
+    for progress in book.rigs.sorted_by(it => urgency(today, it)) key progress.rig.id {
       <ProgressCard progress={progress} today={today}/>
     }
   </ul>
@@ -87,29 +87,38 @@ view Contents(book: Logbook, today: time.Date) {
 fn has_begun(progress: Progress) -> Bool {
   it = progress.standing
   it.qualified_from is not none
+    or it.founder_since is not none
     or it.counted_minutes + it.void_minutes + progress.waiting_minutes > 0
 }
 
-// Training that's under way comes first, and rigs that haven't been begun come last.
-fn urgency(progress: Progress) -> (Bool, Bool) {
-  (not has_begun(progress), progress.standing.qualified_from is not none)
+// Suspensions come first, then training that's under way, and rigs that haven't been begun come
+// last.
+fn urgency(today: time.Date, progress: Progress) -> (Bool, Bool, Bool) {
+  it = progress.standing
+  (not standing.is_suspended(today, it), not has_begun(progress), it.qualified_from is not none)
 }
 
 view ProgressCard(progress: Progress, today: time.Date) {
   live it = progress.standing
   live stage = standing.stage_on(today, @it)
+  live to_go = standing.minutes_to_go(@it, progress.required_hours)
 
   <li class="card stack progress-card {@stage.name}">
     <div class="row">
       <h2><a href="/rigs/{progress.rig.id}">{progress.rig.name}</a></h2>
       if progress.is_retired { <span class="badge">"Retired"</span> }
-      if has_begun(progress) { <span class="end"><StageBadge stage={@stage}/></span> }
+      if has_begun(progress) or @stage is :suspended {
+        <span class="end"><StageBadge stage={@stage}/></span>
+      }
     </div>
     <p class="figure">{standing.summary(today, @it, progress.required_hours)}</p>
     <Gauge progress={progress}/>
     <ul class="details">
-      if @stage is :training {
-        <li>"{durations.text(progress.required_hours * 60 - @it.counted_minutes)} to go"</li>
+      for i, outlook in standing.outlooks(today, @it) key i { <li class="danger">{outlook}</li> }
+      if @to_go > 0 {
+        <li>
+          "{durations.text(@to_go)} to go{if @stage is :suspended { " in training" } else { "" }}"
+        </li>
       }
       if progress.waiting_minutes > 0 {
         <li>"{durations.text(progress.waiting_minutes)} waiting for a signature"</li>
@@ -130,12 +139,7 @@ view ProgressCard(progress: Progress, today: time.Date) {
 // The solid part has counted, and the hatched part is waiting. The card's words say the same.
 view Gauge(progress: Progress) {
   live required = progress.required_hours * 60
-  live done = if progress.standing.qualified_from is none {
-    progress.standing.counted_minutes
-  } else {
-    @required
-  }
-
+  live done = @required - standing.minutes_to_go(progress.standing, progress.required_hours)
   live waiting = min(progress.waiting_minutes, @required - @done)
 
   <div class="gauge" aria-hidden="true">

@@ -1,4 +1,4 @@
-// Everyone who operates a rig or is learning to.
+// Everyone who operates a rig or is learning to, or is suspended from it.
 import fields
 import locale
 import time
@@ -11,6 +11,7 @@ data OperatorRow {
   id: Text,
   name: Text,
   stage: Stage,
+  outlook: Text,
   qualified_from: time.Date?,
   minutes: Int,
   teachers: Text,
@@ -19,10 +20,12 @@ data OperatorRow {
 OperatorRow is fields.Fields
 
 pub view OperatorTable(standings: List<Standing>, today: time.Date) {
-  live rows = standings.map(it => OperatorRow {
+  live listed = standings.filter(it => it.is_enrolled or standing.is_suspended(today, it))
+  live rows = @listed.map(it => OperatorRow {
     id: it.person.id,
     name: it.person.name,
     stage: standing.stage_on(today, it),
+    outlook: standing.outlooks(today, it).join("\n"),
     qualified_from: it.qualified_from,
     minutes: it.counted_minutes,
     teachers: standing.teachers_text(it),
@@ -46,7 +49,10 @@ pub view OperatorTable(standings: List<Standing>, today: time.Date) {
     view cell(row, field) {
       match field {
         "name" => <a class="row-link" href="/people/{row.id}">{row.name}</a>
-        "stage" => <StageBadge stage={row.stage}/>
+        "stage" => {
+          <StageBadge stage={row.stage}/>
+          if row.stage is :suspended { " " <small class="outlook muted">{row.outlook}</small> }
+        }
         "qualified_from" => "{row.qualified_from.map(day => locale.date(day)) else ""}"
         "minutes" => "{durations.text(row.minutes)}"
         else => "{@table.cell_text(row, field)}"

@@ -42,7 +42,7 @@ fn standing_of(person: Named, rigs: [ListedRig], rig_id: Str) -> read Standing? 
 }
 
 view Cell(it: Standing, day: time.Date) {
-  if standing.may_supervise(day, it) {
+  if standing.may_supervise(day, it) or standing.is_suspended(day, it) {
     <StageBadge stage={standing.stage_on(day, it)}/>
   } else if it.qualified_from is some(first) {
     <span class="muted">"From {locale.date(first)}"</span>

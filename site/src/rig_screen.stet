@@ -58,7 +58,7 @@ view RigScreen(id: Text, edit show: Part = :operators) at "/rigs/{id}" in Shell 
     </p>
   }
   <RigFigures rig={@rig} today={@me.today}/>
-  if @rig.standings.any(it => it.qualified_from is not none) {
+  if @rig.standings.any(it => lineage.is_drawn(@me.today, it)) {
     <section>
       <hgroup>
         <h2>"Who trained whom"</h2>
@@ -107,7 +107,8 @@ view RigFigures(rig: ListedRig, today: time.Date) {
     <div><dt>"To qualify"</dt><dd>"{rig.details.required_hours} h"</dd></div>
     <div><dt>"Qualified today"</dt><dd>"{@supervisors}"</dd></div>
     <div>
-      <dt>"In training"</dt><dd>"{rig.standings.count(it => it.qualified_from is none)}"</dd>
+      <dt>"In training"</dt>
+      <dd>"{rig.standings.count(it => standing.is_in_training(today, it))}"</dd>
     </div>
     <div>
       <dt>"Hours that count"</dt>

@@ -45,14 +45,14 @@ view RigsScreen(edit day: time.Date? = none) at "/rigs" in Shell {
 
 view RigCard(rig: ListedRig, today: time.Date) {
   live qualified = rig.standings.count(it => standing.may_supervise(today, it))
-  live training = rig.standings.count(it => it.qualified_from is none)
+  live training = rig.standings.count(it => standing.is_in_training(today, it))
 
   <li class="card stack rig-card">
     <div class="row">
       <h2><a href="/rigs/{rig.id}">{rig.details.name}</a></h2>
       if rig.details.is_retired {
         <span class="badge end">"Retired"</span>
-      } else if @qualified == 0 {
+      } else if rig.standings.all(it => it.founder_since is none) {
         <span class="badge warning end">"Needs a founder"</span>
       }
     </div>
