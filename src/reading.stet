@@ -17,6 +17,7 @@ const most_same_day = 5
 pub data FullEntry {
   row: EntryRow,
   supervisor_qualified_from: time.Date?,
+  was_supervisor_suspended: Bool,
   history: List<ShownEvent>,
   same_day: List<EntryRow>,
   unlisted_same_day: Int,
@@ -89,6 +90,7 @@ fn in_full(db: State, user: User, book: DayBook, id: Str) -> FullEntry {
   FullEntry {
     row: shown.entry_row(db, ledger, id, saved),
     supervisor_qualified_from: ledger.qualified_from(saved.work.supervisor_id),
+    was_supervisor_suspended: ledger.was_suspended(saved.work.supervisor_id, saved.work.day),
     history: access.history(db, user, id).map(event => ShownEvent {
       step: event.step,
       author: shown.person(db, event.author_id),

@@ -1,6 +1,7 @@
 import test_tabs { css, wait }
 import server/scenarios
 import ./entries { Hours }
+import ./incident { between, new_crew, since }
 import ./lab { new_lab }
 import ./main { play }
 import ./records { Minutes }
@@ -50,6 +51,47 @@ test "a supervisor is warned of hours that won't count, and of a double" with sc
     tab.visit("/entries/{same_day}")
     expect tab.texts(css(".explanation"))
       == ["Doesn't count It's signed, but Bo is only qualified on this rig from Feb 5, 2027."]
+  })
+}
+
+test "an entry that doesn't count says when its supervisor was suspended"
+    with scenarios, test_tabs {
+  play(() => {
+    crew = new_crew()
+    _ = crew.suspend(crew.lab.bo, between(10, 14))
+    tab = crew.ed.client.open_tab("/entries/{crew.cy_10}")
+    expect tab.texts(css(".explanation"))
+      == ["Doesn't count It's signed, but Bo was suspended on this rig that day."]
+    tab.visit("/entries/{crew.di_12}")
+    expect tab.texts(css(".explanation"))
+      == ["Doesn't count It's signed, but Cy is only qualified on this rig from Feb 16, 2027."]
+  })
+}
+
+test "both people are warned of a supervisor who was suspended on the day chosen"
+    with scenarios, test_tabs {
+  play(() => {
+    crew = new_crew()
+    lab = crew.lab
+    _ = crew.suspend(lab.ann, since(20, :further_notice))
+    form = crew.ed.client.open_tab("/hand-in?rig={lab.rig_id}")
+    qualified = css("optgroup[label='Qualified on that day'] option")
+    form.type("Day worked", "2027-02-19")
+    form.type("Time on the rig", "1")
+    form.type("Supervisor", lab.ann.id)
+    expect form.texts(qualified) == ["Ann", "Bo", "Cy", "Di"] and form.count(css(".alert")) == 0
+    form.type("Day worked", "2027-02-20")
+    expect form.texts(qualified) == ["Bo", "Cy", "Di"]
+    expect form.has_text(css(".alert"), "Ann was suspended on this rig that day. You can hand")
+    form.click("Hand in")
+
+    queue = lab.ann.client.open_tab("/to-sign")
+    expect queue.texts(css(".alert")) == [
+      "Ann was suspended on this rig that day. As the log stands, these hours won't count even once they're signed.",
+    ]
+    queue.click("Sign Ed's 1 h")
+    wait(5s)
+    expect form.texts(css(".verdict")) == ["Doesn't count"]
   })
 }
 

@@ -12,7 +12,7 @@ import ./parts
 pub view Cautions(entry: FullEntry) {
   row = entry.row
 
-  if parts.why_void(row.supervisor.name, entry.supervisor_qualified_from, row.day) is some(why) {
+  if why_void(entry) is some(why) {
     <p class="alert warning">
       "{why} As the log stands, these hours won't count even once they're signed."
     </p>
@@ -20,6 +20,11 @@ pub view Cautions(entry: FullEntry) {
   if not entry.same_day.is_empty() {
     <p class="alert">"{row.trainee.name} also has {same_day_text(entry)} on this rig that day."</p>
   }
+}
+
+pub fn why_void(entry: FullEntry) -> Text? {
+  FullEntry { row, supervisor_qualified_from, was_supervisor_suspended, .. } = entry
+  parts.why_void(row.supervisor.name, supervisor_qualified_from, was_supervisor_suspended, row.day)
 }
 
 fn same_day_text(entry: FullEntry) -> Text {

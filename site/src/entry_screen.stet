@@ -67,10 +67,7 @@ fn explain(entry: FullEntry) -> Text {
   (row, supervisor) = (entry.row, entry.row.supervisor.name)
   match row.verdict {
     :counts => "{supervisor} signed it, and was qualified on the day worked."
-    :void => {
-      why = parts.why_void(supervisor, entry.supervisor_qualified_from, row.day) else ""
-      "It's signed, but {why}"
-    }
+    :void => "It's signed, but {deciding.why_void(entry) else ""}"
     :waiting => "Only {supervisor} can sign it."
     :returned => "{supervisor} sent it back unsigned."
     :withdrawn => "{row.trainee.name} took it back."

@@ -13,6 +13,7 @@ import ../../src/shown { Named }
 import ./durations
 import ./layout { Field, Shell }
 import ./parts
+import ./standing
 
 // `rig` is the id of the rig to start with.
 view HandInScreen(rig: Text = "") at "/hand-in" in Shell {
@@ -182,6 +183,8 @@ view PeopleOptions(label: Str, people: List<Named>) {
 
 fn why_void(person: Named, rig: ListedRig?, day: time.Date) -> Text? {
   chosen = try rig
-  first_day = chosen.standings.first_where(it => it.person.id == person.id)?.qualified_from
-  parts.why_void(person.name, first_day, day)
+  it = chosen.standings.first_where(other => other.person.id == person.id)
+    else return parts.why_void(person.name, none, false, day)
+
+  parts.why_void(person.name, it.qualified_from, standing.is_suspended(day, it), day)
 }
