@@ -1,6 +1,7 @@
 import tasks
+import test_tabs { css }
 import time
-import server/scenarios { anonymous }
+import server/scenarios { anonymous, kill, start }
 import ./entries
 import ./founders
 import ./impact { lines_of }
@@ -221,5 +222,75 @@ test "a suspension that races a signature comes first or is refused" with scenar
       expect count_rulings(crew.di) == if is_suspended { 1 } else { 0 }
       expect count_rulings(crew.ed) == 0  // The preview didn't undo Ed.
     })
+  })
+}
+
+// ## Through the page
+
+test "a rig lists its suspensions, with those in force first" with scenarios, test_tabs {
+  play(() => {
+    crew = new_crew()
+    address = "/rigs/{crew.lab.rig_id}?show=suspensions"
+    expect crew.ed.client.open_tab(address).is_visible("There are no suspensions on this rig.")
+
+    _ = (crew.begin_refresher(), crew.suspend(crew.di, between(20, 21)))
+    _ = (
+      crew.suspend(crew.lab.cy, since(13, :refresher(4))),
+      crew.suspend(crew.ed, since(1, :further_notice)),
+    )
+    _ = crew.save(crew.plan(crew.lab.ann, none, id: crew.suspend(crew.lab.ann, between(1, 1))))
+    tab = crew.ed.client.open_tab(address)
+    expect tab.texts(css(".suspensions h2")) == ["Bo", "Ed", "Di", "Cy"]
+    expect tab.texts(css(".suspensions p")) == [
+      "Suspended from Feb 16, 2027 until a refresher of 4 h",
+      "Suspended from Feb 1, 2027 until further notice",
+      "Suspended from Feb 20, 2027 through Feb 21, 2027",
+      "Suspended from Feb 13, 2027 until a refresher of 4 h",
+    ]
+    expect tab.texts(css(".suspensions .badge")) == [
+      "Refresher: 3 h of 4 h",
+      "Until further notice",
+      "Ended on Feb 21, 2027",
+      "Ended on Feb 15, 2027",
+    ]
+    expect tab.count(css("blockquote")) == 1  // Ed reads his own reason alone.
+  })
+}
+
+test "everyone sees a suspension, and only its person and lab heads see why, even after a restart"
+    with scenarios, test_tabs {
+  play(() => {
+    crew = new_crew()
+    lab = crew.lab
+    _ = crew.suspend(lab.bo, between(10, 14))
+    if each(false, true) {
+      kill()
+      start([])
+    }
+
+    (rig, logbook) = ("/rigs/{lab.rig_id}", "/people/{lab.bo.id}")
+    for (reader, may_read) in [
+      (copy lab.head, true),
+      (copy lab.bo.client, true),
+      (copy lab.cy.client, false),
+    ] {
+      for address in ["{rig}?show=suspensions", "{rig}?show=corrections", logbook] {
+        tab = reader.open_tab(address)
+        expect tab.screen().contains("from Feb 10, 2027 through Feb 14, 2027")
+        expect tab.is_visible(fan_guard) == may_read
+        tab.close()
+      }
+    }
+
+    for reply in [
+      lab.cy.client.post_call(Server.rigs.one(lab.rig_id)),
+      lab.cy.client.post_call(Server.logbook.of(lab.bo.id)),
+      lab.cy.client.post_call(Server.logbook.mine()),
+      lab.cy.client.get("/logs/{lab.rig_id}"),
+    ] {
+      expect reply.status() == 200 and not reply.contains("fan guard")
+    }
+
+    expect anonymous().send(Server.rigs.one(lab.rig_id)) fails e and e.kind is :signed_out
   })
 }

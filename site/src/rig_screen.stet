@@ -14,10 +14,12 @@ import ./lineage { Lineage }
 import ./operator_table { OperatorTable }
 import ./rig_forms { EditRigDialog }
 import ./standing
+import ./suspension_list { SuspensionList }
 
 table Part    | label: Str {
   operators   | "Operators"
   log         | "Log"
+  suspensions | "Suspensions"
   corrections | "Corrections"
 }
 
@@ -85,8 +87,9 @@ view RigScreen(id: Text, edit show: Part = :operators) at "/rigs/{id}" in Shell 
         <EntryTable entries={@page.entries} scope={:one_rig}/>
         <p><a href="/logs/{id}" rel="external" download>"Download as a spreadsheet"</a></p>
       }
+      :suspensions => <SuspensionList page={@page} today={@me.today}/>
       :corrections if @page.corrections.is_empty() => <p class="empty">
-        "Strikes, and changes to the founding operators, will be listed here."
+        "Strikes, suspensions and changes to the founding operators will be listed here."
       </p>
       :corrections => <CorrectionList corrections={@page.corrections}/>
     }
