@@ -63,7 +63,7 @@ pub view FounderDialog(rig: ListedRig, today: time.Date, on.close) {
 }
 
 // A founder whose invitation was withdrawn has no account.
-fn label(name: Str, status: AccountStatus?) -> Text {
+pub fn label(name: Str, status: AccountStatus?) -> Text {
   if status == :disabled { "{name} (disabled)" } else { name }
 }
 

@@ -40,7 +40,9 @@ fn headline(impact: Impact) -> Text {
     "{verb_for(effect)} {count_of(impact, effect).with_noun("qualification", "qualifications")}"
   })
 
-  "This would {clauses.join(" and ")}."
+  last = clauses.size - 1
+  if last == 0 { return "This would {clauses[0]}." }
+  "This would {clauses[..last].join(", ")} and {clauses[last]}."
 }
 
 table verb_for(effect: Effect) -> Str {

@@ -14,6 +14,7 @@ import ./lineage { Lineage }
 import ./operator_table { OperatorTable }
 import ./rig_forms { EditRigDialog }
 import ./standing
+import ./suspension_dialog { NewSuspensionDialog }
 import ./suspension_list { SuspensionList }
 
 table Part    | label: Str {
@@ -29,6 +30,7 @@ view RigScreen(id: Text, edit show: Part = :operators) at "/rigs/{id}" in Shell 
   live rig = @page.rig
   var is_editing = false
   var is_founding = false
+  var is_suspending = false
 
   <title>{@rig.details.name}</title>
   <header>
@@ -42,6 +44,7 @@ view RigScreen(id: Text, edit show: Part = :operators) at "/rigs/{id}" in Shell 
           <Icon name={icons.pencil}/>"Edit"
         </button>
         <button on.click={@is_founding = true}><Icon name={icons.flag}/>"Founders"</button>
+        <button on.click={@is_suspending = true}><Icon name={icons.ban}/>"Suspend"</button>
       }
       if @rig.details.is_retired {
         <span class="badge retired">
@@ -87,7 +90,7 @@ view RigScreen(id: Text, edit show: Part = :operators) at "/rigs/{id}" in Shell 
         <EntryTable entries={@page.entries} scope={:one_rig}/>
         <p><a href="/logs/{id}" rel="external" download>"Download as a spreadsheet"</a></p>
       }
-      :suspensions => <SuspensionList page={@page} today={@me.today}/>
+      :suspensions => <SuspensionList page={@page} today={@me.today} may_change={@me.is_lab_head}/>
       :corrections if @page.corrections.is_empty() => <p class="empty">
         "Strikes, suspensions and changes to the founding operators will be listed here."
       </p>
@@ -99,6 +102,9 @@ view RigScreen(id: Text, edit show: Part = :operators) at "/rigs/{id}" in Shell 
   }
   if @is_founding {
     <FounderDialog rig={@rig} today={@me.today} on.close={@is_founding = false}/>
+  }
+  if @is_suspending {
+    <NewSuspensionDialog rig_id={id} today={@me.today} on.close={@is_suspending = false}/>
   }
 }
 

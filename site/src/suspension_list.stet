@@ -6,9 +6,10 @@ import ../../src/rigs { RigPage }
 import ../../src/shown { Named }
 import ../../src/standings { ShownSuspension }
 import ./parts { PersonLink }
+import ./suspension_dialog { ChangeSuspensionDialog }
 import ./terms
 
-pub view SuspensionList(page: RigPage, today: time.Date) {
+pub view SuspensionList(page: RigPage, today: time.Date, may_change: Bool) {
   // Those in force come first, and then the latest.
   live listed = page.rig.standings
     .flat_map(standing => standing.suspensions.map(it => (standing.person, it)))
@@ -19,7 +20,13 @@ pub view SuspensionList(page: RigPage, today: time.Date) {
   }
   <ul class="queue suspensions">
     for (person, it) in @listed key it.id {
-      <SuspensionCard person={person} it={it} today={today}>
+      <SuspensionCard
+        rig_id={page.rig.id}
+        person={person}
+        it={it}
+        today={today}
+        may_change={may_change}
+      >
         for i, reason in reasons_for(it.id, page.corrections) key i {
           <blockquote>{reason}</blockquote>
         }
@@ -38,7 +45,16 @@ fn reasons_for(id: Str, corrections: [ShownCorrection]) -> List<Text> {
   reasons.reversed()
 }
 
-view SuspensionCard(person: Named, it: ShownSuspension, today: time.Date, children: view()) {
+view SuspensionCard(
+  rig_id: Text,
+  person: Named,
+  it: ShownSuspension,
+  today: time.Date,
+  may_change: Bool,
+  children: view(),
+) {
+  var is_changing = false
+
   <li class="card stack">
     <div class="row">
       <hgroup>
@@ -50,7 +66,24 @@ view SuspensionCard(person: Named, it: ShownSuspension, today: time.Date, childr
       } else {
         <span class="badge danger">{terms.outlook(it)}</span>
       }
+      if may_change {
+        <button
+          aria-label="Change {person.name}'s suspension {terms.text(it.terms)}"
+          on.click={@is_changing = true}
+        >
+          "Change"
+        </button>
+      }
     </div>
     children()
+    if @is_changing {
+      <ChangeSuspensionDialog
+        rig_id={rig_id}
+        person={person}
+        saved={it}
+        today={today}
+        on.close={@is_changing = false}
+      />
+    }
   </li>
 }
