@@ -44,7 +44,7 @@
 .facts dt { color: var(--muted-foreground); font-size: .85rem }
 .facts dd { margin: 0; font-size: 1.1rem; font-weight: 550 }
 .queue { display: grid; gap: .75rem; padding: 0; list-style: none }
-.queue hgroup { flex: 1 1 12rem }
+.queue .row > hgroup { flex: 1 1 12rem }
 .queue h2 { font-size: 1.05rem }
 .queue h2 a { color: inherit; text-decoration: none }
 blockquote { width: fit-content; max-width: 42rem; margin: 0; padding: .5rem .75rem; border-radius: var(--radius); background: var(--secondary); color: var(--foreground); white-space: pre-line; overflow-wrap: anywhere }

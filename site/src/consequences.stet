@@ -57,6 +57,7 @@ fn shift_text(shift: ShownShift) -> Text {
 
 fn days_text(days: [Span]) -> Text {
   spans = days.map(span => {
+    if span.last == span.first { return "on {locale.date(span.first)}" }
     ending = span.last.map(last => " through {locale.date(last)}") else ""
     "from {locale.date(span.first)}{ending}"
   })

@@ -1,4 +1,5 @@
 // A rig's suspensions, past and present.
+import icons { Icon }
 import locale
 import time
 import ../../src/corrections { ShownCorrection }
@@ -68,10 +69,11 @@ view SuspensionCard(
       }
       if may_change {
         <button
+          class="ghost"
           aria-label="Change {person.name}'s suspension {terms.text(it.terms)}"
           on.click={@is_changing = true}
         >
-          "Change"
+          <Icon name={icons.pencil}/>"Change"
         </button>
       }
     </div>
