@@ -12,10 +12,12 @@ import ./logbook
 import ./main { play }
 import ./people
 import ./reading
-import ./records { Minutes, Span, Status, UserName }
+import ./records { Lasting, Minutes, Span, Status, Terms, UserName }
 import ./renamings { ShownRenaming }
 import ./rigs { RigDetails }
+import ./standings { Standing }
 import ./striking
+import ./suspensions
 
 // There's little of each thing, so that generated actions often depend on each other.
 type Someone = ann | bo | cy | head
@@ -39,6 +41,9 @@ table Length | minutes: Minutes {
 }
 
 data Run { bench: Bench, trainee: Someone, supervisor: Someone, day: Day, length: Length }
+type Sentence = days(more: Extra) | hours(Requirement) | open
+type Extra = Int where 0 <= it <= 2
+data Ban { first: Day, sentence: Sentence }
 type Deed = sign | give_back | withdraw | correct(Bench, Length, Day) | strike | reinstate
 
 // A deed is done by whoever it's meant for, unless someone else is named.
@@ -47,6 +52,8 @@ type Action =
   | train(Run)
   | act(deed: Deed, entry: u8, instead: Someone?)
   | found(Bench, Someone, Day?)
+  | suspend(Bench, Someone, Ban)
+  | amend(note: u8, ban: Ban?)
   | retire_or_restore(Bench, Day)
   | set_requirement(Bench, Requirement)
   | rename(Someone, Name)
@@ -65,7 +72,11 @@ data Slip {
   renamings_before: Int,
 }
 
+// `ban` is none once it's cancelled, and `rulings` counts those that were listed.
+data Note { id: Text, bench: Bench, person: Someone, ban: Ban?, rulings: Int = 0 }
+
 data Paper {
+  notes: List<Note> = [],
   slips: List<Slip> = [],
   founders: Map<(Bench, Someone), Int> = Map(),
   retired: Map<Bench, Int> = Map(),  // with the day
@@ -75,33 +86,60 @@ data Paper {
   renamings: List<(Someone, Text, Text)> = [],
 }
 
-// A clerk goes through the calendar a day at a time.
-fn Paper.first_day(self, bench: Bench, person: Someone) -> Int? {
-  var first_days = Map<Someone, Int>(), earned = Map<Someone, Int>()
-  for day in 1..=7 {
-    for it in Someone.all {
-      is_ready = @founders.get((bench, it)) == day
-        or (earned.get(it) else 0) >= @required_hours[Int(bench)] * 60
-      if is_ready and not first_days.has(it) { first_days[it] = day }
-    }
+// Nothing happens after this day.
+const horizon = 9
 
+// A clerk goes through the calendar a day at a time, and notes who is qualified on each.
+fn Paper.qualified_days(self, bench: Bench, person: Someone) -> List<Int> {
+  var days = List<Int>(), counted = List<Run>()
+  for day in 1..=horizon {
+    qualified = Someone.all.filter(it => {
+      theirs = counted.filter(run => run.trainee == it)
+      is_ready = (@founders.get((bench, it)) else 99) <= day
+        or theirs.sum(run => run.length.minutes) >= @required_hours[Int(bench)] * 60
+      is_ready and not @bans(bench, it).any(ban => ban.holds_on(day, theirs))
+    })
+
+    if qualified.has(person) { days.push(day) }
     for slip in @slips {
       run = slip.run
-      if run.bench != bench or run.day != day or slip.status != :signed or slip.is_struck {
-        continue
-      }
-
-      if first_days.has(run.supervisor) {
-        earned.get_or_insert(run.trainee, 0) += run.length.minutes
-      }
+      stands =
+        run.bench == bench and run.day == day and slip.status == :signed and not slip.is_struck
+      if stands and qualified.has(run.supervisor) { counted.push(run) }
     }
   }
 
-  first_days.get(person)
+  days
+}
+
+fn Paper.bans(self, bench: Bench, person: Someone) -> List<Ban> {
+  @notes.filter(it => it.bench == bench and it.person == person).filter_map(it => it.ban)
+}
+
+fn Ban.holds_on(self, day: Int, counted: [Run]) -> Bool {
+  @first <= day and match @sentence {
+    :days(more) => day <= @first + more
+    :hours(hours) =>
+      counted.filter(it => @first < it.day < day).sum(it => it.length.minutes) < hours * 60
+    :open => true
+  }
+}
+
+fn Paper.first_day(self, bench: Bench, person: Someone) -> Int? {
+  @qualified_days(bench, person).first()
 }
 
 fn Paper.spans(self, bench: Bench, person: Someone) -> List<Span> {
-  [Span { first: february(@first_day(bench, person) else return []), last: none }]
+  days = @qualified_days(bench, person)
+  days.filter(day => not days.has(day - 1)).map(first => {
+    last = days.first_where(day => day >= first and day < horizon and not days.has(day + 1))
+    Span { first: february(first), last: last.map(day => february(day)) }
+  })
+}
+
+fn Paper.counted_runs(self, bench: Bench, trainee: Someone) -> List<Run> {
+  theirs = @slips.filter(it => it.run.bench == bench and it.run.trainee == trainee)
+  theirs.filter(it => @verdict(it) == "counts").map(it => it.run)
 }
 
 fn Paper.add_slip(edit self, id: Str, run: Run) {
@@ -116,8 +154,8 @@ fn Paper.add_slip(edit self, id: Str, run: Run) {
 fn Paper.verdict(self, slip: Slip) -> Text {
   if slip.is_struck { return "struck" }
   if slip.status != :signed { return slip.status.name }
-  since = @first_day(slip.run.bench, slip.run.supervisor) else return "void"
-  if since <= slip.run.day { "counts" } else { "void" }
+  days = @qualified_days(slip.run.bench, slip.run.supervisor)
+  if days.has(slip.run.day) { "counts" } else { "void" }
 }
 
 fn Paper.minutes(self, bench: Bench, trainee: Someone, verdict: Str) -> Int {
@@ -273,6 +311,41 @@ fn Trial.found(edit self, bench: Bench, person: Someone, since: Day?) {
   @paper = next
 }
 
+// With no id yet, the note is a new one.
+fn Trial.rule(edit self, at: Int, ban: Ban?) {
+  note = copy @paper.notes[at]
+  var next = copy @paper
+  next.notes[at].ban = ban
+  if ban != note.ban {
+    next.correction_counts[Int(note.bench)] += 1
+    next.notes[at].rulings += 1
+  }
+
+  (head, id) = (copy @of(:head).client, if note.id == "" { none } else { some(note.id) })
+  call = Server.suspensions.preview(
+    @rig_ids[Int(note.bench)],
+    id,
+    @of(note.person).id,
+    ban.map(terms_of),
+  )
+  answer = attempt(() => head.send(call))
+  expect (answer is none) == (id is not none and note.ban is none)
+  plan = answer else return
+  @expect_impact(plan.impact, note.bench, next)
+  next.notes[at].id = head.send(Server.suspensions.set(Seen.of(plan), "Why."))
+  @paper = next
+}
+
+fn terms_of(ban: Ban) -> Terms {
+  lasting: Lasting = match ban.sentence {
+    :days(more) => :through(february(ban.first + more))
+    :hours(hours) => :refresher(hours)
+    :open => :further_notice
+  }
+
+  Terms { first_day: february(ban.first), lasting }
+}
+
 fn Trial.edit_rig(self, bench: Bench, make_edit: fn(edit RigDetails)) -> Bool {
   (head, id) = (copy @of(:head).client, copy @rig_ids[Int(bench)])
   was = head.send(Server.rigs.one(id)).rig.details
@@ -327,6 +400,29 @@ fn Trial.expect_renamings(self, shown: [ShownRenaming], written: [(Someone, Text
     == written.map(it => (copy @of(it.0).id, copy it.1, copy it.2))
 }
 
+// Their teachers, and the days that they were suspended.
+fn Trial.expect_standing(self, shown: Standing?, bench: Bench, person: Someone) {
+  counted = @paper.counted_runs(bench, person)
+  lessons = counted.filter(it => it.day < (@paper.first_day(bench, person) else 99))
+  for teacher in Someone.all {
+    expect (shown?.teachers.first_where(it => it.person.id == @of(teacher).id)?.minutes else 0)
+      == lessons.filter(it => it.supervisor == teacher).sum(it => it.length.minutes)
+  }
+
+  notes = @paper.notes.filter(it => it.bench == bench and it.person == person)
+  expect (shown?.suspensions.size else 0) == notes.count(it => it.ban is not none)
+  for note in notes {
+    ban = note.ban else continue
+    it = shown?.suspensions.first_where(one => one.id == note.id) else panic("it isn't listed")
+    expect it.terms == terms_of(ban)
+    expect it.minutes == counted.filter(run => run.day > ban.first).sum(run => run.length.minutes)
+    for day in 1..=horizon {
+      date = february(day)
+      expect (it.days.first <= date <= (it.days.last else date)) == ban.holds_on(day, counted)
+    }
+  }
+}
+
 fn Trial.expect_same_to(self, reader: Someone) {
   (client, paper) = (copy @of(reader).client, copy @paper)
   visible = paper.slips.filter(it => it.status == :signed or it.concerns(reader))
@@ -344,6 +440,7 @@ fn Trial.expect_same_to(self, reader: Someone) {
         == paper.first_day(bench, person).map(day => february(day))
       expect (shown?.standing.counted_minutes else 0) == paper.minutes(bench, person, "counts")
       expect (shown?.standing.void_minutes else 0) == paper.minutes(bench, person, "void")
+      @expect_standing(shown?.standing, bench, person)
       sees_waiting = reader == person or reader == :head
       expect (shown?.waiting_minutes else 0)
         == if sees_waiting { paper.minutes(bench, person, "waiting") } else { 0 }
@@ -372,6 +469,10 @@ fn Trial.expect_same_to(self, reader: Someone) {
     page = client.send(Server.rigs.one(@rig_ids[Int(bench)]))
     expect page.rig.retired_on == paper.retired.get(bench).map(day => february(day))
     expect page.corrections.size == paper.correction_counts[Int(bench)]
+    readable =
+      paper.notes.filter(it => it.bench == bench and (reader == it.person or reader == :head))
+    expect page.corrections.count(it => it.change is :ruling(ruling) and ruling.reason is not none)
+      == readable.sum(it => it.rulings)
   }
 
   queue = paper.slips.filter(it => it.run.supervisor == reader and it.is_open_to(:sign))
@@ -380,12 +481,14 @@ fn Trial.expect_same_to(self, reader: Someone) {
   expect client.send(Server.reading.count_to_sign()) == queue.size
 }
 
-// Three generations to begin with, so that a correction has somewhere to reach.
+// Three generations to begin with, so that a correction has somewhere to reach, and a
+// suspension whose refresher rests on them all.
 const opening: List<Action> = [
   :train(Run { bench: :balance, trainee: :bo, supervisor: :ann, day: 1, length: :whole }),
   :train(Run { bench: :balance, trainee: :cy, supervisor: :bo, day: 3, length: :whole }),
   :train(Run { bench: :balance, trainee: :head, supervisor: :cy, day: 4, length: :half }),
   :hand_in(Run { bench: :balance, trainee: :bo, supervisor: :ann, day: 2, length: :long }),
+  :suspend(:balance, :head, Ban { first: 3, sentence: :hours(5) }),
 ]
 
 test "the server agrees with a paper logbook" (actions: Actions) with scenarios {
@@ -399,6 +502,11 @@ test "the server agrees with a paper logbook" (actions: Actions) with scenarios 
         :train(run) => if trial.hand_in(run) { trial.act(:sign, count, none) }
         :act(deed, entry, instead) => trial.act(deed, Int(entry) % count, instead)
         :found(bench, person, since) => trial.found(bench, person, since)
+        :suspend(bench, person, ban) => {
+          trial.paper.notes.push(Note { id: "", bench, person, ban: none })
+          trial.rule(trial.paper.notes.size - 1, ban)
+        }
+        :amend(note, ban) => trial.rule(Int(note) % trial.paper.notes.size, ban)
         :retire_or_restore(bench, day) => trial.retire_or_restore(bench, day)
         :set_requirement(bench, hours) => trial.set_requirement(bench, hours)
         :rename(person, name) => trial.rename(person, name.text)
