@@ -12,7 +12,7 @@ WIDE_LETTER = "\U00020000"
 
 def decide(head, route, preview, **arguments):
     assert len(preview["impact"]["flipped"]) >= ENTRIES and len(preview["impact"]["shifts"]) > TRAINEES
-    head.call(route, seen=preview, **arguments)
+    return head.call(route, seen=preview, **arguments)
 
 
 def count_qualified(head):
@@ -29,6 +29,14 @@ with new_lab() as lab:
 
     for route, qualified in [("striking/strike", 1), ("striking/reinstate", TRAINEES + 2)]:
         decide(head, route, head.call("striking/preview", id=first_id), reason=WIDE_LETTER * 1000)
+        assert count_qualified(head) == qualified
+
+    # The teacher is suspended, that's moved to after all of the work and back, and then it's cancelled.
+    suspension_id = None
+    for first_day, qualified in [(2, 1), (1000, TRAINEES + 2), (2, 1), (None, TRAINEES + 2)]:
+        terms = first_day and {"first_day": day_text(first_day), "lasting": {"refresher": 5000}}
+        preview = head.call("suspensions/preview", rig_id=rig_id, suspension_id=suspension_id, person_id=teacher.id, terms=terms)
+        suspension_id = decide(head, "suspensions/set", preview, reason=WIDE_LETTER * 1000)
         assert count_qualified(head) == qualified
 
     # The founder is taken off, named again, and moved to after the teacher's training.

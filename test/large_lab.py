@@ -1,5 +1,6 @@
 #!/usr/bin/env python3
 """Fills the built server with years of a busy lab, through its real routes, and strikes an entry.
+Then it adds suspensions, and previews reinstating it.
 
 It compares every qualification, before and after, with a plain day-by-day count of its own, and
 checks that the preview said what then happened. It prints how long the heaviest screens take.
@@ -8,7 +9,7 @@ import random, time
 from concurrent.futures import ThreadPoolExecutor
 from lab_server import day_text, new_lab, train
 
-PEOPLE, ENTRIES, DAYS, REQUIRED_HOURS = 40, 5000, 1500, 120
+PEOPLE, ENTRIES, SUSPENSIONS, DAYS, REQUIRED_HOURS = 40, 5000, 200, 1500, 120
 
 
 def made_up_work(people):
@@ -31,6 +32,47 @@ def expected_days(founder, work):
                 if minutes_so_far[trainee.id] >= REQUIRED_HOURS * 60:
                     first_days.setdefault(trainee.id, day_text(day + 1))
     return first_days
+
+
+def made_up_suspensions(people):
+    """Each is a person, a first day, and either a last day or a refresher's hours."""
+    chance = random.Random(2)
+    for _ in range(SUSPENSIONS):
+        person = chance.randrange(1, PEOPLE)
+        first = person * DAYS // PEOPLE + chance.randrange(190)
+        yield people[person], first, *chance.choice([(first + chance.randrange(5), None), (None, chance.randint(1, 4))])
+
+
+def expected_spans(people, work, suspensions):
+    spans, counted = {it.id: [] for it in people}, {it.id: [] for it in people}
+    work_by_day = {}
+    for item in work:
+        work_by_day.setdefault(item[2], []).append(item)
+
+    def is_in_force(day, person, first, last, hours):
+        if day < first or last is not None:
+            return first <= day and day <= last
+        return sum(minutes for worked, minutes in counted[person.id] if worked > first) < hours * 60
+
+    yesterday = set()
+    for day in range(DAYS + 201):
+        today = {id for id in counted if id == people[0].id or sum(it[1] for it in counted[id]) >= REQUIRED_HOURS * 60}
+        today -= {it[0].id for it in suspensions if is_in_force(day, *it)}
+        for id in today - yesterday:
+            spans[id].append({"first": day_text(day)})
+        for id in yesterday - today:
+            spans[id][-1]["last"] = day_text(day - 1)
+        for trainee, supervisor, _, minutes in work_by_day.get(day, []):
+            if supervisor.id in today:
+                counted[trainee.id].append((day, minutes))
+        yesterday = today
+    return spans
+
+
+def suspend(head, rig_id, person, first, last, hours):
+    terms = {"first_day": day_text(first), "lasting": {"refresher": hours} if hours else {"through": day_text(last)}}
+    preview = head.call("suspensions/preview", rig_id=rig_id, person_id=person.id, terms=terms)
+    head.call("suspensions/set", seen=preview, reason="The guard was off.")
 
 
 def timed(client, route, **arguments):
@@ -66,6 +108,18 @@ def check(lab):
     assert len(moved) > 1 and moved == {it["person"]["id"]: it["becomes"] for it in preview["impact"]["shifts"]}
     timed(people[9], "logbook/mine")
     timed(people[9], "rigs/list")
+
+    suspensions = list(made_up_suspensions(people))
+    for it in suspensions:
+        suspend(head, rig_id, *it)
+    was, becomes = expected_spans(people, work[1:], suspensions), expected_spans(people, work, suspensions)
+    assert shown_days(people[9], rig_id) == {id: spans[0]["first"] for id, spans in was.items() if spans}
+
+    shifts = timed(head, "striking/preview", id=ids[0])["impact"]["shifts"]
+    moved = {id: (was[id], becomes[id]) for id in was if was[id] != becomes[id]}
+    print(f"with suspensions, {sum(map(len, was.values()))} spans of days, and reinstating would change {len(moved)}")
+    assert len(moved) > 1 and moved == {it["person"]["id"]: (it["was"], it["becomes"]) for it in shifts}
+    timed(people[9], "logbook/mine")
 
 
 with new_lab() as lab:
