@@ -154,6 +154,7 @@ fn session_of(entry: Entry) -> Session {
 // They begin tomorrow for someone who has finished their hours today. Hours on the calendar's last
 // day leave no day to be qualified on.
 pub fn Ledger.qualified_days(self, person_id: Str) -> List<Span> {
+  claim never panics
   claim spans.are_tidy(result)
   claim every day: time.DayNumber { have_day(result, day) == @qualifies(person_id, day) }
 
@@ -181,11 +182,28 @@ pub fn Ledger.was_qualified(self, person_id: Str, day: time.Date) -> Bool {
 pub fn Ledger.was_suspended(self, person_id: Str, day: time.Date) -> Bool {
   claim result == @suspends(person_id, day.day_number())
 
+  proof covers_are_suspensions(self, person_id, day.day_number())
   @roster.is_suspended(person_id, day.day_number())
 }
 
 // This person's suspensions, past and present.
 pub fn Ledger.covers_of(self, person_id: Str) -> List<Cover> {
+  claim every id: Text {
+    if @log.suspensions.get(id)?.person_id == person_id {
+      any cover in result { cover.id == id }
+    }
+  }
+
+  claim result.all_distinct(cover => cover.id)
+  claim every cover in result {
+    cover.suspension.person_id == person_id
+      and @log.suspensions.get(cover.id) == cover.suspension
+      and cover.minutes == @refresher_minutes(cover.suspension, after_every_day)
+      and every day: Int {
+        has_day(cover.days, day) == @is_in_force(cover.suspension, day)
+      }
+  }
+
   @roster.covers.filter(cover => cover.suspension.person_id == person_id)
 }
 
@@ -204,6 +222,10 @@ pub fn Ledger.verdict(self, entry: Entry) -> Verdict {
   }
 }
 
+pub spec fn Ledger.has_suspension(self, person: Str) -> Bool {
+  any id: Text { @log.suspensions.get(id)?.person_id == person }
+}
+
 // Whether they're a founder, or have an entry standing.
 pub fn Ledger.is_enrolled(self, person_id: Str) -> Bool {
   @log.founders.has(person_id)
@@ -214,7 +236,7 @@ pub fn Ledger.is_enrolled(self, person_id: Str) -> Bool {
 pub fn Ledger.people(self) -> Set<Text> {
   claim every id: Text {
     result.has(id)
-      == (@log.founders.has(id) or not @covers_of(id).is_empty() or any line in @log.lines {
+      == (@log.founders.has(id) or @has_suspension(id) or any line in @log.lines {
         line.entry.work.trainee_id == id
           and line.entry.status is :waiting | :signed
           and not line.entry.is_struck
@@ -229,13 +251,25 @@ pub fn Ledger.people(self) -> Set<Text> {
     }
   }
 
-  var ids = Set.of(@log.founders.keys())
-  for line in @log.lines {
+  var ids = Set.of(@log.founders.keys() + @suspended_ids())
+  for done, line in @log.lines {
+    invariant every id: Text {
+      ids.has(id)
+        == (@log.founders.has(id) or @has_suspension(id) or any it in @log.lines[..done] {
+          it.entry.work.trainee_id == id and it.entry.is_standing()
+        })
+    }
+
     if line.entry.is_standing() { ids.add(line.entry.work.trainee_id) }
   }
 
-  for cover in @roster.covers { ids.add(cover.suspension.person_id) }
   ids
+}
+
+fn Ledger.suspended_ids(self) -> List<Text> {
+  claim every id: Text { result.has(id) == @has_suspension(id) }
+
+  @roster.covers.map(cover => cover.suspension.person_id)
 }
 
 pub spec fn Ledger.signed_minutes(self, trainee_id: Str) -> Int {

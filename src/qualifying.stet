@@ -85,6 +85,7 @@ pub spec fn follows_terms(cover: Cover, sessions: [Session], roster: Roster) -> 
   }
 
   has_its_days
+    and cover.days.first == it.terms.first_day
     and cover.minutes
       == sessions.sum(session => refresher_credit(session, roster, it, after_every_day))
 }
@@ -98,6 +99,7 @@ pub spec fn are_covers_of(covers: [Cover], suspensions: Map<Text, Suspension>) -
   }
 
   misses_none
+    and covers.size == suspensions.size
     and covers.all_distinct(cover => cover.id)
     and every cover in covers { suspensions.get(cover.id) == cover.suspension }
 }
@@ -164,6 +166,8 @@ pub fn roster_of(facts: Facts) -> Roster {
       for edit cover in roster.covers { cover.count(session) }
     }
 
+    proof days_so_far_stay(session, earlier, roster)
+    proof serving_goes_on(sessions[..done], session, earlier, roster, facts)
     proof tally_goes_on(sessions[..done], session, earlier, earlier_totals, roster, totals, facts)
   }
 
@@ -173,6 +177,8 @@ pub fn roster_of(facts: Facts) -> Roster {
 
 // A refresher has no end until some hours complete it.
 fn new_cover(id: Text, suspension: Suspension) -> Cover {
+  claim result.id == id and result.suspension == suspension and is_unserved(result)
+
   terms = suspension.terms
   last = if terms.lasting is :through(last_day) { some(last_day) } else { none }
   Cover { id, suspension, days: Span { first: terms.first_day, last }, minutes: 0 }
@@ -180,6 +186,8 @@ fn new_cover(id: Text, suspension: Suspension) -> Cover {
 
 // Takes in a session whose hours count.
 fn Cover.count(edit self, session: Session) {
+  claim has_taken_in(self, old self, session)
+
   if session.trainee != @suspension.person_id or session.day <= @days.first.day_number() { return }
   @minutes += session.minutes
   if @suspension.terms.lasting is :refresher(hours)

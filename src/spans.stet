@@ -1,4 +1,6 @@
 // The days on which someone is qualified, as unbroken spans.
+part proofs/same_days
+
 import time
 import ./records { Span }
 
@@ -30,13 +32,28 @@ pub const last_of_all_days = 2_932_896
 
 // Every day from `start` on that isn't in one of the `gaps`. Those may overlap, in any order.
 pub fn around(start: time.Date, gaps: [Span]) -> List<Span> {
+  proved require gaps.size < 1 << 32  // No Map has more, and the result then has room.
+  claim never panics
   claim are_tidy(result)
   claim every day: time.DayNumber {
     have_day(result, day) == (start.day_number() <= day and not have_day(gaps, day))
   }
 
   var spans = List<Span>(), first = start
-  for gap in gaps.sorted_by(it => it.first.day_number()) {
+  in_order = gaps.sorted_by(it => it.first.day_number())
+  for done, gap in in_order {
+    invariant are_tidy(spans) and spans.size <= done
+    invariant every span in spans {
+      span.last is some(last)
+        and last.day_number() + 1 < first.day_number()
+        and every i in done..in_order.size { last.day_number() < in_order[i].first.day_number() }
+    }
+
+    invariant every day: time.DayNumber {
+      (have_day(spans, day) or first.day_number() <= day)
+        == (start.day_number() <= day and not have_day(in_order[..done], day))
+    }
+
     if first < gap.first {
       spans.push(Span { first, last: time.Date.from_day_number(gap.first.day_number() - 1) })
     }

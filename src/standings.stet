@@ -53,7 +53,7 @@ pub spec fn are_true(standings: [Standing], ledger: Ledger) -> Bool {
   misses_nobody = every id: Text {
     if ledger.qualified_from(id) is not none
         or ledger.signed_minutes(id) > 0
-        or not ledger.covers_of(id).is_empty() {
+        or ledger.has_suspension(id) {
       any it in standings { it.person.id == id }
     }
   }

@@ -7,7 +7,8 @@ spec fn is_signed_before(line: Line, day: Int) -> Bool {
     and line.entry.work.day.day_number() < day
 }
 
-// Up to `day`, `more` has every founder and every signed entry that `less` has.
+// Up to `day`, `more` has every founder and every signed entry that `less` has, and no suspension
+// that it hasn't.
 pub spec fn is_within(less: RigLog, more: RigLog, day: Int) -> Bool {
   has_founders = every person: Text, earlier: Int {
     if earlier <= day and is_founder(less, person, earlier) { is_founder(more, person, earlier) }
@@ -17,10 +18,19 @@ pub spec fn is_within(less: RigLog, more: RigLog, day: Int) -> Bool {
     if is_signed_before(line, day) { more.lines.has(line) }
   }
 
-  less.rig.required_hours == more.rig.required_hours and has_founders and has_entries
+  adds_no_suspension = every id: Text {
+    if more.suspensions.get(id) is some(it) and it.terms.first_day.day_number() <= day {
+      less.suspensions.get(id) == it
+    }
+  }
+
+  less.rig.required_hours == more.rig.required_hours
+    and has_founders
+    and has_entries
+    and adds_no_suspension
 }
 
-// More founders and more signed hours never cost anyone their qualification.
+// More founders, more signed hours and fewer suspensions never cost anyone their qualification.
 pub proof fn more_is_never_worse(less: Ledger, more: Ledger, day: Int) {
   require is_within(less.log, more.log, day)
   claim every person: Text, earlier: Int {
@@ -39,7 +49,35 @@ pub proof fn more_is_never_worse(less: Ledger, more: Ledger, day: Int) {
       line => earned(line.entry, less.roster, person, earlier),
       line => earned(line.entry, more.roster, person, earlier),
     )
+    prove has_begun(more.roster.first_days, person, earlier)
+    the_rule(less, person, earlier)
+    the_rule(more, person, earlier)
+    prove every it: Suspension {
+      if more.is_in_force(it, earlier) { less.is_in_force(it, earlier) }
+    } by {
+      more_ends_no_later(less, more, it, earlier)
+    }
   }
+}
+
+// If no fewer hours counted before `day`, a refresher is no further from its end.
+proof fn more_ends_no_later(less: Ledger, more: Ledger, it: Suspension, day: Int) {
+  require every line in less.log.lines {
+    if is_signed_before(line, day) { more.log.lines.has(line) }
+  }
+
+  require every person: Text, earlier: Int {
+    if earlier < day and less.qualifies(person, earlier) { more.qualifies(person, earlier) }
+  }
+
+  claim if more.is_in_force(it, day) { less.is_in_force(it, day) }
+
+  sums.sum_within(
+    less.log.lines,
+    more.log.lines,
+    line => refreshed(line.entry, less.roster, it, day),
+    line => refreshed(line.entry, more.roster, it, day),
+  )
 }
 
 pub spec fn has_signed_lines_of(mine: RigLog, yours: RigLog) -> Bool {
@@ -63,6 +101,10 @@ pub proof fn same_log_same_answers(mine: Ledger, yours: Ledger) {
     mine.log.founders.get(person) == yours.log.founders.get(person)
   }
 
+  require every id: Text {
+    mine.log.suspensions.get(id) == yours.log.suspensions.get(id)
+  }
+
   require has_signed_lines_of(mine.log, yours.log) and has_signed_lines_of(yours.log, mine.log)
   claim mine.agrees_with(yours)
 
@@ -71,5 +113,9 @@ pub proof fn same_log_same_answers(mine: Ledger, yours: Ledger) {
   } by {
     more_is_never_worse(mine, yours, day)
     more_is_never_worse(yours, mine, day)
+  }
+
+  prove every person: Text { mine.qualified_days(person) == yours.qualified_days(person) } by {
+    spans.same_days_same_spans(mine.qualified_days(person), yours.qualified_days(person))
   }
 }

@@ -18,4 +18,27 @@ proof fn facts_say_the_same(log: RigLog, facts: Facts, roster: Roster) {
     qualifying.minutes_before(facts.sessions, roster, person, day)
       == log.lines.sum(line => earned(line.entry, roster, person, day))
   }
+
+  prove every cover in roster.covers { follows_lines(cover, roster, log.lines) } by {
+    refreshers_say_the_same(log.lines, facts.sessions, roster, cover.suspension)
+    prove facts.sessions.sum(
+      it => qualifying.refresher_credit(it, roster, cover.suspension, after_every_day)
+    ) == log.lines.sum(line => refreshed(line.entry, roster, cover.suspension, after_every_day))
+  }
+}
+
+proof fn refreshers_say_the_same(
+  lines: [Line],
+  sessions: [Session],
+  roster: Roster,
+  it: Suspension,
+) {
+  require sessions
+    == lines
+      .filter(line => line.entry.status is :signed and not line.entry.is_struck)
+      .map(line => session_of(line.entry))
+  claim every day: Int {
+    sessions.sum(session => qualifying.refresher_credit(session, roster, it, day))
+      == lines.sum(line => refreshed(line.entry, roster, it, day))
+  }
 }

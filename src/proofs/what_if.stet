@@ -11,6 +11,15 @@ pub proof fn a_strike_helps_nobody(before: Ledger, entry_id: Str, person: Str, d
   more_is_never_worse(before.with_strike(entry_id, true), before, day)
 }
 
+// A suspension still covers every day that it did before a strike.
+pub proof fn a_strike_ends_no_suspension(before: Ledger, entry_id: Str, it: Suspension, day: Int) {
+  claim if before.is_in_force(it, day) { before.with_strike(entry_id, true).is_in_force(it, day) }
+
+  after = before.with_strike(entry_id, true)
+  more_is_never_worse(after, before, day)
+  more_ends_no_later(after, before, it, day)
+}
+
 pub proof fn a_reinstatement_harms_nobody(before: Ledger, entry_id: Str, person: Str, day: Int) {
   claim if before.qualifies(person, day) {
     before.with_strike(entry_id, false).qualifies(person, day)
@@ -62,4 +71,31 @@ pub proof fn a_founding_pushes_one_way(
   } else {
     more_is_never_worse(after, before, day)
   }
+}
+
+// A new suspension never qualifies anyone on a day when they weren't, and changes nobody's standing
+// before its first day.
+pub proof fn a_suspension_helps_nobody(
+  before: Ledger,
+  id: Str,
+  it: Suspension,
+  person: Str,
+  day: Int,
+) {
+  require not before.log.suspensions.has(id)
+
+  spec after = before.with_suspension(id, it)
+  claim if after.qualifies(person, day) { before.qualifies(person, day) }
+  claim if day < it.terms.first_day.day_number() {
+    after.qualifies(person, day) == before.qualifies(person, day)
+  }
+
+  more_is_never_worse(after, before, day)
+  if day < it.terms.first_day.day_number() { more_is_never_worse(before, after, day) }
+}
+
+pub proof fn cancelling_harms_nobody(before: Ledger, id: Str, person: Str, day: Int) {
+  claim if before.qualifies(person, day) { before.with_suspension(id, none).qualifies(person, day) }
+
+  more_is_never_worse(before, before.with_suspension(id, none), day)
 }
