@@ -2,7 +2,7 @@
 
 A wind tunnel's training log, in which supervised hours count only if the supervisor was qualified on that day.
 
-Trainees hand in their hours on each rig, and the colleague who supervised them signs or returns the entry. Enough counted hours qualify them to supervise from the next day. Each rig's page draws who trained whom, and each entry's page shows which qualifications would be delayed or undone if it were struck. The lab head invites people, adds rigs, names their founding operators, and strikes or reinstates entries. Every member can read who was renamed, by whom and when. NOTES.md has the rules in full.
+Trainees hand in their hours on each rig, and the colleague who supervised them signs or returns the entry. Enough counted hours qualify them to supervise from the next day. Each rig's page draws who trained whom, and each entry's page shows which qualifications would be delayed or undone if it were struck. The lab head invites people, adds rigs, names their founding operators, strikes or reinstates entries, and suspends operators until a day, a refresher or further notice. Every member can read who was renamed, by whom and when. NOTES.md has the rules in full.
 
 ## Starting it
 
@@ -17,22 +17,25 @@ Open http://127.0.0.1:8081 and sign in as that lab head. Under People, rename yo
 
 - **Earlier renamings can't be recovered.** The list begins with the first release that recorded them, so an older entry may show a name that its signer didn't have then.
 - **A rig that was already retired has no known day of retirement.** A correction there can keep its entry's day or move earlier, but can't move later at all, even back to a day that it had before.
-- Going back to a release from before those two were recorded takes a backup, since it refuses data that has either.
+- **Earlier corrections kept only first days.** Those are read as days with no end, and are shown as they were.
+- Going back to a release from before suspensions takes a backup, even if nobody has been suspended, since corrections are now saved in a new form.
 
 ## What's proved
 
-**The counting,** for any founders and entries in any order (src/ledger.stet and src/proofs/):
-- On every day, the people who are qualified are exactly the founders by then, and those with enough hours from earlier days that are signed, aren't struck, and whose signer was qualified on the day worked. No entry counts twice.
+**The counting,** for any founders, suspensions and entries in any order (src/ledger.stet and src/proofs/):
+- On every day, the people who are qualified are exactly the founders by then, and those with enough hours from earlier days that are signed, aren't struck, and whose signer was qualified on the day worked, apart from anyone whom a suspension covers that day. No entry counts twice.
+- A suspension covers exactly the days from its first: through its last day, through the day whose counted hours complete its refresher, or with no end. Only hours from after its first day go toward a refresher. No hours count if their signer was suspended on the day worked.
+- A new suspension never qualifies anyone on a day when they weren't, and changes nobody's standing before its first day. Cancelling one costs nobody a day.
 - Anyone who is qualified and isn't a founder was signed for by someone who was qualified on an earlier day. Nobody is qualified before the first founder.
-- A strike never qualifies anyone sooner, and a reinstatement never later. Neither changes anyone's standing on or before the day worked, or at all if the entry isn't signed. Naming a founder or moving their day earlier harms nobody, and the reverse helps nobody.
+- A strike never qualifies anyone on a day when they weren't, or ends a suspension sooner. A reinstatement costs nobody a day. Neither changes anyone's standing on or before the day worked, or at all if the entry isn't signed. Naming a founder or moving their day earlier harms nobody, and the reverse helps nobody.
 
 **Reading a rig's log** (src/access.stet and src/saved_log.stet):
-- It has all of that rig's founders and signed entries, and nothing from another rig. So everyone gets the same qualifications, whoever is asking.
-- What the server sends for a rig's page lists everyone who is qualified or has signed hours standing. It has their first day, their hours that count and don't, and each teacher with the hours that they taught. Each entry has its own people, day and hours, and is marked as counting just when it does.
+- It has all of that rig's founders, suspensions and signed entries, and nothing from another rig. So everyone gets the same qualifications, whoever is asking.
+- What the server sends for a rig's page lists everyone who is qualified on any day, has signed hours standing or has a suspension. It has the first day on which they really are qualified, their hours that count and don't, and each teacher with the hours that they taught before that day. It has each of their suspensions, with its terms, the days that it covers and its refresher's progress. Each entry has its own people, day and hours, and is marked as counting just when it does.
 
-**Previews and corrections** (src/impact.stet, src/striking.stet and src/founders.stet):
-- A strike's preview is for the entry that was asked about. A preview lists everyone whose first day would move, with both days, and each other entry that would stop or start counting. It lists nobody and nothing else.
-- If a strike, a reinstatement or a change of founder is accepted, no other entry or founder changes, and no rig. Anyone who compares the saved log before and after finds exactly what the lab head was shown, and the correction that's listed keeps the same moves. So a preview whose consequences have changed is never accepted. That an up-to-date one is accepted is only tested.
+**Previews and corrections** (src/impact.stet, src/striking.stet, src/founders.stet and src/suspensions.stet):
+- A strike's preview is for the entry that was asked about. A preview lists everyone whose qualified days would change at all, with the days before and after, and each other entry that would stop or start counting. It lists nobody and nothing else.
+- If a strike, a reinstatement, or a change of a founder or a suspension is accepted, no other entry, founder or suspension changes, and no rig. Anyone who compares the saved log before and after finds exactly what the lab head was shown, and the correction that's listed keeps the same moves. So a preview whose consequences have changed is never accepted. That an up-to-date one is accepted is only tested.
 
 **Handing in and signing** (src/entries.stet):
 - Handing in, signing, returning and withdrawing are accepted exactly when NOTES.md allows them. None of them changes any other entry. An entry is saved with the rig, day, hours and supervisor that were sent. A correction is refused on account of a retired rig exactly when NOTES.md says. When it's accepted otherwise, and the day that a refusal gives, are only tested.
@@ -43,19 +46,20 @@ Open http://127.0.0.1:8081 and sign in as that lab head. Under People, rename yo
 
 **Every mutation,** including any that's added later (src/state.stet and src/rules.stet):
 - People hand in only their own hours, unsigned. Only the named supervisor signs or returns an entry, and only its trainee withdraws or corrects it. None of that happens to an entry that's signed or struck.
-- Only a lab head strikes or reinstates an entry, changes a rig, a founder or the time zone, or renames someone.
+- Only a lab head strikes or reinstates an entry, changes a rig, a founder, a suspension or the time zone, or renames someone.
 - Each change to a person's name adds exactly one record, with the old name, the new one, its author and its time. Nothing else is recorded there.
-- No entry or founder is given a day that hasn't come, and no change takes someone over 24 hours on one day.
+- No entry or founder is given a day that hasn't come, nor a suspension such a first day, and no change takes someone over 24 hours on one day.
 - A retired rig takes no new entry, unless it corrects one that's already there. A corrected entry is replaced by exactly one other.
 - Retiring a rig records the lab's day, which stays until the rig is brought back. No correction that stays on a retired rig moves work forward to a day after that, or forward at all if the day isn't known.
 - A rig's required hours never change once an entry on it has been signed, struck or not.
-- No entry is reworded or deleted, no rig or name is removed, and no line of history, past correction or renaming is changed or removed.
+- No entry is reworded or deleted, no rig or name is removed, and no line of history, past correction, suspension's reason or renaming is changed or removed.
 - Each step in an entry's life adds exactly one line to its history, with that step, its author and its time. No other line is added.
-- Each strike or reinstatement of a signed entry, and each change of a founder, is listed exactly once on its rig, with its author and time. Nothing else is listed there. The moves that a listing keeps are proved only for today's mutations.
+- Each strike or reinstatement of a signed entry, each change of a founder, and each making, change or cancelling of a suspension is listed exactly once on its rig, with its author and time. One about a suspension has the terms before and after, and a reason that belongs to the suspended person. Nothing else is listed there. The moves that a listing keeps are proved only for today's mutations.
 
 **Privacy** (src/access.stet and src/proofs/privacy.stet):
 - The functions that fetch an entry or a rig's log give an entry that was never signed only to its trainee, its supervisor and a lab head. The queue that a supervisor is sent has every entry that waits for them, and no other.
-- Apart from the rules, one function alone can look inside an entry's history, and no index can. It gives that entry's lines to those same people, and nothing to anyone else. Adding or rewording a line makes no difference to what anyone else is sent for that entry, even as a refusal.
+- Apart from the rules, two functions alone can look inside what's private, and no index can. One gives an entry's history to those same people, and nothing to anyone else. Adding or rewording a line makes no difference to what anyone else is sent for that entry, even as a refusal.
+- The other gives a suspension's reason to the suspended person and lab heads, and nothing to anyone else. That no copy of a reason is saved anywhere else is only tested.
 
 ### Where the proofs stop
 
@@ -66,20 +70,20 @@ Open http://127.0.0.1:8081 and sign in as that lab head. Under People, rename yo
 
 ## What's checked as it runs
 
-Nobody supervises themselves, since no such entry can be made or read back. An entry's or a founder's rig and people exist, which is checked on every change, and on the saved rows when a new release needs it. A new name, of a person or a rig, is checked against all the others, though letters from two alphabets that only look alike pass as different. The rules that are proved of every mutation are checked on every change too.
+Nobody supervises themselves, since no such entry can be made or read back. The same goes for a suspension whose last day is before its first, a refresher of under 1 or over 5,000 hours, and a blank reason for one. An entry's, a founder's or a suspension's rig and people exist, which is checked on every change, and on the saved rows when a new release needs it. A new name, of a person or a rig, is checked against all the others, though letters from two alphabets that only look alike pass as different. The rules that are proved of every mutation are checked on every change too.
 
 The compiler also refuses code that sets someone's password or address for them, or that is handed their invitation's code (package.stet).
 
 ## What's only tested
 
-- That no route tells a bystander of an unsigned entry or an email address, and that no other route gives away anything about a remark. Each of those tests plays a scene twice with a different secret, and compares all that an outsider is sent. A new query could read the table of entries without asking src/access.stet, and only those tests would notice.
-- Logbooks, the list of rigs, the spreadsheet, the details in a supervisor's queue, the name that's shown for each person, and the order of each list. src/model.tests compares the server with a paper logbook on generated actions.
+- That no route tells a bystander of an unsigned entry or an email address, and that no other route gives away anything about a remark or a suspension's reasons. Each of those tests plays a scene twice with a different secret, and compares all that an outsider is sent. A new query could read the table of entries without asking src/access.stet, and only those tests would notice.
+- Logbooks and which corrections are in them, the list of rigs, who counts as in training, the warnings about a suspended supervisor, the spreadsheet, the details in a supervisor's queue, the name that's shown for each person, and the order of each list. src/model.tests compares the server with a paper logbook on generated actions.
 - That a return, a strike and a reinstatement need a reason, and that a note or a reason is saved as it was written.
 - Accounts, invitations and roles.
 - That no generated request makes the server panic.
 - Everything on the page: its totals, tables and drawing are read back and compared with answers worked out by hand.
 - Races, lost replies, crashes and restarts.
-- test/large_lab.py fills the built server with 40 people and 5,000 entries, and compares it with an independent count. test/far_reach.py makes each kind of correction with 10,000 entries resting on it, and test/flood.py checks that one member's heap of entries makes no screen grow faster than the log. test/earlier_data.py opens data that an earlier release saved.
+- test/large_lab.py fills the built server with 40 people, 5,000 entries and 200 suspensions, and compares it with an independent count. test/far_reach.py makes each kind of correction with 10,000 entries resting on it, and test/flood.py checks that one member's heap of entries makes no screen grow faster than the log. test/earlier_data.py opens data that an earlier release saved.
 
 ## Finding your way
 
