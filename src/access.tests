@@ -104,7 +104,7 @@ test "nobody but the suspended person and the lab head can tell what the reasons
       () => suspend_and_relent(lab, "Ran it with the door open, twice"),
     )
     _ = lab.hand_in(lab.cy, lab.bo, 11, 60)
-    try_the_heads_routes(lab, [lab.cy.client])
+    try_the_heads_routes(lab, [lab.ann.client, lab.cy.client, anonymous()])
   })
 }
 
