@@ -434,6 +434,12 @@ pub fn Ledger.shifts_to(self, after: Ledger) -> List<Shift> {
 
   begun = @roster.first_days
   ids = begun.keys() + after.roster.first_days.keys().filter(id => not begun.has(id))
+  prove every id: Text {
+    if not ids.has(id) { @qualified_days(id) == after.qualified_days(id) }
+  } by {
+    prove @qualified_days(id).is_empty() and after.qualified_days(id).is_empty()
+  }
+
   ids
     .map(id => Shift { person_id: id, was: @qualified_days(id), becomes: after.qualified_days(id) })
     .filter(shift => shift.was != shift.becomes)
