@@ -2,8 +2,8 @@
 
 ## Open questions for the owner
 
-- Whom does a correction "reach"? As with strikes, it's taken to be those whose qualified days it changed. A trainee who only lost counted hours doesn't get it in their logbook, though the entry's page says why.
-- Should a listed correction also keep the entries that stopped or started counting? As before, it keeps everyone's days, and only the preview lists the entries.
+- Any member can download the spreadsheet, so should its new columns be open to them all? The ticket doesn't say, and the rules on who sees what are taken to stand. Only a lab head's download is sure to be complete, so that's the one to give an auditor.
+- Should every member see when an entry was signed? That's part of the entry's history, which only its trainee, its supervisor and lab heads can read. So Signed is empty for anyone else, even on a row that counts.
 
 ## Rules that must always hold
 
@@ -42,6 +42,11 @@ The lab
 - Only the lab head sets the name that someone goes by, and nobody who is named in the log is ever removed from it.
 - Nobody's name changes without exactly one record of it, which is never changed or removed. It has the old name, the new one, who changed it and when.
 
+The spreadsheet
+- Each row's status is the one on that entry's page.
+- Whatever people typed, an entry is one row, and no cell runs as a formula.
+- It tells its reader nothing that the pages keep from them.
+
 Who sees what
 - A visitor sees nothing. People join only by the lab head's invitation.
 - Every member sees the rigs, who is qualified, who trained whom, the lab head's corrections, and the people, day and hours of every entry that has been signed.
@@ -63,11 +68,13 @@ Who sees what
 - A refresher is from 1 to 5,000 whole hours. Suspensions may overlap, and the same hours go toward each.
 - Saving a suspension with the terms that it already has lists nothing, and its reason isn't kept. A new suspension is always listed, even if its terms are the same as another's.
 - A cancelled suspension leaves the rig's list of suspensions, and can't be brought back. Its terms and reasons stay in the corrections.
-- A correction is in the logbook of everyone whose qualified days it changed. One about a suspension is also in that person's.
+- A correction is in the logbook of everyone whose qualified days it changed, and not of someone who only lost counted hours. One about a suspension is also in that person's.
+- A listed correction keeps everyone's days. Only its preview lists the entries that stop or start counting.
 - Someone who's suspended today shows as "Suspended", and is counted neither as qualified nor as in training. If several suspensions cover today, the drawing gives the one with the most left, and the other screens give them all.
 - Someone with no hours on a rig, who isn't a founder, is among its operators only while they're suspended.
 - For a new syllabus, the lab head retires the rig and adds it again under another name. Entries that were never signed don't fix a rig's required hours, and its other details can always change.
 - Someone appears in the drawing once they're a founder, or once some of their hours count, and also while they're suspended.
+- The drawing's frame is never taller than the window, on a rig's page or in a strike's preview. A larger drawing shrinks to fit, and zooms in far enough to read every name.
 - A founder's day can be in the past. A founder who had already earned the hours keeps the earlier day.
 - A lab head may name themselves a founder, and may strike an entry that they worked or signed. The record says who did.
 - A waiting entry shows up to five of its trainee's other entries on that rig and day, in case one is a double, and counts the rest.
@@ -82,4 +89,8 @@ Who sees what
 - A withdrawn invitation frees its name. Once someone else is given that, the log shows the first as "Di (never joined)". Inviting someone anew doesn't carry over a founding day, or the entries that waited for them.
 - A name that changes by a second invitation, or by that mark, is recorded as any other renaming is, in the name of the lab head who caused it. A first name, a refused change, or saving the very same name records nothing.
 - The lab head that a setting adds is called "Lab head", with a number if that's taken.
+- A rig's spreadsheet has the entries that its reader may see, by day, under Rig, Day, Trainee, Supervisor, Minutes, Status, Signed, Note and Why. Signed is in the lab's present time zone, as in 2027-03-01 14:05, and stays if the entry is struck. Note is what the trainee wrote on handing it in.
+- Why has the latest strike's reason for Struck, and the return's for Returned. For Doesn't count it's "Bo wasn't qualified", or, if Bo was suspended that day, "Bo was suspended: " and the reason given when each such suspension was made, oldest first and joined by "; ". Otherwise it's empty.
+- In the spreadsheet, Signed, Note and the reason for a strike or a return are empty unless the reader is the entry's trainee, its supervisor or a lab head. Anyone but Bo and lab heads gets just "Bo was suspended".
+- Typed text that a spreadsheet would run as a formula, or change as a number, has a ' put before it.
 - Days follow the lab's time zone, which is Eastern until the lab head picks another. The times in a history are shown in the reader's.
