@@ -5,6 +5,7 @@ part proofs/log_facts
 part proofs/what_if
 
 import time
+import ../share/verdicts { Verdict }
 import ./proofs/sums
 import ./qualifying {
   after_every_day, applies, Cover, Facts, FirstDays, has_begun, may_supervise, Roster, Session,
@@ -21,9 +22,6 @@ pub data RigLog {
   suspensions: Map<Text, Suspension> = Map(),  // by id
   lines: List<Line>,
 }
-
-// What an entry amounts to. One that's `void` is signed, by someone who wasn't qualified that day.
-pub type Verdict = counts | void | waiting | returned | withdrawn | corrected | struck
 
 // A log, with who is qualified by it. The two can't get out of step.
 pub type Ledger { pub readonly log: RigLog, roster: Roster }

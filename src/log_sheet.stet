@@ -32,7 +32,7 @@ fn sheet_of(db: State, ledger: Ledger) -> csv.Writer {
       row.trainee.name,
       row.supervisor.name,
       "{row.minutes}",
-      row.verdict.name,
+      row.verdict.label,
     ])
   }
 

@@ -1,8 +1,9 @@
 // The people and entries that several screens show.
 import fields
 import time
+import ../share/verdicts { Verdict }
 import ./account
-import ./ledger { Ledger, Verdict }
+import ./ledger { Ledger }
 import ./records { Entry }
 import ./state { State }
 

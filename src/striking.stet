@@ -2,10 +2,11 @@
 import calls { Seen }
 import server/backend { Staff, Tx, User }
 import ../share/limits { minutes_in_a_day }
+import ../share/verdicts { Verdict }
 import ./access
 import ./entries
 import ./impact { Impact }
-import ./ledger { Ledger, Verdict }
+import ./ledger { Ledger }
 import ./records { Entry, Reason, Step }
 import ./saved_log
 import ./state { State }

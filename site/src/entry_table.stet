@@ -1,7 +1,7 @@
 // A list of entries to search, filter and sort.
 import locale
 import extra/data_table { DataTable, FilterOption }
-import ../../src/ledger { Verdict }
+import ../../share/verdicts { Verdict }
 import ../../src/shown { EntryRow }
 import ./durations
 import ./parts { VerdictBadge }
@@ -10,8 +10,7 @@ import ./parts { VerdictBadge }
 pub type Scope = one_rig | one_person
 
 pub view EntryTable(entries: List<EntryRow>, scope: Scope) {
-  live verdicts =
-    Verdict.all.map(it => FilterOption { value: it.name, label: parts.verdict_label(it) })
+  live statuses = Verdict.all.map(it => FilterOption { value: it.name, label: it.label })
   live columns = [
     data_table.column("day", "Day"),
     match scope {
@@ -23,7 +22,7 @@ pub view EntryTable(entries: List<EntryRow>, scope: Scope) {
     data_table.column(
       "verdict",
       "Status",
-      options: @verdicts,
+      options: @statuses,
       cell_class: "card-top",
       searchable: false,
     ),

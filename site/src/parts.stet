@@ -1,18 +1,8 @@
 // Small pieces that several screens draw.
 import locale
 import time
-import ../../src/ledger { Verdict }
+import ../../share/verdicts { Verdict }
 import ../../src/shown { Named }
-
-pub table verdict_label(verdict: Verdict) -> Str {
-  :counts    => "Counts"
-  :void      => "Doesn't count"
-  :waiting   => "Waiting"
-  :returned  => "Returned"
-  :withdrawn => "Withdrawn"
-  :corrected => "Replaced"
-  :struck    => "Struck"
-}
 
 table verdict_tone(verdict: Verdict) -> Literal {
   :counts                  => "success"
@@ -23,7 +13,7 @@ table verdict_tone(verdict: Verdict) -> Literal {
 }
 
 pub view VerdictBadge(verdict: Verdict) {
-  <span class="badge verdict {verdict_tone(verdict)}">{verdict_label(verdict)}</span>
+  <span class="badge verdict {verdict_tone(verdict)}">{verdict.label}</span>
 }
 
 pub view PersonLink(person: Named) { <a href="/people/{person.id}">{person.name}</a> }
