@@ -184,6 +184,15 @@ pub fn Ledger.was_suspended(self, person_id: Str, day: time.Date) -> Bool {
   @roster.is_suspended(person_id, day.day_number())
 }
 
+// The ids of this person's suspensions that cover `day`. Ids sort in the order they were made.
+pub fn Ledger.suspensions_on(self, person_id: Str, day: time.Date) -> List<Text> {
+  covering = @roster.covers.filter(cover => {
+    cover.suspension.person_id == person_id and cover.days.first <= day <= (cover.days.last else day)
+  })
+
+  covering.map(cover => cover.id).sorted()
+}
+
 // This person's suspensions, past and present.
 pub fn Ledger.covers_of(self, person_id: Str) -> List<Cover> {
   claim every id: Text {

@@ -7,7 +7,7 @@ import server/sheets
 import server/verbs { Verbs }
 import ./access
 import ./ledger { Ledger, Line }
-import ./records { Event, Step }
+import ./records { Event, Reason, Step }
 import ./shown { EntryRow }
 import ./state { database, State }
 
@@ -23,13 +23,12 @@ pub fn add_route(edit router: backend.Router) {
 
 // Lengths are in minutes, so that they add up exactly.
 fn sheet_of(db: State, user: User, ledger: Ledger) -> csv.Writer {
-  var sheet = csv.Writer.for_people(',', [
-    :words, :general, :words, :words, :general, :words, :general, :words,
-  ])
-  sheet.write_row(["Rig", "Day", "Trainee", "Supervisor", "Minutes", "Status", "Signed", "Note"])
+  var sheet = csv.Writer.for_people(',', Column.all.map(it => it.format))
+  sheet.write_row(Column.all.map(it => Text(it.heading)))
   lab_zone = db.zone.load()
+  reasons = first_reasons(db, user, ledger.log.rig_id)
   for line in ledger.log.lines.sorted_by(it => it.entry.work.day) {
-    SheetRow { entry, signed_at, note } = row_of(db, user, ledger, line)
+    SheetRow { entry, signed_at, note, why } = row_of(db, user, ledger, reasons, line)
     sheet.write_row([
       entry.rig.name,
       "{entry.day}",
@@ -39,27 +38,77 @@ fn sheet_of(db: State, user: User, ledger: Ledger) -> csv.Writer {
       entry.verdict.label,
       signed_at.map(at => lab_zone.format("%Y-%m-%d %H:%M", at)) else "",
       note,
+      why,
     ])
   }
 
   sheet
 }
 
-// What comes from the entry's history is left out for a reader whom the entry doesn't concern.
-data SheetRow { entry: EntryRow, signed_at: Moment?, note: Text }
+table Column | heading: Str | format: csv.ColumnFormat {
+  rig        | "Rig"        | :words
+  day        | "Day"        | :general
+  trainee    | "Trainee"    | :words
+  supervisor | "Supervisor" | :words
+  minutes    | "Minutes"    | :general
+  status     | "Status"     | :words
+  signed     | "Signed"     | :general
+  note       | "Note"       | :words
+  why        | "Why"        | :words
+}
 
-fn row_of(db: State, user: User, ledger: Ledger, line: Line) -> SheetRow {
+// What comes from the entry's history is left out for a reader whom the entry doesn't concern.
+data SheetRow { entry: EntryRow, signed_at: Moment?, note: Text, why: Text }
+
+fn row_of(db: State, user: User, ledger: Ledger, reasons: Reasons, line: Line) -> SheetRow {
   history = access.history(db, user, line.id) catch _ {
-    panic("the reader may see their own ledger")
+    panic("a ledger has only the entries that its reader may see")
+  }
+
+  entry = shown.entry_row(db, ledger, line.id, line.entry)
+  why = match entry.verdict {
+    :struck => latest_remark(history, :struck)
+    :returned => latest_remark(history, :returned)
+    :void => why_void(entry, ledger, reasons)
+    :counts | :waiting | :withdrawn | :corrected => ""
   }
 
   SheetRow {
-    entry: shown.entry_row(db, ledger, line.id, line.entry),
+    entry,
     signed_at: history.first_where(event => event.step is :signed)?.at,
     note: latest_remark(history, :handed_in),
+    why,
   }
 }
 
 fn latest_remark(history: [Event], step: Step) -> Text {
   history.last_where(event => event.step == step)?.remark else ""
+}
+
+fn why_void(entry: EntryRow, ledger: Ledger, reasons: Reasons) -> Text {
+  name = entry.supervisor.name
+  ids = ledger.suspensions_on(entry.supervisor.id, entry.day)
+  if ids.is_empty() { return "{name} wasn't qualified" }
+  readable = ids.filter_map(id => copy reasons.get(id))
+  if readable.is_empty() {
+    "{name} was suspended"
+  } else {
+    "{name} was suspended: {readable.join("; ")}"
+  }
+}
+
+// By the suspension's id.
+type Reasons = Map<Text, Reason>
+
+// The reason that was given when each suspension was made, if this user may read it.
+fn first_reasons(db: State, user: User, rig_id: Str) -> Reasons {
+  var reasons = Reasons()
+  for (id, correction) in access.corrections(db, user, rig_id) {
+    if correction.change is :ruling(ruling) and ruling.was is none {
+      reason = access.reason(db, user, (rig_id, id)) else continue
+      reasons[ruling.suspension_id] = reason
+    }
+  }
+
+  reasons
 }

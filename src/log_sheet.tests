@@ -1,14 +1,16 @@
-import calls { Edit }
+import calls { Edit, Seen }
 import csv
 import test_tabs
-import time
 import server/scenarios { anonymous, move_clock, TestClient }
 import ./account { signed_in }
 import ./calendar
 import ./entries { Hours }
-import ./lab { Colleague, Lab, new_lab }
+import ./incident { between, fan_guard, since }
+import ./lab { Colleague, Lab, colleague, new_lab }
 import ./main { play }
-import ./records { Remark }
+import ./records { Reason, Remark, Terms }
+import ./striking
+import ./suspensions
 
 fn Lab.sheet_for(self, reader: TestClient) -> List<List<Text>> {
   reply = reader.get("/logs/{@rig_id}")
@@ -27,6 +29,20 @@ fn Lab.hand_in_noting(self, trainee: Colleague, hours: Hours, note: Remark) -> T
   trainee.client.send(Server.entries.hand_in(Hours { ..hours, note }))
 }
 
+fn Lab.strike_for(self, id: Str, reason: Reason) {
+  @head.send(Server.striking.strike(Seen.of(@head.send(Server.striking.preview(id))), reason))
+}
+
+fn Lab.reinstate(self, id: Str) {
+  @head.send(Server.striking.reinstate(Seen.of(@head.send(Server.striking.preview(id))), "My slip"))
+}
+
+// Makes, changes or cancels a suspension, and returns its id.
+fn Lab.rule(self, person: Colleague, id: Text?, terms: Terms?, reason: Reason) -> Text {
+  plan = @head.send(Server.suspensions.preview(@rig_id, id, person.id, terms))
+  @head.send(Server.suspensions.set(Seen.of(plan), reason))
+}
+
 // It's 14:05 on March 1 in the lab. Bo has just handed in ten hours for February 2, and Ann has
 // signed them. Returns that entry's id too.
 fn audited_lab() -> (Lab, Text) {
@@ -38,16 +54,7 @@ fn audited_lab() -> (Lab, Text) {
   (lab, id)
 }
 
-const bos_row: List<Text> = [
-  "Balance",
-  "2027-02-02",
-  "Bo",
-  "Ann",
-  "600",
-  "Counts",
-  "2027-03-01 14:05",
-  "Calibrated the sting",
-]
+const bos_row = "Balance,2027-02-02,Bo,Ann,600,Counts,2027-03-01 14:05,Calibrated the sting,"
 
 test "the spreadsheet has the entries that its reader may see, by day" with scenarios, test_tabs {
   play(() => {
@@ -60,8 +67,8 @@ test "the spreadsheet has the entries that its reader may see, by day" with scen
     tab = lab.cy.client.open_tab("/rigs/{lab.rig_id}?show=log")
     address = tab.attribute("Download as a spreadsheet", "href") else panic("it's a link")
     expect lab.cy.client.get(address).body.lines()[1..] == [
-      "Force balance,2027-02-03,Cy,Bo,45,Doesn't count,2027-03-01 04:00,",
-      "Force balance,2027-02-09,Bo,Ann,90,Counts,,",
+      "Force balance,2027-02-03,Cy,Bo,45,Doesn't count,2027-03-01 04:00,,Bo wasn't qualified",
+      "Force balance,2027-02-09,Bo,Ann,90,Counts,,,",
     ]
     expect lab.head.get(address).contains("2027-02-05,Bo,Ann,10,Waiting")
     expect anonymous().get(address).status() == 401
@@ -71,14 +78,12 @@ test "the spreadsheet has the entries that its reader may see, by day" with scen
 test "a row says when it was signed and what was done, to those whom it concerns" with scenarios {
   play(() => {
     (lab, _) = audited_lab()
-    headings: List<Text> = [
-      "Rig", "Day", "Trainee", "Supervisor", "Minutes", "Status", "Signed", "Note",
-    ]
+    headings = "Rig,Day,Trainee,Supervisor,Minutes,Status,Signed,Note,Why"
     for reader in [copy lab.head, copy lab.bo.client, copy lab.ann.client] {
-      expect lab.sheet_for(reader) == [headings, bos_row]
+      expect lab.sheet_for(reader).map(row => row.join(",")) == [headings, bos_row]
     }
 
-    expect lab.sheet_for(lab.cy.client)[1].join("|") == "Balance|2027-02-02|Bo|Ann|600|Counts||"
+    expect lab.sheet_for(lab.cy.client)[1].join(",") == "Balance,2027-02-02,Bo,Ann,600,Counts,,,"
   })
 }
 
@@ -97,5 +102,92 @@ test "the time of signing is in the lab's present zone, summer time included" wi
     _ = head.send(Server.calendar.set_zone(Edit.of(:eastern, :newfoundland)))
     expect lab.column(head, "Signed")
       == ["2027-03-01 15:35", "2027-03-01 23:00", "2027-03-15 13:30"]
+  })
+}
+
+test "of the entries that were never signed, only one that's still returned has a why"
+    with scenarios {
+  play(() => {
+    (lab, _) = audited_lab()
+    (bo, cy) = (copy lab.bo.client, copy lab.cy.client)
+    ids = [4, 5, 6, 7].map(day => lab.hand_in(lab.cy, lab.bo, day, 60))
+    bo.send(Server.entries.give_back(ids[1], "Wrong day"))
+    cy.send(Server.entries.withdraw(ids[2]))
+    bo.send(Server.entries.give_back(ids[3], "Too long"))
+    shorter = Hours { ..lab.hours(lab.bo, 7, 30), note: "Half an hour" }
+    _ = cy.send(Server.entries.correct(ids[3], shorter))
+    rows = lab.sheet_for(lab.head)[2..]
+    expect rows.map(row => row[4..].join(",")) == [
+      "60,Waiting,,,",
+      "60,Returned,,,Wrong day",
+      "60,Withdrawn,,,",
+      "60,Replaced,,,",
+      "30,Waiting,,Half an hour,",
+    ]
+
+    lab.strike_for(ids[1], "A double")
+    expect lab.sheet_for(lab.head)[3][5..].join(",") == "Struck,,,A double"
+    lab.reinstate(ids[1])
+    expect lab.sheet_for(lab.head)[2..] == rows
+  })
+}
+
+test "a struck row has the latest strike's reason, and the hours that rested on it say why not"
+    with scenarios {
+  play(() => {
+    (lab, id) = audited_lab()
+    _ = (lab.train(lab.cy, lab.bo, 2, 120), lab.train(lab.cy, lab.bo, 3, 180))
+    expect lab.column(lab.head, "Status") == ["Counts", "Doesn't count", "Counts"]
+    expect lab.column(lab.head, "Why") == ["", "Bo wasn't qualified", ""]
+
+    lab.strike_for(id, "Wrong rig")
+    expect lab.sheet_for(lab.head)[1][5..].join(",")
+      == "Struck,2027-03-01 14:05,Calibrated the sting,Wrong rig"
+    expect lab.column(lab.head, "Why")[1..] == ["Bo wasn't qualified", "Bo wasn't qualified"]
+    expect lab.column(lab.cy.client, "Why") == ["", "Bo wasn't qualified", "Bo wasn't qualified"]
+
+    lab.reinstate(id)
+    expect lab.sheet_for(lab.head)[1].join(",") == bos_row
+    lab.strike_for(id, "A double")
+    expect lab.column(lab.head, "Why")[0] == "A double"
+  })
+}
+
+test "hours under a suspended supervisor have the first reason of each suspension that covers them"
+    with scenarios {
+  play(() => {
+    (lab, _) = audited_lab()
+    for day in [9, 10, 12, 16] { _ = lab.train(lab.cy, lab.bo, day, 60) }
+    first = lab.rule(lab.bo, none, between(12, 15), "Late report")
+    second = lab.rule(lab.bo, none, between(10, 14), fan_guard)
+    one = "Bo was suspended: Left the fan guard off"
+    both = "Bo was suspended: Late report; Left the fan guard off"
+    expect lab.column(lab.head, "Status")[1..]
+      == ["Counts", "Doesn't count", "Doesn't count", "Counts"]
+    expect lab.column(lab.head, "Why")[1..] == ["", one, both, ""]
+
+    _ = lab.rule(lab.bo, second, between(11, 14), "Wrong date")
+    expect lab.column(lab.head, "Status")[1..] == ["Counts", "Counts", "Doesn't count", "Counts"]
+    expect lab.column(lab.head, "Why")[1..] == ["", "", both, ""]
+
+    _ = lab.rule(lab.bo, first, none, "It was on time")
+    expect lab.column(lab.head, "Why")[1..] == ["", "", one, ""]
+  })
+}
+
+test "only the suspended person and the lab head get its reason, and not even the trainee does"
+    with scenarios {
+  play(() => {
+    (lab, di) = (new_lab(), colleague("Di"))
+    _ = lab.train(lab.cy, lab.bo, 10, 60)  // Bo has never been qualified, and is suspended too.
+    _ = lab.rule(lab.bo, none, since(10, :refresher(4)), fan_guard)
+    _ = lab.rule(lab.cy, none, since(1, :further_notice), "Late report")
+    for reader in [copy lab.head, copy lab.bo.client] {
+      expect lab.column(reader, "Why") == ["Bo was suspended: Left the fan guard off"]
+    }
+
+    for reader in [copy lab.cy.client, copy di.client] {
+      expect lab.column(reader, "Why") == ["Bo was suspended"]
+    }
   })
 }
