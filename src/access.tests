@@ -104,6 +104,10 @@ test "nobody but the suspended person and the lab head can tell what the reasons
       () => suspend_and_relent(lab, "Ran it with the door open, twice"),
     )
     _ = lab.hand_in(lab.cy, lab.bo, 11, 60)
+    for outsider in [copy lab.ann.client, copy lab.cy.client] {
+      expect outsider.get("/logs/{lab.rig_id}").contains("Bo was suspended")
+    }
+
     try_the_heads_routes(lab, [lab.ann.client, lab.cy.client, anonymous()])
   })
 }

@@ -191,3 +191,63 @@ test "only the suspended person and the lab head get its reason, and not even th
     }
   })
 }
+
+test "a note comes back whole in one cell, and one like a formula is marked as text"
+    with scenarios {
+  play(() => {
+    lab = new_lab()
+    awkward: Remark = "Sting, \"long\" one\nRéglé"
+    _ = lab.hand_in_noting(lab.bo, lab.hours(lab.ann, 2, 60), awkward)
+    id = lab.hand_in_noting(lab.bo, lab.hours(lab.ann, 3, 60), "=1+1")
+    lab.ann.client.send(Server.entries.give_back(id, "@Ann"))
+    expect lab.column(lab.head, "Note") == [Text(awkward), "'=1+1"]
+    expect lab.column(lab.head, "Why") == ["", "'@Ann"]
+
+    // A space before the sign makes it text, and the quotes keep the space from being trimmed.
+    _ = lab.hand_in_noting(lab.bo, lab.hours(lab.ann, 4, 60), " =1+1")
+    expect lab.head.get("/logs/{lab.rig_id}").contains(`," =1+1",`)
+  })
+}
+
+table Piece | text: Str {
+  word      | "a"
+  digit     | "1"
+  accent    | "é"
+  space     | " "
+  comma     | ","
+  semicolon | ";"
+  quote     | "\""
+  mark      | "'"
+  tab       | "\t"
+  line_feed | "\n"
+  carriage  | "\r"
+  equals    | "="
+  plus      | "+a"
+  minus     | "-a"
+  at_sign   | "@"
+}
+
+type Pieces = List<Piece> where it.size <= 12
+
+test "whatever is typed, an entry is one row, and no cell begins as a formula does" (pieces: Pieces)
+    with scenarios {
+  set_time_limit(2m)
+  typed = Reason("{pieces.map(it => Text(it.text)).join("")}.")
+  play(() => {
+    lab = new_lab()
+    ids = [2, 3, 4].map(day => lab.hand_in_noting(lab.bo, lab.hours(lab.ann, day, 60), typed))
+    lab.ann.client.send(Server.entries.give_back(ids[0], typed))
+    lab.strike_for(ids[1], typed)
+    lab.ann.client.send(Server.entries.sign(ids[2]))
+    _ = lab.rule(lab.ann, none, between(4, 4), typed)
+
+    rows = lab.sheet_for(lab.head)[1..]
+    expect rows.map(row => row.size) == [9, 9, 9]
+    expect rows.all(row => csv.unescape_formula(row[7]) == typed)
+    expect rows.map(row => csv.unescape_formula(row[8]))
+      == [Text(typed), Text(typed), "Ann was suspended: {typed}"]
+    for cell in rows.flat_map(row => row) {
+      expect not ["=", "+", "-", "@", "\t", "\r", "\n"].any(sign => cell.starts_with(sign))
+    }
+  })
+}

@@ -2,6 +2,7 @@
 // server's code. It covers what the proofs stop short of: who each call is made as, the replies
 // that have no claim, and what's still there after a restart.
 import calls { Edit, Seen }
+import csv
 import server/scenarios { kill, move_clock, start }
 import ./account
 import ./entries { Hours }
@@ -12,7 +13,7 @@ import ./logbook
 import ./main { play }
 import ./people
 import ./reading
-import ./records { Lasting, Minutes, Span, Status, Terms, UserName }
+import ./records { Lasting, Minutes, Reason, Remark, Span, Status, Terms, UserName }
 import ./renamings { ShownRenaming }
 import ./rigs { RigDetails }
 import ./standings { Standing }
@@ -70,6 +71,7 @@ data Slip {
   status: Status = :waiting,
   is_struck: Bool = false,
   renamings_before: Int,
+  reasons: Map<Text, Text> = Map(),  // the latest for each step
 }
 
 // `ban` is none once it's cancelled, and `rulings` counts those that were listed.
@@ -163,6 +165,39 @@ fn Paper.minutes(self, bench: Bench, trainee: Someone, verdict: Str) -> Int {
   theirs.filter(it => @verdict(it) == verdict).sum(it => it.run.length.minutes)
 }
 
+// What the spreadsheet says of a slip, from Status on. Every signature is on March 1.
+fn Paper.audit(self, slip: Slip, reader: Someone) -> List<Text> {
+  (status, why) = match @verdict(slip) {
+    "counts" => ("Counts", "")
+    "void" => ("Doesn't count", @excuse(slip.run, reader))
+    "waiting" => ("Waiting", "")
+    "returned" => ("Returned", slip.reasons["returned"])
+    "withdrawn" => ("Withdrawn", "")
+    "corrected" => ("Replaced", "")
+    else => ("Struck", if slip.concerns(reader) { slip.reasons["struck"] } else { "" })
+  }
+
+  if not slip.concerns(reader) { return [status, "", "", why] }
+  [status, if slip.status == :signed { "2027-03-01" } else { "" }, slip.run.note(), why]
+}
+
+fn Paper.excuse(self, run: Run, reader: Someone) -> Text {
+  (name, counted) = (copy @names[Int(run.supervisor)], @counted_runs(run.bench, run.supervisor))
+  var reasons = List<Text>()
+  for at, it in @notes {
+    is_theirs = it.bench == run.bench and it.person == run.supervisor
+    if is_theirs and it.ban is some(ban) and ban.holds_on(run.day, counted) {
+      reasons.push("Ruling 0 on {at}")
+    }
+  }
+
+  if reasons.is_empty() { return "{name} wasn't qualified" }
+  if reader != run.supervisor and reader != :head { return "{name} was suspended" }
+  "{name} was suspended: {reasons.join("; ")}"
+}
+
+fn Run.note(self) -> Text { "A {@length.name} run on day {@day}" }
+
 fn Paper.is_in_order(self) -> Bool {
   standing =
     @slips.filter(it => it.status is :waiting | :signed and not it.is_struck).map(it => it.run)
@@ -193,7 +228,7 @@ fn Slip.is_open_to(self, deed: Deed) -> Bool {
   }
 }
 
-fn Slip.note(edit self, deed: Deed, person: Someone) {
+fn Slip.note(edit self, deed: Deed, person: Someone, reason: Str) {
   match deed {
     :sign => @status = :signed
     :give_back => @status = :returned
@@ -211,6 +246,7 @@ fn Slip.note(edit self, deed: Deed, person: Someone) {
   }
 
   @steps.push((step, person))
+  @reasons[step] = reason
 }
 
 // ## Doing each action to both
@@ -235,7 +271,7 @@ fn Trial.hours(self, run: Run) -> Hours {
     day: february(run.day),
     minutes: run.length.minutes,
     supervisor_id: @of(run.supervisor).id,
-    note: "",
+    note: Remark(run.note()),
   }
 }
 
@@ -261,11 +297,12 @@ fn Trial.act(edit self, deed: Deed, at: Int, instead: Someone?) {
   person = instead else slip.is_for(deed)
   client = copy @of(person).client
   var next = copy @paper, is_allowed = person == slip.is_for(deed) and slip.is_open_to(deed)
-  next.slips[at].note(deed, person)
+  reason = Reason("Step {slip.steps.size} of {at}")
+  next.slips[at].note(deed, person, reason)
 
   outcome = attempt(() => match deed {
     :sign => client.send(Server.entries.sign(slip.id))
-    :give_back => client.send(Server.entries.give_back(slip.id, "No."))
+    :give_back => client.send(Server.entries.give_back(slip.id, reason))
     :withdraw => client.send(Server.entries.withdraw(slip.id))
     :correct(bench, length, day) => {
       run = Run { ..slip.run, bench, length, day }
@@ -284,9 +321,9 @@ fn Trial.act(edit self, deed: Deed, at: Int, instead: Someone?) {
       if is_allowed { @expect_impact(plan.impact, slip.run.bench, next) }
       client.send(
         if deed is :strike {
-          Server.striking.strike(Seen.of(plan), "No.")
+          Server.striking.strike(Seen.of(plan), reason)
         } else {
-          Server.striking.reinstate(Seen.of(plan), "Yes.")
+          Server.striking.reinstate(Seen.of(plan), reason)
         }
       )
     }
@@ -332,7 +369,8 @@ fn Trial.rule(edit self, at: Int, ban: Ban?) {
   expect (answer is none) == (id is not none and note.ban is none)
   plan = answer else return
   @expect_impact(plan.impact, note.bench, next)
-  next.notes[at].id = head.send(Server.suspensions.set(Seen.of(plan), "Why."))
+  reason = Reason("Ruling {note.rulings} on {at}")
+  next.notes[at].id = head.send(Server.suspensions.set(Seen.of(plan), reason))
   @paper = next
 }
 
@@ -423,6 +461,18 @@ fn Trial.expect_standing(self, shown: Standing?, bench: Bench, person: Someone) 
   }
 }
 
+fn Trial.expect_sheet(self, reader: Someone, bench: Bench, visible: [Slip]) {
+  rows = csv.rows(@of(reader).client.get("/logs/{@rig_ids[Int(bench)]}").body, ',')[1..]
+  slips = visible.filter(it => it.run.bench == bench).sorted_by(it => it.run.day)
+  expect rows.size == slips.size
+  for at, slip in slips {
+    (row, run) = (copy rows[at], slip.run)
+    (trainee, supervisor) = (@paper.names[Int(run.trainee)], @paper.names[Int(run.supervisor)])
+    expect row[1..5].join(",") == "{february(run.day)},{trainee},{supervisor},{run.length.minutes}"
+    expect [row[5], row[6].cut(' ').0, row[7], row[8]] == @paper.audit(slip, reader)
+  }
+}
+
 fn Trial.expect_same_to(self, reader: Someone) {
   (client, paper) = (copy @of(reader).client, copy @paper)
   visible = paper.slips.filter(it => it.status == :signed or it.concerns(reader))
@@ -448,7 +498,9 @@ fn Trial.expect_same_to(self, reader: Someone) {
   }
 
   for slip in paper.slips {
-    history = attempt(() => client.send(Server.reading.entry(slip.id)))?.history
+    full = attempt(() => client.send(Server.reading.entry(slip.id)))
+    if full is some(it) { expect it.row.verdict.label == paper.audit(slip, reader)[0] }
+    history = full?.history
     expect (history is not none) == visible.has(slip)
     steps = slip.steps.filter(_ => slip.concerns(reader)).map(it => (copy it.0, copy @of(it.1).id))
     expect (history else []).map(it => (Text(it.step.name), copy it.author.id)) == steps
@@ -473,6 +525,7 @@ fn Trial.expect_same_to(self, reader: Someone) {
       paper.notes.filter(it => it.bench == bench and (reader == it.person or reader == :head))
     expect page.corrections.count(it => it.change is :ruling(ruling) and ruling.reason is not none)
       == readable.sum(it => it.rulings)
+    @expect_sheet(reader, bench, visible)
   }
 
   queue = paper.slips.filter(it => it.run.supervisor == reader and it.is_open_to(:sign))
