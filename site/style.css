@@ -68,6 +68,10 @@ blockquote { width: fit-content; max-width: 42rem; margin: 0; padding: .5rem .75
 /* Who trained whom, drawn as smoke streams over a drafting grid */
 .lineage { border: 1px solid var(--border); border-radius: var(--radius); background: radial-gradient(var(--border) 1px, transparent 1px) 0 0 / 18px 18px var(--card) }
 .lineage svg[viewBox]:has(.person) { display: block; width: 100%; height: auto; min-height: min(13rem, 60vw); margin: 1rem auto 2.5rem }
+/* A tall drawing shrinks, so that its frame fits between the window's bars with its margins and a little to spare. */
+@media screen {
+  .lineage svg[viewBox]:has(.person) { --room: calc(100svh - var(--look-bars) - 6rem); max-height: var(--room); min-height: min(13rem, 60vw, var(--room)) }
+}
 .stream, .person { transition: opacity .15s }
 .lineage .faded { opacity: .18 }
 .stream path { fill: none; stroke: color-mix(in oklab, var(--primary-text) 42%, transparent) }

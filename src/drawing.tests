@@ -1,0 +1,86 @@
+// How the drawing of who trained whom fits the window. These scenes need layout, so they run in
+// Chromium.
+import test_tabs { BoundingBox, BrowserTab, css }
+import server/scenarios
+import ./lab { colleague, Lab, new_lab }
+import ./main { play }
+
+// Ann trains twenty people, and one of them, Bo, trains nine more. Returns Bo's entry too.
+fn crowded_lab() -> (Lab, Text) {
+  lab = new_lab()
+  id = lab.train(lab.bo, lab.ann, 2, 600)
+  _ = lab.train(lab.cy, lab.ann, 2, 600)
+  for n in 0..27 {
+    _ = lab.train(colleague("Operator{n}"), if n < 18 { lab.ann } else { lab.bo }, 5, 600)
+  }
+
+  (lab, id)
+}
+
+fn frame_of(tab: BrowserTab) -> BoundingBox { tab.bounding_box(css(".lineage")) }
+
+fn cards_of(tab: BrowserTab) -> List<BoundingBox> { tab.bounding_boxes(css(".person .box")) }
+
+fn is_inside(card: BoundingBox, frame: BoundingBox) -> Bool {
+  frame.x <= card.x <= frame.x + frame.width - card.width
+    and frame.y <= card.y <= frame.y + frame.height - card.height
+}
+
+test "the drawing of two people is at full size, in a frame that's no taller than it needs"
+    with scenarios, test_tabs {
+  set_time_limit(2m)
+  play(() => {
+    lab = new_lab()
+    _ = lab.train(lab.bo, lab.ann, 2, 600)
+    tab = lab.head.open_tab("/rigs/{lab.rig_id}?show=log")
+    expect frame_of(tab).height == 266.0
+    expect cards_of(tab).map(card => (card.width, card.height)) == [(188.0, 64.0), (188.0, 64.0)]
+  })
+}
+
+test "thirty operators fit between the window's bars, on a rig's page and in a strike's preview"
+    with scenarios, test_tabs {
+  set_time_limit(2m)
+  play(() => {
+    (lab, id) = crowded_lab()
+    for address in ["/rigs/{lab.rig_id}", "/entries/{id}"] {
+      tab = lab.ann.client.open_tab(address)
+      for (width, height) in [(1280, 800), (390, 800), (800, 280)] {
+        tab.resize(width, height)
+        (frame, cards) = (frame_of(tab), cards_of(tab))
+        expect frame.height <= F64(height) - tab.bounding_box(css(".shell > header")).height
+        expect cards.size == 30 and cards.all(card => is_inside(card, frame))
+      }
+
+      tab.close()
+    }
+  })
+}
+
+test "each of thirty operators can be brought into the frame at full size"
+    with scenarios, test_tabs {
+  set_time_limit(2m)
+  play(() => {
+    (lab, _) = crowded_lab()
+    tab = lab.ann.client.open_tab("/rigs/{lab.rig_id}")
+    tab.set_reduced_motion(true)
+    for _ in 0..2 { tab.click("Zoom in") }
+
+    // This pans to the top, and then down to the bottom.
+    var seen = Set<Int>()
+    for key in List.filled(25, "up") + List.filled(45, "down") {
+      tab.press_in(css(".zoomable-frame"), key)
+      frame = frame_of(tab)
+      for at, card in cards_of(tab) {
+        if card.width >= 188.0 and is_inside(card, frame) { seen.add(at) }
+      }
+    }
+
+    expect seen.size == 30
+
+    // In a very short window, it takes more than the usual eight times.
+    tab.resize(800, 280)
+    while tab.is_enabled("Zoom in") { tab.click("Zoom in") }
+    expect cards_of(tab).all(card => card.width >= 188.0)
+  })
+}
