@@ -67,3 +67,9 @@ with new_lab(pathlib.Path(__file__).with_suffix(".zip")) as lab:
     lab.head.call("suspensions/set", seen=preview, reason="She was away.")
     assert first_days(cy.call("rigs/one", id=balance["id"])["rig"]) == {"Annie": "2026-01-01", "Bo": None, "Cy": None}
     assert [it[0] for it in corrections(cy, balance)] == ["ruling", "founding"]
+
+    # The spreadsheet reads the history that that release saved.
+    assert [list(row.values()) for row in lab.head.sheet(probe["id"])] == [
+        ["Probe", "2026-02-02", "Bo", "Annie", "300", "Counts", "2027-01-08 19:41", "", ""]
+    ]
+    assert lab.head.sheet(balance["id"])[0]["Why"] == "Annie was suspended: She was away."

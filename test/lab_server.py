@@ -1,5 +1,5 @@
 """What the scripts share: the built server, and people who call its real routes."""
-import contextlib, datetime, http.client, json, os, re, shutil, socket, subprocess, sys, tempfile, time, uuid
+import contextlib, csv, datetime, http.client, io, json, os, re, shutil, socket, subprocess, sys, tempfile, time, uuid
 
 FIRST_DAY = datetime.date(2020, 1, 1)
 PASSWORD = "a-long-test-password"
@@ -24,6 +24,15 @@ class Client:
         assert reply.status == 200, (route, reply.status, body)
         self.cookie = (reply.getheader("set-cookie") or self.cookie).split(";")[0]
         return json.loads(body)
+
+    def sheet(self, rig_id):
+        """The rows of a rig's spreadsheet, each by its headings."""
+        with contextlib.closing(http.client.HTTPConnection("127.0.0.1", self.port, timeout=60)) as connection:
+            connection.request("GET", f"/logs/{rig_id}", headers={"cookie": self.cookie})
+            reply = connection.getresponse()
+            body = reply.read()
+        assert reply.status == 200, (reply.status, body)
+        return list(csv.DictReader(io.StringIO(body.decode("utf-8-sig"), newline=""), strict=True))
 
     def sign_in(self, email):
         self.call("account/sign_in", email=email, password=PASSWORD)
