@@ -186,8 +186,16 @@ pub fn Ledger.was_suspended(self, person_id: Str, day: time.Date) -> Bool {
 
 // The ids of this person's suspensions that cover `day`. Ids sort in the order they were made.
 pub fn Ledger.suspensions_on(self, person_id: Str, day: time.Date) -> List<Text> {
+  claim every id: Text {
+    result.has(id)
+      == (@log.suspensions.get(id) is some(it)
+        and it.person_id == person_id
+        and @is_in_force(it, day.day_number()))
+  }
+
   covering = @roster.covers.filter(cover => {
-    cover.suspension.person_id == person_id and cover.days.first <= day <= (cover.days.last else day)
+    cover.suspension.person_id == person_id
+      and cover.days.first <= day <= (cover.days.last else day)
   })
 
   covering.map(cover => cover.id).sorted()

@@ -7,7 +7,9 @@ import server/sheets
 import server/verbs { Verbs }
 import ./access
 import ./ledger { Ledger, Line }
-import ./records { Event, Reason, Step }
+import ./reading
+import ./records { Entry, Event, Reason, Step }
+import ./roles { Role }
 import ./shown { EntryRow }
 import ./state { database, State }
 
@@ -61,6 +63,26 @@ table Column | heading: Str | format: csv.ColumnFormat {
 data SheetRow { entry: EntryRow, signed_at: Moment?, note: Text, why: Text }
 
 fn row_of(db: State, user: User, ledger: Ledger, reasons: Reasons, line: Line) -> SheetRow {
+  claim shown.is_row_of(result.entry, line.id, line.entry, ledger)
+
+  // It's the very row that heads the entry's page, status and all.
+  claim if access.ledger(db, user, line.entry.work.rig_id) returns saved
+      and identical(saved, ledger)
+      and db.entries.row(line.id) == line.entry
+      and reading.entry(user, db, line.id) returns page {
+    result.entry == page.row
+  }
+
+  // A bystander gets nothing from the entry's history.
+  claim if db.entries.row(line.id) is some(Entry { work, .. })
+      and user.id != work.trainee_id
+      and user.id != work.supervisor_id
+      and user.role < Role.lab_head.rank() {
+    result.signed_at is none
+      and result.note == ""
+      and (result.why == "" or result.entry.verdict is :void)
+  }
+
   history = access.history(db, user, line.id) catch _ {
     panic("a ledger has only the entries that its reader may see")
   }

@@ -45,7 +45,11 @@ pub view Lineage(
   live family =
     @people.find_where(it => it.person.id == @pointed_id).map(at => @layout.family_of(at))
 
-  <Zoomable label="Who trained whom on {rig.details.name}" class="lineage" most={most_zoom(@layout)}>
+  <Zoomable
+    label="Who trained whom on {rig.details.name}"
+    class="lineage"
+    most={most_zoom(@layout)}
+  >
     <svg viewBox="0 0 {@layout.width} {@layout.height}" style.max-width="{@layout.width}px">
       for line in @layout.lines key (line.lesson.teacher, line.lesson.trainee) {
         Lesson { teacher, trainee, minutes } = line.lesson
@@ -92,8 +96,8 @@ pub view Lineage(
   </Zoomable>
 }
 
-// The whole drawing shrinks to fit its frame, so a larger one has to zoom further. This gets back to
-// full size even if its longer side was shrunk to 128 pixels.
+// The whole drawing shrinks to fit its frame, so a larger one has to zoom further. This gets back
+// to full size even if its longer side was shrunk to 128 pixels.
 fn most_zoom(layout: Layout) -> F64 { F64(max(8, max(layout.width, layout.height).ceil_div(128))) }
 
 // Practice and refreshers are no part of a line.
