@@ -2,7 +2,7 @@
 
 A wind tunnel's training log, in which supervised hours count only if the supervisor was qualified on that day.
 
-Trainees hand in their hours on each rig, and the colleague who supervised them signs or returns the entry. Enough counted hours qualify them to supervise from the next day. Each rig's page draws who trained whom, and each entry's page shows which qualifications would be delayed or undone if it were struck. The lab head invites people, adds rigs, names their founding operators, strikes or reinstates entries, and suspends operators until a day, a refresher or further notice. Every member can read who was renamed, by whom and when. NOTES.md has the rules in full.
+Trainees hand in their hours on each rig, and the colleague who supervised them signs or returns the entry. Enough counted hours qualify them to supervise from the next day. Each rig's page draws who trained whom, and each entry's page shows which qualifications would be delayed or undone if it were struck. The lab head invites people, adds rigs, names their founding operators, strikes or reinstates entries, and suspends operators until a day, a refresher or further notice. Every member can read who was renamed, by whom and when. A rig's log downloads as a spreadsheet for an audit, with when each entry was signed, its note, and why it doesn't count. Have a lab head download it, since anyone else's copy leaves out what they may not read. NOTES.md has the rules in full.
 
 ## Starting it
 
@@ -11,7 +11,7 @@ Trainees hand in their hours on each rig, and the colleague who supervised them 
 Open http://127.0.0.1:8081 and sign in as that lab head. Under People, rename yourself and invite your colleagues, whose links `stet run` prints in place of mailing them. Then add a rig, and name a founder. The server also starts with no settings, but nobody can sign in until it has been given a lab head. A lab head can make others, and any of them can demote or disable the rest.
 
     stet prove --thorough             # proves the claims
-    stet test --thorough --scripts    # needs Node 22.15 or later, and Python 3
+    stet test --thorough --scripts    # needs Node 22.15 or later, Python 3 and Chromium
 
 ## Data from an earlier release
 
@@ -43,6 +43,11 @@ Open http://127.0.0.1:8081 and sign in as that lab head. Under People, rename yo
 **Renamings** (src/renamings.stet):
 - The lab's list has every recorded renaming, with its own person, names, author and time, and nothing else.
 - An entry's list is sent to just those who may see the entry. It has just those renamings of its trainee and supervisor whose ids come after the entry's. That those are the ones made since it was handed in is only tested.
+
+**The spreadsheet** (src/log_sheet.stet and src/ledger.stet):
+- The row that's worked out for an entry has the same rig, day, people, hours and status as that entry's page has for the same reader. Writing the rows into the file is only tested.
+- Unless its reader is the entry's trainee, its supervisor or a lab head, a row has no time of signing, no note, and no reason for a strike or a return.
+- The suspensions that are found for a supervisor's day are exactly those that cover it. Finding their reasons, and their order, are only tested.
 
 **Every mutation,** including any that's added later (src/state.stet and src/rules.stet):
 - People hand in only their own hours, unsigned. Only the named supervisor signs or returns an entry, and only its trainee withdraws or corrects it. None of that happens to an entry that's signed or struck.
@@ -77,13 +82,14 @@ The compiler also refuses code that sets someone's password or address for them,
 ## What's only tested
 
 - That no route tells a bystander of an unsigned entry or an email address, and that no other route gives away anything about a remark or a suspension's reasons. Each of those tests plays a scene twice with a different secret, and compares all that an outsider is sent. A new query could read the table of entries without asking src/access.stet, and only those tests would notice.
-- Logbooks and which corrections are in them, the list of rigs, who counts as in training, the warnings about a suspended supervisor, the spreadsheet, the details in a supervisor's queue, the name that's shown for each person, and the order of each list. src/model.tests compares the server with a paper logbook on generated actions.
+- Logbooks and which corrections are in them, the list of rigs, who counts as in training, the warnings about a suspended supervisor, the details in a supervisor's queue, the name that's shown for each person, and the order of each list. src/model.tests compares the server with a paper logbook on generated actions.
+- The spreadsheet's rows and their order, and what Signed, Note and Why say. That an entry is one row, and that no cell runs as a formula, rest on Stet's CSV writer, and are tested on generated text, though not in a spreadsheet program.
 - That a return, a strike and a reinstatement need a reason, and that a note or a reason is saved as it was written.
 - Accounts, invitations and roles.
 - That no generated request makes the server panic.
-- Everything on the page: its totals, tables and drawing are read back and compared with answers worked out by hand.
+- Everything on the page: its totals, tables and drawing are read back and compared with answers worked out by hand. src/drawing.tests measures the drawing's frame in Chromium, and pans to each of 30 operators.
 - Races, lost replies, crashes and restarts.
-- test/large_lab.py fills the built server with 40 people, 5,000 entries and 200 suspensions, and compares it with an independent count. test/far_reach.py makes each kind of correction with 10,000 entries resting on it, and test/flood.py checks that one member's heap of entries makes no screen grow faster than the log. test/earlier_data.py opens data that an earlier release saved.
+- test/large_lab.py fills the built server with 40 people, 5,000 entries and 200 suspensions, and compares it with an independent count. test/far_reach.py makes each kind of correction with 10,000 entries resting on it, and test/flood.py checks that one member's heap of entries makes no screen grow faster than the log. test/long_sheet.py downloads a spreadsheet of 5,000 entries with the longest notes. test/earlier_data.py opens data that an earlier release saved.
 
 ## Finding your way
 
