@@ -4,7 +4,6 @@
 Then it does so again with a suspension over every one of them, whose reason is as long.
 """
 import time
-from concurrent.futures import ThreadPoolExecutor
 from lab_server import day_text, hours, new_lab
 
 ENTRIES, MOST_SECONDS = 5_000, 10
@@ -29,14 +28,9 @@ with new_lab() as lab:
     ann, bo, cy = lab.invite_everyone(["Ann", "Bo", "Cy"])
     rig_id = lab.add_rig("Balance", 10, ann)
     notes = [longest_text(f"Run {n}") for n in range(ENTRIES)]
-
-    def train(n):
-        entry_id = bo.call("entries/hand_in", hours=hours(rig_id, ann, n // 5, 60) | {"note": notes[n]})
+    for n, note in enumerate(notes):
+        entry_id = bo.call("entries/hand_in", hours=hours(rig_id, ann, n // 5, 60) | {"note": note})
         ann.call("entries/sign", id=entry_id)
-
-    # Each day's five go in one after another, so that the order of the rows is known.
-    with ThreadPoolExecutor(8) as pool:
-        list(pool.map(lambda first: [train(n) for n in range(first, first + 5)], range(0, ENTRIES, 5)))
     assert timed_sheet(head, rig_id) == [("Counts", True, note, "") for note in notes]
 
     reason = longest_text("The guard was off")
