@@ -92,6 +92,6 @@ Who sees what
 - A rig's spreadsheet has the entries that its reader may see, by day, under Rig, Day, Trainee, Supervisor, Minutes, Status, Signed, Note and Why. Signed is in the lab's present time zone, as in 2027-03-01 14:05, and stays if the entry is struck. Note is what the trainee wrote on handing it in.
 - Why has the latest strike's reason for Struck, and the return's for Returned. For Doesn't count it's "Bo wasn't qualified", or, if Bo was suspended that day, "Bo was suspended: " and the reason given when each such suspension was made, oldest first and joined by "; ". Otherwise it's empty.
 - In the spreadsheet, Signed, Note and the reason for a strike or a return are empty unless the reader is the entry's trainee, its supervisor or a lab head. Anyone but Bo and lab heads gets just "Bo was suspended".
-- A spreadsheet can be a little over 100 MB, which is some 100,000 entries with notes of 1,000 plain letters. A larger one is refused as too large.
+- A spreadsheet can be about 100 MB. A larger one is refused, since it would take the request over its memory.
 - Typed text that a spreadsheet would run as a formula, or change as a number, has a ' put before it. That includes a part that follows a comma, a semicolon or a line break, as in a list with dashes.
 - Days follow the lab's time zone, which is Eastern until the lab head picks another. The times in a history are shown in the reader's.
