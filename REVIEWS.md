@@ -1,0 +1,37 @@
+# Reviews
+
+## 2027-01-09, of 9dcd2ec
+
+Two bugs were found, both about names. None was found in the counting, the previews, who sees what, or the spreadsheet's cells.
+
+### Bugs, worst first
+
+**1. Two people, or two rigs, can be given names that look exactly alike.**
+- Input: with Ann in the lab, the lab head renames Cy to "Ann" followed by U+FFFC, or invites someone as U+202E followed by "nnA". With a rig called Balance, they add "Balance" followed by U+FFFC.
+- Right answer: each is refused, as "Ann" followed by U+200B is. NOTES.md says that no person or rig is given a name that another has, "whatever its capitals, spacing or invisible characters".
+- What it did: all three were accepted. In Chromium, People shows each of those people as "Ann", at the same width as the real one, and a trainee's list of supervisors has all three. So hours can go to, and be signed by, an "Ann" who isn't Ann. A first name records no renaming, so the invitation leaves no trace that a member could see.
+- Also accepted beside Ann: "Ann" followed by U+2800, which shows as a blank, and "A", U+200A, "nn", which shows as "Ann". So was a name of just U+3164, an invisible filler.
+
+**2. Some ordinary names can't be read in the drawing at any zoom.**
+- Input: Ann trains Marie-Ève Thériault-Roy and Marie-Ève Thériault-Beauchamp. On another rig, Mohammed Abdelrahman is a founder. Open each rig's page at 1280 by 800, and zoom in.
+- Right answer: each card says who it is. NOTES.md says that the drawing "zooms in far enough to read every name", and the ticket's case 8 that each operator can be brought into view with a readable name.
+- What it did: both trainees' cards say "Marie-Ève Thériault…", and neither zooming nor pointing gives the rest. Every name of over 20 characters is cut like that, so "Jean-François Tremblay" is "Jean-François Tremb…". The founder's card reads "Mohammed Abdelrahm", with nothing to show that it's cut, since the rest is white on the white background.
+
+### For the owner to decide
+
+Each of these was seen, and follows the rules as they're written.
+- **One member can stop a lab head from downloading a rig's spreadsheet, for good.** Cy handed in 40,000 unsigned one-minute entries, each with a note of 1,000 four-byte letters, which took a script under half a minute. The lab head's download was then refused with 507, and Bo's still worked. At 30,000 it downloaded, at 121 MB. No entry can be deleted, and a struck one keeps its row and its note. Should unsigned entries have a limit, or the download take a range of days?
+- **An incomplete spreadsheet looks complete.** In a bystander's copy, a row that Counts has an empty Signed, which the ticket defines as never signed. Other people's unsigned entries are missing too. Neither the link nor the file says so, and it has the same name as a lab head's. This bears on both of NOTES.md's open questions.
+- **The spreadsheet gives no sign of a renaming.** Ann signed an entry and was renamed Anna, and Cy was then renamed Ann. The row says Anna, and Cy's own rows say Ann. The entry's page has a list of such renamings, but an auditor who has only the file sees none.
+- **A mark can land in the middle of a note.** "Angles: -5,-10,+15" comes out as "Angles: -5,'-10,+15", a line that begins "- tare" as "'- tare", and "12:30" as "'12:30". NOTES.md allows it, but an auditor doesn't get quite what the trainee wrote.
+- **"No cell runs as a formula" has never been tried in a spreadsheet program,** and none was at hand for this review. "=1+1" gets no mark after a space, a no-break space, U+200B, U+FEFF or a NUL. Those are the notes to try in the program that the auditor uses.
+- **Letters from another alphabet still make a second Ann,** as README.md says. "Аnn" with a Cyrillic А was accepted, and so was "Ａnn" with a full-width one.
+
+### What was tried
+
+All of it was on the built server, and the page was in Chromium.
+- 840 random steps on 12 rigs: handing in, signing, returning, striking, reinstating, and making, changing and cancelling each kind of suspension. After every step, the spreadsheet's Status, Note, Why and whether it has a Signed matched a count that was written for this review. The server was killed and restarted 12 times along the way, and lost nothing.
+- 33 awkward notes, 18 awkward names, every time zone, days from the year 0 to 9999, and downloads by a visitor, a bystander and a disabled account.
+- Races: signing against withdrawing and correcting, four entries that each nearly fill one day, and two lab heads demoting each other. Just one won each time.
+- On the page: double presses of Sign and Hand in, a queue that moves under the pointer, a slow preview, a suspension that's changed while its dialog is open, dates typed a key at a time, and half-typed text on going to another entry or signing out.
+- The drawing with 30 operators, wide and deep, at 1280 and 390 pixels. With 40 people, 5,000 entries and 200 suspensions, its frame still fitted the window, and each screen that was tried opened within a second.
