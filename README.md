@@ -23,8 +23,9 @@ Open http://127.0.0.1:8081 and sign in as that lab head. Under People, rename yo
 ## What's proved
 
 **The counting,** for any founders, suspensions and entries in any order (src/ledger.stet and src/proofs/):
-- On every day, the people who are qualified are exactly the founders by then, and those with enough hours from earlier days that are signed, aren't struck, and whose signer was qualified on the day worked, apart from anyone whom a suspension covers that day. No entry counts twice.
-- A suspension covers exactly the days from its first: through its last day, through the day whose counted hours complete its refresher, or with no end. Only hours from after its first day go toward a refresher. No hours count if their signer was suspended on the day worked.
+- Hours count just when they're signed, aren't struck, and their signer was qualified on the day worked. No entry counts twice.
+- The people who are qualified on a day are exactly the founders by then, and those with enough counted hours from earlier days, apart from anyone who's suspended that day.
+- A suspension runs from its first day through its last, through the day worked that completes its refresher, or with no end. Only hours from after its first day go toward a refresher. No hours count if their signer was suspended on the day worked.
 - A new suspension never qualifies anyone on a day when they weren't, and changes nobody's standing before its first day. Cancelling one costs nobody a day.
 - Anyone who is qualified and isn't a founder was signed for by someone who was qualified on an earlier day. Nobody is qualified before the first founder.
 - A strike never qualifies anyone on a day when they weren't, or ends a suspension sooner. A reinstatement costs nobody a day. Neither changes anyone's standing on or before the day worked, or at all if the entry isn't signed. Naming a founder or moving their day earlier harms nobody, and the reverse helps nobody.
@@ -33,38 +34,44 @@ Open http://127.0.0.1:8081 and sign in as that lab head. Under People, rename yo
 - It has all of that rig's founders, suspensions and signed entries, and nothing from another rig. So everyone gets the same qualifications, whoever is asking.
 - What the server sends for a rig's page lists everyone who is qualified on any day, has signed hours standing or has a suspension. It has the first day on which they really are qualified, their hours that count and don't, and each teacher with the hours that they taught before that day. It has each of their suspensions, with its terms, the days that it covers and its refresher's progress. Each entry has its own people, day and hours, and is marked as counting just when it does.
 
-**Previews and corrections** (src/impact.stet, src/striking.stet, src/founders.stet and src/suspensions.stet):
+**The lab head's previews and corrections** (src/impact.stet, src/striking.stet, src/founders.stet and src/suspensions.stet):
 - A strike's preview is for the entry that was asked about. A preview lists everyone whose qualified days would change at all, with the days before and after, and each other entry that would stop or start counting. It lists nobody and nothing else.
-- If a strike, a reinstatement, or a change of a founder or a suspension is accepted, no other entry, founder or suspension changes, and no rig. Anyone who compares the saved log before and after finds exactly what the lab head was shown, and the correction that's listed keeps the same moves. So a preview whose consequences have changed is never accepted. That an up-to-date one is accepted is only tested.
+- If a strike, a reinstatement, or a change of a founder or a suspension is accepted, no other entry, founder or suspension changes, and no rig. Its consequences are exactly those that the lab head was shown, and the correction that's listed has the same changes to people's days. So a preview whose consequences have changed is never accepted. That an up-to-date one is accepted is only tested.
 
 **Handing in and signing** (src/entries.stet):
-- Handing in, signing, returning and withdrawing are accepted exactly when NOTES.md allows them. None of them changes any other entry. An entry is saved with the rig, day, hours and supervisor that were sent. A correction is refused on account of a retired rig exactly when NOTES.md says. When it's accepted otherwise, and the day that a refusal gives, are only tested.
+- Handing in, signing, returning and withdrawing are accepted exactly when NOTES.md allows them. None of them changes any other entry. An entry is saved with the rig, day, hours and supervisor that were sent.
+- A retired rig refuses a trainee's corrected entry exactly when NOTES.md says. That a corrected entry is otherwise accepted, and the last day that a refusal gives, are only tested.
 
 **Renamings** (src/renamings.stet):
 - The lab's list has every recorded renaming, with its own person, names, author and time, and nothing else.
-- An entry's list is sent to just those who may see the entry. It has just those renamings of its trainee and supervisor whose ids come after the entry's. That those are the ones made since it was handed in is only tested.
+- An entry's list is sent to just those who may see the entry. It has all the later renamings of its trainee and supervisor, and no others. Telling which came after the entry was handed in rests on the order of Stet's ids, and is only tested.
 
 **The spreadsheet** (src/log_sheet.stet and src/ledger.stet):
-- The row that's worked out for an entry has the same rig, day, people, hours and status as that entry's page has for the same reader. Writing the rows into the file is only tested.
+- An entry's row has the same rig, day, people, hours and status as its page. The status is Counts or Doesn't count exactly when it should be. That the other five statuses are told apart rightly is only tested.
 - Unless its reader is the entry's trainee, its supervisor or a lab head, a row has no time of signing, no note, and no reason for a strike or a return.
-- The suspensions that are found for a supervisor's day are exactly those that cover it. Finding their reasons, and their order, are only tested.
+- The suspensions that are found for a supervisor's day are exactly those that cover it. What Why then says of them is only tested.
 
-**Every mutation,** including any that's added later (src/state.stet and src/rules.stet):
+These are about each row as it's worked out. That every entry gets a row, and that the file has each row as it was worked out, are only tested.
+
+**Every change to the saved data,** even by code that's added later (src/state.stet and src/rules.stet):
 - People hand in only their own hours, unsigned. Only the named supervisor signs or returns an entry, and only its trainee withdraws or corrects it. None of that happens to an entry that's signed or struck.
 - Only a lab head strikes or reinstates an entry, changes a rig, a founder, a suspension or the time zone, or renames someone.
 - Each change to a person's name adds exactly one record, with the old name, the new one, its author and its time. Nothing else is recorded there.
-- No entry or founder is given a day that hasn't come, nor a suspension such a first day, and no change takes someone over 24 hours on one day.
+- No entry or founder is given a day that hasn't come, nor a suspension such a first day.
+- No change takes someone over 24 hours on one day. That's of their waiting and signed entries that aren't struck.
 - A retired rig takes no new entry, unless it corrects one that's already there. A corrected entry is replaced by exactly one other.
-- Retiring a rig records the lab's day, which stays until the rig is brought back. No correction that stays on a retired rig moves work forward to a day after that, or forward at all if the day isn't known.
+- Retiring a rig records the lab's day, which stays until the rig is brought back. No corrected entry on a retired rig moves work forward to a day after that, or forward at all if the day isn't known.
 - A rig's required hours never change once an entry on it has been signed, struck or not.
 - No entry is reworded or deleted, no rig or name is removed, and no line of history, past correction, suspension's reason or renaming is changed or removed.
 - Each step in an entry's life adds exactly one line to its history, with that step, its author and its time. No other line is added.
-- Each strike or reinstatement of a signed entry, each change of a founder, and each making, change or cancelling of a suspension is listed exactly once on its rig, with its author and time. One about a suspension has the terms before and after, and a reason that belongs to the suspended person. Nothing else is listed there. The moves that a listing keeps are proved only for today's mutations.
+- Each strike or reinstatement of a signed entry, each change of a founder, and each making, change or cancelling of a suspension is listed exactly once on its rig, with its author and time. One about a suspension has the terms before and after, and a reason that belongs to the suspended person. Nothing else is listed there. That it has the right changes to people's days is proved of the present code alone.
 
 **Privacy** (src/access.stet and src/proofs/privacy.stet):
 - The functions that fetch an entry or a rig's log give an entry that was never signed only to its trainee, its supervisor and a lab head. The queue that a supervisor is sent has every entry that waits for them, and no other.
-- Apart from the rules, two functions alone can look inside what's private, and no index can. One gives an entry's history to those same people, and nothing to anyone else. Adding or rewording a line makes no difference to what anyone else is sent for that entry, even as a refusal.
-- The other gives a suspension's reason to the suspended person and lab heads, and nothing to anyone else. That no copy of a reason is saved anywhere else is only tested.
+- An entry's history, with its note and reasons, can be fetched only by those same people. When anyone else asks for the entry's details, the reply is the same whatever the history says, even if it's a refusal.
+- A suspension's reasons can be fetched only by the suspended person and lab heads.
+
+Histories and suspensions' reasons are each fetched by one function, and no other code can read them, apart from the checks on each change. That no copy is saved elsewhere, and that no other reply gives anything away, are only tested.
 
 ### Where the proofs stop
 
@@ -75,7 +82,7 @@ Open http://127.0.0.1:8081 and sign in as that lab head. Under People, rename yo
 
 ## What's checked as it runs
 
-Nobody supervises themselves, since no such entry can be made or read back. The same goes for a suspension whose last day is before its first, a refresher of under 1 or over 5,000 hours, and a blank reason for one. An entry's, a founder's or a suspension's rig and people exist, which is checked on every change, and on the saved rows when a new release needs it. A new name, of a person or a rig, is checked against all the others, though letters from two alphabets that only look alike pass as different. The rules that are proved of every mutation are checked on every change too.
+Nobody supervises themselves, since no such entry can be made or read back. The same goes for a suspension whose last day is before its first, a refresher of under 1 or over 5,000 hours, and a blank reason for one. An entry's, a founder's or a suspension's rig and people exist, which is checked on every change, and on the saved rows when a new release needs it. A new name, of a person or a rig, is checked against all the others, though letters from two alphabets that only look alike pass as different, and so do a few invisible characters (REVIEWS.md). The rules that are proved of every change are also checked as each is made.
 
 The compiler also refuses code that sets someone's password or address for them, or that is handed their invitation's code (package.stet).
 
