@@ -9,7 +9,7 @@ Two bugs were found, both about names. None was found in the counting, the previ
 **1. Two people, or two rigs, can be given names that look exactly alike.**
 - Input: with Ann in the lab, the lab head renames Cy to "Ann" followed by U+FFFC, or invites someone as U+202E followed by "nnA". With a rig called Balance, they add "Balance" followed by U+FFFC.
 - Right answer: each is refused, as "Ann" followed by U+200B is. NOTES.md says that no person or rig is given a name that another has, "whatever its capitals, spacing or invisible characters".
-- What it did: all three were accepted. In Chromium, People shows each of those people as "Ann", at the same width as the real one, and a trainee's list of supervisors has all three. So hours can go to, and be signed by, an "Ann" who isn't Ann. A first name records no renaming, so the invitation leaves no trace that a member could see.
+- What it did: all three were accepted. In Chromium, People shows each of those people as "Ann", at the same width as the real one, and a trainee's list of supervisors has all three. So hours can go to, and be signed by, an "Ann" who isn't Ann. The one who was invited under that name is in no list of renamings.
 - Also accepted beside Ann: "Ann" followed by U+2800, which shows as a blank, and "A", U+200A, "nn", which shows as "Ann". So was a name of just U+3164, an invisible filler.
 
 **2. Some ordinary names can't be read in the drawing at any zoom.**
