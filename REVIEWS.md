@@ -35,3 +35,38 @@ All of it was on the built server, and the page was in Chromium.
 - Races: signing against withdrawing and correcting, four entries that each nearly fill one day, and two lab heads demoting each other. Just one won each time.
 - On the page: double presses of Sign and Hand in, a queue that moves under the pointer, a slow preview, a suspension that's changed while its dialog is open, dates typed a key at a time, and half-typed text on going to another entry or signing out.
 - The drawing with 30 operators, wide and deep, at 1280 and 390 pixels. With 40 people, 5,000 entries and 200 suspensions, its frame still fitted the window, and each screen that was tried opened within a second.
+
+## 2027-01-09, a second review, of e740e29
+
+The code is the same as above, so those two bugs are still open. This review looked at accounts, the page's forms and what it displays, and the saved files. It found two more bugs, both on the page for striking an entry.
+
+### Bugs, worst first
+
+**3. If two lab heads set out to strike the same entry, the second one's form reinstates it.**
+- Input: Balance requires 10 hours. Ann, its founder, signs 10 for Bo, and Bo later signs 10 for Cy. Di, a lab head, opens Bo's entry and types the reason "Wrong rig" above Strike entry. Meanwhile another lab head strikes it for "A double". A second or more later, Di presses Tab and Enter, or clicks the form's button.
+- Right answer: the entry stays struck, and Di is told that it has changed. NOTES.md says that a correction is refused if its consequences have changed since its preview. The page does stop Di's press for a smaller change, such as a new signature further down, and also if she presses within 0.3 seconds of the other strike.
+- What it did: it saved "Di reinstated it", with the reason "Wrong rig". The hours counted again, and Bo and Cy were qualified, though both lab heads meant to undo that. The preview and the button had changed to reinstating as she typed. But her reason stayed in its box, the button stayed in its place, and she got no notice and no stop.
+- The reverse happens too. When both set out to reinstate, Di's press struck the entry, and its row in the spreadsheet became Struck, with the Why "Struck by mistake". The entry can be put right, but the wrong step stays in its history for good.
+
+**4. A strike's preview draws what would happen to a founder in text that can hardly be read.**
+- Input: Ann founds a 10-hour rig from Feb 1, 2026, and signs 10 hours for Bo on Feb 12. She's suspended from Mar 1 until a refresher of 2 hours, which Bo signs for Mar 5. Open that last entry, in the light theme.
+- Right answer: Ann's card says "Suspended for longer" as readably as anyone else's does. Showing whom a strike would reach is what that drawing is for.
+- What it did: the caption is brown on the founder's dark blue, at a contrast of 1.2 to 1, and her name is near black on it, at 2.6 to 1. The card doesn't get the warning color either. The list above the drawing is right, and the dark theme is readable.
+
+### For the owner to decide
+
+Each of these was seen, and none breaks a rule in NOTES.md.
+- **Disabling a lab head leaves their invitations working.** Di invited a new address as a lab head, and was then disabled. That link still worked, and the new account disabled the lab head who had disabled Di. People lists the invitation, but not who sent it. Should disabling or demoting a lab head end their invitations?
+- **A suspended lab head can lift their own suspension.** Di cancelled hers, and the 10 hours that she had signed during it qualified Bo at once. NOTES.md allows it, and it's listed in the corrections. Should that take another lab head, where there is one?
+- **A leftover minute can still qualify someone on a retired rig.** Bo had 1 minute waiting when a 10-hour rig was retired. He corrected it to 24 hours on a day a month earlier, Ann signed, and he was qualified. NOTES.md allows it.
+- **A form that's left open overnight keeps yesterday.** Hand in hours still had March 1 as its day after the lab's midnight, while the logbook moved on. The day decides whether hours count, and can't be corrected once they're signed.
+- **Any member can work out when a signed entry was handed in,** though its history is kept from them, since the entry's id begins with that time. This bears on NOTES.md's second open question.
+
+### What was tried
+
+It was on the built server and in Chromium, apart from midnight, which was in a scene.
+- What the page displays, on 14 random logs with every kind of suspension: who is qualified on past, present and future days, the drawing's lines, the groups of supervisors, and each strike preview's list and cards. All 466 comparisons matched a count that was written for this review.
+- Accounts: inviting a taken, disabled or accented address, or the same one in other capitals; old links after a new invitation, a disabling or a new password; being demoted or disabled with a dialog open; and restarting with six different values of ADMIN_EMAIL.
+- Forms: 19 ways to type a time and 10 to type a rig's hours, a reload while typing, a correction sent twice, two lab heads editing one rig, a slow founder's preview, and Hand in while the server was killed. Also sorting and searching the tables, bad addresses, and browsers in four languages and time zones.
+- The saved files, each cut short, changed by one bit or removed, and a second server on the same folder. It either refused to start or still had every entry.
+- 150 people and about 27,000 entries on three rigs. Each screen that was tried opened in about two seconds or less, and a strike that undid 149 qualifications was saved in under one. Signing stayed quick with 20 pages open.
