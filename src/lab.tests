@@ -8,7 +8,7 @@ import ./account { signed_in }
 import ./entries { Hours }
 import ./founders
 import ./people { invited }
-import ./records { Minutes }
+import ./records { Minutes, Reason }
 import ./rigs { RigDetails }
 import ./striking
 
@@ -75,9 +75,9 @@ pub fn Lab.train(
   id
 }
 
-pub fn Lab.strike(self, entry_id: Str) {
+pub fn Lab.strike(self, entry_id: Str, reason: Reason = "It was the wrong rig.") {
   plan = @head.send(Server.striking.preview(entry_id))
-  @head.send(Server.striking.strike(Seen.of(plan), "It was the wrong rig."))
+  @head.send(Server.striking.strike(Seen.of(plan), reason))
 }
 
 // The ids of two entries in `three_generations`.

@@ -2,8 +2,10 @@ import tasks
 import test_tabs { css, wait }
 import server/scenarios { kill, start }
 import ./impact { lines_of }
-import ./lab { colleague, new_lab }
+import ./lab { colleague, Lab, new_lab }
 import ./main { play }
+import ./people { invited }
+import ./reading
 import ./rigs
 
 test "a strike delays or undoes every later generation, and reinstating restores them"
@@ -191,5 +193,74 @@ test "a strike, a reinstatement and a second strike are three corrections"
       "Lab head struck Bo's 5 h on Feb 2, 2027",
       "Lab head named Ann a founding operator from Feb 1, 2027",
     ]
+  })
+}
+
+// ## Two lab heads at one entry
+
+// Ann trains Bo, who trains Cy. Returns Bo's entry too.
+fn chain_of_three() -> (Lab, Text) {
+  lab = new_lab()
+  id = lab.train(lab.bo, lab.ann, 2, 600)
+  _ = lab.train(lab.cy, lab.bo, 5, 600)
+  (lab, id)
+}
+
+// Each strike and reinstatement in the entry's history, with its reason.
+fn decisions_on(lab: Lab, id: Str) -> List<Text> {
+  lab.head.send(Server.reading.entry(id)).history[2..].map(it => "{it.step.name}: {it.remark}")
+}
+
+fn first_days(lab: Lab) -> List<Text> {
+  standings = lab.head.send(Server.rigs.one(lab.rig_id)).rig.standings
+  standings.filter_map(it => "{it.person.name} {try it.qualified_from}")
+}
+
+const struck_elsewhere =
+  "This entry has been struck while you had it open. To reinstate it, give a new reason."
+
+const reinstated_elsewhere =
+  "This entry has been reinstated while you had it open. To strike it, give a new reason."
+
+test "a reason that was typed for a strike doesn't undo someone else's" with scenarios, test_tabs {
+  play(() => {
+    (lab, id) = chain_of_three()
+    tab = invited("di", :lab_head).0.open_tab("/entries/{id}")
+    tab.type("Reason", "Wrong rig")
+    lab.strike(id, reason: "A double")
+    wait(3s)
+    is_by_mouse = each(true, false)
+    for _ in 0..2 {
+      button = css("form button")
+      if is_by_mouse { tab.click(button) } else { tab.press_in(button, "enter") }
+    }
+
+    expect decisions_on(lab, id) == ["struck: A double"]
+    expect first_days(lab) == ["Ann 2027-02-01"]
+    expect tab.is_visible(struck_elsewhere)
+
+    tab.type("Reason", "Checked the paper log")
+    tab.click("Reinstate entry")
+    expect decisions_on(lab, id) == ["struck: A double", "reinstated: Checked the paper log"]
+    expect first_days(lab) == ["Ann 2027-02-01", "Bo 2027-02-03", "Cy 2027-02-06"]
+    expect not tab.has_text(css("main"), "while you had it open")
+  })
+}
+
+test "nor does one for a reinstatement, even in a lab head's own second tab"
+    with scenarios, test_tabs {
+  play(() => {
+    (lab, id) = chain_of_three()
+    lab.strike(id, reason: "A double")
+    typist = if each(true, false) { invited("di", :lab_head).0 } else { copy lab.head }
+    (tab, other) = (typist.open_tab("/entries/{id}"), lab.head.open_tab("/entries/{id}"))
+    tab.type("Reason", "Struck by mistake")
+    other.type("Reason", "It was right")
+    other.click("Reinstate entry")
+    wait(3s)
+    for _ in 0..2 { tab.click(css("form button")) }
+    expect decisions_on(lab, id) == ["struck: A double", "reinstated: It was right"]
+    expect tab.texts(css(".verdict")) == ["Counts"]
+    expect tab.is_visible(reinstated_elsewhere) and not other.is_visible(reinstated_elsewhere)
   })
 }
