@@ -264,3 +264,74 @@ test "nor does one for a reinstatement, even in a lab head's own second tab"
     expect tab.is_visible(reinstated_elsewhere) and not other.is_visible(reinstated_elsewhere)
   })
 }
+
+type Happening =
+  | types
+  | presses
+  | decided_elsewhere
+  | decided_twice_elsewhere
+  | reloads
+  | decided_while_away
+  | decided_while_closed
+
+fn next_decision(so_far: [Text], reason: Str) -> Text {
+  "{if so_far.size % 2 == 0 { "struck" } else { "reinstated" }}: {reason}"
+}
+
+fn decide_elsewhere(lab: Lab, id: Str, edit decisions: List<Text>) {
+  seen = Seen.of(lab.head.send(Server.striking.preview(id)))
+  if seen.value.verdict is :struck {
+    lab.head.send(Server.striking.reinstate(seen, "Elsewhere"))
+  } else {
+    lab.head.send(Server.striking.strike(seen, "Elsewhere"))
+  }
+
+  decisions.push(next_decision(decisions, "Elsewhere"))
+}
+
+// The page puts typing back after a reload or a return, which is another way to keep a reason.
+test "a press saves just a reason that was typed since the entry was last struck or reinstated"
+    with scenarios, test_tabs {
+  set_time_limit(5m)
+  play(() => {
+    (lab, id) = chain_of_three()
+    var tab = lab.head.open_tab("/entries/{id}"), decisions = List<Text>()
+    for happening in [Happening.types, each(Happening.all), each(Happening.all), :presses] {
+      fresh = "Typed after {decisions.size}"
+      match happening {
+        :types => tab.type("Reason", fresh)
+        :presses => {
+          if tab.value("Reason") == fresh { decisions.push(next_decision(decisions, fresh)) }
+          tab.click(css("form button"))
+        }
+        :decided_elsewhere => decide_elsewhere(lab, id, edit decisions)
+        :decided_twice_elsewhere => for _ in 0..2 { decide_elsewhere(lab, id, edit decisions) }
+        :reloads => tab.reload()
+        :decided_while_away => {
+          tab.click("Rigs")
+          decide_elsewhere(lab, id, edit decisions)
+          tab.back()
+        }
+        :decided_while_closed => {
+          tab.close()
+          decide_elsewhere(lab, id, edit decisions)
+          tab = lab.head.open_tab("/entries/{id}")
+        }
+      }
+
+      wait(3s)
+      expect decisions_on(lab, id) == decisions
+    }
+  })
+}
+
+test "a strike that arrives after another strike and its reinstatement is refused" with scenarios {
+  play(() => {
+    (lab, id) = chain_of_three()
+    late = Server.striking.strike(Seen.of(lab.head.send(Server.striking.preview(id))), "Wrong rig")
+    var decisions = List<Text>()
+    for _ in 0..2 { decide_elsewhere(lab, id, edit decisions) }
+    expect lab.head.send(late) fails e and e.message.starts_with("The log has changed")
+    expect decisions_on(lab, id) == decisions
+  })
+}
