@@ -2,8 +2,7 @@
 
 ## Open questions for the owner
 
-- Any member can download the spreadsheet, so should its new columns be open to them all? The ticket doesn't say, and the rules on who sees what are taken to stand. Only a lab head's download is sure to be complete, so that's the one to give an auditor.
-- Should every member see when an entry was signed? That's part of the entry's history, which only its trainee, its supervisor and lab heads can read. So Signed is empty for anyone else, even on a row that counts.
+None.
 
 ## Rules that must always hold
 
@@ -45,7 +44,7 @@ The lab
 The spreadsheet
 - Each row's status is the one on that entry's page.
 - Whatever people typed, an entry is one row, and no cell runs as a formula.
-- It tells its reader nothing that the pages keep from them.
+- It tells its reader nothing that the pages keep from them, even when an entry was signed. So an auditor gets a lab head's download.
 
 Who sees what
 - A visitor sees nothing. People join only by the lab head's invitation.
