@@ -25,6 +25,7 @@ Entries
 - What an entry says never changes, and no entry is ever deleted. A correction is a new entry.
 - Only its trainee can withdraw or correct an entry, and only until it's signed.
 - Only the lab head can strike an entry, or reinstate one. Nobody can act on an entry while it's struck.
+- A reason that was typed for a strike is never saved with a reinstatement, or the reverse.
 - Nobody hands in hours for a day that hasn't come, or has more than 24 hours standing on one day.
 - A corrected entry is replaced by exactly one other, of the same trainee's.
 - A retired rig takes no new hours, apart from a correction of an entry that's already on it.
@@ -78,6 +79,7 @@ Who sees what
 - A lab head may name themselves a founder, and may strike an entry that they worked or signed. The record says who did.
 - A waiting entry shows up to five of its trainee's other entries on that rig and day, in case one is a double, and counts the rest.
 - A return, a strike and a reinstatement each need a reason.
+- If an entry that a lab head has open is struck or reinstated from anywhere else, even their own second tab, the page says so beside the form and empties it. Nothing is saved until they give a new reason, even if the entry has since been put back as it was.
 - The lab head can strike an entry that's waiting, returned or signed. Reinstating puts it back as it was, unless that would make over 24 hours in its day.
 - A strike, a reinstatement, or a change of a founder or a suspension can reach about 100,000 entries, or 25,000 if every name is as long as it can be. A larger one is refused as too large.
 - Any member may see what striking a signed entry would do.

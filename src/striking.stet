@@ -11,8 +11,10 @@ import ./records { Entry, Reason, Step }
 import ./saved_log
 import ./state { State }
 
-// What striking the entry would do, or for one whose verdict is `struck`, reinstating it.
-pub data StrikePreview { entry_id: Text, verdict: Verdict, impact: Impact }
+// What striking the entry would do, or for one whose verdict is `struck`, reinstating it. `round`
+// counts its strikes and reinstatements so far, so each of them ends the previews from before it,
+// even if the next puts the entry back as it was. It's 0 for anyone who can't read the history.
+pub data StrikePreview { entry_id: Text, round: Int, verdict: Verdict, impact: Impact }
 
 // Anyone who can see an entry may ask what rests on it, since that follows from the signed log.
 export query preview(user: User, db: State, id: Text) -> StrikePreview {
@@ -31,7 +33,14 @@ export query preview(user: User, db: State, id: Text) -> StrikePreview {
 
   entry = access.entry(db, user, id)
   before = access.ledger(db, user, entry.work.rig_id)
-  describe(db, id, entry, before, before.with_strike(id, not entry.is_struck))
+  describe(
+    db,
+    id,
+    round_of(db, user, id),
+    entry,
+    before,
+    before.with_strike(id, not entry.is_struck),
+  )
 }
 
 // The entry that was previewed is struck or reinstated, nothing else in any log changes, and the
@@ -102,7 +111,10 @@ fn flip(
   (id, is_struck) = (seen.value.entry_id, not entry.is_struck)
   before = access.ledger(db, user, entry.work.rig_id)
   after = before.with_strike(id, is_struck)
-  seen.check_unchanged(describe(db, id, entry, before, after), message: impact.changed_meanwhile)
+  seen.check_unchanged(
+    describe(db, id, round_of(db, user, id), entry, before, after),
+    message: impact.changed_meanwhile,
+  )
 
   step = if is_struck { Step.struck } else { Step.reinstated }
   entries.save(edit db, edit tx, id, Entry { ..entry, is_struck }, step, reason)
@@ -129,7 +141,18 @@ fn flip(
   )
 }
 
-fn describe(db: State, id: Str, entry: Entry, before: Ledger, after: Ledger) -> StrikePreview {
+fn round_of(db: State, user: User, id: Str) -> Int {
+  access.history(db, user, id).count(event => event.step is :struck | :reinstated)
+}
+
+fn describe(
+  db: State,
+  id: Str,
+  round: Int,
+  entry: Entry,
+  before: Ledger,
+  after: Ledger,
+) -> StrikePreview {
   proved require before.lines_up_with(after)
   claim result.entry_id == id and (result.verdict is :struck) == entry.is_struck
   claim impact.lists_shifts(result.impact.shifts, before, after)
@@ -138,6 +161,7 @@ fn describe(db: State, id: Str, entry: Entry, before: Ledger, after: Ledger) -> 
 
   StrikePreview {
     entry_id: id,
+    round,
     verdict: before.verdict(entry),
     impact: impact.between(db, before, after),
   }

@@ -1,6 +1,6 @@
 import tasks
 import test_tabs { css, wait }
-import server/scenarios { kill, start }
+import server/scenarios { becomes_true, kill, start }
 import ./impact { lines_of }
 import ./lab { colleague, Lab, new_lab }
 import ./main { play }
@@ -27,7 +27,7 @@ test "a strike delays or undoes every later generation, and reinstating restores
     undoing = lab.head.send(Server.striking.preview(mistaken))
     expect lines_of(undoing.impact) == ["Bo: 9 to 3", "Cy: 13 to 5", "Di: never to 13"]
     lab.head.send(Server.striking.reinstate(Seen.of(undoing), "It was right."))
-    expect lab.head.send(Server.striking.preview(mistaken)) == plan
+    expect lab.head.send(Server.striking.preview(mistaken)) == StrikePreview { ..plan, round: 2 }
   })
 }
 
@@ -229,6 +229,7 @@ test "a reason that was typed for a strike doesn't undo someone else's" with sce
     tab.type("Reason", "Wrong rig")
     lab.strike(id, reason: "A double")
     wait(3s)
+    tab.press("s")  // The tail of an old reason isn't a new one.
     is_by_mouse = each(true, false)
     for _ in 0..2 {
       button = css("form button")
@@ -333,5 +334,47 @@ test "a strike that arrives after another strike and its reinstatement is refuse
     for _ in 0..2 { decide_elsewhere(lab, id, edit decisions) }
     expect lab.head.send(late) fails e and e.message.starts_with("The log has changed")
     expect decisions_on(lab, id) == decisions
+  })
+}
+
+test "a lab head isn't warned of their own strike, even while its reply is lost"
+    with scenarios, test_tabs {
+  play(() => {
+    (lab, id) = chain_of_three()
+    tab = lab.head.open_tab("/entries/{id}")
+    tab.type("Reason", "Wrong rig")
+    tab.set_network(each(:ok, :lost_reply(1), :lost_reply(3)))
+    always(
+      () => not tab.is_visible(struck_elsewhere),
+      () => {
+        tab.click("Strike entry")
+        expect becomes_true(
+          30s,
+          () => tab.is_visible("The entry is struck. You can reinstate it here."),
+        )
+        wait(3s)
+      },
+    )
+
+    expect decisions_on(lab, id) == ["struck: Wrong rig"]
+    expect tab.value("Reason") == ""
+    expect tab.texts(css("#notices")) == []
+  })
+}
+
+test "a strike that's overtaken on its way leaves no reason to reinstate with"
+    with scenarios, test_tabs {
+  play(() => {
+    (lab, id) = chain_of_three()
+    tab = invited("di", :lab_head).0.open_tab("/entries/{id}")
+    tab.type("Reason", "Wrong rig")
+    tab.set_network(:offline)
+    lab.strike(id, reason: "A double")
+    tab.click("Strike entry")
+    tab.set_network(:ok)
+    wait(20s)
+    expect tab.is_visible(struck_elsewhere)
+    for _ in 0..2 { tab.click("Reinstate entry") }
+    expect decisions_on(lab, id) == ["struck: A double"]
   })
 }

@@ -26,18 +26,36 @@ pub view StrikeSection(entry: FullEntry, preview: StrikePreview, rig: ListedRig,
           lost={preview.impact.flipped + [entry.row]}
         />
       }
-      if @may_decide { <DecisionForm preview={preview}/> }
+      if @may_decide { <Decision preview={preview}/> }
     </section>
   }
 }
 
-view DecisionForm(preview: StrikePreview) {
+// A reason is typed for one decision, so each round gets a new form, with nothing in it.
+view Decision(preview: StrikePreview) {
+  // The round that this screen opened on, or that its own last decision began.
+  var own_round = preview.round
+
+  if preview.round > @own_round {
+    <p class="alert warning" role="alert">
+      if preview.verdict is :struck {
+        "This entry has been struck while you had it open. To reinstate it, give a new reason."
+      } else {
+        "This entry has been reinstated while you had it open. To strike it, give a new reason."
+      }
+    </p>
+  }
+  <DecisionForm key={preview.round} preview={preview} on.begin_round={@own_round = value}/>
+}
+
+view DecisionForm(preview: StrikePreview, on.begin_round: Int) {
   live decision = calls.deciding_on(preview)
   live is_struck = preview.verdict is :struck
 
   <form
     class="card narrow-card"
     on.submit={
+      next_round = preview.round + 1
       if @is_struck {
         await Server.striking.reinstate(@decision.seen, form)
         toasts.show("The entry is reinstated.", kind: :success)
@@ -45,7 +63,7 @@ view DecisionForm(preview: StrikePreview) {
         await Server.striking.strike(@decision.seen, form)
         toasts.show("The entry is struck. You can reinstate it here.", kind: :success)
       }
-      form.reset()
+      await on.begin_round(next_round)
     }
   >
     <div>
