@@ -233,7 +233,12 @@ test "a reason that was typed for a strike doesn't undo someone else's" with sce
     is_by_mouse = each(true, false)
     for _ in 0..2 {
       button = css("form button")
-      if is_by_mouse { tab.click(button) } else { tab.press_in(button, "enter") }
+      if is_by_mouse {
+        tab.click(button)
+      } else {
+        while not tab.is_focused(button) { tab.press("tab") }
+        tab.press("enter")
+      }
     }
 
     expect decisions_on(lab, id) == ["struck: A double"]
