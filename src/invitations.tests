@@ -1,4 +1,6 @@
 // What becomes of an invitation when its sender stops being a lab head.
+import random
+import tasks
 import server/scenarios { TestClient, anonymous, checkpoint, kill, start, wait }
 import ./account { mailed_code, signed_in }
 import ./main { play }
@@ -70,5 +72,86 @@ test "disabling or demoting a lab head withdraws the invitations that they sent 
     expect accept(flos) and accept(hals)
     expect signed_in("gil").send(Server.account.me()).name == "Gil"
     expect is_sent_another_link("gil")
+  })
+}
+
+// ## Drawn histories
+
+data Head { client: TestClient, id: Text, dismissals: List<Dismissal> = [] }
+
+// `sender` is a position among the lab heads.
+data Link { name: Text, code: Text, sender: Int, is_live: Bool = true }
+
+test "a link works just if it's the latest, and its sender has been a lab head ever since" (
+  seed: u64,
+) with scenarios {
+  set_time_limit(5m)
+  play(() => {
+    (owner, everyone) = (signed_in("admin"), ["di", "jo"].map(name => invited(name, :lab_head)))
+    var heads = everyone.map(((client, id)) => Head { client, id })
+    var rng = random.new(seed), links = List<Link>(), joined_count = 0
+    for _ in 0..40 {
+      (sender, dismissal) = (rng.below(2), Dismissal.all[rng.below(2)])
+      edit head = heads[sender]
+      name = "guest{joined_count + rng.below(3)}"
+      match rng.below(8) {
+        0 => {
+          dismissal.apply(owner, head.id)
+          head.dismissals.push(dismissal)
+          for edit link in links {
+            if link.sender == sender { link.is_live = false }
+          }
+        }
+        1 | 2 => {
+          for edit link in links {
+            if link.name != "guest{joined_count}" { continue }
+            expect accept(link.code) == link.is_live
+            if replace(edit link.is_live, false) {
+              joined_count += 1
+              break
+            }
+          }
+        }
+        3..=6 if head.dismissals.is_empty() => {
+          for edit link in links {
+            if link.name == name { link.is_live = false }
+          }
+
+          links.push(Link { name, code: invite(head.client, name, Role.all[rng.below(2)]), sender })
+        }
+        else => {
+          dismissal.undo(owner, head.id)
+          if dismissal is :disabling and head.dismissals.has(:disabling) {
+            head.client = signed_in(["di", "jo"][sender])
+          }
+
+          head.dismissals.retain(it => it != dismissal)
+        }
+      }
+
+      expect invitees(owner).sorted() == links.filter(it => it.is_live).map(it => it.name).sorted()
+    }
+
+    for link in links { expect accept(link.code) == link.is_live }
+  })
+}
+
+test "an invitation or an acceptance that races a dismissal comes first or not at all"
+    with scenarios {
+  play(() => {
+    (head, (di, di_id)) = (signed_in("admin"), invited("di", :lab_head))
+    racers = [
+      (anonymous(), Server.reset.set_password(invite(di, "Ed"), "a-password")),
+      (di, Server.people.invite("Flo", "flo@example.com", :lab_head)),
+      (
+        copy head,
+        each(Server.people.set_disabled(di_id, true), Server.people.set_role(di_id, :member)),
+      ),
+    ]
+    simulate(only: [], () => {
+      worked = tasks.map_index(3, i => racers[i].0.post_call(racers[i].1).status() == 200)
+      expect worked[2] and invitees(head) == []
+      expect head.send(Server.people.list()).any(it => it.name == "Ed") == worked[0]
+    })
   })
 }
