@@ -1,8 +1,10 @@
 // What becomes of an invitation when its sender stops being a lab head.
 import random
 import tasks
+import test_tabs
 import server/scenarios { TestClient, anonymous, checkpoint, kill, start, wait }
 import ./account { mailed_code, signed_in }
+import ./lab { rows_of }
 import ./main { play }
 import ./people { id_of, invited }
 import ./reset
@@ -46,6 +48,25 @@ fn Dismissal.undo(self, head: TestClient, id: Str) {
     :disabling => head.send(Server.people.set_disabled(id, false))
     :demoting => head.send(Server.people.set_role(id, :lab_head))
   }
+}
+
+test "People shows who sent each invitation's latest link" with scenarios, test_tabs {
+  play(() => {
+    (head, (di, _)) = (signed_in("admin"), invited("di", :lab_head, shown_as: "Di"))
+    _ = (invite(di, "Ed", :lab_head), invite(di, "Flo"), invite(head, "Hal"))
+    expect accept(invite(di, "Gil"))
+    tab = head.open_tab("/people")
+    tab.click("Actions for Flo")
+    tab.click("Invite again")
+    expect rows_of(tab, "table") == [
+      "Di | di@example.com | Lab head | Active |  | ",
+      "Ed | ed@example.com | Lab head | Invited | Di | ",
+      "Flo | flo@example.com | Member | Invited | Lab head | ",
+      "Gil | gil@example.com | Member | Active |  | ",
+      "Hal | hal@example.com | Member | Invited | Lab head | ",
+      "Lab head | admin@example.com | Lab head | Active |  | ",
+    ]
+  })
 }
 
 test "disabling or demoting a lab head withdraws the invitations that they sent last"

@@ -41,6 +41,7 @@ pub data Person {
   email: Text,
   role: Role,
   status: AccountStatus,
+  invited_by: Text?,  // the sender's name, until the invitation is accepted, if it's known
   is_me: Bool,
 }
 
@@ -53,8 +54,13 @@ export query list(head: Staff) -> List<Person> {
     email: member.name,
     role: roles.with_rank(member.role),
     status: if member.disabled { :disabled } else if member.invited { :invited } else { :active },
+    invited_by: if member.invited { sender_name(database.state(), member.id) } else { none },
     is_me: member.id == head.id,
   })
+}
+
+fn sender_name(db: State, invitee_id: Str) -> Text? {
+  account.name_of(db, try db.senders.get(invitee_id))
 }
 
 // Everyone else who could sign an entry, by name.
@@ -78,6 +84,7 @@ Invitation is backend.Change {
     member = password_reset.invite(edit tx, @email, members.as_staff(head), database)
     members.set_role(edit tx, member.id, @role.rank(), members.as_staff(head), database)
     give_name(edit db, edit tx, member.id, @name)
+    db.senders.put(member.id, tx.user_id)
   }
 }
 

@@ -19,6 +19,9 @@ pub type State {
   // By user id. Show these to others, and not email addresses.
   pub names: store.Table<Text, UserName> = store.Table(),
 
+  // The id of the lab head who last invited each person, by theirs. An earlier release kept none.
+  pub senders: store.Table<Text, Text> = store.Table(),
+
   // By the person's id and the renaming's. That's from `tx.new_id`, so it sorts after those of the
   // entries that were already handed in.
   pub renamings: store.Table<(Text, Text), Renaming> = store.Table(),
@@ -84,6 +87,7 @@ pub State is saved_state.Stored {
     State {
       zone: _,
       names: _,
+      senders: _,
       renamings: _,
       rigs: _,
       founders: _,

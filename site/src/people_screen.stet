@@ -22,6 +22,7 @@ view PeopleScreen() at "/people" in Shell {
     data_table.column("email", "Email"),
     data_table.column("role", "Role"),
     data_table.column("status", "Account", filter: true),
+    data_table.column("invited_by", "Invited by"),
     data_table.actions_column("Actions"),
   ]
   live table = data_table.table(@everyone, person => person.id, @columns, default_sort: "name")
@@ -44,6 +45,7 @@ view PeopleScreen() at "/people" in Shell {
         "name" => <a href="/people/{person.id}">{person.name}</a>
         "role" => "{role_label(person.role)}"
         "status" => <AccountBadge status={person.status}/>
+        "invited_by" => if person.status is :invited { "{person.invited_by else "Not known"}" }
         "actions" => <PersonMenu person={person} on.rename={@renaming_id = person.id}/>
         else => "{@table.cell_text(person, field)}"
       }
