@@ -2,7 +2,8 @@
 
 ## Open questions for the owner
 
-None.
+- An earlier release's invitation is withdrawn "when any lab head is disabled or demoted". That's taken to mean from now on, so one whose sender was disabled or demoted before the upgrade still works until its link expires, within a week. Should the upgrade withdraw them all? Meanwhile, look in People for any whose sender is "Not known".
+- Does someone who was invited as a lab head, and hasn't accepted, count as "any lab head" there? They can't have sent anything, so disabling or demoting them withdraws nothing.
 
 ## Rules that must always hold
 
@@ -49,6 +50,7 @@ The spreadsheet
 
 Who sees what
 - A visitor sees nothing. People join only by the lab head's invitation.
+- Nobody joins by an invitation whose sender has since been disabled or demoted.
 - Every member sees the rigs, who is qualified, who trained whom, the lab head's corrections, and the people, day and hours of every entry that has been signed.
 - An entry that was never signed is seen only by its trainee, its supervisor and the lab head. So is all that's written on any entry: the trainee's note, and the reason for a return, a strike or a reinstatement.
 - Every member sees a suspension and its terms. Nobody but the suspended person and lab heads can learn its reasons.
@@ -87,6 +89,8 @@ Who sees what
 - A rig's page shows the lab's day on which it was retired. Bringing it back clears that day, retiring it again records the new one, and other edits leave it alone. If an earlier release retired it, it has no day, and a correction there can't move later at all.
 - Someone whose account is disabled keeps their qualifications, and what they signed stands. They can't be named as a supervisor, and an entry that was waiting for them stays unsigned until its trainee corrects or withdraws it. The founders dialog offers them, marked as disabled, and naming them leaves their account disabled.
 - Inviting an address that's already invited sends a new link, and gives that same person the name and role that were entered.
+- An invitation belongs to the lab head who sent its latest link, whom People shows until it's accepted. A link that the invitee asks for, by resetting their password, doesn't change whose it is.
+- Disabling or demoting a lab head withdraws each of their invitations that hasn't been accepted, whatever its role, and each whose sender isn't known. Enabling or promoting them brings none back.
 - A withdrawn invitation frees its name. Once someone else is given that, the log shows the first as "Di (never joined)". Inviting someone anew doesn't carry over a founding day, or the entries that waited for them.
 - A name that changes by a second invitation, or by that mark, is recorded as any other renaming is, in the name of the lab head who caused it. A first name, a refused change, or saving the very same name records nothing.
 - The lab head that a setting adds is called "Lab head", with a number if that's taken.

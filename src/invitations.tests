@@ -96,6 +96,29 @@ test "disabling or demoting a lab head withdraws the invitations that they sent 
   })
 }
 
+test "an invitee who is disabled is withdrawn too, and frees their name and address"
+    with scenarios {
+  play(() => {
+    (head, (di, di_id)) = (signed_in("admin"), invited("di", :lab_head))
+    _ = invite(di, "Ed", :lab_head)
+    di.send(Server.people.set_disabled(id_of(di, "ed"), true))
+    each(Dismissal.all).apply(head, di_id)
+    expect head.send(Server.people.list()).map(it => Text(it.name)) == ["Lab head", "di"]
+    expect accept(invite(head, "Ed"))
+  })
+}
+
+test "a change that's refused, or that leaves a lab head as they were, withdraws nothing"
+    with scenarios {
+  play(() => {
+    (head, (di, di_id)) = (signed_in("admin"), invited("di", :lab_head))
+    (code, dismissal) = (invite(di, "Ed"), each(Dismissal.all))
+    expect dismissal.apply(di, di_id) fails e and e.kind is :forbidden
+    dismissal.undo(head, di_id)
+    expect accept(code)
+  })
+}
+
 // ## Drawn histories
 
 data Head { client: TestClient, id: Text, dismissals: List<Dismissal> = [] }

@@ -178,21 +178,35 @@ export mutation withdraw(head: Staff, edit _db: State, edit tx: Tx, id: Text) {
   members.withdraw_invitation(edit tx, id, members.as_staff(head), database)
 }
 
-export mutation set_role(head: Staff, edit _db: State, edit tx: Tx, id: Text, role: Role) {
+export mutation set_role(head: Staff, edit db: State, edit tx: Tx, id: Text, role: Role) {
+  if role is not :lab_head { withdraw_invitations_of(head, db, edit tx, id) }
   members.set_role(edit tx, id, role.rank(), members.as_staff(head), database)
 }
 
 // For someone who has left. They're signed out and can't sign in, and what they signed stands.
 export mutation set_disabled(
   head: Staff,
-  edit _db: State,
+  edit db: State,
   edit tx: Tx,
   id: Text,
   is_disabled: Bool,
 ) {
   if is_disabled {
+    withdraw_invitations_of(head, db, edit tx, id)
     members.disable(edit tx, id, members.as_staff(head), database)
   } else {
     members.enable(edit tx, id, members.as_staff(head), database)
+  }
+}
+
+// For a lab head who is about to stop being one. An invitation with no known sender may be theirs,
+// unless they never accepted their own.
+fn withdraw_invitations_of(head: Staff, db: State, edit tx: Tx, id: Str) {
+  sender = tx.members.get(id) else return
+  if roles.with_rank(sender.role) is not :lab_head or sender.invited { return }
+  invitees = tx.members.list().items.filter(it => it.invited)
+  for invitee in invitees {
+    if db.senders.get(invitee.id) is some(sender_id) and sender_id != id { continue }
+    members.withdraw_invitation(edit tx, invitee.id, members.as_staff(head), database)
   }
 }

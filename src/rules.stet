@@ -57,6 +57,18 @@ pub fn new_names_are_distinct(before: State, after: State) -> Bool {
     )
 }
 
+// Only someone whom an earlier release invited may have no sender.
+pub fn invitations_have_senders(before: State, after: State, tx: Tx) -> Bool {
+  tx.members.list().items.all(member => {
+    if not member.invited { return true }
+    sender_id = after.senders.get(member.id)
+      else return before.names.has(member.id) and not before.senders.has(member.id)
+    tx.members.get(sender_id) is some(sender)
+      and sender.role >= Role.lab_head.rank()
+      and not sender.disabled
+  })
+}
+
 pub fn only_head_sets_up(before: State, after: State, tx: Tx) -> Bool {
   is_unchanged = after.zone == before.zone
     and after.rigs.all_changes(before.rigs, (_, _, _) => false)

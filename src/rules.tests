@@ -1,10 +1,12 @@
 // These tests break each rule on purpose. The mutations never do, so nothing else would notice if a
 // rule were weakened or removed.
 import time
+import server/members
 import server/private_rows { Private }
 import server/saved_state
 import ./lab { february }
 import ./records { Correction, Event, Reason, Renaming, Rig, Shift, Span, UserName, Work }
+import ./state { database }
 
 const monday = time.Date { year: 2027, month: 3, day: 1 }
 const tuesday = time.Date { year: 2027, month: 3, day: 2 }
@@ -131,6 +133,40 @@ test "no person or rig is given a name that reads like another's" {
   expect broken_by("head", db => give_name(edit db, "head", each("bo", "newcomer"), "ANN "))
     == alike
   expect broken_by("head", db => db.rigs.put(each("spare", "new"), balance)) == alike
+}
+
+// Which rule is broken by a change that leaves Ed invited, and Di with this role.
+fn broken_by_invitation(
+  role: Role = :lab_head,
+  is_disabled: Bool = false,
+  is_from_di: Bool = true,
+  is_new: Bool = true,
+) -> Text? {
+  var tx = saved_state.fake_tx("head", noon, Role.lab_head.rank())
+  di = members.add_account(edit tx, "di@example.com", members.no_password(), database)
+  ed = members.add_account(edit tx, "ed@example.com", members.no_password(), database)
+  members.set_role(edit tx, di.id, role.rank(), members.allowed_by_app(), database)
+  if is_disabled {
+    members.disable(edit tx, di.id, members.allowed_by_app(), database)
+  }
+
+  var before = State {}
+  before.names.put(di.id, "Di")
+  if not is_new { before.names.put(ed.id, "Ed") }
+  var after = copy before
+  after.names.put(ed.id, "Ed")
+  if is_from_di { after.senders.put(ed.id, di.id) }
+  saved_state.run_rules(before, after, edit tx)
+  tx.broken_rule.map(rule => Text(rule.text()))
+}
+
+test "an invitation needs a sender who is a lab head and can sign in, unless it's an old one" {
+  expect broken_by_invitation() is none
+  expect broken_by_invitation(is_from_di: false, is_new: false) is none
+  orphaned = "an invitation lasts only while its sender is a lab head who can sign in"
+  expect broken_by_invitation(role: :member) == orphaned
+  expect broken_by_invitation(is_disabled: true) == orphaned
+  expect broken_by_invitation(is_from_di: false) == orphaned
 }
 
 // Which rule the lab head would break by giving `person_id` this name, and recording these.

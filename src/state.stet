@@ -264,6 +264,11 @@ pub State is saved_state.Stored {
       "no person or rig is given a name that reads like another's",
       rules.new_names_are_distinct(before, after),
     )
+
+    tx.guard_rule(
+      "an invitation lasts only while its sender is a lab head who can sign in",
+      rules.invitations_have_senders(before, after, tx),
+    )
   }
 
   // These are also tested on the rows that a release starts with.
