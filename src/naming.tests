@@ -1,4 +1,5 @@
 import calls { Edit }
+import unicode
 import server/scenarios { checkpoint, wait }
 import ./lab { new_lab }
 import ./main { play }
@@ -81,4 +82,44 @@ test "names in any alphabet are saved as they're typed, and Ann may be ANN" with
     expect lab.head.send(Server.people.list())[4..].map(it => it.name) == names
     expect lab.head.send(Server.people.rename(lab.ann.id, Edit.of("Ann", "ANN"))) == "ANN"
   })
+}
+
+// ## Every character
+
+// These come from Unicode's lists of properties, which naming.stet doesn't read.
+fn chars_with(property: Str) -> List<Char> {
+  ranges = unicode.property_ranges(property) else panic("not a property")
+  var found = List<Char>()
+  for range in ranges.chunks(2) {
+    for code in range[0]..=range[1] { found.push(Char(code)) }
+  }
+
+  found
+}
+
+// No property marks these. Each is a blank by its Unicode name, or left no ink in Chromium.
+const inkless = "\u{2800}\u{303f}\u{fb37}\u{fffc}\u{13441}\u{13442}\u{16fe4}\u{1d159}"
+
+test "no blank or invisible character makes a name new, or makes a name at all" {
+  properties = ["White_Space", "Default_Ignorable_Code_Point", "Cf", "Cc"]
+  for hidden in properties.flat_map(it => chars_with(it)) + inkless.chars.list() {
+    expect key("{hidden}") == ""
+    expect key("{hidden}A{hidden}\u{308}n{hidden}n{hidden}") == key("Änn")
+  }
+}
+
+test "nor does any letter's other case" {
+  for letter in chars_with("Cased") {
+    name = "A{letter}n"
+    expect key(unicode.upper(name)) == key(name) and key(unicode.lower(name)) == key(name)
+  }
+}
+
+test "every other letter, mark, number, punctuation mark and symbol makes a name new" {
+  set_time_limit(2m)
+  (hidden, ann) =
+    (Set.of(chars_with("Default_Ignorable_Code_Point") + inkless.chars.list()), key("Ann"))
+  for shown in chars_with(each("L", "M", "N", "P", "S")) {
+    expect hidden.has(shown) or key("Ann{shown}") != ann
+  }
 }
