@@ -39,7 +39,7 @@ The lab
 - A founder's day, or a suspension's first day, is never one that hasn't come. A suspension's last day is never before its first.
 - Each strike or reinstatement of a signed entry, each change of a founder, and each making, change or cancelling of a suspension is listed exactly once in its rig's corrections. Nothing else is.
 - A rig's required hours never change once an entry on it has been signed, even if every signed entry is now struck.
-- No person or rig is given a name that another has, whatever its capitals, spacing or invisible characters.
+- No person or rig is given a name that shows nothing, or that another has, whatever its capitals, spacing or invisible characters.
 - Only the lab head sets the name that someone goes by, and nobody who is named in the log is ever removed from it.
 - Nobody's name changes without exactly one record of it, which is never changed or removed. It has the old name, the new one, who changed it and when.
 
@@ -88,6 +88,8 @@ Who sees what
 - Entries that are already on a retired rig can still be signed, returned, corrected or struck. A correction there may change the hours, and keep the day or move it earlier. It may move later only up to and including the day of retirement, and a refusal gives the last day allowed. One that moves the entry to a rig that's in use may have any day that has come, as a new entry there could.
 - A rig's page shows the lab's day on which it was retired. Bringing it back clears that day, retiring it again records the new one, and other edits leave it alone. If an earlier release retired it, it has no day, and a correction there can't move later at all.
 - Someone whose account is disabled keeps their qualifications, and what they signed stands. They can't be named as a supervisor, and an entry that was waiting for them stays unsigned until its trainee corrects or withdraws it. The founders dialog offers them, marked as disabled, and naming them leaves their account disabled.
+- A new name, of a person or a rig, is refused if it has a control character, such as a tab, or one that reorders text, which includes the left-to-right and right-to-left marks. Other invisible characters are saved as typed, but never tell two names apart. Accents do, though the Turkish ı and İ count as i.
+- A name that's already saved stays and keeps working, even if it would be refused today. The rule applies once it's changed at all, even in its capitals.
 - Inviting an address that's already invited sends a new link, and gives that same person the name and role that were entered.
 - An invitation belongs to the lab head who sent its latest link, whom People shows until it's accepted. A link that the invitee asks for, by resetting their password, doesn't change whose it is.
 - Disabling or demoting a lab head withdraws each of their invitations that hasn't been accepted, whatever its role, and each whose sender isn't known. Enabling or promoting them brings none back.

@@ -4,13 +4,16 @@
 // - the members "Jo Ann", "JoAnn" and just U+3164, who sign in as jo, joann and blank
 // - the rigs "PIV 2", "PIV2" and "Hot\twire"
 // - invitations for Ed, as a lab head, and for "B o", at flo@example.com
+import calls { Edit }
 import test_tabs
 import server/scenarios
 import ./account { signed_in }
 import ./invitations { accept, Dismissal, invite, invitees }
-import ./lab { rows_of }
+import ./lab { Colleague, Lab, rows_of }
 import ./main { play_on }
 import ./people { id_of }
+import ./renamings
+import ./rigs { RigDetails }
 
 const state_0: [u8] = embed "../test/earlier_lab/state.0"
 const state_1: [u8] = embed "../test/earlier_lab/state.1"
@@ -53,5 +56,55 @@ test "it's withdrawn when any lab head is disabled or demoted, unless it's been 
     each(Dismissal.all).apply(head, id_of(head, "di"))
     expect invitees(head).join(", ") == if is_sent_again { "Ed" } else { "" }
     expect accept(code) == is_sent_again
+  })
+}
+
+fn colleague_at(address: Str) -> Colleague {
+  client = signed_in(address)
+  Colleague { id: client.send(Server.account.me()).id, client }
+}
+
+fn lab_at(rig_name: Str) -> Lab {
+  head = signed_in("admin")
+  rig = head.send(Server.rigs.list()).first_where(it => it.details.name == rig_name)
+    else panic("not listed")
+  Lab {
+    rig_id: rig.id,
+    head,
+    ann: colleague_at("ann"),
+    bo: colleague_at("bo"),
+    cy: colleague_at("cy"),
+  }
+}
+
+test "people whose names would now be refused keep them, and can hand in and sign" with scenarios {
+  play_earlier(() => {
+    lab = lab_at("PIV2")
+    (jo, joann, blank) = (colleague_at("jo"), colleague_at("joann"), colleague_at("blank"))
+    _ = (lab.train(jo, joann, 2, 60), lab.train(joann, jo, 3, 60), lab.train(jo, blank, 4, 60))
+    rows = lab.head.send(Server.rigs.one(lab.rig_id)).entries
+    expect rows.map(it => it.supervisor.name) == ["JoAnn", "Jo Ann", "\u{3164}"]
+
+    _ = lab.head.send(Server.people.rename(jo.id, Edit.of("Jo Ann", "Jo Ann")))
+    lab.head.send(Server.people.invite("B o", "flo@example.com", :member))
+    expect lab.head.send(Server.people.rename(jo.id, Edit.of("Jo Ann", "JO ANN"))) fails e
+      and e.message == "Someone else has that name. Add an initial."
+
+    _ = lab.head.send(Server.people.rename(blank.id, Edit.of("\u{3164}", "Kim")))
+    expect lab.head.send(Server.renamings.list()).map(it => Text(it.becomes)) == ["Kim"]
+  })
+}
+
+test "such a rig can be described, retired and renamed" with scenarios {
+  play_earlier(() => {
+    lab = lab_at(each("PIV 2", "PIV2", "Hot\twire"))
+    lab.edit_rig(it => { it.description = "Sold" })
+    lab.edit_rig(it => { it.is_retired = true })
+    expect lab.edit_rig(it => { it.name = "piv 2" }) fails e
+      and e.message == "There's already a rig with that name."
+
+    lab.edit_rig(it => { it.name = "Laser" })
+    expect lab.head.send(Server.rigs.one(lab.rig_id)).rig.details
+      == RigDetails { name: "Laser", description: "Sold", required_hours: 10, is_retired: true }
   })
 }

@@ -27,11 +27,13 @@ type Day = Int where 1 <= it <= 6
 type Bench = balance | probe
 type Requirement = Int where it == 5 or it == 10
 
-table Name | text: Str {
-  ann      | "Ann"
-  loud_ann | "ANN"
-  cy       | "Cy"
-  spare    | "X"
+table Name  | text: Str {
+  ann       | "Ann"
+  loud_ann  | "ANN"
+  split_ann | "A nn"
+  blank     | "\u{2800}"
+  cy        | "Cy"
+  spare     | "X"
 }
 
 table Length | minutes: Minutes {
@@ -408,13 +410,14 @@ fn Trial.set_requirement(edit self, bench: Bench, hours: Requirement) {
   if is_accepted { @paper.required_hours[Int(bench)] = hours }
 }
 
+fn as_read(name: Str) -> Text { name.lower_ascii().replace(" ", "").replace("\u{2800}", "") }
+
 fn Trial.rename(edit self, person: Someone, name: Str) {
   was = copy @paper.names[Int(person)]
   call = Server.people.rename(@of(person).id, Edit.of(UserName(was), UserName(name)))
   is_accepted = attempt(() => @of(:head).client.send(call)) is not none
-  expect is_accepted == Someone.all.all(
-    it => it == person or @paper.names[Int(it)].lower_ascii() != name.lower_ascii()
-  )
+  is_free = Someone.all.all(it => it == person or as_read(@paper.names[Int(it)]) != as_read(name))
+  expect is_accepted == (is_free and as_read(name) != "")
   if is_accepted and name != was {
     @paper.names[Int(person)] = name
     @paper.renamings.push((person, was, name))

@@ -103,7 +103,7 @@ const inkless = "\u{2800}\u{303f}\u{fb37}\u{fffc}\u{13441}\u{13442}\u{16fe4}\u{1
 test "no blank or invisible character makes a name new, or makes a name at all" {
   properties = ["White_Space", "Default_Ignorable_Code_Point", "Cf", "Cc"]
   for hidden in properties.flat_map(it => chars_with(it)) + inkless.chars.list() {
-    expect key("{hidden}") == ""
+    expect key("{hidden}") == "" and fault("{hidden}") is not none
     expect key("{hidden}A{hidden}\u{308}n{hidden}n{hidden}") == key("Änn")
   }
 }
@@ -122,4 +122,9 @@ test "every other letter, mark, number, punctuation mark and symbol makes a name
   for shown in chars_with(each("L", "M", "N", "P", "S")) {
     expect hidden.has(shown) or key("Ann{shown}") != ann
   }
+}
+
+test "a name can't have any control character, or any that reorders text" {
+  for hidden in chars_with("Cc") { expect fault("D{hidden}i") == controlled }
+  for hidden in chars_with("Bidi_Control") { expect fault("D{hidden}i") == reordered }
 }

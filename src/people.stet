@@ -104,6 +104,9 @@ export mutation rename(
 // Someone whose invitation was withdrawn gives up their name. The log may still have them as a
 // founder or a supervisor, so they're marked, or they'd be taken for its new owner.
 fn give_name(edit db: State, edit tx: Tx, person_id: Str, name: UserName) {
+  if db.names.get(person_id) == name { return }  // It may be from before today's rule.
+  if naming.fault(name) is some(why) { fail calls.invalid(why, field: "name") }
+
   holders = ids_named(db, name)
   for done, id in holders {
     // Nobody is renamed twice, so each record runs from the saved name to the final one.

@@ -76,9 +76,11 @@ test "two people can't have one name" with scenarios {
 test "a name isn't made new by spaces or letters that don't show" with scenarios {
   play(() => {
     (head, _) = (signed_in("admin"), invited("marie", shown_as: "Marie Roy"))
-    twin: UserName = each("Marie  Roy", "Marie\u{a0}Roy", "Marie\nRoy", "Ma\u{200b}rie Roy")
+    twin: UserName = each("Marie  Roy", "Marie\u{a0}Roy", "MarieRoy", "Ma\u{200b}rie Roy")
     expect head.send(Server.people.invite(twin, "twin@example.com", :member)) fails e
       and e.message == "Someone else has that name. Add an initial."
+    expect head.send(Server.people.invite("Marie\nRoy", "twin@example.com", :member)) fails e
+      and e.message.starts_with("That name has a control character")
   })
 }
 

@@ -37,6 +37,11 @@ pub fn renamings_are_true(before: State, after: State, tx: Tx) -> Bool {
   })
 }
 
+pub fn new_names_are_readable(before: State, after: State) -> Bool {
+  after.names.all_new_values(before.names, name => name, name => naming.fault(name) is none)
+    and after.rigs.all_new_values(before.rigs, rig => rig.name, name => naming.fault(name) is none)
+}
+
 // This takes in everyone whom the log can mention, whether or not they still have an account.
 pub fn new_names_are_distinct(before: State, after: State) -> Bool {
   people_differ = after.names.all_new_values(

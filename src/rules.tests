@@ -135,6 +135,15 @@ test "no person or rig is given a name that reads like another's" {
   expect broken_by("head", db => db.rigs.put(each("spare", "new"), balance)) == alike
 }
 
+test "nor one that shows nothing, or that has a control character or reorders text" {
+  unreadable = "no person or rig is given a name that can't be read as it's written"
+  name: Text = each("\u{2800}", "D\ti", "\u{202e}iD")
+  expect broken_by("head", db => give_name(edit db, "head", each("bo", "newcomer"), name))
+    == unreadable
+  expect broken_by("head", db => db.rigs.put(each("spare", "new"), Rig { ..balance, name }))
+    == unreadable
+}
+
 // Which rule is broken by a change that leaves Ed invited, and Di with this role.
 fn broken_by_invitation(
   role: Role = :lab_head,

@@ -261,6 +261,11 @@ pub State is saved_state.Stored {
     proved require kept_totals
 
     tx.guard_rule(
+      "no person or rig is given a name that can't be read as it's written",
+      rules.new_names_are_readable(before, after),
+    )
+
+    tx.guard_rule(
       "no person or rig is given a name that reads like another's",
       rules.new_names_are_distinct(before, after),
     )
