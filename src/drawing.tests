@@ -1,9 +1,13 @@
 // How the drawing of who trained whom fits the window. These scenes need layout, so they run in
 // Chromium.
+import calls { Edit }
 import test_tabs { BoundingBox, BrowserTab, css }
 import server/scenarios
-import ./lab { colleague, Lab, new_lab }
+import ./account
+import ./lab { Colleague, colleague, february, Lab, new_lab }
 import ./main { play }
+import ./people
+import ./records { UserName }
 
 // Ann trains twenty people, and one of them, Bo, trains nine more. Returns Bo's entry too.
 fn crowded_lab() -> (Lab, Text) {
@@ -82,5 +86,63 @@ test "each of thirty operators can be brought into the frame at full size"
     tab.resize(800, 280)
     while tab.is_enabled("Zoom in") { tab.click("Zoom in") }
     expect cards_of(tab).all(card => card.width >= 188.0)
+  })
+}
+
+// ## Long names
+
+fn rename(lab: Lab, person: Colleague, name: UserName) {
+  was = UserName(person.client.send(Server.account.me()).name)
+  _ = lab.head.send(Server.people.rename(person.id, Edit.of(was, name)))
+}
+
+fn are_apart(a: BoundingBox, b: BoundingBox) -> Bool {
+  a.x + a.width <= b.x or b.x + b.width <= a.x or a.y + a.height <= b.y or b.y + b.height <= a.y
+}
+
+// Each of these names is whole, inside its own card and clear of its caption.
+fn expect_whole_names(tab: BrowserTab, names: [Text]) {
+  expect tab.texts(css(".person .name")).sorted() == names.sorted()
+  (cards, captions) = (cards_of(tab), tab.bounding_boxes(css(".person .name + .caption")))
+  for at, name in tab.bounding_boxes(css(".person .name")) {
+    expect is_inside(name, cards[at]) and is_inside(captions[at], cards[at])
+    expect name.y + name.height <= captions[at].y + captions[at].height / 4.0
+    expect cards[..at].all(other => are_apart(other, cards[at]))
+  }
+}
+
+test "long names are whole and inside their cards, on a rig's page and in a strike's preview"
+    with scenarios, test_tabs {
+  set_time_limit(2m)
+  play(() => {
+    (lab, roy, beauchamp, founder) = (new_lab(), colleague("Di"), colleague("Ed"), colleague("Flo"))
+    names: List<Text> = [
+      "Marie-Ève Thériault-Roy",
+      "Marie-Ève Thériault-Beauchamp",
+      "Mohammed Abdelrahman",
+      "W".repeat(100),
+    ]
+    for at, person in [roy, beauchamp, founder, lab.cy] { rename(lab, person, names[at]) }
+    lab.set_founder(founder, february(1))
+    id = lab.train(lab.bo, lab.ann, 2, 600)
+    _ = (lab.train(roy, lab.ann, 2, 600), lab.train(beauchamp, lab.ann, 2, 600))
+    _ = lab.train(lab.cy, lab.bo, 5, 600)
+
+    for address in ["/rigs/{lab.rig_id}", "/entries/{id}"] {
+      for width in [1280, 390] {
+        tab = lab.head.open_tab(address)
+        tab.set_reduced_motion(true)
+        tab.resize(width, 800)
+        expect_whole_names(tab, names + ["Ann", "Bo"])
+        frame = frame_of(tab)
+        expect frame.height <= 800.0 and not tab.overflows_horizontally(css("html"))
+        expect cards_of(tab).all(card => is_inside(card, frame))
+
+        while tab.is_enabled("Zoom in") { tab.click("Zoom in") }
+        expect cards_of(tab).all(card => card.width >= 188.0)
+        expect_whole_names(tab, names + ["Ann", "Bo"])
+        tab.close()
+      }
+    }
   })
 }
