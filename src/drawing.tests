@@ -1,13 +1,16 @@
 // How the drawing of who trained whom fits the window. These scenes need layout, so they run in
 // Chromium.
-import calls { Edit }
-import test_tabs { BoundingBox, BrowserTab, css }
+import calls { Edit, Seen }
+import random
+import test_tabs { BoundingBox, BrowserTab, css, wait }
 import server/scenarios
 import ./account
+import ./incident { fan_guard, since }
 import ./lab { Colleague, colleague, february, Lab, new_lab }
 import ./main { play }
 import ./people
 import ./records { UserName }
+import ./suspensions
 
 // Ann trains twenty people, and one of them, Bo, trains nine more. Returns Bo's entry too.
 fn crowded_lab() -> (Lab, Text) {
@@ -143,6 +146,56 @@ test "long names are whole and inside their cards, on a rig's page and in a stri
         expect_whole_names(tab, names + ["Ann", "Bo"])
         tab.close()
       }
+    }
+  })
+}
+
+// Narrow and wide letters, places to break, both directions, and runs that are one grapheme.
+const fragments: List<Text> = [
+  "i",
+  "W",
+  "Roy ",
+  "Ève-",
+  "a   ",
+  "Ǆ",
+  "‱",
+  "﷽",
+  "王",
+  "ᙱ",
+  "محمد ",
+  "שרה Roy ",
+  "😀",
+  "😀\u{200d}",
+  "\u{1100}",
+  "e\u{301}",
+]
+
+test "any name is whole and inside its card, whatever else the card has" (seed: u64)
+    with scenarios, test_tabs {
+  set_time_limit(5m)
+  play(() => {
+    (lab, di) = (new_lab(), colleague("Di"))
+    _ = lab.three_generations(di)
+    plan = lab.head.send(
+      Server.suspensions.preview(lab.rig_id, none, lab.cy.id, since(20, :refresher(4)))
+    )
+    _ = lab.head.send(Server.suspensions.set(Seen.of(plan), fan_guard))
+
+    // The page stays open, so it has to follow each renaming.
+    tab = lab.head.open_tab("/rigs/{lab.rig_id}")
+    var rng = random.new(seed), order = copy fragments
+    rng.shuffle(edit order)
+    for four in order.chunks(4) {
+      var names = List<Text>()
+      for at, person in [lab.ann, lab.bo, lab.cy, di] {
+        times = 1 + rng.below(99 / four[at].char_count())
+        name = "{four[at].repeat(times)}{at}"
+        rename(lab, person, name)
+        names.push(name.words().list().join(" "))
+      }
+
+      wait(3s)
+      expect_whole_names(tab, names)
     }
   })
 }
