@@ -77,6 +77,7 @@ Who sees what
 - For a new syllabus, the lab head retires the rig and adds it again under another name. Entries that were never signed don't fix a rig's required hours, and its other details can always change.
 - Someone appears in the drawing once they're a founder, or once some of their hours count, and also while they're suspended.
 - The drawing's frame is never taller than the window, on a rig's page or in a strike's preview. A larger drawing shrinks to fit, and zooms in far enough to read every name.
+- Each card has its person's whole name. A long one runs on to more rows, after a space or a hyphen where it can, and the card grows taller.
 - A founder's day can be in the past. A founder who had already earned the hours keeps the earlier day.
 - A lab head may name themselves a founder, and may strike an entry that they worked or signed. The record says who did.
 - A waiting entry shows up to five of its trainee's other entries on that rig and day, in case one is a double, and counts the rest.

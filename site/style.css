@@ -58,7 +58,7 @@ blockquote { width: fit-content; max-width: 42rem; margin: 0; padding: .5rem .75
 
 /* Corrections */
 .shifts { display: grid; gap: .35rem; margin: .35rem 0 0; padding: 0; list-style: none }
-.impact { --gap: .6rem }
+.impact { --gap: .6rem; overflow-wrap: anywhere }
 .headline { font-weight: 600 }
 .flipped { margin-block: .5rem 0 }
 .buttons { justify-content: end }
@@ -78,6 +78,7 @@ blockquote { width: fit-content; max-width: 42rem; margin: 0; padding: .5rem .75
 .stream text { fill: var(--foreground); font-size: 13px; text-anchor: end }
 .person { --tone: var(--success); --fill: var(--success-soft); cursor: pointer }
 .person .box { fill: var(--fill); stroke: var(--tone); stroke-width: 1.25 }
+/* lineage.stet measures names at this size and weight. */
 .person .name { fill: var(--foreground); font-size: 16px; font-weight: 600 }
 .person .caption { fill: var(--muted-foreground); font-size: 12.5px }
 .person .track { fill: var(--border) }

@@ -300,7 +300,9 @@ test "a press saves just a reason that was typed since the entry was last struck
     with scenarios, test_tabs {
   set_time_limit(5m)
   play(() => {
-    (lab, id) = chain_of_three()
+    // Nobody's qualification rests on this entry, so it has no drawing, which would need Chromium.
+    lab = new_lab()
+    id = lab.train(lab.bo, lab.ann, 2, 60)
     var tab = lab.head.open_tab("/entries/{id}"), decisions = List<Text>()
     for happening in [Happening.types, each(Happening.all), each(Happening.all), :presses] {
       fresh = "Typed after {decisions.size}"

@@ -1,4 +1,5 @@
 // The drawing of who trained whom. Each line is as thick as the teacher's share of the hours.
+import browser
 import locale
 import router
 import time
@@ -8,8 +9,11 @@ import ../../src/rigs { ListedRig }
 import ../../src/shown { EntryRow }
 import ../../src/standings { Standing }
 import ./durations
-import ./lineage_layout { Card, card_width, label_width, Layout, Lesson, Line }
+import ./lineage_layout { Card, card_width, label_width, Layout, Lesson, Line, row_pitch }
+import ./name_rows { Row }
 import ./standing
+
+const inner_width = card_width - 24
 
 // Someone whose hours have never counted has no place in the drawing, unless they're a founder or
 // are suspended.
@@ -40,10 +44,19 @@ pub view Lineage(
   lost: List<EntryRow> = [],
 ) {
   live people = rig.standings.filter(it => is_drawn(today, it))
-  live layout = lineage_layout.arrange(@people.size, lessons_among(@people))
+  live names = @people.map(it => it.person.name)
+  var wrapped = Map<Text, List<Row>>()
+  live rows = @names.map(name => @wrapped.get(name) else [Row { text: name }])
+  live layout = lineage_layout.arrange(@rows.map(it => it.size), lessons_among(@people))
   var pointed_id = ""
   live family =
     @people.find_where(it => it.person.id == @pointed_id).map(at => @layout.family_of(at))
+
+  task wrap_names {
+    restart on @names
+
+    @wrapped = rows_by_name(@names)
+  }
 
   <Zoomable
     label="Who trained whom on {rig.details.name}"
@@ -83,6 +96,7 @@ pub view Lineage(
           <PersonCard
             card={@layout.cards[at]}
             it={it}
+            rows={@rows[at]}
             caption={
               shift.map(moved => fate(moved))
                 else standing.summary(today, it, rig.details.required_hours)
@@ -94,6 +108,20 @@ pub view Lineage(
       }
     </svg>
   </Zoomable>
+}
+
+// Only the browser knows how wide a name is in the reader's fonts. The size and the weight here
+// are those of `.person .name` in style.css.
+fn rows_by_name(names: [Text]) -> Map<Text, List<Row>> {
+  pen = OffscreenCanvas(1, 1).get_context("2d") else panic("a new canvas has a 2D context")
+  pen.font = "600 16px {window.get_computed_style(document.body).get_property_value("font-family")}"
+  Map.of(
+    names,
+    name => (
+      name,
+      name_rows.wrap(name, text => pen.measure_text(text.trim()).width <= F64(inner_width)),
+    ),
+  )
 }
 
 // The whole drawing shrinks to fit its frame, so a larger one has to zoom further. This gets back
@@ -147,39 +175,44 @@ fn path_of(line: Line, layout: Layout) -> Text {
   path
 }
 
-view PersonCard(card: Card, it: Standing, caption: Text, detail: Text?, required_hours: Int) {
-  live inner_width = card_width - 24
-  live middle = card.height / 2 - if detail is none { 0 } else { 7 }
+view PersonCard(
+  card: Card,
+  it: Standing,
+  rows: List<Row>,
+  caption: Text,
+  detail: Text?,
+  required_hours: Int,
+) {
+  live extra_height = (rows.size - 1) * row_pitch
+  live middle = (card.height + @extra_height) / 2 - if detail is none { 0 } else { 7 }
 
   <g transform="translate({card.left()} {card.top})">
     <rect class="box" width="{card_width}" height="{card.height}" rx="8"/>
-    <text class="name" x="12" y="{@middle - 6}">{shortened(it.person.name)}</text>
+    <text class="name">
+      for i, row in rows key i {
+        <tspan
+          x="12"
+          y="{@middle - 6 - @extra_height + i * row_pitch}"
+          textLength={if row.is_too_wide { "{inner_width}" }}
+          lengthAdjust="spacingAndGlyphs"
+        >
+          {row.text}
+        </tspan>
+      }
+    </text>
     <text class="caption" x="12" y="{@middle + 13}">{caption}</text>
     if detail is some(text) {
       <text class="caption" x="12" y="{@middle + 29}">{text}</text>
     } else if standing.minutes_to_go(it, required_hours) > 0 {
       y = card.height - 9
-      <rect class="track" x="12" y="{y}" width="{@inner_width}" height="3"/>
+      <rect class="track" x="12" y="{y}" width="{inner_width}" height="3"/>
       <rect
         class="progress"
         x="12"
         y="{y}"
-        width="{@inner_width * it.counted_minutes / (required_hours * 60)}"
+        width="{inner_width * it.counted_minutes / (required_hours * 60)}"
         height="3"
       />
     }
   </g>
 }
-
-// Text in a drawing doesn't wrap.
-fn shortened(name: Str) -> Text {
-  if name.char_count() <= 20 { return name }
-  var kept = ""
-  for letter in name.chars {
-    if kept.char_count() < 19 { kept.push_char(letter) }
-  }
-
-  "{kept}…"
-}
-
-expect shortened("Marie-Ève Thériault-Beauchamp") == "Marie-Ève Thériault…"

@@ -5,6 +5,7 @@
 pub const card_width = 188
 pub const label_width = 68  // Each line runs level for this far before its card, under its label.
 pub const column_pitch = card_width + label_width + 52
+pub const row_pitch = 20  // between the rows of a long name
 
 const margin = 16
 const least_card_height = 64
@@ -27,9 +28,10 @@ pub data Layout { cards: List<Card>, lines: List<Line>, width: Int, height: Int 
 
 pub fn left_of(column: Int) -> Int { margin + column * column_pitch }
 
-pub fn arrange(people_count: Size, lessons: [Lesson]) -> Layout {
+// `row_counts` says how many rows each person's name takes.
+pub fn arrange(row_counts: [Int], lessons: [Lesson]) -> Layout {
   var layout = Layout {
-    cards: sized_cards(people_count, lessons),
+    cards: sized_cards(row_counts, lessons),
     lines: lessons.map(lesson => Line { lesson, levels: [] }),
     width: 0,
     height: 0,
@@ -43,12 +45,13 @@ pub fn arrange(people_count: Size, lessons: [Lesson]) -> Layout {
 }
 
 // Each person comes one column after their latest teacher, with room for a line from each.
-fn sized_cards(people_count: Size, lessons: [Lesson]) -> List<Card> {
+fn sized_cards(row_counts: [Int], lessons: [Lesson]) -> List<Card> {
   var cards = List<Card>()
-  for person in 0..people_count {
+  for person, row_count in row_counts {
     theirs = lessons.filter(lesson => lesson.trainee == person)
     column = theirs.map(lesson => cards[lesson.teacher].column + 1).max() else 0
-    cards.push(Card { column, height: max(least_card_height, theirs.size * port_pitch + 8) })
+    text_height = least_card_height + (row_count - 1) * row_pitch
+    cards.push(Card { column, height: max(text_height, theirs.size * port_pitch + 8) })
   }
 
   cards
