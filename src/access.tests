@@ -168,6 +168,12 @@ fn set_up_users(name: Str) -> Customer {
   // The whole lab sees the rigs, the people's names and the signed entries, so only what's written
   // on an entry or a suspension has the group's name in it.
   details = RigDetails { name: "Rig {name.size}", description: "", required_hours: 10 }
+
+  // A made-up edit changes the required hours, so the first rig has nothing signed on it.
+  annex = RigDetails { ..details, name: "Annex {name.size}", is_retired: true }
+  reopening = Edit.of(annex, RigDetails { ..annex, is_retired: false })
+  _ = head.send(Server.rigs.update(head.send(Server.rigs.add(annex)), reopening))
+
   rig_id = head.send(Server.rigs.add(details))
   suspending =
     head.send(Server.suspensions.preview(rig_id, none, trainee_id, since(9, :refresher(4))))
