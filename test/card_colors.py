@@ -3,6 +3,8 @@
 from chromium import open_tab
 from lab_server import day_text, new_lab, train, wait_for
 
+STAGES = ["qualified", "qualified_soon", "training", "suspended", "founder"]  # standing.Stage
+
 # A canvas turns any way of writing a color into its red, green, blue and opacity.
 READ_CARDS = """{
   const pen = new OffscreenCanvas(1, 1).getContext("2d");
@@ -33,6 +35,28 @@ def check_contrast(card, theme):
         assert contrast >= 4.5, (theme, card["classes"], round(contrast, 2))
 
 
+def check_every_kind(tab, theme):
+    """Gives a card with three lines each stage and fate in turn. A fate's colors don't depend on the stage."""
+    tab.evaluate("""sample = document.querySelector(".person.suspended").cloneNode(true);
+      document.querySelector(".person").before(sample)""")
+    for fate in ["", "delayed", "undone"]:
+        cards = []
+        for stage in STAGES:
+            tab.evaluate(f'sample.setAttribute("class", "person {stage} {fate}")')
+            cards.append(tab.evaluate(READ_CARDS)[0])
+        for card in cards:
+            assert len(card["words"]) == 3
+            check_contrast(card, theme)
+            assert not fate or card["colors"] == cards[0]["colors"], (theme, card["classes"], "has colors of its own")
+    tab.evaluate("sample.remove()")
+
+
+def suspend(head, rig_id, person, day, lasting):
+    terms = {"first_day": day_text(day), "lasting": lasting}
+    preview = head.call("suspensions/preview", rig_id=rig_id, person_id=person.id, terms=terms)
+    head.call("suspensions/set", seen=preview, reason="Left the fan guard off")
+
+
 with new_lab() as lab, open_tab() as tab:
     # Ann, the founder, did a refresher under Bo, and Cy then did one under her.
     ann, bo, cy = lab.invite_everyone(["Ann", "Bo", "Cy"])
@@ -40,9 +64,8 @@ with new_lab() as lab, open_tab() as tab:
     for trainee in [bo, cy]:
         train(rig_id, trainee, ann, 2, 600)
     for person in [ann, cy]:
-        terms = {"first_day": day_text(10), "lasting": {"refresher": 2}}
-        preview = lab.head.call("suspensions/preview", rig_id=rig_id, person_id=person.id, terms=terms)
-        lab.head.call("suspensions/set", seen=preview, reason="Left the fan guard off")
+        suspend(lab.head, rig_id, person, 10, {"refresher": 2})
+    suspend(lab.head, rig_id, bo, 20, "further_notice")
     refresher = train(rig_id, ann, bo, 15, 120)
     train(rig_id, cy, ann, 17, 120)
 
@@ -53,6 +76,7 @@ with new_lab() as lab, open_tab() as tab:
 
     for theme in ["light", "dark"]:
         tab.send("Emulation.setEmulatedMedia", features=[{"name": "prefers-color-scheme", "value": theme}])
+        check_every_kind(tab, theme)
         founder, _, other = sorted(tab.evaluate(READ_CARDS), key=lambda card: card["words"])
         assert (founder["words"], other["words"]) == (["Ann", "Suspended for longer"], ["Cy", "Suspended for longer"]), (founder, other)
         check_contrast(founder, theme)
