@@ -78,6 +78,7 @@ Who sees what
 - Someone appears in the drawing once they're a founder, or once some of their hours count, and also while they're suspended.
 - The drawing's frame is never taller than the window, on a rig's page or in a strike's preview. A larger drawing shrinks to fit, and zooms in far enough to read every name.
 - Each card has its person's whole name. A long one runs on to more rows, after a space or a hyphen where it can, and the card grows taller.
+- In a strike's preview, everyone whom it would reach has the same warning colors, even a founder. In both themes, all text on a card has a contrast of at least 4.5 to 1, unless it's faded because someone else is pointed at.
 - A founder's day can be in the past. A founder who had already earned the hours keeps the earlier day.
 - A lab head may name themselves a founder, and may strike an entry that they worked or signed. The record says who did.
 - A waiting entry shows up to five of its trainee's other entries on that rig and day, in case one is a double, and counts the rest.

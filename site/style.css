@@ -76,23 +76,23 @@ blockquote { width: fit-content; max-width: 42rem; margin: 0; padding: .5rem .75
 .lineage .faded { opacity: .18 }
 .stream path { fill: none; stroke: color-mix(in oklab, var(--primary-text) 42%, transparent) }
 .stream text { fill: var(--foreground); font-size: 13px; text-anchor: end }
-.person { --tone: var(--success); --fill: var(--success-soft); cursor: pointer }
-.person .box { fill: var(--fill); stroke: var(--tone); stroke-width: 1.25 }
+/* Each kind of card only sets these colors. A strike's come last and set them all, so they hold for anyone. */
+.person { --fill: var(--success-soft); --edge: var(--success); --name: var(--foreground); --caption: var(--detail); --detail: var(--muted-foreground); cursor: pointer }
+.person.founder { --fill: var(--primary); --edge: var(--primary); --name: var(--primary-foreground); --detail: var(--primary-foreground) }
+.person.training { --fill: var(--card); --edge: var(--muted-foreground) }
+.person.suspended { --fill: var(--secondary); --edge: var(--destructive); --caption: var(--destructive) }
+.person.delayed { --fill: var(--warning-soft); --edge: var(--warning); --name: var(--foreground); --caption: var(--warning); --detail: var(--muted-foreground) }
+.person.undone { --fill: var(--destructive-soft); --edge: var(--destructive); --name: var(--foreground); --caption: var(--destructive); --detail: var(--muted-foreground) }
+.person .box { fill: var(--fill); stroke: var(--edge); stroke-width: 1.25 }
 /* lineage.stet measures names at this size and weight. */
-.person .name { fill: var(--foreground); font-size: 16px; font-weight: 600 }
-.person .caption { fill: var(--muted-foreground); font-size: 12.5px }
+.person .name { fill: var(--name); font-size: 16px; font-weight: 600 }
+.person .caption { fill: var(--detail); font-size: 12.5px }
+.person .name + .caption { fill: var(--caption) }
 .person .track { fill: var(--border) }
 .person .progress { fill: var(--primary) }
-.person.founder .box { fill: var(--primary); stroke: var(--primary) }
-.person.founder text { fill: var(--primary-foreground) }
-.person.training .box { fill: var(--card); stroke: var(--muted-foreground); stroke-dasharray: 4 3 }
-.person.suspended:not(.delayed, .undone) .box { fill: var(--secondary); stroke: var(--destructive) }
-.person.suspended .name + .caption { fill: var(--destructive); font-weight: 600 }
-.person.delayed { --tone: var(--warning); --fill: var(--warning-soft) }
-.person.undone { --tone: var(--destructive); --fill: var(--destructive-soft) }
+.person.training .box { stroke-dasharray: 4 3 }
 .person:is(.delayed, .undone) .box { stroke-width: 2 }
-.person:is(.delayed, .undone) .name { fill: var(--foreground) }
-.person:is(.delayed, .undone) .name + .caption { fill: var(--tone); font-weight: 600 }
+.person:is(.suspended, .delayed, .undone) .name + .caption { font-weight: 600 }
 .stream.lost path { stroke: color-mix(in oklab, var(--destructive) 60%, transparent); stroke-dasharray: 7 4 }
 
 /* Signing in */
