@@ -8,7 +8,7 @@ Trainees hand in their hours on each rig, and the colleague who supervised them 
 
     ADMIN_EMAIL=you@example.com ADMIN_PASSWORD=a-long-password stet run --watch
 
-Open http://127.0.0.1:8081 and sign in as that lab head. Under People, rename yourself and invite your colleagues, whose links `stet run` prints in place of mailing them. Then add a rig, and name a founder. The server also starts with no settings, but nobody can sign in until it has been given a lab head. A lab head can make others, and any of them can demote or disable the rest.
+Open http://127.0.0.1:8081 and sign in as that lab head. Under People, rename yourself and invite your colleagues, whose links `stet run` prints in place of mailing them. Then add a rig, and name a founder. The server also starts with no settings, but nobody can sign in until it has been given a lab head. A lab head can make others, and any of them can demote or disable the rest, which withdraws that lab head's invitations.
 
     stet prove --thorough             # proves the claims
     stet test --thorough --scripts    # needs Node 22.15 or later, Python 3 and Chromium
@@ -18,6 +18,9 @@ Open http://127.0.0.1:8081 and sign in as that lab head. Under People, rename yo
 - **Earlier renamings can't be recovered.** The list begins with the first release that recorded them, so an older entry may show a name that its signer didn't have then.
 - **A rig that was already retired has no known day of retirement.** A correction there can keep its entry's day or move earlier, but can't move later at all, even back to a day that it had before.
 - **Earlier corrections kept only first days.** Those are read as days with no end, and are shown as they were.
+- **An earlier invitation has no known sender.** It works until any lab head is next disabled or demoted. If one already has been, withdraw those that People shows as "Not known", or send them again.
+- **Earlier names stay,** even if they now count as the same, as "Jo Ann" and "JoAnn" do, or show nothing.
+- Once anyone has been invited, a release from before senders were recorded won't start on the data.
 - Going back to a release from before suspensions takes a backup, even if nobody has been suspended, since corrections are now saved in a new form.
 
 ## What's proved
@@ -82,7 +85,9 @@ Histories and suspensions' reasons are each fetched by one function, and no othe
 
 ## What's checked as it runs
 
-Nobody supervises themselves, since no such entry can be made or read back. The same goes for a suspension whose last day is before its first, a refresher of under 1 or over 5,000 hours, and a blank reason for one. An entry's, a founder's or a suspension's rig and people exist, which is checked on every change, and on the saved rows when a new release needs it. A new name, of a person or a rig, is checked against all the others, though letters from two alphabets that only look alike pass as different, and so do a few invisible characters (REVIEWS.md). The rules that are proved of every change are also checked as each is made.
+Nobody supervises themselves, since no such entry can be made or read back. The same goes for a suspension whose last day is before its first, a refresher of under 1 or over 5,000 hours, and a blank reason for one. An entry's, a founder's or a suspension's rig and people exist, which is checked on every change, and on the saved rows when a new release needs it. No change may leave an invitation whose known sender is disabled or isn't a lab head, or add one with no sender. The rules that are proved of every change are also checked as each is made.
+
+Each new name, of a person or a rig, is checked too. It has to show something, have no control character and none that reorders text, and differ from every other in more than capitals, spacing and invisible characters. **Different letters that only look alike still pass,** so "Аnn" with a Cyrillic А can join Ann. So can a name with a character that just one font leaves blank.
 
 The compiler also refuses code that sets someone's password or address for them, or that is handed their invitation's code (package.stet).
 
@@ -92,11 +97,13 @@ The compiler also refuses code that sets someone's password or address for them,
 - Logbooks and which corrections are in them, the list of rigs, who counts as in training, the warnings about a suspended supervisor, the details in a supervisor's queue, the name that's shown for each person, and the order of each list. src/model.tests compares the server with a paper logbook on generated actions.
 - The spreadsheet's rows and their order, and what Signed, Note and Why say. That an entry is one row, and that no cell runs as a formula, rest on Stet's CSV writer, and are tested on generated text, though not in a spreadsheet program.
 - That a return, a strike and a reinstatement need a reason, and that a note or a reason is saved as it was written.
-- Accounts, invitations and roles.
+- That a reason is only saved with the decision that it was typed for. src/striking.tests tries each pair of things that can come between the typing and the press.
+- Accounts, invitations and roles. src/invitations.tests draws histories of invitations and dismissals, and races them.
+- Which characters tell names apart. src/naming.tests tries every letter, mark, number, symbol, blank and control in Unicode.
 - That no generated request makes the server panic.
-- Everything on the page: its totals, tables and drawing are read back and compared with answers worked out by hand. src/drawing.tests measures the drawing's frame in Chromium, and pans to each of 30 operators.
+- Everything on the page: its totals, tables and drawing are read back and compared with answers worked out by hand. src/drawing.tests measures the drawing's frame in Chromium, pans to each of 30 operators, and checks that long names fit their cards. test/card_colors.py measures the contrast of every kind of card, in both themes.
 - Races, lost replies, crashes and restarts.
-- test/large_lab.py fills the built server with 40 people, 5,000 entries and 200 suspensions, and compares it with an independent count. test/far_reach.py makes each kind of correction with 10,000 entries resting on it, and test/flood.py checks that one member's heap of entries makes no screen grow faster than the log. test/long_sheet.py downloads a spreadsheet of 5,000 entries with the longest notes. test/earlier_data.py opens data that an earlier release saved.
+- test/large_lab.py fills the built server with 40 people, 5,000 entries and 200 suspensions, and compares it with an independent count. test/far_reach.py makes each kind of correction with 10,000 entries resting on it, and test/flood.py checks that one member's heap of entries makes no screen grow faster than the log. test/long_sheet.py downloads a spreadsheet of 5,000 entries with the longest notes. test/earlier_data.py and src/earlier_lab.tests open data that earlier releases saved.
 
 ## Finding your way
 
