@@ -8,12 +8,11 @@ import ./calendar
 import ./entries { Hours }
 import ./founders
 import ./incident { between, since }
-import ./lab { february, Lab, new_lab }
+import ./lab { Colleague, february, Lab, new_lab }
 import ./main { play }
 import ./people { invited }
 import ./records { Reason }
 import ./rigs { RigDetails }
-import ./striking
 import ./suspensions
 
 // This fails if a user can see or change what's another's, or use what's the lab head's. It finds
@@ -132,14 +131,8 @@ fn invite_and_rename(lab: Lab, email: Str) -> Reply {
 }
 
 fn sign_and_strike(lab: Lab, remark: Reason) -> Reply {
-  id = lab.bo.client.send(Server.entries.hand_in(Hours {
-    ..lab.hours(lab.ann, 2, 600),
-    note: remark,
-  }))
-
-  lab.ann.client.send(Server.entries.sign(id))
-  plan = lab.head.send(Server.striking.preview(id))
-  lab.head.post_call(Server.striking.strike(Seen.of(plan), remark))
+  id = lab.train(lab.bo, lab.ann, 2, 600, note: remark)
+  lab.head.post_call(lab.call_to_strike(id, remark))
 }
 
 // Bo is suspended twice. One of those is changed, and the other is cancelled.
@@ -175,33 +168,28 @@ fn set_up_users(name: Str) -> Customer {
   _ = head.send(Server.rigs.update(head.send(Server.rigs.add(annex)), reopening))
 
   rig_id = head.send(Server.rigs.add(details))
+  lab = Lab {
+    rig_id,
+    head,
+    ann: Colleague { id: mentor_id, client: mentor },
+    bo: Colleague { id: trainee_id, client: trainee },
+    cy: Colleague { id: leaver_id, client: leaver },
+  }
+
   suspending =
     head.send(Server.suspensions.preview(rig_id, none, trainee_id, since(9, :refresher(4))))
   ruled_id = head.send(Server.suspensions.set(Seen.of(suspending), "{name} left it running"))
   _ = head.send(Server.suspensions.preview(rig_id, ruled_id, trainee_id, between(9, 12)))
-  head.send(
-    Server.founders.set(Seen.of(head.send(Server.founders.preview(rig_id, mentor_id, february(1)))))
-  )
-  hours = Hours {
-    rig_id,
-    day: february(1),
-    minutes: 60,
-    supervisor_id: mentor_id,
-    note: "{name} ran it",
-  }
-
+  lab.set_founder(lab.ann, february(1))
+  hours = Hours { ..lab.hours(lab.ann, 1, 60), note: "{name} ran it" }
   ids = List.filled_by(5, _ => trainee.send(Server.entries.hand_in(hours)))
-  _ = head.send(Server.people.rename(mentor_id, Edit.of("mentor-{name}", "tutor-{name}")))
+  lab.rename(lab.ann, "mentor-{name}", "tutor-{name}")
   _ = trainee.send(Server.entries.correct(ids[0], hours))
   trainee.send(Server.entries.withdraw(ids[1]))
   mentor.send(Server.entries.sign(ids[2]))
   mentor.send(Server.entries.give_back(ids[3], "{name} left early"))
-  head.send(
-    Server.striking.strike(Seen.of(head.send(Server.striking.preview(ids[3]))), "{name} erred")
-  )
-  head.send(
-    Server.striking.reinstate(Seen.of(head.send(Server.striking.preview(ids[3]))), "{name} didn't")
-  )
+  lab.strike(ids[3], reason: "{name} erred")
+  lab.reinstate(ids[3], reason: "{name} didn't")
 
   Customer {
     people: [trainee, mentor],

@@ -1,15 +1,12 @@
 // How the drawing of who trained whom fits the window. These scenes need layout, so they run in
 // Chromium.
-import calls { Edit, Seen }
+import calls { Seen }
 import random
 import test_tabs { BoundingBox, BrowserTab, css, wait }
 import server/scenarios
-import ./account
 import ./incident { fan_guard, since }
-import ./lab { Colleague, colleague, february, Lab, new_lab }
+import ./lab { colleague, february, Lab, new_lab }
 import ./main { play }
-import ./people
-import ./records { UserName }
 import ./suspensions
 
 // Ann trains twenty people, and one of them, Bo, trains nine more. Returns Bo's entry too.
@@ -94,11 +91,6 @@ test "each of thirty operators can be brought into the frame at full size"
 
 // ## Long names
 
-fn rename(lab: Lab, person: Colleague, name: UserName) {
-  was = UserName(person.client.send(Server.account.me()).name)
-  _ = lab.head.send(Server.people.rename(person.id, Edit.of(was, name)))
-}
-
 fn are_apart(a: BoundingBox, b: BoundingBox) -> Bool {
   a.x + a.width <= b.x or b.x + b.width <= a.x or a.y + a.height <= b.y or b.y + b.height <= a.y
 }
@@ -125,7 +117,10 @@ test "long names are whole and inside their cards, on a rig's page and in a stri
       "Mohammed Abdelrahman",
       "W".repeat(100),
     ]
-    for at, person in [roy, beauchamp, founder, lab.cy] { rename(lab, person, names[at]) }
+    for at, person in [roy, beauchamp, founder, lab.cy] {
+      lab.rename(person, person.name(), names[at])
+    }
+
     lab.set_founder(founder, february(1))
     id = lab.train(lab.bo, lab.ann, 2, 600)
     _ = (lab.train(roy, lab.ann, 2, 600), lab.train(beauchamp, lab.ann, 2, 600))
@@ -190,7 +185,7 @@ test "any name is whole and inside its card, whatever else the card has" (seed: 
       for at, person in [lab.ann, lab.bo, lab.cy, di] {
         times = 1 + rng.below(99 / four[at].char_count())
         name = "{four[at].repeat(times)}{at}"
-        rename(lab, person, name)
+        lab.rename(person, person.name(), name)
         names.push(name.words().list().join(" "))
       }
 

@@ -4,7 +4,7 @@
 // - the members "Jo Ann", "JoAnn" and just U+3164, who sign in as jo, joann and blank
 // - the rigs "PIV 2", "PIV2" and "Hot\twire"
 // - invitations for Ed, as a lab head, and for "B o", at flo@example.com
-import calls { Edit }
+import calls
 import test_tabs
 import server/scenarios
 import ./account { signed_in }
@@ -85,12 +85,12 @@ test "people whose names would now be refused keep them, and can hand in and sig
     rows = lab.head.send(Server.rigs.one(lab.rig_id)).entries
     expect rows.map(it => it.supervisor.name) == ["JoAnn", "Jo Ann", "\u{3164}"]
 
-    _ = lab.head.send(Server.people.rename(jo.id, Edit.of("Jo Ann", "Jo Ann")))
+    lab.rename(jo, "Jo Ann", "Jo Ann")
     lab.head.send(Server.people.invite("B o", "flo@example.com", :member))
-    expect lab.head.send(Server.people.rename(jo.id, Edit.of("Jo Ann", "JO ANN"))) fails e
+    expect lab.rename(jo, "Jo Ann", "JO ANN") fails e
       and e.message == "Someone else has that name. Add an initial."
 
-    _ = lab.head.send(Server.people.rename(blank.id, Edit.of("\u{3164}", "Kim")))
+    lab.rename(blank, "\u{3164}", "Kim")
     expect lab.head.send(Server.renamings.list()).map(it => Text(it.becomes)) == ["Kim"]
   })
 }

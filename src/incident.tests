@@ -2,11 +2,8 @@
 // February 3. Bo trains Cy, who is from the 11th, and Cy trains Di, who is from the 13th. Ed has no
 // hours.
 import calls { Seen }
-import time
 import ./lab { Colleague, colleague, february, Lab, new_lab }
 import ./records { Lasting, Reason, Terms }
-import ./rigs
-import ./standings { Standing }
 import ./suspensions { SuspensionPreview }
 
 // The texts are the ids of entries, by their trainee and day.
@@ -57,19 +54,4 @@ pub fn Crew.finish_refresher(self) -> (Text, Text, Text) {
     lab.train(@ed, lab.bo, 22, 60),
     lab.train(@ed, lab.bo, 23, 600),
   )
-}
-
-pub fn Crew.standings(self) -> List<Standing> {
-  @lab.head.send(Server.rigs.one(@lab.rig_id)).rig.standings
-}
-
-// As in "Ann Feb 1, Bo Feb 3", for those who are qualified at all.
-pub fn Crew.first_days(self) -> Text {
-  @standings().filter_map(it => "{it.person.name} {day_text(try it.qualified_from)}").join(", ")
-}
-
-fn day_text(day: time.Date) -> Text { "{if day.month == 2 { "Feb" } else { "Mar" }} {day.day}" }
-
-pub fn Crew.count_corrections(self) -> Int {
-  @lab.head.send(Server.rigs.one(@lab.rig_id)).corrections.size
 }

@@ -1,15 +1,18 @@
-// A small lab for the scenes to work in. A scene starts on Monday, March 1, 2027, so its entries
-// are for days in February.
-import calls { Edit, Seen }
+// A small lab for the scenes to work in, with one helper for each thing that people do there. A
+// scene starts on Monday, March 1, 2027, so its entries are for days in February.
+import calls { Edit, ExportCall, Seen }
 import test_tabs { BrowserTab, css }
 import time
+import zone
 import server/scenarios { TestClient }
+import ./account
 import ./account { signed_in }
 import ./entries { Hours }
 import ./founders
 import ./people { invited }
-import ./records { Minutes, Reason }
+import ./records { Minutes, Reason, Remark, RequiredHours, RigName, UserName }
 import ./rigs { RigDetails }
+import ./standings { Standing }
 import ./striking
 
 pub data Colleague { id: Text, client: TestClient }
@@ -20,6 +23,8 @@ pub data Lab { rig_id: Text, head: TestClient, ann: Colleague, bo: Colleague, cy
 pub fn february(day: Int) -> time.Date {
   time.Date.of(2027, 2, day) else panic("not a day in February")
 }
+
+pub fn march(day: Int) -> time.Date { time.Date.of(2027, 3, day) else panic("not a day in March") }
 
 pub fn colleague(name: Str) -> Colleague {
   (client, id) = invited(name.lower_ascii(), shown_as: name)
@@ -35,6 +40,21 @@ pub fn new_lab() -> Lab {
   lab
 }
 
+// ## People and rigs
+
+pub fn Colleague.name(self) -> UserName { UserName(@client.send(Server.account.me()).name) }
+
+pub fn Lab.rename(self, person: Colleague, was: UserName, becomes: UserName) {
+  saved = @head.send(Server.people.rename(person.id, Edit.of(was, becomes)))
+  expect saved == becomes
+}
+
+// Returns the same people, at work on the new rig.
+pub fn Lab.add_rig(self, name: RigName, required_hours: RequiredHours = 10) -> Lab {
+  details = RigDetails { name, description: "", required_hours }
+  Lab { ..self, rig_id: @head.send(Server.rigs.add(details)) }
+}
+
 pub fn Lab.set_founder(self, founder: Colleague, since: time.Date?) {
   plan = @head.send(Server.founders.preview(@rig_id, founder.id, since))
   @head.send(Server.founders.set(Seen.of(plan)))
@@ -47,6 +67,8 @@ pub fn Lab.edit_rig(self, make_edit: fn(edit RigDetails)) {
   _ = @head.send(Server.rigs.update(@rig_id, Edit.of(was, details)))
 }
 
+// ## Entries
+
 pub fn Lab.hours(self, supervisor: Colleague, day: Int, minutes: Minutes) -> Hours {
   Hours { rig_id: @rig_id, day: february(day), minutes, supervisor_id: supervisor.id, note: "" }
 }
@@ -58,8 +80,9 @@ pub fn Lab.hand_in(
   supervisor: Colleague,
   day: Int,
   minutes: Minutes,
+  note: Remark = "",
 ) -> Text {
-  trainee.client.send(Server.entries.hand_in(@hours(supervisor, day, minutes)))
+  trainee.client.send(Server.entries.hand_in(Hours { ..@hours(supervisor, day, minutes), note }))
 }
 
 // Hands in an entry, has it signed, and returns its id.
@@ -69,15 +92,25 @@ pub fn Lab.train(
   supervisor: Colleague,
   day: Int,
   minutes: Minutes,
+  note: Remark = "",
 ) -> Text {
-  id = @hand_in(trainee, supervisor, day, minutes)
+  id = @hand_in(trainee, supervisor, day, minutes, note: note)
   supervisor.client.send(Server.entries.sign(id))
   id
 }
 
+// Previews a strike, and returns the call that would make it, for a scene to send as it likes.
+pub fn Lab.call_to_strike(self, entry_id: Str, reason: Reason) -> ExportCall<()> {
+  Server.striking.strike(Seen.of(@head.send(Server.striking.preview(entry_id))), reason)
+}
+
 pub fn Lab.strike(self, entry_id: Str, reason: Reason = "It was the wrong rig.") {
+  @head.send(@call_to_strike(entry_id, reason))
+}
+
+pub fn Lab.reinstate(self, entry_id: Str, reason: Reason = "It was the right rig.") {
   plan = @head.send(Server.striking.preview(entry_id))
-  @head.send(Server.striking.strike(Seen.of(plan), reason))
+  @head.send(Server.striking.reinstate(Seen.of(plan), reason))
 }
 
 // The ids of two entries in `three_generations`.
@@ -93,6 +126,22 @@ pub fn Lab.three_generations(self, di: Colleague) -> Landmarks {
   @strike(@train(di, @ann, 16, 25))
   Landmarks { bos_first, dis_waiting: @hand_in(di, @cy, 17, 70) }
 }
+
+// ## Reading it back
+
+pub fn Lab.standings(self) -> List<Standing> { @head.send(Server.rigs.one(@rig_id)).rig.standings }
+
+// As in "Ann Feb 1, Bo Feb 3", for those who are qualified at all.
+pub fn Lab.first_days(self) -> Text {
+  @standings().filter_map(it => "{it.person.name} {day_text(try it.qualified_from)}").join(", ")
+}
+
+fn day_text(day: time.Date) -> Text {
+  expect day.year == 2027
+  zone.format("%b %-d", day.start_of_day())
+}
+
+pub fn Lab.count_corrections(self) -> Int { @head.send(Server.rigs.one(@rig_id)).corrections.size }
 
 // Each row of a table on the page, with its cells joined by bars.
 pub fn rows_of(tab: BrowserTab, table: Str) -> List<Text> {

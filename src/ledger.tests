@@ -1,6 +1,5 @@
+import ./lab { march }
 import ./records { Lasting, Minutes, Status, Terms, Work }
-
-pub fn march(day: Int) -> time.Date { time.Date.of(2027, 3, day) else panic("not a day in March") }
 
 pub fn line(
   id: Str,

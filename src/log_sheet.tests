@@ -9,7 +9,6 @@ import ./incident { between, fan_guard, since }
 import ./lab { Colleague, Lab, colleague, new_lab }
 import ./main { play }
 import ./records { Reason, Remark, Terms }
-import ./striking
 import ./suspensions
 
 fn Lab.sheet_for(self, reader: TestClient) -> List<List<Text>> {
@@ -25,18 +24,6 @@ fn Lab.column(self, reader: TestClient, heading: Str) -> List<Text> {
   sheet[1..].map(row => row[at])
 }
 
-fn Lab.hand_in_noting(self, trainee: Colleague, hours: Hours, note: Remark) -> Text {
-  trainee.client.send(Server.entries.hand_in(Hours { ..hours, note }))
-}
-
-fn Lab.strike_for(self, id: Str, reason: Reason) {
-  @head.send(Server.striking.strike(Seen.of(@head.send(Server.striking.preview(id))), reason))
-}
-
-fn Lab.reinstate(self, id: Str) {
-  @head.send(Server.striking.reinstate(Seen.of(@head.send(Server.striking.preview(id))), "My slip"))
-}
-
 // Makes, changes or cancels a suspension, and returns its id.
 fn Lab.rule(self, person: Colleague, id: Text?, terms: Terms?, reason: Reason) -> Text {
   plan = @head.send(Server.suspensions.preview(@rig_id, id, person.id, terms))
@@ -49,8 +36,7 @@ fn audited_lab() -> (Lab, Text) {
   lab = new_lab()
   lab.edit_rig(it => { it.name = "Balance" })
   move_clock(10h + 5m)
-  id = lab.hand_in_noting(lab.bo, lab.hours(lab.ann, 2, 600), "Calibrated the sting")
-  lab.ann.client.send(Server.entries.sign(id))
+  id = lab.train(lab.bo, lab.ann, 2, 600, note: "Calibrated the sting")
   (lab, id)
 }
 
@@ -125,7 +111,7 @@ test "of the entries that were never signed, only one that's still returned has 
       "30,Waiting,,Half an hour,",
     ]
 
-    lab.strike_for(ids[1], "A double")
+    lab.strike(ids[1], reason: "A double")
     expect lab.sheet_for(lab.head)[3][5..].join(",") == "Struck,,,A double"
     lab.reinstate(ids[1])
     expect lab.sheet_for(lab.head)[2..] == rows
@@ -140,7 +126,7 @@ test "a struck row has the latest strike's reason, and the hours that rested on 
     expect lab.column(lab.head, "Status") == ["Counts", "Doesn't count", "Counts"]
     expect lab.column(lab.head, "Why") == ["", "Bo wasn't qualified", ""]
 
-    lab.strike_for(id, "Wrong rig")
+    lab.strike(id, reason: "Wrong rig")
     expect lab.sheet_for(lab.head)[1][5..].join(",")
       == "Struck,2027-03-01 14:05,Calibrated the sting,Wrong rig"
     expect lab.column(lab.head, "Why")[1..] == ["Bo wasn't qualified", "Bo wasn't qualified"]
@@ -148,7 +134,7 @@ test "a struck row has the latest strike's reason, and the hours that rested on 
 
     lab.reinstate(id)
     expect lab.sheet_for(lab.head)[1].join(",") == bos_row
-    lab.strike_for(id, "A double")
+    lab.strike(id, reason: "A double")
     expect lab.column(lab.head, "Why")[0] == "A double"
   })
 }
@@ -197,14 +183,14 @@ test "a note comes back whole in one cell, and one like a formula is marked as t
   play(() => {
     lab = new_lab()
     awkward: Remark = "Sting, \"long\" one\nRéglé"
-    _ = lab.hand_in_noting(lab.bo, lab.hours(lab.ann, 2, 60), awkward)
-    id = lab.hand_in_noting(lab.bo, lab.hours(lab.ann, 3, 60), "=1+1")
+    _ = lab.hand_in(lab.bo, lab.ann, 2, 60, note: awkward)
+    id = lab.hand_in(lab.bo, lab.ann, 3, 60, note: "=1+1")
     lab.ann.client.send(Server.entries.give_back(id, "@Ann"))
     expect lab.column(lab.head, "Note") == [Text(awkward), "'=1+1"]
     expect lab.column(lab.head, "Why") == ["", "'@Ann"]
 
     // A space before the sign makes it text, and the quotes keep the space from being trimmed.
-    _ = lab.hand_in_noting(lab.bo, lab.hours(lab.ann, 4, 60), " =1+1")
+    _ = lab.hand_in(lab.bo, lab.ann, 4, 60, note: " =1+1")
     expect lab.head.get("/logs/{lab.rig_id}").contains(`," =1+1",`)
   })
 }
@@ -235,9 +221,9 @@ test "whatever is typed, an entry is one row, and no cell begins as a formula do
   typed = Reason("{pieces.map(it => Text(it.text)).join("")}.")
   play(() => {
     lab = new_lab()
-    ids = [2, 3, 4].map(day => lab.hand_in_noting(lab.bo, lab.hours(lab.ann, day, 60), typed))
+    ids = [2, 3, 4].map(day => lab.hand_in(lab.bo, lab.ann, day, 60, note: typed))
     lab.ann.client.send(Server.entries.give_back(ids[0], typed))
-    lab.strike_for(ids[1], typed)
+    lab.strike(ids[1], reason: typed)
     lab.ann.client.send(Server.entries.sign(ids[2]))
     _ = lab.rule(lab.ann, none, between(4, 4), typed)
 

@@ -4,7 +4,6 @@ import ./account { signed_in }
 import ./entries
 import ./lab { colleague, february, new_lab, rows_of }
 import ./main { play }
-import ./rigs { RigDetails }
 
 test "a trainee's logbook has what counts, what's waiting and what's left"
     with scenarios, test_tabs {
@@ -64,13 +63,7 @@ test "someone whose qualification was undone from upstream can see why" with sce
 test "a qualification on one rig counts for nothing on another" with scenarios, test_tabs {
   play(() => {
     lab = new_lab()
-    var other = copy lab
-    other.rig_id = lab.head.send(Server.rigs.add(RigDetails {
-      name: "Laser",
-      description: "",
-      required_hours: 5,
-    }))
-
+    other = lab.add_rig("Laser", required_hours: 5)
     _ = (lab.train(lab.bo, lab.ann, 2, 300), other.train(lab.bo, lab.ann, 3, 300))
     tab = lab.bo.client.open_tab("/")
     expect tab.texts(css(".figure")) == ["5 h of 10 h", "0 h of 5 h"]

@@ -258,8 +258,7 @@ data Trial { people: List<Colleague>, rig_ids: List<Text>, paper: Paper }
 fn new_trial() -> Trial {
   lab = new_lab()
   head = Colleague { id: lab.head.send(Server.account.me()).id, client: lab.head }
-  probe_id =
-    lab.head.send(Server.rigs.add(RigDetails { name: "Probe", description: "", required_hours: 5 }))
+  probe_id = lab.add_rig("Probe", required_hours: 5).rig_id
   var paper = Paper {}
   paper.founders[(:balance, :ann)] = 1
   Trial { people: [lab.ann, lab.bo, lab.cy, head], rig_ids: [lab.rig_id, probe_id], paper }

@@ -1,4 +1,4 @@
-import calls { Edit }
+import calls
 import unicode
 import server/scenarios { checkpoint, wait }
 import ./lab { new_lab }
@@ -6,7 +6,6 @@ import ./main { play }
 import ./people
 import ./records { RigName, UserName }
 import ./renamings
-import ./rigs { RigDetails }
 
 const taken = "Someone else has that name. Add an initial."
 const rig_taken = "There's already a rig with that name."
@@ -32,8 +31,7 @@ test "nobody is renamed or invited as a second Ann, or as nothing" with scenario
       ("Di\u{7}", controlled),
     ]
     for (name, why) in refusals {
-      expect lab.head.send(Server.people.rename(lab.cy.id, Edit.of("Cy", name))) fails e
-        and e.message == why
+      expect lab.rename(lab.cy, "Cy", name) fails e and e.message == why
       expect lab.head.send(Server.people.invite(name, "twin@example.com", :member)) fails e
         and e.message == why
     }
@@ -54,10 +52,7 @@ test "no rig is added as a second Balance, or as nothing" with scenarios {
       ("Bal ance", rig_taken),
       ("\u{3164}", unseen),
     ]
-    for (name, why) in refusals {
-      details = RigDetails { name, description: "", required_hours: 10 }
-      expect lab.head.send(Server.rigs.add(details)) fails e and e.message == why
-    }
+    for (name, why) in refusals { expect lab.add_rig(name) fails e and e.message == why }
   })
 }
 
@@ -80,7 +75,7 @@ test "names in any alphabet are saved as they're typed, and Ann may be ANN" with
     }
 
     expect lab.head.send(Server.people.list())[4..].map(it => it.name) == names
-    expect lab.head.send(Server.people.rename(lab.ann.id, Edit.of("Ann", "ANN"))) == "ANN"
+    lab.rename(lab.ann, "Ann", "ANN")
   })
 }
 

@@ -1,6 +1,6 @@
 import test_tabs { css, wait }
 import server/scenarios
-import ./entries { Hours }
+import ./entries
 import ./incident { between, new_crew, since }
 import ./lab { new_lab }
 import ./main { play }
@@ -10,8 +10,7 @@ test "a supervisor's queue has their own entries, which they sign or return"
     with scenarios, test_tabs {
   play(() => {
     lab = new_lab()
-    hours = Hours { ..lab.hours(lab.ann, 3, 150), note: "Drag polar" }
-    signed = lab.bo.client.send(Server.entries.hand_in(hours))
+    signed = lab.hand_in(lab.bo, lab.ann, 3, 150, note: "Drag polar")
     (returned, _) = (lab.hand_in(lab.cy, lab.ann, 2, 45), lab.hand_in(lab.bo, lab.cy, 2, 60))
 
     tab = lab.ann.client.open_tab("/to-sign")

@@ -3,7 +3,6 @@ import tasks
 import test_tabs { css }
 import server/scenarios { anonymous, move_clock }
 import ./account
-import ./entries { Hours }
 import ./lab { Lab, colleague, new_lab }
 import ./main { play }
 import ./people { id_of, invited }
@@ -11,18 +10,16 @@ import ./records { UserName }
 import ./rigs
 
 fn swap_ann_and_cy(lab: Lab) {
-  _ = lab.head.send(Server.people.rename(lab.ann.id, Edit.of("Ann", "X")))
-  _ = lab.head.send(Server.people.rename(lab.cy.id, Edit.of("Cy", "Ann")))
-  _ = lab.head.send(Server.people.rename(lab.ann.id, Edit.of("X", "Cy")))
+  lab.rename(lab.ann, "Ann", "X")
+  lab.rename(lab.cy, "Cy", "Ann")
+  lab.rename(lab.ann, "X", "Cy")
 }
 
 test "an entry's page shows a bystander that its signer has been renamed"
     with scenarios, test_tabs {
   play(() => {
     (lab, di) = (new_lab(), colleague("Di"))
-    hours = Hours { ..lab.hours(lab.ann, 2, 300), note: "Drag polar" }
-    id = lab.bo.client.send(Server.entries.hand_in(hours))
-    lab.ann.client.send(Server.entries.sign(id))
+    id = lab.train(lab.bo, lab.ann, 2, 300, note: "Drag polar")
     swap_ann_and_cy(lab)
 
     tab = di.client.open_tab("/entries/{id}")
@@ -45,12 +42,12 @@ test "an unsigned entry shows both its people's renamings in order, only to thos
     with scenarios {
   play(() => {
     lab = new_lab()
-    _ = lab.head.send(Server.people.rename(lab.bo.id, Edit.of("Bo", "Beau")))
+    lab.rename(lab.bo, "Bo", "Beau")
     id = lab.hand_in(lab.bo, lab.ann, 2, 60)
     move_clock(each(0s, -1h))
-    _ = lab.head.send(Server.people.rename(lab.ann.id, Edit.of("Ann", "Anne")))
-    _ = lab.head.send(Server.people.rename(lab.bo.id, Edit.of("Beau", "Bo")))
-    _ = lab.head.send(Server.people.rename(lab.ann.id, Edit.of("Anne", "Annie")))
+    lab.rename(lab.ann, "Ann", "Anne")
+    lab.rename(lab.bo, "Beau", "Bo")
+    lab.rename(lab.ann, "Anne", "Annie")
 
     for concerned in [copy lab.bo.client, copy lab.ann.client, copy lab.head] {
       expect lines_of(concerned.send(Server.renamings.of_entry(id)))
@@ -71,7 +68,7 @@ test "any member reads every renaming, newest first, and a visitor reads none"
     swap_ann_and_cy(lab)
     move_clock(2h)
     (eve, _) = invited("eve", :lab_head)
-    _ = eve.send(Server.people.rename(lab.bo.id, Edit.of("Bo", "BO")))
+    Lab { ..lab, head: eve }.rename(lab.bo, "Bo", "BO")
 
     tab.reload()
     expect tab.texts(css(".deed")) == [
@@ -97,9 +94,8 @@ test "a second invitation and a freed name are recorded, and what changes no nam
     lab = new_lab()
     lab.head.send(Server.people.invite("Ed", "ed@example.com", :member))
     lab.head.send(Server.people.invite("Ed", "ed@example.com", :member))
-    _ = lab.head.send(Server.people.rename(lab.bo.id, Edit.of("Bo", "Bo")))
-    expect lab.head.send(Server.people.rename(lab.bo.id, Edit.of("Bo", "ann"))) fails e
-      and e.kind is :invalid
+    lab.rename(lab.bo, "Bo", "Bo")
+    expect lab.rename(lab.bo, "Bo", "ann") fails e and e.kind is :invalid
     expect lab.bo.client.send(Server.renamings.list()).is_empty()
 
     lab.head.send(Server.people.invite("Edith", "ed@example.com", :member))
@@ -116,7 +112,7 @@ test "taking a freed name by a renaming records both people's changes" with scen
     lab = new_lab()
     lab.head.send(Server.people.invite("Ed", "ed@example.com", :member))
     lab.head.send(Server.people.withdraw(id_of(lab.head, "ed")))
-    _ = lab.head.send(Server.people.rename(lab.bo.id, Edit.of("Bo", "Ed")))
+    lab.rename(lab.bo, "Bo", "Ed")
     expect lines_of(lab.cy.client.send(Server.renamings.list()))
       == ["Bo to Ed", "Ed to Ed (never joined)"]
   })

@@ -6,13 +6,11 @@ import server/scenarios { move_clock }
 import ./account
 import ./calendar
 import ./entries { Hours }
-import ./lab { Lab, february, new_lab }
+import ./lab { Lab, february, march, new_lab }
 import ./main { play }
 import ./reading
 import ./records { Minutes }
 import ./rigs { RigDetails }
-
-fn march(day: Int) -> time.Date { time.Date.of(2027, 3, day) else panic("not a day in March") }
 
 fn skip_to(lab: Lab, day: time.Date) {
   today = lab.head.send(Server.account.me()).today
@@ -100,8 +98,7 @@ test "an entry can leave a retired rig for any day on another, but can't come ba
   play(() => {
     lab = new_lab()
     id = retire_with_a_minute_waiting(lab)
-    probe = RigDetails { name: "Probe", description: "", required_hours: 5 }
-    elsewhere = Lab { ..lab, rig_id: lab.head.send(Server.rigs.add(probe)) }
+    elsewhere = lab.add_rig("Probe", required_hours: 5)
     moved = correct(elsewhere, id, march(12), 60)
     expect correct(lab, moved, march(12), 60) fails e and e.message.contains("takes no new hours")
   })

@@ -1,4 +1,4 @@
-import calls { Seen }
+import calls
 import test_tabs { css, wait }
 import server/scenarios
 import ./account { joined, signed_in }
@@ -6,7 +6,6 @@ import ./entries { Hours }
 import ./lab { Lab, colleague, new_lab, rows_of }
 import ./main { play }
 import ./people
-import ./striking
 
 test "the lab head adds a rig, and a member's open page shows it" with scenarios, test_tabs {
   play(() => {
@@ -150,8 +149,7 @@ test "striking a rig's signed entries doesn't free its required hours" with scen
     expect lab.edit_rig(it => { it.required_hours = 5 }) fails e and e.field == "required_hours"
     lab.edit_rig(it => { it.description = "Six components" })
 
-    plan = lab.head.send(Server.striking.preview(id))
-    lab.head.send(Server.striking.reinstate(Seen.of(plan), "It was the right rig."))
+    lab.reinstate(id)
     rig = lab.bo.client.send(Server.rigs.one(lab.rig_id)).rig
     expect (rig.details.required_hours, rig.details.description) == (10, "Six components")
     bo = rig.standings.first_where(it => it.person.id == lab.bo.id)
@@ -163,8 +161,7 @@ test "entries that were never signed don't fix a rig's required hours" with scen
   play(() => {
     lab = new_lab()
     _ = lab.train(lab.bo, lab.ann, 2, 300)
-    probe = RigDetails { name: "Probe", description: "", required_hours: 10 }
-    second = Lab { ..lab, rig_id: lab.head.send(Server.rigs.add(probe)) }
+    second = lab.add_rig("Probe")
     ids = [3, 4, 5].map(day => second.hand_in(lab.bo, lab.ann, day, 60))
     lab.ann.client.send(Server.entries.give_back(ids[1], "That was the 3rd."))
     second.strike(ids[2])
@@ -237,12 +234,7 @@ test "the table of who is qualified can go back to any day" with scenarios, test
   play(() => {
     lab = new_lab()
     _ = lab.three_generations(colleague("Di"))
-    _ = lab.head.send(Server.rigs.add(RigDetails {
-      name: "Laser",
-      description: "",
-      required_hours: 5,
-    }))
-
+    _ = lab.add_rig("Laser", required_hours: 5)
     tab = lab.bo.client.open_tab("/rigs")
     expect tab.texts(css(".tally")) == [
       "10 h to qualify · 3 qualified · 1 in training",

@@ -1,4 +1,4 @@
-import ./ledger { march }
+import ./lab { march }
 
 fn span(first: Int, last: Int?) -> Span { Span { first: march(first), last: last.map(march) } }
 

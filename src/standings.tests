@@ -3,10 +3,8 @@ import test_tabs { BrowserTab, css, wait }
 import server/scenarios
 import ./entries { Hours }
 import ./incident { between, Crew, new_crew, since }
-import ./lab { rows_of }
+import ./lab { march, rows_of }
 import ./main { play }
-
-fn march(day: Int) -> time.Date { time.Date.of(2027, 3, day) else panic("not a day in March") }
 
 fn rig_tab(crew: Crew) -> BrowserTab { crew.di.client.open_tab("/rigs/{crew.lab.rig_id}") }
 

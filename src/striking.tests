@@ -26,7 +26,7 @@ test "a strike delays or undoes every later generation, and reinstating restores
     start([])
     undoing = lab.head.send(Server.striking.preview(mistaken))
     expect lines_of(undoing.impact) == ["Bo: 9 to 3", "Cy: 13 to 5", "Di: never to 13"]
-    lab.head.send(Server.striking.reinstate(Seen.of(undoing), "It was right."))
+    lab.reinstate(mistaken)
     expect lab.head.send(Server.striking.preview(mistaken)) == StrikePreview { ..plan, round: 2 }
   })
 }
@@ -43,10 +43,9 @@ test "striking hours that were to spare moves nobody" with scenarios {
 test "a strike is refused if it would now do more than its preview showed" with scenarios {
   play(() => {
     lab = new_lab()
-    plan = lab.head.send(Server.striking.preview(lab.train(lab.bo, lab.ann, 2, 600)))
+    striking = lab.call_to_strike(lab.train(lab.bo, lab.ann, 2, 600), "Wrong rig.")
     _ = lab.train(lab.cy, lab.bo, 4, 600)
-    expect lab.head.send(Server.striking.strike(Seen.of(plan), "Wrong rig.")) fails e
-      and e.message.starts_with("The log has changed")
+    expect lab.head.send(striking) fails e and e.message.starts_with("The log has changed")
   })
 }
 
@@ -55,7 +54,7 @@ test "only the lab head strikes or reinstates, and a second strike doesn't undo 
   play(() => {
     lab = new_lab()
     id = lab.train(lab.bo, lab.ann, 2, 600)
-    striking = Server.striking.strike(Seen.of(lab.head.send(Server.striking.preview(id))), "No.")
+    striking = lab.call_to_strike(id, "No.")
     expect lab.ann.client.send(striking) fails e and e.kind is :forbidden
     lab.head.send(striking)
     expect lab.head.send(striking) fails e and e.message == "The lab head has struck that entry."
@@ -75,9 +74,7 @@ test "a struck entry can't be signed, or reinstated into a day that has filled u
       and e.message == "The lab head has struck that entry."
 
     _ = lab.hand_in(lab.bo, lab.ann, 2, 900)
-    undoing = Seen.of(lab.head.send(Server.striking.preview(id)))
-    expect lab.head.send(Server.striking.reinstate(undoing, "Oops.")) fails e
-      and e.message.contains("over 24 hours")
+    expect lab.reinstate(id) fails e and e.message.contains("over 24 hours")
   })
 }
 
@@ -86,7 +83,7 @@ test "a strike is saved once and whole, even if the server crashes or its disk f
   play(() => {
     lab = new_lab()
     id = lab.train(lab.bo, lab.ann, 2, 600)
-    striking = Server.striking.strike(Seen.of(lab.head.send(Server.striking.preview(id))), "No.")
+    striking = lab.call_to_strike(id, "No.")
     same_call = lab.head.with_header("idempotency-key", "strike")
     _ = simulate(() => same_call.post_call(striking))
     same_call.send(striking)
@@ -97,12 +94,9 @@ test "a strike is saved once and whole, even if the server crashes or its disk f
 test "a strike that races a signature further down comes first or is refused" with scenarios {
   play(() => {
     lab = new_lab()
-    plan = lab.head.send(Server.striking.preview(lab.train(lab.bo, lab.ann, 2, 600)))
+    striking = lab.call_to_strike(lab.train(lab.bo, lab.ann, 2, 600), "Wrong rig.")
     id = lab.hand_in(lab.cy, lab.bo, 4, 600)
-    racers = [
-      (copy lab.head, Server.striking.strike(Seen.of(plan), "Wrong rig.")),
-      (copy lab.bo.client, Server.entries.sign(id)),
-    ]
+    racers = [(copy lab.head, striking), (copy lab.bo.client, Server.entries.sign(id))]
     simulate(only: [], () => {
       is_struck = tasks.map_index(2, i => racers[i].0.post_call(racers[i].1))[0].status() == 200
 
@@ -184,8 +178,7 @@ test "a strike, a reinstatement and a second strike are three corrections"
     lab = new_lab()
     id = lab.train(lab.bo, lab.ann, 2, 300)
     lab.strike(id)
-    plan = lab.head.send(Server.striking.preview(id))
-    lab.head.send(Server.striking.reinstate(Seen.of(plan), "It was the right rig."))
+    lab.reinstate(id)
     lab.strike(id)
     expect lab.cy.client.open_tab("/rigs/{lab.rig_id}?show=corrections").texts(css(".deed")) == [
       "Lab head struck Bo's 5 h on Feb 2, 2027",
@@ -209,11 +202,6 @@ fn chain_of_three() -> (Lab, Text) {
 // Each strike and reinstatement in the entry's history, with its reason.
 fn decisions_on(lab: Lab, id: Str) -> List<Text> {
   lab.head.send(Server.reading.entry(id)).history[2..].map(it => "{it.step.name}: {it.remark}")
-}
-
-fn first_days(lab: Lab) -> List<Text> {
-  standings = lab.head.send(Server.rigs.one(lab.rig_id)).rig.standings
-  standings.filter_map(it => "{it.person.name} {try it.qualified_from}")
 }
 
 const struck_elsewhere =
@@ -242,13 +230,13 @@ test "a reason that was typed for a strike doesn't undo someone else's" with sce
     }
 
     expect decisions_on(lab, id) == ["struck: A double"]
-    expect first_days(lab) == ["Ann 2027-02-01"]
+    expect lab.first_days() == "Ann Feb 1"
     expect tab.is_visible(struck_elsewhere)
 
     tab.type("Reason", "Checked the paper log")
     tab.click("Reinstate entry")
     expect decisions_on(lab, id) == ["struck: A double", "reinstated: Checked the paper log"]
-    expect first_days(lab) == ["Ann 2027-02-01", "Bo 2027-02-03", "Cy 2027-02-06"]
+    expect lab.first_days() == "Ann Feb 1, Bo Feb 3, Cy Feb 6"
     expect not tab.has_text(css("main"), "while you had it open")
   })
 }
@@ -285,11 +273,10 @@ fn next_decision(so_far: [Text], reason: Str) -> Text {
 }
 
 fn decide_elsewhere(lab: Lab, id: Str, edit decisions: List<Text>) {
-  seen = Seen.of(lab.head.send(Server.striking.preview(id)))
-  if seen.value.verdict is :struck {
-    lab.head.send(Server.striking.reinstate(seen, "Elsewhere"))
+  if lab.head.send(Server.striking.preview(id)).verdict is :struck {
+    lab.reinstate(id, reason: "Elsewhere")
   } else {
-    lab.head.send(Server.striking.strike(seen, "Elsewhere"))
+    lab.strike(id, reason: "Elsewhere")
   }
 
   decisions.push(next_decision(decisions, "Elsewhere"))
@@ -336,7 +323,7 @@ test "a press saves just a reason that was typed since the entry was last struck
 test "a strike that arrives after another strike and its reinstatement is refused" with scenarios {
   play(() => {
     (lab, id) = chain_of_three()
-    late = Server.striking.strike(Seen.of(lab.head.send(Server.striking.preview(id))), "Wrong rig")
+    late = lab.call_to_strike(id, "Wrong rig")
     var decisions = List<Text>()
     for _ in 0..2 { decide_elsewhere(lab, id, edit decisions) }
     expect lab.head.send(late) fails e and e.message.starts_with("The log has changed")

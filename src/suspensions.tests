@@ -11,7 +11,7 @@ import ./logbook
 import ./main { play }
 import ./people
 import ./reading
-import ./rigs { RigDetails }
+import ./rigs
 import ./striking
 
 fn flips_in(impact: Impact) -> List<(Text, Text)> {
@@ -26,8 +26,7 @@ test "a suspension carries through later generations, on its own rig alone" with
   play(() => {
     crew = new_crew()
     lab = crew.lab
-    details = RigDetails { name: "Probe", description: "", required_hours: 5 }
-    probe = Lab { ..lab, rig_id: lab.head.send(Server.rigs.add(details)) }
+    probe = lab.add_rig("Probe", required_hours: 5)
     probe.set_founder(lab.bo, february(1))
     _ = probe.train(lab.cy, lab.bo, 12, 300)
     elsewhere = lab.head.send(Server.rigs.one(probe.rig_id))
@@ -36,7 +35,8 @@ test "a suspension carries through later generations, on its own rig alone" with
     expect lines_of(plan.impact) == ["Bo: 3 to 3-9 15", "Cy: 11 to 16", "Di: 13 to never"]
     expect flips_in(plan.impact) == [(crew.cy_10, "void"), (crew.di_12, "void")]
     _ = crew.save(plan)
-    expect crew.first_days() == "Ann Feb 1, Bo Feb 3, Cy Feb 16" and crew.count_corrections() == 2
+    expect crew.lab.first_days() == "Ann Feb 1, Bo Feb 3, Cy Feb 16"
+      and crew.lab.count_corrections() == 2
     expect [lab.ann, lab.bo, lab.cy, crew.di, crew.ed].map(count_rulings) == [0, 1, 1, 1, 0]
     expect lab.head.send(Server.rigs.one(probe.rig_id)) == elsewhere
   })
@@ -50,7 +50,7 @@ test "a suspension can be moved and then cancelled, and each ruling keeps what i
     moving = crew.plan(crew.lab.bo, between(11, 14), id: id)
     expect flips_in(moving.impact) == [(crew.cy_10, "counts"), (crew.di_12, "counts")]
     expect crew.save(moving) == id
-    expect crew.first_days() == "Ann Feb 1, Bo Feb 3, Cy Feb 11, Di Feb 13"
+    expect crew.lab.first_days() == "Ann Feb 1, Bo Feb 3, Cy Feb 11, Di Feb 13"
 
     _ = crew.save(crew.plan(crew.lab.bo, between(11, 14), id: id))  // This lists nothing.
     cancelling = crew.plan(crew.lab.bo, none, id: id)
@@ -77,8 +77,8 @@ test "a refresher takes counted hours from after its first day, and ends with th
     _ = crew.begin_refresher()
     (_, too_soon, _) = crew.finish_refresher()
     expect crew.ed.client.send(Server.reading.entry(too_soon)).row.verdict is :void
-    expect crew.first_days() == "Ann Feb 1, Bo Feb 3, Cy Feb 11, Di Feb 13, Ed Feb 24"
-    bo = crew.standings()[1]
+    expect crew.lab.first_days() == "Ann Feb 1, Bo Feb 3, Cy Feb 11, Di Feb 13, Ed Feb 24"
+    bo = crew.lab.standings()[1]
     expect bo.counted_minutes == 16 * 60
     expect bo.teachers.map(it => "{it.person.name} {it.minutes}") == ["Ann 600"]
   })
@@ -90,7 +90,7 @@ test "a strike can prolong a suspension, and reinstating puts everything back" w
     head = crew.lab.head
     bo_18 = crew.begin_refresher()
     (bo_22, _, ed_23) = crew.finish_refresher()
-    standings = crew.standings()
+    standings = crew.lab.standings()
     last_hour = head.send(Server.striking.preview(bo_22)).impact
     expect lines_of(last_hour) == ["Bo: 3-15 23 to 3-15", "Ed: 24 to never"]
     expect flips_in(last_hour) == [(ed_23, "void")]
@@ -100,11 +100,10 @@ test "a strike can prolong a suspension, and reinstating puts everything back" w
       == ["Bo: 3-15 23 to 3-15", "Cy: 11 to never", "Di: 13 to never", "Ed: 24 to never"]
     expect flips_in(upstream) == [(crew.di_12, "void"), (bo_18, "void"), (ed_23, "void")]
     crew.lab.strike(crew.cy_8)
-    expect crew.first_days() == "Ann Feb 1, Bo Feb 3"
+    expect crew.lab.first_days() == "Ann Feb 1, Bo Feb 3"
 
-    undoing = Seen.of(head.send(Server.striking.preview(crew.cy_8)))
-    head.send(Server.striking.reinstate(undoing, "It was right."))
-    expect crew.standings() == standings
+    crew.lab.reinstate(crew.cy_8)
+    expect crew.lab.standings() == standings
   })
 }
 
@@ -161,7 +160,7 @@ test "only the lab head rules, with a reason and possible terms, and a refusal l
       (`{"refresher":5000}`, " ", 400),
       (`{"refresher":5000}`, "Late", 200),
     ] {
-      expect crew.count_corrections() == 2
+      expect crew.lab.count_corrections() == 2
       body = `{"seen":{"rig_id":"RIG","person":{"id":"ED","name":"Ed"},"becomes":{"first_day":"2027-02-10","lasting":LASTING},"impact":{"shifts":[],"flipped":[]}},"reason":"REASON"}`
       filled_in = body
         .replace("LASTING", lasting)
@@ -185,7 +184,7 @@ test "a ruling is refused if its consequences, or the terms that it would replac
     cancelling = crew.plan(crew.ed, none, id: id)
     _ = crew.save(crew.plan(crew.ed, between(10, 12), id: id))
     expect crew.save(cancelling) fails e and e.message.starts_with("The log has changed")
-    expect crew.count_corrections() == 3
+    expect crew.lab.count_corrections() == 3
   })
 }
 
@@ -411,8 +410,8 @@ test "Suspend is stopped once if the preview grew while the lab head was typing"
     _ = crew.lab.train(crew.ed, crew.di, 21, 60)
     wait(5s)
     tab.click("Suspend Di")
-    expect tab.has_text(css("body"), "has changed since") and crew.count_corrections() == 1
+    expect tab.has_text(css("body"), "has changed since") and crew.lab.count_corrections() == 1
     tab.click("Suspend Di")
-    expect crew.count_corrections() == 2
+    expect crew.lab.count_corrections() == 2
   })
 }
