@@ -7,8 +7,7 @@ import ./account { joined, signed_in }
 import ./calendar
 import ./entries { Hours }
 import ./founders
-import ./incident { between, since }
-import ./lab { Colleague, february, Lab, new_lab }
+import ./lab { between, Colleague, february, Lab, new_lab, since }
 import ./main { play }
 import ./people { invited }
 import ./records { Reason }
@@ -137,14 +136,11 @@ fn sign_and_strike(lab: Lab, remark: Reason) -> Reply {
 
 // Bo is suspended twice. One of those is changed, and the other is cancelled.
 fn suspend_and_relent(lab: Lab, reason: Reason) -> Reply {
-  ids = [between(10, 14), since(20, :refresher(4))].map(terms => {
-    plan = lab.head.send(Server.suspensions.preview(lab.rig_id, none, lab.bo.id, terms))
-    lab.head.send(Server.suspensions.set(Seen.of(plan), reason))
-  })
-
-  change = lab.head.send(Server.suspensions.preview(lab.rig_id, ids[0], lab.bo.id, between(9, 14)))
-  _ = lab.head.send(Server.suspensions.set(Seen.of(change), reason))
-  cancelling = lab.head.send(Server.suspensions.preview(lab.rig_id, ids[1], lab.bo.id, none))
+  ids = [between(10, 14), since(20, :refresher(4))].map(
+    terms => lab.suspend(lab.bo, terms, reason: reason)
+  )
+  lab.change_suspension(ids[0], lab.bo, between(9, 14), reason: reason)
+  cancelling = lab.plan_ruling(lab.bo, none, id: ids[1])
   lab.head.post_call(Server.suspensions.set(Seen.of(cancelling), reason))
 }
 
@@ -176,10 +172,8 @@ fn set_up_users(name: Str) -> Customer {
     cy: Colleague { id: leaver_id, client: leaver },
   }
 
-  suspending =
-    head.send(Server.suspensions.preview(rig_id, none, trainee_id, since(9, :refresher(4))))
-  ruled_id = head.send(Server.suspensions.set(Seen.of(suspending), "{name} left it running"))
-  _ = head.send(Server.suspensions.preview(rig_id, ruled_id, trainee_id, between(9, 12)))
+  ruled_id = lab.suspend(lab.bo, since(9, :refresher(4)), reason: "{name} left it running")
+  _ = lab.plan_ruling(lab.bo, between(9, 12), id: ruled_id)
   lab.set_founder(lab.ann, february(1))
   hours = Hours { ..lab.hours(lab.ann, 1, 60), note: "{name} ran it" }
   ids = List.filled_by(5, _ => trainee.send(Server.entries.hand_in(hours)))

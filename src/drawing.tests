@@ -1,13 +1,10 @@
 // How the drawing of who trained whom fits the window. These scenes need layout, so they run in
 // Chromium.
-import calls { Seen }
 import random
 import test_tabs { BoundingBox, BrowserTab, css, wait }
 import server/scenarios
-import ./incident { fan_guard, since }
-import ./lab { colleague, february, Lab, new_lab }
+import ./lab { colleague, february, Lab, new_lab, since }
 import ./main { play }
-import ./suspensions
 
 // Ann trains twenty people, and one of them, Bo, trains nine more. Returns Bo's entry too.
 fn crowded_lab() -> (Lab, Text) {
@@ -171,10 +168,7 @@ test "any name is whole and inside its card, whatever else the card has" (seed: 
   play(() => {
     (lab, di) = (new_lab(), colleague("Di"))
     _ = lab.three_generations(di)
-    plan = lab.head.send(
-      Server.suspensions.preview(lab.rig_id, none, lab.cy.id, since(20, :refresher(4)))
-    )
-    _ = lab.head.send(Server.suspensions.set(Seen.of(plan), fan_guard))
+    _ = lab.suspend(lab.cy, since(20, :refresher(4)))
 
     // The page stays open, so it has to follow each renaming.
     tab = lab.head.open_tab("/rigs/{lab.rig_id}")

@@ -1,10 +1,7 @@
 // The lab that the scenes about suspensions begin with. Ann trains Bo, who is qualified from
 // February 3. Bo trains Cy, who is from the 11th, and Cy trains Di, who is from the 13th. Ed has no
 // hours.
-import calls { Seen }
-import ./lab { Colleague, colleague, february, Lab, new_lab }
-import ./records { Lasting, Reason, Terms }
-import ./suspensions { SuspensionPreview }
+import ./lab { Colleague, colleague, Lab, new_lab, since }
 
 // The texts are the ids of entries, by their trainee and day.
 pub data Crew { lab: Lab, di: Colleague, ed: Colleague, cy_8: Text, cy_10: Text, di_12: Text }
@@ -18,30 +15,11 @@ pub fn new_crew() -> Crew {
   Crew { lab, di, ed, cy_8, cy_10, di_12 }
 }
 
-pub const fan_guard: Reason = "Left the fan guard off"
-
-pub fn since(first: Int, lasting: Lasting) -> Terms {
-  Terms { first_day: february(first), lasting }
-}
-
-pub fn between(first: Int, last: Int) -> Terms { since(first, :through(february(last))) }
-
-pub fn Crew.plan(self, person: Colleague, terms: Terms?, id: Text? = none) -> SuspensionPreview {
-  @lab.head.send(Server.suspensions.preview(@lab.rig_id, id, person.id, terms))
-}
-
-// Returns the suspension's id.
-pub fn Crew.save(self, plan: SuspensionPreview, reason: Reason = fan_guard) -> Text {
-  @lab.head.send(Server.suspensions.set(Seen.of(plan), reason))
-}
-
-pub fn Crew.suspend(self, person: Colleague, terms: Terms) -> Text { @save(@plan(person, terms)) }
-
 // Bo is suspended from February 16 until a refresher of 4 hours, and has done 3 that count. Returns
 // the entry that Cy signed.
 pub fn Crew.begin_refresher(self) -> Text {
   lab = @lab
-  _ = @suspend(lab.bo, since(16, :refresher(4)))
+  _ = lab.suspend(lab.bo, since(16, :refresher(4)))
   _ = (lab.train(lab.bo, lab.ann, 16, 120), lab.train(lab.bo, @ed, 19, 60))
   lab.train(lab.bo, lab.cy, 18, 180)
 }

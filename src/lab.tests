@@ -10,10 +10,11 @@ import ./account { signed_in }
 import ./entries { Hours }
 import ./founders
 import ./people { invited }
-import ./records { Minutes, Reason, Remark, RequiredHours, RigName, UserName }
+import ./records { Lasting, Minutes, Reason, Remark, RequiredHours, RigName, Terms, UserName }
 import ./rigs { RigDetails }
 import ./standings { Standing }
 import ./striking
+import ./suspensions { SuspensionPreview }
 
 pub data Colleague { id: Text, client: TestClient }
 
@@ -125,6 +126,47 @@ pub fn Lab.three_generations(self, di: Colleague) -> Landmarks {
   _ = @train(di, @cy, 15, 150)
   @strike(@train(di, @ann, 16, 25))
   Landmarks { bos_first, dis_waiting: @hand_in(di, @cy, 17, 70) }
+}
+
+// ## Suspensions
+
+pub const fan_guard: Reason = "Left the fan guard off"
+
+pub fn since(first: Int, lasting: Lasting) -> Terms {
+  Terms { first_day: february(first), lasting }
+}
+
+pub fn between(first: Int, last: Int) -> Terms { since(first, :through(february(last))) }
+
+// Previews a new suspension, or a change to the one with this id. No terms cancel it.
+pub fn Lab.plan_ruling(
+  self,
+  person: Colleague,
+  terms: Terms?,
+  id: Text? = none,
+) -> SuspensionPreview {
+  @head.send(Server.suspensions.preview(@rig_id, id, person.id, terms))
+}
+
+// Returns the suspension's id.
+pub fn Lab.save_ruling(self, plan: SuspensionPreview, reason: Reason = fan_guard) -> Text {
+  @head.send(Server.suspensions.set(Seen.of(plan), reason))
+}
+
+// Returns the suspension's id.
+pub fn Lab.suspend(self, person: Colleague, terms: Terms, reason: Reason = fan_guard) -> Text {
+  @save_ruling(@plan_ruling(person, terms), reason: reason)
+}
+
+// No terms cancel it.
+pub fn Lab.change_suspension(
+  self,
+  id: Text,
+  person: Colleague,
+  terms: Terms?,
+  reason: Reason = fan_guard,
+) {
+  _ = @save_ruling(@plan_ruling(person, terms, id: id), reason: reason)
 }
 
 // ## Reading it back

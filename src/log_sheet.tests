@@ -1,15 +1,13 @@
-import calls { Edit, Seen }
+import calls { Edit }
 import csv
 import test_tabs
 import server/scenarios { anonymous, move_clock, TestClient }
 import ./account { signed_in }
 import ./calendar
 import ./entries { Hours }
-import ./incident { between, fan_guard, since }
-import ./lab { Colleague, Lab, colleague, new_lab }
+import ./lab { between, colleague, fan_guard, Lab, new_lab, since }
 import ./main { play }
-import ./records { Reason, Remark, Terms }
-import ./suspensions
+import ./records { Reason, Remark }
 
 fn Lab.sheet_for(self, reader: TestClient) -> List<List<Text>> {
   reply = reader.get("/logs/{@rig_id}")
@@ -22,12 +20,6 @@ fn Lab.column(self, reader: TestClient, heading: Str) -> List<Text> {
   sheet = @sheet_for(reader)
   at = sheet[0].find_where(it => it == heading) else panic("there's no such heading")
   sheet[1..].map(row => row[at])
-}
-
-// Makes, changes or cancels a suspension, and returns its id.
-fn Lab.rule(self, person: Colleague, id: Text?, terms: Terms?, reason: Reason) -> Text {
-  plan = @head.send(Server.suspensions.preview(@rig_id, id, person.id, terms))
-  @head.send(Server.suspensions.set(Seen.of(plan), reason))
 }
 
 // It's 14:05 on March 1 in the lab. Bo has just handed in ten hours for February 2, and Ann has
@@ -144,19 +136,19 @@ test "hours under a suspended supervisor have the first reason of each suspensio
   play(() => {
     (lab, _) = audited_lab()
     for day in [9, 10, 12, 16] { _ = lab.train(lab.cy, lab.bo, day, 60) }
-    first = lab.rule(lab.bo, none, between(12, 15), "Late report")
-    second = lab.rule(lab.bo, none, between(10, 14), fan_guard)
+    first = lab.suspend(lab.bo, between(12, 15), reason: "Late report")
+    second = lab.suspend(lab.bo, between(10, 14), reason: fan_guard)
     one = "Bo was suspended: Left the fan guard off"
     both = "Bo was suspended: Late report; Left the fan guard off"
     expect lab.column(lab.head, "Status")[1..]
       == ["Counts", "Doesn't count", "Doesn't count", "Counts"]
     expect lab.column(lab.head, "Why")[1..] == ["", one, both, ""]
 
-    _ = lab.rule(lab.bo, second, between(11, 14), "Wrong date")
+    lab.change_suspension(second, lab.bo, between(11, 14), reason: "Wrong date")
     expect lab.column(lab.head, "Status")[1..] == ["Counts", "Counts", "Doesn't count", "Counts"]
     expect lab.column(lab.head, "Why")[1..] == ["", "", both, ""]
 
-    _ = lab.rule(lab.bo, first, none, "It was on time")
+    lab.change_suspension(first, lab.bo, none, reason: "It was on time")
     expect lab.column(lab.head, "Why")[1..] == ["", "", one, ""]
   })
 }
@@ -166,8 +158,8 @@ test "only the suspended person and the lab head get its reason, and not even th
   play(() => {
     (lab, di) = (new_lab(), colleague("Di"))
     _ = lab.train(lab.cy, lab.bo, 10, 60)  // Bo has never been qualified, and is suspended too.
-    _ = lab.rule(lab.bo, none, since(10, :refresher(4)), fan_guard)
-    _ = lab.rule(lab.cy, none, since(1, :further_notice), "Late report")
+    _ = lab.suspend(lab.bo, since(10, :refresher(4)), reason: fan_guard)
+    _ = lab.suspend(lab.cy, since(1, :further_notice), reason: "Late report")
     for reader in [copy lab.head, copy lab.bo.client] {
       expect lab.column(reader, "Why") == ["Bo was suspended: Left the fan guard off"]
     }
@@ -225,7 +217,7 @@ test "whatever is typed, an entry is one row, and no cell begins as a formula do
     lab.ann.client.send(Server.entries.give_back(ids[0], typed))
     lab.strike(ids[1], reason: typed)
     lab.ann.client.send(Server.entries.sign(ids[2]))
-    _ = lab.rule(lab.ann, none, between(4, 4), typed)
+    _ = lab.suspend(lab.ann, between(4, 4), reason: typed)
 
     rows = lab.sheet_for(lab.head)[1..]
     expect rows.map(row => row.size) == [9, 9, 9]

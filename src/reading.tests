@@ -1,8 +1,8 @@
 import test_tabs { css, wait }
 import server/scenarios
 import ./entries
-import ./incident { between, new_crew, since }
-import ./lab { new_lab }
+import ./incident { new_crew }
+import ./lab { between, new_lab, since }
 import ./main { play }
 import ./records { Minutes }
 
@@ -57,7 +57,7 @@ test "an entry that doesn't count says when its supervisor was suspended"
     with scenarios, test_tabs {
   play(() => {
     crew = new_crew()
-    _ = crew.suspend(crew.lab.bo, between(10, 14))
+    _ = crew.lab.suspend(crew.lab.bo, between(10, 14))
     tab = crew.ed.client.open_tab("/entries/{crew.cy_10}")
     expect tab.texts(css(".explanation"))
       == ["Doesn't count It's signed, but Bo was suspended on this rig that day."]
@@ -72,7 +72,7 @@ test "both people are warned of a supervisor who was suspended on the day chosen
   play(() => {
     crew = new_crew()
     lab = crew.lab
-    _ = crew.suspend(lab.ann, since(20, :further_notice))
+    _ = lab.suspend(lab.ann, since(20, :further_notice))
     form = crew.ed.client.open_tab("/hand-in?rig={lab.rig_id}")
     qualified = css("optgroup[label='Qualified on that day'] option")
     form.type("Day worked", "2027-02-19")

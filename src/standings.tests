@@ -2,8 +2,8 @@
 import test_tabs { BrowserTab, css, wait }
 import server/scenarios
 import ./entries { Hours }
-import ./incident { between, Crew, new_crew, since }
-import ./lab { march, rows_of }
+import ./incident { Crew, new_crew }
+import ./lab { between, march, rows_of, since }
 import ./main { play }
 
 fn rig_tab(crew: Crew) -> BrowserTab { crew.di.client.open_tab("/rigs/{crew.lab.rig_id}") }
@@ -12,7 +12,8 @@ test "who is qualified goes by the day chosen, and a past suspension leaves no m
     with scenarios, test_tabs {
   play(() => {
     crew = new_crew()
-    _ = (crew.suspend(crew.lab.bo, between(10, 14)), crew.suspend(crew.ed, between(10, 10)))
+    lab = crew.lab
+    _ = (lab.suspend(lab.bo, between(10, 14)), lab.suspend(crew.ed, between(10, 10)))
     tab = crew.di.client.open_tab("/rigs")
     expect tab.texts(css(".tally")) == ["10 h to qualify · 3 qualified · 1 in training"]
     for (day, bo, ed) in [
@@ -37,8 +38,9 @@ test "a refresher's progress shows in the table, the drawing and the logbook, an
     with scenarios, test_tabs {
   play(() => {
     crew = new_crew()
+    lab = crew.lab
     _ = crew.begin_refresher()
-    (rig, book) = (rig_tab(crew), crew.lab.bo.client.open_tab("/"))
+    (rig, book) = (rig_tab(crew), lab.bo.client.open_tab("/"))
     expect rows_of(rig, ".operators")[1]
       == "Bo | Suspended Refresher: 3 h of 4 h | Feb 3, 2027 | 15 h | Ann (10 h)"
     expect rig.texts(css(".person.suspended text")) == ["Bo", "Suspended", "Refresher: 3 h of 4 h"]
@@ -52,7 +54,7 @@ test "a refresher's progress shows in the table, the drawing and the logbook, an
     expect rig.count(css(".stream[aria-label$='trained Bo for 10 h']")) == 1
     expect rig.count(css(".stream[aria-label*='trained Bo']")) == 1
 
-    entry = crew.lab.head.open_tab("/entries/{last_hour}")
+    entry = lab.head.open_tab("/entries/{last_hour}")
     expect entry.texts(css(".headline"))
       == ["This would undo 1 qualification and interrupt 1 qualification."]
     expect entry.texts(css(".shifts li")) == [
@@ -62,7 +64,7 @@ test "a refresher's progress shows in the table, the drawing and the logbook, an
     expect entry.texts(css(".person.delayed text")) == ["Bo", "Suspended for longer"]
     expect entry.count(css(".stream.lost")) == 1  // This is Ed's. Bo's own training stands.
 
-    crew.lab.strike(crew.cy_8)
+    lab.strike(crew.cy_8)
     wait(5s)
     expect rig.texts(css(".person.suspended text")) == ["Bo", "Suspended", "Refresher: 1 h of 4 h"]
   })
@@ -74,11 +76,11 @@ test "two people can't refresh each other, and overlapping suspensions each have
     crew = new_crew()
     lab = crew.lab
     _ = (
-      crew.suspend(lab.bo, since(16, :refresher(2))),
-      crew.suspend(lab.cy, since(16, :refresher(2))),
+      lab.suspend(lab.bo, since(16, :refresher(2))),
+      lab.suspend(lab.cy, since(16, :refresher(2))),
     )
     _ = (lab.train(lab.bo, lab.cy, 18, 120), lab.train(lab.cy, lab.bo, 18, 120))
-    _ = (crew.suspend(lab.bo, between(17, 25)), lab.train(lab.bo, lab.ann, 19, 120))
+    _ = (lab.suspend(lab.bo, between(17, 25)), lab.train(lab.bo, lab.ann, 19, 120))
     rig = rig_tab(crew)
     expect rig.texts(css(".stats dd"))[4] == "4 h signed, but not counted"
     expect rig.texts(css(".person.suspended text")) == ["Cy", "Suspended", "Refresher: 0 h of 2 h"]
@@ -95,8 +97,8 @@ test "a suspended trainee and a suspended founder are neither qualified nor in t
   play(() => {
     crew = new_crew()
     lab = crew.lab
-    _ = crew.suspend(crew.ed, since(1, :through(march(10))))
-    _ = crew.suspend(lab.ann, since(20, :further_notice))
+    _ = lab.suspend(crew.ed, since(1, :through(march(10))))
+    _ = lab.suspend(lab.ann, since(20, :further_notice))
     rig = rig_tab(crew)
     expect rows_of(rig, ".operators")[4] == "Ed | Suspended Through Mar 10, 2027 |  | 0 h | "
     expect rig.texts(css(".stats dd"))[1..3] == ["3", "0"]
@@ -116,21 +118,19 @@ test "a founder who was suspended from the start is still drawn, and still a fou
     with scenarios, test_tabs {
   play(() => {
     crew = new_crew()
-    ann = crew.lab.ann
-    _ = (
-      crew.suspend(ann, since(1, :through(march(1)))),
-      crew.suspend(ann, since(5, :refresher(2))),
-    )
-    id = crew.suspend(ann, since(1, :further_notice))
+    lab = crew.lab
+    ann = lab.ann
+    _ = (lab.suspend(ann, since(1, :through(march(1)))), lab.suspend(ann, since(5, :refresher(2))))
+    id = lab.suspend(ann, since(1, :further_notice))
     expect rig_tab(crew).texts(css(".person text")) == ["Ann", "Suspended", "Until further notice"]
     expect ann.client.open_tab("/").texts(css(".details li"))
       == ["Until further notice", "Refresher: 0 h of 2 h", "Through Mar 1, 2027"]
     expect ann.client.open_tab("/rigs").count(css(".rig-card .badge")) == 0
 
     // Ann's refresher is today, so her last day is too.
-    _ = crew.save(crew.plan(ann, none, id: id))
-    crew.lab.set_founder(crew.ed, march(1))
-    hours = Hours { ..crew.lab.hours(crew.ed, 1, 120), day: march(1) }
+    lab.change_suspension(id, ann, none)
+    lab.set_founder(crew.ed, march(1))
+    hours = Hours { ..lab.hours(crew.ed, 1, 120), day: march(1) }
     crew.ed.client.send(Server.entries.sign(ann.client.send(Server.entries.hand_in(hours))))
     expect ann.client.open_tab("/").texts(css(".details li"))[..2]
       == ["Through Mar 1, 2027", "Through Mar 1, 2027"]

@@ -5,8 +5,8 @@ import server/scenarios { anonymous, kill, start }
 import ./entries
 import ./founders
 import ./impact { lines_of }
-import ./incident { between, fan_guard, new_crew, since }
-import ./lab { Colleague, february, Lab }
+import ./incident { new_crew }
+import ./lab { between, Colleague, fan_guard, february, Lab, since }
 import ./logbook
 import ./main { play }
 import ./people
@@ -31,12 +31,11 @@ test "a suspension carries through later generations, on its own rig alone" with
     _ = probe.train(lab.cy, lab.bo, 12, 300)
     elsewhere = lab.head.send(Server.rigs.one(probe.rig_id))
 
-    plan = crew.plan(lab.bo, between(10, 14))
+    plan = lab.plan_ruling(lab.bo, between(10, 14))
     expect lines_of(plan.impact) == ["Bo: 3 to 3-9 15", "Cy: 11 to 16", "Di: 13 to never"]
     expect flips_in(plan.impact) == [(crew.cy_10, "void"), (crew.di_12, "void")]
-    _ = crew.save(plan)
-    expect crew.lab.first_days() == "Ann Feb 1, Bo Feb 3, Cy Feb 16"
-      and crew.lab.count_corrections() == 2
+    _ = lab.save_ruling(plan)
+    expect lab.first_days() == "Ann Feb 1, Bo Feb 3, Cy Feb 16" and lab.count_corrections() == 2
     expect [lab.ann, lab.bo, lab.cy, crew.di, crew.ed].map(count_rulings) == [0, 1, 1, 1, 0]
     expect lab.head.send(Server.rigs.one(probe.rig_id)) == elsewhere
   })
@@ -46,20 +45,21 @@ test "a suspension can be moved and then cancelled, and each ruling keeps what i
     with scenarios {
   play(() => {
     crew = new_crew()
-    id = crew.suspend(crew.lab.bo, between(10, 14))
-    moving = crew.plan(crew.lab.bo, between(11, 14), id: id)
+    lab = crew.lab
+    id = lab.suspend(lab.bo, between(10, 14))
+    moving = lab.plan_ruling(lab.bo, between(11, 14), id: id)
     expect flips_in(moving.impact) == [(crew.cy_10, "counts"), (crew.di_12, "counts")]
-    expect crew.save(moving) == id
-    expect crew.lab.first_days() == "Ann Feb 1, Bo Feb 3, Cy Feb 11, Di Feb 13"
+    expect lab.save_ruling(moving) == id
+    expect lab.first_days() == "Ann Feb 1, Bo Feb 3, Cy Feb 11, Di Feb 13"
 
-    _ = crew.save(crew.plan(crew.lab.bo, between(11, 14), id: id))  // This lists nothing.
-    cancelling = crew.plan(crew.lab.bo, none, id: id)
+    lab.change_suspension(id, lab.bo, between(11, 14))  // This lists nothing.
+    cancelling = lab.plan_ruling(lab.bo, none, id: id)
     expect lines_of(cancelling.impact) == ["Bo: 3-10 15 to 3"]
       and cancelling.impact.flipped.is_empty()
-    _ = crew.save(cancelling)
-    expect crew.save(cancelling) fails e and e.kind is :not_found
+    _ = lab.save_ruling(cancelling)
+    expect lab.save_ruling(cancelling) fails e and e.kind is :not_found
 
-    listed = crew.ed.client.send(Server.rigs.one(crew.lab.rig_id)).corrections
+    listed = crew.ed.client.send(Server.rigs.one(lab.rig_id)).corrections
     expect listed.filter_map(it => if it.change is :ruling(r) {
       some((r.was, r.becomes))
     } else {
@@ -87,10 +87,11 @@ test "a refresher takes counted hours from after its first day, and ends with th
 test "a strike can prolong a suspension, and reinstating puts everything back" with scenarios {
   play(() => {
     crew = new_crew()
-    head = crew.lab.head
+    lab = crew.lab
+    head = lab.head
     bo_18 = crew.begin_refresher()
     (bo_22, _, ed_23) = crew.finish_refresher()
-    standings = crew.lab.standings()
+    standings = lab.standings()
     last_hour = head.send(Server.striking.preview(bo_22)).impact
     expect lines_of(last_hour) == ["Bo: 3-15 23 to 3-15", "Ed: 24 to never"]
     expect flips_in(last_hour) == [(ed_23, "void")]
@@ -99,11 +100,11 @@ test "a strike can prolong a suspension, and reinstating puts everything back" w
     expect lines_of(upstream)
       == ["Bo: 3-15 23 to 3-15", "Cy: 11 to never", "Di: 13 to never", "Ed: 24 to never"]
     expect flips_in(upstream) == [(crew.di_12, "void"), (bo_18, "void"), (ed_23, "void")]
-    crew.lab.strike(crew.cy_8)
-    expect crew.lab.first_days() == "Ann Feb 1, Bo Feb 3"
+    lab.strike(crew.cy_8)
+    expect lab.first_days() == "Ann Feb 1, Bo Feb 3"
 
-    crew.lab.reinstate(crew.cy_8)
-    expect crew.lab.standings() == standings
+    lab.reinstate(crew.cy_8)
+    expect lab.standings() == standings
   })
 }
 
@@ -112,7 +113,7 @@ test "a founder's preview lists someone whose first day stays, and whose refresh
   play(() => {
     crew = new_crew()
     lab = crew.lab
-    _ = (crew.suspend(lab.bo, since(16, :refresher(1))), lab.train(lab.bo, crew.ed, 19, 60))
+    _ = (lab.suspend(lab.bo, since(16, :refresher(1))), lab.train(lab.bo, crew.ed, 19, 60))
     plan = lab.head.send(Server.founders.preview(lab.rig_id, crew.ed.id, february(19)))
     expect lines_of(plan.impact) == ["Bo: 3-15 to 3-15 20", "Ed: never to 19"]
   })
@@ -122,9 +123,9 @@ test "a suspension that changes nobody's days is still listed, and in its person
     with scenarios {
   play(() => {
     crew = new_crew()
-    plan = crew.plan(crew.ed, between(10, 10))
+    plan = crew.lab.plan_ruling(crew.ed, between(10, 10))
     expect plan.impact == Impact { shifts: [], flipped: [] }
-    _ = crew.save(plan)
+    _ = crew.lab.save_ruling(plan)
     expect count_rulings(crew.ed) == 1 and count_rulings(crew.di) == 0
   })
 }
@@ -134,10 +135,11 @@ test "only the lab head rules, with a reason and possible terms, and a refusal l
   play(() => {
     crew = new_crew()
     lab = crew.lab
-    id = crew.suspend(crew.ed, between(10, 10))
-    cancelling = Server.suspensions.set(Seen.of(crew.plan(crew.ed, none, id: id)), "Unfair.")
+    id = lab.suspend(crew.ed, between(10, 10))
+    cancelling = Server.suspensions.set(Seen.of(lab.plan_ruling(crew.ed, none, id: id)), "Unfair.")
     expect crew.ed.client.send(cancelling) fails e and e.kind is :forbidden
-    suspending = Server.suspensions.set(Seen.of(crew.plan(lab.cy, between(10, 10))), fan_guard)
+    suspending =
+      Server.suspensions.set(Seen.of(lab.plan_ruling(lab.cy, between(10, 10))), fan_guard)
     expect lab.bo.client.send(suspending) fails e and e.kind is :forbidden
     expect anonymous().send(suspending) fails e and e.kind is :signed_out
 
@@ -146,11 +148,11 @@ test "only the lab head rules, with a reason and possible terms, and a refusal l
       lasting: :further_notice,
     }
 
-    expect crew.save(crew.plan(crew.ed, tomorrow, id: each(none, some(id)))) fails e
+    expect lab.save_ruling(lab.plan_ruling(crew.ed, tomorrow, id: each(none, some(id)))) fails e
       and e.message == "That first day hasn't come yet."
-    expect crew.suspend(Colleague { ..crew.ed, id: "nobody" }, between(10, 10)) fails e
+    expect lab.suspend(Colleague { ..crew.ed, id: "nobody" }, between(10, 10)) fails e
       and e.message == "Choose someone from the lab."
-    expect crew.plan(lab.cy, between(10, 11), id: id) fails e and e.kind is :not_found
+    expect lab.plan_ruling(lab.cy, between(10, 11), id: id) fails e and e.kind is :not_found
 
     // These don't fit their types, so they're written by hand. Only the last call is in order.
     for (lasting, reason, status) in [
@@ -160,7 +162,7 @@ test "only the lab head rules, with a reason and possible terms, and a refusal l
       (`{"refresher":5000}`, " ", 400),
       (`{"refresher":5000}`, "Late", 200),
     ] {
-      expect crew.lab.count_corrections() == 2
+      expect lab.count_corrections() == 2
       body = `{"seen":{"rig_id":"RIG","person":{"id":"ED","name":"Ed"},"becomes":{"first_day":"2027-02-10","lasting":LASTING},"impact":{"shifts":[],"flipped":[]}},"reason":"REASON"}`
       filled_in = body
         .replace("LASTING", lasting)
@@ -176,15 +178,16 @@ test "a ruling is refused if its consequences, or the terms that it would replac
     with scenarios {
   play(() => {
     crew = new_crew()
-    plan = crew.plan(crew.di, since(20, :further_notice))
-    _ = crew.lab.train(crew.ed, crew.di, 21, 60)
-    expect crew.save(plan) fails e and e.message.starts_with("The log has changed")
+    lab = crew.lab
+    plan = lab.plan_ruling(crew.di, since(20, :further_notice))
+    _ = lab.train(crew.ed, crew.di, 21, 60)
+    expect lab.save_ruling(plan) fails e and e.message.starts_with("The log has changed")
 
-    id = crew.suspend(crew.ed, between(10, 10))
-    cancelling = crew.plan(crew.ed, none, id: id)
-    _ = crew.save(crew.plan(crew.ed, between(10, 12), id: id))
-    expect crew.save(cancelling) fails e and e.message.starts_with("The log has changed")
-    expect crew.lab.count_corrections() == 3
+    id = lab.suspend(crew.ed, between(10, 10))
+    cancelling = lab.plan_ruling(crew.ed, none, id: id)
+    lab.change_suspension(id, crew.ed, between(10, 12))
+    expect lab.save_ruling(cancelling) fails e and e.message.starts_with("The log has changed")
+    expect lab.count_corrections() == 3
   })
 }
 
@@ -192,7 +195,8 @@ test "a ruling is saved once and whole, even if the server crashes or its disk f
     with scenarios {
   play(() => {
     crew = new_crew()
-    suspending = Server.suspensions.set(Seen.of(crew.plan(crew.ed, between(10, 10))), fan_guard)
+    suspending =
+      Server.suspensions.set(Seen.of(crew.lab.plan_ruling(crew.ed, between(10, 10))), fan_guard)
     same_call = crew.lab.head.with_header("idempotency-key", "suspend")
     _ = simulate(() => same_call.post_call(suspending))
     _ = same_call.send(suspending)
@@ -205,12 +209,13 @@ test "a ruling is saved once and whole, even if the server crashes or its disk f
 test "a suspension that races a signature comes first or is refused" with scenarios {
   play(() => {
     crew = new_crew()
-    plan = crew.plan(crew.di, since(20, :further_notice))
-    id = crew.lab.hand_in(crew.ed, crew.di, 21, 600)
+    lab = crew.lab
+    plan = lab.plan_ruling(crew.di, since(20, :further_notice))
+    id = lab.hand_in(crew.ed, crew.di, 21, 600)
     simulate(only: [], () => {
       replies = tasks.map_index(2, i => {
         if i == 0 {
-          crew.lab.head.post_call(Server.suspensions.set(Seen.of(plan), fan_guard))
+          lab.head.post_call(Server.suspensions.set(Seen.of(plan), fan_guard))
         } else {
           crew.di.client.post_call(Server.entries.sign(id))
         }
@@ -230,15 +235,16 @@ test "a suspension that races a signature comes first or is refused" with scenar
 test "a rig lists its suspensions, with those in force first" with scenarios, test_tabs {
   play(() => {
     crew = new_crew()
-    address = "/rigs/{crew.lab.rig_id}?show=suspensions"
+    lab = crew.lab
+    address = "/rigs/{lab.rig_id}?show=suspensions"
     expect crew.ed.client.open_tab(address).is_visible("There are no suspensions on this rig.")
 
-    _ = (crew.begin_refresher(), crew.suspend(crew.di, between(20, 21)))
+    _ = (crew.begin_refresher(), lab.suspend(crew.di, between(20, 21)))
     _ = (
-      crew.suspend(crew.lab.cy, since(13, :refresher(4))),
-      crew.suspend(crew.ed, since(1, :further_notice)),
+      lab.suspend(lab.cy, since(13, :refresher(4))),
+      lab.suspend(crew.ed, since(1, :further_notice)),
     )
-    _ = crew.save(crew.plan(crew.lab.ann, none, id: crew.suspend(crew.lab.ann, between(1, 1))))
+    lab.change_suspension(lab.suspend(lab.ann, between(1, 1)), lab.ann, none)
     tab = crew.ed.client.open_tab(address)
     expect tab.texts(css(".suspensions h2")) == ["Bo", "Ed", "Di", "Cy"]
     expect tab.texts(css(".suspensions p")) == [
@@ -262,7 +268,7 @@ test "everyone sees a suspension, and only its person and lab heads see why, eve
   play(() => {
     crew = new_crew()
     lab = crew.lab
-    _ = crew.suspend(lab.bo, between(10, 14))
+    _ = lab.suspend(lab.bo, between(10, 14))
     if each(false, true) {
       kill()
       start([])
@@ -299,10 +305,11 @@ test "the lab head previews a suspension, saves it, moves it and cancels it"
     with scenarios, test_tabs {
   play(() => {
     crew = new_crew()
-    address = "/rigs/{crew.lab.rig_id}?show=suspensions"
-    tab = crew.lab.head.open_tab(address)
+    lab = crew.lab
+    address = "/rigs/{lab.rig_id}?show=suspensions"
+    tab = lab.head.open_tab(address)
     tab.click("Suspend")
-    tab.type("Person", crew.lab.bo.id)
+    tab.type("Person", lab.bo.id)
     tab.type("Reason", fan_guard)
     tab.type("First day", "2027-02-10")
     tab.type("Lasts", "through")
@@ -318,8 +325,8 @@ test "the lab head previews a suspension, saves it, moves it and cancels it"
     expect tab.texts(css(".flipped li"))
       == ["Cy's 4 h on Feb 10, 2027, signed by Bo", "Di's 10 h on Feb 12, 2027, signed by Cy"]
     tab.click("Suspend Bo")
-    expect crew.lab.bo.client.open_tab(address).count(css("main .suspensions button")) == 0
-    expect not crew.lab.bo.client.open_tab(address).is_visible("Suspend")
+    expect lab.bo.client.open_tab(address).count(css("main .suspensions button")) == 0
+    expect not lab.bo.client.open_tab(address).is_visible("Suspend")
 
     tab.click("Change Bo's suspension from Feb 10, 2027 through Feb 14, 2027")
     expect tab.is_visible("Those are its terms already.")
@@ -355,8 +362,9 @@ test "a change that pushes both ways lists the entries that stop and those that 
     with scenarios, test_tabs {
   play(() => {
     crew = new_crew()
-    _ = crew.suspend(crew.lab.bo, between(10, 14))
-    tab = crew.lab.head.open_tab("/rigs/{crew.lab.rig_id}?show=suspensions")
+    lab = crew.lab
+    _ = lab.suspend(lab.bo, between(10, 14))
+    tab = lab.head.open_tab("/rigs/{lab.rig_id}?show=suspensions")
     tab.click(css(".suspensions button"))
     tab.type("First day", "2027-02-08")
     tab.type("Last day", "2027-02-09")
@@ -402,16 +410,17 @@ test "Suspend is stopped once if the preview grew while the lab head was typing"
     with scenarios, test_tabs {
   play(() => {
     crew = new_crew()
-    tab = crew.lab.head.open_tab("/rigs/{crew.lab.rig_id}")
+    lab = crew.lab
+    tab = lab.head.open_tab("/rigs/{lab.rig_id}")
     tab.click("Suspend")
     tab.type("Person", crew.di.id)
     tab.type("First day", "2027-02-20")
     tab.type("Reason", fan_guard)
-    _ = crew.lab.train(crew.ed, crew.di, 21, 60)
+    _ = lab.train(crew.ed, crew.di, 21, 60)
     wait(5s)
     tab.click("Suspend Di")
-    expect tab.has_text(css("body"), "has changed since") and crew.lab.count_corrections() == 1
+    expect tab.has_text(css("body"), "has changed since") and lab.count_corrections() == 1
     tab.click("Suspend Di")
-    expect crew.lab.count_corrections() == 2
+    expect lab.count_corrections() == 2
   })
 }

@@ -51,12 +51,6 @@ def check_every_kind(tab, theme):
     tab.evaluate("sample.remove()")
 
 
-def suspend(head, rig_id, person, day, lasting):
-    terms = {"first_day": day_text(day), "lasting": lasting}
-    preview = head.call("suspensions/preview", rig_id=rig_id, person_id=person.id, terms=terms)
-    head.call("suspensions/set", seen=preview, reason="Left the fan guard off")
-
-
 with new_lab() as lab, open_tab() as tab:
     # Ann, the founder, did a refresher under Bo, and Cy then did one under her.
     ann, bo, cy = lab.invite_everyone(["Ann", "Bo", "Cy"])
@@ -64,8 +58,8 @@ with new_lab() as lab, open_tab() as tab:
     for trainee in [bo, cy]:
         train(rig_id, trainee, ann, 2, 600)
     for person in [ann, cy]:
-        suspend(lab.head, rig_id, person, 10, {"refresher": 2})
-    suspend(lab.head, rig_id, bo, 20, "further_notice")
+        lab.suspend(rig_id, person, day_text(10), {"refresher": 2})
+    lab.suspend(rig_id, bo, day_text(20), "further_notice")
     refresher = train(rig_id, ann, bo, 15, 120)
     train(rig_id, cy, ann, 17, 120)
 

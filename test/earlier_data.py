@@ -62,9 +62,7 @@ with new_lab(pathlib.Path(__file__).with_suffix(".zip")) as lab:
     assert "February 2, 2026" in refusal(lambda: correct(earlier, "2026-02-03", 180))
 
     # A new kind of correction is listed beside the old ones.
-    terms = {"first_day": "2026-02-01", "lasting": {"through": "2026-02-01"}}
-    preview = lab.head.call("suspensions/preview", rig_id=balance["id"], person_id=ann.id, terms=terms)
-    lab.head.call("suspensions/set", seen=preview, reason="She was away.")
+    lab.suspend(balance["id"], ann, "2026-02-01", {"through": "2026-02-01"}, reason="She was away.")
     assert first_days(cy.call("rigs/one", id=balance["id"])["rig"]) == {"Annie": "2026-01-01", "Bo": None, "Cy": None}
     assert [it[0] for it in corrections(cy, balance)] == ["ruling", "founding"]
 

@@ -59,9 +59,23 @@ class Lab:
 
     def add_rig(self, name, required_hours, founder):
         rig_id = self.head.call("rigs/add", details={"name": name, "description": "", "required_hours": required_hours})
-        preview = self.head.call("founders/preview", rig_id=rig_id, person_id=founder.id, since=day_text(0))
-        self.head.call("founders/set", seen=preview)
+        self.set_founder(rig_id, founder, day_text(0))
         return rig_id
+
+    def set_founder(self, rig_id, person, since):
+        """Returns the impact that its preview showed."""
+        preview = self.head.call("founders/preview", rig_id=rig_id, person_id=person.id, since=since)
+        self.head.call("founders/set", seen=preview)
+        return preview["impact"]
+
+    def suspend(self, rig_id, person, first_day, lasting, reason="The guard was off.", suspension_id=None):
+        """Returns the impact that its preview showed, and the suspension's id.
+
+        Given an id, it changes that suspension, or with no first day cancels it.
+        """
+        terms = first_day and {"first_day": first_day, "lasting": lasting}
+        preview = self.head.call("suspensions/preview", rig_id=rig_id, suspension_id=suspension_id, person_id=person.id, terms=terms)
+        return preview["impact"], self.head.call("suspensions/set", seen=preview, reason=reason)
 
 
 def hours(rig_id, supervisor, day, minutes):

@@ -69,12 +69,6 @@ def expected_spans(people, work, suspensions):
     return spans
 
 
-def suspend(head, rig_id, person, first, last, hours):
-    terms = {"first_day": day_text(first), "lasting": {"refresher": hours} if hours else {"through": day_text(last)}}
-    preview = head.call("suspensions/preview", rig_id=rig_id, person_id=person.id, terms=terms)
-    head.call("suspensions/set", seen=preview, reason="The guard was off.")
-
-
 def timed(client, route, **arguments):
     began = time.monotonic()
     result = client.call(route, **arguments)
@@ -110,8 +104,8 @@ def check(lab):
     timed(people[9], "rigs/list")
 
     suspensions = list(made_up_suspensions(people))
-    for it in suspensions:
-        suspend(head, rig_id, *it)
+    for person, first, last, hours in suspensions:
+        lab.suspend(rig_id, person, day_text(first), {"refresher": hours} if hours else {"through": day_text(last)})
     was, becomes = expected_spans(people, work[1:], suspensions), expected_spans(people, work, suspensions)
     assert shown_days(people[9], rig_id) == {id: spans[0]["first"] for id, spans in was.items() if spans}
 

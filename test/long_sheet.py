@@ -34,9 +34,7 @@ with new_lab() as lab:
     assert timed_sheet(head, rig_id) == [("Counts", True, note, "") for note in notes]
 
     reason = longest_text("The guard was off")
-    terms = {"first_day": day_text(0), "lasting": {"through": day_text(ENTRIES)}}
-    preview = head.call("suspensions/preview", rig_id=rig_id, person_id=ann.id, terms=terms)
-    head.call("suspensions/set", seen=preview, reason=reason)
+    lab.suspend(rig_id, ann, day_text(0), {"through": day_text(ENTRIES)}, reason=reason)
     why = f"Ann was suspended: {reason}"
     assert timed_sheet(head, rig_id) == [("Doesn't count", True, note, why) for note in notes]
     assert timed_sheet(cy, rig_id) == [("Doesn't count", False, "", "Ann was suspended")] * ENTRIES
