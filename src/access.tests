@@ -3,13 +3,14 @@ import server/access_test { Customer }
 import server/request_search
 import server/scenarios { anonymous, Reply, TestClient }
 import server/two_worlds
-import ./account { joined, signed_in }
+import ./account { joined }
 import ./calendar
 import ./entries { Hours }
 import ./founders
 import ./lab { between, Colleague, february, Lab, new_lab, since }
+import ./lab_accounts { invited, signed_in }
 import ./main { play }
-import ./people { invited }
+import ./people
 import ./records { Reason }
 import ./rigs { RigDetails }
 import ./suspensions

@@ -7,11 +7,11 @@
 import calls
 import test_tabs
 import server/scenarios
-import ./account { signed_in }
-import ./invitations { accept, Dismissal, invite, invitees }
+import ./account
 import ./lab { Colleague, Lab, rows_of }
+import ./lab_accounts { accept, Dismissal, id_of, invite, invitees, signed_in }
 import ./main { play_on }
-import ./people { id_of }
+import ./people
 import ./renamings
 import ./rigs { RigDetails }
 

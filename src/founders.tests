@@ -3,8 +3,9 @@ import server/scenarios { anonymous }
 import ./account
 import ./impact { lines_of }
 import ./lab { Colleague, february, new_lab, rows_of }
+import ./lab_accounts { id_of, invited }
 import ./main { play }
-import ./people { id_of, invited }
+import ./people
 import ./roles { Role }
 
 test "moving or removing a founder reaches their trainees' trainees" with scenarios {

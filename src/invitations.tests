@@ -3,23 +3,13 @@ import random
 import tasks
 import test_tabs
 import server/scenarios { TestClient, anonymous, checkpoint, kill, start, wait }
-import ./account { mailed_code, signed_in }
+import ./account
 import ./lab { rows_of }
+import ./lab_accounts { accept, Dismissal, id_of, invite, invited, invitees, signed_in }
 import ./main { play }
-import ./people { id_of, invited }
+import ./people
 import ./reset
 import ./roles { Role }
-
-// Returns the code in the link.
-pub fn invite(sender: TestClient, name: Str, role: Role = :member) -> Text {
-  since = checkpoint()
-  sender.send(Server.people.invite(name, "{name.lower_ascii()}@example.com", role))
-  mailed_code(name, since)
-}
-
-pub fn accept(code: Str) -> Bool {
-  anonymous().post_call(Server.reset.set_password(code, "a-password")).status() == 200
-}
 
 // Asks for a new password, as someone who has lost their link would.
 fn is_sent_another_link(name: Str) -> Bool {
@@ -28,26 +18,6 @@ fn is_sent_another_link(name: Str) -> Bool {
   anonymous().send(Server.reset.send_link("{name}@example.com"))
   wait(1m)
   not since.outgoing_calls("MAIL {name}@example.com").is_empty()
-}
-
-pub fn invitees(head: TestClient) -> List<Text> {
-  head.send(Server.people.list()).filter(it => it.status is :invited).map(it => Text(it.name))
-}
-
-pub type Dismissal = disabling | demoting
-
-pub fn Dismissal.apply(self, head: TestClient, id: Str) {
-  match self {
-    :disabling => head.send(Server.people.set_disabled(id, true))
-    :demoting => head.send(Server.people.set_role(id, :member))
-  }
-}
-
-fn Dismissal.undo(self, head: TestClient, id: Str) {
-  match self {
-    :disabling => head.send(Server.people.set_disabled(id, false))
-    :demoting => head.send(Server.people.set_role(id, :lab_head))
-  }
 }
 
 test "People shows who sent each invitation's latest link" with scenarios, test_tabs {

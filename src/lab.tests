@@ -6,10 +6,10 @@ import time
 import zone
 import server/scenarios { TestClient }
 import ./account
-import ./account { signed_in }
 import ./entries { Hours }
 import ./founders
-import ./people { invited }
+import ./lab_accounts { invited, signed_in }
+import ./people
 import ./records { Lasting, Minutes, Reason, Remark, RequiredHours, RigName, Terms, UserName }
 import ./rigs { RigDetails }
 import ./standings { Standing }

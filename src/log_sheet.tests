@@ -2,10 +2,10 @@ import calls { Edit }
 import csv
 import test_tabs
 import server/scenarios { anonymous, move_clock, TestClient }
-import ./account { signed_in }
 import ./calendar
 import ./entries { Hours }
 import ./lab { between, colleague, fan_guard, Lab, new_lab, since }
+import ./lab_accounts { signed_in }
 import ./main { play }
 import ./records { Reason, Remark }
 

@@ -1,8 +1,8 @@
 import test_tabs { css }
 import server/scenarios
-import ./account { signed_in }
 import ./entries
 import ./lab { colleague, february, new_lab, rows_of }
+import ./lab_accounts { signed_in }
 import ./main { play }
 
 test "a trainee's logbook has what counts, what's waiting and what's left"

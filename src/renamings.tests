@@ -4,8 +4,9 @@ import test_tabs { css }
 import server/scenarios { anonymous, move_clock }
 import ./account
 import ./lab { Lab, colleague, new_lab }
+import ./lab_accounts { id_of, invited }
 import ./main { play }
-import ./people { id_of, invited }
+import ./people
 import ./records { UserName }
 import ./rigs
 

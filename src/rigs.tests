@@ -1,9 +1,10 @@
 import calls
 import test_tabs { css, wait }
 import server/scenarios
-import ./account { joined, signed_in }
+import ./account { joined }
 import ./entries { Hours }
 import ./lab { Lab, colleague, new_lab, rows_of }
+import ./lab_accounts { signed_in }
 import ./main { play }
 import ./people
 

@@ -3,8 +3,8 @@ import test_tabs { css, wait }
 import server/scenarios { becomes_true, kill, start }
 import ./impact { lines_of }
 import ./lab { colleague, Lab, new_lab }
+import ./lab_accounts { invited }
 import ./main { play }
-import ./people { invited }
 import ./reading
 import ./rigs
 

@@ -7,6 +7,7 @@ import ./founders
 import ./impact { lines_of }
 import ./incident { new_crew }
 import ./lab { between, Colleague, fan_guard, february, Lab, since }
+import ./lab_accounts { id_of }
 import ./logbook
 import ./main { play }
 import ./people
@@ -386,7 +387,7 @@ test "the dialog offers everyone, even on a retired rig, and says what's wrong w
     tab.click("Suspend")
     expect tab.texts(css("dialog option"))[1..7]
       == ["Ann", "Bo", "Cy (disabled)", "Di", "Ed", "Lab head"]
-    tab.type("Person", each(lab.cy.id, people.id_of(lab.head, "admin")))
+    tab.type("Person", each(lab.cy.id, id_of(lab.head, "admin")))
     tab.type("First day", "2027-03-02")
     expect tab.is_visible("The first day has to be today or earlier.")
     tab.type("First day", "2027-03-01")
