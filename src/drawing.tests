@@ -1,10 +1,55 @@
-// How the drawing of who trained whom fits the window. These scenes need layout, so they run in
-// Chromium.
+// The drawing of who trained whom. It measures its names, so these scenes run in Chromium.
 import random
 import test_tabs { BoundingBox, BrowserTab, css, wait }
 import server/scenarios
 import ./lab { colleague, february, Lab, new_lab, since }
 import ./main { play }
+
+test "the drawing has a line for each teacher's counted hours, and follows a strike"
+    with scenarios, test_tabs {
+  play(() => {
+    lab = new_lab()
+    landmarks = lab.three_generations(colleague("Di"))
+    tab = lab.bo.client.open_tab("/rigs/{lab.rig_id}")
+    expect tab.texts(css(".person .name")) == ["Ann", "Bo", "Cy", "Di"]
+    expect tab.texts(css(".person .caption")) == [
+      "Founder since Feb 1, 2027",
+      "Qualified since Feb 4, 2027",
+      "Qualified since Feb 11, 2027",
+      "2 h 30 min of 10 h",
+    ]
+    expect tab.texts(css(".stream text")) == ["10 h", "7 h", "3 h", "2 h 30 min"]
+    for line in [
+      "Ann trained Bo for 10 h",
+      "Bo trained Cy for 7 h",
+      "Ann trained Cy for 3 h",
+      "Cy trained Di for 2 h 30 min",
+    ] {
+      expect tab.count(css(".stream[aria-label='{line}']")) == 1
+    }
+
+    expect tab.attribute(css(".person .progress"), "width") == "41"  // a quarter of the track
+
+    lab.strike(landmarks.bos_first)
+    wait(5s)
+    expect tab.texts(css(".person .caption"))
+      == ["Founder since Feb 1, 2027", "Qualified since Feb 13, 2027", "3 h of 10 h"]
+    expect tab.texts(css(".stream text")) == ["10 h", "3 h"]
+  })
+}
+
+test "pointing at someone in the drawing fades those who aren't in their line"
+    with scenarios, test_tabs {
+  play(() => {
+    lab = new_lab()
+    _ = (lab.train(lab.bo, lab.ann, 2, 600), lab.train(lab.cy, lab.ann, 2, 60))
+    tab = lab.bo.client.open_tab("/rigs/{lab.rig_id}")
+    tab.hover(css(".person.qualified"))
+    expect tab.texts(css(".faded text")) == ["1 h", "Cy", "1 h of 10 h"]
+  })
+}
+
+// ## Fitting the window
 
 // Ann trains twenty people, and one of them, Bo, trains nine more. Returns Bo's entry too.
 fn crowded_lab() -> (Lab, Text) {

@@ -1,4 +1,4 @@
-// What becomes of an invitation when its sender stops being a lab head.
+// Sending and withdrawing invitations, and what becomes of one whose sender stops being a lab head.
 import random
 import tasks
 import test_tabs
@@ -18,6 +18,22 @@ fn is_sent_another_link(name: Str) -> Bool {
   anonymous().send(Server.reset.send_link("{name}@example.com"))
   wait(1m)
   not since.outgoing_calls("MAIL {name}@example.com").is_empty()
+}
+
+test "an invitation can be sent again, or withdrawn to free its name" with scenarios, test_tabs {
+  play(() => {
+    head = signed_in("admin")
+    head.send(Server.people.invite("Ann", "amn@example.com", :member))
+    tab = head.open_tab("/people")
+    tab.click("Actions for Ann")
+    tab.click("Invite again")
+    expect tab.is_visible("A new link is on its way to amn@example.com.")
+    tab.click("Actions for Ann")
+    tab.click("Withdraw invitation")
+    head.send(Server.people.invite("Ann", "ann@example.com", :member))
+    expect head.send(Server.people.list()).map(it => it.email)
+      == ["admin@example.com", "ann@example.com"]
+  })
 }
 
 test "People shows who sent each invitation's latest link" with scenarios, test_tabs {

@@ -1,7 +1,10 @@
-import calls
+// Which names people and rigs can be given. The record of each change is in renamings.tests.
+import calls { Edit }
+import test_tabs { css }
 import unicode
-import server/scenarios { checkpoint, wait }
-import ./lab { new_lab }
+import server/scenarios { checkpoint, kill, start, wait }
+import ./lab { Colleague, colleague, february, new_lab, rows_of }
+import ./lab_accounts { id_of, invited, signed_in }
 import ./main { play }
 import ./people
 import ./records { RigName, UserName }
@@ -15,6 +18,27 @@ const controlled =
   "That name has a control character, such as a tab or a line break. Type it again."
 
 const reordered = "That name has a hidden character that reorders text. Type it again."
+
+test "two people can't have one name" with scenarios {
+  play(() => {
+    (_, (_, bo_id), head) = (invited("ann"), invited("bo"), signed_in("admin"))
+    expect head.send(Server.people.invite("Ann", "a2@example.com", :member)) fails e
+      and e.message == taken
+    expect head.send(Server.people.rename(bo_id, Edit.of("bo", "ANN"))) fails e
+      and e.message == taken
+  })
+}
+
+test "a name isn't made new by spaces or letters that don't show" with scenarios {
+  play(() => {
+    (head, _) = (signed_in("admin"), invited("marie", shown_as: "Marie Roy"))
+    twin: UserName = each("Marie  Roy", "Marie\u{a0}Roy", "MarieRoy", "Ma\u{200b}rie Roy")
+    expect head.send(Server.people.invite(twin, "twin@example.com", :member)) fails e
+      and e.message == taken
+    expect head.send(Server.people.invite("Marie\nRoy", "twin@example.com", :member)) fails e
+      and e.message.starts_with("That name has a control character")
+  })
+}
 
 test "nobody is renamed or invited as a second Ann, or as nothing" with scenarios {
   play(() => {
@@ -40,6 +64,13 @@ test "nobody is renamed or invited as a second Ann, or as nothing" with scenario
     expect since.outgoing_calls("MAIL").is_empty()
     expect lab.head.send(Server.people.list()) == everyone
     expect lab.head.send(Server.renamings.list()).is_empty()
+  })
+}
+
+test "two rigs can't have one name" with scenarios {
+  play(() => {
+    expect new_lab().add_rig(each("force BALANCE", "Force  balance")) fails e
+      and e.message == rig_taken
   })
 }
 
@@ -76,6 +107,50 @@ test "names in any alphabet are saved as they're typed, and Ann may be ANN" with
 
     expect lab.head.send(Server.people.list())[4..].map(it => it.name) == names
     lab.rename(lab.ann, "Ann", "ANN")
+  })
+}
+
+// ## Names that the program makes up
+
+test "a founder whose invitation was withdrawn isn't taken for whoever gets their name"
+    with scenarios, test_tabs {
+  play(() => {
+    lab = new_lab()
+    lab.head.send(Server.people.invite("Di", "mistyped@example.com", :member))
+    absent = Colleague { ..lab.ann, id: id_of(lab.head, "mistyped") }
+    lab.set_founder(absent, february(2))
+    waiting = lab.hand_in(lab.bo, absent, 3, 60)
+    lab.head.send(Server.people.withdraw(absent.id))
+
+    _ = lab.train(lab.bo, colleague("Di"), 4, 60)
+    tab = lab.bo.client.open_tab("/rigs/{lab.rig_id}")
+    expect rows_of(tab, ".operators")[1] == "Di (never joined) | Founder | Feb 2, 2027 | 0 h | "
+    tab.visit("/entries/{waiting}")
+    expect tab.texts(css(".explanation")) == ["Waiting Only Di (never joined) can sign it."]
+  })
+}
+
+test "even the longest name can be freed again and again" with scenarios {
+  play(() => {
+    (head, name) = (signed_in("admin"), UserName(each("x", "é").repeat(100)))
+    for _ in 0..3 {
+      head.send(Server.people.invite(name, "di@example.com", :member))
+      expect head.send(Server.people.list())[1].name == name
+      head.send(Server.people.withdraw(id_of(head, "di")))
+    }
+  })
+}
+
+test "a lab head who is added by a new setting has a name of their own" with scenarios {
+  play(() => {
+    head = signed_in("admin")
+    for address in ["second@example.com", "third@example.com"] {
+      kill()
+      start(["ADMIN_EMAIL={address}"])
+    }
+
+    expect head.send(Server.people.list()).map(it => Text(it.name))
+      == ["Lab head", "Lab head 2", "Lab head 3"]
   })
 }
 

@@ -32,6 +32,22 @@ fn retire_with_a_minute_waiting(lab: Lab) -> Text {
   id
 }
 
+test "a retired rig takes no new hours, but those handed in can be seen through" with scenarios {
+  play(() => {
+    lab = new_lab()
+    id = lab.hand_in(lab.bo, lab.ann, 2, 60)
+    details = copy lab.head.send(Server.rigs.one(lab.rig_id)).rig.details
+    retiring =
+      Server.rigs.update(lab.rig_id, Edit.of(details, RigDetails { ..details, is_retired: true }))
+    expect lab.ann.client.send(retiring) fails e and e.kind is :forbidden
+    _ = lab.head.send(retiring)
+
+    expect lab.hand_in(lab.bo, lab.ann, 3, 60) fails e and e.message.contains("has been retired")
+    corrected = lab.bo.client.send(Server.entries.correct(id, lab.hours(lab.ann, 2, 90)))
+    lab.ann.client.send(Server.entries.sign(corrected))
+  })
+}
+
 test "a correction moves work no later than the day that its rig was retired" with scenarios {
   play(() => {
     lab = new_lab()

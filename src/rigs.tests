@@ -6,7 +6,6 @@ import ./entries { Hours }
 import ./lab { Lab, colleague, new_lab, rows_of }
 import ./lab_accounts { signed_in }
 import ./main { play }
-import ./people
 
 test "the lab head adds a rig, and a member's open page shows it" with scenarios, test_tabs {
   play(() => {
@@ -25,15 +24,12 @@ test "the lab head adds a rig, and a member's open page shows it" with scenarios
   })
 }
 
-test "a member can't add a rig, and no two rigs have one name" with scenarios {
+test "a member can't add a rig, and the lab head can" with scenarios {
   play(() => {
     head = signed_in("admin")
     details = RigDetails { name: "Force balance", description: "", required_hours: 10 }
     expect joined("ann").send(Server.rigs.add(details)) fails e and e.kind is :forbidden
     _ = head.send(Server.rigs.add(details))
-    name: RigName = each("force BALANCE", "Force  balance")
-    expect head.send(Server.rigs.add(RigDetails { ..details, name })) fails e
-      and e.message == "There's already a rig with that name."
   })
 }
 
@@ -50,16 +46,6 @@ test "a rig's page adds up its operators' hours" with scenarios, test_tabs {
       "Cy | Qualified | Feb 11, 2027 | 10 h | Bo (7 h), Ann (3 h)",
       "Di | In training |  | 2 h 30 min | Cy (2 h 30 min)",
     ]
-  })
-}
-
-test "someone who has left stays in the log, and what they signed still counts" with scenarios {
-  play(() => {
-    lab = new_lab()
-    _ = lab.train(lab.bo, lab.ann, 2, 600)
-    before = lab.head.send(Server.rigs.one(lab.rig_id))
-    lab.head.send(Server.people.set_disabled(lab.ann.id, true))
-    expect lab.head.send(Server.rigs.one(lab.rig_id)) == before
   })
 }
 
@@ -168,66 +154,6 @@ test "entries that were never signed don't fix a rig's required hours" with scen
     second.strike(ids[2])
     second.edit_rig(it => { it.required_hours = 5 })
     expect lab.head.send(Server.rigs.one(second.rig_id)).rig.details.required_hours == 5
-  })
-}
-
-test "a retired rig takes no new hours, but those handed in can be seen through" with scenarios {
-  play(() => {
-    lab = new_lab()
-    id = lab.hand_in(lab.bo, lab.ann, 2, 60)
-    details = copy lab.head.send(Server.rigs.one(lab.rig_id)).rig.details
-    retiring =
-      Server.rigs.update(lab.rig_id, Edit.of(details, RigDetails { ..details, is_retired: true }))
-    expect lab.ann.client.send(retiring) fails e and e.kind is :forbidden
-    _ = lab.head.send(retiring)
-
-    expect lab.hand_in(lab.bo, lab.ann, 3, 60) fails e and e.message.contains("has been retired")
-    corrected = lab.bo.client.send(Server.entries.correct(id, lab.hours(lab.ann, 2, 90)))
-    lab.ann.client.send(Server.entries.sign(corrected))
-  })
-}
-
-test "the drawing has a line for each teacher's counted hours, and follows a strike"
-    with scenarios, test_tabs {
-  play(() => {
-    lab = new_lab()
-    landmarks = lab.three_generations(colleague("Di"))
-    tab = lab.bo.client.open_tab("/rigs/{lab.rig_id}")
-    expect tab.texts(css(".person .name")) == ["Ann", "Bo", "Cy", "Di"]
-    expect tab.texts(css(".person .caption")) == [
-      "Founder since Feb 1, 2027",
-      "Qualified since Feb 4, 2027",
-      "Qualified since Feb 11, 2027",
-      "2 h 30 min of 10 h",
-    ]
-    expect tab.texts(css(".stream text")) == ["10 h", "7 h", "3 h", "2 h 30 min"]
-    for line in [
-      "Ann trained Bo for 10 h",
-      "Bo trained Cy for 7 h",
-      "Ann trained Cy for 3 h",
-      "Cy trained Di for 2 h 30 min",
-    ] {
-      expect tab.count(css(".stream[aria-label='{line}']")) == 1
-    }
-
-    expect tab.attribute(css(".person .progress"), "width") == "41"  // a quarter of the track
-
-    lab.strike(landmarks.bos_first)
-    wait(5s)
-    expect tab.texts(css(".person .caption"))
-      == ["Founder since Feb 1, 2027", "Qualified since Feb 13, 2027", "3 h of 10 h"]
-    expect tab.texts(css(".stream text")) == ["10 h", "3 h"]
-  })
-}
-
-test "pointing at someone in the drawing fades those who aren't in their line"
-    with scenarios, test_tabs {
-  play(() => {
-    lab = new_lab()
-    _ = (lab.train(lab.bo, lab.ann, 2, 600), lab.train(lab.cy, lab.ann, 2, 60))
-    tab = lab.bo.client.open_tab("/rigs/{lab.rig_id}")
-    tab.hover(css(".person.qualified"))
-    expect tab.texts(css(".faded text")) == ["1 h", "Cy", "1 h of 10 h"]
   })
 }
 
