@@ -48,7 +48,7 @@ test "an invitation with no known sender outlasts anyone who can't have sent it"
   })
 }
 
-test "it's withdrawn when any lab head is disabled or demoted, unless it's been sent again"
+test "an invitation with no known sender ends with any lab head's dismissal, unless it was resent"
     with scenarios {
   play_earlier(() => {
     (head, is_sent_again) = (signed_in("admin"), each(false, true))
@@ -95,7 +95,7 @@ test "people whose names would now be refused keep them, and can hand in and sig
   })
 }
 
-test "such a rig can be described, retired and renamed" with scenarios {
+test "a rig whose name would now be refused can be described, retired and renamed" with scenarios {
   play_earlier(() => {
     lab = lab_at(each("PIV 2", "PIV2", "Hot\twire"))
     lab.edit_rig(it => { it.description = "Sold" })

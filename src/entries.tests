@@ -112,7 +112,7 @@ test "of five long entries that are sent at once, only as many as fit in the day
 
 // ## Through the page
 
-test "the form sorts supervisors by who was qualified on the day, and warns of the rest"
+test "Hand in hours sorts supervisors by who was qualified on the day, and warns of the rest"
     with scenarios, test_tabs {
   play(() => {
     (lab, di) = (new_lab(), colleague("Di"))

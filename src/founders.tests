@@ -119,7 +119,7 @@ test "the lab head names a founder who has left, and their account stays disable
   })
 }
 
-test "the dialog offers every account once, and choosing one leaves it as it was"
+test "the founders dialog offers every account once, and naming one leaves the account as it was"
     with scenarios, test_tabs {
   play(() => {
     (lab, role, has_joined) = (new_lab(), each(Role.all), each(true, false))

@@ -94,7 +94,7 @@ test "an invitee who is disabled is withdrawn too, and frees their name and addr
   })
 }
 
-test "a change that's refused, or that leaves a lab head as they were, withdraws nothing"
+test "a change to a lab head that's refused, or that leaves them as they were, ends no invitation"
     with scenarios {
   play(() => {
     (head, (di, di_id)) = (signed_in("admin"), invited("di", :lab_head))
@@ -112,9 +112,8 @@ data Head { client: TestClient, id: Text, dismissals: List<Dismissal> = [] }
 // `sender` is a position among the lab heads.
 data Link { name: Text, code: Text, sender: Int, is_live: Bool = true }
 
-test "a link works just if it's the latest, and its sender has been a lab head ever since" (
-  seed: u64,
-) with scenarios {
+test "an invitation works just if it's the latest, and its sender has stayed a lab head" (seed: u64)
+    with scenarios {
   set_time_limit(5m)
   play(() => {
     (owner, everyone) = (signed_in("admin"), ["di", "jo"].map(name => invited(name, :lab_head)))

@@ -19,7 +19,7 @@ pub fn ledger_with(take lines: List<Line>) -> Ledger {
   Ledger(RigLog { rig_id: "rig", rig, founders: Map.of(["ann"], id => (id, march(1))), lines })
 }
 
-test "only a signed entry that isn't struck brings anyone closer" {
+test "only a signed entry that isn't struck goes toward a qualification" {
   unsigned =
     line("1", "bo", "ann", 2, 600, status: each(:waiting, :returned, :withdrawn, :corrected))
   expect ledger_with([unsigned]).qualified_from("bo") is none
@@ -30,7 +30,7 @@ test "only a signed entry that isn't struck brings anyone closer" {
   expect signed.with_strike("1", true).with_strike("1", false).qualified_from("bo") == march(3)
 }
 
-test "hours are added up by what they amount to" {
+test "a trainee's counted, void and waiting hours are added up apart" {
   ledger = ledger_with([
     line("1", "bo", "ann", 2, 100),
     line("2", "bo", "ann", 3, 20),

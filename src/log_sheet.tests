@@ -53,7 +53,7 @@ test "the spreadsheet has the entries that its reader may see, by day" with scen
   })
 }
 
-test "a row says when it was signed and what was done, to those whom it concerns" with scenarios {
+test "a spreadsheet's row has Signed and Note for those whom the entry concerns" with scenarios {
   play(() => {
     (lab, _) = audited_lab()
     headings = "Rig,Day,Trainee,Supervisor,Minutes,Status,Signed,Note,Why"
@@ -65,7 +65,7 @@ test "a row says when it was signed and what was done, to those whom it concerns
   })
 }
 
-test "the time of signing is in the lab's present zone, summer time included" with scenarios {
+test "a spreadsheet's Signed is in the lab's present zone, summer time included" with scenarios {
   play(() => {
     (lab, _) = audited_lab()
     (second, third) = (lab.hand_in(lab.bo, lab.ann, 3, 60), lab.hand_in(lab.bo, lab.ann, 4, 60))
@@ -83,7 +83,7 @@ test "the time of signing is in the lab's present zone, summer time included" wi
   })
 }
 
-test "of the entries that were never signed, only one that's still returned has a why"
+test "a spreadsheet has a Why for an unsigned entry only while it's returned or struck"
     with scenarios {
   play(() => {
     (lab, _) = audited_lab()
@@ -110,7 +110,7 @@ test "of the entries that were never signed, only one that's still returned has 
   })
 }
 
-test "a struck row has the latest strike's reason, and the hours that rested on it say why not"
+test "a spreadsheet has the latest strike's reason, and why the hours that rested on it are void"
     with scenarios {
   play(() => {
     (lab, id) = audited_lab()
@@ -131,7 +131,7 @@ test "a struck row has the latest strike's reason, and the hours that rested on 
   })
 }
 
-test "hours under a suspended supervisor have the first reason of each suspension that covers them"
+test "a spreadsheet's Why has the first reason of each suspension that covered the supervisor"
     with scenarios {
   play(() => {
     (lab, _) = audited_lab()
@@ -153,7 +153,7 @@ test "hours under a suspended supervisor have the first reason of each suspensio
   })
 }
 
-test "only the suspended person and the lab head get its reason, and not even the trainee does"
+test "a spreadsheet gives a suspension's reason only to its person and the lab head"
     with scenarios {
   play(() => {
     (lab, di) = (new_lab(), colleague("Di"))
@@ -170,7 +170,7 @@ test "only the suspended person and the lab head get its reason, and not even th
   })
 }
 
-test "a note comes back whole in one cell, and one like a formula is marked as text"
+test "a spreadsheet has a whole note in one cell, and marks one like a formula as text"
     with scenarios {
   play(() => {
     lab = new_lab()

@@ -178,14 +178,14 @@ test "no blank or invisible character makes a name new, or makes a name at all" 
   }
 }
 
-test "nor does any letter's other case" {
+test "changing any letter's case doesn't make a name new" {
   for letter in chars_with("Cased") {
     name = "A{letter}n"
     expect key(unicode.upper(name)) == key(name) and key(unicode.lower(name)) == key(name)
   }
 }
 
-test "every other letter, mark, number, punctuation mark and symbol makes a name new" {
+test "every visible letter, mark, number, punctuation mark and symbol makes a name new" {
   set_time_limit(2m)
   (hidden, ann) =
     (Set.of(chars_with("Default_Ignorable_Code_Point") + inkless.chars.list()), key("Ann"))

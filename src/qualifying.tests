@@ -58,7 +58,7 @@ fn suspension_of(person: Someone, first: NearDay, length: Length) -> Suspension 
   Suspension { person_id: person.name, terms }
 }
 
-test "it agrees with a clerk who goes through the calendar a day at a time" (
+test "the roster agrees with a clerk who goes through the calendar a day at a time" (
   founded: NearDay,
   rows: List<(Someone, Someone, NearDay, Few)>,
   bans: Bans,

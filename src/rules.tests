@@ -135,7 +135,7 @@ test "no person or rig is given a name that reads like another's" {
   expect broken_by("head", db => db.rigs.put(each("spare", "new"), balance)) == alike
 }
 
-test "nor one that shows nothing, or that has a control character or reorders text" {
+test "no person or rig is given a name that shows nothing, has a control or reorders text" {
   unreadable = "no person or rig is given a name that can't be read as it's written"
   name: Text = each("\u{2800}", "D\ti", "\u{202e}iD")
   expect broken_by("head", db => give_name(edit db, "head", each("bo", "newcomer"), name))
@@ -276,7 +276,7 @@ fn broken_by_signing(lines: [Private<Event>]) -> Text? {
   })
 }
 
-test "a step adds one line to the history, which says what was done, by whom and when" {
+test "an entry's step adds one line to its history, which says what was done, by whom and when" {
   right = line_by("ann", :signed)
   expect broken_by_signing([right]) is none
   once = "every step in an entry's life is recorded, once"

@@ -8,7 +8,7 @@ test "gaps that overlap or touch make one break, in whatever order they come" {
   expect around(march(3), []) == [span(3, none)]
 }
 
-test "a gap can put off the first day, or leave no day at all" {
+test "a gap can put off the first qualified day, or leave no day at all" {
   expect around(march(3), [span(each(1, 3), 4)]) == [span(5, none)]
   expect around(march(3), [span(each(1, 3), none)]).is_empty()
 }

@@ -241,7 +241,7 @@ test "a reason that was typed for a strike doesn't undo someone else's" with sce
   })
 }
 
-test "nor does one for a reinstatement, even in a lab head's own second tab"
+test "a reason typed for a reinstatement doesn't undo another, even from one's own second tab"
     with scenarios, test_tabs {
   play(() => {
     (lab, id) = chain_of_three()
@@ -283,7 +283,7 @@ fn decide_elsewhere(lab: Lab, id: Str, edit decisions: List<Text>) {
 }
 
 // The page puts typing back after a reload or a return, which is another way to keep a reason.
-test "a press saves just a reason that was typed since the entry was last struck or reinstated"
+test "a strike's form saves just a reason typed since the entry was last struck or reinstated"
     with scenarios, test_tabs {
   set_time_limit(5m)
   play(() => {

@@ -275,7 +275,7 @@ test "the lab head previews a suspension, saves it, moves it and cancels it"
   })
 }
 
-test "a change that pushes both ways lists the entries that stop and those that start"
+test "moving a suspension lists both the entries that stop counting and those that start"
     with scenarios, test_tabs {
   play(() => {
     crew = new_crew()
@@ -291,7 +291,7 @@ test "a change that pushes both ways lists the entries that stop and those that 
   })
 }
 
-test "the dialog offers everyone, even on a retired rig, and says what's wrong with the terms"
+test "the Suspend dialog offers everyone, even on a retired rig, and explains wrong terms"
     with scenarios, test_tabs {
   play(() => {
     crew = new_crew()

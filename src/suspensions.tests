@@ -129,7 +129,7 @@ test "a suspension that changes nobody's days is still listed, and in its person
   })
 }
 
-test "only the lab head rules, with a reason and possible terms, and a refusal lists nothing"
+test "only the lab head suspends, with a reason and possible terms, and a refusal lists nothing"
     with scenarios {
   play(() => {
     crew = new_crew()

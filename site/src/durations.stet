@@ -57,7 +57,7 @@ expect read("1.33") == 80 and read(".25") == 15 and read("8") == 480
 expect read(each("", "two", "-1", "2:60", "1.5:30", "1:2:3", "99999999999999999999")) is none
 expect read("0 20") is none
 
-test "whatever is written can be read back" {
+test "every length of time that's written can be read back" {
   for minutes in 0..=1_440 { expect read(text(minutes)) == minutes }
 }
 

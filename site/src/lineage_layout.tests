@@ -13,7 +13,7 @@ test "a family has teachers and trainees of every generation, but no classmates"
 type Someone = Size where it < 9
 type RowCount = Int where 1 <= it <= 100
 
-test "nothing overlaps or leaves the picture, and each line joins its own two people" (
+test "no card overlaps or leaves the drawing, and each line joins its own two people" (
   pairs: List<(Someone, Someone)>,
   row_counts: [RowCount; 9],
 ) {

@@ -9,7 +9,7 @@ test "a name breaks after a space or a hyphen if it can, and else between whole 
   expect rows_within(4, "Rene\u{301}e") == ["Ren", "e\u{301}e"]
 }
 
-test "the rows make up the whole name, and each one fits" (name: Text) {
+test "a card's rows make up the whole name, and each one fits" (name: Text) {
   most = each(1, 3, 8)
   rows = rows_within(most, name)
   expect rows.join("") == name and rows.all(row => row.trim().char_count() <= most)
