@@ -81,6 +81,36 @@ test "the lab head sees what naming, moving or removing a founder would do, and 
   })
 }
 
+test "an entry and its rig say why hours stop counting when their founder is moved or taken off"
+    with scenarios, test_tabs {
+  play(() => {
+    lab = new_lab()
+    address = "/entries/{lab.train(lab.bo, lab.ann, 2, 600)}"
+    lab.set_founder(lab.ann, february(3))
+    tab = lab.head.open_tab(address)
+    expect tab.texts(css(".explanation"))
+      == ["Doesn't count It's signed, but Ann is only qualified on this rig from Feb 3, 2027."]
+
+    lab.set_founder(lab.ann, none)
+    tab.reload()
+    expect tab.texts(css(".explanation"))
+      == ["Doesn't count It's signed, but Ann isn't qualified on this rig."]
+
+    tab.visit("/rigs/{lab.rig_id}?show=corrections")
+    expect tab.is_visible(
+      "No hours on this rig can count until the lab head names a founding operator."
+    )
+    expect tab.texts(css(".deed"))[..2] == [
+      "Lab head took Ann off the founding operators",
+      "Lab head moved Ann's founding day to Feb 3, 2027",
+    ]
+    expect tab.texts(css(".corrections > li:nth-child(2) .shifts li")) == [
+      "Ann Delayed by 2 days, from Feb 1, 2027 to Feb 3, 2027",
+      "Bo Undone was qualified from Feb 3, 2027",
+    ]
+  })
+}
+
 test "a founder who had already earned the hours keeps their earlier day"
     with scenarios, test_tabs {
   play(() => {

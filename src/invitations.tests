@@ -1,11 +1,13 @@
 // Sending and withdrawing invitations, and what becomes of one whose sender stops being a lab head.
 import random
 import tasks
-import test_tabs
+import test_tabs { css }
 import server/scenarios { TestClient, anonymous, checkpoint, kill, start, wait }
 import ./account
-import ./lab { rows_of }
-import ./lab_accounts { accept, Dismissal, id_of, invite, invited, invitees, signed_in }
+import ./lab { new_lab, rows_of }
+import ./lab_accounts {
+  accept, Dismissal, id_of, invite, invited, invitees, mailed_code, signed_in,
+}
 import ./main { play }
 import ./people
 import ./reset
@@ -33,6 +35,18 @@ test "an invitation can be sent again, or withdrawn to free its name" with scena
     head.send(Server.people.invite("Ann", "ann@example.com", :member))
     expect head.send(Server.people.list()).map(it => it.email)
       == ["admin@example.com", "ann@example.com"]
+  })
+}
+
+test "an invitation's link expires after a week, and inviting them again sends one that works"
+    with scenarios {
+  play(() => {
+    code = invite(new_lab().head, "Ed")
+    wait(24h * 8)
+    head = signed_in("admin")
+    expect not accept(code)
+    expect invitees(head) == ["Ed"]
+    expect accept(invite(head, "Ed"))
   })
 }
 
@@ -79,6 +93,26 @@ test "disabling or demoting a lab head withdraws the invitations that they sent 
     expect accept(flos) and accept(hals)
     expect signed_in("gil").send(Server.account.me()).name == "Gil"
     expect is_sent_another_link("gil")
+  })
+}
+
+test "a link that an invitee asks for is still their sender's, and is withdrawn with the first"
+    with scenarios, test_tabs {
+  play(() => {
+    (head, (di, di_id)) = (new_lab().head, invited("di", :lab_head, shown_as: "Di"))
+    first = invite(di, "Ed")
+    wait(1h)
+    since = checkpoint()
+    anonymous().send(Server.reset.send_link("ed@example.com"))
+    second = mailed_code("ed", since)
+    expect second != first
+    tab = head.open_tab("/people")
+    expect rows_of(tab, "table").has("Ed | ed@example.com | Member | Invited | Di | ")
+
+    Dismissal.disabling.apply(head, di_id)
+    tab.reload()
+    expect tab.texts(css("tbody a")) == ["Ann", "Bo", "Cy", "Di", "Lab head"]
+    expect not accept(second) and not accept(first)
   })
 }
 

@@ -1,7 +1,7 @@
 import test_tabs { css }
 import server/scenarios
 import ./entries
-import ./lab { colleague, february, new_lab, rows_of }
+import ./lab { colleague, february, new_lab, rows_of, since }
 import ./lab_accounts { signed_in }
 import ./main { play }
 
@@ -68,6 +68,26 @@ test "a qualification on one rig counts for nothing on another" with scenarios, 
     tab = lab.bo.client.open_tab("/")
     expect tab.texts(css(".figure")) == ["5 h of 10 h", "0 h of 5 h"]
     expect tab.texts(css(".verdict")) == ["Doesn't count", "Counts"]
+  })
+}
+
+test "rigs are listed by name, and in a logbook by urgency, without another's unsigned hours"
+    with scenarios, test_tabs {
+  play(() => {
+    lab = new_lab()
+    _ = (lab.add_rig("anemometer"), lab.add_rig("Laser"))
+    (probe, old_fan, zephyr) = (lab.add_rig("Probe"), lab.add_rig("Old fan"), lab.add_rig("Zephyr"))
+    old_fan.edit_rig(it => { it.is_retired = true })
+    _ = (lab.train(lab.bo, lab.ann, 2, 600), probe.hand_in(lab.bo, lab.ann, 3, 60))
+    _ = zephyr.suspend(lab.bo, since(10, :further_notice))
+
+    (rigs, bos_page) = (css(".cards h2"), "/people/{lab.bo.id}")
+    expect lab.head.open_tab("/rigs").texts(rigs)
+      == ["anemometer", "Force balance", "Laser", "Probe", "Zephyr", "Old fan"]
+    expect lab.bo.client.open_tab("/").texts(rigs)
+      == ["Zephyr", "Probe", "Force balance", "anemometer", "Laser"]
+    expect lab.head.open_tab(bos_page).texts(rigs) == ["Zephyr", "Probe", "Force balance"]
+    expect lab.cy.client.open_tab(bos_page).texts(rigs) == ["Zephyr", "Force balance"]
   })
 }
 

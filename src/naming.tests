@@ -4,7 +4,8 @@ import test_tabs { css }
 import unicode
 import server/scenarios { checkpoint, kill, start, wait }
 import ./lab { Colleague, colleague, february, new_lab, rows_of }
-import ./lab_accounts { id_of, invited, signed_in }
+import ./lab_accounts { id_of, invite, invited, signed_in }
+import ./logbook
 import ./main { play }
 import ./people
 import ./records { RigName, UserName }
@@ -127,6 +128,32 @@ test "a founder whose invitation was withdrawn isn't taken for whoever gets thei
     expect rows_of(tab, ".operators")[1] == "Di (never joined) | Founder | Feb 2, 2027 | 0 h | "
     tab.visit("/entries/{waiting}")
     expect tab.texts(css(".explanation")) == ["Waiting Only Di (never joined) can sign it."]
+  })
+}
+
+test "a name that's freed twice is marked and then numbered, and a long one is cut to make room"
+    with scenarios {
+  (name, stem): (Text, Text) = each(
+    ("Di", "Di"),
+    ("x".repeat(100), "x".repeat(75)),
+    ("\u{e9}".repeat(100), "\u{e9}".repeat(37)),
+  )
+  play(() => {
+    head = new_lab().head
+    ids = ["first", "second"].map(mailbox => {
+      _ = invite(head, name, mailbox: mailbox)
+      id = id_of(head, mailbox)
+      head.send(Server.people.withdraw(id))
+      id
+    })
+
+    _ = invite(head, name, mailbox: "third")
+    marked: List<Text> = ["{stem} (never joined)", "{stem} (never joined) 2"]
+    expect ids.map(id => head.send(Server.logbook.of(id)).person.name) == marked
+    expect head.send(Server.renamings.list())
+        .reversed()
+        .map(it => (it.person.id, it.was, it.becomes, it.author.name))
+      == [(ids[0], name, marked[0], "Lab head"), (ids[1], name, marked[1], "Lab head")]
   })
 }
 

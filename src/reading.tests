@@ -53,6 +53,34 @@ test "a supervisor is warned of hours that won't count, and of a double" with sc
   })
 }
 
+test "an unsigned entry's page says what became of it, and whether it can be struck"
+    with scenarios, test_tabs {
+  play(() => {
+    lab = new_lab()
+    ids = [2, 3, 4, 5].map(day => lab.hand_in(lab.bo, lab.ann, day, 60))
+    lab.ann.client.send(Server.entries.give_back(ids[0], "Wrong day."))
+    lab.bo.client.send(Server.entries.withdraw(ids[1]))
+    _ = lab.bo.client.send(Server.entries.correct(ids[2], lab.hours(lab.ann, 4, 30)))
+    lab.strike(ids[3])
+
+    pages: List<(Text, List<Text>)> = [
+      ("Returned Ann sent it back unsigned.", ["History", "If this entry were struck"]),
+      ("Withdrawn Bo took it back.", ["History"]),
+      ("Replaced Bo handed in a corrected entry in its place.", ["History"]),
+      (
+        "Struck The lab head struck it out, so it counts for nothing.",
+        ["History", "If this entry were reinstated"],
+      ),
+    ]
+    for at, (explanation, sections) in pages {
+      tab = lab.head.open_tab("/entries/{ids[at]}")
+      expect tab.texts(css(".explanation")) == [explanation]
+      expect tab.texts(css("main h2")) == sections
+      tab.close()
+    }
+  })
+}
+
 test "an entry that doesn't count says when its supervisor was suspended"
     with scenarios, test_tabs {
   play(() => {
