@@ -107,4 +107,3 @@ blockquote { width: fit-content; max-width: 42rem; margin: 0; padding: .5rem .75
 .sign-in-again[open] { display: grid; gap: 1rem }
 .sign-in-again > .row { order: -1 }
 .sign-in-again::backdrop { background: var(--background) }
-fieldset[name=code] { display: contents }

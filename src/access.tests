@@ -3,7 +3,6 @@ import server/access_test { Customer }
 import server/request_search
 import server/scenarios { anonymous, Reply, TestClient }
 import server/two_worlds
-import ./account { joined }
 import ./calendar
 import ./entries { Hours }
 import ./founders
@@ -33,8 +32,8 @@ test "each route keeps users apart" with scenarios {
   ])
 }
 
-// This sends generated requests from everyone, and fails on a panic or a 500. Joining never saves
-// anything, since people have to be invited.
+// This sends generated requests from everyone, and fails on a panic or a 500. A call to join is
+// always refused, so it has no change to search for.
 test "no request breaks a rule" (seed: request_search.Seed) with scenarios {
   set_time_limit(5m)
   request_search.run(play, seed, set_up_users, except: ["POST /_calls/account/join"])
@@ -148,7 +147,7 @@ fn suspend_and_relent(lab: Lab, reason: Reason) -> Reply {
 // This is called for each of two groups of users, on one server. If the test can't make an export
 // work, it prints a line to add here.
 fn set_up_users(name: Str) -> Customer {
-  (signed_out, head) = (joined("old-{name}"), signed_in("admin"))
+  (signed_out, head) = (invited("old-{name}").0, signed_in("admin"))
   expect signed_out.post("/_calls/sign_out", "").status() == 204
   head.send(Server.people.invite("new-{name}", "new-{name}@example.com", :member))
   head.send(Server.people.set_role(invited("deputy-{name}").1, :lab_head))

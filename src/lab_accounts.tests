@@ -1,5 +1,8 @@
 // How the scenes get their people: by an invitation, its mailed link and a sign-in. Everyone's
 // address is at example.com, and their password is "a-password".
+//
+// `Server.FILE.NAME(…)` makes the call that the page would. A client's `send` sends it and returns
+// the result, or fails as it would on the page. `post_call` returns the whole reply.
 import test_tabs { BrowserTab }
 import server/scenarios {
   Checkpoint, TestClient, anonymous, as_user, becomes_true, checkpoint, last_as_reply,

@@ -1,15 +1,15 @@
 import calls
 import test_tabs { css, wait }
 import server/scenarios
-import ./account { joined }
+import ./account
 import ./entries { Hours }
 import ./lab { Lab, colleague, new_lab, rows_of }
-import ./lab_accounts { signed_in }
+import ./lab_accounts { invited, signed_in }
 import ./main { play }
 
 test "the lab head adds a rig, and a member's open page shows it" with scenarios, test_tabs {
   play(() => {
-    (office, bench) = (signed_in("admin").open_tab("/rigs"), joined("ann").open_tab("/rigs"))
+    (office, bench) = (signed_in("admin").open_tab("/rigs"), invited("ann").0.open_tab("/rigs"))
     expect bench.is_visible("The lab head hasn't added any rigs yet.")
     expect not bench.is_visible("Add a rig")
     office.click("Add a rig")
@@ -28,7 +28,7 @@ test "a member can't add a rig, and the lab head can" with scenarios {
   play(() => {
     head = signed_in("admin")
     details = RigDetails { name: "Force balance", description: "", required_hours: 10 }
-    expect joined("ann").send(Server.rigs.add(details)) fails e and e.kind is :forbidden
+    expect invited("ann").0.send(Server.rigs.add(details)) fails e and e.kind is :forbidden
     _ = head.send(Server.rigs.add(details))
   })
 }
