@@ -3,10 +3,8 @@ import calls
 import time
 import server/backend { Now, Password, Session, User }
 import ./access
-import ./records
+import ./records { UserName }
 import ./state { database, State }
-
-pub type UserName = records.UserName
 
 pub fn name_of(db: State, user_id: Str) -> Text { db.names.get(user_id) else "" }
 

@@ -66,7 +66,7 @@ fn listed(db: State, ledger: Ledger) -> ListedRig {
 
 export mutation add(_: Staff, edit db: State, edit tx: Tx, details: RigDetails) -> Text {
   id = tx.new_id()
-  check_new_name(db, id, details.name)
+  check_name(db, id, details.name)
   db.rigs.insert(id, rig_with(details, db.today(tx.now)))
   id
 }
@@ -80,7 +80,7 @@ export mutation update(
 ) -> RigDetails {
   saved = db.rigs.get(id) else fail calls.not_found("There's no such rig.")
   details = change.over(details_of(saved))
-  if details.name != saved.name { check_new_name(db, id, details.name) }
+  if details.name != saved.name { check_name(db, id, details.name) }
   if details.required_hours != saved.required_hours and db.has_signed_entries(id) {
     why = "Hours have been signed on this rig, so a new number would rewrite who was qualified."
     fail calls.invalid(
@@ -94,13 +94,13 @@ export mutation update(
   details
 }
 
-fn check_new_name(db: State, rig_id: Str, name: Str) {
-  if naming.fault(name) is some(why) { fail calls.invalid(why, field: "name") }
-  for (id, rig) in db.rigs.all().to_list() {
-    if id != rig_id and naming.key(rig.name) == naming.key(name) {
-      fail calls.invalid("There's already a rig with that name.", field: "name")
-    }
-  }
+fn check_name(db: State, rig_id: Str, name: Str) {
+  others = db.rigs.all().to_list().filter(((id, _)) => id != rig_id)
+  naming.check_new_name(
+    name,
+    others.map(it => Text(it.1.name)),
+    "There's already a rig with that name.",
+  )
 }
 
 fn details_of(rig: Rig) -> RigDetails {
