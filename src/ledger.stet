@@ -193,11 +193,7 @@ pub fn Ledger.suspensions_on(self, person_id: Str, day: time.Date) -> List<Text>
         and @is_in_force(it, day.day_number()))
   }
 
-  covering = @roster.covers.filter(cover => {
-    cover.suspension.person_id == person_id
-      and cover.days.first <= day <= (cover.days.last else day)
-  })
-
+  covering = @roster.covers.filter(cover => cover.suspends(person_id, day.day_number()))
   covering.map(cover => cover.id).sorted()
 }
 

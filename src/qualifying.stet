@@ -3,6 +3,7 @@
 part proofs/one_pass
 
 import time
+import ../share/day_spans
 import ./spans { has_day, last_of_all_days }
 import ./records { Minutes, Span, Suspension, Terms }
 
@@ -126,13 +127,14 @@ fn has_reached(first_days: FirstDays, person: Str, day: Int) -> Bool {
   day >= (first_days.get(person) else return false)
 }
 
+pub fn Cover.suspends(self, person: Str, day: Int) -> Bool {
+  @suspension.person_id == person and day_spans.includes(@days.first, @days.last, day)
+}
+
 pub fn Roster.is_suspended(self, person: Str, day: Int) -> Bool {
   claim result == is_covered(@covers, person, day)
 
-  @covers.any(cover => {
-    cover.suspension.person_id == person
-      and cover.days.first.day_number() <= day <= (cover.days.last?.day_number() else day)
-  })
+  @covers.any(cover => cover.suspends(person, day))
 }
 
 pub fn Roster.is_qualified(self, person: Str, day: Int) -> Bool {

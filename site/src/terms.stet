@@ -1,6 +1,7 @@
 // How a suspension is put into words.
 import locale
 import time
+import ../../share/day_spans
 import ../../src/records { Lasting, Terms }
 import ../../src/standings { ShownSuspension }
 import ./durations
@@ -18,7 +19,7 @@ fn lasting_text(lasting: Lasting) -> Text {
 }
 
 pub fn is_in_force(it: ShownSuspension, day: time.Date) -> Bool {
-  it.days.first <= day <= (it.days.last else day)
+  day_spans.includes(it.days.first, it.days.last, day.day_number())
 }
 
 // What's left of a suspension that's in force. A refresher that's done has a last day.
