@@ -6,13 +6,13 @@ import ../../src/entries
 import ../../src/reading { FullEntry }
 import ../../src/shown { EntryRow }
 import ./durations
-import ./parts
+import ./why_void
 
 // What's odd about an entry that's waiting.
 pub view Cautions(entry: FullEntry) {
   row = entry.row
 
-  if why_void(entry) is some(why) {
+  if why_void.of_entry(entry) is some(why) {
     <p class="alert warning">
       "{why} As the log stands, these hours won't count even once they're signed."
     </p>
@@ -20,11 +20,6 @@ pub view Cautions(entry: FullEntry) {
   if not entry.same_day.is_empty() {
     <p class="alert">"{row.trainee.name} also has {same_day_text(entry)} on this rig that day."</p>
   }
-}
-
-pub fn why_void(entry: FullEntry) -> Text? {
-  FullEntry { row, supervisor_qualified_from, was_supervisor_suspended, .. } = entry
-  parts.why_void(row.supervisor.name, supervisor_qualified_from, was_supervisor_suspended, row.day)
 }
 
 fn same_day_text(entry: FullEntry) -> Text {

@@ -14,6 +14,7 @@ import ./layout { Shell }
 import ./parts { PersonLink, VerdictBadge }
 import ./renaming_list { RenamingList }
 import ./strike_section { StrikeSection }
+import ./why_void
 
 view EntryScreen(id: Text) at "/entries/{id}" in Shell {
   live entry = await Server.reading.entry(id)
@@ -67,7 +68,7 @@ fn explain(entry: FullEntry) -> Text {
   (row, supervisor) = (entry.row, entry.row.supervisor.name)
   match row.verdict {
     :counts => "{supervisor} signed it, and was qualified on the day worked."
-    :void => "It's signed, but {deciding.why_void(entry) else ""}"
+    :void => "It's signed, but {why_void.of_entry(entry) else ""}"
     :waiting => "Only {supervisor} can sign it."
     :returned => "{supervisor} sent it back unsigned."
     :withdrawn => "{row.trainee.name} took it back."

@@ -3,17 +3,16 @@ import calls
 import time
 import widgets/dialog
 import ../../src/founders { FounderPreview }
-import ../../src/people { AccountStatus }
+import ../../src/people
 import ../../src/rigs { ListedRig }
 import ./impact_view { ImpactView }
 import ./layout { Field }
+import ./person_options { PersonOption, PersonOptions }
 
 pub view FounderDialog(rig: ListedRig, today: time.Date, on.close) {
   live accounts = Server.people.list()
   live founding = rig.standings.filter(it => it.founder_since is not none)
-  live others = (@accounts else [])
-    .filter(person => not @founding.any(it => it.person.id == person.id))
-    .sorted_by(person => (person.is_me, person.name.lower_ascii()))
+  live others = (@accounts else []).filter(person => not @founding.any(it => it.person.id == person.id))
   var person_id = ""
   var since: time.Date? = today
   var is_removing = false
@@ -37,13 +36,11 @@ pub view FounderDialog(rig: ListedRig, today: time.Date, on.close) {
             <optgroup label="Already founders">
               for it in @founding key it.person.id {
                 account = (@accounts else []).first_where(person => person.id == it.person.id)
-                <option value={it.person.id}>{label(it.person.name, account?.status)}</option>
+                <PersonOption id={it.person.id} name={it.person.name} status={account?.status}/>
               }
             </optgroup>
           }
-          for person in @others {
-            <option value={person.id}>{label(person.name, person.status)}</option>
-          }
+          <PersonOptions accounts={@others}/>
         </select>
       </label>
       <Field label="Qualified from" type="date" value={edit @since} disabled={@is_removing}/>
@@ -60,11 +57,6 @@ pub view FounderDialog(rig: ListedRig, today: time.Date, on.close) {
       }
     </div>
   </dialog.Dialog>
-}
-
-// A founder whose invitation was withdrawn has no account.
-pub fn label(name: Str, status: AccountStatus?) -> Text {
-  if status == :disabled { "{name} (disabled)" } else { name }
 }
 
 view Proposal(rig_id: Text, person_id: Text, since: time.Date?, on.close) {

@@ -12,8 +12,7 @@ import ../../src/rigs { ListedRig }
 import ../../src/shown { Named }
 import ./durations
 import ./layout { Field, Shell }
-import ./parts
-import ./standing
+import ./why_void
 
 // `rig` is the id of the rig to start with.
 view HandInScreen(rig: Text = "") at "/hand-in" in Shell {
@@ -150,8 +149,8 @@ view SupervisorField(
   day: time.Date,
   edit chosen_id: Text,
 ) {
-  live qualified = colleagues.filter(person => why_void(person, rig, day) is none)
-  live others = colleagues.filter(person => why_void(person, rig, day) is not none)
+  live qualified = colleagues.filter(person => why_void.under(person, rig, day) is none)
+  live others = colleagues.filter(person => why_void.under(person, rig, day) is not none)
 
   <div>
     <label>
@@ -168,7 +167,7 @@ view SupervisorField(
   </div>
   if @others.first_where(person => person.id == @chosen_id) is some(chosen) {
     <p class="alert warning" role="status">
-      "{why_void(chosen, rig, day) else ""} You can hand these hours in, but they'll only count if {chosen.name} turns out to have been qualified that day."
+      "{why_void.under(chosen, rig, day) else ""} You can hand these hours in, but they'll only count if {chosen.name} turns out to have been qualified that day."
     </p>
   }
 }
@@ -179,12 +178,4 @@ view PeopleOptions(label: Str, people: List<Named>) {
       for person in people { <option value={person.id}>{person.name}</option> }
     </optgroup>
   }
-}
-
-fn why_void(person: Named, rig: ListedRig?, day: time.Date) -> Text? {
-  chosen = try rig
-  it = chosen.standings.first_where(other => other.person.id == person.id)
-    else return parts.why_void(person.name, none, false, day)
-
-  parts.why_void(person.name, it.qualified_from, standing.is_suspended(day, it), day)
 }

@@ -109,16 +109,13 @@ view RigScreen(id: Text, edit show: Part = :operators) at "/rigs/{id}" in Shell 
 }
 
 view RigFigures(rig: ListedRig, today: time.Date) {
-  live supervisors = rig.standings.count(it => standing.may_supervise(today, it))
+  live headcount = standing.headcount(today, rig.standings)
   live void_minutes = rig.standings.sum(it => it.void_minutes)
 
   <dl class="stats">
     <div><dt>"To qualify"</dt><dd>"{rig.details.required_hours} h"</dd></div>
-    <div><dt>"Qualified today"</dt><dd>"{@supervisors}"</dd></div>
-    <div>
-      <dt>"In training"</dt>
-      <dd>"{rig.standings.count(it => standing.is_in_training(today, it))}"</dd>
-    </div>
+    <div><dt>"Qualified today"</dt><dd>"{@headcount.qualified}"</dd></div>
+    <div><dt>"In training"</dt><dd>"{@headcount.in_training}"</dd></div>
     <div>
       <dt>"Hours that count"</dt>
       <dd>{durations.text(rig.standings.sum(it => it.counted_minutes))}</dd>

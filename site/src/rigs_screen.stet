@@ -44,8 +44,7 @@ view RigsScreen(edit day: time.Date? = none) at "/rigs" in Shell {
 }
 
 view RigCard(rig: ListedRig, today: time.Date) {
-  live qualified = rig.standings.count(it => standing.may_supervise(today, it))
-  live training = rig.standings.count(it => standing.is_in_training(today, it))
+  live headcount = standing.headcount(today, rig.standings)
 
   <li class="card stack rig-card">
     <div class="row">
@@ -58,7 +57,7 @@ view RigCard(rig: ListedRig, today: time.Date) {
     </div>
     <p class="muted">{rig.details.description}</p>
     <p class="tally">
-      "{rig.details.required_hours} h to qualify · {@qualified} qualified · {@training} in training"
+      "{rig.details.required_hours} h to qualify · {@headcount.qualified} qualified · {@headcount.in_training} in training"
     </p>
   </li>
 }

@@ -28,8 +28,14 @@ pub fn is_suspended(day: time.Date, standing: Standing) -> Bool {
   standing.suspensions.any(it => terms.is_in_force(it, day))
 }
 
-pub fn is_in_training(day: time.Date, standing: Standing) -> Bool {
-  standing.is_enrolled and stage_on(day, standing) is :training
+// Someone who's suspended, or is qualified from tomorrow, is in neither count.
+pub data Headcount { qualified: Int, in_training: Int }
+
+pub fn headcount(today: time.Date, standings: [Standing]) -> Headcount {
+  Headcount {
+    qualified: standings.count(it => may_supervise(today, it)),
+    in_training: standings.count(it => it.is_enrolled and stage_on(today, it) is :training),
+  }
 }
 
 // What's left of each suspension that covers today, with the longest first.

@@ -7,9 +7,9 @@ import ../../src/records { Lasting, RefresherHours, Terms }
 import ../../src/shown { Named }
 import ../../src/standings { ShownSuspension }
 import ../../src/suspensions { SuspensionPreview }
-import ./founder_dialog
 import ./impact_view { ImpactView }
 import ./layout { Field }
+import ./person_options { PersonOptions }
 import ./terms
 
 table Kind       | label: Str {
@@ -72,9 +72,7 @@ pub view NewSuspensionDialog(rig_id: Text, today: time.Date, on.close) {
         "Person"
         <select value={edit @person_id} autofocus>
           <option value="">"Choose someone"</option>
-          for person in (@accounts else []).sorted_by(it => (it.is_me, it.name.lower_ascii())) {
-            <option value={person.id}>{founder_dialog.label(person.name, person.status)}</option>
-          }
+          <PersonOptions accounts={@accounts else []}/>
         </select>
       </label>
       <TermsFields entered={edit @entered}/>
