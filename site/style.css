@@ -84,7 +84,7 @@ blockquote { width: fit-content; max-width: 42rem; margin: 0; padding: .5rem .75
 .person.delayed { --fill: var(--warning-soft); --edge: var(--warning); --name: var(--foreground); --caption: var(--warning); --detail: var(--muted-foreground) }
 .person.undone { --fill: var(--destructive-soft); --edge: var(--destructive); --name: var(--foreground); --caption: var(--destructive); --detail: var(--muted-foreground) }
 .person .box { fill: var(--fill); stroke: var(--edge); stroke-width: 1.25 }
-/* lineage.stet measures names at this size and weight. */
+/* name_rows.stet measures names at this size and weight. */
 .person .name { fill: var(--name); font-size: 16px; font-weight: 600 }
 .person .caption { fill: var(--detail); font-size: 12.5px }
 .person .name + .caption { fill: var(--caption) }

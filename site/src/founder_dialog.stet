@@ -12,7 +12,8 @@ import ./person_options { PersonOption, PersonOptions }
 pub view FounderDialog(rig: ListedRig, today: time.Date, on.close) {
   live accounts = Server.people.list()
   live founding = rig.standings.filter(it => it.founder_since is not none)
-  live others = (@accounts else []).filter(person => not @founding.any(it => it.person.id == person.id))
+  live others =
+    (@accounts else []).filter(person => not @founding.any(it => it.person.id == person.id))
   var person_id = ""
   var since: time.Date? = today
   var is_removing = false

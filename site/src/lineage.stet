@@ -1,6 +1,4 @@
 // The drawing of who trained whom. Each line is as thick as the teacher's share of the hours.
-import browser
-import locale
 import router
 import time
 import extra/zoomable { Zoomable }
@@ -8,6 +6,8 @@ import ../../src/impact { ShownShift }
 import ../../src/rigs { ListedRig }
 import ../../src/shown { EntryRow }
 import ../../src/standings { Standing }
+import ./captions { Captions }
+import ./consequences
 import ./durations
 import ./lineage_layout { Card, card_width, label_width, Layout, Lesson, Line, row_pitch }
 import ./name_rows { Row }
@@ -55,7 +55,7 @@ pub view Lineage(
   task wrap_names {
     restart on @names
 
-    @wrapped = rows_by_name(@names)
+    @wrapped = name_rows.measure(@names, inner_width)
   }
 
   <Zoomable
@@ -79,14 +79,15 @@ pub view Lineage(
       }
       for at, it in @people key it.person.id {
         shift: read ShownShift? = shifts.first_where(moved => moved.person.id == it.person.id)
+        effect = shift.map(moved => consequences.effect_of(moved))
         <g
           role="link"
           tabindex="0"
           on.click={router.push("/people/{it.person.id}")}
           on.keydown.enter={router.push("/people/{it.person.id}")}
           class="person {standing.stage_on(today, it).name}"
-          class.undone={shift is some(moved) and moved.becomes.is_empty()}
-          class.delayed={shift is some(moved) and not moved.becomes.is_empty()}
+          class.undone={effect == :undone}
+          class.delayed={effect is some(:delayed | :interrupted)}
           class.faded={@family is some(family) and not family.has(at)}
           on.pointerenter={@pointed_id = it.person.id}
           on.pointerleave={@pointed_id = ""}
@@ -97,31 +98,16 @@ pub view Lineage(
             card={@layout.cards[at]}
             it={it}
             rows={@rows[at]}
-            caption={
-              shift.map(moved => fate(moved))
-                else standing.summary(today, it, rig.details.required_hours)
+            words={
+              shift.map(moved => captions.of_strike(moved))
+                else captions.of_standing(today, it, rig.details.required_hours)
             }
-            detail={if shift is none { standing.outlooks(today, it).first() } else { none }}
             required_hours={rig.details.required_hours}
           />
         </g>
       }
     </svg>
   </Zoomable>
-}
-
-// Only the browser knows how wide a name is in the reader's fonts. The size and the weight here
-// are those of `.person .name` in style.css.
-fn rows_by_name(names: [Text]) -> Map<Text, List<Row>> {
-  pen = OffscreenCanvas(1, 1).get_context("2d") else panic("a new canvas has a 2D context")
-  pen.font = "600 16px {window.get_computed_style(document.body).get_property_value("font-family")}"
-  Map.of(
-    names,
-    name => (
-      name,
-      name_rows.wrap(name, text => pen.measure_text(text.trim()).width <= F64(inner_width)),
-    ),
-  )
 }
 
 // The whole drawing shrinks to fit its frame, so a larger one has to zoom further. This gets back
@@ -133,16 +119,6 @@ fn is_part_of(entry: EntryRow, teacher: Standing, trainee: Standing) -> Bool {
   entry.supervisor.id == teacher.person.id
     and entry.trainee.id == trainee.person.id
     and not (trainee.qualified_from is some(first) and first <= entry.day)
-}
-
-// A strike that takes days away, and leaves the first, has prolonged a suspension.
-fn fate(shift: ShownShift) -> Text {
-  day = shift.becomes.first()?.first else return "No longer qualified"
-  if day == shift.was.first()?.first {
-    "Suspended for longer"
-  } else {
-    "Delayed to {locale.date(day)}"
-  }
 }
 
 view Stream(line: Line, layout: Layout, required_hours: Int, description: Text, ...g) {
@@ -175,16 +151,9 @@ fn path_of(line: Line, layout: Layout) -> Text {
   path
 }
 
-view PersonCard(
-  card: Card,
-  it: Standing,
-  rows: List<Row>,
-  caption: Text,
-  detail: Text?,
-  required_hours: Int,
-) {
+view PersonCard(card: Card, it: Standing, rows: List<Row>, words: Captions, required_hours: Int) {
   live extra_height = (rows.size - 1) * row_pitch
-  live middle = (card.height + @extra_height) / 2 - if detail is none { 0 } else { 7 }
+  live middle = (card.height + @extra_height) / 2 - if words.second is none { 0 } else { 7 }
 
   <g transform="translate({card.left()} {card.top})">
     <rect class="box" width="{card_width}" height="{card.height}" rx="8"/>
@@ -200,8 +169,8 @@ view PersonCard(
         </tspan>
       }
     </text>
-    <text class="caption" x="12" y="{@middle + 13}">{caption}</text>
-    if detail is some(text) {
+    <text class="caption" x="12" y="{@middle + 13}">{words.first}</text>
+    if words.second is some(text) {
       <text class="caption" x="12" y="{@middle + 29}">{text}</text>
     } else if standing.minutes_to_go(it, required_hours) > 0 {
       y = card.height - 9

@@ -1,8 +1,20 @@
 // Breaks a name into the rows of its card, since text in a drawing doesn't wrap.
+import browser
 import unicode
 
 // A row is only too wide if it's a single character.
 pub data Row { text: Text, is_too_wide: Bool = false }
+
+// Only the browser knows how wide a name is in the reader's fonts. The size and the weight here
+// are those of `.person .name` in style.css.
+pub fn measure(names: [Text], width: Int) -> Map<Text, List<Row>> {
+  pen = OffscreenCanvas(1, 1).get_context("2d") else panic("a new canvas has a 2D context")
+  pen.font = "600 16px {window.get_computed_style(document.body).get_property_value("font-family")}"
+  Map.of(
+    names,
+    name => (name, wrap(name, text => pen.measure_text(text.trim()).width <= F64(width))),
+  )
+}
 
 // A row keeps the space that ends it, so together they still read as the name.
 pub fn wrap(name: Str, fits: fn(Str) -> Bool) -> List<Row> {

@@ -10,5 +10,7 @@ pub view PersonOptions(accounts: List<Person>) {
 
 // A founder whose invitation was withdrawn has no account, and so no status.
 pub view PersonOption(id: Text, name: Text, status: AccountStatus?) {
-  <option value={id}>{if status == :disabled { "{name} (disabled)" } else { name }}</option>
+  <option value={id}>
+    {if status == :disabled { "{name} (disabled)" } else { name }}
+  </option>
 }
