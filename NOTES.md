@@ -6,7 +6,10 @@ A **correction** is always a lab head's: striking or reinstating a signed entry,
 
 ## Rules that must always hold
 
+A name after a rule is its check on each change. It's a function in src/rules.stet, under the same heading, and `State.rules` in src/state.stet runs it under that name. For the other rules, it's the type or the file to start at.
+
 ### Counting
+These are in src/ledger.stet, and what follows from them is in src/proofs/.
 - Hours count only if they're signed, aren't struck, and their signer was qualified on that rig on the day worked, and so wasn't suspended.
 - A person is qualified on a rig on a given day if none of their suspensions there covers it, and they were a founding operator by then or their counted hours from earlier days reach what the rig requires. There's no other way, so every qualification goes back to a founding operator.
 - A suspension covers the days from its first: through its last day, through the day worked that completes its refresher, or until further notice. Refresher hours are the person's counted hours on that rig from after its first day. A cancelled one covers no day.
@@ -14,45 +17,49 @@ A **correction** is always a lab head's: striking or reinstating a signed entry,
 - Striking an entry carries through every later generation of trainees. It never qualifies anyone sooner, never ends a suspension sooner, and changes nobody's standing on or before the day worked.
 
 ### The lab and its rigs
-- Only a lab head adds or changes a rig, a founder or a suspension, or sets the time zone.
-- No rig is ever removed, and nor is anyone who is named in the log.
-- No entry or founder is given a day that hasn't come, nor a suspension such a first day. A suspension's last day is never before its first.
-- A rig's required hours never change once an entry on it has been signed, even if every signed entry is now struck.
+- Only a lab head adds or changes a rig, a founder or a suspension, or sets the time zone. `only_head_sets_up`
+- No rig is ever removed, and nor is anyone who is named in the log. `people_and_rigs_stay`, and `State.invariants`
+- No entry or founder is given a day that hasn't come, nor a suspension such a first day. `days_have_come`
+- A rig's required hours never change once an entry on it has been signed, even if every signed entry is now struck. `required_hours_stay`
+- A suspension's last day is never before its first. `Terms` in src/records.stet
 
 ### Entries
-- Nobody supervises themselves.
-- People hand in only their own hours, and every entry starts unsigned.
-- What an entry says never changes, and no entry is ever deleted.
-- Only the named supervisor can sign or return an entry, and a lab head can't do it for them. Only its trainee can withdraw or replace it, and only until it's signed. None of that happens while it's struck.
-- Only a lab head can strike an entry, or reinstate one.
-- A replaced entry has exactly one replacement, which is a new entry of the same trainee's.
-- Nobody has more than 24 hours standing on one day, even by a reinstatement.
+- Nobody supervises themselves. `Work` in src/records.stet
+- People hand in only their own hours, and every entry starts unsigned. `entries_start_unsigned`
+- What an entry says never changes, and no entry is ever deleted. `entries_say_the_same`
+- Only the named supervisor can sign or return an entry, and a lab head can't do it for them. Only its trainee can withdraw or replace it, and only until it's signed. None of that happens while it's struck. `only_its_people_move_it`
+- Only a lab head can strike an entry, or reinstate one. `only_head_strikes`
+- A replaced entry has exactly one replacement, which is a new entry of the same trainee's. `replacements_are_one_for_one`
+- Nobody has more than 24 hours standing on one day, even by a reinstatement. `hours_fit_in_the_day`
 
 ### Retired rigs
-- Retiring a rig records the lab's day, which its page shows. Other edits leave that alone, bringing the rig back clears it, and retiring it again records the new one.
-- A retired rig takes no new hours, apart from the replacement of an entry that's already on it.
-- No replacement on a retired rig moves work forward to a day after its retirement, or forward at all if that day isn't known.
+- Retiring a rig records the lab's day, which its page shows. Other edits leave that alone, bringing the rig back clears it, and retiring it again records the new one. `retirements_are_dated`
+- A retired rig takes no new hours, apart from the replacement of an entry that's already on it. `retired_rigs_rest`
+- No replacement on a retired rig moves work forward to a day after its retirement, or forward at all if that day isn't known. `work_stays_before_retirement`
 
 ### An entry's history
-- Every step in an entry's life is recorded once, with who took it and when, and the record is never changed.
-- A reason that was typed for a strike is never saved with a reinstatement, or the reverse.
+- No line of an entry's history is ever changed or removed. `history_is_fixed`
+- Every step in an entry's life is recorded once, with who took it and when, in a line that belongs to its trainee. `steps_are_recorded`, `lines_name_the_step`, `lines_name_the_author`, `lines_are_the_trainees`
+- A reason that was typed for a strike is never saved with a reinstatement, or the reverse. src/striking.stet and site/src/strike_section.stet
 
 ### A lab head's corrections
-- Each correction is listed exactly once on its rig, with who made it and when, and is never changed or removed there. Nothing else is listed. A suspension never moves to another person or rig.
-- Making, changing or cancelling a suspension needs a reason, which is never changed or removed.
-- A preview lists everyone whose qualified days would change at all. The correction does just what its preview showed, and is listed with those changes. If the consequences have changed since, it's refused.
+- Each correction is listed exactly once on its rig, and is never changed or removed there. `corrections_are_fixed`, `strikes_are_listed`, `foundings_are_listed`, `rulings_are_listed`, `corrections_are_listed_once`
+- The list says what was done, by whom and when, and has nothing else. A suspension never moves to another person or rig. `corrections_are_true`
+- Making, changing or cancelling a suspension, which the code calls a ruling, needs a reason. That's never changed or removed. `reasons_are_fixed`, `rulings_have_reasons`
+- A preview lists everyone whose qualified days would change at all. The correction does just what its preview showed, and is listed with those changes. If the consequences have changed since, it's refused. src/impact.stet
 
 ### Names
-- Only a lab head sets the name that someone goes by.
-- Nobody's name changes without exactly one record of it, which is never changed or removed. It has the old name, the new one, who changed it and when.
-- No person or rig is given a name that shows nothing, or that has a control character, such as a tab, or one that reorders text, which includes the left-to-right and right-to-left marks.
-- No person or rig is given a name that another has, whatever its capitals, spacing or invisible characters.
+- Only a lab head sets the name that someone goes by. `only_head_names`
+- Nobody's name changes without exactly one record of it, which is never changed or removed. It has the old name, the new one, who changed it and when. `renamings_are_fixed`, `renamings_are_recorded`, `renamings_are_true`
+- No person or rig is given a name that shows nothing, or that has a control character, such as a tab, or one that reorders text, which includes the left-to-right and right-to-left marks. `new_names_are_readable`
+- No person or rig is given a name that another has, whatever its capitals, spacing or invisible characters. `new_names_are_distinct`
 
 ### Invitations
-- People join only by a lab head's invitation.
-- Nobody joins by an invitation whose recorded sender has since been disabled or demoted. An earlier release's has no recorded sender, and an upgrade doesn't withdraw it, even if whoever sent it was already disabled or demoted. It's withdrawn when any lab head who has joined is next disabled or demoted.
+- People join only by a lab head's invitation. src/invitations.stet
+- Nobody joins by an invitation whose recorded sender has since been disabled or demoted. An earlier release's has no recorded sender, and an upgrade doesn't withdraw it, even if whoever sent it was already disabled or demoted. It's withdrawn when any lab head who has joined is next disabled or demoted. `invitations_have_senders`
 
 ### Who sees what
+These are in src/access.stet, apart from the last, which is in src/people.stet.
 - A visitor sees nothing.
 - Every member sees the rigs, who is qualified, who trained whom, the corrections, and the people, day and hours of every entry that has been signed.
 - An entry that was never signed is seen only by its trainee, its supervisor and lab heads. So is all that's written on any entry: the trainee's note, and the reason for a return, a strike or a reinstatement.
@@ -61,6 +68,7 @@ A **correction** is always a lab head's: striking or reinstating a signed entry,
 - Only lab heads see email addresses.
 
 ### The spreadsheet
+These are in src/log_sheet.stet.
 - Each row's status is the one on that entry's page.
 - Whatever people typed, an entry is one row, and no cell runs as a formula.
 - It tells its reader nothing that the pages keep from them, even when an entry was signed.

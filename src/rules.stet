@@ -1,5 +1,6 @@
-// What each rule in `State.rules` means. Each function says whether a change from `before` to
-// `after` keeps its rule.
+// What each rule in `State.rules` means. Each `pub` function says whether a change from `before` to
+// `after` keeps its rule. NOTES.md gives its name beside that rule, under the same heading.
+import server/private_rows
 import server/saved_state { Tx }
 import ../share/limits { minutes_in_a_day }
 import ./naming
@@ -9,70 +10,7 @@ import ./state { State }
 
 fn is_lab_head(tx: Tx) -> Bool { tx.role >= Role.lab_head.rank() }
 
-// ## The lab
-
-pub fn only_head_names(before: State, after: State, tx: Tx) -> Bool {
-  // A new account may come with its name, as the first lab head's does.
-  is_lab_head(tx) or after.names.all_changes(before.names, (id, old_name, _) => {
-    id == tx.user_id and old_name is none
-  })
-}
-
-// A first name isn't a change.
-pub fn renamings_are_recorded(before: State, after: State) -> Bool {
-  after.names.all_changes(before.names, (id, old_name, new_name) => {
-    if old_name is none or new_name is none { return true }
-    after.renamings.count_under(id) == before.renamings.count_under(id) + 1
-  })
-}
-
-pub fn renamings_are_true(before: State, after: State, tx: Tx) -> Bool {
-  after.renamings.all_changes(before.renamings, ((person_id, _), _, added) => {
-    renaming = added else return true
-    renaming.was != renaming.becomes
-      and renaming.was == before.names.get(person_id)
-      and renaming.becomes == after.names.get(person_id)
-      and renaming.author_id == tx.user_id
-      and renaming.at == tx.now
-  })
-}
-
-pub fn new_names_are_readable(before: State, after: State) -> Bool {
-  after.names.all_new_values(before.names, name => name, name => naming.fault(name) is none)
-    and after.rigs.all_new_values(before.rigs, rig => rig.name, name => naming.fault(name) is none)
-}
-
-// This takes in everyone whom the log can mention, whether or not they still have an account.
-pub fn new_names_are_distinct(before: State, after: State) -> Bool {
-  people_differ = after.names.all_new_values(
-    before.names,
-    name => name,
-    name => {
-      after.names.all().values().count(other => naming.key(other) == naming.key(name)) == 1
-    },
-  )
-
-  people_differ
-    and after.rigs.all_new_values(
-      before.rigs,
-      rig => rig.name,
-      name => {
-        after.rigs.all().values().count(other => naming.key(other.name) == naming.key(name)) == 1
-      },
-    )
-}
-
-// Only someone whom an earlier release invited may have no sender.
-pub fn invitations_have_senders(before: State, after: State, tx: Tx) -> Bool {
-  tx.members.list().items.all(member => {
-    if not member.invited { return true }
-    sender_id = after.senders.get(member.id)
-      else return before.names.has(member.id) and not before.senders.has(member.id)
-    tx.members.get(sender_id) is some(sender)
-      and sender.role >= Role.lab_head.rank()
-      and not sender.disabled
-  })
-}
+// ## The lab and its rigs
 
 pub fn only_head_sets_up(before: State, after: State, tx: Tx) -> Bool {
   is_unchanged = after.zone == before.zone
@@ -88,19 +26,21 @@ pub fn people_and_rigs_stay(before: State, after: State) -> Bool {
     and after.rigs.all_changes(before.rigs, (_, _, rig) => rig is not none)
 }
 
+pub fn days_have_come(before: State, after: State, tx: Tx) -> Bool {
+  today = after.today(tx.now)
+  after.entries.all_new_values(before.entries, entry => entry.work.day, day => day <= today)
+    and after.founders.all_new_values(before.founders, since => since, since => since <= today)
+    and after.suspensions.all_new_values(
+      before.suspensions,
+      it => it.terms.first_day,
+      day => day <= today,
+    )
+}
+
 pub fn required_hours_stay(before: State, after: State) -> Bool {
   after.rigs.all_changes(before.rigs, (id, old_rig, new_rig) => {
     was = old_rig else return true
     new_rig?.required_hours == was.required_hours or not after.has_signed_entries(id)
-  })
-}
-
-pub fn retirements_are_dated(before: State, after: State, tx: Tx) -> Bool {
-  after.rigs.all_changes(before.rigs, (_, old_rig, new_rig) => {
-    rig = new_rig else return true
-    if not rig.is_retired { return rig.retired_on is none }
-    if old_rig is some(was) and was.is_retired { return rig.retired_on == was.retired_on }
-    rig.retired_on == after.today(tx.now)
   })
 }
 
@@ -143,38 +83,6 @@ pub fn only_head_strikes(before: State, after: State, tx: Tx) -> Bool {
   })
 }
 
-pub fn days_have_come(before: State, after: State, tx: Tx) -> Bool {
-  today = after.today(tx.now)
-  after.entries.all_new_values(before.entries, entry => entry.work.day, day => day <= today)
-    and after.founders.all_new_values(before.founders, since => since, since => since <= today)
-    and after.suspensions.all_new_values(
-      before.suspensions,
-      it => it.terms.first_day,
-      day => day <= today,
-    )
-}
-
-// An entry that's already on a retired rig can still be corrected.
-pub fn retired_rigs_rest(before: State, after: State) -> Bool {
-  after.entries.all_changes(before.entries, (_, old_entry, new_entry) => {
-    (none, some(entry)) = (old_entry, new_entry) else return true
-    if after.rigs.get(entry.work.rig_id)?.is_retired != true { return true }
-    entry.corrects_id is some(id) and before.entries.get(id)?.work.rig_id == entry.work.rig_id
-  })
-}
-
-// If the day of retirement isn't known, any later day might be after it.
-pub fn work_stays_before_retirement(before: State, after: State) -> Bool {
-  after.entries.all_changes(before.entries, (_, old_entry, new_entry) => {
-    (none, some(entry)) = (old_entry, new_entry) else return true
-    rig = after.rigs.get(entry.work.rig_id) else return true
-    earlier = before.entries.get(entry.corrects_id else return true) else return true
-    moves_forward = entry.work.day > earlier.work.day
-    not (rig.is_retired and moves_forward)
-      or (rig.retired_on is some(last) and entry.work.day <= last)
-  })
-}
-
 // Otherwise "a correction" would be a way to add any number of entries to a retired rig.
 pub fn replacements_are_one_for_one(before: State, after: State) -> Bool {
   after.entries.all_changes(before.entries, (id, old_entry, new_entry) => {
@@ -212,13 +120,42 @@ pub fn hours_fit_in_the_day(before: State, after: State) -> Bool {
   )
 }
 
-// ## The record
+// ## Retired rigs
+
+pub fn retirements_are_dated(before: State, after: State, tx: Tx) -> Bool {
+  after.rigs.all_changes(before.rigs, (_, old_rig, new_rig) => {
+    rig = new_rig else return true
+    if not rig.is_retired { return rig.retired_on is none }
+    if old_rig is some(was) and was.is_retired { return rig.retired_on == was.retired_on }
+    rig.retired_on == after.today(tx.now)
+  })
+}
+
+// An entry that's already on a retired rig can still be corrected.
+pub fn retired_rigs_rest(before: State, after: State) -> Bool {
+  after.entries.all_changes(before.entries, (_, old_entry, new_entry) => {
+    (none, some(entry)) = (old_entry, new_entry) else return true
+    if after.rigs.get(entry.work.rig_id)?.is_retired != true { return true }
+    entry.corrects_id is some(id) and before.entries.get(id)?.work.rig_id == entry.work.rig_id
+  })
+}
+
+// If the day of retirement isn't known, any later day might be after it.
+pub fn work_stays_before_retirement(before: State, after: State) -> Bool {
+  after.entries.all_changes(before.entries, (_, old_entry, new_entry) => {
+    (none, some(entry)) = (old_entry, new_entry) else return true
+    rig = after.rigs.get(entry.work.rig_id) else return true
+    earlier = before.entries.get(entry.corrects_id else return true) else return true
+    moves_forward = entry.work.day > earlier.work.day
+    not (rig.is_retired and moves_forward)
+      or (rig.retired_on is some(last) and entry.work.day <= last)
+  })
+}
+
+// ## An entry's history
 
 pub fn history_is_fixed(before: State, after: State) -> Bool {
   after.history.all_old_rows(before.history, _ => false)
-    and after.corrections.all_old_rows(before.corrections, _ => false)
-    and after.reasons.all_old_rows(before.reasons, _ => false)
-    and after.renamings.all_old_rows(before.renamings, _ => false)
 }
 
 pub fn steps_are_recorded(before: State, after: State) -> Bool {
@@ -227,15 +164,17 @@ pub fn steps_are_recorded(before: State, after: State) -> Bool {
   })
 }
 
-// A line's owner decides who may read it.
-pub fn lines_are_the_trainees(before: State, after: State) -> Bool {
+// This looks inside the new lines, so only `State.rules` may call it (see main.stet).
+pub fn lines_name_the_step(before: State, after: State) -> Bool {
   after.history.all_changes(before.history, ((entry_id, _), _, added) => {
-    added is none or added?.owner == after.entries.get(entry_id)?.work.trainee_id
+    line = added else return true
+    line.read(private_rows.read_as(line.owner)) is some(event)
+      and event.step == step_taken(before, after, entry_id)
   })
 }
 
 // It's none unless the change takes the entry through exactly one step.
-pub fn step_taken(before: State, after: State, entry_id: Str) -> Step? {
+fn step_taken(before: State, after: State, entry_id: Str) -> Step? {
   entry = try after.entries.get(entry_id)
   was = before.entries.get(entry_id) else return :handed_in
   if was.is_struck != entry.is_struck {
@@ -253,7 +192,28 @@ pub fn step_taken(before: State, after: State, entry_id: Str) -> Step? {
   }
 }
 
-// ## Corrections
+// This looks inside the new lines too.
+pub fn lines_name_the_author(before: State, after: State, tx: Tx) -> Bool {
+  after.history.all_changes(before.history, (_, _, added) => {
+    line = added else return true
+    line.read(private_rows.read_as(line.owner)) is some(event)
+      and event.author_id == tx.user_id
+      and event.at == tx.now
+  })
+}
+
+// A line's owner decides who may read it.
+pub fn lines_are_the_trainees(before: State, after: State) -> Bool {
+  after.history.all_changes(before.history, ((entry_id, _), _, added) => {
+    added is none or added?.owner == after.entries.get(entry_id)?.work.trainee_id
+  })
+}
+
+// ## A lab head's corrections
+
+pub fn corrections_are_fixed(before: State, after: State) -> Bool {
+  after.corrections.all_old_rows(before.corrections, _ => false)
+}
 
 pub fn strikes_are_listed(before: State, after: State) -> Bool {
   after.entries.all_changes(before.entries, (id, old_entry, new_entry) => {
@@ -275,18 +235,6 @@ pub fn rulings_are_listed(before: State, after: State) -> Bool {
     person_id = was?.person_id else becomes?.person_id else return true
     ruling = Ruling { suspension_id, person_id, was: was?.terms, becomes: becomes?.terms }
     is_listed(before, after, rig_id, :ruling(ruling))
-  })
-}
-
-// A reason's owner decides who may read it. One is only saved along with its ruling.
-pub fn rulings_have_reasons(before: State, after: State) -> Bool {
-  none_lacks_one = after.corrections.all_changes(before.corrections, (key, _, added) => {
-    some(:ruling(ruling)) = added?.change else return true
-    after.reasons.get(key)?.owner == ruling.person_id
-  })
-
-  none_lacks_one and after.reasons.all_changes(before.reasons, (key, _, _) => {
-    not before.corrections.has(key) and after.corrections.get(key)?.change is some(:ruling(_))
   })
 }
 
@@ -339,4 +287,91 @@ fn is_signed_on(db: State, rig_id: Str, entry_id: Str) -> Bool {
   db.entries.get(entry_id) is some(entry)
     and entry.work.rig_id == rig_id
     and entry.status is :signed
+}
+
+pub fn reasons_are_fixed(before: State, after: State) -> Bool {
+  after.reasons.all_old_rows(before.reasons, _ => false)
+}
+
+// A reason's owner decides who may read it. One is only saved along with its ruling.
+pub fn rulings_have_reasons(before: State, after: State) -> Bool {
+  none_lacks_one = after.corrections.all_changes(before.corrections, (key, _, added) => {
+    some(:ruling(ruling)) = added?.change else return true
+    after.reasons.get(key)?.owner == ruling.person_id
+  })
+
+  none_lacks_one and after.reasons.all_changes(before.reasons, (key, _, _) => {
+    not before.corrections.has(key) and after.corrections.get(key)?.change is some(:ruling(_))
+  })
+}
+
+// ## Names
+
+pub fn only_head_names(before: State, after: State, tx: Tx) -> Bool {
+  // A new account may come with its name, as the first lab head's does.
+  is_lab_head(tx) or after.names.all_changes(before.names, (id, old_name, _) => {
+    id == tx.user_id and old_name is none
+  })
+}
+
+pub fn renamings_are_fixed(before: State, after: State) -> Bool {
+  after.renamings.all_old_rows(before.renamings, _ => false)
+}
+
+// A first name isn't a change.
+pub fn renamings_are_recorded(before: State, after: State) -> Bool {
+  after.names.all_changes(before.names, (id, old_name, new_name) => {
+    if old_name is none or new_name is none { return true }
+    after.renamings.count_under(id) == before.renamings.count_under(id) + 1
+  })
+}
+
+pub fn renamings_are_true(before: State, after: State, tx: Tx) -> Bool {
+  after.renamings.all_changes(before.renamings, ((person_id, _), _, added) => {
+    renaming = added else return true
+    renaming.was != renaming.becomes
+      and renaming.was == before.names.get(person_id)
+      and renaming.becomes == after.names.get(person_id)
+      and renaming.author_id == tx.user_id
+      and renaming.at == tx.now
+  })
+}
+
+pub fn new_names_are_readable(before: State, after: State) -> Bool {
+  after.names.all_new_values(before.names, name => name, name => naming.fault(name) is none)
+    and after.rigs.all_new_values(before.rigs, rig => rig.name, name => naming.fault(name) is none)
+}
+
+// This takes in everyone whom the log can mention, whether or not they still have an account.
+pub fn new_names_are_distinct(before: State, after: State) -> Bool {
+  people_differ = after.names.all_new_values(
+    before.names,
+    name => name,
+    name => {
+      after.names.all().values().count(other => naming.key(other) == naming.key(name)) == 1
+    },
+  )
+
+  people_differ
+    and after.rigs.all_new_values(
+      before.rigs,
+      rig => rig.name,
+      name => {
+        after.rigs.all().values().count(other => naming.key(other.name) == naming.key(name)) == 1
+      },
+    )
+}
+
+// ## Invitations
+
+// Only someone whom an earlier release invited may have no sender.
+pub fn invitations_have_senders(before: State, after: State, tx: Tx) -> Bool {
+  tx.members.list().items.all(member => {
+    if not member.invited { return true }
+    sender_id = after.senders.get(member.id)
+      else return before.names.has(member.id) and not before.senders.has(member.id)
+    tx.members.get(sender_id) is some(sender)
+      and sender.role >= Role.lab_head.rank()
+      and not sender.disabled
+  })
 }

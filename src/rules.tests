@@ -221,7 +221,7 @@ test "not even the lab head rewords or removes a renaming" {
     give_name(edit db, "head", "ann", "Ann")
   })
 
-  expect rewritten == "the history is never changed"
+  expect rewritten == "a renaming is never changed or removed"
 }
 
 test "not even the lab head removes a person, a rig, an entry or its history" {
@@ -564,7 +564,7 @@ test "a ruling's reason belongs to its person, and is never changed, removed or 
     db => db.reasons.insert(("rig", each("first", "nothing")), reason_of("cy")),
   ) == reasoned
 
-  fixed = "the history is never changed"
+  fixed = "a ruling's reason is never changed or removed"
   expect broken_by("head", db => db.reasons.remove(("rig", "ruled"))) == fixed
   expect broken_by("head", db => db.reasons.put(("rig", "ruled"), reason_of("cy"))) == fixed
 }

@@ -81,7 +81,13 @@ pub State is saved_state.Stored {
   staff_role = Role.lab_head.rank()  // An export that takes `Staff` is the lab head's.
 
   // This runs after every change, whichever mutation made it. If a rule is broken, nothing is
-  // saved. Each rule that has a `proved require` is also proved of every mutation.
+  // saved. The rules have the same headings, order and names here, in rules.stet, which says what
+  // each means, and in NOTES.md.
+  //
+  // A `guard_rule` is only checked, and a `keeps_rule` is proved of every mutation too. The proof
+  // needs this shape. Each result has a name, since a `proved require` never runs and so can't make
+  // the call. And they're all in one function, since in a helper they'd have to hold of any two
+  // states, and not just of those that a mutation leaves.
   fn rules(before: State, after: State, edit tx: saved_state.Tx) {
     // A new table won't compile until it's listed here, as a reminder to give it rules.
     State {
@@ -92,173 +98,195 @@ pub State is saved_state.Stored {
       rigs: _,
       founders: _,
       entries: _,
-      history,
+      history: _,
       corrections: _,
       suspensions: _,
       reasons: _,
     } = after
 
-    kept_names =
-      tx.keeps_rule("only the lab head sets a name", rules.only_head_names(before, after, tx))
-    proved require kept_names
+    // ## The lab and its rigs
 
-    kept_renamings = tx.keeps_rule(
-      "every change to a name is recorded, once",
-      rules.renamings_are_recorded(before, after),
-    )
-    proved require kept_renamings
-
-    kept_true_renamings = tx.keeps_rule(
-      "a renaming has both names, and says who changed it and when",
-      rules.renamings_are_true(before, after, tx),
-    )
-    proved require kept_true_renamings
-
-    kept_lab = tx.keeps_rule(
+    only_head_sets_up = tx.keeps_rule(
       "only the lab head changes the rigs, the founders, the suspensions, the corrections or the zone",
       rules.only_head_sets_up(before, after, tx),
     )
-    proved require kept_lab
+    proved require only_head_sets_up
 
-    kept_all =
+    people_and_rigs_stay =
       tx.keeps_rule("no person or rig is removed", rules.people_and_rigs_stay(before, after))
-    proved require kept_all
+    proved require people_and_rigs_stay
 
-    kept_start = tx.keeps_rule(
-      "people hand in only their own hours, unsigned",
-      rules.entries_start_unsigned(before, after, tx),
-    )
-    proved require kept_start
-
-    kept_words = tx.keeps_rule(
-      "an entry is never reworded or deleted",
-      rules.entries_say_the_same(before, after),
-    )
-    proved require kept_words
-
-    kept_moves = tx.keeps_rule(
-      "only its supervisor signs or returns an entry, and only its trainee takes it back",
-      rules.only_its_people_move_it(before, after, tx),
-    )
-    proved require kept_moves
-
-    kept_strikes = tx.keeps_rule(
-      "only the lab head strikes or reinstates an entry",
-      rules.only_head_strikes(before, after, tx),
-    )
-    proved require kept_strikes
-
-    kept_history =
-      tx.keeps_rule("the history is never changed", rules.history_is_fixed(before, after))
-    proved require kept_history
-
-    kept_record = tx.keeps_rule(
-      "every step in an entry's life is recorded, once",
-      rules.steps_are_recorded(before, after),
-    )
-    proved require kept_record
-
-    // These two open the new lines here, since only this function may (see main.stet).
-    names_the_step = history.all_changes(before.history, ((entry_id, _), _, added) => {
-      line = added else return true
-      line.read(private_rows.read_as(line.owner)) is some(event)
-        and event.step == rules.step_taken(before, after, entry_id)
-    })
-
-    kept_steps = tx.keeps_rule("a line of history names the step that was taken", names_the_step)
-    proved require kept_steps
-
-    names_the_author = history.all_changes(before.history, (_, _, added) => {
-      line = added else return true
-      line.read(private_rows.read_as(line.owner)) is some(event)
-        and event.author_id == tx.user_id
-        and event.at == tx.now
-    })
-
-    kept_authors = tx.keeps_rule("a line of history says who acted, and when", names_the_author)
-    proved require kept_authors
-
-    kept_owners = tx.keeps_rule(
-      "a line of history belongs to its entry's trainee",
-      rules.lines_are_the_trainees(before, after),
-    )
-    proved require kept_owners
-
-    kept_listing = tx.keeps_rule(
-      "a correction is listed for each signed entry that's struck or reinstated",
-      rules.strikes_are_listed(before, after),
-    )
-    proved require kept_listing
-
-    kept_foundings = tx.keeps_rule(
-      "a correction is listed for each founder who is named, moved or taken off",
-      rules.foundings_are_listed(before, after),
-    )
-    proved require kept_foundings
-
-    kept_rulings = tx.keeps_rule(
-      "a correction is listed for each suspension that's made, changed or cancelled",
-      rules.rulings_are_listed(before, after),
-    )
-    proved require kept_rulings
-
-    kept_reasons = tx.keeps_rule(
-      "each ruling on a suspension has a reason, which belongs to its person",
-      rules.rulings_have_reasons(before, after),
-    )
-    proved require kept_reasons
-
-    kept_once = tx.keeps_rule(
-      "no correction is listed twice",
-      rules.corrections_are_listed_once(before, after),
-    )
-    proved require kept_once
-
-    kept_corrections = tx.keeps_rule(
-      "a correction says what was done, by whom and when",
-      rules.corrections_are_true(before, after, tx),
-    )
-    proved require kept_corrections
-
-    kept_days = tx.keeps_rule(
+    days_have_come = tx.keeps_rule(
       "no entry, founder or suspension is given a day that hasn't come",
       rules.days_have_come(before, after, tx),
     )
-    proved require kept_days
+    proved require days_have_come
 
-    kept_hours = tx.keeps_rule(
+    required_hours_stay = tx.keeps_rule(
       "a rig's required hours are fixed once an entry on it has been signed",
       rules.required_hours_stay(before, after),
     )
-    proved require kept_hours
+    proved require required_hours_stay
 
-    kept_retired =
-      tx.keeps_rule("a retired rig takes no new hours", rules.retired_rigs_rest(before, after))
-    proved require kept_retired
+    // ## Entries
 
-    kept_retirement_days = tx.keeps_rule(
-      "a retired rig keeps the day that it was retired, and no other rig has one",
-      rules.retirements_are_dated(before, after, tx),
+    entries_start_unsigned = tx.keeps_rule(
+      "people hand in only their own hours, unsigned",
+      rules.entries_start_unsigned(before, after, tx),
     )
-    proved require kept_retirement_days
+    proved require entries_start_unsigned
 
-    kept_last_days = tx.keeps_rule(
-      "no correction on a retired rig moves work forward to a day after its retirement",
-      rules.work_stays_before_retirement(before, after),
+    entries_say_the_same = tx.keeps_rule(
+      "an entry is never reworded or deleted",
+      rules.entries_say_the_same(before, after),
     )
-    proved require kept_last_days
+    proved require entries_say_the_same
 
-    kept_replacements = tx.keeps_rule(
+    only_its_people_move_it = tx.keeps_rule(
+      "only its supervisor signs or returns an entry, and only its trainee takes it back",
+      rules.only_its_people_move_it(before, after, tx),
+    )
+    proved require only_its_people_move_it
+
+    only_head_strikes = tx.keeps_rule(
+      "only the lab head strikes or reinstates an entry",
+      rules.only_head_strikes(before, after, tx),
+    )
+    proved require only_head_strikes
+
+    replacements_are_one_for_one = tx.keeps_rule(
       "a corrected entry is replaced by just one other, of the same trainee's",
       rules.replacements_are_one_for_one(before, after),
     )
-    proved require kept_replacements
+    proved require replacements_are_one_for_one
 
-    kept_totals = tx.keeps_rule(
+    hours_fit_in_the_day = tx.keeps_rule(
       "nobody has more than 24 hours on one day",
       rules.hours_fit_in_the_day(before, after),
     )
-    proved require kept_totals
+    proved require hours_fit_in_the_day
+
+    // ## Retired rigs
+
+    retirements_are_dated = tx.keeps_rule(
+      "a retired rig keeps the day that it was retired, and no other rig has one",
+      rules.retirements_are_dated(before, after, tx),
+    )
+    proved require retirements_are_dated
+
+    retired_rigs_rest =
+      tx.keeps_rule("a retired rig takes no new hours", rules.retired_rigs_rest(before, after))
+    proved require retired_rigs_rest
+
+    work_stays_before_retirement = tx.keeps_rule(
+      "no correction on a retired rig moves work forward to a day after its retirement",
+      rules.work_stays_before_retirement(before, after),
+    )
+    proved require work_stays_before_retirement
+
+    // ## An entry's history
+
+    history_is_fixed =
+      tx.keeps_rule("an entry's history is never changed", rules.history_is_fixed(before, after))
+    proved require history_is_fixed
+
+    steps_are_recorded = tx.keeps_rule(
+      "every step in an entry's life is recorded, once",
+      rules.steps_are_recorded(before, after),
+    )
+    proved require steps_are_recorded
+
+    lines_name_the_step = tx.keeps_rule(
+      "a line of history names the step that was taken",
+      rules.lines_name_the_step(before, after),
+    )
+    proved require lines_name_the_step
+
+    lines_name_the_author = tx.keeps_rule(
+      "a line of history says who acted, and when",
+      rules.lines_name_the_author(before, after, tx),
+    )
+    proved require lines_name_the_author
+
+    lines_are_the_trainees = tx.keeps_rule(
+      "a line of history belongs to its entry's trainee",
+      rules.lines_are_the_trainees(before, after),
+    )
+    proved require lines_are_the_trainees
+
+    // ## A lab head's corrections
+
+    corrections_are_fixed = tx.keeps_rule(
+      "a listed correction is never changed or removed",
+      rules.corrections_are_fixed(before, after),
+    )
+    proved require corrections_are_fixed
+
+    strikes_are_listed = tx.keeps_rule(
+      "a correction is listed for each signed entry that's struck or reinstated",
+      rules.strikes_are_listed(before, after),
+    )
+    proved require strikes_are_listed
+
+    foundings_are_listed = tx.keeps_rule(
+      "a correction is listed for each founder who is named, moved or taken off",
+      rules.foundings_are_listed(before, after),
+    )
+    proved require foundings_are_listed
+
+    rulings_are_listed = tx.keeps_rule(
+      "a correction is listed for each suspension that's made, changed or cancelled",
+      rules.rulings_are_listed(before, after),
+    )
+    proved require rulings_are_listed
+
+    corrections_are_listed_once = tx.keeps_rule(
+      "no correction is listed twice",
+      rules.corrections_are_listed_once(before, after),
+    )
+    proved require corrections_are_listed_once
+
+    corrections_are_true = tx.keeps_rule(
+      "a correction says what was done, by whom and when",
+      rules.corrections_are_true(before, after, tx),
+    )
+    proved require corrections_are_true
+
+    reasons_are_fixed = tx.keeps_rule(
+      "a ruling's reason is never changed or removed",
+      rules.reasons_are_fixed(before, after),
+    )
+    proved require reasons_are_fixed
+
+    rulings_have_reasons = tx.keeps_rule(
+      "each ruling on a suspension has a reason, which belongs to its person",
+      rules.rulings_have_reasons(before, after),
+    )
+    proved require rulings_have_reasons
+
+    // ## Names
+
+    only_head_names =
+      tx.keeps_rule("only the lab head sets a name", rules.only_head_names(before, after, tx))
+    proved require only_head_names
+
+    renamings_are_fixed = tx.keeps_rule(
+      "a renaming is never changed or removed",
+      rules.renamings_are_fixed(before, after),
+    )
+    proved require renamings_are_fixed
+
+    renamings_are_recorded = tx.keeps_rule(
+      "every change to a name is recorded, once",
+      rules.renamings_are_recorded(before, after),
+    )
+    proved require renamings_are_recorded
+
+    renamings_are_true = tx.keeps_rule(
+      "a renaming has both names, and says who changed it and when",
+      rules.renamings_are_true(before, after, tx),
+    )
+    proved require renamings_are_true
 
     tx.guard_rule(
       "no person or rig is given a name that can't be read as it's written",
@@ -269,6 +297,8 @@ pub State is saved_state.Stored {
       "no person or rig is given a name that reads like another's",
       rules.new_names_are_distinct(before, after),
     )
+
+    // ## Invitations
 
     tx.guard_rule(
       "an invitation lasts only while its sender is a lab head who can sign in",
