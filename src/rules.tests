@@ -1,5 +1,5 @@
 // These tests break each rule on purpose. The mutations never do, so nothing else would notice if a
-// rule were weakened or removed.
+// rule were weakened or removed. They have the headings of rules.stet.
 import time
 import server/members
 import server/private_rows { Private }
@@ -118,6 +118,8 @@ fn give_name(edit db: State, user_id: Str, person_id: Str, name: UserName) {
   db.names.put(person_id, name)
 }
 
+// ## The lab and its rigs
+
 test "only the lab head changes names, rigs, founders, corrections and the zone" {
   user_id = each("head", "ann")
   is_head = user_id == "head"
@@ -128,117 +130,59 @@ test "only the lab head changes names, rigs, founders, corrections and the zone"
   expect is_allowed(user_id, db => { db.zone = :pacific }) == is_head
 }
 
-test "no person or rig is given a name that reads like another's" {
-  alike = "no person or rig is given a name that reads like another's"
-  expect broken_by("head", db => give_name(edit db, "head", each("bo", "newcomer"), "ANN "))
-    == alike
-  expect broken_by("head", db => db.rigs.put(each("spare", "new"), balance)) == alike
-}
-
-test "no person or rig is given a name that shows nothing, has a control or reorders text" {
-  unreadable = "no person or rig is given a name that can't be read as it's written"
-  name: Text = each("\u{2800}", "D\ti", "\u{202e}iD")
-  expect broken_by("head", db => give_name(edit db, "head", each("bo", "newcomer"), name))
-    == unreadable
-  expect broken_by("head", db => db.rigs.put(each("spare", "new"), Rig { ..balance, name }))
-    == unreadable
-}
-
-// Which rule is broken by a change that leaves Ed invited, and Di with this role.
-fn broken_by_invitation(
-  role: Role = :lab_head,
-  is_disabled: Bool = false,
-  is_from_di: Bool = true,
-  is_new: Bool = true,
-) -> Text? {
-  var tx = saved_state.fake_tx("head", noon, Role.lab_head.rank())
-  di = members.add_account(edit tx, "di@example.com", members.no_password(), database)
-  ed = members.add_account(edit tx, "ed@example.com", members.no_password(), database)
-  members.set_role(edit tx, di.id, role.rank(), members.allowed_by_app(), database)
-  if is_disabled {
-    members.disable(edit tx, di.id, members.allowed_by_app(), database)
-  }
-
-  var before = State {}
-  before.names.put(di.id, "Di")
-  if not is_new { before.names.put(ed.id, "Ed") }
-  var after = copy before
-  after.names.put(ed.id, "Ed")
-  if is_from_di { after.senders.put(ed.id, di.id) }
-  saved_state.run_rules(before, after, edit tx)
-  tx.broken_rule.map(rule => Text(rule.text()))
-}
-
-test "an invitation needs a sender who is a lab head and can sign in, unless it's an old one" {
-  expect broken_by_invitation() is none
-  expect broken_by_invitation(is_from_di: false, is_new: false) is none
-  orphaned = "an invitation lasts only while its sender is a lab head who can sign in"
-  expect broken_by_invitation(role: :member) == orphaned
-  expect broken_by_invitation(is_disabled: true) == orphaned
-  expect broken_by_invitation(is_from_di: false) == orphaned
-}
-
-// Which rule the lab head would break by giving `person_id` this name, and recording these.
-fn broken_by_naming(person_id: Str, name: UserName, recorded: [Renaming]) -> Text? {
-  broken_by("head", db => {
-    db.names.put(person_id, name)
-    for i, it in recorded { db.renamings.insert((person_id, "later {i}"), it) }
-  })
-}
-
-const untrue_renaming = "a renaming has both names, and says who changed it and when"
-
-test "a change to a name is recorded once, with both names, its author and its time" {
-  right = renaming("ann", "Ann")
-  expect broken_by_naming("ann", "Ann", [right]) is none
-  once = "every change to a name is recorded, once"
-  expect broken_by_naming("ann", "Ann", []) == once
-  expect broken_by_naming("ann", "Ann", [right, right]) == once
-
-  for wrong in [
-    renaming("anne", "Ann"),
-    renaming("ann", "Annie"),
-    renaming("ann", "Ann", author_id: "ann"),
-    Renaming { ..right, at: noon - 1s },
-  ] {
-    expect broken_by_naming("ann", "Ann", [wrong]) == untrue_renaming
-  }
-}
-
-test "a first name, or the same name again, isn't recorded" {
-  (person_id, name): (Text, UserName) = each(("ann", "ann"), ("newcomer", "Di"))
-  expect broken_by_naming(person_id, name, []) is none
-  expect broken_by_naming(person_id, name, [renaming(each(name, "Dee"), name)]) == untrue_renaming
-}
-
-test "not even the lab head rewords or removes a renaming" {
-  expect not is_allowed("head", db => db.renamings.remove(("ann", "first")))
-  expect not is_allowed("head", db => db.renamings.put(("ann", "first"), renaming("cy", "ann")))
-
-  // The count goes up by one here, and what's added is true.
-  rewritten = broken_by("head", db => {
-    db.renamings.put(("ann", "first"), renaming("ann", "Ann"))
-    give_name(edit db, "head", "ann", "Ann")
-  })
-
-  expect rewritten == "a renaming is never changed or removed"
-}
-
-test "not even the lab head removes a person, a rig, an entry or its history" {
+test "not even the lab head removes a person, a rig, a correction, an entry or its history" {
   expect broken_by("head", db => db.names.remove("head")) == "no person or rig is removed"
   expect not is_allowed("head", db => db.rigs.remove("rig"))
-  expect not is_allowed("head", db => db.corrections.remove(("rig", "first")))
-  expect not is_allowed("head", db => db.history.put(("1", "first"), line_by("cy", :handed_in)))
+  expect broken_by("head", db => db.corrections.remove(("rig", "first")))
+    == "a listed correction is never changed or removed"
+  expect broken_by("head", db => db.history.put(("1", "first"), line_by("cy", :handed_in)))
+    == "an entry's history is never changed"
   expect not is_allowed("head", db => {
     db.entries.remove("1")
     db.history.insert(("1", "second"), line_by("head", :struck))
   })
 }
 
+test "nobody is a founder from a day that hasn't come" {
+  expect broken_by("head", db => name_ann_a_founder(edit db, "head", tuesday))
+    == "no entry, founder or suspension is given a day that hasn't come"
+}
+
+const harder = Rig { ..balance, required_hours: 11 }
+
+test "a rig's required hours are fixed once an entry on it has been signed, struck or not" {
+  saved = bos_entry(status: each(Status.all), is_struck: each(false, true))
+  expect is_allowed("head", saved: saved, db => db.rigs.put("rig", harder))
+    == (saved.status is not :signed)
+  expect is_allowed("head", saved: saved, db => db.rigs.put("spare", Rig {
+    ..harder,
+    name: "Spare",
+  }))
+}
+
+test "a lab head can't sign a rig's first entry and change its required hours at once" {
+  var entry = bos_entry()
+  entry.work.supervisor_id = "head"
+  broken = broken_by("head", saved: entry, db => {
+    save(edit db, "head", "1", Entry { ..entry, status: :signed })
+    db.rigs.put("rig", harder)
+  })
+
+  expect broken == "a rig's required hours are fixed once an entry on it has been signed"
+}
+
+// ## Entries
+
 test "people hand in only their own hours, unsigned" {
   withdrawn = bos_entry(status: :withdrawn)
   expect who_may_save("2", bos_entry(), saved: withdrawn) == ["bo"]
   expect who_may_save("2", bos_entry(status: :signed), saved: withdrawn).is_empty()
+}
+
+test "nobody rewords an entry" {
+  var entry = bos_entry(status: each(:waiting, :signed))
+  entry.work.minutes = 60
+  expect who_may_save("1", entry).is_empty()
 }
 
 test "only the named supervisor signs or returns, and only the trainee takes back" {
@@ -255,18 +199,91 @@ test "a signature is never taken back, and a struck entry isn't signed" {
   expect who_may_save("1", signed, saved: bos_entry(is_struck: true)).is_empty()
 }
 
-test "nobody rewords an entry" {
-  var entry = bos_entry(status: each(:waiting, :signed))
-  entry.work.minutes = 60
-  expect who_may_save("1", entry).is_empty()
-}
-
 test "only the lab head strikes or reinstates an entry, and that's recorded" {
   struck = bos_entry(is_struck: true)
   expect who_may_save("1", struck) == ["head"]
   expect who_may_save("1", bos_entry(), saved: struck) == ["head"]
   expect not is_allowed("head", db => db.entries.put("1", struck))
 }
+
+// Whether Bo may mark his entry as `status`, and hand in these others, once his rig is retired.
+fn may_replace(status: Status, others: [Entry], saved: Entry = bos_entry()) -> Bool {
+  broken = broken_by("bo", saved: saved, rig: retired(monday), db => {
+    if status != saved.status { save(edit db, "bo", "1", Entry { ..saved, status }) }
+    for i, other in others { save(edit db, "bo", "other {i}", other) }
+  })
+
+  broken is none
+}
+
+test "a corrected entry has one replacement, and a replacement has one corrected entry" {
+  var replacement = Entry { ..bos_entry(), corrects_id: "1" }
+  replacement.work.minutes = 60
+  expect not may_replace(:corrected, [])
+  expect not may_replace(:corrected, [replacement, replacement])
+  expect not may_replace(each(:waiting, :withdrawn), [replacement])
+  expect not may_replace(:corrected, [replacement], saved: bos_entry(status: :corrected))
+}
+
+test "a day that hasn't come has no hours, and no day has more than 24" {
+  var entry = bos_entry()
+  entry.work.minutes = 240
+  expect who_may_save("2", entry) == ["bo"]
+  entry.work.minutes = 241
+  expect who_may_save("2", entry).is_empty()
+  entry.work.day = tuesday
+  expect who_may_save("2", entry).is_empty()
+}
+
+// ## Retired rigs
+
+test "a rig is retired as of today, and keeps that day until it's brought back" {
+  earlier = some(february(10))
+  (was, right) = each(
+    (balance, retired(monday)),
+    (retired(earlier), retired(earlier)),
+    (retired(none), retired(none)),
+    (retired(earlier), balance),
+  )
+  saved = Rig { ..right, description: "Edited", retired_on: each(none, earlier, some(monday)) }
+  expect (broken_by("head", rig: was, db => db.rigs.put("rig", saved)) is none)
+    == (saved.retired_on == right.retired_on)
+}
+
+test "a retired rig takes a correction of one of its entries, and no other hours" {
+  var hour = bos_entry()
+  hour.work.minutes = 60
+  replacement = Entry { ..hour, corrects_id: "1" }
+  expect may_replace(:corrected, [replacement])
+  expect not may_replace(:waiting, [hour])
+
+  var elsewhere = bos_entry()
+  elsewhere.work.rig_id = "spare"
+  expect not may_replace(:corrected, [replacement], saved: elsewhere)
+}
+
+// The days from February 9 to 13 to which Bo may move his entry for the 10th.
+fn days_open_on(rig: Rig) -> List<Int> {
+  var saved = bos_entry()
+  saved.work.day = february(10)
+  [9, 10, 11, 12, 13].filter(day => {
+    replacement = Entry { work: Work { ..saved.work, day: february(day) }, corrects_id: "1" }
+    broken = broken_by("bo", saved: saved, rig: rig, db => {
+      save(edit db, "bo", "1", Entry { ..saved, status: :corrected })
+      save(edit db, "bo", "2", replacement)
+    })
+
+    broken is none
+  })
+}
+
+test "work on a retired rig moves forward only as far as a known day of retirement" {
+  expect days_open_on(balance) == [9, 10, 11, 12, 13]
+  expect days_open_on(retired(february(12))) == [9, 10, 11, 12]
+  expect days_open_on(retired(each(none, some(february(8)), some(february(10))))) == [9, 10]
+}
+
+// ## An entry's history
 
 // Which rule Ann would break by signing Bo's entry, and adding these lines to its history.
 fn broken_by_signing(lines: [Private<Event>]) -> Text? {
@@ -300,6 +317,8 @@ test "no line of history tells of a step that wasn't taken" {
   expect broken_by("ann", db => db.history.insert((entry_id, "second"), line))
     == "a line of history names the step that was taken"
 }
+
+// ## A lab head's corrections
 
 // Which rule the lab head would break by striking or reinstating `saved`, and listing these.
 fn broken_by_flipping(saved: Entry, listed: [Correction], rig_id: Str = "rig") -> Text? {
@@ -392,109 +411,6 @@ test "one change may name someone a founder of two rigs, and list that on each" 
   })
 }
 
-test "a day that hasn't come has no hours, and no day has more than 24" {
-  var entry = bos_entry()
-  entry.work.minutes = 240
-  expect who_may_save("2", entry) == ["bo"]
-  entry.work.minutes = 241
-  expect who_may_save("2", entry).is_empty()
-  entry.work.day = tuesday
-  expect who_may_save("2", entry).is_empty()
-}
-
-test "nobody is a founder from a day that hasn't come" {
-  expect broken_by("head", db => name_ann_a_founder(edit db, "head", tuesday))
-    == "no entry, founder or suspension is given a day that hasn't come"
-}
-
-// Whether Bo may mark his entry as `status`, and hand in these others, once his rig is retired.
-fn may_replace(status: Status, others: [Entry], saved: Entry = bos_entry()) -> Bool {
-  broken = broken_by("bo", saved: saved, rig: retired(monday), db => {
-    if status != saved.status { save(edit db, "bo", "1", Entry { ..saved, status }) }
-    for i, other in others { save(edit db, "bo", "other {i}", other) }
-  })
-
-  broken is none
-}
-
-test "a retired rig takes a correction of one of its entries, and no other hours" {
-  var hour = bos_entry()
-  hour.work.minutes = 60
-  replacement = Entry { ..hour, corrects_id: "1" }
-  expect may_replace(:corrected, [replacement])
-  expect not may_replace(:waiting, [hour])
-
-  var elsewhere = bos_entry()
-  elsewhere.work.rig_id = "spare"
-  expect not may_replace(:corrected, [replacement], saved: elsewhere)
-}
-
-test "a rig is retired as of today, and keeps that day until it's brought back" {
-  earlier = some(february(10))
-  (was, right) = each(
-    (balance, retired(monday)),
-    (retired(earlier), retired(earlier)),
-    (retired(none), retired(none)),
-    (retired(earlier), balance),
-  )
-  saved = Rig { ..right, description: "Edited", retired_on: each(none, earlier, some(monday)) }
-  expect (broken_by("head", rig: was, db => db.rigs.put("rig", saved)) is none)
-    == (saved.retired_on == right.retired_on)
-}
-
-// The days from February 9 to 13 to which Bo may move his entry for the 10th.
-fn days_open_on(rig: Rig) -> List<Int> {
-  var saved = bos_entry()
-  saved.work.day = february(10)
-  [9, 10, 11, 12, 13].filter(day => {
-    replacement = Entry { work: Work { ..saved.work, day: february(day) }, corrects_id: "1" }
-    broken = broken_by("bo", saved: saved, rig: rig, db => {
-      save(edit db, "bo", "1", Entry { ..saved, status: :corrected })
-      save(edit db, "bo", "2", replacement)
-    })
-
-    broken is none
-  })
-}
-
-test "work on a retired rig moves forward only as far as a known day of retirement" {
-  expect days_open_on(balance) == [9, 10, 11, 12, 13]
-  expect days_open_on(retired(february(12))) == [9, 10, 11, 12]
-  expect days_open_on(retired(each(none, some(february(8)), some(february(10))))) == [9, 10]
-}
-
-test "a corrected entry has one replacement, and a replacement has one corrected entry" {
-  var replacement = Entry { ..bos_entry(), corrects_id: "1" }
-  replacement.work.minutes = 60
-  expect not may_replace(:corrected, [])
-  expect not may_replace(:corrected, [replacement, replacement])
-  expect not may_replace(each(:waiting, :withdrawn), [replacement])
-  expect not may_replace(:corrected, [replacement], saved: bos_entry(status: :corrected))
-}
-
-const harder = Rig { ..balance, required_hours: 11 }
-
-test "a rig's required hours are fixed once an entry on it has been signed, struck or not" {
-  saved = bos_entry(status: each(Status.all), is_struck: each(false, true))
-  expect is_allowed("head", saved: saved, db => db.rigs.put("rig", harder))
-    == (saved.status is not :signed)
-  expect is_allowed("head", saved: saved, db => db.rigs.put("spare", Rig {
-    ..harder,
-    name: "Spare",
-  }))
-}
-
-test "a lab head can't sign a rig's first entry and change its required hours at once" {
-  var entry = bos_entry()
-  entry.work.supervisor_id = "head"
-  broken = broken_by("head", saved: entry, db => {
-    save(edit db, "head", "1", Entry { ..entry, status: :signed })
-    db.rigs.put("rig", harder)
-  })
-
-  expect broken == "a rig's required hours are fixed once an entry on it has been signed"
-}
-
 // Which rule `user_id` would break by giving Bo's suspension `id` these terms, and listing these.
 fn broken_by_ruling(
   id: Str,
@@ -567,4 +483,104 @@ test "a ruling's reason belongs to its person, and is never changed, removed or 
   fixed = "a ruling's reason is never changed or removed"
   expect broken_by("head", db => db.reasons.remove(("rig", "ruled"))) == fixed
   expect broken_by("head", db => db.reasons.put(("rig", "ruled"), reason_of("cy"))) == fixed
+}
+
+// ## Names
+
+// Which rule the lab head would break by giving `person_id` this name, and recording these.
+fn broken_by_naming(person_id: Str, name: UserName, recorded: [Renaming]) -> Text? {
+  broken_by("head", db => {
+    db.names.put(person_id, name)
+    for i, it in recorded { db.renamings.insert((person_id, "later {i}"), it) }
+  })
+}
+
+const untrue_renaming = "a renaming has both names, and says who changed it and when"
+
+test "a change to a name is recorded once, with both names, its author and its time" {
+  right = renaming("ann", "Ann")
+  expect broken_by_naming("ann", "Ann", [right]) is none
+  once = "every change to a name is recorded, once"
+  expect broken_by_naming("ann", "Ann", []) == once
+  expect broken_by_naming("ann", "Ann", [right, right]) == once
+
+  for wrong in [
+    renaming("anne", "Ann"),
+    renaming("ann", "Annie"),
+    renaming("ann", "Ann", author_id: "ann"),
+    Renaming { ..right, at: noon - 1s },
+  ] {
+    expect broken_by_naming("ann", "Ann", [wrong]) == untrue_renaming
+  }
+}
+
+test "a first name, or the same name again, isn't recorded" {
+  (person_id, name): (Text, UserName) = each(("ann", "ann"), ("newcomer", "Di"))
+  expect broken_by_naming(person_id, name, []) is none
+  expect broken_by_naming(person_id, name, [renaming(each(name, "Dee"), name)]) == untrue_renaming
+}
+
+test "not even the lab head rewords or removes a renaming" {
+  expect not is_allowed("head", db => db.renamings.remove(("ann", "first")))
+  expect not is_allowed("head", db => db.renamings.put(("ann", "first"), renaming("cy", "ann")))
+
+  // The count goes up by one here, and what's added is true.
+  rewritten = broken_by("head", db => {
+    db.renamings.put(("ann", "first"), renaming("ann", "Ann"))
+    give_name(edit db, "head", "ann", "Ann")
+  })
+
+  expect rewritten == "a renaming is never changed or removed"
+}
+
+test "no person or rig is given a name that shows nothing, has a control or reorders text" {
+  unreadable = "no person or rig is given a name that can't be read as it's written"
+  name: Text = each("\u{2800}", "D\ti", "\u{202e}iD")
+  expect broken_by("head", db => give_name(edit db, "head", each("bo", "newcomer"), name))
+    == unreadable
+  expect broken_by("head", db => db.rigs.put(each("spare", "new"), Rig { ..balance, name }))
+    == unreadable
+}
+
+test "no person or rig is given a name that reads like another's" {
+  alike = "no person or rig is given a name that reads like another's"
+  expect broken_by("head", db => give_name(edit db, "head", each("bo", "newcomer"), "ANN "))
+    == alike
+  expect broken_by("head", db => db.rigs.put(each("spare", "new"), balance)) == alike
+}
+
+// ## Invitations
+
+// Which rule is broken by a change that leaves Ed invited, and Di with this role.
+fn broken_by_invitation(
+  role: Role = :lab_head,
+  is_disabled: Bool = false,
+  is_from_di: Bool = true,
+  is_new: Bool = true,
+) -> Text? {
+  var tx = saved_state.fake_tx("head", noon, Role.lab_head.rank())
+  di = members.add_account(edit tx, "di@example.com", members.no_password(), database)
+  ed = members.add_account(edit tx, "ed@example.com", members.no_password(), database)
+  members.set_role(edit tx, di.id, role.rank(), members.allowed_by_app(), database)
+  if is_disabled {
+    members.disable(edit tx, di.id, members.allowed_by_app(), database)
+  }
+
+  var before = State {}
+  before.names.put(di.id, "Di")
+  if not is_new { before.names.put(ed.id, "Ed") }
+  var after = copy before
+  after.names.put(ed.id, "Ed")
+  if is_from_di { after.senders.put(ed.id, di.id) }
+  saved_state.run_rules(before, after, edit tx)
+  tx.broken_rule.map(rule => Text(rule.text()))
+}
+
+test "an invitation needs a sender who is a lab head and can sign in, unless it's an old one" {
+  expect broken_by_invitation() is none
+  expect broken_by_invitation(is_from_di: false, is_new: false) is none
+  orphaned = "an invitation lasts only while its sender is a lab head who can sign in"
+  expect broken_by_invitation(role: :member) == orphaned
+  expect broken_by_invitation(is_disabled: true) == orphaned
+  expect broken_by_invitation(is_from_di: false) == orphaned
 }
