@@ -166,7 +166,7 @@ pub fn ids_to_sign(db: State, user: User) -> List<Text> {
   rows.filter(row => refusal(user, row.1, :sign) is none).map(row => row.0)
 }
 
-// A correction may name another supervisor, so not everyone who sees one entry sees the other.
+// A replacement may name another supervisor, so not everyone who sees one entry sees the other.
 pub fn predecessor_id(db: State, user: User, saved: Entry) -> Text? {
   id = try saved.corrects_id
   if may_see(user, try db.entries.get(id)) { id } else { none }

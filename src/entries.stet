@@ -27,7 +27,8 @@ export mutation hand_in(user: User, edit db: State, edit tx: Tx, hours: Hours) -
   add(user, edit db, edit tx, hours, none)
 }
 
-// Hands in `hours` in place of an entry that hasn't been signed.
+// Hands in `hours` as the replacement of an entry that hasn't been signed. It's named for the
+// page's button, and has nothing to do with a lab head's corrections.
 export mutation correct(user: User, edit db: State, edit tx: Tx, id: Text, hours: Hours) -> Text {
   claim if succeeds { is_saved_as(db.entries.row(result), hours, user, id) }
 

@@ -59,7 +59,7 @@ test "a day holds 24 hours, leaving out those that were taken back" with scenari
   })
 }
 
-test "a screen that's behind can't sign an entry that has been corrected" with scenarios {
+test "a screen that's behind can't sign an entry that has been replaced" with scenarios {
   play(() => {
     lab = new_lab()
     id = lab.hand_in(lab.bo, lab.ann, 1, 60)
@@ -158,7 +158,7 @@ test "a trainee's mistakes are explained, and their hours are handed in once"
   })
 }
 
-test "a returned entry is corrected, and its new supervisor can't read the old one"
+test "a returned entry is replaced, and its new supervisor can't read the old one"
     with scenarios, test_tabs {
   play(() => {
     lab = new_lab()

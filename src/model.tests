@@ -536,7 +536,7 @@ fn Trial.expect_same_to(self, reader: Someone) {
   expect client.send(Server.reading.count_to_sign()) == queue.size
 }
 
-// Three generations to begin with, so that a correction has somewhere to reach, and a
+// Three generations to begin with, so that a lab head's correction has somewhere to reach, and a
 // suspension whose refresher rests on them all.
 const opening: List<Action> = [
   :train(Run { bench: :balance, trainee: :bo, supervisor: :ann, day: 1, length: :whole }),

@@ -41,7 +41,8 @@ pub data Work {
   minutes: Minutes,
 } where trainee_id != supervisor_id, "Nobody supervises themselves."
 
-// An entry is `corrected` once its trainee has handed in another in its place.
+// An entry is `corrected` once its trainee has handed in a replacement, whose `corrects_id` is its
+// id. Those two names are saved, so they stay. A "correction" is always a lab head's, as below.
 pub type Status = waiting | signed | returned | withdrawn | corrected
 
 // A strike is kept apart from the status, so that an entry that's reinstated is just as it was.
@@ -81,7 +82,7 @@ pub data Suspension { person_id: Text, terms: Terms }
 // The days from `first` through `last`, or with no end.
 pub data Span { first: time.Date, last: time.Date? } where not (last is some(day) and day < first)
 
-// ## Corrections
+// ## A lab head's corrections
 
 // A change to the days on which someone is qualified.
 pub data Shift { person_id: Text, was: List<Span>, becomes: List<Span> }

@@ -18,7 +18,7 @@ fn skip_to(lab: Lab, day: time.Date) {
 }
 
 // Returns the id of the entry that Cy hands in for this one.
-fn correct(lab: Lab, id: Str, day: time.Date, minutes: Minutes) -> Text {
+fn replace_entry(lab: Lab, id: Str, day: time.Date, minutes: Minutes) -> Text {
   lab.cy.client.send(Server.entries.correct(id, Hours { ..lab.hours(lab.ann, 1, minutes), day }))
 }
 
@@ -48,14 +48,14 @@ test "a retired rig takes no new hours, but those handed in can be seen through"
   })
 }
 
-test "a correction moves work no later than the day that its rig was retired" with scenarios {
+test "a replacement moves work no later than the day that its rig was retired" with scenarios {
   play(() => {
     lab = new_lab()
     id = retire_with_a_minute_waiting(lab)
     skip_to(lab, march(20))
-    expect correct(lab, id, march(11), 1) fails e and e.message.contains("March 10, 2027")
+    expect replace_entry(lab, id, march(11), 1) fails e and e.message.contains("March 10, 2027")
     expect lab.cy.client.send(Server.reading.entry(id)).row.verdict is :waiting
-    _ = correct(lab, id, march(10), 120)
+    _ = replace_entry(lab, id, march(10), 120)
   })
 }
 
@@ -101,12 +101,12 @@ test "an entry that a change of zone leaves after the retirement may keep its da
   play(() => {
     lab = new_lab()
     move_clock(21h)  // It's 1 on Tuesday morning in Ottawa, and still Monday in Vancouver.
-    id = correct(lab, lab.hand_in(lab.cy, lab.ann, 3, 1), march(2), 1)
+    id = replace_entry(lab, lab.hand_in(lab.cy, lab.ann, 3, 1), march(2), 1)
     _ = lab.head.send(Server.calendar.set_zone(Edit.of(:eastern, :pacific)))
     lab.edit_rig(it => { it.is_retired = true })
     skip_to(lab, march(5))
-    expect correct(lab, id, march(3), 1) fails e and e.message.contains("March 2, 2027")
-    _ = correct(lab, correct(lab, id, march(2), 60), february(1), 60)
+    expect replace_entry(lab, id, march(3), 1) fails e and e.message.contains("March 2, 2027")
+    _ = replace_entry(lab, replace_entry(lab, id, march(2), 60), february(1), 60)
   })
 }
 
@@ -115,7 +115,8 @@ test "an entry can leave a retired rig for any day on another, but can't come ba
     lab = new_lab()
     id = retire_with_a_minute_waiting(lab)
     elsewhere = lab.add_rig("Probe", required_hours: 5)
-    moved = correct(elsewhere, id, march(12), 60)
-    expect correct(lab, moved, march(12), 60) fails e and e.message.contains("takes no new hours")
+    moved = replace_entry(elsewhere, id, march(12), 60)
+    expect replace_entry(lab, moved, march(12), 60) fails e
+      and e.message.contains("takes no new hours")
   })
 }

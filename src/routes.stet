@@ -23,8 +23,8 @@ pub fn config() -> http.Config {
   }
 }
 
-// A correction sends back its preview, which has a row for each entry that it reaches. This is
-// enough for some 100,000 of them, or 25,000 if every name is as long as it can be.
+// A lab head's correction sends back its preview, which has a row for each entry that it reaches.
+// This is enough for some 100,000 of them, or 25,000 if every name is as long as it can be.
 const max_preview_bytes = 32 << 20
 
 // A file's add_routes serves its queries and mutations.

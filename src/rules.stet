@@ -83,22 +83,22 @@ pub fn only_head_strikes(before: State, after: State, tx: Tx) -> Bool {
   })
 }
 
-// Otherwise "a correction" would be a way to add any number of entries to a retired rig.
+// Otherwise replacing an entry would be a way to add any number of entries to a retired rig.
 pub fn replacements_are_one_for_one(before: State, after: State) -> Bool {
   after.entries.all_changes(before.entries, (id, old_entry, new_entry) => {
     entry = new_entry else return true
     if old_entry is not none {
-      return not becomes_corrected(before, after, id) or not replaces_none(before, after, id, none)
+      return not becomes_replaced(before, after, id) or not replaces_none(before, after, id, none)
     }
 
     earlier_id = entry.corrects_id else return true
-    becomes_corrected(before, after, earlier_id)
+    becomes_replaced(before, after, earlier_id)
       and before.entries.get(earlier_id)?.work.trainee_id == entry.work.trainee_id
       and replaces_none(before, after, earlier_id, id)
   })
 }
 
-fn becomes_corrected(before: State, after: State, id: Str) -> Bool {
+fn becomes_replaced(before: State, after: State, id: Str) -> Bool {
   before.entries.get(id)?.status != :corrected and after.entries.get(id)?.status == :corrected
 }
 
@@ -131,7 +131,7 @@ pub fn retirements_are_dated(before: State, after: State, tx: Tx) -> Bool {
   })
 }
 
-// An entry that's already on a retired rig can still be corrected.
+// An entry that's already on a retired rig can still be replaced.
 pub fn retired_rigs_rest(before: State, after: State) -> Bool {
   after.entries.all_changes(before.entries, (_, old_entry, new_entry) => {
     (none, some(entry)) = (old_entry, new_entry) else return true

@@ -93,7 +93,7 @@ fn save(edit db: State, user_id: Str, id: Str, entry: Entry) {
   db.history.insert((id, "second"), line_by(user_id, step))
 }
 
-// Who may save `entry` under `id`. If it's corrected, it comes with a replacement.
+// Who may save `entry` under `id`. If it's marked `corrected`, it comes with a replacement.
 fn who_may_save(id: Str, entry: Entry, saved: Entry = bos_entry()) -> List<Text> {
   everyone: List<Text> = ["head", "ann", "bo", "cy"]
   everyone.filter(user_id => is_allowed(user_id, saved: saved, db => {
@@ -134,7 +134,7 @@ test "not even the lab head removes a person, a rig, a correction, an entry or i
   expect broken_by("head", db => db.names.remove("head")) == "no person or rig is removed"
   expect not is_allowed("head", db => db.rigs.remove("rig"))
   expect broken_by("head", db => db.corrections.remove(("rig", "first")))
-    == "a listed correction is never changed or removed"
+    == "a lab head's correction is never changed or removed"
   expect broken_by("head", db => db.history.put(("1", "first"), line_by("cy", :handed_in)))
     == "an entry's history is never changed"
   expect not is_allowed("head", db => {
@@ -216,7 +216,7 @@ fn may_replace(status: Status, others: [Entry], saved: Entry = bos_entry()) -> B
   broken is none
 }
 
-test "a corrected entry has one replacement, and a replacement has one corrected entry" {
+test "a replaced entry has one replacement, and a replacement has one replaced entry" {
   var replacement = Entry { ..bos_entry(), corrects_id: "1" }
   replacement.work.minutes = 60
   expect not may_replace(:corrected, [])
@@ -250,7 +250,7 @@ test "a rig is retired as of today, and keeps that day until it's brought back" 
     == (saved.retired_on == right.retired_on)
 }
 
-test "a retired rig takes a correction of one of its entries, and no other hours" {
+test "a retired rig takes a replacement for one of its entries, and no other hours" {
   var hour = bos_entry()
   hour.work.minutes = 60
   replacement = Entry { ..hour, corrects_id: "1" }
@@ -328,7 +328,7 @@ fn broken_by_flipping(saved: Entry, listed: [Correction], rig_id: Str = "rig") -
   })
 }
 
-const untrue_correction = "a correction says what was done, by whom and when"
+const untrue_correction = "a lab head's correction says what was done, by whom and when"
 
 test "striking or reinstating a signed entry is listed on its rig, as what it was" {
   saved = bos_entry(status: :signed, is_struck: each(false, true))
@@ -346,7 +346,7 @@ test "striking or reinstating a signed entry is listed on its rig, as what it wa
   expect broken_by_flipping(saved, [correction(right, at: noon - 1s)]) == untrue_correction
 }
 
-test "a correction never tells the lab of an entry that wasn't signed" {
+test "a lab head's correction never tells the lab of an entry that wasn't signed" {
   saved = bos_entry(status: each(:waiting, :returned))
   expect broken_by_flipping(saved, []) is none
   expect broken_by_flipping(saved, [correction(:struck("1"))]) == untrue_correction
@@ -380,7 +380,7 @@ test "moving a founder or taking one off is listed, with both days" {
   expect broken_by_moving(monday, [founding("cy", monday, monday)]) == untrue_correction
 }
 
-const listed_twice = "no correction is listed twice"
+const listed_twice = "a lab head's correction is never listed twice"
 
 test "a strike or a reinstatement isn't listed twice, even with other consequences" {
   saved = bos_entry(status: :signed, is_struck: each(false, true))

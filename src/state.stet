@@ -35,7 +35,8 @@ pub type State {
   // they did wrong.
   pub history: store.Table<(Text, Text), Private<Event>> = store.Table(),
 
-  // By the rig's id and the correction's, which puts each rig's in the order they were made.
+  // What lab heads have struck, reinstated, founded or ruled. It's by the rig's id and the
+  // correction's, which puts each rig's in the order they were made.
   pub corrections: store.Table<(Text, Text), Correction> = store.Table(),
 
   // By the rig's id and the suspension's. One that's cancelled is left only in the corrections.
@@ -155,7 +156,7 @@ pub State is saved_state.Stored {
     proved require only_head_strikes
 
     replacements_are_one_for_one = tx.keeps_rule(
-      "a corrected entry is replaced by just one other, of the same trainee's",
+      "a replaced entry has just one replacement, of the same trainee's",
       rules.replacements_are_one_for_one(before, after),
     )
     proved require replacements_are_one_for_one
@@ -179,7 +180,7 @@ pub State is saved_state.Stored {
     proved require retired_rigs_rest
 
     work_stays_before_retirement = tx.keeps_rule(
-      "no correction on a retired rig moves work forward to a day after its retirement",
+      "no replacement on a retired rig moves work forward to a day after its retirement",
       rules.work_stays_before_retirement(before, after),
     )
     proved require work_stays_before_retirement
@@ -217,7 +218,7 @@ pub State is saved_state.Stored {
     // ## A lab head's corrections
 
     corrections_are_fixed = tx.keeps_rule(
-      "a listed correction is never changed or removed",
+      "a lab head's correction is never changed or removed",
       rules.corrections_are_fixed(before, after),
     )
     proved require corrections_are_fixed
@@ -241,13 +242,13 @@ pub State is saved_state.Stored {
     proved require rulings_are_listed
 
     corrections_are_listed_once = tx.keeps_rule(
-      "no correction is listed twice",
+      "a lab head's correction is never listed twice",
       rules.corrections_are_listed_once(before, after),
     )
     proved require corrections_are_listed_once
 
     corrections_are_true = tx.keeps_rule(
-      "a correction says what was done, by whom and when",
+      "a lab head's correction says what was done, by whom and when",
       rules.corrections_are_true(before, after, tx),
     )
     proved require corrections_are_true

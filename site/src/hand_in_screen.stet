@@ -1,4 +1,4 @@
-// The form in which a trainee hands in hours, or corrects some that haven't been signed.
+// The form in which a trainee hands in hours, or replaces some that haven't been signed.
 import calls
 import router
 import time

@@ -1,4 +1,4 @@
-// The preview of a correction: whose qualification would move, and which hours would flip.
+// A preview of a lab head's correction: whose qualification would move, and which hours flip.
 import ../../src/impact { Impact }
 import ../../src/shown { EntryRow }
 import ./consequences { Effect, EntryLink, ShiftList }

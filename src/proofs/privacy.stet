@@ -45,7 +45,7 @@ pub fn history_changes_no_reply(
   new_successor = outcome(() => access.successor_id(db, user, id))
   prove identical(log, new_log)              // the rig's entries
   prove identical(events, new_events)        // the history, which is empty both times
-  prove identical(successor, new_successor)  // the entry that corrects this one
+  prove identical(successor, new_successor)  // the entry that replaces this one
   after = outcome(() => reading.entry(user, db, id))
   proof_only(identical(before, after))
 }
