@@ -3,6 +3,7 @@
 import calls
 import unicode
 import server/backend { Tx }
+import ./account
 import ./records { Renaming, UserName }
 import ./state { State }
 
@@ -85,18 +86,12 @@ const most_marked_bytes = 75
 // founder or a supervisor, so they're marked, or they'd be taken for its new owner.
 pub fn give_name(edit db: State, edit tx: Tx, person_id: Str, name: UserName) {
   if db.names.get(person_id) == name { return }  // It may be from before today's rule.
-  colleagues = db.names.all()
-    .to_list()
-    .filter(((id, _)) => { id != person_id and tx.members.get(id) is not none })
-
-  check_new_name(
-    name,
-    colleagues.map(it => Text(it.1)),
-    "Someone else has that name. Add an initial.",
-  )
+  holders = ids_named(db, name)
+  colleagues = holders.filter(id => id != person_id and tx.members.get(id) is not none)
+  if_taken = "Someone else has that name. Add an initial."
+  check_new_name(name, colleagues.map(id => account.name_of(db, id)), if_taken)
 
   // The proof of the rules on renamings needs this loop to go by position, over distinct ids.
-  holders = ids_named(db, name)
   for done, id in holders {
     // Nobody is renamed twice, so each record runs from the saved name to the final one.
     invariant db.names.row(person_id) == (old db).names.row(person_id)
@@ -107,12 +102,8 @@ pub fn give_name(edit db: State, edit tx: Tx, person_id: Str, name: UserName) {
     invariant are_on_record(old db, db, tx.user_id, tx.now)
 
     if id == person_id { continue }
-    save_name(
-      edit db,
-      edit tx,
-      id,
-      unused_name(db, "{name.first_bytes(most_marked_bytes)} (never joined)"),
-    )
+    marked = "{name.first_bytes(most_marked_bytes)} (never joined)"
+    save_name(edit db, edit tx, id, unused_name(db, marked))
   }
 
   save_name(edit db, edit tx, person_id, name)

@@ -95,12 +95,9 @@ export mutation update(
 }
 
 fn check_name(db: State, rig_id: Str, name: Str) {
-  others = db.rigs.all().to_list().filter(((id, _)) => id != rig_id)
-  naming.check_new_name(
-    name,
-    others.map(it => Text(it.1.name)),
-    "There's already a rig with that name.",
-  )
+  rows = db.rigs.all().to_list()
+  in_use = rows.filter_map(((id, rig)) => if id == rig_id { none } else { some(Text(rig.name)) })
+  naming.check_new_name(name, in_use, "There's already a rig with that name.")
 }
 
 fn details_of(rig: Rig) -> RigDetails {
