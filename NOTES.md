@@ -96,7 +96,7 @@ These are in src/log_sheet.stet.
 - A refresher is from 1 to 5,000 whole hours. A suspended person's own hours still count. Suspensions may overlap, and the same hours go toward each.
 - Saving a suspension with the terms that it already has lists nothing, and its reason isn't kept. A new one is always listed, even with the same terms as another.
 - A cancelled suspension leaves the rig's list of suspensions, and can't be brought back. Its terms and reasons stay in the corrections.
-- Someone who's suspended today shows as "Suspended", and is counted neither as qualified nor as in training. Meanwhile they're among the rig's operators and in its drawing, even if they have no hours and aren't a founder. If several suspensions cover today, the drawing gives the one with the most left, and the other screens give them all.
+- Someone who's suspended today shows as "Suspended", and is counted neither as qualified nor as in training. Someone with no hours, who isn't a founder, is among a rig's operators only while they're suspended. If several suspensions cover today, the drawing gives the one with the most left, and the other screens give them all.
 
 ### Strikes and other corrections
 - A lab head can strike an entry that's waiting, returned or signed, even one that they worked or signed. Reinstating puts it back as it was. Any member may see what striking a signed entry would do.
@@ -105,7 +105,7 @@ These are in src/log_sheet.stet.
 - A correction can reach about 100,000 entries, or 25,000 if every name is as long as it can be. A larger one is refused as too large.
 
 ### The drawing
-- Unless they're suspended, someone appears in it once they're a founder, or once some of their hours count.
+- Someone appears in it once they're a founder, or once some of their hours count, and also while they're suspended.
 - Its frame is never taller than the window, on a rig's page or in a strike's preview. A larger drawing shrinks to fit, and zooms in far enough to read every name.
 - Each card has its person's whole name. A long one runs on to more rows, after a space or a hyphen where it can, and the card grows taller.
 - In a strike's preview, everyone whom it would reach has the same warning colors, even a founder. In both themes, all text on a card has a contrast of at least 4.5 to 1, unless it's faded because someone else is pointed at.

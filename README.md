@@ -37,10 +37,10 @@ In a real lab, start with an empty data folder and your own address, and rename 
 - **A lab head's corrections.** A preview lists exactly the people whose qualified days would change, and the entries that would stop or start counting. If the correction is accepted, it does just that. That an up-to-date one is accepted is only tested.
 - **Handing in and signing.** Handing in, signing, returning and withdrawing are accepted exactly when NOTES.md allows them, and an entry has the rig, day, hours and supervisor that were sent. That a good replacement is accepted is only tested.
 - **Every change to the saved data,** even by code that's added later, passes the checks that NOTES.md names from src/rules.stet, apart from the three on new names and invitations. They say who may change what, that no entry is reworded or deleted, and that each step, correction and renaming is recorded once and kept. That a listed correction has the right changes to people's days is proved of the present code alone.
-- **Privacy.** The functions in src/access.stet give an entry that was never signed, an entry's history and a suspension's reasons only to those who may read them. No other code can read the last two, apart from the checks on each change. A new query could still read the table of entries directly, and only the tests would notice.
+- **Privacy.** The functions in src/access.stet give an entry that was never signed, an entry's history and a suspension's reasons only to those who may read them. No other code can read the last two, apart from the checks on each change. A new query could still read the table of entries directly, and only the tests would notice. The compiler also refuses code that sets someone's password or address for them.
 - **Some lists.** A supervisor's queue has just the entries that wait for them, and the lab's list of renamings has just the recorded ones. A spreadsheet's row, as it's worked out, has the same people, day, hours and status as the entry's page, and gives a bystander nothing from its history.
 
-**These are checked as it runs,** on every change, and aren't proved. A new name can be read, and differs from every other. An invitation's recorded sender is still a lab head. The people and rigs that the log mentions exist, and nobody supervises themselves. **Different letters that only look alike still pass,** so "Аnn" with a Cyrillic А can join Ann. So can a name with a character that just one font leaves blank.
+**These are checked as it runs,** on every change, and aren't proved. A new name can be read, and differs from every other. An invitation's recorded sender is still a lab head. The people and rigs that the log mentions exist, nobody supervises themselves, and a suspension doesn't end before it begins. **Different letters that only look alike still pass,** so "Аnn" with a Cyrillic А can join Ann. So can a name with a character that just one font leaves blank.
 
 **Everything else is only tested.** That includes:
 
